@@ -1,0 +1,15 @@
+# Notes
+
+## Open questions
+- **Is a control qubit "needed"?** The spec doesn't say. Here an operation needs only the qubits whose values it mixes. Controls and the targets of diagonal gates work as well in any position, so they aren't moved.
+- **Which operations are there?** The spec names none. Here it's any matrix on one or two qubits, with any number of controls. There's no measurement.
+- **What's the tolerance?** The spec leaves it to be stated. It's 1e-14 for each operation, times the state's norm, as a Euclidean distance. It's stated only for unitary gates.
+
+## Rules that must always hold
+1. Reordering never changes a single bit of any number in my state.
+2. Undoing the reordering gives me my list back exactly.
+3. The package always knows where each of my qubits is.
+4. The qubit that's moved out is always the one that I need latest.
+5. My final state agrees with a plain simulator's, within the tolerance.
+6. The counts say how much data really moved.
+7. If one of my operations is refused, my state is left as it was.
