@@ -1,4 +1,4 @@
-pub fn are_disjoint(swaps: [Swap]) -> Bool {
+fn are_disjoint(swaps: [Swap]) -> Bool {
   Set.of(swaps.flat_map(pair => [pair.low, pair.high])).size == 2 * swaps.size
 }
 

@@ -1,0 +1,162 @@
+// Decides which qubits to move, and when. It sees only which qubits each operation needs.
+import ./layout { Layout, Swap }
+
+// How many positions count as low. An operation can need two of them at once.
+pub type LowCount = Int where it >= 2
+
+// The qubits that have to be in low positions for one operation to run.
+pub type Need = nothing | one(Int) | two(Int, Int)
+
+pub fn Need.has(self, qubit: Int) -> Bool {
+  match self {
+    :nothing => false
+    :one(target) => qubit == target
+    :two(first, second) => qubit == first or qubit == second
+  }
+}
+
+// Make the swaps, all in one pass, and then run the operations in `start..end`.
+pub data Stage { swaps: List<Swap>, start: Size, end: Size }
+
+// Divides the operations into stages, and leaves the layout as it will be after the last.
+pub fn plan(edit layout: Layout, needs: [Need], low_count: LowCount) -> List<Stage> {
+  claim layout.qubit_count() == (old layout).qubit_count()
+  claim covers(result, needs.size)
+
+  var stages = List<Stage>(), start: Size = 0
+  var next_uses: List<Size> = List.filled(layout.qubit_count(), 0)
+  while start < needs.size {
+    decreases needs.size - start
+    invariant next_uses.size == layout.qubit_count() == (old layout).qubit_count()
+    invariant start <= needs.size and covers(stages, start)
+    invariant skips_no_use(next_uses, needs, start)
+
+    stage = plan_stage(edit layout, edit next_uses, needs, start, low_count)
+    start = stage.end
+    stages.push(stage)
+  }
+
+  stages
+}
+
+// Each operation before `end` is in exactly one stage, in order, and no stage is empty.
+spec fn covers(stages: [Stage], end: Int) -> Bool {
+  end == (if stages.is_empty() { 0 } else { stages[stages.size - 1].end })
+    and every at, stage in stages {
+      stage.start < stage.end and stage.start == if at == 0 { 0 } else { stages[at - 1].end }
+    }
+}
+
+// No qubit is needed between `start` and its entry in `next_uses`.
+spec fn skips_no_use(next_uses: [Size], needs: [Need], start: Int) -> Bool {
+  every qubit, next_use in next_uses {
+    next_use <= needs.size and every at, need in needs {
+      if start <= at < next_use { not need.has(qubit) }
+    }
+  }
+}
+
+fn plan_stage(
+  edit layout: Layout,
+  edit next_uses: [Size],
+  needs: [Need],
+  start: Size,
+  low_count: LowCount,
+) -> Stage {
+  proved require start < needs.size and next_uses.size == layout.qubit_count()
+  proved require skips_no_use(next_uses, needs, start)
+  claim layout.qubit_count() == (old layout).qubit_count()
+  claim result.start == start < result.end <= needs.size
+  claim skips_no_use(next_uses, needs, result.end)
+
+  // No operation of the stage needs a qubit that was moved out or left out.
+  claim every high in low_count..layout.qubit_count() {
+    every at in start..result.end { not needs[at].has(layout.qubit_at[high]) }
+  }
+
+  look_ahead(edit next_uses, needs, start)
+  var swaps = List<Swap>()
+  while best_swap(layout, next_uses, low_count) is some(pair) {
+    layout.swap(pair)
+    swaps.push(pair)
+  }
+
+  var end: Size = needs.size
+  for high in low_count..layout.qubit_count() {
+    invariant start < end <= needs.size
+    invariant every position in low_count..high { end <= next_uses[layout.qubit_at[position]] }
+
+    end = min(end, next_uses[layout.qubit_at[high]])
+  }
+
+  Stage { swaps, start, end }
+}
+
+// Advances each qubit's entry to the first operation from `start` on that needs it, or to
+// `needs.size` if there's none. Entries never go back, so a whole plan takes linear time.
+fn look_ahead(edit next_uses: [Size], needs: [Need], start: Size) {
+  proved require start <= needs.size and skips_no_use(next_uses, needs, start)
+  claim skips_no_use(next_uses, needs, start)
+  claim every qubit, at in next_uses { start <= at and (at == needs.size or needs[at].has(qubit)) }
+
+  for qubit in 0..next_uses.size {
+    invariant skips_no_use(next_uses, needs, start)
+    invariant every done, at in next_uses[..qubit] {
+      start <= at and (at == needs.size or needs[at].has(done))
+    }
+
+    next_uses[qubit] = first_use(needs, max(start, next_uses[qubit]), qubit)
+  }
+}
+
+fn first_use(needs: [Need], start: Size, qubit: Int) -> Size {
+  proved require start <= needs.size
+  claim start <= result <= needs.size and (result == needs.size or needs[result].has(qubit))
+  claim every at in start..result { not needs[at].has(qubit) }
+
+  for at in start..needs.size {
+    if needs[at].has(qubit) { return at }
+  }
+
+  needs.size
+}
+
+// Returns the swap that brings in the high qubit that's needed soonest, in place of the low one
+// that's needed latest. Returns none if the low qubits are already the ones needed soonest.
+fn best_swap(layout: Layout, next_uses: [Size], low_count: LowCount) -> Swap? {
+  proved require next_uses.size == layout.qubit_count()
+  claim if result is some(pair) {
+    pair.low < low_count <= pair.high < layout.qubit_count()
+      and due(layout, next_uses, pair.high) < due(layout, next_uses, pair.low)
+      and every low in 0..low_count {
+        due(layout, next_uses, low) <= due(layout, next_uses, pair.low)
+      }
+  } else {
+    every high in low_count..layout.qubit_count() {
+      every low in 0..low_count { due(layout, next_uses, low) <= due(layout, next_uses, high) }
+    }
+  }
+
+  if layout.qubit_count() <= low_count { return none }
+
+  // A tie goes to the higher position, whose amplitudes move in longer runs.
+  var latest: Size = 0
+  for low in 1..low_count {
+    if due(layout, next_uses, low) >= due(layout, next_uses, latest) { latest = low }
+  }
+
+  var soonest: Size = low_count
+  for high in low_count..layout.qubit_count() {
+    if due(layout, next_uses, high) < due(layout, next_uses, soonest) { soonest = high }
+  }
+
+  if due(layout, next_uses, latest) <= due(layout, next_uses, soonest) { return none }
+  Swap { low: latest, high: soonest }
+}
+
+// When the qubit in this position is next needed.
+fn due(layout: Layout, next_uses: [Size], position: Int) -> Size {
+  require 0 <= position < layout.qubit_count() == next_uses.size
+
+  next_uses[layout.qubit_at[position]]
+}
