@@ -1,0 +1,25 @@
+// Walks through the indexes that differ only in some chosen bits.
+
+// Returns the next larger number that has only bits of `mask`, or 0 after the last of them.
+pub inline fn next_subset(subset: Size, mask: Size) -> Size { (subset - mask) & mask }
+
+// Visits every number that has only bits of `mask`, in rising order.
+pub inline fn each_subset(mask: Size, visit: fn(Size)) {
+  var subset: Size = 0
+  for _ in 0..1 << mask.count_ones() {
+    visit(subset)
+    subset = next_subset(subset, mask)
+  }
+}
+
+pub fn subsets(mask: Size) -> List<Size> {
+  var found = List<Size>()
+  each_subset(mask, subset => found.push(subset))
+  found
+}
+
+test "subsets are the numbers with no bit outside the mask" {
+  mask = each(0..64)
+  numbers: List<Size> = List.filled_by(64, number => number)
+  expect subsets(mask) == numbers.filter(number => (number | mask) == mask)
+}
