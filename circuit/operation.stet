@@ -1,0 +1,62 @@
+// What a caller can ask for, and what's refused.
+import ./complex { Complex }
+
+// Matrices are lists of rows. They don't have to be unitary.
+pub type Matrix2 = [[Complex; 2]; 2]
+pub type Matrix4 = [[Complex; 4]; 4]
+
+pub type Gate =
+  | one(Int, Matrix2)
+  // The first qubit is bit 0 of a row's or a column's number, and the second is bit 1.
+  | two(Int, Int, Matrix4)
+
+// The gate acts only where all of the control qubits are 1.
+pub data Operation { gate: Gate, controls: List<Int> = [] }
+
+pub fn Operation.controlled_by(self, qubits: [Int]) -> Operation {
+  Operation { gate: @gate, controls: @controls + qubits }
+}
+
+pub fn Gate.targets(self) -> List<Int> {
+  match self {
+    :one(target, _) => [target]
+    :two(first, second, _) => [first, second]
+  }
+}
+
+pub type Mistake = no_such_qubit(Int) | repeated_qubit(Int) | not_finite
+
+// `index` is the operation's place in its list, counting from 0.
+pub data BadOperation { index: Size, mistake: Mistake }
+
+pub BadOperation is Shown {
+  fn text(self) -> Text {
+    match @mistake {
+      :no_such_qubit(qubit) => "operation {@index} names qubit {qubit}, which isn't in the state"
+      :repeated_qubit(qubit) => "operation {@index} names qubit {qubit} twice"
+      :not_finite => "operation {@index} has a matrix entry that isn't finite"
+    }
+  }
+}
+
+pub fn check_all(operations: [Operation], qubit_count: Size) fails BadOperation {
+  for index, operation in operations {
+    if operation.mistake(qubit_count) is some(mistake) { fail BadOperation { index, mistake } }
+  }
+}
+
+fn Operation.mistake(self, qubit_count: Size) -> Mistake? {
+  qubits = @gate.targets() + @controls
+  for at, qubit in qubits {
+    if qubit < 0 or qubit >= qubit_count { return :no_such_qubit(qubit) }
+    if qubits[..at].has(qubit) { return :repeated_qubit(qubit) }
+  }
+
+  // One NaN, as from a bad angle, would spread through the whole state.
+  is_finite = match @gate {
+    :one(_, matrix) => matrix.all(row => row.all(entry => entry.is_finite()))
+    :two(_, _, matrix) => matrix.all(row => row.all(entry => entry.is_finite()))
+  }
+
+  if is_finite { none } else { :not_finite }
+}
