@@ -1,0 +1,67 @@
+// States and circuits for tests and the benchmark.
+import math { tau }
+import random { Rng }
+import /circuit/complex { Complex, one, zero }
+import /circuit/operation { Operation }
+import /gates
+import ./plain
+
+// Its norm is 1.
+pub fn random_state(edit rng: Rng, qubit_count: Size) -> List<Complex> {
+  var state = List.filled_by(1 << qubit_count, _ => {
+    Complex { re: rng.float() - 0.5, im: rng.float() - 0.5 }
+  })
+
+  norm = state.sum(amplitude => amplitude.norm_squared()).sqrt()
+  for edit amplitude in state { amplitude = amplitude / norm }
+  state
+}
+
+// Unitary gates of every kind, on any qubits, with up to three controls.
+pub fn random_circuit(edit rng: Rng, qubit_count: Size, size: Size) -> List<Operation> {
+  require qubit_count >= 1
+
+  var qubits = List.filled_by(qubit_count, qubit => qubit)
+  List.filled_by(size, _ => {
+    rng.shuffle(edit qubits)
+    bare = match rng.below(if qubit_count >= 2 { 8 } else { 5 }) {
+      0 => gates.h(qubits[0])
+      1 => gates.x(qubits[0])
+      2 => gates.phase(qubits[0], tau * rng.float())
+      3 => gates.rz(qubits[0], tau * rng.float())
+      4 => gates.one_qubit(qubits[0], matrix_of<2>(random_turn(edit rng, 0)))
+      5 => gates.swap(qubits[0], qubits[1])
+      6 => {
+        phases = [gates.rz(0, tau * rng.float()), gates.rzz(0, 1, tau * rng.float())]
+        gates.two_qubit(qubits[0], qubits[1], matrix_of<4>(phases))
+      }
+      else => {
+        entangler = random_turn(edit rng, 0) + random_turn(edit rng, 1) + [gates.cx(0, 1)]
+        gates.two_qubit(qubits[0], qubits[1], matrix_of<4>(entangler))
+      }
+    }
+
+    control_count = [0, 0, 0, 1, 1, 2, 3][rng.below(7)]
+    bare.controlled_by(qubits[bare.gate.targets().size..].first_items(control_count))
+  })
+}
+
+fn random_turn(edit rng: Rng, qubit: Int) -> List<Operation> {
+  [
+    gates.rz(qubit, tau * rng.float()),
+    gates.ry(qubit, tau * rng.float()),
+    gates.phase(qubit, tau * rng.float()),
+  ]
+}
+
+fn matrix_of<n>(operations: [Operation]) -> [[Complex; n]; n] {
+  var matrix = [[zero; n]; n]
+  for column in 0..n {
+    var state = [zero; n]
+    state[column] = one
+    plain.run(edit state, operations)
+    for row in 0..n { matrix[row][column] = state[row] }
+  }
+
+  matrix
+}
