@@ -1,12 +1,187 @@
 // Simulates a quantum state, and reorders it so that upcoming operations work on nearby values.
+// Qubit q is bit q of an amplitude's index. `qubits/gates` makes the operations.
+//
+//     var state = qubits.State.zero(20)
+//     counts = state.run([gates.h(19), gates.cx(19, 0)])
+//     chance = state.amplitude(0).norm_squared()
 
 pub module
 
 import ./circuit/complex
-import ./circuit/operation
+import ./circuit/operation { check_all }
+import ./engine/reorder { swap_positions }
+import ./engine/steps { need_of, run_stage }
+import ./planning/layout { Layout }
+import ./planning/planner
 
 pub type Complex = complex.Complex
 pub type Matrix2 = operation.Matrix2
 pub type Matrix4 = operation.Matrix4
 pub type Gate = operation.Gate
 pub type Operation = operation.Operation
+pub type BadOperation = operation.BadOperation
+pub type Mistake = operation.Mistake
+pub type Swap = layout.Swap
+pub type Stage = planner.Stage
+pub type LowCount = planner.LowCount
+
+// No list is long enough for more. Memory runs out far sooner, as n qubits take 16 * 2^n bytes.
+pub type QubitCount = Int where 0 <= it <= 55
+
+// With this many low positions, a block takes 512 KB, which suits a core's second-level cache.
+pub const default_low_count = 15
+
+// After n unitary operations, the Euclidean distance from a plain simulator's state is at most
+// n times this, times the state's norm.
+pub const tolerance_per_operation = 1e-14
+
+const bytes_per_amplitude = 16
+
+// The length of a list that isn't a state of any number of qubits.
+pub data BadLength { length: Size }
+
+pub BadLength is Shown {
+  fn text(self) -> Text { "a list of {@length} numbers isn't 2^n amplitudes" }
+}
+
+// What reordering cost. An amplitude counts once for each pass in which it changed places.
+pub data Counts { passes: Size = 0, swaps: Size = 0, amplitudes_moved: Size = 0 }
+
+pub fn Counts.bytes_moved(self) -> Int { @amplitudes_moved * bytes_per_amplitude }
+
+pub fn Counts.plus(self, other: Counts) -> Counts {
+  Counts {
+    passes: @passes + other.passes,
+    swaps: @swaps + other.swaps,
+    amplitudes_moved: @amplitudes_moved + other.amplitudes_moved,
+  }
+}
+
+pub data Outcome { amplitudes: List<Complex>, counts: Counts }
+
+// Returns the state after the operations, in the original order. This copies the state twice, so
+// for a large one, use a State.
+pub fn simulate(
+  amplitudes: [Complex],
+  operations: [Operation],
+  low_count: LowCount = default_low_count,
+) -> Outcome fails BadLength | BadOperation {
+  var state = State.of(amplitudes)
+  counts = state.run(operations, low_count)
+  Outcome { amplitudes: state.amplitudes(), counts }
+}
+
+// Returns the stages that `State.apply` would go through from the original order. It needs no
+// memory for a state.
+pub fn plan(
+  qubit_count: QubitCount,
+  operations: [Operation],
+  low_count: LowCount = default_low_count,
+) -> List<Stage> fails BadOperation {
+  check_all(operations, qubit_count)
+  var order = Layout.new(qubit_count)
+  planner.plan(edit order, operations.map(need_of), low_count)
+}
+
+// A state that's changed in place, and knows where each of its qubits is.
+pub type State { parts: List<F64>, order: Layout }
+
+// The state in which every qubit is 0.
+pub fn State.zero(qubit_count: QubitCount) -> State {
+  var parts = List.filled(2 << qubit_count, 0.0)
+  parts[0] = 1.0
+  State { parts, order: Layout.new(qubit_count) }
+}
+
+pub fn State.of(amplitudes: [Complex]) -> State fails BadLength {
+  if not amplitudes.size.is_power_of_two() { fail BadLength { length: amplitudes.size } }
+  State.from_parts(List.filled_by(2 * amplitudes.size, at => {
+    if at % 2 == 0 { amplitudes[at / 2].re } else { amplitudes[at / 2].im }
+  }))
+}
+
+// Takes each amplitude's real part followed by its imaginary part, with no copy.
+pub fn State.from_parts(take parts: List<F64>) -> State fails BadLength {
+  if parts.size < 2 or not parts.size.is_power_of_two() { fail BadLength { length: parts.size } }
+  order = Layout.new((parts.size / 2).trailing_zeros())
+  State { parts, order }
+}
+
+pub fn State.qubit_count(self) -> Size { @order.qubit_count() }
+
+// Which bit of a stored amplitude's index this qubit is now.
+pub fn State.position_of(self, qubit: Int) -> Size {
+  require 0 <= qubit < @qubit_count()
+
+  @order.position_of[qubit]
+}
+
+// The real and imaginary parts as they're stored. After `apply`, that may not be the original
+// order.
+pub fn State.stored_parts(self) -> [F64] { @parts }
+
+// `index` is in the original order, wherever the qubits are now.
+pub fn State.amplitude(self, index: Int) -> Complex {
+  require 0 <= index < @stored_parts().size / 2
+
+  var at = 0
+  for qubit, position in @order.position_of { at |= ((index >> qubit) & 1) << position }
+  @stored_amplitude(at)
+}
+
+// Returns a copy in the original order, wherever the qubits are now.
+pub fn State.amplitudes(self) -> List<Complex> {
+  size = @parts.size / 2
+  if @order.qubit_at.is_sorted() { return List.filled_by(size, at => @stored_amplitude(at)) }
+  List.filled_by(size, index => @amplitude(index))
+}
+
+fn State.stored_amplitude(self, at: Int) -> Complex {
+  Complex { re: @parts[2 * at], im: @parts[2 * at + 1] }
+}
+
+// Applies the operations, and leaves the state in the original order.
+pub fn State.run(
+  edit self,
+  operations: [Operation],
+  low_count: LowCount = default_low_count,
+) -> Counts fails BadOperation {
+  claim if fails { identical(self, old self) } else { @order.is_original() }
+
+  applied = @apply(operations, low_count)
+  applied.plus(@restore())
+}
+
+// Applies the operations, and leaves the qubits where the last ones needed them. For a circuit that
+// comes in batches, that saves restoring the order after each.
+pub fn State.apply(
+  edit self,
+  operations: [Operation],
+  low_count: LowCount = default_low_count,
+) -> Counts fails BadOperation {
+  claim if fails { identical(self, old self) }
+
+  check_all(operations, @qubit_count())
+  var counts = Counts {}, final_order = copy @order
+  for stage in planner.plan(edit final_order, operations.map(need_of), low_count) {
+    counts = counts.plus(make_pass(edit @parts, stage.swaps))
+    for pair in stage.swaps { @order.swap(pair) }
+    run_stage(edit @parts, operations[stage.start..stage.end], @order, low_count)
+  }
+
+  counts
+}
+
+// Puts the state back in the original order, in at most two passes.
+pub fn State.restore(edit self) -> Counts {
+  claim @order.is_original() and result.passes <= 2
+
+  [first, second] = @order.restore()
+  counts = make_pass(edit @parts, first)
+  counts.plus(make_pass(edit @parts, second))
+}
+
+fn make_pass(edit parts: [F64], swaps: [Swap]) -> Counts {
+  if swaps.is_empty() { return Counts {} }
+  Counts { passes: 1, swaps: swaps.size, amplitudes_moved: swap_positions(edit parts, swaps) }
+}

@@ -1,0 +1,123 @@
+// Tests the package as its users see it.
+import qubits { BadLength, BadOperation, Complex, Counts, Stage, State, Swap }
+import random
+import qubits/gates
+import /reference/plain
+import /reference/samples
+
+type FewQubits = Int where 1 <= it <= 8
+type FewLow = Int where 2 <= it <= 6
+
+fn bits_of(state: State) -> List<u64> { state.stored_parts().map(part => part.bits()) }
+
+// Every part is a different whole number, which the X gate moves exactly.
+fn numbered(qubit_count: Size) -> State {
+  State.from_parts(List.filled_by(2 << qubit_count, at => F64(at + 1)))
+}
+
+test "a run agrees with the plain simulator" (seed: u32, count: FewQubits, low: FewLow) {
+  var rng = random.new(seed)
+  start = samples.random_state(edit rng, count)
+  operations = samples.random_circuit(edit rng, count, rng.below(60))
+  outcome = qubits.simulate(start, operations, low)
+  expect plain.distance(outcome.amplitudes, plain.simulate(start, operations))
+    <= F64(operations.size) * 1e-14
+}
+
+expect qubits.tolerance_per_operation == 1e-14
+
+test "qubits are followed from batch to batch" (seed: u32, count: FewQubits) {
+  var rng = random.new(seed), model = samples.random_state(edit rng, count)
+  var state = State.of(model)
+  for _ in 0..4 {
+    batch = samples.random_circuit(edit rng, count, 10)
+    _ = state.apply(batch, low_count: rng.between(2, 4))
+    plain.run(edit model, batch)
+    expect plain.distance(state.amplitudes(), model) < 1e-14
+    for qubit in 0..count {
+      expect state.stored_parts()[2 << state.position_of(qubit)] == state.amplitude(1 << qubit).re
+    }
+  }
+
+  before = state.amplitudes().flat_map(amplitude => [amplitude.re.bits(), amplitude.im.bits()])
+  _ = state.restore()
+  expect bits_of(state) == before
+  expect state.restore() == Counts {}
+}
+
+test "a list comes back exactly after many reorderings" (seed: u32, low: FewLow) {
+  var rng = random.new(seed), state = numbered(7)
+  flips = List.filled_by(20, _ => gates.x(rng.below(7)))
+  _ = state.run(flips + flips, low)
+  expect bits_of(state) == bits_of(numbered(7))
+}
+
+test "the counts add up the planned swaps, and the way back" (seed: u32, low: FewLow) {
+  var rng = random.new(seed), expected = Counts {}
+  operations = samples.random_circuit(edit rng, 7, 30)
+  for stage in qubits.plan(7, operations, low) {
+    expected.passes += Int(not stage.swaps.is_empty())
+    expected.swaps += stage.swaps.size
+    for index in 0..128 {
+      moves = stage.swaps.any(pair => (index >> pair.low) % 2 != (index >> pair.high) % 2)
+      expected.amplitudes_moved += Int(moves)
+    }
+  }
+
+  var in_steps = State.zero(7), at_once = State.zero(7)
+  expect in_steps.apply(operations, low) == expected
+  expect at_once.run(operations, low) == expected.plus(in_steps.restore())
+}
+
+test "a small circuit, worked by hand" {
+  operations = [gates.x(2), gates.x(1), gates.x(0), gates.x(2)]
+  expect qubits.plan(3, operations, low_count: 2) == [
+    Stage { swaps: [Swap { low: 0, high: 2 }], start: 0, end: 2 },
+    Stage { swaps: [Swap { low: 1, high: 2 }], start: 2, end: 4 },
+  ]
+
+  var state = State.zero(3)
+  expect state.apply(operations, low_count: 2)
+    == Counts { passes: 2, swaps: 2, amplitudes_moved: 8 }
+  expect [0, 1, 2].map(qubit => state.position_of(qubit)) == [1, 2, 0]
+  expect state.amplitude(0b011).re == 1.0 and state.stored_parts()[2 * 0b110] == 1.0
+
+  back = state.restore()
+  expect back == Counts { passes: 2, swaps: 2, amplitudes_moved: 8 } and back.bytes_moved() == 128
+  expect state.stored_parts()[2 * 0b011] == 1.0
+}
+
+test "controls, diagonal gates and a state that fits in one block move nothing" {
+  var state = numbered(6)
+  expect state.run([gates.cx(5, 0), gates.rz(4, 1.0), gates.rzz(3, 5, 1.0)], 2) == Counts {}
+  expect state.run([gates.h(5)], Int.max_value()) == Counts {}
+}
+
+test "a refused batch changes nothing" {
+  var state = numbered(4)
+  expect state.run([gates.h(3), gates.h(4)], 2) fails BadOperation {
+    index: 1,
+    mistake: :no_such_qubit(4),
+  }
+
+  expect bits_of(state) == bits_of(numbered(4)) and state.position_of(3) == 3
+  expect qubits.plan(4, [gates.cx(1, 1)]) fails BadOperation { index: 0, .. }
+}
+
+test "a state has 2^n amplitudes" {
+  length = each(0, 3, 6, 12)
+  expect qubits.simulate(List.filled(length, Complex { re: 1.0 }), []) fails BadLength { .. }
+  expect State.from_parts(List.filled(length, 1.0)) fails BadLength { .. }
+}
+
+expect State.from_parts([1.0]) fails BadLength { length: 1 }
+
+test "a state of no qubits is one number" {
+  only = Complex { re: 0.6, im: 0.8 }
+  expect qubits.simulate([only], []) == qubits.Outcome { amplitudes: [only], counts: Counts {} }
+}
+
+test "a plan needs no memory for the state" {
+  expect qubits.plan(55, [gates.h(54)])
+    == [Stage { swaps: [Swap { low: 14, high: 54 }], start: 0, end: 1 }]
+}
