@@ -65,3 +65,25 @@ fn matrix_of<n>(operations: [Operation]) -> [[Complex; n]; n] {
 
   matrix
 }
+
+// The quantum Fourier transform.
+pub fn fourier(qubit_count: Size) -> List<Operation> {
+  var operations = List<Operation>()
+  for target in reverse 0..qubit_count {
+    operations.push(gates.h(target))
+    for control in reverse 0..target {
+      angle = tau / F64(2 << (target - control))
+      operations.push(gates.phase(target, angle).controlled_by([control]))
+    }
+  }
+
+  for qubit in 0..qubit_count / 2 { operations.push(gates.swap(qubit, qubit_count - 1 - qubit)) }
+  operations
+}
+
+// Each layer turns every qubit, and then entangles it with its neighbor.
+pub fn layers(qubit_count: Size, depth: Size) -> List<Operation> {
+  var layer = List.filled_by(qubit_count, qubit => gates.rx(qubit, 0.1 * F64(qubit + 1)))
+  for qubit in 1..qubit_count { layer.push(gates.cx(qubit - 1, qubit)) }
+  layer.repeat(depth)
+}
