@@ -1,4 +1,5 @@
 import random
+import /reference/samples
 
 // Makes one swap at a time, into a new list.
 fn plain_swap(items: [Int], swaps: [Swap]) -> List<Int> {
@@ -52,18 +53,15 @@ expect pairings([0, 1, 2, 3, 4, 5, 6]).size == 232
 
 test "every set of swaps on up to seven qubits moves each bit intact, and undoes itself" {
   qubit_count = each(0..8)
-  least_bits = each(1, 3, 10)
+  sizes = Sizes { tile_bits: each(1, 3, 10), least_section: each(1, 32, 128) }
   for swaps in pairings(List.filled_by(qubit_count, position => Size(position))) {
-    check_swaps(qubit_count, swaps, (edit parts) => swap_in_tiles(edit parts, swaps, least_bits))
+    check_swaps(qubit_count, swaps, (edit parts) => swap_in_sizes(edit parts, swaps, sizes))
   }
 }
 
 test "random swaps on a state of several full tiles" (seed: u32) {
-  var rng = random.new(seed), positions = List.filled_by(13, position => position)
-  rng.shuffle(edit positions)
-  swaps = positions[..2 * rng.between(1, 6)].chunks(2)
-    .map(two => { Swap { low: min(two[0], two[1]), high: max(two[0], two[1]) } })
-
+  var rng = random.new(seed)
+  swaps = samples.random_swaps(edit rng, 13)
   check_swaps(13, swaps, (edit parts) => swap_positions(edit parts, swaps))
 }
 

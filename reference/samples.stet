@@ -4,6 +4,7 @@ import random { Rng }
 import /circuit/complex { Complex, one, zero }
 import /circuit/operation { Operation }
 import /gates
+import /planning/layout { Swap }
 import ./plain
 
 // Its norm is 1.
@@ -15,6 +16,16 @@ pub fn random_state(edit rng: Rng, qubit_count: Size) -> List<Complex> {
   norm = state.sum(amplitude => amplitude.norm_squared()).sqrt()
   for edit amplitude in state { amplitude = amplitude / norm }
   state
+}
+
+// At least one swap, with no position in two of them.
+pub fn random_swaps(edit rng: Rng, qubit_count: Size) -> List<Swap> {
+  require qubit_count >= 2
+
+  var positions = List.filled_by(qubit_count, position => position)
+  rng.shuffle(edit positions)
+  positions[..2 * rng.between(1, qubit_count / 2)].chunks(2)
+    .map(two => { Swap { low: min(two[0], two[1]), high: max(two[0], two[1]) } })
 }
 
 // Unitary gates of every kind, on any qubits, with up to three controls.

@@ -1,0 +1,82 @@
+// Runs large states in a built program, on real threads and vector instructions, which the other
+// tests don't use.
+import math { tau }
+import qubits { Complex, State, Swap }
+import random { Rng }
+import qubits/gates
+import /engine/reorder { swap_positions }
+import /reference/plain
+import /reference/samples
+
+fn main() {
+  var rng = random.new(7)
+  check_swaps(20, List.filled_by(10, low => Swap { low, high: 19 - low }))
+  check_swaps(20, List.filled_by(10, low => Swap { low, high: 10 + low }))
+  for qubit_count in 16..=20 {
+    for _ in 0..3 {
+      check_swaps(qubit_count, samples.random_swaps(edit rng, qubit_count))
+    }
+
+    check_random_circuit(edit rng, qubit_count)
+  }
+
+  check_fourier(24, 0xa5_3c71)
+}
+
+fn check_swaps(qubit_count: Size, swaps: [Swap]) {
+  var rng = random.new(swaps.size)
+  original = List.filled_by(2 << qubit_count, _ => F64.from_bits(rng.next()))
+  var parts = copy original, displaced = 0
+  moved = swap_positions(edit parts, swaps)
+  for index in 0..1 << qubit_count {
+    var source = index
+    for pair in swaps {
+      if (index >> pair.low) % 2 != (index >> pair.high) % 2 {
+        source ^= (1 << pair.low) + (1 << pair.high)
+      }
+    }
+
+    displaced += Int(source != index)
+    if not same_bits(parts.chunk(index, 2), original.chunk(source, 2)) {
+      panic("an amplitude was changed or misplaced")
+    }
+  }
+
+  if moved != displaced { panic("the count of amplitudes moved is wrong") }
+  _ = swap_positions(edit parts, swaps)
+  if not same_bits(parts, original) { panic("undoing the swaps didn't restore the list") }
+}
+
+fn same_bits(left: [F64], right: [F64]) -> Bool {
+  every at, part in left { part.bits() == right[at].bits() }
+}
+
+fn check_random_circuit(edit rng: Rng, qubit_count: Size) {
+  start = samples.random_state(edit rng, qubit_count)
+  operations = samples.random_circuit(edit rng, qubit_count, 100)
+  outcome = qubits.simulate(start, operations)
+  if outcome.counts.passes == 0 { panic("the circuit was meant to reorder the state") }
+  check_close(outcome.amplitudes, plain.simulate(start, operations), operations.size)
+}
+
+// The transform of a basis state is a wave, so this answer comes from no simulator.
+fn check_fourier(qubit_count: Size, frequency: Size) {
+  var operations = List<qubits.Operation>(), state = State.zero(qubit_count)
+  for qubit in 0..qubit_count {
+    if (frequency >> qubit) % 2 == 1 { operations.push(gates.x(qubit)) }
+  }
+
+  operations.append(samples.fourier(qubit_count))
+  _ = state.run(operations)
+  size = 1 << qubit_count
+  wave = List.filled_by(size, index => {
+    Complex.at_angle(tau * F64(index * frequency % size) / F64(size)) / F64(size).sqrt()
+  })
+
+  check_close(state.amplitudes(), wave, operations.size)
+}
+
+fn check_close(found: [Complex], expected: [Complex], operation_count: Size) {
+  is_close = plain.distance(found, expected) <= F64(operation_count) * 1e-14
+  if not is_close { panic("a final state is outside the tolerance") }
+}
