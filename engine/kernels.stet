@@ -7,8 +7,8 @@ import ./rows { load, store }
 // Picks the amplitudes whose index has `value` in the bits of `mask`.
 pub data Pattern { mask: Size, value: Size }
 
-// Whether position 0 is free, so that a row can hold two amplitudes.
-fn Pattern.picks_neighbors(self, block: [F64]) -> Bool { block.size >= 4 and (@mask & 2) == 0 }
+// How many neighboring parts are picked together, which limits the width of a row.
+fn Pattern.run_length(self, block: [F64]) -> Size { 1 << (@mask | block.size).trailing_zeros() }
 
 inline fn Pattern.each_row(self, block_size: Size, lanes: Size, visit: fn(Size)) {
   value = @value
@@ -16,10 +16,10 @@ inline fn Pattern.each_row(self, block_size: Size, lanes: Size, visit: fn(Size))
 }
 
 pub fn scale(edit block: [F64], pattern: Pattern, factor: Complex) {
-  if pattern.picks_neighbors(block) {
-    scale_rows<4>(edit block, pattern, factor)
-  } else {
-    scale_rows<2>(edit block, pattern, factor)
+  match pattern.run_length(block) {
+    2 => scale_rows<2>(edit block, pattern, factor)
+    4 => scale_rows<4>(edit block, pattern, factor)
+    else => scale_rows<8>(edit block, pattern, factor)
   }
 }
 
@@ -33,10 +33,10 @@ simd fn scale_rows<lanes>(edit block: [F64], pattern: Pattern, factor: Complex) 
 // From each amplitude that the pattern picks, `offsets` lead to a vector of n amplitudes. This
 // multiplies each such vector by the matrix.
 pub fn mix<n>(edit block: [F64], pattern: Pattern, offsets: [Size; n], matrix: [[Complex; n]; n]) {
-  if pattern.picks_neighbors(block) {
-    mix_rows<4, n>(edit block, pattern, offsets, matrix)
-  } else {
-    mix_rows<2, n>(edit block, pattern, offsets, matrix)
+  match pattern.run_length(block) {
+    2 => mix_rows<2, n>(edit block, pattern, offsets, matrix)
+    4 => mix_rows<4, n>(edit block, pattern, offsets, matrix)
+    else => mix_rows<8, n>(edit block, pattern, offsets, matrix)
   }
 }
 
