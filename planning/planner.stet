@@ -15,7 +15,8 @@ pub fn Need.has(self, qubit: Int) -> Bool {
   }
 }
 
-// Make the swaps, all in one pass, and then run the operations in `start..end`.
+// Make the swaps, all in one pass, and then run the operations in `start..end`. The first swap
+// moves out the low qubit that's needed latest, the second the next latest, and so on.
 pub data Stage { swaps: List<Swap>, start: Size, end: Size }
 
 // Divides the operations into stages, and leaves the layout as it will be after the last.
@@ -74,12 +75,27 @@ fn plan_stage(
     every at in start..result.end { not needs[at].has(layout.qubit_at[high]) }
   }
 
+  // By the time that any such qubit is needed, each of the low ones has been.
+  claim every high in low_count..layout.qubit_count() {
+    every low in 0..low_count {
+      every at in start..needs.size {
+        if needs[at].has(layout.qubit_at[high]) {
+          any earlier in start..at + 1 { needs[earlier].has(layout.qubit_at[low]) }
+        }
+      }
+    }
+  }
+
   look_ahead(edit next_uses, needs, start)
   var swaps = List<Swap>()
   while best_swap(layout, next_uses, low_count) is some(pair) {
+    invariant cross_over(swaps, low_count)
+
     layout.swap(pair)
     swaps.push(pair)
   }
+
+  pair_in_order(edit layout, edit swaps, next_uses, low_count)
 
   var end: Size = needs.size
   for high in low_count..layout.qubit_count() {
@@ -90,6 +106,34 @@ fn plan_stage(
   }
 
   Stage { swaps, start, end }
+}
+
+// Changes which incoming qubit takes which vacated position, so that the lowest pairs with the
+// lowest. A pass takes twice as long if it swaps a bottom position with a top one.
+fn pair_in_order(edit layout: Layout, edit swaps: [Swap], next_uses: [Size], low_count: LowCount) {
+  proved require next_uses.size == layout.qubit_count()
+  proved require cross_over(swaps, low_count)
+  proved require soonest_are_low(layout, next_uses, low_count)
+  claim layout.qubit_count() == (old layout).qubit_count()
+  claim soonest_are_low(layout, next_uses, low_count)
+
+  by_low = swaps.sorted_indexes((left, right) => left.low < right.low)
+  for rank, first in by_low {
+    invariant layout.qubit_count() == next_uses.size and cross_over(swaps, low_count)
+    invariant soonest_are_low(layout, next_uses, low_count)
+
+    for second in by_low[rank + 1..] {
+      invariant layout.qubit_count() == next_uses.size and cross_over(swaps, low_count)
+      invariant soonest_are_low(layout, next_uses, low_count)
+
+      (lower, upper) = (swaps[first], swaps[second])
+      if lower.high <= upper.high { continue }
+      swaps[first] = Swap { low: lower.low, high: upper.high }
+      swaps[second] = Swap { low: upper.low, high: lower.high }
+      layout.swap(Swap { low: lower.low, high: upper.low })
+      layout.swap(Swap { low: upper.high, high: lower.high })
+    }
+  }
 }
 
 // Advances each qubit's entry to the first operation from `start` on that needs it, or to
@@ -132,9 +176,7 @@ fn best_swap(layout: Layout, next_uses: [Size], low_count: LowCount) -> Swap? {
         due(layout, next_uses, low) <= due(layout, next_uses, pair.low)
       }
   } else {
-    every high in low_count..layout.qubit_count() {
-      every low in 0..low_count { due(layout, next_uses, low) <= due(layout, next_uses, high) }
-    }
+    soonest_are_low(layout, next_uses, low_count)
   }
 
   if layout.qubit_count() <= low_count { return none }
@@ -159,4 +201,16 @@ fn due(layout: Layout, next_uses: [Size], position: Int) -> Size {
   require 0 <= position < layout.qubit_count() == next_uses.size
 
   next_uses[layout.qubit_at[position]]
+}
+
+spec fn soonest_are_low(layout: Layout, next_uses: [Size], low_count: Int) -> Bool {
+  every high in low_count..layout.qubit_count() {
+    every low in 0..low_count {
+      next_uses[layout.qubit_at[low]] <= next_uses[layout.qubit_at[high]]
+    }
+  }
+}
+
+spec fn cross_over(swaps: [Swap], low_count: Int) -> Bool {
+  every pair in swaps { pair.low < low_count <= pair.high }
 }

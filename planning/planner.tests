@@ -36,6 +36,7 @@ fn check_plan(needs: [Need], low_count: LowCount) {
     }
 
     expect used.size == 2 * stage.swaps.size
+    expect stage.swaps.sorted_by(pair => pair.low).is_sorted_by(pair => pair.high)
     for qubit in needs[done..stage.end].flat_map(names) {
       expect order.first_items(low_count).has(qubit)
     }
