@@ -36,6 +36,7 @@ fn swap_in_sizes(edit parts: [F64], swaps: [Swap], sizes: Sizes) -> Size {
 }
 
 // Makes the trades that have both ends in `parts`, whose first amplitude has the index `start`.
+// allow(may-not-terminate): each call halves its slices, and there are at most eight sections.
 fn swap_within(edit parts: [F64], start: Size, tiling: Tiling) {
   if parts.size <= 2 * tiling.section_size {
     var no_other = List<F64>()
@@ -53,6 +54,7 @@ fn swap_within(edit parts: [F64], start: Size, tiling: Tiling) {
 }
 
 // Makes the trades that have one end in `near` and the other in `far`.
+// allow(may-not-terminate): each call halves its slices, and there are at most eight sections.
 fn swap_between(
   edit near: [F64],
   near_start: Size,

@@ -81,6 +81,8 @@ fn Layout.reflect_cycles(edit self) -> List<Swap> {
 
 // In a cycle, each position is followed by the home of the qubit that's in it.
 fn Layout.cycles(self) -> List<List<Size>> {
+  claim terminates
+
   var cycles = List<List<Size>>(), is_seen = List.filled(@qubit_count(), false)
   for start in 0..@qubit_count() {
     if is_seen[start] { continue }

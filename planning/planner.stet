@@ -23,6 +23,7 @@ pub data Stage { swaps: List<Swap>, start: Size, end: Size }
 pub fn plan(edit layout: Layout, needs: [Need], low_count: LowCount) -> List<Stage> {
   claim layout.qubit_count() == (old layout).qubit_count()
   claim covers(result, needs.size)
+  claim terminates
 
   var stages = List<Stage>(), start: Size = 0
   var next_uses: List<Size> = List.filled(layout.qubit_count(), 0)
@@ -89,9 +90,12 @@ fn plan_stage(
   look_ahead(edit next_uses, needs, start)
   var swaps = List<Swap>()
   while best_swap(layout, next_uses, low_count) is some(pair) {
+    decreases total_due(layout, next_uses, min(low_count, next_uses.size))
     invariant cross_over(swaps, low_count)
 
+    spec before = layout
     layout.swap(pair)
+    proof total_due_falls(before, layout, next_uses, pair.low, low_count)
     swaps.push(pair)
   }
 
@@ -213,4 +217,25 @@ spec fn soonest_are_low(layout: Layout, next_uses: [Size], low_count: Int) -> Bo
 
 spec fn cross_over(swaps: [Swap], low_count: Int) -> Bool {
   every pair in swaps { pair.low < low_count <= pair.high }
+}
+
+// Each swap makes this total smaller for the low positions, so swapping comes to an end.
+spec fn total_due(layout: Layout, next_uses: [Size], count: Int) -> Int {
+  claim result >= 0
+
+  if count <= 0 or count > layout.qubit_count() or next_uses.size != layout.qubit_count() {
+    return 0
+  }
+
+  total_due(layout, next_uses, count - 1) + next_uses[layout.qubit_at[count - 1]]
+}
+
+proof fn total_due_falls(before: Layout, after: Layout, next_uses: [Size], low: Size, count: Size) {
+  require before.qubit_count() == after.qubit_count() == next_uses.size
+  require count <= next_uses.size, low < next_uses.size
+  require every at in 0..count { at == low or after.qubit_at[at] == before.qubit_at[at] }
+  require next_uses[after.qubit_at[low]] < next_uses[before.qubit_at[low]]
+  claim total_due(after, next_uses, count) + Int(low < count) <= total_due(before, next_uses, count)
+
+  if count > 0 { total_due_falls(before, after, next_uses, low, count - 1) }
 }
