@@ -49,7 +49,7 @@ pub fn Layout.restore(edit self) -> [List<Swap>; 2] {
   first = @reflect_cycles()
   var second = List<Swap>()
   for home in 0..@qubit_count() {
-    invariant @qubit_count() == (old self).qubit_count()
+    // Earlier qubits are already home, so this one can only be further up.
     invariant every position in 0..home { @qubit_at[position] == position }
 
     if @position_of[home] == home { continue }

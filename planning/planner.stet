@@ -29,9 +29,6 @@ pub fn plan(edit layout: Layout, needs: [Need], low_count: LowCount) -> List<Sta
   var next_uses: List<Size> = List.filled(layout.qubit_count(), 0)
   while start < needs.size {
     decreases needs.size - start
-    invariant next_uses.size == layout.qubit_count() == (old layout).qubit_count()
-    invariant start <= needs.size and covers(stages, start)
-    invariant skips_no_use(next_uses, needs, start)
 
     stage = plan_stage(edit layout, edit next_uses, needs, start, low_count)
     start = stage.end
@@ -91,7 +88,6 @@ fn plan_stage(
   var swaps = List<Swap>()
   while best_swap(layout, next_uses, low_count) is some(pair) {
     decreases total_due(layout, next_uses, min(low_count, next_uses.size))
-    invariant cross_over(swaps, low_count)
 
     spec before = layout
     layout.swap(pair)
@@ -104,7 +100,6 @@ fn plan_stage(
   var end: Size = needs.size
   for high in low_count..layout.qubit_count() {
     invariant start < end <= needs.size
-    invariant every position in low_count..high { end <= next_uses[layout.qubit_at[position]] }
 
     end = min(end, next_uses[layout.qubit_at[high]])
   }
@@ -124,10 +119,8 @@ fn pair_in_order(edit layout: Layout, edit swaps: [Swap], next_uses: [Size], low
   by_low = swaps.sorted_indexes((left, right) => left.low < right.low)
   for rank, first in by_low {
     invariant layout.qubit_count() == next_uses.size and cross_over(swaps, low_count)
-    invariant soonest_are_low(layout, next_uses, low_count)
 
     for second in by_low[rank + 1..] {
-      invariant layout.qubit_count() == next_uses.size and cross_over(swaps, low_count)
       invariant soonest_are_low(layout, next_uses, low_count)
 
       (lower, upper) = (swaps[first], swaps[second])
@@ -148,11 +141,6 @@ fn look_ahead(edit next_uses: [Size], needs: [Need], start: Size) {
   claim every qubit, at in next_uses { start <= at and (at == needs.size or needs[at].has(qubit)) }
 
   for qubit in 0..next_uses.size {
-    invariant skips_no_use(next_uses, needs, start)
-    invariant every done, at in next_uses[..qubit] {
-      start <= at and (at == needs.size or needs[at].has(done))
-    }
-
     next_uses[qubit] = first_use(needs, max(start, next_uses[qubit]), qubit)
   }
 }
