@@ -1,0 +1,63 @@
+// Flips the middle spin of a chain, and draws how the flip spreads. Each row is a moment in time,
+// each column is a spin, and a darker mark means that it's likelier to be the flipped one.
+import qubits { Complex, Operation, State }
+import qubits/gates
+
+const spin_count = 17
+const step_count = 8
+
+// Lets two neighbors exchange their spins for a while: exp(-i * angle / 2 * (XX + YY)).
+fn hop(left: Int, angle: F64) -> Operation {
+  (zero, one) = (Complex { re: 0.0 }, Complex { re: 1.0 })
+  (stay, move) = (Complex { re: angle.cos() }, Complex { re: 0.0, im: -angle.sin() })
+  gates.two_qubit(left, left + 1, [
+    [one, zero, zero, zero],
+    [zero, stay, move, zero],
+    [zero, move, stay, zero],
+    [zero, zero, zero, one],
+  ])
+}
+
+fn time_step() -> List<Operation> {
+  var operations = List<Operation>()
+  for first in [0, 1] {
+    for left in first..spin_count - 1 by 2 { operations.push(hop(left, 0.45)) }
+  }
+
+  operations
+}
+
+// Reads the stored amplitudes as they lie, by asking where the spin's qubit is now.
+fn chance_of_flip(state: State, spin: Int) -> F64 {
+  position = state.position_of(spin)
+  var chance = 0.0
+  for at, part in state.stored_parts() {
+    if ((at / 2) >> position) % 2 == 1 { chance += part * part }
+  }
+
+  chance
+}
+
+fn shade(chance: F64) -> Str {
+  ["··", "░░", "▒▒", "▓▓", "██"][[0.02, 0.06, 0.12, 0.2].count(level => chance > level)]
+}
+
+fn draw(state: State) {
+  var row = ""
+  for spin in 0..spin_count { row.add(shade(chance_of_flip(state, spin))) }
+  Console.print(row)
+}
+
+fn main() {
+  var state = State.zero(spin_count)
+  var counts = state.apply([gates.x(spin_count / 2)])
+  draw(state)
+  for _ in 0..step_count {
+    counts = counts.plus(state.apply(time_step()))
+    draw(state)
+  }
+
+  counts = counts.plus(state.restore())
+  bytes = counts.bytes_moved().with_commas()
+  Console.print("{counts.swaps} swaps in {counts.passes} passes moved {bytes} bytes.")
+}

@@ -1,0 +1,19 @@
+import system { FakeStdout }
+
+test "the flip spreads, and is never lost" {
+  var state = State.zero(spin_count), total = 0.0
+  _ = state.apply([gates.x(16)] + time_step())
+  for spin in 0..spin_count { total += chance_of_flip(state, spin) }
+  expect (total - 1.0).abs() < 1e-14
+  expect (chance_of_flip(state, 15) - F64(0.45).sin().powi(2)).abs() < 1e-14
+}
+
+test "the demo draws each step, and then the counts" {
+  var stdout = FakeStdout.new()
+  code = with Console = edit stdout { main() }
+  expect code == 0
+  text = stdout.out.utf8_lossy()
+  expect text.lines().size == step_count + 2
+  expect text.starts_with("················██················\n")
+  expect text.ends_with("26 swaps in 25 passes moved 26,738,688 bytes.\n")
+}
