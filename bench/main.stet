@@ -4,8 +4,8 @@
 import io
 import qubits { LowCount, Operation, QubitCount, State }
 import random
-import /reference/plain
-import /reference/samples
+import ../reference/plain
+import ../reference/samples
 
 fn main() -> u8 {
   (qubit_count, low_count) =

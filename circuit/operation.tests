@@ -1,4 +1,4 @@
-import /gates { cx, h, rx, rzz, swap }
+import ../gates { cx, h, rx, rzz, swap }
 
 fn mistake_in(operation: Operation) -> Mistake? { operation.mistake(3) }
 

@@ -1,6 +1,6 @@
 // The arithmetic of gates, on one block of a state. Indexes and masks here count parts, so
 // position p is the bit `2 << p`.
-import /circuit/complex { Complex }
+import ../circuit/complex { Complex }
 import ./bits { each_subset }
 import ./rows { load, store }
 

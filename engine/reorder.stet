@@ -3,7 +3,7 @@
 // A thread can only edit whole slices, so a large state is cut into *sections*, and each two
 // sections make their trades by themselves.
 import parallel
-import /planning/layout { Swap }
+import ../planning/layout { Swap }
 import ./bits { each_subset }
 import ./tiles { Pair, Tiling, partner, trade_tiles }
 

@@ -4,10 +4,10 @@
 //
 // A control or a diagonal gate only picks amplitudes, and never combines two. In a high position it
 // picks whole blocks, so its qubit doesn't have to move.
-import /circuit/complex { Complex, one, zero }
-import /circuit/operation { Matrix2, Matrix4, Operation }
-import /planning/layout { Layout }
-import /planning/planner { LowCount, Need }
+import ../circuit/complex { Complex, one, zero }
+import ../circuit/operation { Matrix2, Matrix4, Operation }
+import ../planning/layout { Layout }
+import ../planning/planner { LowCount, Need }
 import ./kernels { Pattern, mix, scale }
 
 pub fn need_of(operation: Operation) -> Need {

@@ -1,7 +1,7 @@
 import random
-import /gates
-import /reference/plain
-import /reference/samples
+import ../gates
+import ../reference/plain
+import ../reference/samples
 
 test need_of {
   gates.h(3)           => :one(3)

@@ -4,7 +4,7 @@
 // be itself. A *tile* is the amplitudes whose indexes differ only in the lowest few bits, and in
 // the bits that those are swapped with. Its partners form another tile, and both are read in long
 // runs.
-import /planning/layout { Swap }
+import ../planning/layout { Swap }
 import ./bits { subsets }
 import ./rows { interleave, load, store }
 

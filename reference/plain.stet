@@ -1,7 +1,7 @@
 // The plain simulator that tests and the benchmark compare with. It makes one pass over the state
 // for each operation, and never reorders it. It must share no code with the engine.
-import /circuit/complex { Complex }
-import /circuit/operation { Operation }
+import ../circuit/complex { Complex }
+import ../circuit/operation { Operation }
 
 pub fn run(edit state: [Complex], operations: [Operation]) {
   for operation in operations {

@@ -1,10 +1,10 @@
 // States and circuits for tests and the benchmark.
 import math { tau }
 import random { Rng }
-import /circuit/complex { Complex, one, zero }
-import /circuit/operation { Operation }
-import /gates
-import /planning/layout { Swap }
+import ../circuit/complex { Complex, one, zero }
+import ../circuit/operation { Operation }
+import ../gates
+import ../planning/layout { Swap }
 import ./plain
 
 // Its norm is 1.

@@ -4,9 +4,9 @@ import math { tau }
 import qubits { Complex, State, Swap }
 import random { Rng }
 import qubits/gates
-import /engine/reorder { swap_positions }
-import /reference/plain
-import /reference/samples
+import ../engine/reorder { swap_positions }
+import ../reference/plain
+import ../reference/samples
 
 fn main() {
   var rng = random.new(7)
