@@ -3,7 +3,7 @@
 ## Open questions
 - **Is a control qubit "needed"?** The spec doesn't say. Here an operation needs only the qubits whose values it mixes. Controls and the targets of diagonal gates work as well in any position, so they aren't moved.
 - **Which operations are there?** The spec names none. Here it's any matrix on one or two qubits, with any number of controls. There's no measurement.
-- **What's the tolerance?** The spec leaves it to be stated. It's 1e-14 for each operation, times the state's norm, as a Euclidean distance. It's stated only for unitary gates.
+- **What's the tolerance?** The spec leaves it to be stated. It's a Euclidean distance of 1e-14 for each operation, and is stated only for unitary gates on a state of norm 1.
 
 ## Rules that must always hold
 1. Reordering never changes a single bit of any number in my state.
@@ -13,3 +13,11 @@
 5. My final state agrees with a plain simulator's, within the tolerance.
 6. The counts say how much data really moved.
 7. If one of my operations is refused, my state is left as it was.
+
+## Other rules
+- Of low qubits that are needed equally late, or never again, the one in the highest position is moved out.
+- Looking ahead stops at the end of the list that one call is given.
+- Matrices needn't be unitary, and a state needn't have norm 1. Nothing is ever renormalized.
+- A matrix counts as diagonal only if its other entries are exactly 0.
+- The counts cover reordering, including the way back, and not what gates read and write. A swap gate is a gate like any other.
+- Asking for an amplitude or a qubit's position that isn't in the state is a caller's mistake, and panics.

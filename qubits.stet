@@ -31,8 +31,8 @@ pub type QubitCount = Int where 0 <= it <= 55
 // With this many low positions, a block takes 512 KB, which suits a core's second-level cache.
 pub const default_low_count = 15
 
-// After n unitary operations, the Euclidean distance from a plain simulator's state is at most
-// n times this, times the state's norm.
+// After k unitary operations on a state of norm 1, the Euclidean distance from a plain simulator's
+// state is at most k times this.
 pub const tolerance_per_operation = 1e-14
 
 const bytes_per_amplitude = 16
