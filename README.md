@@ -22,7 +22,7 @@ For a longer example, `stet build demo/main.stet -o tmp/demo && tmp/demo` draws 
 | Call | What it does |
 |-|-|
 | `simulate(amplitudes, operations)` | Takes a list of `Complex`, and returns the final list and the counts. It works on a copy. |
-| `State.zero(n)`, `State.of(amplitudes)` | Makes a state that's changed in place. It takes 16 × 2^n bytes, and there's no second copy. |
+| `State.zero(n)`, `State.of(amplitudes)` | Makes a state that's changed in place. It takes 16 × 2^n bytes, and running it needs no second copy. |
 | `State.from_parts(floats)` | Takes over a list of alternating real and imaginary parts. |
 | `state.run(operations)` | Applies the operations, restores the original order, and returns the `Counts`. |
 | `state.apply(operations)`, `state.restore()` | The two halves of `run`, for a circuit that comes in batches. |
