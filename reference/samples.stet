@@ -98,3 +98,44 @@ pub fn layers(qubit_count: Size, depth: Size) -> List<Operation> {
   for qubit in 1..qubit_count { layer.push(gates.cx(qubit - 1, qubit)) }
   layer.repeat(depth)
 }
+
+// One time step of a spin chain in a transverse field.
+pub fn spin_step(qubit_count: Size) -> List<Operation> {
+  var operations = List<Operation>()
+  for qubit in 1..qubit_count { operations.push(gates.rzz(qubit - 1, qubit, 0.2)) }
+  for qubit in 0..qubit_count { operations.push(gates.rx(qubit, 0.3)) }
+  operations
+}
+
+// Each layer has a Y and a Z rotation by random angles on each qubit, and then CX along the chain.
+pub fn variational(edit rng: Rng, qubit_count: Size, depth: Size) -> List<Operation> {
+  var operations = List<Operation>()
+  for _ in 0..depth {
+    for qubit in 0..qubit_count {
+      operations.push(gates.ry(qubit, tau * rng.float()))
+      operations.push(gates.rz(qubit, tau * rng.float()))
+    }
+
+    for qubit in 1..qubit_count { operations.push(gates.cx(qubit - 1, qubit)) }
+  }
+
+  operations
+}
+
+// Each layer pairs up the qubits at random, and has a random unitary gate on each pair.
+pub fn random_pairs(edit rng: Rng, qubit_count: Size, depth: Size) -> List<Operation> {
+  var operations = List<Operation>(), qubits = List.filled_by(qubit_count, qubit => qubit)
+  for _ in 0..depth {
+    rng.shuffle(edit qubits)
+    for pair in 0..qubit_count / 2 {
+      var pieces = List<Operation>()
+      for _ in 0..4 {
+        pieces.append(random_turn(edit rng, 0) + random_turn(edit rng, 1) + [gates.cx(0, 1)])
+      }
+
+      operations.push(gates.two_qubit(qubits[2 * pair], qubits[2 * pair + 1], matrix_of<4>(pieces)))
+    }
+  }
+
+  operations
+}
