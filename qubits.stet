@@ -7,8 +7,10 @@
 
 pub module
 
+import parallel
 import ./circuit/complex
 import ./circuit/operation { check_all }
+import ./engine/locator { Locator }
 import ./engine/reorder { swap_positions }
 import ./engine/steps { need_of, run_stage }
 import ./planning/layout { Layout }
@@ -36,6 +38,10 @@ pub const default_low_count = 15
 pub const tolerance_per_operation = 1e-14
 
 const bytes_per_amplitude = 16
+const parts_per_page = 512
+
+// Filling or copying less than this isn't worth a thread.
+const parts_per_thread = 1 << 18
 
 // The length of a list that isn't a state of any number of qubits.
 pub data BadLength { length: Size }
@@ -84,18 +90,31 @@ pub fn plan(
 }
 
 // A state that's changed in place, and knows where each of its qubits is.
-pub type State { parts: List<F64>, order: Layout }
+pub type State { parts: List<F64>, order: Layout, locator: Locator }
+
+fn State.in_order(take parts: List<F64>, qubit_count: Size) -> State {
+  order = Layout.new(qubit_count)
+  State { parts, locator: Locator.new(order), order }
+}
 
 // The state in which every qubit is 0.
 pub fn State.zero(qubit_count: QubitCount) -> State {
   var parts = List.filled(2 << qubit_count, 0.0)
+
+  // A new page of memory that's read before it's written costs two faults, so write to each first.
+  if parts.size > parts_per_thread {
+    parts.parallel_chunks(parts_per_thread, (_, edit chunk) => {
+      for at in 0..chunk.size by parts_per_page { chunk[at] = 0.0 }
+    })
+  }
+
   parts[0] = 1.0
-  State { parts, order: Layout.new(qubit_count) }
+  State.in_order(parts, qubit_count)
 }
 
 pub fn State.of(amplitudes: [Complex]) -> State fails BadLength {
   if not amplitudes.size.is_power_of_two() { fail BadLength { length: amplitudes.size } }
-  State.from_parts(List.filled_by(2 * amplitudes.size, at => {
+  State.from_parts(fill(2 * amplitudes.size, at => {
     if at % 2 == 0 { amplitudes[at / 2].re } else { amplitudes[at / 2].im }
   }))
 }
@@ -103,8 +122,8 @@ pub fn State.of(amplitudes: [Complex]) -> State fails BadLength {
 // Takes each amplitude's real part followed by its imaginary part, with no copy.
 pub fn State.from_parts(take parts: List<F64>) -> State fails BadLength {
   if parts.size < 2 or not parts.size.is_power_of_two() { fail BadLength { length: parts.size } }
-  order = Layout.new((parts.size / 2).trailing_zeros())
-  State { parts, order }
+  qubit_count = (parts.size / 2).trailing_zeros()
+  State.in_order(parts, qubit_count)
 }
 
 pub fn State.qubit_count(self) -> Size { @order.qubit_count() }
@@ -121,23 +140,18 @@ pub fn State.position_of(self, qubit: Int) -> Size {
 pub fn State.stored_parts(self) -> [F64] { @parts }
 
 // `index` is in the original order, wherever the qubits are now.
-pub fn State.amplitude(self, index: Int) -> Complex {
+pub inline fn State.amplitude(self, index: Int) -> Complex {
   require 0 <= index < @stored_parts().size / 2
 
-  var at = 0
-  for qubit, position in @order.position_of { at |= ((index >> qubit) & 1) << position }
-  @stored_amplitude(at)
+  at = @locator.place_of(index)
+  Complex { re: @parts[2 * at], im: @parts[2 * at + 1] }
 }
 
 // Returns a copy in the original order, wherever the qubits are now.
-pub fn State.amplitudes(self) -> List<Complex> {
-  size = @parts.size / 2
-  if @order.qubit_at.is_sorted() { return List.filled_by(size, at => @stored_amplitude(at)) }
-  List.filled_by(size, index => @amplitude(index))
-}
+pub fn State.amplitudes(self) -> List<Complex> { fill(@parts.size / 2, index => @amplitude(index)) }
 
-fn State.stored_amplitude(self, at: Int) -> Complex {
-  Complex { re: @parts[2 * at], im: @parts[2 * at + 1] }
+inline fn fill<T>(size: Size, item: pure fn(Int) -> T) -> List<T> {
+  if size > parts_per_thread { parallel.filled_by(size, item) } else { List.filled_by(size, item) }
 }
 
 // Applies the operations, and leaves the state in the original order.
@@ -169,6 +183,7 @@ pub fn State.apply(
     run_stage(edit @parts, operations[stage.start..stage.end], @order, low_count)
   }
 
+  if counts.passes > 0 { @locator = Locator.new(@order) }
   counts
 }
 
@@ -177,6 +192,7 @@ pub fn State.restore(edit self) -> Counts {
   claim @order.is_original() and result.passes <= 2
 
   [first, second] = @order.restore()
+  @locator = Locator.new(@order)
   counts = make_pass(edit @parts, first)
   counts.plus(make_pass(edit @parts, second))
 }
