@@ -9,7 +9,7 @@ pub module
 
 import parallel
 import ./circuit/complex
-import ./circuit/operation { check_all }
+import ./circuit/operation { check_all, named_by }
 import ./engine/locator { Locator }
 import ./engine/reorder { swap_positions }
 import ./engine/steps { need_of, run_stage }
@@ -86,7 +86,7 @@ pub fn plan(
 ) -> List<Stage> fails BadOperation {
   check_all(operations, qubit_count)
   var order = Layout.new(qubit_count)
-  planner.plan(edit order, operations.map(need_of), low_count)
+  planner.plan(edit order, operations.map(need_of), operations.map(named_by), low_count)
 }
 
 // A state that's changed in place, and knows where each of its qubits is.
@@ -177,10 +177,13 @@ pub fn State.apply(
 
   check_all(operations, @qubit_count())
   var counts = Counts {}, final_order = copy @order
-  for stage in planner.plan(edit final_order, operations.map(need_of), low_count) {
+  stages =
+    planner.plan(edit final_order, operations.map(need_of), operations.map(named_by), low_count)
+  for at, numbers in planner.operations_by_stage(stages) {
+    stage = stages[at]
     counts = counts.plus(make_pass(edit @parts, stage.swaps))
     for pair in stage.swaps { @order.swap(pair) }
-    run_stage(edit @parts, operations[stage.start..stage.end], @order, low_count)
+    run_stage(edit @parts, operations, numbers, @order, low_count)
   }
 
   if counts.passes > 0 { @locator = Locator.new(@order) }

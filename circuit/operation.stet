@@ -45,11 +45,34 @@ pub fn check_all(operations: [Operation], qubit_count: Size) fails BadOperation 
   }
 }
 
+// The targets and controls, with qubit q as the bit `1 << q`. The operation has to be checked
+// first.
+pub fn named_by(operation: Operation) -> Size {
+  var named: Size = 0
+  operation.each_qubit(qubit => { named |= 1 << qubit })
+  named
+}
+
+inline fn Operation.each_qubit<E>(self, visit: fn(Int) fails E) fails E {
+  match @gate {
+    :one(target, _) => visit(target)
+    :two(first, second, _) => {
+      visit(first)
+      visit(second)
+    }
+  }
+
+  for control in @controls { visit(control) }
+}
+
 fn Operation.mistake(self, qubit_count: Size) -> Mistake? {
-  qubits = @gate.targets() + @controls
-  for at, qubit in qubits {
-    if qubit < 0 or qubit >= qubit_count { return :no_such_qubit(qubit) }
-    if qubits[..at].has(qubit) { return :repeated_qubit(qubit) }
+  var named = 0
+  @each_qubit(qubit => {
+    if qubit < 0 or qubit >= qubit_count { fail Mistake.no_such_qubit(qubit) }
+    if (named >> qubit) % 2 == 1 { fail Mistake.repeated_qubit(qubit) }
+    named |= 1 << qubit
+  }) catch mistake {
+    return mistake
   }
 
   // One NaN, as from a bad angle, would spread through the whole state.

@@ -15,5 +15,5 @@ test "the demo draws each step, and then the counts" {
   text = stdout.out.utf8_lossy()
   expect text.lines().size == step_count + 2
   expect text.starts_with("················██················\n")
-  expect text.ends_with("26 swaps in 25 passes moved 26,738,688 bytes.\n")
+  expect text.ends_with("32 swaps in 16 passes moved 25,165,824 bytes.\n")
 }

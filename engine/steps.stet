@@ -23,11 +23,18 @@ fn is_diagonal<n>(matrix: [[Complex; n]; n]) -> Bool {
   }
 }
 
-// Each qubit that the operations need has to be in a low position.
-pub fn run_stage(edit parts: [F64], operations: [Operation], layout: Layout, low_count: LowCount) {
+// Runs the operations that have these numbers. Each qubit that they need has to be in a low
+// position.
+pub fn run_stage(
+  edit parts: [F64],
+  operations: [Operation],
+  numbers: [Size],
+  layout: Layout,
+  low_count: LowCount,
+) {
   require parts.size.is_power_of_two(), parts.size.trailing_zeros() == layout.qubit_count() + 1
 
-  steps = operations.flat_map(operation => steps_of(operation, layout))
+  steps = numbers.flat_map(number => steps_of(operations[number], layout))
   block_size = 2 << min(low_count, layout.qubit_count())
   parts.parallel_chunks(block_size, (start, edit block) => run_block(edit block, start, steps))
 }

@@ -22,7 +22,8 @@ test "a stage agrees with the plain simulator, for each size of block" (seed: u3
       })
 
       var parts = start.flat_map(amplitude => [amplitude.re, amplitude.im])
-      run_stage(edit parts, operations, Layout.new(qubit_count), low_count)
+      numbers = List.filled_by(operations.size, number => Size(number))
+      run_stage(edit parts, operations, numbers, Layout.new(qubit_count), low_count)
       found = parts.chunks(2).map(two => Complex { re: two[0], im: two[1] })
       expect plain.distance(found, plain.simulate(start, operations)) < 1e-14
     }

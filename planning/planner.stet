@@ -1,4 +1,4 @@
-// Decides which qubits to move, and when. It sees only which qubits each operation needs.
+// Decides which qubits to move, and when. It sees only which qubits each operation needs and names.
 import ./layout { Layout, Swap }
 
 // How many positions count as low. An operation can need two of them at once.
@@ -15,22 +15,51 @@ pub fn Need.has(self, qubit: Int) -> Bool {
   }
 }
 
-// Make the swaps, all in one pass, and then run the operations in `start..end`. The first swap
-// moves out the low qubit that's needed latest, the second the next latest, and so on.
-pub data Stage { swaps: List<Swap>, start: Size, end: Size }
+// A set of qubits, in which qubit q is the bit `1 << q`.
+pub type Qubits = Size
 
-// Divides the operations into stages, and leaves the layout as it will be after the last.
-pub fn plan(edit layout: Layout, needs: [Need], low_count: LowCount) -> List<Stage> {
+fn Need.qubits(self) -> Qubits {
+  match self {
+    :nothing => 0
+    :one(target) => 1 << target
+    :two(first, second) => (1 << first) | (1 << second)
+  }
+}
+
+// Make the swaps, all in one pass. Then run the operations in `start..end`, except those that an
+// earlier stage ran, and then those in `early`, which come after `end`. The first swap moves out
+// the low qubit that's needed latest, the second the next latest, and so on.
+pub data Stage { swaps: List<Swap>, start: Size, end: Size, early: List<Size> = [] }
+
+// How far past a stage's end to look for operations to run early, so that planning takes linear
+// time.
+const early_window = 4096
+
+// Divides the operations into stages, and leaves the layout as it will be after the last. `named`
+// has each operation's targets and controls.
+pub fn plan(
+  edit layout: Layout,
+  take needs: List<Need>,
+  named: [Qubits],
+  low_count: LowCount,
+) -> List<Stage> {
+  require named.size == needs.size
   claim layout.qubit_count() == (old layout).qubit_count()
-  claim covers(result, needs.size)
+  claim covers(result, named.size)
   claim terminates
 
-  var stages = List<Stage>(), start: Size = 0
+  var stages = List<Stage>(), start: Size = 0, has_run = List.filled(needs.size, false)
   var next_uses: List<Size> = List.filled(layout.qubit_count(), 0)
   while start < needs.size {
     decreases needs.size - start
 
-    stage = plan_stage(edit layout, edit next_uses, needs, start, low_count)
+    var stage = plan_stage(edit layout, edit next_uses, needs, start, low_count)
+    stage.early = find_early(needs, named, has_run, stage.end, low_qubits(layout, low_count))
+    for at in stage.early {
+      needs[at] = :nothing
+      has_run[at] = true
+    }
+
     start = stage.end
     stages.push(stage)
   }
@@ -38,7 +67,52 @@ pub fn plan(edit layout: Layout, needs: [Need], low_count: LowCount) -> List<Sta
   stages
 }
 
-// Each operation before `end` is in exactly one stage, in order, and no stage is empty.
+fn low_qubits(layout: Layout, low_count: LowCount) -> Qubits {
+  layout.qubit_at.first_items(low_count).sum(qubit => 1 << qubit)
+}
+
+// Returns the operations from `end` on that need only low qubits, and can pass all of those that
+// have to wait. Two operations can change places if neither needs a qubit that the other names.
+fn find_early(
+  needs: [Need],
+  named: [Qubits],
+  has_run: [Bool],
+  end: Size,
+  low: Qubits,
+) -> List<Size> {
+  var early = List<Size>(), free_to_need: Qubits = low, needed_first: Qubits = 0
+  for at in end..min(needs.size, end + early_window) {
+    if free_to_need == 0 { break }
+    if has_run[at] { continue }
+    needed = needs[at].qubits()
+    if (needed & ~free_to_need) == 0 and (named[at] & needed_first) == 0 {
+      early.push(at)
+    } else {
+      free_to_need &= ~named[at]
+      needed_first |= needed
+    }
+  }
+
+  early
+}
+
+// Returns the numbers of the operations that each stage runs, in the order that it runs them.
+pub fn operations_by_stage(stages: [Stage]) -> List<List<Size>> {
+  var has_run = List.filled(stages.last()?.end else 0, false)
+  stages.map(stage => {
+    var numbers = List<Size>()
+    numbers.reserve(stage.end - stage.start + stage.early.size)
+    for at in stage.start..stage.end {
+      if not has_run[at] { numbers.push(at) }
+    }
+
+    for at in stage.early { has_run[at] = true }
+    numbers.extend(stage.early)
+    numbers
+  })
+}
+
+// Each operation before `end` is in exactly one stage's range, in order, and no range is empty.
 spec fn covers(stages: [Stage], end: Int) -> Bool {
   end == (if stages.is_empty() { 0 } else { stages[stages.size - 1].end })
     and every at, stage in stages {

@@ -1,9 +1,29 @@
 type Qubit = Int where 0 <= it < 6
 type FewLow = Int where 2 <= it <= 7
 
-fn need_of(pair: (Qubit, Qubit)?) -> Need {
-  (first, second) = pair else return :nothing
-  if first == second { :one(first) } else { :two(first, second) }
+// An operation's need, and the qubits that it names without needing them.
+data Sketch { need: Need, controls: List<Int> = [] }
+
+fn sketch_of(drawn: ((Qubit, Qubit)?, Qubit?)) -> Sketch {
+  controls: List<Int> = if drawn.1 is some(control) { [control] } else { [] }
+  (first, second) = drawn.0 else return Sketch { need: :nothing, controls }
+  Sketch { need: if first == second { :one(first) } else { :two(first, second) }, controls }
+}
+
+fn plan_sketches(edit layout: Layout, sketches: [Sketch], low_count: LowCount) -> List<Stage> {
+  named = sketches.map(sketch => {
+    Size(Set.of(names(sketch.need) + sketch.controls).keys().sum(qubit => 2.pow(qubit)))
+  })
+
+  plan(edit layout, sketches.map(sketch => sketch.need), named, low_count)
+}
+
+fn plan_needs(edit layout: Layout, needs: [Need], low_count: LowCount) -> List<Stage> {
+  plan_sketches(edit layout, needs.map(need => Sketch { need }), low_count)
+}
+
+fn disturbs(sketch: Sketch, other: Sketch) -> Bool {
+  names(sketch.need).any(qubit => other.controls.has(qubit) or names(other.need).has(qubit))
 }
 
 // The model's own reading of a need, which shares nothing with the planner's.
@@ -20,11 +40,14 @@ fn wait_for(qubit: Int, upcoming: [Need]) -> Int {
 }
 
 // Replays a plan on a plain list, and checks each decision in it.
-fn check_plan(needs: [Need], low_count: LowCount) {
+fn check_plan(sketches: [Sketch], low_count: LowCount) {
   var layout = Layout.new(6), order: List<Size> = [0, 1, 2, 3, 4, 5], done = 0
-  for stage in plan(edit layout, needs, low_count) {
-    expect stage.start == done
-    upcoming = needs[done..]
+  var waiting = List.filled_by(sketches.size, number => number)
+  stages = plan_sketches(edit layout, sketches, low_count)
+  for at, numbers in operations_by_stage(stages) {
+    stage = stages[at]
+    expect stage.start == done and waiting.first() == done
+    upcoming = waiting.map(number => sketches[number].need)
     var used = Set<Size>()
     for pair in stage.swaps {
       expect pair.low < low_count <= pair.high
@@ -37,47 +60,69 @@ fn check_plan(needs: [Need], low_count: LowCount) {
 
     expect used.size == 2 * stage.swaps.size
     expect stage.swaps.sorted_by(pair => pair.low).is_sorted_by(pair => pair.high)
-    for qubit in needs[done..stage.end].flat_map(names) {
-      expect order.first_items(low_count).has(qubit)
+
+    // No order could have made the stage's range longer.
+    if stage.end < sketches.size {
+      through_end = upcoming[..waiting.count(number => number <= stage.end)]
+      expect Set.of(through_end.flat_map(names)).size > low_count
     }
 
-    // No order could have made the stage longer, so no plan has fewer stages.
-    if stage.end < needs.size {
-      expect Set.of(needs[done..stage.end + 1].flat_map(names)).size > low_count
+    // Each operation runs once, on low qubits, and passes only those that it has no effect on.
+    for number in numbers {
+      sketch = sketches[number]
+      expect names(sketch.need).all(qubit => order.first_items(low_count).has(qubit))
+      place = waiting.find(number) else panic("an operation ran twice")
+      for passed in waiting[..place] {
+        expect not disturbs(sketch, sketches[passed]) and not disturbs(sketches[passed], sketch)
+      }
+
+      waiting.remove(place)
     }
 
     done = stage.end
   }
 
-  expect done == needs.size and layout.qubit_at == order
+  expect done == sketches.size and waiting.is_empty() and layout.qubit_at == order
 }
 
-test "the qubit moved out is the one needed latest" (pairs: List<(Qubit, Qubit)?>, low: FewLow) {
-  check_plan(pairs.map(need_of), low)
+test "the qubit moved out is the one needed latest" (
+  drawn: List<((Qubit, Qubit)?, Qubit?)>,
+  low: FewLow,
+) {
+  check_plan(drawn.map(sketch_of), low)
 }
 
 test "every short run of one-qubit operations is planned well" {
   for number in 0..6.pow(4) {
-    check_plan(List.filled_by(4, at => Need.one(number / 6.pow(at) % 6)), 2)
+    check_plan(List.filled_by(4, at => Sketch { need: :one(number / 6.pow(at) % 6) }), 2)
   }
 }
 
 test "a qubit that's needed later makes way, and comes back" {
   var layout = Layout.new(3)
-  expect plan(edit layout, [:one(2), :one(1), :one(0), :one(2)], 2) == [
+  expect plan_needs(edit layout, [:one(2), :one(1), :one(0), :two(0, 2)], 2) == [
     Stage { swaps: [Swap { low: 0, high: 2 }], start: 0, end: 2 },
     Stage { swaps: [Swap { low: 1, high: 2 }], start: 2, end: 4 },
   ]
 }
 
+test "an operation runs early while its qubit is low, which saves a stage" {
+  var layout = Layout.new(4)
+  expect plan_needs(edit layout, [:two(0, 1), :two(2, 3), :one(0)], 2) == [
+    Stage { swaps: [], start: 0, end: 1, early: [2] },
+    Stage { swaps: [Swap { low: 1, high: 3 }, Swap { low: 0, high: 2 }], start: 1, end: 3 },
+  ]
+}
+
 test "of qubits that are never needed again, the highest is moved out" {
   var layout = Layout.new(4)
-  _ = plan(edit layout, [:one(3)], 3)
+  _ = plan_needs(edit layout, [:one(3)], 3)
   expect layout.qubit_at == [0, 1, 3, 2]
 }
 
 test "nothing moves unless it's needed" {
   var layout = Layout.new(4)
-  expect plan(edit layout, [], 2).is_empty()
-  expect plan(edit layout, [:nothing, :two(1, 0)], 2) == [Stage { swaps: [], start: 0, end: 2 }]
+  expect plan_needs(edit layout, [], 2).is_empty()
+  expect plan_needs(edit layout, [:nothing, :two(1, 0)], 2)
+    == [Stage { swaps: [], start: 0, end: 2 }]
 }

@@ -72,7 +72,7 @@ test "the counts add up the planned swaps, and the way back" (seed: u32, low: Fe
 test "a small circuit, worked by hand" {
   operations = [gates.x(2), gates.x(1), gates.x(0), gates.x(2)]
   expect qubits.plan(3, operations, low_count: 2) == [
-    Stage { swaps: [Swap { low: 0, high: 2 }], start: 0, end: 2 },
+    Stage { swaps: [Swap { low: 0, high: 2 }], start: 0, end: 2, early: [3] },
     Stage { swaps: [Swap { low: 1, high: 2 }], start: 2, end: 4 },
   ]
 
