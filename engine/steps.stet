@@ -17,7 +17,7 @@ pub fn need_of(operation: Operation) -> Need {
   }
 }
 
-fn is_diagonal<n>(matrix: [[Complex; n]; n]) -> Bool {
+pub fn is_diagonal<n>(matrix: [[Complex; n]; n]) -> Bool {
   every row in 0..n {
     every column in 0..n { row == column or matrix[row][column] == zero }
   }

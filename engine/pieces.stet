@@ -1,0 +1,144 @@
+// Breaks operations into *pieces*, which are simple enough for several to share one sweep over a
+// block. Most gates on one qubit are a turn between two phases.
+import ../circuit/complex { Complex, one, zero }
+import ../circuit/operation { Matrix2, Matrix4, Operation, named_by }
+import ../planning/planner { Qubits }
+import ./steps { is_diagonal }
+import ./sweeps { Turn }
+
+// A diagonal gate on one or two qubits. `first` is bit 0 of a factor's number, and `second` is bit
+// 1, or is empty.
+pub data Phase { first: Qubits, second: Qubits = 0, factors: [Complex; 4] }
+
+pub fn Phase.qubits(self) -> Qubits { @first | @second }
+
+// The factor for amplitudes in which just these qubits are 1.
+pub inline fn Phase.factor_at(self, ones: Qubits) -> Complex {
+  @factors[Int((ones & @first) != 0) + 2 * Int((ones & @second) != 0)]
+}
+
+pub type Kind =
+  | phase(Phase)
+  // The turn, and then the factor. If the Bool is true, an X gate follows too.
+  | turn(Turn, Complex, Bool)
+  // An X gate, with at most two controls.
+  | flip
+  // Any other operation, by its number. It gets a sweep of its own.
+  | whole(Size)
+
+// Two pieces can change places unless one of them changes a qubit that the other changes or reads.
+pub data Piece { changes: Qubits, reads: Qubits, kind: Kind }
+
+pub fn Piece.of(phase: Phase) -> Piece {
+  Piece { changes: 0, reads: phase.qubits(), kind: :phase(phase) }
+}
+
+fn flip(target: Qubits, controls: Qubits) -> Piece {
+  Piece { changes: target, reads: controls, kind: :flip }
+}
+
+const most_flip_controls = 2
+
+pub fn add_pieces(edit pieces: List<Piece>, operation: Operation, number: Size) {
+  named = named_by(operation)
+  (targets, is_added) = match operation.gate {
+    :one(target, matrix) => (1 << target, add_one(edit pieces, 1 << target, named, matrix))
+    :two(first, second, matrix) => {
+      is_added = add_two(edit pieces, 1 << first, 1 << second, named, matrix)
+      ((1 << first) | (1 << second), is_added)
+    }
+  }
+
+  if not is_added {
+    pieces.push(Piece { changes: targets, reads: named & ~targets, kind: :whole(number) })
+  }
+}
+
+// Returns false, and adds nothing, if the gate has to stay whole.
+fn add_one(edit pieces: List<Piece>, target: Qubits, named: Qubits, matrix: Matrix2) -> Bool {
+  controls = named & ~target
+  if is_diagonal(matrix) {
+    (at_zero, at_one) = (matrix[0][0], matrix[1][1])
+    if controls.count_ones() > 1 or not is_moderate(at_zero) or not is_moderate(at_one) {
+      return false
+    }
+
+    factors = if controls == 0 { [at_zero, at_one, one, one] } else { [one, one, at_zero, at_one] }
+    pieces.push(Piece.of(Phase { first: target, second: controls, factors }))
+    return true
+  }
+
+  if matrix == [[zero, one], [one, zero]] and controls.count_ones() <= most_flip_controls {
+    pieces.push(flip(target, controls))
+    return true
+  }
+
+  controls == 0 and add_turn(edit pieces, target, matrix)
+}
+
+const swap_matrix = [
+  [one, zero, zero, zero],
+  [zero, zero, one, zero],
+  [zero, one, zero, zero],
+  [zero, zero, zero, one],
+]
+
+// Returns false, and adds nothing, if the gate has to stay whole.
+fn add_two(
+  edit pieces: List<Piece>,
+  first: Qubits,
+  second: Qubits,
+  named: Qubits,
+  matrix: Matrix4,
+) -> Bool {
+  controls = named & ~(first | second)
+  factors = [matrix[0][0], matrix[1][1], matrix[2][2], matrix[3][3]]
+  if controls == 0 and is_diagonal(matrix) and factors.all(is_moderate) {
+    pieces.push(Piece.of(Phase { first, second, factors }))
+    return true
+  }
+
+  if controls.count_ones() >= most_flip_controls or matrix != swap_matrix { return false }
+  pieces.extend([flip(first, second), flip(second, first | controls), flip(first, second)])
+  true
+}
+
+// A unitary matrix is off by about this much after a few roundings.
+const rounding = 1e-15
+
+// Dividing each row by its diagonal entry leaves [[1, up], [down, 1]]. That works for any multiple
+// of a unitary matrix, once its larger entries have been flipped onto the diagonal.
+fn add_turn(edit pieces: List<Piece>, target: Qubits, matrix: Matrix2) -> Bool {
+  is_flipped = matrix[0][0].norm_squared() < matrix[0][1].norm_squared()
+  (top, bottom) = if is_flipped { (matrix[1], matrix[0]) } else { (matrix[0], matrix[1]) }
+  if not is_moderate(top[0]) or not is_moderate(bottom[1]) { return false }
+  (up, down) = (divide(top[1], top[0]), divide(bottom[0], bottom[1]))
+  if up.norm_squared() > 2.0 or down.norm_squared() > 2.0 { return false }
+
+  // A phase before the turn, and its inverse afterward, make both of those real.
+  size = if up.im == 0.0 { up.re } else { up.re.hypot(up.im) }
+  before = if up.im == 0.0 { one } else { up / size }
+  real_down = down * before
+  if real_down.im.abs() > rounding * real_down.re.abs() { return false }
+  after = divide(divide(bottom[1], before), top[0])
+
+  if before != one {
+    pieces.push(Piece.of(Phase { first: target, factors: [one, before, one, one] }))
+  }
+
+  turn = Turn { up: size, down: real_down.re }
+  pieces.push(Piece { changes: target, reads: 0, kind: :turn(turn, top[0], is_flipped) })
+  if bottom[1] != top[0] or before != one {
+    factors = if is_flipped { [after, one, one, one] } else { [one, after, one, one] }
+    pieces.push(Piece.of(Phase { first: target, factors }))
+  }
+
+  true
+}
+
+// Factors are multiplied together and divided, so those that are far from size 1 are left whole.
+fn is_moderate(factor: Complex) -> Bool { 0.25 <= factor.norm_squared() <= 4.0 }
+
+fn divide(top: Complex, bottom: Complex) -> Complex {
+  top * Complex { re: bottom.re, im: -bottom.im } / bottom.norm_squared()
+}
