@@ -10,6 +10,9 @@ pub data Pattern { mask: Size, value: Size }
 // How many neighboring parts are picked together, which limits the width of a row.
 fn Pattern.run_length(self, block: [F64]) -> Size { 1 << (@mask | block.size).trailing_zeros() }
 
+// The bits that tell apart the picked rows of four amplitudes.
+pub fn Pattern.free_rows(self, block: [F64]) -> Size { (block.size - 8) & ~@mask }
+
 inline fn Pattern.each_row(self, block_size: Size, lanes: Size, visit: fn(Size)) {
   value = @value
   each_subset((block_size - lanes) & ~@mask, free => visit(free | value))
@@ -96,7 +99,7 @@ inline fn Spread.times_plus<lanes>(self, row: [F64; lanes], plus: [F64; lanes]) 
 }
 
 // Swaps each amplitude's real and imaginary parts.
-inline fn cross<lanes>(row: [F64; lanes]) -> [F64; lanes] {
+pub inline fn cross<lanes>(row: [F64; lanes]) -> [F64; lanes] {
   var crossed = [0.0; lanes]
   for lane in 0..lanes { crossed[lane] = row[lane ^ 1] }
   crossed

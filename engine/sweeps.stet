@@ -1,2 +1,154 @@
+// The vector code that does the most work for each load and store. A *sweep* holds eight rows in
+// registers, which differ in three positions. It multiplies them by a table of factors, turns each
+// of the three qubits, multiplies by a second table, and stores the rows in any order.
+//
+// A row is four amplitudes, so positions 0 and 1 are its *lanes*. A sweep can't turn or flip the
+// qubits there, and `trade_lanes` takes them out.
+import ./kernels { Pattern, cross }
+import ./rows { load, store }
+
+pub const lane_count = 2
+pub const register_count = 3
+
+pub type Row = [F64; 8]
+
 // The matrix [[1, up], [down, 1]], which takes one multiply-add for each number in the state.
 pub data Turn { up: F64, down: F64 }
+
+pub data Sweep {
+  // Where each row is loaded and stored, counted in parts from the first.
+  sources: [Size; 8],
+  destinations: [Size; 8],
+  // Turn k mixes the rows whose numbers differ in bit k.
+  turns: [Turn; register_count],
+  turn_count: Size,
+  // Each amplitude's factor, before the turns and after them.
+  before: [Row; 8]?,
+  after: [Row; 8]?,
+}
+
+// The pattern picks the first of each eight rows.
+pub fn run_sweep(edit block: [F64], pattern: Pattern, sweep: Sweep) {
+  free = pattern.free_rows(block)
+  edit rest = block[pattern.value..]
+  match (sweep.before is none, sweep.after is none) {
+    (true, true) => sweep_rows<0, 0>(edit rest, free, sweep)
+    (false, true) => sweep_rows<1, 0>(edit rest, free, sweep)
+    (true, false) => sweep_rows<0, 1>(edit rest, free, sweep)
+    (false, false) => sweep_rows<1, 1>(edit rest, free, sweep)
+  }
+}
+
+// The sizes say which tables there are. Every address is worked out before the loop, since a store
+// whose address comes from memory holds up the loads behind it, and takes half as long again.
+simd fn sweep_rows<has_before, has_after>(edit block: [F64], free: Size, sweep: Sweep) {
+  require every row in 0..8 { free + sweep.sources[row] + 8 <= block.size }
+  require every row in 0..8 { free + sweep.destinations[row] + 8 <= block.size }
+
+  var before = [Factors.of([0.0; 8]); 8], after = [Factors.of([0.0; 8]); 8]
+  if sweep.before is some(table) {
+    for row in 0..8 { before[row] = Factors.of(table[row]) }
+  }
+
+  if sweep.after is some(table) {
+    for row in 0..8 { after[row] = Factors.of(table[row]) }
+  }
+
+  var at: Size = 0
+  for _ in 0..1 << free.count_ones() {
+    invariant at <= free
+
+    var rows = [[0.0; 8]; 8]
+    for row in 0..8 {
+      loaded = load<8>(block, at + sweep.sources[row])
+      rows[row] = if has_before == 1 { before[row].times(loaded) } else { loaded }
+    }
+
+    if sweep.turn_count > 0 { turn<1>(edit rows, sweep.turns[0]) }
+    if sweep.turn_count > 1 { turn<2>(edit rows, sweep.turns[1]) }
+    if sweep.turn_count > 2 { turn<4>(edit rows, sweep.turns[2]) }
+    for row in 0..8 {
+      done = if has_after == 1 { after[row].times(rows[row]) } else { rows[row] }
+      store(edit block, at + sweep.destinations[row], done)
+    }
+
+    at = (at - free) & free
+  }
+}
+
+inline fn turn<bit>(edit rows: [Row; 8], by: Turn) {
+  for row in 0..8 {
+    if (row & bit) == 0 {
+      (top, bottom) = (rows[row], rows[row | bit])
+      for lane in 0..8 { rows[row][lane] = bottom[lane].mul_add(by.up, top[lane]) }
+      for lane in 0..8 {
+        rows[row | bit][lane] = top[lane].mul_add(by.down, bottom[lane])
+      }
+    }
+  }
+}
+
+// A complex factor for each amplitude of a row. Each part is multiplied by `own`, and the other
+// part of the same amplitude by `crossed`.
+data Factors { own: Row, crossed: Row }
+
+inline fn Factors.of(parts: Row) -> Factors {
+  var own = [0.0; 8], imaginary = [0.0; 8], crossed = [0.0; 8]
+  for lane in 0..8 { own[lane] = parts[lane & 6] }
+  for lane in 0..8 { imaginary[lane] = parts[lane | 1] }
+  for lane in 0..8 {
+    crossed[lane] = imaginary[lane] * if lane % 2 == 0 { -1.0 } else { 1.0 }
+  }
+
+  Factors { own, crossed }
+}
+
+inline fn Factors.times(self, row: Row) -> Row {
+  others = cross(row)
+  var product = [0.0; 8]
+  for lane in 0..8 {
+    product[lane] = row[lane].mul_add(@own[lane], others[lane] * @crossed[lane])
+  }
+
+  product
+}
+
+// Swaps position 0 with the one whose bit is `first`, and position 1 with `second`'s. The pattern
+// picks the first of each four rows.
+pub fn trade_lanes(edit block: [F64], pattern: Pattern, first: Size, second: Size) {
+  trade_lane_rows(edit block, pattern.free_rows(block), first, second)
+}
+
+simd fn trade_lane_rows(edit block: [F64], free: Size, first: Size, second: Size) {
+  require free + first + second + 8 <= block.size
+
+  var at: Size = 0
+  for _ in 0..1 << free.count_ones() {
+    invariant at <= free
+
+    (a, b) = interleave<2>(load<8>(block, at), load<8>(block, at + first))
+    (c, d) = interleave<2>(load<8>(block, at + second), load<8>(block, at + first + second))
+    (top, lower) = interleave<4>(a, c)
+    (upper, bottom) = interleave<4>(b, d)
+    store(edit block, at, top)
+    store(edit block, at + first, upper)
+    store(edit block, at + second, lower)
+    store(edit block, at + first + second, bottom)
+    at = (at - free) & free
+  }
+}
+
+// Cuts each row into runs of n parts. The first result has the even runs of both rows, in turn, and
+// the second has the odd ones.
+inline fn interleave<n>(top: Row, bottom: Row) -> (Row, Row) {
+  var evens = [0.0; 8], odds = [0.0; 8]
+  for lane in 0..8 {
+    evens[lane] = if (lane & n) == 0 { top[lane] } else { bottom[lane ^ n] }
+  }
+
+  for lane in 0..8 {
+    odds[lane] = if (lane & n) == 0 { top[lane ^ n] } else { bottom[lane] }
+  }
+
+  (evens, odds)
+}
