@@ -23,3 +23,18 @@ test "subsets are the numbers with no bit outside the mask" {
   numbers: List<Size> = List.filled_by(64, number => number)
   expect subsets(mask) == numbers.filter(number => (number | mask) == mask)
 }
+
+// Visits the number of each bit that's set, in rising order.
+pub inline fn each_bit(mask: Size, visit: fn(Size)) {
+  var rest: Size = mask
+  for _ in 0..mask.count_ones() {
+    visit(rest.trailing_zeros())
+    rest &= rest - 1
+  }
+}
+
+test "the bits of a mask add up to it" (mask: u16) {
+  var total = 0
+  each_bit(mask, bit => { total += 1 << bit })
+  expect total == mask
+}
