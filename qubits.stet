@@ -12,7 +12,8 @@ import ./circuit/complex
 import ./circuit/operation { check_all, named_by }
 import ./engine/locator { Locator }
 import ./engine/reorder { swap_positions }
-import ./engine/steps { need_of, run_stage }
+import ./engine/stages { Runner }
+import ./engine/steps { need_of }
 import ./planning/layout { Layout }
 import ./planning/planner
 
@@ -176,14 +177,14 @@ pub fn State.apply(
   claim if fails { identical(self, old self) }
 
   check_all(operations, @qubit_count())
-  var counts = Counts {}, final_order = copy @order
+  var counts = Counts {}, final_order = copy @order, runner = Runner.new(low_count)
   stages =
     planner.plan(edit final_order, operations.map(need_of), operations.map(named_by), low_count)
   for at, numbers in planner.operations_by_stage(stages) {
     stage = stages[at]
     counts = counts.plus(make_pass(edit @parts, stage.swaps))
     for pair in stage.swaps { @order.swap(pair) }
-    run_stage(edit @parts, operations, numbers, @order, low_count)
+    runner.run_stage(edit @parts, operations, numbers, @order, is_last: at == stages.size - 1)
   }
 
   if counts.passes > 0 { @locator = Locator.new(@order) }

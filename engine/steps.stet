@@ -7,8 +7,11 @@
 import ../circuit/complex { Complex, one, zero }
 import ../circuit/operation { Matrix2, Matrix4, Operation }
 import ../planning/layout { Layout }
-import ../planning/planner { LowCount, Need }
+import ../planning/planner { Need, Qubits }
+import ./bits { each_bit, each_subset }
 import ./kernels { Pattern, mix, scale }
+import ./pieces { Phase }
+import ./sweeps { Sweep, run_sweep, trade_lanes }
 
 pub fn need_of(operation: Operation) -> Need {
   match operation.gate {
@@ -23,60 +26,79 @@ pub fn is_diagonal<n>(matrix: [[Complex; n]; n]) -> Bool {
   }
 }
 
-// Runs the operations that have these numbers. Each qubit that they need has to be in a low
-// position.
-pub fn run_stage(
-  edit parts: [F64],
-  operations: [Operation],
-  numbers: [Size],
-  layout: Layout,
-  low_count: LowCount,
-) {
-  require parts.size.is_power_of_two(), parts.size.trailing_zeros() == layout.qubit_count() + 1
+pub type Action =
+  | scale(Complex)
+  | mix_one([Size; 2], Matrix2)
+  | mix_two([Size; 4], Box<Matrix4>)
+  | sweep(Box<Sweep>)
+  | trade_lanes(Size, Size)
 
-  steps = numbers.flat_map(number => steps_of(operations[number], layout))
-  block_size = 2 << min(low_count, layout.qubit_count())
-  parts.parallel_chunks(block_size, (start, edit block) => run_block(edit block, start, steps))
-}
+pub data Step { pattern: Pattern, action: Action }
 
-type Action = scale(Complex) | mix_one([Size; 2], Matrix2) | mix_two([Size; 4], Matrix4)
-
-type Step { pattern: Pattern, action: Action }
-
-fn steps_of(operation: Operation, layout: Layout) -> List<Step> {
+// Adds the steps that run one operation by itself.
+pub fn add_steps(edit steps: List<Step>, operation: Operation, layout: Layout) {
   controls = operation.controls.sum(qubit => Int(bit_of(qubit, layout)))
-  targets = operation.gate.targets().sum(qubit => Int(bit_of(qubit, layout)))
-  pattern = Pattern { mask: controls | targets, value: controls }
   match operation.gate {
-    :one(_, matrix) => {
-      offsets: [Size; 2] = [0, targets]
-      if is_diagonal(matrix) { return diagonal_steps(pattern, offsets, matrix) }
-      [Step { pattern, action: :mix_one(offsets, matrix) }]
+    :one(target, matrix) => {
+      offsets: [Size; 2] = [0, bit_of(target, layout)]
+      add_gate(edit steps, controls, offsets, matrix, () => :mix_one(offsets, matrix))
     }
     :two(first, second, matrix) => {
-      offsets: [Size; 4] = [0, bit_of(first, layout), bit_of(second, layout), targets]
-      if is_diagonal(matrix) { return diagonal_steps(pattern, offsets, matrix) }
-      [Step { pattern, action: :mix_two(offsets, matrix) }]
+      (low, high) = (bit_of(first, layout), bit_of(second, layout))
+      offsets: [Size; 4] = [0, low, high, low | high]
+      add_gate(edit steps, controls, offsets, matrix, () => :mix_two(offsets, Box.of(matrix)))
     }
   }
+}
+
+inline fn add_gate<n>(
+  edit steps: List<Step>,
+  controls: Size,
+  offsets: [Size; n],
+  matrix: [[Complex; n]; n],
+  mixing: fn() -> Action,
+) {
+  mask = controls | offsets[n - 1]
+  if not is_diagonal(matrix) {
+    return steps.push(Step { pattern: Pattern { mask, value: controls }, action: mixing() })
+  }
+
+  for at, offset in offsets {
+    add_scale(edit steps, Pattern { mask, value: controls | offset }, matrix[at][at])
+  }
+}
+
+pub fn add_phase_steps(edit steps: List<Step>, phases: [Phase], layout: Layout) {
+  for phase in phases {
+    mask = bits_of(phase.qubits(), layout)
+    each_subset(phase.qubits(), ones => {
+      add_scale(edit steps, Pattern { mask, value: bits_of(ones, layout) }, phase.factor_at(ones))
+    })
+  }
+}
+
+fn add_scale(edit steps: List<Step>, pattern: Pattern, factor: Complex) {
+  if factor != one { steps.push(Step { pattern, action: :scale(factor) }) }
 }
 
 // The qubit's bit in the index of a part.
 fn bit_of(qubit: Int, layout: Layout) -> Size { 2 << layout.position_of[qubit] }
 
-fn diagonal_steps<n>(
-  pattern: Pattern,
-  offsets: [Size; n],
-  matrix: [[Complex; n]; n],
-) -> List<Step> {
-  var steps = List<Step>()
-  for at, offset in offsets {
-    if matrix[at][at] == one { continue }
-    picked = Pattern { ..pattern, value: pattern.value | offset }
-    steps.push(Step { pattern: picked, action: :scale(matrix[at][at]) })
-  }
+pub fn bits_of(qubits: Qubits, layout: Layout) -> Size {
+  var bits: Size = 0
+  each_bit(qubits, qubit => { bits |= bit_of(qubit, layout) })
+  bits
+}
 
-  steps
+pub fn lane_qubits(layout: Layout) -> Qubits {
+  (1 << layout.qubit_at[0]) | (1 << layout.qubit_at[1])
+}
+
+pub fn run_steps(edit parts: [F64], steps: [Step], block_positions: Size) {
+  if steps.is_empty() { return }
+  parts.parallel_chunks(2 << block_positions, (start, edit block) => {
+    run_block(edit block, start, steps)
+  })
 }
 
 fn run_block(edit block: [F64], start: Size, steps: [Step]) {
@@ -91,7 +113,9 @@ fn run_block(edit block: [F64], start: Size, steps: [Step]) {
       :scale(factor) if pattern.mask == 0 => common_factor = common_factor * factor
       :scale(factor) => scale(edit block, pattern, factor)
       :mix_one(offsets, matrix) => mix(edit block, pattern, offsets, matrix)
-      :mix_two(offsets, matrix) => mix(edit block, pattern, offsets, matrix)
+      :mix_two(offsets, matrix) => mix(edit block, pattern, offsets, matrix.value)
+      :sweep(sweep) => run_sweep(edit block, pattern, sweep.value)
+      :trade_lanes(first, second) => trade_lanes(edit block, pattern, first, second)
     }
   }
 

@@ -57,6 +57,30 @@ pub fn random_circuit(edit rng: Rng, qubit_count: Size, size: Size) -> List<Oper
   })
 }
 
+// The gates that have names, which are the ones that can share sweeps, on any qubits.
+pub fn named_gates(edit rng: Rng, qubit_count: Size, size: Size) -> List<Operation> {
+  require qubit_count >= 3
+
+  var qubits = List.filled_by(qubit_count, qubit => qubit)
+  List.filled_by(size, _ => {
+    rng.shuffle(edit qubits)
+    (first, second, angle) = (qubits[0], qubits[1], 2.0 * tau * rng.float())
+    match rng.below(14) {
+      0 => gates.h(first)
+      1 => gates.x(first)
+      2 => gates.y(first)
+      3 => gates.rx(first, angle)
+      4 => gates.ry(first, angle)
+      5 => gates.rz(first, angle)
+      6 | 7 => gates.rzz(first, second, angle)
+      8 | 9 => gates.phase(first, angle).controlled_by([second])
+      10 | 11 => gates.cx(first, second)
+      12 => gates.cx(first, second).controlled_by([qubits[2]])
+      else => gates.swap(first, second).controlled_by(qubits[2..2 + rng.below(2)])
+    }
+  })
+}
+
 fn random_turn(edit rng: Rng, qubit: Int) -> List<Operation> {
   [
     gates.rz(qubit, tau * rng.float()),

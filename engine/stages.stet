@@ -1,0 +1,55 @@
+// Runs the stages of one list of operations.
+import ../circuit/operation { Operation }
+import ../planning/layout { Layout }
+import ../planning/planner { LowCount }
+import ./pieces { Phase, Piece, add_pieces }
+import ./schedule { least_block_positions, schedule }
+import ./steps { Step, add_phase_steps, add_steps, run_steps }
+
+// The sizes that choose how the work is done. Tests pass small ones, to reach every path cheaply.
+pub data Sizes {
+  // On fewer qubits, it's quicker to run each gate by itself than to work out a schedule.
+  least_qubits: Size where it >= least_block_positions = 11,
+  // How many operations are scheduled together, which bounds the memory that their steps take.
+  batch: Size where it >= 1 = 1024,
+}
+
+// Phases can be put off from one stage to the next, so the state is only right after the last.
+pub type Runner { low_count: LowCount, sizes: Sizes, put_off: List<Phase> = [] }
+
+pub fn Runner.new(low_count: LowCount, sizes: Sizes = Sizes {}) -> Runner {
+  Runner { low_count, sizes }
+}
+
+// Runs the operations that have these numbers. Each qubit that they need has to be in a low
+// position.
+pub fn Runner.run_stage(
+  edit self,
+  edit parts: [F64],
+  operations: [Operation],
+  numbers: [Size],
+  layout: Layout,
+  is_last: Bool,
+) {
+  require parts.size.is_power_of_two(), parts.size.trailing_zeros() == layout.qubit_count() + 1
+
+  block_positions = min(max(@low_count, @sizes.least_qubits), layout.qubit_count())
+  for start in 0..numbers.size by @sizes.batch {
+    batch = numbers[start..].first_items(@sizes.batch)
+    var steps = List<Step>()
+    if layout.qubit_count() < @sizes.least_qubits {
+      for number in batch { add_steps(edit steps, operations[number], layout) }
+    } else {
+      var pieces = @put_off.map(Piece.of)
+      for number in batch { add_pieces(edit pieces, operations[number], number) }
+      scheduled = schedule(pieces, operations, layout, block_positions)
+      (steps, @put_off) = (take scheduled.steps, take scheduled.put_off)
+    }
+
+    if (is_last and start + batch.size == numbers.size) or @put_off.size > @sizes.batch {
+      add_phase_steps(edit steps, @put_off.take(), layout)
+    }
+
+    run_steps(edit parts, steps, block_positions)
+  }
+}

@@ -1,0 +1,61 @@
+import random
+import ../circuit/complex { Complex }
+import ../reference/plain
+import ../reference/samples
+import ./steps { need_of }
+
+// Runs the operations that need no high qubit, as two stages, and returns the distance from the
+// plain simulator's state.
+fn error_of(start: [Complex], circuit: [Operation], low_count: LowCount, sizes: Sizes) -> F64 {
+  qubit_count = start.size.trailing_zeros()
+  operations = circuit.filter(operation => {
+    every high in low_count..qubit_count { not need_of(operation).has(high) }
+  })
+
+  var parts = start.flat_map(amplitude => [amplitude.re, amplitude.im])
+  var runner = Runner.new(low_count, sizes)
+  numbers = List.filled_by(operations.size, number => Size(number))
+  (middle, layout) = (operations.size / 2, Layout.new(qubit_count))
+  runner.run_stage(edit parts, operations, numbers[..middle], layout, false)
+  runner.run_stage(edit parts, operations, numbers[middle..], layout, true)
+  found = parts.chunks(2).map(two => Complex { re: two[0], im: two[1] })
+  plain.distance(found, plain.simulate(start, operations))
+}
+
+test "a stage agrees with the plain simulator, for each size of block" (seed: u32) {
+  var rng = random.new(seed)
+  for qubit_count in 1..=6 {
+    for low_count in 2..=6 {
+      start = samples.random_state(edit rng, qubit_count)
+      operations = samples.random_circuit(edit rng, qubit_count, 20)
+      expect error_of(start, operations, low_count, Sizes {}) < 1e-14
+    }
+  }
+}
+
+test "so does a stage that's scheduled into sweeps" (seed: u32) {
+  var rng = random.new(seed)
+  qubit_count = rng.between(7, 9)
+  start = samples.random_state(edit rng, qubit_count)
+  operations = if rng.below(2) == 0 {
+    samples.random_circuit(edit rng, qubit_count, 40)
+  } else {
+    samples.named_gates(edit rng, qubit_count, 60)
+  }
+
+  sizes = Sizes { least_qubits: 7, batch: [3, 1024][rng.below(2)] }
+  expect error_of(start, operations, rng.between(6, 9), sizes) < 1e-14
+}
+
+test "so do the usual circuits" {
+  var rng = random.new(3)
+  operations = each(
+    samples.spin_step(9).repeat(4),
+    samples.fourier(9),
+    samples.variational(edit rng, 9, 4),
+    samples.random_pairs(edit rng, 9, 4),
+  )
+
+  start = samples.random_state(edit rng, 9)
+  expect error_of(start, operations, each(7, 9), Sizes { least_qubits: 7 }) < 1e-14
+}
