@@ -35,12 +35,14 @@ pub fn Draft.new(layout: Layout) -> Draft { Draft { lanes: lane_qubits(layout) }
 
 pub fn Draft.is_full(self) -> Bool { @registers.size == register_count }
 
-// Whether there's room for a piece that changes `target`, and for phases or controls on `read`.
+// Whether there's room for a piece that changes `target`, and for phases or controls on `others`.
 pub fn Draft.fits(self, target: Qubits, others: Qubits) -> Bool {
   in_registers = @in_registers | target
   in_registers.count_ones() <= register_count
     and ((@named | others) & ~(in_registers | @lanes)).count_ones() <= most_selectors
 }
+
+pub fn Draft.is_like(self, turn: Turn) -> Bool { turn.is_imaginary == @turns[0].is_imaginary }
 
 // Whether the sweep has to multiply after its turns in any case, so that more phases are free.
 pub fn Draft.ends_with_table(self) -> Bool {
@@ -53,7 +55,7 @@ pub fn Draft.add_before(edit self, phase: Phase) {
 }
 
 pub fn Draft.add_turn(edit self, target: Qubits, turn: Turn, factor: Complex) {
-  require @turn_count == @registers.size < register_count
+  require @turn_count == @registers.size < register_count, @turn_count == 0 or @is_like(turn)
 
   @hold(target)
   @turns[@turn_count] = turn

@@ -115,18 +115,12 @@ fn add_turn(edit pieces: List<Piece>, target: Qubits, matrix: Matrix2) -> Bool {
   (up, down) = (divide(top[1], top[0]), divide(bottom[0], bottom[1]))
   if up.norm_squared() > 2.0 or down.norm_squared() > 2.0 { return false }
 
-  // A phase before the turn, and its inverse afterward, make both of those real.
-  size = if up.im == 0.0 { up.re } else { up.re.hypot(up.im) }
-  before = if up.im == 0.0 { one } else { up / size }
-  real_down = down * before
-  if real_down.im.abs() > rounding * real_down.re.abs() { return false }
+  (before, turn) = as_turn(up, down) else return false
   after = divide(divide(bottom[1], before), top[0])
-
   if before != one {
     pieces.push(Piece.of(Phase { first: target, factors: [one, before, one, one] }))
   }
 
-  turn = Turn { up: size, down: real_down.re }
   pieces.push(Piece { changes: target, reads: 0, kind: :turn(turn, top[0], is_flipped) })
   if bottom[1] != top[0] or before != one {
     factors = if is_flipped { [after, one, one, one] } else { [one, after, one, one] }
@@ -134,6 +128,22 @@ fn add_turn(edit pieces: List<Piece>, target: Qubits, matrix: Matrix2) -> Bool {
   }
 
   true
+}
+
+// Returns a phase and a turn. The phase, the turn and the phase's inverse make [[1, up], [down,
+// 1]].
+fn as_turn(up: Complex, down: Complex) -> (Complex, Turn)? {
+  if up.im == 0.0 and down.im == 0.0 { return (one, Turn { up: up.re, down: down.re }) }
+  if up.re == 0.0 and down.re == 0.0 {
+    return (one, Turn { up: up.im, down: down.im, is_imaginary: true })
+  }
+
+  size = up.re.hypot(up.im)
+  if size == 0.0 { return none }
+  phase = up / size
+  real_down = down * phase
+  if real_down.im.abs() > rounding * real_down.re.abs() { return none }
+  (phase, Turn { up: size, down: real_down.re })
 }
 
 // Factors are multiplied together and divided, so those that are far from size 1 are left whole.

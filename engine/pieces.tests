@@ -15,7 +15,8 @@ fn meaning(piece: Piece, whole: Operation) -> List<Operation> {
     :whole(_) => [whole]
     :flip => [gates.x(target).controlled_by(members(piece.reads))]
     :turn(turn, factor, is_flipped) => {
-      turned = gates.one_qubit(target, [[factor, factor * turn.up], [factor * turn.down, factor]])
+      across = if turn.is_imaginary { factor * Complex { re: 0.0, im: 1.0 } } else { factor }
+      turned = gates.one_qubit(target, [[factor, across * turn.up], [across * turn.down, factor]])
       if is_flipped { [turned, gates.x(target)] } else { [turned] }
     }
     :phase(Phase { first, second, factors: [a, b, c, d] }) => {
@@ -77,10 +78,13 @@ fn kinds_of(operation: Operation) -> Text {
   names.join(" ")
 }
 
+const tilted = [[one, Complex { re: 0.3, im: 0.4 }], [Complex { re: -0.3, im: 0.4 }, one]]
+
 test kinds_of {
   gates.ry(0, 0.3)                                => "turn"
   gates.h(0)                                      => "turn phase"
-  gates.rx(0, 0.3)                                => "phase turn phase"
+  gates.rx(0, 0.3)                                => "turn"
+  gates.one_qubit(0, tilted)                      => "phase turn phase"
   gates.rzz(0, 1, 0.3)                            => "phase"
   gates.cz(0, 1)                                  => "phase"
   gates.swap(0, 1)                                => "flip flip flip"

@@ -163,7 +163,8 @@ fn Scheduler.add_turns(edit self, edit draft: Draft, lead: Size) {
     if draft.is_full() { break }
     piece = @queue.pieces[number]
     :turn(turn, factor, is_flipped) = piece.kind else continue
-    fits = number == lead or (number > lead and draft.fits(piece.changes, in_the_way))
+    fits = number == lead
+      or (number > lead and draft.is_like(turn) and draft.fits(piece.changes, in_the_way))
     if not fits or @is_kept_by_lanes(number) { continue }
     target = piece.changes
     draft.add_turn(target, turn, factor)

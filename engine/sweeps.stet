@@ -12,14 +12,15 @@ pub const register_count = 3
 
 pub type Row = [F64; 8]
 
-// The matrix [[1, up], [down, 1]], which takes one multiply-add for each number in the state.
-pub data Turn { up: F64, down: F64 }
+// The matrix [[1, up], [down, 1]], which takes one multiply-add for each number in the state. If
+// it's imaginary, as for a rotation about X, `up` and `down` are multiplied by i.
+pub data Turn { up: F64, down: F64, is_imaginary: Bool = false }
 
 pub data Sweep {
   // Where each row is loaded and stored, counted in parts from the first.
   sources: [Size; 8],
   destinations: [Size; 8],
-  // Turn k mixes the rows whose numbers differ in bit k.
+  // Turn k mixes the rows whose numbers differ in bit k. Either all are imaginary, or none is.
   turns: [Turn; register_count],
   turn_count: Size,
   // Each amplitude's factor, before the turns and after them.
@@ -31,17 +32,33 @@ pub data Sweep {
 pub fn run_sweep(edit block: [F64], pattern: Pattern, sweep: Sweep) {
   free = pattern.free_rows(block)
   edit rest = block[pattern.value..]
-  match (sweep.before is none, sweep.after is none) {
-    (true, true) => sweep_rows<0, 0>(edit rest, free, sweep)
-    (false, true) => sweep_rows<1, 0>(edit rest, free, sweep)
-    (true, false) => sweep_rows<0, 1>(edit rest, free, sweep)
-    (false, false) => sweep_rows<1, 1>(edit rest, free, sweep)
+  match (sweep.turn_count, sweep.turns[0].is_imaginary) {
+    (0, _) => choose_tables<0, 0>(edit rest, free, sweep)
+    (1, false) => choose_tables<1, 0>(edit rest, free, sweep)
+    (2, false) => choose_tables<2, 0>(edit rest, free, sweep)
+    (_, false) => choose_tables<3, 0>(edit rest, free, sweep)
+    (1, true) => choose_tables<1, 1>(edit rest, free, sweep)
+    (2, true) => choose_tables<2, 1>(edit rest, free, sweep)
+    (_, true) => choose_tables<3, 1>(edit rest, free, sweep)
   }
 }
 
-// The sizes say which tables there are. Every address is worked out before the loop, since a store
-// whose address comes from memory holds up the loads behind it, and takes half as long again.
-simd fn sweep_rows<has_before, has_after>(edit block: [F64], free: Size, sweep: Sweep) {
+inline fn choose_tables<turn_count, imaginary>(edit block: [F64], free: Size, sweep: Sweep) {
+  match (sweep.before is none, sweep.after is none) {
+    (true, true) => sweep_rows<turn_count, imaginary, 0, 0>(edit block, free, sweep)
+    (false, true) => sweep_rows<turn_count, imaginary, 1, 0>(edit block, free, sweep)
+    (true, false) => sweep_rows<turn_count, imaginary, 0, 1>(edit block, free, sweep)
+    (false, false) => sweep_rows<turn_count, imaginary, 1, 1>(edit block, free, sweep)
+  }
+}
+
+// Each shape of sweep gets a loop with no branches. Every address is worked out before the loop,
+// since a store whose address comes from memory holds up the loads behind it.
+simd fn sweep_rows<turn_count, imaginary, has_before, has_after>(
+  edit block: [F64],
+  free: Size,
+  sweep: Sweep,
+) {
   require every row in 0..8 { free + sweep.sources[row] + 8 <= block.size }
   require every row in 0..8 { free + sweep.destinations[row] + 8 <= block.size }
 
@@ -64,9 +81,9 @@ simd fn sweep_rows<has_before, has_after>(edit block: [F64], free: Size, sweep: 
       rows[row] = if has_before == 1 { before[row].times(loaded) } else { loaded }
     }
 
-    if sweep.turn_count > 0 { turn<1>(edit rows, sweep.turns[0]) }
-    if sweep.turn_count > 1 { turn<2>(edit rows, sweep.turns[1]) }
-    if sweep.turn_count > 2 { turn<4>(edit rows, sweep.turns[2]) }
+    if imaginary == 1 { cross_odd_rows(edit rows) }
+    for bit in 0..turn_count { turn<imaginary>(edit rows, 1 << bit, sweep.turns[bit]) }
+    if imaginary == 1 { cross_odd_rows(edit rows) }
     for row in 0..8 {
       done = if has_after == 1 { after[row].times(rows[row]) } else { rows[row] }
       store(edit block, at + sweep.destinations[row], done)
@@ -76,16 +93,38 @@ simd fn sweep_rows<has_before, has_after>(edit block: [F64], free: Size, sweep: 
   }
 }
 
-inline fn turn<bit>(edit rows: [Row; 8], by: Turn) {
+// Multiplying by i swaps an amplitude's parts, and negates one. Each turn mixes a row whose number
+// has an odd count of bits with one that doesn't, so swapping the odd rows once serves all three.
+inline fn cross_odd_rows(edit rows: [Row; 8]) {
+  for row in 0..8 {
+    if is_odd(row) { rows[row] = cross(rows[row]) }
+  }
+}
+
+inline fn is_odd(row: Size) -> Bool { ((row ^ (row >> 1) ^ (row >> 2)) & 1) == 1 }
+
+inline fn turn<imaginary>(edit rows: [Row; 8], bit: Size, by: Turn) {
+  require bit is 1 | 2 | 4
+
   for row in 0..8 {
     if (row & bit) == 0 {
       (top, bottom) = (rows[row], rows[row | bit])
-      for lane in 0..8 { rows[row][lane] = bottom[lane].mul_add(by.up, top[lane]) }
-      for lane in 0..8 {
-        rows[row | bit][lane] = top[lane].mul_add(by.down, bottom[lane])
-      }
+      rows[row] = add_multiple<imaginary>(top, by.up, bottom, is_odd(row))
+      rows[row | bit] = add_multiple<imaginary>(bottom, by.down, top, not is_odd(row))
     }
   }
+}
+
+inline fn add_multiple<imaginary>(row: Row, factor: F64, other: Row, is_crossed: Bool) -> Row {
+  var signed = [factor; 8], sum = [0.0; 8]
+  if imaginary == 1 {
+    for lane in 0..8 {
+      signed[lane] = if (lane % 2 == 1) == is_crossed { -factor } else { factor }
+    }
+  }
+
+  for lane in 0..8 { sum[lane] = other[lane].mul_add(signed[lane], row[lane]) }
+  sum
 }
 
 // A complex factor for each amplitude of a row. Each part is multiplied by `own`, and the other
