@@ -8,9 +8,10 @@ import ../planning/planner { Qubits }
 import ./bits { each_bit }
 import ./draft { Draft }
 import ./kernels { Pattern }
+import ./fans { add_phase_steps }
 import ./pieces { Phase, Piece }
 import ./queue { Queue }
-import ./steps { Step, add_phase_steps, add_steps, lane_qubits }
+import ./steps { Step, add_steps, lane_qubits }
 import ./sweeps { lane_count }
 
 // A flip can name three qubits, and two others have to be left to go in the lanes.

@@ -2,9 +2,10 @@
 import ../circuit/operation { Operation }
 import ../planning/layout { Layout }
 import ../planning/planner { LowCount }
+import ./fans { add_phase_steps }
 import ./pieces { Phase, Piece, add_pieces }
 import ./schedule { least_block_positions, schedule }
-import ./steps { Step, add_phase_steps, add_steps, run_steps }
+import ./steps { Step, add_steps, run_steps }
 
 // The sizes that choose how the work is done. Tests pass small ones, to reach every path cheaply.
 pub data Sizes {
@@ -46,7 +47,8 @@ pub fn Runner.run_stage(
       (steps, @put_off) = (take scheduled.steps, take scheduled.put_off)
     }
 
-    if (is_last and start + batch.size == numbers.size) or @put_off.size > @sizes.batch {
+    is_end = is_last and start + batch.size == numbers.size
+    if is_end or @put_off.size > @sizes.batch {
       add_phase_steps(edit steps, @put_off.take(), layout)
     }
 

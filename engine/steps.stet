@@ -8,9 +8,9 @@ import ../circuit/complex { Complex, one, zero }
 import ../circuit/operation { Matrix2, Matrix4, Operation }
 import ../planning/layout { Layout }
 import ../planning/planner { Need, Qubits }
-import ./bits { each_bit, each_subset }
+import ./bits { each_bit }
+import ./fans { Fan, run_fan }
 import ./kernels { Pattern, mix, scale }
-import ./pieces { Phase }
 import ./sweeps { Sweep, run_sweep, trade_lanes }
 
 pub fn need_of(operation: Operation) -> Need {
@@ -31,6 +31,7 @@ pub type Action =
   | mix_one([Size; 2], Matrix2)
   | mix_two([Size; 4], Box<Matrix4>)
   | sweep(Box<Sweep>)
+  | fan(Fan)
   | trade_lanes(Size, Size)
 
 pub data Step { pattern: Pattern, action: Action }
@@ -68,16 +69,7 @@ inline fn add_gate<n>(
   }
 }
 
-pub fn add_phase_steps(edit steps: List<Step>, phases: [Phase], layout: Layout) {
-  for phase in phases {
-    mask = bits_of(phase.qubits(), layout)
-    each_subset(phase.qubits(), ones => {
-      add_scale(edit steps, Pattern { mask, value: bits_of(ones, layout) }, phase.factor_at(ones))
-    })
-  }
-}
-
-fn add_scale(edit steps: List<Step>, pattern: Pattern, factor: Complex) {
+pub fn add_scale(edit steps: List<Step>, pattern: Pattern, factor: Complex) {
   if factor != one { steps.push(Step { pattern, action: :scale(factor) }) }
 }
 
@@ -115,6 +107,7 @@ fn run_block(edit block: [F64], start: Size, steps: [Step]) {
       :mix_one(offsets, matrix) => mix(edit block, pattern, offsets, matrix)
       :mix_two(offsets, matrix) => mix(edit block, pattern, offsets, matrix.value)
       :sweep(sweep) => run_sweep(edit block, pattern, sweep.value)
+      :fan(fan) => run_fan(edit block, start, pattern, fan)
       :trade_lanes(first, second) => trade_lanes(edit block, pattern, first, second)
     }
   }

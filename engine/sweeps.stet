@@ -4,6 +4,7 @@
 //
 // A row is four amplitudes, so positions 0 and 1 are its *lanes*. A sweep can't turn or flip the
 // qubits there, and `trade_lanes` takes them out.
+import ../circuit/complex { Complex }
 import ./kernels { Pattern, cross }
 import ./rows { load, store }
 
@@ -129,9 +130,9 @@ inline fn add_multiple<imaginary>(row: Row, factor: F64, other: Row, is_crossed:
 
 // A complex factor for each amplitude of a row. Each part is multiplied by `own`, and the other
 // part of the same amplitude by `crossed`.
-data Factors { own: Row, crossed: Row }
+pub data Factors { own: Row, crossed: Row }
 
-inline fn Factors.of(parts: Row) -> Factors {
+pub inline fn Factors.of(parts: Row) -> Factors {
   var own = [0.0; 8], imaginary = [0.0; 8], crossed = [0.0; 8]
   for lane in 0..8 { own[lane] = parts[lane & 6] }
   for lane in 0..8 { imaginary[lane] = parts[lane | 1] }
@@ -142,7 +143,16 @@ inline fn Factors.of(parts: Row) -> Factors {
   Factors { own, crossed }
 }
 
-inline fn Factors.times(self, row: Row) -> Row {
+pub inline fn Factors.all(factor: Complex) -> Factors {
+  var crossed = [0.0; 8]
+  for lane in 0..8 {
+    crossed[lane] = if lane % 2 == 0 { -factor.im } else { factor.im }
+  }
+
+  Factors { own: [factor.re; 8], crossed }
+}
+
+pub inline fn Factors.times(self, row: Row) -> Row {
   others = cross(row)
   var product = [0.0; 8]
   for lane in 0..8 {

@@ -1,0 +1,38 @@
+import random
+import ../circuit/operation { Operation }
+import ../gates
+import ../reference/plain
+import ../reference/samples
+import ./pieces { Piece, add_pieces }
+import ./steps { need_of, run_steps }
+
+fn steps_for(operations: [Operation], qubit_count: Size) -> List<Step> {
+  var pieces = List<Piece>(), steps = List<Step>()
+  for operation in operations { add_pieces(edit pieces, operation, 0) }
+  phases = pieces.filter_map(piece => if piece.kind is :phase(phase) { some(phase) } else { none })
+  add_phase_steps(edit steps, phases, Layout.new(qubit_count))
+  steps
+}
+
+test "fans agree with the plain simulator, in blocks of any size" (seed: u32) {
+  var rng = random.new(seed)
+  operations = samples.named_gates(edit rng, 9, 60).filter(is_phase)
+  start = samples.random_state(edit rng, 9)
+  var parts = start.flat_map(amplitude => [amplitude.re, amplitude.im])
+  run_steps(edit parts, steps_for(operations, 9), rng.between(7, 9))
+  found = parts.chunks(2).map(two => Complex { re: two[0], im: two[1] })
+  expect plain.distance(found, plain.simulate(start, operations)) < 1e-14
+}
+
+fn is_phase(operation: Operation) -> Bool { need_of(operation) is :nothing }
+
+test "phases that share a qubit take one sweep, over half of the state" {
+  operations = List.filled_by(25, control => gates.phase(25, 0.1).controlled_by([control]))
+  expect steps_for(operations, 26).map(step => step.pattern)
+    == [Pattern { mask: 2 << 25, value: 2 << 25 }]
+}
+
+test "so do phases on every qubit, over all of it" {
+  expect steps_for(List.filled_by(26, qubit => gates.rz(qubit, 0.1)), 26).map(step => step.pattern)
+    == [Pattern { mask: 0, value: 0 }]
+}
