@@ -15,7 +15,7 @@ import ./engine/reorder { swap_positions }
 import ./engine/stages { Runner }
 import ./engine/steps { need_of }
 import ./planning/layout { Layout }
-import ./planning/planner
+import ./planning/planner { Qubits }
 
 pub type Complex = complex.Complex
 pub type Matrix2 = operation.Matrix2
@@ -91,11 +91,17 @@ pub fn plan(
 }
 
 // A state that's changed in place, and knows where each of its qubits is.
-pub type State { parts: List<F64>, order: Layout, locator: Locator }
+pub type State {
+  parts: List<F64>,
+  order: Layout,
+  locator: Locator,
+  // The qubits that may be 1. Gates skip the amplitudes in which any other is, since those are 0.
+  in_use: Qubits,
+}
 
-fn State.in_order(take parts: List<F64>, qubit_count: Size) -> State {
+fn State.in_order(take parts: List<F64>, qubit_count: Size, in_use: Qubits) -> State {
   order = Layout.new(qubit_count)
-  State { parts, locator: Locator.new(order), order }
+  State { parts, locator: Locator.new(order), order, in_use }
 }
 
 // The state in which every qubit is 0.
@@ -110,7 +116,7 @@ pub fn State.zero(qubit_count: QubitCount) -> State {
   }
 
   parts[0] = 1.0
-  State.in_order(parts, qubit_count)
+  State.in_order(parts, qubit_count, in_use: 0)
 }
 
 pub fn State.of(amplitudes: [Complex]) -> State fails BadLength {
@@ -124,7 +130,7 @@ pub fn State.of(amplitudes: [Complex]) -> State fails BadLength {
 pub fn State.from_parts(take parts: List<F64>) -> State fails BadLength {
   if parts.size < 2 or not parts.size.is_power_of_two() { fail BadLength { length: parts.size } }
   qubit_count = (parts.size / 2).trailing_zeros()
-  State.in_order(parts, qubit_count)
+  State.in_order(parts, qubit_count, in_use: (1 << qubit_count) - 1)
 }
 
 pub fn State.qubit_count(self) -> Size { @order.qubit_count() }
@@ -177,7 +183,7 @@ pub fn State.apply(
   claim if fails { identical(self, old self) }
 
   check_all(operations, @qubit_count())
-  var counts = Counts {}, final_order = copy @order, runner = Runner.new(low_count)
+  var counts = Counts {}, final_order = copy @order, runner = Runner.new(@in_use, low_count)
   stages =
     planner.plan(edit final_order, operations.map(need_of), operations.map(named_by), low_count)
   for at, numbers in planner.operations_by_stage(stages) {
@@ -187,6 +193,7 @@ pub fn State.apply(
     runner.run_stage(edit @parts, operations, numbers, @order, is_last: at == stages.size - 1)
   }
 
+  @in_use = runner.in_use
   if counts.passes > 0 { @locator = Locator.new(@order) }
   counts
 }

@@ -2,6 +2,9 @@
 //
 // A phase is put off until a piece has to pass it, since it can then usually share that piece's
 // sweep. The qubits in the lanes are taken out for as long as they're needed, and then put back.
+//
+// A qubit is *in use* once it may be 1. Each qubit that isn't halves the work of a sweep, so pieces
+// on those that are come first.
 import ../circuit/operation { Operation }
 import ../planning/layout { Layout, Swap }
 import ../planning/planner { Qubits }
@@ -11,19 +14,20 @@ import ./kernels { Pattern }
 import ./fans { add_phase_steps }
 import ./pieces { Phase, Piece }
 import ./queue { Queue }
-import ./steps { Step, add_steps, lane_qubits }
+import ./steps { Step, add_steps, lane_qubits, skip_zeros }
 import ./sweeps { lane_count }
 
 // A flip can name three qubits, and two others have to be left to go in the lanes.
 pub const least_block_positions = 7
 
-pub data Schedule { steps: List<Step>, put_off: List<Phase> }
+pub data Schedule { steps: List<Step>, put_off: List<Phase>, in_use: Qubits }
 
 type Scheduler {
   queue: Queue,
   // Where the qubits are after the steps so far.
   layout: Layout,
   block_positions: Size,
+  in_use: Qubits,
   // The positions that the lanes' own qubits are in, while they're out.
   lanes_out: (Size, Size)? = none,
   // The pieces that could run next, in their first order, and the phases' qubits in each one's way.
@@ -38,18 +42,19 @@ pub fn schedule(
   operations: [Operation],
   layout: Layout,
   block_positions: Size,
+  in_use: Qubits,
 ) -> Schedule {
   require least_block_positions <= block_positions <= layout.qubit_count()
 
   queue = Queue.new(pieces, layout.qubit_count())
-  var scheduler = Scheduler { queue, layout, block_positions }
+  var scheduler = Scheduler { queue, layout, block_positions, in_use }
   while scheduler.advance(operations) {}
 
   scheduler.put_lanes_back()
   var put_off = List<Phase>()
   all = scheduler.all_qubits()
   scheduler.queue.take_phases(all, all, phase => put_off.push(phase))
-  Schedule { steps: take scheduler.steps, put_off }
+  Schedule { steps: take scheduler.steps, put_off, in_use: scheduler.in_use }
 }
 
 fn Scheduler.all_qubits(self) -> Qubits { (1 << @layout.qubit_count()) - 1 }
@@ -60,7 +65,7 @@ fn Scheduler.advance(edit self, operations: [Operation]) -> Bool {
   (oldest, _) = @offers.first() else return false
   if @lanes_out is none and @is_kept_by_lanes(oldest) { @take_lanes_out(oldest) }
 
-  lead = @offers.first_where(offer => not @is_kept_by_lanes(offer.0)) else {
+  lead = @find_lead(@in_use) else @find_lead(@all_qubits()) else {
     @put_lanes_back()
     return true
   }
@@ -68,13 +73,28 @@ fn Scheduler.advance(edit self, operations: [Operation]) -> Bool {
   (number, in_the_way) = lead
   if @queue.pieces[number].kind is :whole(operation) {
     @clear_the_way(number)
-    @queue.take_change(number)
+    @take_change(number)
+    first_new = @steps.size
     add_steps(edit @steps, operations[operation], @layout)
+    skip_zeros(edit @steps, first_new, @in_use, @layout)
   } else {
     @add_sweep(number, in_the_way)
   }
 
   true
+}
+
+fn Scheduler.find_lead(self, allowed: Qubits) -> (Size, Qubits)? {
+  @offers.first_where(offer => @can_run(offer.0, allowed))
+}
+
+fn Scheduler.can_run(self, number: Size, allowed: Qubits) -> Bool {
+  (@queue.pieces[number].changes & ~allowed) == 0 and not @is_kept_by_lanes(number)
+}
+
+fn Scheduler.take_change(edit self, number: Size) {
+  @in_use |= @queue.pieces[number].changes
+  @queue.take_change(number)
 }
 
 fn Scheduler.find_offers(edit self, qubits: Qubits) {
@@ -128,13 +148,16 @@ fn Scheduler.trade_lanes(edit self, first: Size, second: Size) {
   @layout.swap(Swap { low: 1, high: second })
   pattern = Pattern { mask: (2 << first) | (2 << second), value: 0 }
   @steps.push(Step { pattern, action: :trade_lanes(2 << first, 2 << second) })
+  skip_zeros(edit @steps, @steps.size - 1, @in_use, @layout)
 }
 
 // Runs the phases in a piece's way, by themselves.
 fn Scheduler.clear_the_way(edit self, number: Size) {
   var phases = List<Phase>()
   @queue.take_phases(@queue.pieces[number].changes, @all_qubits(), phase => phases.push(phase))
+  first_new = @steps.size
   add_phase_steps(edit @steps, phases, @layout)
+  skip_zeros(edit @steps, first_new, @in_use, @layout)
 }
 
 // Runs a turn or a flip, along with whatever else fits in its sweep.
@@ -152,33 +175,36 @@ fn Scheduler.add_sweep(edit self, lead: Size, in_the_way: Qubits) {
 
   var block: Qubits = 0
   for qubit in @layout.qubit_at[..@block_positions] { block |= 1 << qubit }
-  draft.pad(@layout, block & draft.named)
-  draft.pad(@layout, block)
+  for choice in [draft.named & @in_use, @in_use, block] { draft.pad(@layout, block & choice) }
+  first_new = @steps.size
   draft.each_step(@layout, (take step) => @steps.push(step))
+  skip_zeros(edit @steps, first_new, @in_use, @layout)
 }
 
 // The lead fits, since its way has been cleared if it didn't.
 fn Scheduler.add_turns(edit self, edit draft: Draft, lead: Size) {
   var flipped: Qubits = 0
-  for (number, in_the_way) in @offers {
+  allowed = if @can_run(lead, @in_use) { @in_use } else { @all_qubits() }
+  for at in 0..@offers.size {
+    (number, in_the_way) = @offers[at]
     if draft.is_full() { break }
     piece = @queue.pieces[number]
     :turn(turn, factor, is_flipped) = piece.kind else continue
     fits = number == lead
       or (number > lead and draft.is_like(turn) and draft.fits(piece.changes, in_the_way))
-    if not fits or @is_kept_by_lanes(number) { continue }
+    if not fits or not @can_run(number, allowed) { continue }
     target = piece.changes
     draft.add_turn(target, turn, factor)
     if is_flipped { flipped |= target }
     @queue.take_phases(target, @all_qubits(), phase => draft.add_before(phase))
-    @queue.take_change(number)
+    @take_change(number)
   }
 
   each_bit(flipped, qubit => draft.add_flip(1 << qubit, 0))
 }
 
 fn Scheduler.next_flip(edit self, draft: Draft) -> Size? {
-  @find_offers(if draft.is_full() { draft.in_registers } else { @all_qubits() })
+  @find_offers(if draft.is_full() { draft.in_registers } else { @in_use })
   for (number, in_the_way) in @offers {
     piece = @queue.pieces[number]
     if piece.kind is :flip
@@ -195,5 +221,5 @@ fn Scheduler.add_flip(edit self, edit draft: Draft, number: Size) {
   (target, controls) = (@queue.pieces[number].changes, @queue.pieces[number].reads)
   @queue.take_phases(target, @all_qubits(), phase => draft.add_after(phase))
   draft.add_flip(target, controls)
-  @queue.take_change(number)
+  @take_change(number)
 }

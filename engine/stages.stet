@@ -1,11 +1,11 @@
 // Runs the stages of one list of operations.
 import ../circuit/operation { Operation }
 import ../planning/layout { Layout }
-import ../planning/planner { LowCount }
+import ../planning/planner { LowCount, Qubits }
 import ./fans { add_phase_steps }
 import ./pieces { Phase, Piece, add_pieces }
 import ./schedule { least_block_positions, schedule }
-import ./steps { Step, add_steps, run_steps }
+import ./steps { Step, add_steps, run_steps, skip_zeros }
 
 // The sizes that choose how the work is done. Tests pass small ones, to reach every path cheaply.
 pub data Sizes {
@@ -16,10 +16,16 @@ pub data Sizes {
 }
 
 // Phases can be put off from one stage to the next, so the state is only right after the last.
-pub type Runner { low_count: LowCount, sizes: Sizes, put_off: List<Phase> = [] }
+pub type Runner {
+  // Every amplitude is 0 if any other qubit is 1 in its index.
+  pub readonly in_use: Qubits,
+  low_count: LowCount,
+  sizes: Sizes,
+  put_off: List<Phase> = [],
+}
 
-pub fn Runner.new(low_count: LowCount, sizes: Sizes = Sizes {}) -> Runner {
-  Runner { low_count, sizes }
+pub fn Runner.new(in_use: Qubits, low_count: LowCount, sizes: Sizes = Sizes {}) -> Runner {
+  Runner { in_use, low_count, sizes }
 }
 
 // Runs the operations that have these numbers. Each qubit that they need has to be in a low
@@ -40,16 +46,20 @@ pub fn Runner.run_stage(
     var steps = List<Step>()
     if layout.qubit_count() < @sizes.least_qubits {
       for number in batch { add_steps(edit steps, operations[number], layout) }
+      @in_use = (1 << layout.qubit_count()) - 1
     } else {
       var pieces = @put_off.map(Piece.of)
       for number in batch { add_pieces(edit pieces, operations[number], number) }
-      scheduled = schedule(pieces, operations, layout, block_positions)
+      scheduled = schedule(pieces, operations, layout, block_positions, @in_use)
+      @in_use = scheduled.in_use
       (steps, @put_off) = (take scheduled.steps, take scheduled.put_off)
     }
 
     is_end = is_last and start + batch.size == numbers.size
     if is_end or @put_off.size > @sizes.batch {
+      first_new = steps.size
       add_phase_steps(edit steps, @put_off.take(), layout)
+      skip_zeros(edit steps, first_new, @in_use, layout)
     }
 
     run_steps(edit parts, steps, block_positions)

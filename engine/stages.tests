@@ -1,5 +1,5 @@
 import random
-import ../circuit/complex { Complex }
+import ../circuit/complex { Complex, zero }
 import ../reference/plain
 import ../reference/samples
 import ./steps { need_of }
@@ -13,13 +13,29 @@ fn error_of(start: [Complex], circuit: [Operation], low_count: LowCount, sizes: 
   })
 
   var parts = start.flat_map(amplitude => [amplitude.re, amplitude.im])
-  var runner = Runner.new(low_count, sizes)
+  var in_use = 0
+  for index, amplitude in start {
+    if amplitude != zero { in_use |= index }
+  }
+
+  var runner = Runner.new(in_use, low_count, sizes)
   numbers = List.filled_by(operations.size, number => Size(number))
   (middle, layout) = (operations.size / 2, Layout.new(qubit_count))
   runner.run_stage(edit parts, operations, numbers[..middle], layout, false)
   runner.run_stage(edit parts, operations, numbers[middle..], layout, true)
   found = parts.chunks(2).map(two => Complex { re: two[0], im: two[1] })
   plain.distance(found, plain.simulate(start, operations))
+}
+
+// A random state of norm 1, in which no other qubit is ever 1.
+fn state_using(edit rng: random.Rng, qubit_count: Size, qubits: Int) -> List<Complex> {
+  var state = samples.random_state(edit rng, qubit_count)
+  for index in 0..state.size {
+    if (index | qubits) != qubits { state[index] = zero }
+  }
+
+  norm = state.sum(amplitude => amplitude.norm_squared()).sqrt()
+  state.map(amplitude => amplitude / norm)
 }
 
 test "a stage agrees with the plain simulator, for each size of block" (seed: u32) {
@@ -36,7 +52,7 @@ test "a stage agrees with the plain simulator, for each size of block" (seed: u3
 test "so does a stage that's scheduled into sweeps" (seed: u32) {
   var rng = random.new(seed)
   qubit_count = rng.between(7, 9)
-  start = samples.random_state(edit rng, qubit_count)
+  start = state_using(edit rng, qubit_count, [511, rng.below(512), 0][rng.below(3)])
   operations = if rng.below(2) == 0 {
     samples.random_circuit(edit rng, qubit_count, 40)
   } else {
@@ -56,6 +72,6 @@ test "so do the usual circuits" {
     samples.random_pairs(edit rng, 9, 4),
   )
 
-  start = samples.random_state(edit rng, 9)
+  start = state_using(edit rng, 9, each(0, 511))
   expect error_of(start, operations, each(7, 9), Sizes { least_qubits: 7 }) < 1e-14
 }

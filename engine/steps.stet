@@ -86,6 +86,18 @@ pub fn lane_qubits(layout: Layout) -> Qubits {
   (1 << layout.qubit_at[0]) | (1 << layout.qubit_at[1])
 }
 
+// Narrows the steps from `start` on, to leave out the rows in which a qubit that isn't in use is 1.
+// Those hold only zeros. Any qubit that the steps change has to be in use.
+pub fn skip_zeros(edit steps: List<Step>, start: Size, in_use: Qubits, layout: Layout) {
+  all: Qubits = (1 << layout.qubit_count()) - 1
+  if in_use == all { return }
+  unused = bits_of(all & ~(in_use | lane_qubits(layout)), layout)
+  for at in reverse start..steps.size {
+    steps[at].pattern.mask |= unused
+    if (steps[at].pattern.value & unused) != 0 { steps.remove(at) }
+  }
+}
+
 pub fn run_steps(edit parts: [F64], steps: [Step], block_positions: Size) {
   if steps.is_empty() { return }
   parts.parallel_chunks(2 << block_positions, (start, edit block) => {
