@@ -16,19 +16,39 @@ pub inline fn store<n>(edit parts: [F64], at: Int, row: [F64; n]) {
   for lane in 0..n { parts[at + lane] = row[lane] }
 }
 
-// Turns the amplitudes (a, b) and (c, d) into (a, c) and (b, d).
-pub inline fn interleave(top: [F64; 4], bottom: [F64; 4]) -> ([F64; 4], [F64; 4]) {
-  var firsts = [0.0; 4], seconds = [0.0; 4]
-  for lane in 0..4 {
-    firsts[lane] = if lane < 2 { top[lane] } else { bottom[lane - 2] }
+// Cuts each row into runs of `run` parts. The first result has the even runs of both rows, in turn,
+// and the second has the odd ones. So (a, b) and (c, d) become (a, c) and (b, d).
+pub inline fn interleave<n, run>(top: [F64; n], bottom: [F64; n]) -> ([F64; n], [F64; n]) {
+  require run.is_power_of_two(), n % (2 * run) == 0
+
+  var evens = [0.0; n], odds = [0.0; n]
+  for lane in 0..n {
+    evens[lane] = if (lane & run) == 0 { top[lane] } else { bottom[lane ^ run] }
   }
 
-  for lane in 0..4 {
-    seconds[lane] = if lane < 2 { top[lane + 2] } else { bottom[lane] }
+  for lane in 0..n {
+    odds[lane] = if (lane & run) == 0 { top[lane ^ run] } else { bottom[lane] }
   }
 
-  (firsts, seconds)
+  (evens, odds)
 }
 
-expect interleave([1.0, 2.0, 3.0, 4.0], [5.0, 6.0, 7.0, 8.0])
+expect interleave<4, 2>([1.0, 2.0, 3.0, 4.0], [5.0, 6.0, 7.0, 8.0])
   == ([1.0, 2.0, 5.0, 6.0], [3.0, 4.0, 7.0, 8.0])
+
+// Loads four rows of four amplitudes, and transposes them. `gaps` lead to the second row and the
+// third.
+pub inline fn load_transposed(parts: [F64], at: Int, gaps: (Size, Size)) -> [[F64; 8]; 4] {
+  (a, b) = interleave<8, 2>(load<8>(parts, at), load<8>(parts, at + gaps.0))
+  (c, d) = interleave<8, 2>(load<8>(parts, at + gaps.1), load<8>(parts, at + gaps.0 + gaps.1))
+  (first, third) = interleave<8, 4>(a, c)
+  (second, fourth) = interleave<8, 4>(b, d)
+  [first, second, third, fourth]
+}
+
+pub inline fn store_four(edit parts: [F64], at: Int, gaps: (Size, Size), rows: [[F64; 8]; 4]) {
+  store(edit parts, at, rows[0])
+  store(edit parts, at + gaps.0, rows[1])
+  store(edit parts, at + gaps.1, rows[2])
+  store(edit parts, at + gaps.0 + gaps.1, rows[3])
+}

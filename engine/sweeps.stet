@@ -6,7 +6,7 @@
 // qubits there, and `trade_lanes` takes them out.
 import ../circuit/complex { Complex }
 import ./kernels { Pattern, cross }
-import ./rows { load, store }
+import ./rows { load, load_transposed, store, store_four }
 
 pub const lane_count = 2
 pub const register_count = 3
@@ -175,29 +175,8 @@ simd fn trade_lane_rows(edit block: [F64], free: Size, first: Size, second: Size
   for _ in 0..1 << free.count_ones() {
     invariant at <= free
 
-    (a, b) = interleave<2>(load<8>(block, at), load<8>(block, at + first))
-    (c, d) = interleave<2>(load<8>(block, at + second), load<8>(block, at + first + second))
-    (top, lower) = interleave<4>(a, c)
-    (upper, bottom) = interleave<4>(b, d)
-    store(edit block, at, top)
-    store(edit block, at + first, upper)
-    store(edit block, at + second, lower)
-    store(edit block, at + first + second, bottom)
+    rows = load_transposed(block, at, (first, second))
+    store_four(edit block, at, (first, second), rows)
     at = (at - free) & free
   }
-}
-
-// Cuts each row into runs of n parts. The first result has the even runs of both rows, in turn, and
-// the second has the odd ones.
-inline fn interleave<n>(top: Row, bottom: Row) -> (Row, Row) {
-  var evens = [0.0; 8], odds = [0.0; 8]
-  for lane in 0..8 {
-    evens[lane] = if (lane & n) == 0 { top[lane] } else { bottom[lane ^ n] }
-  }
-
-  for lane in 0..8 {
-    odds[lane] = if (lane & n) == 0 { top[lane ^ n] } else { bottom[lane] }
-  }
-
-  (evens, odds)
 }

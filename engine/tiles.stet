@@ -6,7 +6,7 @@
 // runs.
 import ../planning/layout { Swap }
 import ./bits { subsets }
-import ./rows { interleave, load, store }
+import ./rows { interleave, load, load_transposed, store, store_four }
 
 const amplitudes_per_cache_line = 4
 
@@ -27,14 +27,37 @@ pub fn Pair.of(index: Size, partner_index: Size) -> Pair {
   Pair { here: 2 * index, there: 2 * partner_index }
 }
 
-// What moves as one piece.
+// What moves as one piece. A gap is how many parts apart the piece's rows are.
 type Piece =
-  // Position 0 stays, so two neighboring amplitudes stay together.
-  | neighbors
-  // Position 0 is swapped, so two rows, this many parts apart, are interleaved as they move.
-  | square(Size)
-  // Position 0 is swapped, and neighbors leave for different sections.
+  // Positions 0 and 1 stay, so a row of four amplitudes stays together.
+  | row
+  // One of them is swapped, so two rows are interleaved as they move.
+  | rows_by_ones(Size)
+  | rows_by_twos(Size)
+  // Both are, so four rows are transposed.
+  | square(Size, Size)
+  // The rest are for when a row would leave for two sections, or position 0 is swapped with 1.
+  | half_row
+  | half_rows(Size)
   | single
+
+// Returns the piece, and the bits of an index that tell apart its amplitudes.
+fn choose_piece(swaps: [Swap], free: Size) -> (Piece, Size) {
+  (first, second) = (partner(1, swaps), partner(2, swaps))
+  if (free & 1) == 0 { return (:single, 0) }
+  if (free & 2) == 0 or first == 2 {
+    return (if first == 1 { :half_row } else { :half_rows(2 * first) }, 1 | first)
+  }
+
+  piece: Piece = match (first, second) {
+    (1, 2) => :row
+    (_, 2) => :rows_by_ones(2 * first)
+    (1, _) => :rows_by_twos(2 * second)
+    else => :square(2 * first, 2 * second)
+  }
+
+  (piece, 3 | first | second)
+}
 
 pub type Tiling {
   pub readonly swaps: List<Swap>,
@@ -54,23 +77,18 @@ pub fn Tiling.new(swaps: [Swap], size: Size, section_size: Size, least_bits: Siz
 
   var tile_mask: Size = 0
   for position in 0..free.bit_width() {
-    if tile_mask.count_ones() >= least_bits { break }
+    // A tile has whole rows, as a piece does.
+    if position >= 2 and tile_mask.count_ones() >= least_bits { break }
     tile_mask |= ((1 << position) | partner(1 << position, swaps)) & free
   }
 
-  across = partner(1, swaps)
+  (piece, inside) = choose_piece(swaps, free)
   Tiling {
     swaps,
     section_size,
     corner_mask: free & ~tile_mask,
-    piece: if (free & 1) == 0 {
-      :single
-    } else if across == 1 {
-      :neighbors
-    } else {
-      :square(2 * across)
-    },
-    pieces: subsets(tile_mask & ~(1 | across)).map(index => Pair.of(index, partner(index, swaps))),
+    piece,
+    pieces: subsets(tile_mask & ~inside).map(index => Pair.of(index, partner(index, swaps))),
     lines: subsets(tile_mask & ~(amplitudes_per_cache_line - 1)).map(index => Size(2 * index)),
   }
 }
@@ -85,22 +103,30 @@ pub simd fn trade_tiles(
 ) {
   is_one_section = far.is_empty()
   is_one_tile = is_one_section and tiles.here == tiles.there
-  for count, offset in tiling.pieces {
-    if tiling.lines.get(count) is some(line) {
+  lines_per_piece = tiling.lines.size.ceil_div(tiling.pieces.size)
+  var fetched: Size = 0
+  for offset in tiling.pieces {
+    for line in tiling.lines[fetched..].first_items(lines_per_piece) {
       near.prefetch(next.here + line)
       if is_one_section {
         near.prefetch(next.there + line)
       } else {
         far.prefetch(next.there + line)
       }
+
+      fetched += 1
     }
 
     // A tile that's its own partner has both ends of each trade.
     if is_one_tile and offset.here > offset.there { continue }
     (here, there) = (tiles.here + offset.here, tiles.there + offset.there)
     match tiling.piece {
-      :neighbors => trade_rows<4>(edit near, here, edit far, there)
-      :square(gap) => trade_squares(edit near, here, edit far, there, gap)
+      :row => trade_rows<8>(edit near, here, edit far, there)
+      :rows_by_ones(gap) => trade_two<8, 2>(edit near, here, edit far, there, gap)
+      :rows_by_twos(gap) => trade_two<8, 4>(edit near, here, edit far, there, gap)
+      :square(first, second) => trade_squares(edit near, here, edit far, there, (first, second))
+      :half_row => trade_rows<4>(edit near, here, edit far, there)
+      :half_rows(gap) => trade_two<4, 2>(edit near, here, edit far, there, gap)
       :single => trade_rows<2>(edit near, here, edit far, there)
     }
   }
@@ -114,12 +140,32 @@ inline fn trade_rows<lanes>(edit near: [F64], here: Int, edit far: [F64], there:
   store(edit near, here, arriving)
 }
 
-inline fn trade_squares(edit near: [F64], here: Int, edit far: [F64], there: Int, gap: Size) {
-  leaving = interleave(load<4>(near, here), load<4>(near, here + gap))
+inline fn trade_two<lanes, run>(
+  edit near: [F64],
+  here: Int,
+  edit far: [F64],
+  there: Int,
+  gap: Size,
+) {
+  leaving = interleave<lanes, run>(load<lanes>(near, here), load<lanes>(near, here + gap))
   edit other = if far.is_empty() { near } else { far }
-  arriving = interleave(load<4>(other, there), load<4>(other, there + gap))
+  arriving = interleave<lanes, run>(load<lanes>(other, there), load<lanes>(other, there + gap))
   store(edit other, there, leaving.0)
   store(edit other, there + gap, leaving.1)
   store(edit near, here, arriving.0)
   store(edit near, here + gap, arriving.1)
+}
+
+inline fn trade_squares(
+  edit near: [F64],
+  here: Int,
+  edit far: [F64],
+  there: Int,
+  gaps: (Size, Size),
+) {
+  leaving = load_transposed(near, here, gaps)
+  edit other = if far.is_empty() { near } else { far }
+  arriving = load_transposed(other, there, gaps)
+  store_four(edit other, there, gaps, leaving)
+  store_four(edit near, here, gaps, arriving)
 }
