@@ -2,6 +2,7 @@
 // position p is the bit `2 << p`.
 import ../circuit/complex { Complex }
 import ./bits { each_subset }
+import ./fetch { Fetch }
 import ./rows { load, store }
 
 // Picks the amplitudes whose index has `value` in the bits of `mask`.
@@ -35,11 +36,17 @@ simd fn scale_rows<lanes>(edit block: [F64], pattern: Pattern, factor: Complex) 
 
 // From each amplitude that the pattern picks, `offsets` lead to a vector of n amplitudes. This
 // multiplies each such vector by the matrix.
-pub fn mix<n>(edit block: [F64], pattern: Pattern, offsets: [Size; n], matrix: [[Complex; n]; n]) {
+pub fn mix<n>(
+  edit block: [F64],
+  pattern: Pattern,
+  offsets: [Size; n],
+  matrix: [[Complex; n]; n],
+  edit fetch: Fetch,
+) {
   match pattern.run_length(block) {
-    2 => mix_rows<2, n>(edit block, pattern, offsets, matrix)
-    4 => mix_rows<4, n>(edit block, pattern, offsets, matrix)
-    else => mix_rows<8, n>(edit block, pattern, offsets, matrix)
+    2 => mix_rows<2, n>(edit block, pattern, offsets, matrix, edit fetch)
+    4 => mix_rows<4, n>(edit block, pattern, offsets, matrix, edit fetch)
+    else => mix_rows<8, n>(edit block, pattern, offsets, matrix, edit fetch)
   }
 }
 
@@ -48,6 +55,7 @@ simd fn mix_rows<lanes, n>(
   pattern: Pattern,
   offsets: [Size; n],
   matrix: [[Complex; n]; n],
+  edit fetch: Fetch,
 ) {
   var entries = [[Spread.of<lanes>(matrix[0][0]); n]; n]
   for row in 0..n {
@@ -55,6 +63,7 @@ simd fn mix_rows<lanes, n>(
   }
 
   pattern.each_row(block.size, lanes, at => {
+    if lanes * n == 32 { fetch.rows<1>(block) }
     var inputs = [[0.0; lanes]; n]
     for column in 0..n { inputs[column] = load<lanes>(block, at + offsets[column]) }
     for row in 0..n {

@@ -10,6 +10,7 @@ import ../planning/layout { Layout }
 import ../planning/planner { Need, Qubits }
 import ./bits { each_bit }
 import ./fans { Fan, run_fan }
+import ./fetch { Fetch }
 import ./kernels { Pattern, mix, scale }
 import ./sweeps { Sweep, run_sweep, trade_lanes }
 
@@ -98,14 +99,22 @@ pub fn skip_zeros(edit steps: List<Step>, start: Size, in_use: Qubits, layout: L
   }
 }
 
+// A thread takes a share of neighboring blocks, so that it knows which one to fetch next.
+const most_shares = 64
+
 pub fn run_steps(edit parts: [F64], steps: [Step], block_positions: Size) {
   if steps.is_empty() { return }
-  parts.parallel_chunks(2 << block_positions, (start, edit block) => {
-    run_block(edit block, start, steps)
+  block_size = 2 << block_positions
+  parts.parallel_chunks(max(block_size, parts.size / most_shares), (start, edit share) => {
+    for at in 0..share.size by block_size {
+      end = at + block_size
+      fetch = if end < share.size { Fetch.after(block_size) } else { Fetch.nothing() }
+      run_block(edit share[at..end], start + at, steps, fetch)
+    }
   })
 }
 
-fn run_block(edit block: [F64], start: Size, steps: [Step]) {
+fn run_block(edit block: [F64], start: Size, steps: [Step], take fetch: Fetch) {
   low = block.size - 1
 
   // Factors for the whole block commute with every step, so they're applied together at the end.
@@ -116,11 +125,11 @@ fn run_block(edit block: [F64], start: Size, steps: [Step]) {
     match step.action {
       :scale(factor) if pattern.mask == 0 => common_factor = common_factor * factor
       :scale(factor) => scale(edit block, pattern, factor)
-      :mix_one(offsets, matrix) => mix(edit block, pattern, offsets, matrix)
-      :mix_two(offsets, matrix) => mix(edit block, pattern, offsets, matrix.value)
-      :sweep(sweep) => run_sweep(edit block, pattern, sweep.value)
+      :mix_one(offsets, matrix) => mix(edit block, pattern, offsets, matrix, edit fetch)
+      :mix_two(offsets, matrix) => mix(edit block, pattern, offsets, matrix.value, edit fetch)
+      :sweep(sweep) => run_sweep(edit block, pattern, sweep.value, edit fetch)
       :fan(fan) => run_fan(edit block, start, pattern, fan)
-      :trade_lanes(first, second) => trade_lanes(edit block, pattern, first, second)
+      :trade_lanes(first, second) => trade_lanes(edit block, pattern, first, second, edit fetch)
     }
   }
 

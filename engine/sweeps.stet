@@ -5,6 +5,7 @@
 // A row is four amplitudes, so positions 0 and 1 are its *lanes*. A sweep can't turn or flip the
 // qubits there, and `trade_lanes` takes them out.
 import ../circuit/complex { Complex }
+import ./fetch { Fetch }
 import ./kernels { Pattern, cross }
 import ./rows { load, load_transposed, store, store_four }
 
@@ -30,26 +31,34 @@ pub data Sweep {
 }
 
 // The pattern picks the first of each eight rows.
-pub fn run_sweep(edit block: [F64], pattern: Pattern, sweep: Sweep) {
-  free = pattern.free_rows(block)
-  edit rest = block[pattern.value..]
+pub fn run_sweep(edit block: [F64], pattern: Pattern, sweep: Sweep, edit fetch: Fetch) {
   match (sweep.turn_count, sweep.turns[0].is_imaginary) {
-    (0, _) => choose_tables<0, 0>(edit rest, free, sweep)
-    (1, false) => choose_tables<1, 0>(edit rest, free, sweep)
-    (2, false) => choose_tables<2, 0>(edit rest, free, sweep)
-    (_, false) => choose_tables<3, 0>(edit rest, free, sweep)
-    (1, true) => choose_tables<1, 1>(edit rest, free, sweep)
-    (2, true) => choose_tables<2, 1>(edit rest, free, sweep)
-    (_, true) => choose_tables<3, 1>(edit rest, free, sweep)
+    (0, _) => choose_tables<0, 0>(edit block, pattern, sweep, edit fetch)
+    (1, false) => choose_tables<1, 0>(edit block, pattern, sweep, edit fetch)
+    (2, false) => choose_tables<2, 0>(edit block, pattern, sweep, edit fetch)
+    (_, false) => choose_tables<3, 0>(edit block, pattern, sweep, edit fetch)
+    (1, true) => choose_tables<1, 1>(edit block, pattern, sweep, edit fetch)
+    (2, true) => choose_tables<2, 1>(edit block, pattern, sweep, edit fetch)
+    (_, true) => choose_tables<3, 1>(edit block, pattern, sweep, edit fetch)
   }
 }
 
-inline fn choose_tables<turn_count, imaginary>(edit block: [F64], free: Size, sweep: Sweep) {
+inline fn choose_tables<turn_count, imaginary>(
+  edit block: [F64],
+  pattern: Pattern,
+  sweep: Sweep,
+  edit fetch: Fetch,
+) {
+  (free, first) = (pattern.free_rows(block), pattern.value)
   match (sweep.before is none, sweep.after is none) {
-    (true, true) => sweep_rows<turn_count, imaginary, 0, 0>(edit block, free, sweep)
-    (false, true) => sweep_rows<turn_count, imaginary, 1, 0>(edit block, free, sweep)
-    (true, false) => sweep_rows<turn_count, imaginary, 0, 1>(edit block, free, sweep)
-    (false, false) => sweep_rows<turn_count, imaginary, 1, 1>(edit block, free, sweep)
+    (true, true) =>
+      sweep_rows<turn_count, imaginary, 0, 0>(edit block, free, first, sweep, edit fetch)
+    (false, true) =>
+      sweep_rows<turn_count, imaginary, 1, 0>(edit block, free, first, sweep, edit fetch)
+    (true, false) =>
+      sweep_rows<turn_count, imaginary, 0, 1>(edit block, free, first, sweep, edit fetch)
+    (false, false) =>
+      sweep_rows<turn_count, imaginary, 1, 1>(edit block, free, first, sweep, edit fetch)
   }
 }
 
@@ -58,10 +67,12 @@ inline fn choose_tables<turn_count, imaginary>(edit block: [F64], free: Size, sw
 simd fn sweep_rows<turn_count, imaginary, has_before, has_after>(
   edit block: [F64],
   free: Size,
+  first: Size,
   sweep: Sweep,
+  edit fetch: Fetch,
 ) {
-  require every row in 0..8 { free + sweep.sources[row] + 8 <= block.size }
-  require every row in 0..8 { free + sweep.destinations[row] + 8 <= block.size }
+  require every row in 0..8 { first + free + sweep.sources[row] + 8 <= block.size }
+  require every row in 0..8 { first + free + sweep.destinations[row] + 8 <= block.size }
 
   var before = [Factors.of([0.0; 8]); 8], after = [Factors.of([0.0; 8]); 8]
   if sweep.before is some(table) {
@@ -76,9 +87,10 @@ simd fn sweep_rows<turn_count, imaginary, has_before, has_after>(
   for _ in 0..1 << free.count_ones() {
     invariant at <= free
 
+    fetch.rows<2>(block)
     var rows = [[0.0; 8]; 8]
     for row in 0..8 {
-      loaded = load<8>(block, at + sweep.sources[row])
+      loaded = load<8>(block, first + at + sweep.sources[row])
       rows[row] = if has_before == 1 { before[row].times(loaded) } else { loaded }
     }
 
@@ -87,7 +99,7 @@ simd fn sweep_rows<turn_count, imaginary, has_before, has_after>(
     if imaginary == 1 { cross_odd_rows(edit rows) }
     for row in 0..8 {
       done = if has_after == 1 { after[row].times(rows[row]) } else { rows[row] }
-      store(edit block, at + sweep.destinations[row], done)
+      store(edit block, first + at + sweep.destinations[row], done)
     }
 
     at = (at - free) & free
@@ -164,17 +176,30 @@ pub inline fn Factors.times(self, row: Row) -> Row {
 
 // Swaps position 0 with the one whose bit is `first`, and position 1 with `second`'s. The pattern
 // picks the first of each four rows.
-pub fn trade_lanes(edit block: [F64], pattern: Pattern, first: Size, second: Size) {
-  trade_lane_rows(edit block, pattern.free_rows(block), first, second)
+pub fn trade_lanes(
+  edit block: [F64],
+  pattern: Pattern,
+  first: Size,
+  second: Size,
+  edit fetch: Fetch,
+) {
+  trade_lane_rows(edit block, pattern.free_rows(block), first, second, edit fetch)
 }
 
-simd fn trade_lane_rows(edit block: [F64], free: Size, first: Size, second: Size) {
+simd fn trade_lane_rows(
+  edit block: [F64],
+  free: Size,
+  first: Size,
+  second: Size,
+  edit fetch: Fetch,
+) {
   require free + first + second + 8 <= block.size
 
   var at: Size = 0
   for _ in 0..1 << free.count_ones() {
     invariant at <= free
 
+    fetch.rows<1>(block)
     rows = load_transposed(block, at, (first, second))
     store_four(edit block, at, (first, second), rows)
     at = (at - free) & free

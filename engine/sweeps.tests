@@ -20,7 +20,8 @@ const idle = Sweep {
 test "a sweep stores each picked row where it's told" {
   var parts = numbered()
   flip = Sweep { ..idle, destinations: [64, 72, 80, 88, 0, 8, 16, 24] }
-  run_sweep(edit parts, Pattern { mask: 88 + 32, value: 32 }, flip)
+  var fetch = Fetch.after(parts.size)
+  run_sweep(edit parts, Pattern { mask: 88 + 32, value: 32 }, flip, edit fetch)
   expect parts == List.filled_by(128, at => F64(if (at & 32) == 0 { at } else { at ^ 64 }))
 }
 
@@ -33,7 +34,13 @@ test "a sweep multiplies, turns and multiplies again" {
     }
   }
 
-  run_sweep(edit parts, first_rows, Sweep { ..idle, turn_count: 1, before: table, after: table })
+  var fetch = Fetch.after(parts.size)
+  run_sweep(
+    edit parts,
+    first_rows,
+    Sweep { ..idle, turn_count: 1, before: table, after: table },
+    edit fetch,
+  )
   factors = List.filled_by(64, at => Complex { re: F64(at / 4 % 4 + at / 32 * 4), im: F64(at % 4) })
   scaled = List.filled_by(64, at => factors[at] * amplitude_of(numbered(), at))
   for at in 0..64 {
@@ -44,7 +51,8 @@ test "a sweep multiplies, turns and multiplies again" {
 
 test "the lanes trade places with two other positions" {
   var parts = numbered()
-  trade_lanes(edit parts, Pattern { mask: 64 + 16, value: 0 }, 64, 16)
+  var fetch = Fetch.nothing()
+  trade_lanes(edit parts, Pattern { mask: 64 + 16, value: 0 }, 64, 16, edit fetch)
   for at in 0..64 {
     source = (at & 0b010100) + (at & 1) * 32 + (at & 2) * 4 + (at & 8) / 4 + (at & 32) / 32
     expect amplitude_of(parts, at) == amplitude_of(numbered(), source)
