@@ -9,7 +9,7 @@ import ./rows { load, store }
 pub data Pattern { mask: Size, value: Size }
 
 // How many neighboring parts are picked together, which limits the width of a row.
-fn Pattern.run_length(self, block: [F64]) -> Size { 1 << (@mask | block.size).trailing_zeros() }
+pub fn Pattern.run_length(self, block: [F64]) -> Size { 1 << (@mask | block.size).trailing_zeros() }
 
 // The bits that tell apart the picked rows of four amplitudes.
 pub fn Pattern.free_rows(self, block: [F64]) -> Size { (block.size - 8) & ~@mask }

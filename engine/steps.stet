@@ -9,6 +9,7 @@ import ../circuit/operation { Matrix2, Matrix4, Operation }
 import ../planning/layout { Layout }
 import ../planning/planner { Need, Qubits }
 import ./bits { each_bit }
+import ./dense { is_dense, mix_dense }
 import ./fans { Fan, run_fan }
 import ./fetch { Fetch }
 import ./kernels { Pattern, mix, scale }
@@ -31,6 +32,7 @@ pub type Action =
   | scale(Complex)
   | mix_one([Size; 2], Matrix2)
   | mix_two([Size; 4], Box<Matrix4>)
+  | mix_dense([Size; 4], Box<Matrix4>)
   | sweep(Box<Sweep>)
   | fan(Fan)
   | trade_lanes(Size, Size)
@@ -48,7 +50,10 @@ pub fn add_steps(edit steps: List<Step>, operation: Operation, layout: Layout) {
     :two(first, second, matrix) => {
       (low, high) = (bit_of(first, layout), bit_of(second, layout))
       offsets: [Size; 4] = [0, low, high, low | high]
-      add_gate(edit steps, controls, offsets, matrix, () => :mix_two(offsets, Box.of(matrix)))
+      add_gate(edit steps, controls, offsets, matrix, () => {
+        boxed = Box.of(matrix)
+        if is_dense(matrix) { :mix_dense(offsets, boxed) } else { :mix_two(offsets, boxed) }
+      })
     }
   }
 }
@@ -127,6 +132,8 @@ fn run_block(edit block: [F64], start: Size, steps: [Step], take fetch: Fetch) {
       :scale(factor) => scale(edit block, pattern, factor)
       :mix_one(offsets, matrix) => mix(edit block, pattern, offsets, matrix, edit fetch)
       :mix_two(offsets, matrix) => mix(edit block, pattern, offsets, matrix.value, edit fetch)
+      :mix_dense(offsets, matrix) =>
+        mix_dense(edit block, pattern, offsets, matrix.value, edit fetch)
       :sweep(sweep) => run_sweep(edit block, pattern, sweep.value, edit fetch)
       :fan(fan) => run_fan(edit block, start, pattern, fan)
       :trade_lanes(first, second) => trade_lanes(edit block, pattern, first, second, edit fetch)
