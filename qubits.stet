@@ -31,8 +31,14 @@ pub type LowCount = planner.LowCount
 // No list is long enough for more. Memory runs out far sooner, as n qubits take 16 * 2^n bytes.
 pub type QubitCount = Int where 0 <= it <= 55
 
-// With this many low positions, a block takes 512 KB, which suits a core's second-level cache.
+// The default for up to 19 qubits. A block then takes 512 KB, which suits a core's own cache.
 pub const default_low_count = 15
+
+// The default for a state of any size. Larger blocks, of up to 4 MB, need fewer passes over memory,
+// but there have to be enough of them to keep every core busy.
+pub fn low_count_for(qubit_count: Size) -> LowCount {
+  (qubit_count - 4).clamp(default_low_count, 18)
+}
 
 // After k unitary operations on a state of norm 1, the Euclidean distance from a plain simulator's
 // state is at most k times this.
@@ -71,7 +77,7 @@ pub data Outcome { amplitudes: List<Complex>, counts: Counts }
 pub fn simulate(
   amplitudes: [Complex],
   operations: [Operation],
-  low_count: LowCount = default_low_count,
+  low_count: LowCount? = none,
 ) -> Outcome fails BadLength | BadOperation {
   var state = State.of(amplitudes)
   counts = state.run(operations, low_count)
@@ -83,11 +89,12 @@ pub fn simulate(
 pub fn plan(
   qubit_count: QubitCount,
   operations: [Operation],
-  low_count: LowCount = default_low_count,
+  low_count: LowCount? = none,
 ) -> List<Stage> fails BadOperation {
   check_all(operations, qubit_count)
   var order = Layout.new(qubit_count)
-  planner.plan(edit order, operations.map(need_of), operations.map(named_by), low_count)
+  low = low_count else low_count_for(qubit_count)
+  planner.plan(edit order, operations.map(need_of), operations.map(named_by), low)
 }
 
 // A state that's changed in place, and knows where each of its qubits is.
@@ -162,11 +169,8 @@ inline fn fill<T>(size: Size, item: pure fn(Int) -> T) -> List<T> {
 }
 
 // Applies the operations, and leaves the state in the original order.
-pub fn State.run(
-  edit self,
-  operations: [Operation],
-  low_count: LowCount = default_low_count,
-) -> Counts fails BadOperation {
+pub fn State.run(edit self, operations: [Operation], low_count: LowCount? = none) -> Counts
+    fails BadOperation {
   claim if fails { identical(self, old self) } else { @order.is_original() }
 
   applied = @apply(operations, low_count)
@@ -175,17 +179,14 @@ pub fn State.run(
 
 // Applies the operations, and leaves the qubits where the last ones needed them. For a circuit that
 // comes in batches, that saves restoring the order after each.
-pub fn State.apply(
-  edit self,
-  operations: [Operation],
-  low_count: LowCount = default_low_count,
-) -> Counts fails BadOperation {
+pub fn State.apply(edit self, operations: [Operation], low_count: LowCount? = none) -> Counts
+    fails BadOperation {
   claim if fails { identical(self, old self) }
 
   check_all(operations, @qubit_count())
-  var counts = Counts {}, final_order = copy @order, runner = Runner.new(@in_use, low_count)
-  stages =
-    planner.plan(edit final_order, operations.map(need_of), operations.map(named_by), low_count)
+  low = low_count else low_count_for(@qubit_count())
+  var counts = Counts {}, final_order = copy @order, runner = Runner.new(@in_use, low)
+  stages = planner.plan(edit final_order, operations.map(need_of), operations.map(named_by), low)
   for at, numbers in planner.operations_by_stage(stages) {
     stage = stages[at]
     counts = counts.plus(make_pass(edit @parts, stage.swaps))

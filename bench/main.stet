@@ -20,7 +20,7 @@ fn main() -> u8 {
 
 fn read_arguments() -> (QubitCount, LowCount)? {
   (qubit_count, low_count) = match Env.args().map(argument => argument.to_int()) {
-    [some(count)] => (count, qubits.default_low_count)
+    [some(count)] => (count, qubits.low_count_for(max(count, 0)))
     [some(count), some(low)] => (count, low)
     else => return none
   }

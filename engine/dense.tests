@@ -4,7 +4,8 @@ import ../gates
 import ../planning/layout { Layout }
 import ../reference/plain
 import ../reference/samples
-import ./steps { Step, add_steps, run_steps }
+import ./blocks { run_steps }
+import ./steps { Step, add_steps }
 
 test "a dense gate agrees with the plain simulator, on any qubits and with a control" {
   var rng = random.new(5)

@@ -4,7 +4,8 @@ import ../gates
 import ../reference/plain
 import ../reference/samples
 import ./pieces { Piece, add_pieces }
-import ./steps { need_of, run_steps }
+import ./blocks { run_steps }
+import ./steps { need_of }
 
 fn steps_for(operations: [Operation], qubit_count: Size) -> List<Step> {
   var pieces = List<Piece>(), steps = List<Step>()

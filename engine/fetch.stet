@@ -1,18 +1,26 @@
-// Has the next block fetched from memory while this one is worked on. Without that, memory is idle
-// for all but a block's first step.
+// Has the next tile fetched while this one is worked on. Without that, memory is idle for all but a
+// tile's first step.
+import ./bits { next_subset }
 
-// The parts that are still to fetch, counted from the start of this block. A prefetch is only a
-// hint, so it may be past the block's end.
-pub type Fetch { next: Size, end: Size }
+// The rows are at `corner` plus each subset of `mask`. A prefetch is only a hint, so they may be
+// past the end of this block, in the next one.
+pub type Fetch { corner: Size, mask: Size, next: Size = 0, left: Int }
 
-pub fn Fetch.nothing() -> Fetch { Fetch { next: 0, end: 0 } }
+pub fn Fetch.nothing() -> Fetch { Fetch { corner: 0, mask: 0, left: 0 } }
 
-pub fn Fetch.after(block_size: Size) -> Fetch { Fetch { next: block_size, end: 2 * block_size } }
+pub fn Fetch.tile(corner: Size, inside: Size) -> Fetch {
+  mask = inside & ~7
+  Fetch { corner, mask, left: 1 << mask.count_ones() }
+}
 
 // A kernel calls this in each pass of its loop, with one row for each four of its own. That's about
 // as fast as memory can go.
 pub inline fn Fetch.rows<n>(edit self, block: [F64]) {
-  if @next >= @end { return }
-  for row in 0..n { block.prefetch(@next + 8 * row) }
-  @next += 8 * n
+  if @left <= 0 { return }
+  for _ in 0..n {
+    block.prefetch(@corner + @next)
+    @next = next_subset(@next, @mask)
+  }
+
+  @left -= n
 }

@@ -2,10 +2,11 @@
 import ../circuit/operation { Operation }
 import ../planning/layout { Layout }
 import ../planning/planner { LowCount, Qubits }
+import ./blocks { TileShape, run_steps }
 import ./fans { add_phase_steps }
 import ./pieces { Phase, Piece, add_pieces }
 import ./schedule { least_block_positions, schedule }
-import ./steps { Step, add_steps, run_steps, skip_zeros }
+import ./steps { Step, add_steps, skip_zeros }
 
 // The sizes that choose how the work is done. Tests pass small ones, to reach every path cheaply.
 pub data Sizes {
@@ -13,6 +14,7 @@ pub data Sizes {
   least_qubits: Size where it >= least_block_positions = 11,
   // How many operations are scheduled together, which bounds the memory that their steps take.
   batch: Size where it >= 1 = 1024,
+  tile: TileShape = TileShape {},
 }
 
 // Phases can be put off from one stage to the next, so the state is only right after the last.
@@ -62,6 +64,6 @@ pub fn Runner.run_stage(
       skip_zeros(edit steps, first_new, @in_use, layout)
     }
 
-    run_steps(edit parts, steps, block_positions)
+    run_steps(edit parts, steps, block_positions, @sizes.tile)
   }
 }

@@ -59,7 +59,8 @@ test "so does a stage that's scheduled into sweeps" (seed: u32) {
     samples.named_gates(edit rng, qubit_count, 60)
   }
 
-  sizes = Sizes { least_qubits: 7, batch: [3, 1024][rng.below(2)] }
+  tile = TileShape { positions: rng.between(7, 9), least_stretch: rng.between(2, 4) }
+  sizes = Sizes { least_qubits: 7, batch: [3, 1024][rng.below(2)], tile }
   expect error_of(start, operations, rng.between(6, 9), sizes) < 1e-14
 }
 

@@ -1,6 +1,4 @@
-// Turns operations on qubits into steps on positions, and runs them a *block* at a time. A block is
-// the amplitudes whose indexes differ only in the low positions, and it stays in the cache for all
-// of a stage's steps.
+// Turns operations on qubits into steps on positions, and runs them on one tile of the state.
 //
 // A control or a diagonal gate only picks amplitudes, and never combines two. In a high position it
 // picks whole blocks, so its qubit doesn't have to move.
@@ -104,31 +102,34 @@ pub fn skip_zeros(edit steps: List<Step>, start: Size, in_use: Qubits, layout: L
   }
 }
 
-// A thread takes a share of neighboring blocks, so that it knows which one to fetch next.
-const most_shares = 64
-
-pub fn run_steps(edit parts: [F64], steps: [Step], block_positions: Size) {
-  if steps.is_empty() { return }
-  block_size = 2 << block_positions
-  parts.parallel_chunks(max(block_size, parts.size / most_shares), (start, edit share) => {
-    for at in 0..share.size by block_size {
-      end = at + block_size
-      fetch = if end < share.size { Fetch.after(block_size) } else { Fetch.nothing() }
-      run_block(edit share[at..end], start + at, steps, fetch)
-    }
-  })
+// The bits of an index that the step's sums and moves go across.
+pub fn Step.span(self) -> Size {
+  match @action {
+    :scale(_) | :fan(_) => 0
+    :mix_one(offsets, _) => offsets[1]
+    :mix_two(offsets, _) | :mix_dense(offsets, _) => offsets[3]
+    :sweep(sweep) => sweep.sources[7]
+    :trade_lanes(first, second) => first | second
+  }
 }
 
-fn run_block(edit block: [F64], start: Size, steps: [Step], take fetch: Fetch) {
+// Runs the steps on the amplitudes that `tile` picks. `start` is the index of the block's first
+// part.
+pub fn run_tile(edit block: [F64], start: Size, tile: Pattern, steps: [Step], take fetch: Fetch) {
   low = block.size - 1
+  inside = low & ~tile.mask
 
-  // Factors for the whole block commute with every step, so they're applied together at the end.
+  // Factors for the whole tile commute with every step, so they're applied together at the end.
   var common_factor = one
   for step in steps {
-    if (start & step.pattern.mask) != (step.pattern.value & ~low) { continue }
-    pattern = Pattern { mask: step.pattern.mask & low, value: step.pattern.value & low }
+    if ((start | tile.value) & step.pattern.mask) != (step.pattern.value & ~inside) { continue }
+    pattern = Pattern {
+      mask: tile.mask | (step.pattern.mask & low),
+      value: tile.value | (step.pattern.value & low),
+    }
+
     match step.action {
-      :scale(factor) if pattern.mask == 0 => common_factor = common_factor * factor
+      :scale(factor) if pattern == tile => common_factor = common_factor * factor
       :scale(factor) => scale(edit block, pattern, factor)
       :mix_one(offsets, matrix) => mix(edit block, pattern, offsets, matrix, edit fetch)
       :mix_two(offsets, matrix) => mix(edit block, pattern, offsets, matrix.value, edit fetch)
@@ -140,7 +141,5 @@ fn run_block(edit block: [F64], start: Size, steps: [Step], take fetch: Fetch) {
     }
   }
 
-  if common_factor != one {
-    scale(edit block, Pattern { mask: 0, value: 0 }, common_factor)
-  }
+  if common_factor != one { scale(edit block, tile, common_factor) }
 }

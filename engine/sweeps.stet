@@ -183,25 +183,26 @@ pub fn trade_lanes(
   second: Size,
   edit fetch: Fetch,
 ) {
-  trade_lane_rows(edit block, pattern.free_rows(block), first, second, edit fetch)
+  trade_lane_rows(edit block, pattern.value, pattern.free_rows(block), first, second, edit fetch)
 }
 
 simd fn trade_lane_rows(
   edit block: [F64],
+  start: Size,
   free: Size,
   first: Size,
   second: Size,
   edit fetch: Fetch,
 ) {
-  require free + first + second + 8 <= block.size
+  require start + free + first + second + 8 <= block.size
 
   var at: Size = 0
   for _ in 0..1 << free.count_ones() {
     invariant at <= free
 
     fetch.rows<1>(block)
-    rows = load_transposed(block, at, (first, second))
-    store_four(edit block, at, (first, second), rows)
+    rows = load_transposed(block, start + at, (first, second))
+    store_four(edit block, start + at, (first, second), rows)
     at = (at - free) & free
   }
 }

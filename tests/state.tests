@@ -119,5 +119,7 @@ test "a state of no qubits is one number" {
 
 test "a plan needs no memory for the state" {
   expect qubits.plan(55, [gates.h(54)])
-    == [Stage { swaps: [Swap { low: 14, high: 54 }], start: 0, end: 1 }]
+    == [Stage { swaps: [Swap { low: 17, high: 54 }], start: 0, end: 1 }]
 }
+
+expect [0, 19, 20, 22, 55].map(count => qubits.low_count_for(count)) == [15, 15, 16, 18, 18]
