@@ -162,7 +162,11 @@ pub inline fn State.amplitude(self, index: Int) -> Complex {
 }
 
 // Returns a copy in the original order, wherever the qubits are now.
-pub fn State.amplitudes(self) -> List<Complex> { fill(@parts.size / 2, index => @amplitude(index)) }
+pub fn State.amplitudes(self) -> List<Complex> {
+  (parts, size) = (@stored_parts(), @parts.size / 2)
+  if not @order.qubit_at.is_sorted() { return fill(size, index => @amplitude(index)) }
+  fill(size, at => Complex { re: parts[2 * at], im: parts[2 * at + 1] })
+}
 
 inline fn fill<T>(size: Size, item: pure fn(Int) -> T) -> List<T> {
   if size > parts_per_thread { parallel.filled_by(size, item) } else { List.filled_by(size, item) }

@@ -1,17 +1,18 @@
 // Runs the stages of one list of operations.
-import ../circuit/operation { Operation }
+import ../circuit/operation { Operation, named_by }
 import ../planning/layout { Layout }
 import ../planning/planner { LowCount, Qubits }
 import ./blocks { TileShape, run_steps }
 import ./fans { add_phase_steps }
 import ./pieces { Phase, Piece, add_pieces }
-import ./schedule { least_block_positions, schedule }
+import ./schedule { Schedule, least_block_positions, schedule }
 import ./steps { Step, add_steps, skip_zeros }
 
 // The sizes that choose how the work is done. Tests pass small ones, to reach every path cheaply.
 pub data Sizes {
-  // On fewer qubits, it's quicker to run each gate by itself than to work out a schedule.
+  // With fewer qubits or operations, it's quicker to run each gate by itself than to schedule them.
   least_qubits: Size where it >= least_block_positions = 11,
+  least_operations: Size = 3,
   // How many operations are scheduled together, which bounds the memory that their steps take.
   batch: Size where it >= 1 = 1024,
   tile: TileShape = TileShape {},
@@ -45,16 +46,11 @@ pub fn Runner.run_stage(
   block_positions = min(max(@low_count, @sizes.least_qubits), layout.qubit_count())
   for start in 0..numbers.size by @sizes.batch {
     batch = numbers[start..].first_items(@sizes.batch)
-    var steps = List<Step>()
-    if layout.qubit_count() < @sizes.least_qubits {
-      for number in batch { add_steps(edit steps, operations[number], layout) }
-      @in_use = (1 << layout.qubit_count()) - 1
+    is_small = layout.qubit_count() < @sizes.least_qubits or batch.size < @sizes.least_operations
+    var steps = if is_small and @put_off.is_empty() {
+      @gate_by_gate(operations, batch, layout)
     } else {
-      var pieces = @put_off.map(Piece.of)
-      for number in batch { add_pieces(edit pieces, operations[number], number) }
-      scheduled = schedule(pieces, operations, layout, block_positions, @in_use)
-      @in_use = scheduled.in_use
-      (steps, @put_off) = (take scheduled.steps, take scheduled.put_off)
+      @scheduled(operations, batch, layout, block_positions)
     }
 
     is_end = is_last and start + batch.size == numbers.size
@@ -66,4 +62,37 @@ pub fn Runner.run_stage(
 
     run_steps(edit parts, steps, block_positions, @sizes.tile)
   }
+}
+
+fn Runner.gate_by_gate(
+  edit self,
+  operations: [Operation],
+  batch: [Size],
+  layout: Layout,
+) -> List<Step> {
+  var steps = List<Step>()
+  steps.reserve(2 * batch.size)
+  for number in batch {
+    add_steps(edit steps, operations[number], layout)
+    @in_use |= named_by(operations[number])
+  }
+
+  skip_zeros(edit steps, 0, @in_use, layout)
+  steps
+}
+
+fn Runner.scheduled(
+  edit self,
+  operations: [Operation],
+  batch: [Size],
+  layout: Layout,
+  block_positions: Size,
+) -> List<Step> {
+  var pieces = @put_off.map(Piece.of)
+  pieces.reserve(batch.size + batch.size / 2)
+  for number in batch { add_pieces(edit pieces, operations[number], number) }
+  Schedule { steps, put_off, in_use } =
+    schedule(pieces, operations, layout, block_positions, @in_use)
+  (@put_off, @in_use) = (put_off, in_use)
+  steps
 }

@@ -11,7 +11,7 @@ import ./dense { is_dense, mix_dense }
 import ./fans { Fan, run_fan }
 import ./fetch { Fetch }
 import ./kernels { Pattern, mix, scale }
-import ./sweeps { Sweep, run_sweep, trade_lanes }
+import ./sweeps { Sweep, lane_count, run_sweep, trade_lanes }
 
 pub fn need_of(operation: Operation) -> Need {
   match operation.gate {
@@ -94,7 +94,7 @@ pub fn lane_qubits(layout: Layout) -> Qubits {
 // Those hold only zeros. Any qubit that the steps change has to be in use.
 pub fn skip_zeros(edit steps: List<Step>, start: Size, in_use: Qubits, layout: Layout) {
   all: Qubits = (1 << layout.qubit_count()) - 1
-  if in_use == all { return }
+  if in_use == all or layout.qubit_count() < lane_count { return }
   unused = bits_of(all & ~(in_use | lane_qubits(layout)), layout)
   for at in reverse start..steps.size {
     steps[at].pattern.mask |= unused
