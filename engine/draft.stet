@@ -2,6 +2,7 @@
 //
 // The pieces may read a few *selectors*, which are qubits that are neither in registers nor in
 // lanes. Each value of those gets a step of its own.
+import arrays
 import ../circuit/complex { Complex, one }
 import ../planning/layout { Layout }
 import ../planning/planner { Qubits }
@@ -14,8 +15,8 @@ import ./sweeps { Row, Sweep, Turn, register_count }
 // Each selector doubles the tables to work out, and can halve the runs that a step reads.
 const most_selectors = 3
 
-// What follows the turns.
-type Ending = phase(Phase) | flip(Qubits, Qubits)
+// What comes before or after the turns. A flip has a target and controls.
+type Effect = phase(Phase) | flip(Qubits, Qubits)
 
 pub type Draft {
   lanes: Qubits,
@@ -23,17 +24,17 @@ pub type Draft {
   // All of the qubits that the pieces name.
   pub readonly named: Qubits = 0,
   // The turned qubits come first.
-  registers: List<Qubits> = [],
+  registers: [Qubits; register_count] = [0; register_count],
   turns: [Turn; register_count] = [Turn { up: 0.0, down: 0.0 }; register_count],
   turn_count: Size = 0,
   factor: Complex = one,
-  before: List<Phase> = [],
-  endings: List<Ending> = [],
+  before: List<Effect> = [],
+  after: List<Effect> = [],
 }
 
 pub fn Draft.new(layout: Layout) -> Draft { Draft { lanes: lane_qubits(layout) } }
 
-pub fn Draft.is_full(self) -> Bool { @registers.size == register_count }
+pub fn Draft.is_full(self) -> Bool { @in_registers.count_ones() == register_count }
 
 // Whether there's room for a piece that changes `target`, and for phases or controls on `others`.
 pub fn Draft.fits(self, target: Qubits, others: Qubits) -> Bool {
@@ -46,16 +47,17 @@ pub fn Draft.is_like(self, turn: Turn) -> Bool { turn.is_imaginary == @turns[0].
 
 // Whether the sweep has to multiply after its turns in any case, so that more phases are free.
 pub fn Draft.ends_with_table(self) -> Bool {
-  @endings.any(ending => ending is :phase(_)) or (@before.is_empty() and @factor != one)
+  @after.any(effect => effect is :phase(_)) or (@before.is_empty() and @factor != one)
 }
 
 pub fn Draft.add_before(edit self, phase: Phase) {
   @named |= phase.qubits()
-  @before.push(phase)
+  @before.push(:phase(phase))
 }
 
 pub fn Draft.add_turn(edit self, target: Qubits, turn: Turn, factor: Complex) {
-  require @turn_count == @registers.size < register_count, @turn_count == 0 or @is_like(turn)
+  require @turn_count == @in_registers.count_ones() < register_count,
+    @turn_count == 0 or @is_like(turn)
 
   @hold(target)
   @turns[@turn_count] = turn
@@ -65,17 +67,17 @@ pub fn Draft.add_turn(edit self, target: Qubits, turn: Turn, factor: Complex) {
 
 pub fn Draft.add_after(edit self, phase: Phase) {
   @named |= phase.qubits()
-  @endings.push(:phase(phase))
+  @after.push(:phase(phase))
 }
 
 pub fn Draft.add_flip(edit self, target: Qubits, controls: Qubits) {
   @hold(target)
   @named |= controls
-  @endings.push(:flip(target, controls))
+  @after.push(:flip(target, controls))
 }
 
 fn Draft.hold(edit self, qubit: Qubits) {
-  if (@in_registers & qubit) == 0 { @registers.push(qubit) }
+  if (@in_registers & qubit) == 0 { @registers[@in_registers.count_ones()] = qubit }
   @in_registers |= qubit
   @named |= qubit
 }
@@ -91,100 +93,91 @@ pub fn Draft.pad(edit self, layout: Layout, qubits: Qubits) {
 pub fn Draft.each_step(self, layout: Layout, use: fn(take Step)) {
   require @is_full()
 
-  var row_ones: [Qubits; 8] = [0; 8], sources: [Size; 8] = [0; 8]
-  for bit, qubit in @registers {
-    offset = bits_of(qubit, layout)
-    for row in 0..1 << bit {
-      row_ones[row + (1 << bit)] = row_ones[row] | qubit
-      sources[row + (1 << bit)] = sources[row] | offset
-    }
-  }
-
-  (first_lane, second_lane) = (Qubits(1 << layout.qubit_at[0]), Qubits(1 << layout.qubit_at[1]))
-  lane_ones = [0, first_lane, second_lane, @lanes]
+  offsets = arrays.map(@registers, qubit => bits_of(qubit, layout))
+  row_ones: [Qubits; 8] = arrays.filled_by(row => pick(@registers, row))
+  sources: [Size; 8] = arrays.filled_by(row => pick(offsets, row))
+  lanes: [Qubits; 2] = [1 << layout.qubit_at[0], 1 << layout.qubit_at[1]]
   mask = bits_of(@named & ~@lanes, layout)
   has_after = @ends_with_table()
   each_subset(@named & ~(@in_registers | @lanes), selected => {
-    var destinations: [Size; 8] = [0; 8]
-    for row in 0..8 {
-      destinations[row] = sources[@row_of(@flipped(row_ones[row] | selected))]
+    starts = arrays.map(row_ones, ones => Qubits(ones | selected))
+    (after, ends) = @table(@after, if @before.is_empty() { @factor } else { one }, starts, lanes)
+    if @turn_count == 0 and not has_after and ends == starts { return }
+    sweep = Sweep {
+      sources,
+      destinations: arrays.map(ends, ones => sources[@row_of(ones)]),
+      turns: @turns,
+      turn_count: @turn_count,
+      before: if @before.is_empty() { none } else { @table(@before, @factor, starts, lanes).0 },
+      after: if has_after { after } else { none },
     }
 
-    if @turn_count == 0 and not has_after and destinations == sources { return }
-    before = if @before.is_empty() {
-      none
-    } else {
-      some(@table(selected, row_ones, lane_ones, ones => @factor_before(ones)))
-    }
-
-    after = if not has_after {
-      none
-    } else {
-      some(@table(selected, row_ones, lane_ones, ones => @factor_after(ones)))
-    }
-
-    sweep = Sweep { sources, destinations, turns: @turns, turn_count: @turn_count, before, after }
     pattern = Pattern { mask, value: bits_of(selected, layout) }
     use(Step { pattern, action: :sweep(Box.of(sweep)) })
   })
 }
 
-fn Draft.row_of(self, ones: Qubits) -> Size {
+// Joins the masks that the bits of `number` pick.
+inline fn pick<n>(masks: [Size; n], number: Size) -> Size {
+  var picked: Size = 0
+  for bit in 0..n {
+    picked |= if ((number >> bit) & 1) == 1 { masks[bit] } else { 0 }
+  }
+
+  picked
+}
+
+inline fn Draft.row_of(self, ones: Qubits) -> Size {
   var row: Size = 0
-  for bit, qubit in @registers { row += Int((ones & qubit) != 0) << bit }
+  for bit in 0..register_count { row += Int((ones & @registers[bit]) != 0) << bit }
   row
 }
 
-inline fn Draft.table(
+// `starts` has the qubits that are 1 in each row. Returns the factor that the effects give each
+// amplitude, and the qubits that are 1 in each row afterward.
+fn Draft.table(
   self,
-  selected: Qubits,
-  row_ones: [Qubits; 8],
-  lane_ones: [Qubits; 4],
-  factor_at: fn(Qubits) -> Complex,
-) -> [Row; 8] {
+  effects: [Effect],
+  factor: Complex,
+  starts: [Qubits; 8],
+  lanes: [Qubits; 2],
+) -> ([Row; 8], [Qubits; 8]) {
   var table = [[0.0; 8]; 8]
-  for row in 0..8 {
-    var factor = one
-    for lane in 0..4 {
-      if lane == 0 or (@named & @lanes) != 0 {
-        factor = factor_at(selected | row_ones[row] | lane_ones[lane])
+  (first_factors, ends) = follow(effects, factor, starts)
+  for lane in 0..4 {
+    factors = if lane == 0 or (@named & @lanes) == 0 {
+      first_factors
+    } else {
+      follow(effects, factor, arrays.map(starts, ones => Qubits(ones | pick(lanes, lane)))).0
+    }
+
+    for row in 0..8 {
+      (table[row][2 * lane], table[row][2 * lane + 1]) = (factors[row].re, factors[row].im)
+    }
+  }
+
+  (table, ends)
+}
+
+// Follows eight amplitudes through the effects, side by side.
+simd fn follow(
+  effects: [Effect],
+  factor: Complex,
+  starts: [Qubits; 8],
+) -> ([Complex; 8], [Qubits; 8]) {
+  var factors = [factor; 8], ones = starts
+  for effect in effects {
+    match effect {
+      :phase(phase) => {
+        for row in 0..8 { factors[row] = factors[row] * phase.factor_at(ones[row]) }
       }
-
-      (table[row][2 * lane], table[row][2 * lane + 1]) = (factor.re, factor.im)
+      :flip(target, controls) => {
+        for row in 0..8 {
+          ones[row] ^= if (ones[row] & controls) == controls { target } else { 0 }
+        }
+      }
     }
   }
 
-  table
-}
-
-// These three follow the amplitudes in which just the qubits in `ones` are 1.
-fn Draft.factor_before(self, ones: Qubits) -> Complex {
-  var factor = @factor
-  for phase in @before { factor = factor * phase.factor_at(ones) }
-  factor
-}
-
-fn Draft.factor_after(self, start: Qubits) -> Complex {
-  var factor = if @before.is_empty() { @factor } else { one }, ones = start
-  for ending in @endings {
-    match ending {
-      :phase(phase) => factor = factor * phase.factor_at(ones)
-      :flip(target, controls) => ones = flip(ones, target, controls)
-    }
-  }
-
-  factor
-}
-
-fn Draft.flipped(self, start: Qubits) -> Qubits {
-  var ones = start
-  for ending in @endings {
-    if ending is :flip(target, controls) { ones = flip(ones, target, controls) }
-  }
-
-  ones
-}
-
-fn flip(ones: Qubits, target: Qubits, controls: Qubits) -> Qubits {
-  ones ^ (target * Int((ones & controls) == controls))
+  (factors, ones)
 }

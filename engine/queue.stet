@@ -37,25 +37,24 @@ pub fn Queue.next_change(self, qubit: Size) -> Size { @lines[qubit].change }
 pub fn Queue.phases_in_the_way(self, number: Size) -> Qubits? {
   piece = @pieces[number]
   if not @sees_no_earlier_change(piece.changes | piece.reads, number) { return none }
-  var qubits: Qubits = 0, is_free = true
-  @each_waiting_reader(piece.changes, earlier => {
-    is_free = is_free and @free_phase(earlier) is not none
-    qubits |= @pieces[earlier].reads
-  })
+  var qubits: Qubits = 0, changes: Qubits = piece.changes
+  while changes != 0 {
+    decreases changes
 
-  if is_free { qubits } else { none }
-}
-
-inline fn Queue.each_waiting_reader(self, qubits: Qubits, visit: fn(Size)) {
-  each_bit(qubits, qubit => {
-    line = @lines[qubit]
-    for number in line.numbers[line.start..line.change_at] {
-      if not @has_run[number] { visit(number) }
+    // The latest reader is the likeliest to be held up.
+    line = @lines[changes.trailing_zeros()]
+    for earlier in reverse line.numbers[line.start..line.change_at] {
+      if @has_run[earlier] { continue }
+      qubits |= (try @free_phase(earlier)).qubits()
     }
-  })
+
+    changes &= changes - 1
+  }
+
+  qubits
 }
 
-fn Queue.sees_no_earlier_change(self, qubits: Qubits, number: Size) -> Bool {
+inline fn Queue.sees_no_earlier_change(self, qubits: Qubits, number: Size) -> Bool {
   var is_clear = true
   each_bit(qubits, qubit => { is_clear = is_clear and @lines[qubit].change >= number })
   is_clear
