@@ -59,18 +59,20 @@ pub fn schedule(
 
 fn Scheduler.all_qubits(self) -> Qubits { (1 << @layout.qubit_count()) - 1 }
 
-// Runs at least one piece, or moves the lanes. Returns false if only phases are left.
+// Runs at least one piece, or returns false if only phases are left.
 fn Scheduler.advance(edit self, operations: [Operation]) -> Bool {
   @find_offers(@all_qubits())
-  (oldest, _) = @offers.first() else return false
+  needs_new_qubit = not @offers.any(offer => @changes_only(offer.0, @in_use))
+  allowed = if needs_new_qubit { @all_qubits() } else { @in_use }
+  (oldest, _) = @offers.first_where(offer => @changes_only(offer.0, allowed)) else return false
+
+  // The lanes stay out while anything can run, unless the state is growing and they hold zeros.
+  are_wasted = needs_new_qubit and (lane_qubits(@layout) & ~@in_use) != 0
+  if are_wasted or not @offers.any(offer => @can_run(offer.0, allowed)) { @put_lanes_back() }
   if @lanes_out is none and @is_kept_by_lanes(oldest) { @take_lanes_out(oldest) }
 
-  lead = @find_lead(@in_use) else @find_lead(@all_qubits()) else {
-    @put_lanes_back()
-    return true
-  }
-
-  (number, in_the_way) = lead
+  (number, in_the_way) = @offers.first_where(offer => @can_run(offer.0, allowed))
+    else panic("the oldest piece can run, if no other can")
   if @queue.pieces[number].kind is :whole(operation) {
     @clear_the_way(number)
     @take_change(number)
@@ -78,18 +80,18 @@ fn Scheduler.advance(edit self, operations: [Operation]) -> Bool {
     add_steps(edit @steps, operations[operation], @layout)
     skip_zeros(edit @steps, first_new, @in_use, @layout)
   } else {
-    @add_sweep(number, in_the_way)
+    @add_sweep(number, in_the_way, allowed)
   }
 
   true
 }
 
-fn Scheduler.find_lead(self, allowed: Qubits) -> (Size, Qubits)? {
-  @offers.first_where(offer => @can_run(offer.0, allowed))
+fn Scheduler.changes_only(self, number: Size, allowed: Qubits) -> Bool {
+  (@queue.pieces[number].changes & ~allowed) == 0
 }
 
 fn Scheduler.can_run(self, number: Size, allowed: Qubits) -> Bool {
-  (@queue.pieces[number].changes & ~allowed) == 0 and not @is_kept_by_lanes(number)
+  @changes_only(number, allowed) and not @is_kept_by_lanes(number)
 }
 
 fn Scheduler.take_change(edit self, number: Size) {
@@ -161,12 +163,17 @@ fn Scheduler.clear_the_way(edit self, number: Size) {
 }
 
 // Runs a turn or a flip, along with whatever else fits in its sweep.
-fn Scheduler.add_sweep(edit self, lead: Size, in_the_way: Qubits) {
+fn Scheduler.add_sweep(edit self, lead: Size, in_the_way: Qubits, allowed: Qubits) {
   var draft = Draft.new(@layout)
   piece = @queue.pieces[lead]
   if not draft.fits(piece.changes, piece.reads | in_the_way) { @clear_the_way(lead) }
 
-  if piece.kind is :flip { @add_flip(edit draft, lead) } else { @add_turns(edit draft, lead) }
+  if piece.kind is :flip {
+    @add_flip(edit draft, lead)
+  } else {
+    @add_turns(edit draft, lead, allowed)
+  }
+
   while @next_flip(draft) is some(number) { @add_flip(edit draft, number) }
 
   if draft.ends_with_table() {
@@ -182,9 +189,8 @@ fn Scheduler.add_sweep(edit self, lead: Size, in_the_way: Qubits) {
 }
 
 // The lead fits, since its way has been cleared if it didn't.
-fn Scheduler.add_turns(edit self, edit draft: Draft, lead: Size) {
+fn Scheduler.add_turns(edit self, edit draft: Draft, lead: Size, allowed: Qubits) {
   var flipped: Qubits = 0
-  allowed = if @can_run(lead, @in_use) { @in_use } else { @all_qubits() }
   for at in 0..@offers.size {
     (number, in_the_way) = @offers[at]
     if draft.is_full() { break }
