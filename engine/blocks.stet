@@ -63,7 +63,7 @@ fn run_block(edit block: [F64], start: Size, steps: [Step], runs: [Run], has_nex
   low = block.size - 1
   for number, run in runs {
     each_subset(run.corner_mask, corner => {
-      fetch = if corner != run.corner_mask {
+      var fetch = if corner != run.corner_mask {
         Fetch.tile(next_subset(corner, run.corner_mask), low & ~run.corner_mask)
       } else if runs.get(number + 1) is some(next) {
         Fetch.tile(0, low & ~next.corner_mask)
@@ -74,7 +74,7 @@ fn run_block(edit block: [F64], start: Size, steps: [Step], runs: [Run], has_nex
       }
 
       tile = Pattern { mask: run.corner_mask, value: corner }
-      run_tile(edit block, start, tile, steps[run.start..run.end], fetch)
+      run_tile(edit block, start, tile, steps[run.start..run.end], edit fetch)
     })
   }
 }

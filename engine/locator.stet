@@ -1,4 +1,5 @@
 // Finds where an amplitude is stored, a byte of its index at a time.
+import hint
 import ../planning/layout { Layout }
 
 // It has no tables while the order is the original one.
@@ -19,7 +20,12 @@ pub fn Locator.new(layout: Layout) -> Locator {
 }
 
 pub inline fn Locator.place_of(self, index: Size) -> Size {
-  if @tables.is_empty() { return index }
+  if @tables.is_empty() { index } else { @look_up(index) }
+}
+
+// If this is inlined, a caller's loop over the amplitudes is vectorized badly.
+fn Locator.look_up(self, index: Size) -> Size {
+  hint.no_inline()
   var place: Size = 0, rest: Size = index
   for table in @tables {
     place |= table[rest % 256]

@@ -115,7 +115,7 @@ pub fn Step.span(self) -> Size {
 
 // Runs the steps on the amplitudes that `tile` picks. `start` is the index of the block's first
 // part.
-pub fn run_tile(edit block: [F64], start: Size, tile: Pattern, steps: [Step], take fetch: Fetch) {
+pub fn run_tile(edit block: [F64], start: Size, tile: Pattern, steps: [Step], edit fetch: Fetch) {
   low = block.size - 1
   inside = low & ~tile.mask
 
