@@ -94,7 +94,21 @@ pub fn plan(
   check_all(operations, qubit_count)
   var order = Layout.new(qubit_count)
   low = low_count else low_count_for(qubit_count)
-  planner.plan(edit order, operations.map(need_of), operations.map(named_by), low)
+  plan_from(edit order, operations, low)
+}
+
+fn plan_from(edit order: Layout, operations: [Operation], low_count: LowCount) -> List<Stage> {
+  // A gate that isn't unitary is said to name every qubit, so that it keeps its place. With no high
+  // qubits, every gate does.
+  all: Qubits = (1 << order.qubit_count()) - 1
+  has_high = order.qubit_count() > low_count
+  named = operations.map(one => if has_high and one.gate.is_nearly_unitary() {
+    named_by(one)
+  } else {
+    all
+  })
+
+  planner.plan(edit order, operations.map(need_of), named, low_count)
 }
 
 // A state that's changed in place, and knows where each of its qubits is.
@@ -190,7 +204,7 @@ pub fn State.apply(edit self, operations: [Operation], low_count: LowCount? = no
   check_all(operations, @qubit_count())
   low = low_count else low_count_for(@qubit_count())
   var counts = Counts {}, final_order = copy @order, runner = Runner.new(@in_use, low)
-  stages = planner.plan(edit final_order, operations.map(need_of), operations.map(named_by), low)
+  stages = plan_from(edit final_order, operations, low)
   for at, numbers in planner.operations_by_stage(stages) {
     stage = stages[at]
     counts = counts.plus(make_pass(edit @parts, stage.swaps))

@@ -12,6 +12,8 @@ pub fn Complex.times(self, other: Complex) -> Complex {
   Complex { re: @re * other.re - @im * other.im, im: @re * other.im + @im * other.re }
 }
 
+pub fn Complex.conjugate(self) -> Complex { Complex { re: @re, im: -@im } }
+
 // For an amplitude, this is its probability.
 pub fn Complex.norm_squared(self) -> F64 { @re * @re + @im * @im }
 

@@ -24,6 +24,31 @@ pub fn Gate.targets(self) -> List<Int> {
   }
 }
 
+// Only such gates may change places. Any others could take the state out of a float's range if they
+// did, as when one that shrinks it is run twice before one that grows it.
+pub fn Gate.is_nearly_unitary(self) -> Bool {
+  match self {
+    :one(_, matrix) => has_orthonormal_rows(matrix)
+    :two(_, _, matrix) => has_orthonormal_rows(matrix)
+  }
+}
+
+inline fn has_orthonormal_rows<n>(matrix: [[Complex; n]; n]) -> Bool {
+  var error = 0.0
+  for row in 0..n {
+    for other in 0..=row {
+      var product = Complex { re: if row == other { -1.0 } else { 0.0 } }
+      for column in 0..n {
+        product += matrix[row][column] * matrix[other][column].conjugate()
+      }
+
+      error += product.norm_squared()
+    }
+  }
+
+  error < 1e-12
+}
+
 pub type Mistake = no_such_qubit(Int) | repeated_qubit(Int) | not_finite
 
 // `index` is the operation's place in its list, counting from 0.

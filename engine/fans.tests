@@ -9,7 +9,10 @@ import ./steps { need_of }
 
 fn steps_for(operations: [Operation], qubit_count: Size) -> List<Step> {
   var pieces = List<Piece>(), steps = List<Step>()
-  for operation in operations { add_pieces(edit pieces, operation, 0) }
+  for operation in operations {
+    add_pieces(edit pieces, operation, 0, (1 << qubit_count) - 1)
+  }
+
   phases = pieces.filter_map(piece => if piece.kind is :phase(phase) { some(phase) } else { none })
   add_phase_steps(edit steps, phases, Layout.new(qubit_count))
   steps

@@ -39,19 +39,24 @@ fn flip(target: Qubits, controls: Qubits) -> Piece {
 
 const most_flip_controls = 2
 
-pub fn add_pieces(edit pieces: List<Piece>, operation: Operation, number: Size) {
+pub fn add_pieces(edit pieces: List<Piece>, operation: Operation, number: Size, all: Qubits) {
   named = named_by(operation)
+  is_unitary = operation.gate.is_nearly_unitary()
   (targets, is_added) = match operation.gate {
-    :one(target, matrix) => (1 << target, add_one(edit pieces, 1 << target, named, matrix))
+    :one(target, matrix) => {
+      (1 << target, is_unitary and add_one(edit pieces, 1 << target, named, matrix))
+    }
     :two(first, second, matrix) => {
-      is_added = add_two(edit pieces, 1 << first, 1 << second, named, matrix)
+      is_added = is_unitary and add_two(edit pieces, 1 << first, 1 << second, named, matrix)
       ((1 << first) | (1 << second), is_added)
     }
   }
 
-  if not is_added {
-    pieces.push(Piece { changes: targets, reads: named & ~targets, kind: :whole(number) })
-  }
+  if is_added { return }
+
+  // A gate that isn't unitary is said to read every qubit, so that it keeps its place.
+  reads = (if is_unitary { named } else { all }) & ~targets
+  pieces.push(Piece { changes: targets, reads, kind: :whole(number) })
 }
 
 // Returns false, and adds nothing, if the gate has to stay whole.
@@ -59,10 +64,7 @@ fn add_one(edit pieces: List<Piece>, target: Qubits, named: Qubits, matrix: Matr
   controls = named & ~target
   if is_diagonal(matrix) {
     (at_zero, at_one) = (matrix[0][0], matrix[1][1])
-    if controls.count_ones() > 1 or not is_moderate(at_zero) or not is_moderate(at_one) {
-      return false
-    }
-
+    if controls.count_ones() > 1 { return false }
     factors = if controls == 0 { [at_zero, at_one, one, one] } else { [one, one, at_zero, at_one] }
     pieces.push(Piece.of(Phase { first: target, second: controls, factors }))
     return true
@@ -93,7 +95,7 @@ fn add_two(
 ) -> Bool {
   controls = named & ~(first | second)
   factors = [matrix[0][0], matrix[1][1], matrix[2][2], matrix[3][3]]
-  if controls == 0 and is_diagonal(matrix) and factors.all(is_moderate) {
+  if controls == 0 and is_diagonal(matrix) {
     pieces.push(Piece.of(Phase { first, second, factors }))
     return true
   }
@@ -106,14 +108,12 @@ fn add_two(
 // A unitary matrix is off by about this much after a few roundings.
 const rounding = 1e-15
 
-// Dividing each row by its diagonal entry leaves [[1, up], [down, 1]]. That works for any multiple
-// of a unitary matrix, once its larger entries have been flipped onto the diagonal.
+// Dividing each row by its diagonal entry leaves [[1, up], [down, 1]]. That's safe for a unitary
+// matrix, once its larger entries have been flipped onto the diagonal.
 fn add_turn(edit pieces: List<Piece>, target: Qubits, matrix: Matrix2) -> Bool {
   is_flipped = matrix[0][0].norm_squared() < matrix[0][1].norm_squared()
   (top, bottom) = if is_flipped { (matrix[1], matrix[0]) } else { (matrix[0], matrix[1]) }
-  if not is_moderate(top[0]) or not is_moderate(bottom[1]) { return false }
   (up, down) = (divide(top[1], top[0]), divide(bottom[0], bottom[1]))
-  if up.norm_squared() > 2.0 or down.norm_squared() > 2.0 { return false }
 
   (before, turn) = as_turn(up, down) else return false
   after = divide(divide(bottom[1], before), top[0])
@@ -146,9 +146,6 @@ fn as_turn(up: Complex, down: Complex) -> (Complex, Turn)? {
   (phase, Turn { up: size, down: real_down.re })
 }
 
-// Factors are multiplied together and divided, so those that are far from size 1 are left whole.
-fn is_moderate(factor: Complex) -> Bool { 0.25 <= factor.norm_squared() <= 4.0 }
-
 fn divide(top: Complex, bottom: Complex) -> Complex {
-  top * Complex { re: bottom.re, im: -bottom.im } / bottom.norm_squared()
+  top * bottom.conjugate() / bottom.norm_squared()
 }

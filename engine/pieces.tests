@@ -38,7 +38,7 @@ fn meaning(piece: Piece, whole: Operation) -> List<Operation> {
 
 fn pieces_of(operation: Operation) -> List<Piece> {
   var pieces = List<Piece>()
-  add_pieces(edit pieces, operation, 0)
+  add_pieces(edit pieces, operation, 0, 0b1111)
   pieces
 }
 
@@ -78,7 +78,10 @@ fn kinds_of(operation: Operation) -> Text {
   names.join(" ")
 }
 
-const tilted = [[one, Complex { re: 0.3, im: 0.4 }], [Complex { re: -0.3, im: 0.4 }, one]]
+const tilted = [
+  [one * 0.6, Complex { re: 0.48, im: 0.64 }],
+  [Complex { re: -0.48, im: 0.64 }, one * 0.6],
+]
 
 test kinds_of {
   gates.ry(0, 0.3)                                => "turn"

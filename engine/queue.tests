@@ -14,7 +14,7 @@ fn ahead_of(number: Size, waiting: [Size], pieces: [Piece]) -> List<Size> {
 test "a piece is offered just when nothing but free phases is in its way" (seed: u32) {
   var rng = random.new(seed), pieces = List<Piece>()
   for number, operation in samples.random_circuit(edit rng, 5, 20) {
-    add_pieces(edit pieces, operation, number)
+    add_pieces(edit pieces, operation, number, 0b11111)
   }
 
   var queue = Queue.new(pieces, 5), waiting = List.filled_by(pieces.size, number => Size(number))

@@ -90,7 +90,8 @@ fn Runner.scheduled(
 ) -> List<Step> {
   var pieces = @put_off.map(Piece.of)
   pieces.reserve(batch.size + batch.size / 2)
-  for number in batch { add_pieces(edit pieces, operations[number], number) }
+  all = (1 << layout.qubit_count()) - 1
+  for number in batch { add_pieces(edit pieces, operations[number], number, all) }
   Schedule { steps, put_off, in_use } =
     schedule(pieces, operations, layout, block_positions, @in_use)
   (@put_off, @in_use) = (put_off, in_use)

@@ -119,7 +119,7 @@ pub fn run_tile(edit block: [F64], start: Size, tile: Pattern, steps: [Step], ed
   low = block.size - 1
   inside = low & ~tile.mask
 
-  // Factors for the whole tile commute with every step, so they're applied together at the end.
+  // Phases for the whole tile commute with every step, so they're applied together at the end.
   var common_factor = one
   for step in steps {
     if ((start | tile.value) & step.pattern.mask) != (step.pattern.value & ~inside) { continue }
@@ -129,7 +129,9 @@ pub fn run_tile(edit block: [F64], start: Size, tile: Pattern, steps: [Step], ed
     }
 
     match step.action {
-      :scale(factor) if pattern == tile => common_factor = common_factor * factor
+      :scale(factor) if pattern == tile and (factor.norm_squared() - 1.0).abs() < 1e-6 => {
+        common_factor = common_factor * factor
+      }
       :scale(factor) => scale(edit block, pattern, factor)
       :mix_one(offsets, matrix) => mix(edit block, pattern, offsets, matrix, edit fetch)
       :mix_two(offsets, matrix) => mix(edit block, pattern, offsets, matrix.value, edit fetch)

@@ -45,6 +45,34 @@ test "qubits are followed from batch to batch" (seed: u32, count: FewQubits) {
   expect state.restore() == Counts {}
 }
 
+// Run in any other order, these would overflow or be rounded to 0.
+test "gates that grow and shrink the state keep their order" {
+  (zero, huge, tiny) = (Complex { re: 0.0 }, Complex { re: 1e200 }, Complex { re: 1e-200 })
+  grow = each([[zero, huge], [huge, zero]], [[huge, zero], [zero, huge]])
+  shrink = each([[zero, tiny], [tiny, zero]], [[tiny, zero], [zero, tiny]])
+  (count, growing, shrinking) = each((4, 3, 0), (4, 0, 3), (12, 11, 4), (12, 4, 11))
+  var operations = List<qubits.Operation>(), state = State.zero(count)
+  for _ in 0..4 {
+    operations.extend([gates.h(1), gates.h(2), gates.one_qubit(growing, grow)])
+    operations.push(gates.one_qubit(shrinking, shrink))
+  }
+
+  _ = state.run(operations, low_count: 2)
+  expect (state.amplitude(0).re - 1.0).abs() < 1e-14
+}
+
+test "a fresh state is followed from batch to batch, as its qubits come into use" (seed: u32) {
+  set_time_limit(120s)
+  var rng = random.new(seed), state = State.zero(11), model = state.amplitudes()
+  for _ in 0..3 {
+    batch = samples.named_gates(edit rng, 11, rng.below(10))
+    _ = state.apply(batch, low_count: rng.between(8, 11))
+    plain.run(edit model, batch)
+  }
+
+  expect plain.distance(state.amplitudes(), model) < 1e-14
+}
+
 test "a list comes back exactly after many reorderings" (seed: u32, low: FewLow) {
   var rng = random.new(seed), state = numbered(7)
   flips = List.filled_by(20, _ => gates.x(rng.below(7)))
