@@ -5,11 +5,10 @@ import ../circuit/complex { Complex, one }
 import ../planning/layout { Layout }
 import ../planning/planner { Qubits }
 import ./bits { each_subset }
-import ./kernels { Pattern }
+import ./kernels { Pattern, Spread }
 import ./pieces { Phase }
 import ./rows { load, store }
 import ./steps { Step, add_scale, bits_of, lane_qubits }
-import ./sweeps { Factors }
 
 const zone_positions = 7
 const zone_size = 1 << zone_positions
@@ -88,7 +87,7 @@ fn add_fan(
 
 // `start` is the index of the block's first part in the whole state.
 pub simd fn run_fan(edit block: [F64], start: Size, pattern: Pattern, fan: Fan) {
-  var lowest = [Factors.of([0.0; 8]); zone_size / 4]
+  var lowest = [Spread.of_row([0.0; 8]); zone_size / 4]
   for row in 0..zone_size / 4 {
     var parts = [0.0; 8]
     for lane in 0..4 {
@@ -96,7 +95,7 @@ pub simd fn run_fan(edit block: [F64], start: Size, pattern: Pattern, fan: Fan) 
       (parts[2 * lane], parts[2 * lane + 1]) = (factor.re, factor.im)
     }
 
-    lowest[row] = Factors.of(parts)
+    lowest[row] = Spread.of_row(parts)
   }
 
   (free, in_zone) = (pattern.free_rows(block), 2 * zone_size - 1)
@@ -108,7 +107,7 @@ pub simd fn run_fan(edit block: [F64], start: Size, pattern: Pattern, fan: Fan) 
       factor = factor * table[index % zone_size]
     }
 
-    higher = Factors.all(factor)
+    higher = Spread.of<8>(factor)
     edit zone = block[base..base + 2 * zone_size]
     each_subset(free & in_zone, inner => {
       at = inner | (pattern.value & in_zone)

@@ -1,4 +1,4 @@
-// The arithmetic of gates, on one block of a state. Indexes and masks here count parts, so
+// The arithmetic of single gates, on one block of a state. Indexes and masks here count parts, so
 // position p is the bit `2 << p`.
 import ../circuit/complex { Complex }
 import ./bits { each_subset }
@@ -76,9 +76,9 @@ simd fn mix_rows<lanes, n>(
 
 // A complex factor, laid out for a row: each lane is multiplied by `own`, and the other part of the
 // same amplitude by `crossed`.
-data Spread<lanes> { own: [F64; lanes], crossed: [F64; lanes] }
+pub data Spread<lanes> { own: [F64; lanes], crossed: [F64; lanes] }
 
-inline fn Spread.of<lanes>(factor: Complex) -> Spread<lanes> {
+pub inline fn Spread.of<lanes>(factor: Complex) -> Spread<lanes> {
   var crossed = [0.0; lanes]
   for lane in 0..lanes {
     crossed[lane] = if lane % 2 == 0 { -factor.im } else { factor.im }
@@ -87,7 +87,21 @@ inline fn Spread.of<lanes>(factor: Complex) -> Spread<lanes> {
   Spread { own: [factor.re; lanes], crossed }
 }
 
-inline fn Spread.times<lanes>(self, row: [F64; lanes]) -> [F64; lanes] {
+// Takes a factor for each amplitude of the row.
+pub inline fn Spread.of_row<lanes>(factors: [F64; lanes]) -> Spread<lanes> {
+  require lanes % 2 == 0
+
+  var own = [0.0; lanes], imaginary = [0.0; lanes], crossed = [0.0; lanes]
+  for lane in 0..lanes { own[lane] = factors[lane - lane % 2] }
+  for lane in 0..lanes { imaginary[lane] = factors[lane | 1] }
+  for lane in 0..lanes {
+    crossed[lane] = imaginary[lane] * if lane % 2 == 0 { -1.0 } else { 1.0 }
+  }
+
+  Spread { own, crossed }
+}
+
+pub inline fn Spread.times<lanes>(self, row: [F64; lanes]) -> [F64; lanes] {
   others = cross(row)
   var product = [0.0; lanes]
   for lane in 0..lanes {

@@ -4,9 +4,8 @@
 //
 // A row is four amplitudes, so positions 0 and 1 are its *lanes*. A sweep can't turn or flip the
 // qubits there, and `trade_lanes` takes them out.
-import ../circuit/complex { Complex }
 import ./fetch { Fetch }
-import ./kernels { Pattern, cross }
+import ./kernels { Pattern, Spread, cross }
 import ./rows { load, load_transposed, store, store_four }
 
 pub const lane_count = 2
@@ -74,13 +73,13 @@ simd fn sweep_rows<turn_count, imaginary, has_before, has_after>(
   require every row in 0..8 { first + free + sweep.sources[row] + 8 <= block.size }
   require every row in 0..8 { first + free + sweep.destinations[row] + 8 <= block.size }
 
-  var before = [Factors.of([0.0; 8]); 8], after = [Factors.of([0.0; 8]); 8]
+  var before = [Spread.of_row([0.0; 8]); 8], after = [Spread.of_row([0.0; 8]); 8]
   if sweep.before is some(table) {
-    for row in 0..8 { before[row] = Factors.of(table[row]) }
+    for row in 0..8 { before[row] = Spread.of_row(table[row]) }
   }
 
   if sweep.after is some(table) {
-    for row in 0..8 { after[row] = Factors.of(table[row]) }
+    for row in 0..8 { after[row] = Spread.of_row(table[row]) }
   }
 
   var at: Size = 0
@@ -138,40 +137,6 @@ inline fn add_multiple<imaginary>(row: Row, factor: F64, other: Row, is_crossed:
 
   for lane in 0..8 { sum[lane] = other[lane].mul_add(signed[lane], row[lane]) }
   sum
-}
-
-// A complex factor for each amplitude of a row. Each part is multiplied by `own`, and the other
-// part of the same amplitude by `crossed`.
-pub data Factors { own: Row, crossed: Row }
-
-pub inline fn Factors.of(parts: Row) -> Factors {
-  var own = [0.0; 8], imaginary = [0.0; 8], crossed = [0.0; 8]
-  for lane in 0..8 { own[lane] = parts[lane & 6] }
-  for lane in 0..8 { imaginary[lane] = parts[lane | 1] }
-  for lane in 0..8 {
-    crossed[lane] = imaginary[lane] * if lane % 2 == 0 { -1.0 } else { 1.0 }
-  }
-
-  Factors { own, crossed }
-}
-
-pub inline fn Factors.all(factor: Complex) -> Factors {
-  var crossed = [0.0; 8]
-  for lane in 0..8 {
-    crossed[lane] = if lane % 2 == 0 { -factor.im } else { factor.im }
-  }
-
-  Factors { own: [factor.re; 8], crossed }
-}
-
-pub inline fn Factors.times(self, row: Row) -> Row {
-  others = cross(row)
-  var product = [0.0; 8]
-  for lane in 0..8 {
-    product[lane] = row[lane].mul_add(@own[lane], others[lane] * @crossed[lane])
-  }
-
-  product
 }
 
 // Swaps position 0 with the one whose bit is `first`, and position 1 with `second`'s. The pattern

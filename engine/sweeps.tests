@@ -1,3 +1,5 @@
+import ../circuit/complex { Complex }
+
 fn numbered() -> List<F64> { List.filled_by(128, at => F64(at)) }
 
 fn amplitude_of(parts: [F64], index: Int) -> Complex {
