@@ -1,7 +1,7 @@
 // Runs large states in a built program, on real threads and vector instructions, which the other
 // tests don't use.
 import math { tau }
-import qubits { Complex, State, Swap }
+import qubits { Complex, Operation, State, Swap }
 import random { Rng }
 import qubits/gates
 import ../engine/reorder { swap_positions }
@@ -21,6 +21,9 @@ fn main() {
   }
 
   check_fourier(24, 0xa5_3c71)
+  for operations in usual_circuits(edit rng, 22, 1) { check_fresh(22, operations) }
+  for operations in usual_circuits(edit rng, 14, 100) { check_fresh(14, operations) }
+  for _ in 0..300 { check_batches(edit rng) }
 }
 
 fn check_swaps(qubit_count: Size, swaps: [Swap]) {
@@ -59,9 +62,49 @@ fn check_random_circuit(edit rng: Rng, qubit_count: Size) {
   check_close(outcome.amplitudes, plain.simulate(start, operations), operations.size)
 }
 
+fn usual_circuits(edit rng: Rng, qubit_count: Size, depth: Size) -> List<List<Operation>> {
+  [
+    samples.spin_step(qubit_count).repeat(2 * depth),
+    samples.variational(edit rng, qubit_count, 2 * depth),
+    samples.random_pairs(edit rng, qubit_count, 2 * depth),
+  ]
+}
+
+fn check_fresh(qubit_count: qubits.QubitCount, operations: [Operation]) {
+  var state = State.zero(qubit_count)
+  expected = plain.simulate(state.amplitudes(), operations)
+  _ = state.run(operations)
+  check_close(state.amplitudes(), expected, operations.size)
+}
+
+// Runs a few batches on a fresh state or a full one, with any number of low positions.
+fn check_batches(edit rng: Rng) {
+  qubit_count = rng.between(11, 17)
+  var state = if rng.below(2) == 0 {
+    State.zero(qubit_count)
+  } else {
+    State.of(samples.random_state(edit rng, qubit_count))
+  }
+
+  var expected = state.amplitudes(), count = 0
+  for _ in 0..3 {
+    size = rng.between(1, 40)
+    batch = if rng.below(3) == 0 {
+      samples.random_circuit(edit rng, qubit_count, size)
+    } else {
+      samples.named_gates(edit rng, qubit_count, size)
+    }
+
+    _ = state.apply(batch, low_count: rng.between(2, 18))
+    plain.run(edit expected, batch)
+    count += size
+    check_close(state.amplitudes(), expected, count)
+  }
+}
+
 // The transform of a basis state is a wave, so this answer comes from no simulator.
 fn check_fourier(qubit_count: Size, frequency: Size) {
-  var operations = List<qubits.Operation>(), state = State.zero(qubit_count)
+  var operations = List<Operation>(), state = State.zero(qubit_count)
   for qubit in 0..qubit_count {
     if (frequency >> qubit) % 2 == 1 { operations.push(gates.x(qubit)) }
   }
