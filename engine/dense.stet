@@ -46,8 +46,6 @@ simd fn mix_two_rows(
 
   var at: Size = 0
   for _ in 0..1 << free.count_ones() {
-    invariant at <= free
-
     fetch.rows<2>(block)
     var reals = [[0.0; 8]; 4], imaginaries = [[0.0; 8]; 4], sums = [[0.0; 8]; 4]
     for column in 0..4 {

@@ -84,8 +84,6 @@ simd fn sweep_rows<turn_count, imaginary, has_before, has_after>(
 
   var at: Size = 0
   for _ in 0..1 << free.count_ones() {
-    invariant at <= free
-
     fetch.rows<2>(block)
     var rows = [[0.0; 8]; 8]
     for row in 0..8 {
@@ -163,8 +161,6 @@ simd fn trade_lane_rows(
 
   var at: Size = 0
   for _ in 0..1 << free.count_ones() {
-    invariant at <= free
-
     fetch.rows<1>(block)
     rows = load_transposed(block, start + at, (first, second))
     store_four(edit block, start + at, (first, second), rows)

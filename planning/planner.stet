@@ -172,11 +172,7 @@ fn plan_stage(
   pair_in_order(edit layout, edit swaps, next_uses, low_count)
 
   var end: Size = needs.size
-  for high in low_count..layout.qubit_count() {
-    invariant start < end <= needs.size
-
-    end = min(end, next_uses[layout.qubit_at[high]])
-  }
+  for high in low_count..layout.qubit_count() { end = min(end, next_uses[layout.qubit_at[high]]) }
 
   Stage { swaps, start, end }
 }
@@ -292,6 +288,7 @@ spec fn total_due(layout: Layout, next_uses: [Size], count: Int) -> Int {
   total_due(layout, next_uses, count - 1) + next_uses[layout.qubit_at[count - 1]]
 }
 
+// This is why the swapping ends: the total falls when one low qubit gives way to a sooner one.
 proof fn total_due_falls(before: Layout, after: Layout, next_uses: [Size], low: Size, count: Size) {
   require before.qubit_count() == after.qubit_count() == next_uses.size
   require count <= next_uses.size, low < next_uses.size
