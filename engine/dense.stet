@@ -1,7 +1,6 @@
 // A gate on two qubits, with three real multiplications for each entry in place of four. For an
 // entry a + bi and an amplitude x + yi, the product is a(x + y) - (a + b)y, plus i times
 // a(x + y) + (b - a)x.
-import arrays
 import ../circuit/operation { Matrix4 }
 import ./fetch { Fetch }
 import ./kernels { Pattern, mix }
@@ -28,7 +27,8 @@ pub fn mix_dense(
   }
 
   gap = 1 << free.trailing_zeros()
-  starts = arrays.map(offsets, offset => Size(pattern.value + offset))
+  var starts = offsets
+  for edit start in starts { start += pattern.value }
   mix_two_rows(edit block, free - gap, starts, gap, matrix, edit fetch)
 }
 

@@ -2,7 +2,6 @@
 //
 // The pieces may read a few *selectors*, which are qubits that are neither in registers nor in
 // lanes. Each value of those gets a step of its own.
-import arrays
 import ../circuit/complex { Complex, one }
 import ../planning/layout { Layout }
 import ../planning/planner { Qubits }
@@ -93,19 +92,20 @@ pub fn Draft.pad(edit self, layout: Layout, qubits: Qubits) {
 pub fn Draft.each_step(self, layout: Layout, use: fn(take Step)) {
   require @is_full()
 
-  offsets = arrays.map(@registers, qubit => bits_of(qubit, layout))
-  row_ones: [Qubits; 8] = arrays.filled_by(row => pick(@registers, row))
-  sources: [Size; 8] = arrays.filled_by(row => pick(offsets, row))
+  var offsets = @registers
+  for edit offset in offsets { offset = bits_of(offset, layout) }
+  row_ones = for_each_row(row => pick(@registers, row))
+  sources = for_each_row(row => pick(offsets, row))
   lanes: [Qubits; 2] = [1 << layout.qubit_at[0], 1 << layout.qubit_at[1]]
   mask = bits_of(@named & ~@lanes, layout)
   has_after = @ends_with_table()
   each_subset(@named & ~(@in_registers | @lanes), selected => {
-    starts = arrays.map(row_ones, ones => Qubits(ones | selected))
+    starts = for_each_row(row => row_ones[row] | selected)
     (after, ends) = @table(@after, if @before.is_empty() { @factor } else { one }, starts, lanes)
     if @turn_count == 0 and not has_after and ends == starts { return }
     sweep = Sweep {
       sources,
-      destinations: arrays.map(ends, ones => sources[@row_of(ones)]),
+      destinations: for_each_row(row => sources[@row_of(ends[row])]),
       turns: @turns,
       turn_count: @turn_count,
       before: if @before.is_empty() { none } else { @table(@before, @factor, starts, lanes).0 },
@@ -115,6 +115,12 @@ pub fn Draft.each_step(self, layout: Layout, use: fn(take Step)) {
     pattern = Pattern { mask, value: bits_of(selected, layout) }
     use(Step { pattern, action: :sweep(Box.of(sweep)) })
   })
+}
+
+inline fn for_each_row(mask_of: fn(Size) -> Size) -> [Size; 8] {
+  var masks: [Size; 8] = [0; 8]
+  for row in 0..8 { masks[row] = mask_of(row) }
+  masks
 }
 
 // Joins the masks that the bits of `number` pick.
@@ -148,7 +154,7 @@ fn Draft.table(
     factors = if lane == 0 or (@named & @lanes) == 0 {
       first_factors
     } else {
-      follow(effects, factor, arrays.map(starts, ones => Qubits(ones | pick(lanes, lane)))).0
+      follow(effects, factor, for_each_row(row => starts[row] | pick(lanes, lane))).0
     }
 
     for row in 0..8 {
@@ -160,11 +166,7 @@ fn Draft.table(
 }
 
 // Follows eight amplitudes through the effects, side by side.
-simd fn follow(
-  effects: [Effect],
-  factor: Complex,
-  starts: [Qubits; 8],
-) -> ([Complex; 8], [Qubits; 8]) {
+fn follow(effects: [Effect], factor: Complex, starts: [Qubits; 8]) -> ([Complex; 8], [Qubits; 8]) {
   var factors = [factor; 8], ones = starts
   for effect in effects {
     match effect {

@@ -1,5 +1,4 @@
 // Finds where an amplitude is stored, a byte of its index at a time.
-import hint
 import ../planning/layout { Layout }
 
 // It has no tables while the order is the original one.
@@ -20,14 +19,11 @@ pub fn Locator.new(layout: Layout) -> Locator {
 }
 
 pub inline fn Locator.place_of(self, index: Size) -> Size {
-  if @tables.is_empty() { index } else { @look_up(index) }
-}
-
-// If this is inlined, a caller's loop over the amplitudes is vectorized badly.
-fn Locator.look_up(self, index: Size) -> Size {
-  hint.no_inline()
+  if @tables.is_empty() { return index }
   var place: Size = 0, rest: Size = index
   for table in @tables {
+    // Without this way out, a caller's loop over the amplitudes is vectorized, and is far slower.
+    if rest == 0 { break }
     place |= table[rest % 256]
     rest /= 256
   }

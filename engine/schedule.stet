@@ -10,8 +10,8 @@ import ../planning/layout { Layout, Swap }
 import ../planning/planner { Qubits }
 import ./bits { each_bit }
 import ./draft { Draft }
-import ./kernels { Pattern }
 import ./fans { add_phase_steps }
+import ./kernels { Pattern }
 import ./pieces { Phase, Piece }
 import ./queue { Queue }
 import ./steps { Step, add_steps, lane_qubits, skip_zeros }
