@@ -2,6 +2,7 @@
 
 ## Open questions
 - **Is a control qubit "needed"?** The spec doesn't say. Here an operation needs only the qubits whose values it mixes. Controls and the targets of diagonal gates work as well in any position, so they aren't moved.
+- **May operations run out of order?** The spec doesn't say. Here a unitary gate may run early if it commutes with all that it passes, since that saves passes. "Needed latest" goes by the order in which you gave the operations that haven't run yet.
 - **Which operations are there?** The spec names none. Here it's any matrix on one or two qubits, with any number of controls. There's no measurement.
 - **What's the tolerance?** The spec leaves it to be stated. It's a Euclidean distance of 1e-14 for each operation, and is stated only for unitary gates on a state of norm 1.
 
@@ -16,8 +17,10 @@
 
 ## Other rules
 - Of low qubits that are needed equally late, or never again, the one in the highest position is moved out.
-- Looking ahead stops at the end of the list that one call is given.
+- Looking ahead stops at the end of the list that one call is given. An operation runs early only if it's within 4,096 of its stage's end.
 - Matrices needn't be unitary, and a state needn't have norm 1. Nothing is ever renormalized.
+- Gates that aren't unitary, to within 1e-6, keep their order, so that the state can't overflow on the way. They don't share sweeps, and so are slower.
+- The last bits of a result can depend on `low_count`, on how the operations are split into calls, and on whether the state came from `State.zero`. They don't depend on the number of cores.
 - A matrix counts as diagonal only if its other entries are exactly 0.
-- The counts cover reordering, including the way back, and not what gates read and write. A swap gate is a gate like any other.
+- The counts cover reordering, including the way back, and not what gates read and write, which includes shuffling a block's rows for a gate and back. A swap gate is a gate like any other.
 - Asking for an amplitude or a qubit's position that isn't in the state is a caller's mistake, and panics.
