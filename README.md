@@ -34,7 +34,7 @@ For a longer example, `stet build demo/main.stet -o tmp/demo && tmp/demo` draws 
 
 An operation that names a missing qubit, names one twice, or has an entry that isn't finite fails with `BadOperation`. A list that isn't 2^n amplitudes fails with `BadLength`.
 
-**Tolerance.** After k unitary operations on a state of norm 1, the Euclidean distance from a plain simulator's state is at most k × 1e-14. In practice it's far less: 8,200 operations on 14 qubits end less than 1e-14 apart.
+**Tolerance.** After k unitary operations on a state of norm 1, the Euclidean distance from a plain simulator's state is at most k × 1e-14. In practice it's far less: the circuits below, run for thousands of operations on 14 qubits, ended less than 2e-14 apart.
 
 ## How it works
 The lowest 15 to 18 positions are *low*, as `low_count_for(n)` says, so a block is 512 KB to 4 MB. To suit another cache, pass `low_count`, which can be 2 or more. An operation *needs* the qubits whose values it mixes. Controls and diagonal gates need none, and never cause a move.
