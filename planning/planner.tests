@@ -126,3 +126,25 @@ test "nothing moves unless it's needed" {
   expect plan_needs(edit layout, [:nothing, :two(1, 0)], 2)
     == [Stage { swaps: [], start: 0, end: 2 }]
 }
+
+test "the window for early operations is 4,096 long, from the stage's end" {
+  (end, distance) = (each(1, 700), each(4094, 4095, 4096, 4097))
+  var layout = Layout.new(4), needs = List.filled(end, Need.two(0, 1))
+  needs.grow_by(distance, :two(2, 3))
+  needs.push(:one(0))
+  stages = plan_needs(edit layout, needs, 2)
+  expect stages[0].end == end
+  if distance < 4096 {
+    expect stages[0].early == [end + distance] and stages.size == 2
+  } else {
+    expect stages[0].early.is_empty() and operations_by_stage(stages)[2] == [end + distance]
+  }
+}
+
+test "a run of operations that crosses the window's edge is split there, and none is lost" {
+  var layout = Layout.new(4), needs: List<Need> = [:two(0, 1), :two(2, 3)]
+  needs.grow_by(5000, :one(0))
+  numbers = List.filled_by(needs.size, number => Size(number))
+  expect operations_by_stage(plan_needs(edit layout, needs, 2))
+    == [numbers[..1] + numbers[2..4097], [1], copy numbers[4097..]]
+}
