@@ -208,7 +208,7 @@ pub fn State.apply(edit self, operations: [Operation], low_count: LowCount? = no
   for at, numbers in planner.operations_by_stage(stages) {
     stage = stages[at]
     counts = counts.plus(make_pass(edit @parts, stage.swaps))
-    for pair in stage.swaps { @order.swap(pair) }
+    @order.swap_all(stage.swaps)
     runner.run_stage(edit @parts, operations, numbers, @order, is_last: at == stages.size - 1)
   }
 

@@ -4,6 +4,27 @@
 // Two positions whose qubits trade places.
 pub data Swap { low: Size, high: Size } where low < high
 
+// No position is in two of the swaps, so they can all be made at once.
+pub spec fn are_disjoint(swaps: [Swap]) -> Bool {
+  every at, pair in swaps {
+    every other in 0..at {
+      not pair.has(swaps[other].low) and not pair.has(swaps[other].high)
+    }
+  }
+}
+
+pub spec fn Swap.has(self, position: Int) -> Bool { position == @low or position == @high }
+
+// `order` has the qubit in each position. This is what it becomes after the swaps, one at a time.
+pub spec fn swapped(order: [Size], swaps: [Swap]) -> [Size] {
+  claim result.size == order.size
+
+  pair = swaps.last() else return order
+  before = swapped(order, swaps[..swaps.size - 1])
+  if pair.high >= order.size { return before }
+  before.with_item_at(pair.low, before[pair.high]).with_item_at(pair.high, before[pair.low])
+}
+
 pub type Layout { pub readonly qubit_at: List<Size>, pub readonly position_of: List<Size> }
   // Each list undoes the other, so no qubit is lost, and no two share a position.
   claim @qubit_at.size == @position_of.size
@@ -41,16 +62,28 @@ pub fn Layout.swap(edit self, pair: Swap) {
   @position_of[@qubit_at[pair.high]] = pair.high
 }
 
+pub fn Layout.swap_all(edit self, swaps: [Swap]) {
+  claim @qubit_at == swapped(old @qubit_at, swaps)
+
+  for at, pair in swaps {
+    invariant @qubit_at == swapped(old @qubit_at, swaps[..at])
+
+    @swap(pair)
+  }
+}
+
 // Sends every qubit home, and returns the swaps that do so. Each of the two rounds uses a position
 // at most once, so it takes just one pass over the state. Either may be empty.
 pub fn Layout.restore(edit self) -> [List<Swap>; 2] {
   claim @qubit_count() == (old self).qubit_count() and @is_original()
+  claim @qubit_at == swapped(swapped(old @qubit_at, result[0]), result[1])
 
   first = @reflect_cycles()
   var second = List<Swap>()
   for home in 0..@qubit_count() {
     // Earlier qubits are already home, so this one can only be further up.
     invariant every position in 0..home { @qubit_at[position] == position }
+    invariant @qubit_at == swapped(swapped(old @qubit_at, first), second)
 
     if @position_of[home] == home { continue }
     pair = Swap { low: home, high: @position_of[home] }
@@ -64,7 +97,7 @@ pub fn Layout.restore(edit self) -> [List<Swap>; 2] {
 // The qubits on a cycle all have to move one step around it, and any rotation is two reflections.
 // This makes the first, which leaves each qubit at home, or one swap from it.
 fn Layout.reflect_cycles(edit self) -> List<Swap> {
-  claim @qubit_count() == (old self).qubit_count()
+  claim @qubit_at == swapped(old @qubit_at, result)
 
   var swaps = List<Swap>()
   for cycle in @cycles() {
@@ -74,8 +107,7 @@ fn Layout.reflect_cycles(edit self) -> List<Swap> {
     }
   }
 
-  for pair in swaps { @swap(pair) }
-
+  @swap_all(swaps)
   swaps
 }
 

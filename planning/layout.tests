@@ -1,4 +1,4 @@
-fn are_disjoint(swaps: [Swap]) -> Bool {
+fn share_no_position(swaps: [Swap]) -> Bool {
   Set.of(swaps.flat_map(pair => [pair.low, pair.high])).size == 2 * swaps.size
 }
 
@@ -31,7 +31,7 @@ test "every order of six qubits is undone in two rounds, by the fewest swaps" {
     fewest = 6 - layout.cycles().size
     rounds = layout.restore()
     for round in rounds {
-      expect are_disjoint(round)
+      expect share_no_position(round)
       for pair in round { order.swap(pair.low, pair.high) }
     }
 

@@ -1,5 +1,7 @@
 // Decides which qubits to move, and when. It sees only which qubits each operation needs and names.
-import ./layout { Layout, Swap }
+import ./layout { Layout, Swap, are_disjoint, swapped }
+
+part rules, proofs/swaps
 
 // How many positions count as low. An operation can need two of them at once.
 pub type LowCount = Int where it >= 2
@@ -141,6 +143,8 @@ fn plan_stage(
   claim layout.qubit_count() == (old layout).qubit_count()
   claim result.start == start < result.end <= needs.size
   claim skips_no_use(next_uses, needs, result.end)
+  claim are_disjoint(result.swaps) and layout.qubit_at == swapped(old layout.qubit_at, result.swaps)
+  claim latest_make_way(old layout.qubit_at, result.swaps, next_uses, low_count)
 
   // No operation of the stage needs a qubit that was moved out or left out.
   claim every high in low_count..layout.qubit_count() {
@@ -159,38 +163,81 @@ fn plan_stage(
   }
 
   look_ahead(edit next_uses, needs, start)
-  var swaps = List<Swap>()
-  while best_swap(layout, next_uses, low_count) is some(pair) {
-    decreases total_due(layout, next_uses, min(low_count, next_uses.size))
-
-    spec before = layout
-    layout.swap(pair)
-    proof total_due_falls(before, layout, next_uses, pair.low, low_count)
-    swaps.push(pair)
-  }
-
-  pair_in_order(edit layout, edit swaps, next_uses, low_count)
-
+  swaps = choose_swaps(edit layout, next_uses, low_count)
   var end: Size = needs.size
   for high in low_count..layout.qubit_count() { end = min(end, next_uses[layout.qubit_at[high]]) }
 
   Stage { swaps, start, end }
 }
 
+// Brings the qubits that are needed soonest into the low positions.
+fn choose_swaps(edit layout: Layout, next_uses: [Size], low_count: LowCount) -> List<Swap> {
+  proved require next_uses.size == layout.qubit_count()
+  claim are_disjoint(result) and layout.qubit_at == swapped(old layout.qubit_at, result)
+  claim latest_make_way(old layout.qubit_at, result, next_uses, low_count)
+  claim soonest_are_low(layout, next_uses, low_count)
+
+  spec order = layout.qubit_at
+  var swaps = List<Swap>()
+  while best_swap(layout, next_uses, low_count) is some(pair) {
+    invariant are_traded(order, swaps, layout.qubit_at)
+    invariant latest_make_way(order, swaps, next_uses, low_count)
+
+    // A qubit that has moved is never the best one to move again.
+    invariant every made in swaps {
+      every low in 0..low_count {
+        next_uses[layout.qubit_at[low]] <= next_uses[order[made.low]]
+      }
+    }
+
+    invariant every made in swaps {
+      every high in low_count..order.size {
+        next_uses[order[made.high]] <= next_uses[layout.qubit_at[high]]
+      }
+    }
+
+    decreases total_due(layout, next_uses, min(low_count, next_uses.size))
+
+    prove every made in swaps { made.low != pair.low and made.high != pair.high }
+    prove layout.qubit_at[pair.low] == order[pair.low]
+      and layout.qubit_at[pair.high] == order[pair.high]
+    spec before = layout
+    layout.swap(pair)
+    proof total_due_falls(before, layout, next_uses, pair.low, low_count)
+    swaps.push(pair)
+  }
+
+  pair_in_order(edit layout, edit swaps, proof_only(order), next_uses, low_count)
+  proof trades_are_swaps(order, swaps, layout.qubit_at)
+  swaps
+}
+
 // Changes which incoming qubit takes which vacated position, so that the lowest pairs with the
 // lowest. A pass takes twice as long if it swaps a bottom position with a top one.
-fn pair_in_order(edit layout: Layout, edit swaps: [Swap], next_uses: [Size], low_count: LowCount) {
+fn pair_in_order(
+  edit layout: Layout,
+  edit swaps: [Swap],
+  order: ProofOnly<List<Size>>,
+  next_uses: [Size],
+  low_count: LowCount,
+) {
   proved require next_uses.size == layout.qubit_count()
-  proved require cross_over(swaps, low_count)
+  proved require are_traded(order, swaps, layout.qubit_at)
+  proved require latest_make_way(order, swaps, next_uses, low_count)
   proved require soonest_are_low(layout, next_uses, low_count)
-  claim layout.qubit_count() == (old layout).qubit_count()
+  claim are_traded(order, swaps, layout.qubit_at)
+  claim latest_make_way(order, swaps, next_uses, low_count)
   claim soonest_are_low(layout, next_uses, low_count)
 
   by_low = swaps.sorted_indexes((left, right) => left.low < right.low)
   for rank, first in by_low {
-    invariant layout.qubit_count() == next_uses.size and cross_over(swaps, low_count)
+    invariant are_traded(order, swaps, layout.qubit_at)
+    invariant latest_make_way(order, swaps, next_uses, low_count)
+    invariant soonest_are_low(layout, next_uses, low_count)
 
     for second in by_low[rank + 1..] {
+      invariant are_traded(order, swaps, layout.qubit_at)
+      invariant latest_make_way(order, swaps, next_uses, low_count)
       invariant soonest_are_low(layout, next_uses, low_count)
 
       (lower, upper) = (swaps[first], swaps[second])
@@ -235,7 +282,10 @@ fn best_swap(layout: Layout, next_uses: [Size], low_count: LowCount) -> Swap? {
     pair.low < low_count <= pair.high < layout.qubit_count()
       and due(layout, next_uses, pair.high) < due(layout, next_uses, pair.low)
       and every low in 0..low_count {
-        due(layout, next_uses, low) <= due(layout, next_uses, pair.low)
+        due(layout, next_uses, low) + Int(low > pair.low) <= due(layout, next_uses, pair.low)
+      }
+      and every high in low_count..layout.qubit_count() {
+        due(layout, next_uses, pair.high) <= due(layout, next_uses, high)
       }
   } else {
     soonest_are_low(layout, next_uses, low_count)
@@ -263,38 +313,4 @@ fn due(layout: Layout, next_uses: [Size], position: Int) -> Size {
   require 0 <= position < layout.qubit_count() == next_uses.size
 
   next_uses[layout.qubit_at[position]]
-}
-
-spec fn soonest_are_low(layout: Layout, next_uses: [Size], low_count: Int) -> Bool {
-  every high in low_count..layout.qubit_count() {
-    every low in 0..low_count {
-      next_uses[layout.qubit_at[low]] <= next_uses[layout.qubit_at[high]]
-    }
-  }
-}
-
-spec fn cross_over(swaps: [Swap], low_count: Int) -> Bool {
-  every pair in swaps { pair.low < low_count <= pair.high }
-}
-
-// Each swap makes this total smaller for the low positions, so swapping comes to an end.
-spec fn total_due(layout: Layout, next_uses: [Size], count: Int) -> Int {
-  claim result >= 0
-
-  if count <= 0 or count > layout.qubit_count() or next_uses.size != layout.qubit_count() {
-    return 0
-  }
-
-  total_due(layout, next_uses, count - 1) + next_uses[layout.qubit_at[count - 1]]
-}
-
-// This is why the swapping ends: the total falls when one low qubit gives way to a sooner one.
-proof fn total_due_falls(before: Layout, after: Layout, next_uses: [Size], low: Size, count: Size) {
-  require before.qubit_count() == after.qubit_count() == next_uses.size
-  require count <= next_uses.size, low < next_uses.size
-  require every at in 0..count { at == low or after.qubit_at[at] == before.qubit_at[at] }
-  require next_uses[after.qubit_at[low]] < next_uses[before.qubit_at[low]]
-  claim total_due(after, next_uses, count) + Int(low < count) <= total_due(before, next_uses, count)
-
-  if count > 0 { total_due_falls(before, after, next_uses, low, count - 1) }
 }
