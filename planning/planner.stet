@@ -1,4 +1,5 @@
 // Decides which qubits to move, and when. It sees only which qubits each operation needs and names.
+import ../proofs/bit_facts { is_set, no_shared_bit }
 import ./layout { Layout, Swap, are_disjoint, swapped }
 
 part rules, proofs/swaps
@@ -21,6 +22,8 @@ pub fn Need.has(self, qubit: Int) -> Bool {
 pub type Qubits = Size
 
 fn Need.qubits(self) -> Qubits {
+  claim every qubit: Int { is_set(result, qubit) == @has(qubit) }
+
   match self {
     :nothing => 0
     :one(target) => 1 << target
@@ -47,21 +50,37 @@ pub fn plan(
 ) -> List<Stage> {
   require named.size == needs.size
   claim layout.qubit_count() == (old layout).qubit_count()
+  claim layout.qubit_at == order_after(old layout.qubit_at, result)
   claim covers(result, named.size)
+  claim repeats_none(result, named.size)
+  claim runs_on_low(result, old layout.qubit_at, old needs, low_count)
+  claim passes_safely(result, old needs, named)
+  claim moves_out_latest(result, old layout.qubit_at, old needs, low_count)
   claim terminates
 
   var stages = List<Stage>(), start: Size = 0, has_run = List.filled(needs.size, false)
   var next_uses: List<Size> = List.filled(layout.qubit_count(), 0)
   while start < needs.size {
+    invariant needs.size == has_run.size == named.size and start <= needs.size
+    invariant next_uses.size == layout.qubit_count() and skips_no_use(next_uses, needs, start)
+
+    // The operations that have been crossed off are exactly those that ran early.
+    invariant every at in 0..needs.size { is_done(stages, at) == (at < start or has_run[at]) }
+    invariant every at, need in needs {
+      need == if has_run[at] { :nothing } else { (old needs)[at] }
+    }
+
+    invariant layout.qubit_at == order_after(old layout.qubit_at, stages)
+    invariant covers(stages, start) and repeats_none(stages, named.size)
+    invariant runs_on_low(stages, old layout.qubit_at, old needs, low_count)
+    invariant passes_safely(stages, old needs, named)
+    invariant moves_out_latest(stages, old layout.qubit_at, old needs, low_count)
     decreases needs.size - start
 
     var stage = plan_stage(edit layout, edit next_uses, needs, start, low_count)
+    prove next_uses == next_uses_after(stages, old needs, next_uses.size)
     stage.early = find_early(needs, named, has_run, stage.end, low_qubits(layout, low_count))
-    for at in stage.early {
-      needs[at] = :nothing
-      has_run[at] = true
-    }
-
+    cross_off(edit needs, edit has_run, stage.early)
     start = stage.end
     stages.push(stage)
   }
@@ -69,8 +88,30 @@ pub fn plan(
   stages
 }
 
+fn cross_off(edit needs: [Need], edit has_run: [Bool], early: [Size]) {
+  claim every at, need in needs {
+    need == if early.has(at) { :nothing } else { (old needs)[at] }
+  }
+
+  claim every at in 0..has_run.size { has_run[at] == (early.has(at) or (old has_run)[at]) }
+
+  for at in early {
+    needs[at] = :nothing
+    has_run[at] = true
+  }
+}
+
 fn low_qubits(layout: Layout, low_count: LowCount) -> Qubits {
-  layout.qubit_at.first_items(low_count).sum(qubit => 1 << qubit)
+  claim every position, qubit in layout.qubit_at { is_set(result, qubit) == (position < low_count) }
+
+  var low: Qubits = 0
+  for at, qubit in layout.qubit_at.first_items(low_count) {
+    invariant every position, other in layout.qubit_at { is_set(low, other) == (position < at) }
+
+    low |= 1 << qubit
+  }
+
+  low
 }
 
 // Returns the operations from `end` on that need only low qubits, and can pass all of those that
@@ -82,12 +123,28 @@ fn find_early(
   end: Size,
   low: Qubits,
 ) -> List<Size> {
+  proved require needs.size == named.size == has_run.size
+  claim is_rising(result) and every at in result { end <= at < min(needs.size, end + early_window) }
+  claim may_run_early(result, needs, named, has_run, end, low)
+
   var early = List<Size>(), free_to_need: Qubits = low, needed_first: Qubits = 0
   for at in end..min(needs.size, end + early_window) {
+    invariant is_rising(early) and every number in early { end <= number < at }
+    invariant may_run_early(early, needs, named, has_run, end, low)
+    invariant every qubit: Int { is_set(low, qubit) or not is_set(free_to_need, qubit) }
+    invariant every waiting in end..at {
+      has_run[waiting] or early.has(waiting) or every qubit: Int {
+        not (is_set(named[waiting], qubit) and is_set(free_to_need, qubit))
+          and (is_set(needed_first, qubit) or not needs[waiting].has(qubit))
+      }
+    }
+
     if free_to_need == 0 { break }
     if has_run[at] { continue }
     needed = needs[at].qubits()
     if (needed & ~free_to_need) == 0 and (named[at] & needed_first) == 0 {
+      proof no_shared_bit(needed, ~free_to_need)
+      proof no_shared_bit(named[at], needed_first)
       early.push(at)
     } else {
       free_to_need &= ~named[at]
@@ -96,6 +153,26 @@ fn find_early(
   }
 
   early
+}
+
+spec fn may_run_early(
+  early: [Size],
+  needs: [Need],
+  named: [Qubits],
+  has_run: [Bool],
+  end: Size,
+  low: Int,
+) -> Bool {
+  needs.size == named.size == has_run.size and every at in early {
+    at < needs.size
+      and not has_run[at]
+      and every qubit: Int { is_set(low, qubit) or not needs[at].has(qubit) }
+      and every passed in end..at {
+        has_run[passed]
+          or early.has(passed)
+          or (needs[at].avoids(named[passed]) and needs[passed].avoids(named[at]))
+      }
+  }
 }
 
 // Returns the numbers of the operations that each stage runs, in the order that it runs them.
@@ -112,14 +189,6 @@ pub fn operations_by_stage(stages: [Stage]) -> List<List<Size>> {
     numbers.extend(stage.early)
     numbers
   })
-}
-
-// Each operation before `end` is in exactly one stage's range, in order, and no range is empty.
-spec fn covers(stages: [Stage], end: Int) -> Bool {
-  end == (if stages.is_empty() { 0 } else { stages[stages.size - 1].end })
-    and every at, stage in stages {
-      stage.start < stage.end and stage.start == if at == 0 { 0 } else { stages[at - 1].end }
-    }
 }
 
 // No qubit is needed between `start` and its entry in `next_uses`.
@@ -143,6 +212,8 @@ fn plan_stage(
   claim layout.qubit_count() == (old layout).qubit_count()
   claim result.start == start < result.end <= needs.size
   claim skips_no_use(next_uses, needs, result.end)
+  claim skips_no_use(next_uses, needs, start)
+  claim every qubit, at in next_uses { start <= at and (at == needs.size or needs[at].has(qubit)) }
   claim are_disjoint(result.swaps) and layout.qubit_at == swapped(old layout.qubit_at, result.swaps)
   claim latest_make_way(old layout.qubit_at, result.swaps, next_uses, low_count)
 

@@ -1,0 +1,52 @@
+// Lets claims speak of a number as the set of its bits. The prover uses each lemma here wherever
+// it meets what the lemma is `about`.
+
+pub spec fn is_set(mask: Int, bit: Int) -> Bool {
+  opaque
+
+  0 <= bit < 63 and ((mask >> bit) & 1) == 1
+}
+
+pub proof fn bits_of_a_size(mask: Int, bit: Int) {
+  about is_set(mask, bit)
+  claim if is_set(mask, bit) { mask != 0 and 0 <= bit < 63 }
+}
+
+pub proof fn bits_of_or(left: Int, right: Int, bit: Int) {
+  about is_set(left | right, bit)
+  claim is_set(left | right, bit) == (is_set(left, bit) or is_set(right, bit))
+}
+
+pub proof fn bits_of_and(left: Int, right: Int, bit: Int) {
+  about is_set(left & right, bit)
+  claim is_set(left & right, bit) == (is_set(left, bit) and is_set(right, bit))
+}
+
+pub proof fn bits_of_not(mask: Int, bit: Int) {
+  about is_set(~mask, bit)
+  claim is_set(~mask, bit) == (0 <= bit < 63 and not is_set(mask, bit))
+}
+
+pub proof fn bits_of_a_power(power: Int, bit: Int) {
+  require 0 <= power < 63
+
+  about is_set(1 << power, bit)
+  claim is_set(1 << power, bit) == (bit == power)
+}
+
+pub proof fn bits_below_a_power(power: Int, bit: Int) {
+  require 0 <= power < 63
+
+  about is_set((1 << power) - 1, bit)
+  claim is_set((1 << power) - 1, bit) == (0 <= bit < power)
+}
+
+pub proof fn no_shared_bit(left: Int, right: Int) {
+  claim if (left & right) == 0 {
+    every bit: Int { not (is_set(left, bit) and is_set(right, bit)) }
+  }
+
+  prove every bit: Int {
+    is_set(left & right, bit) == (is_set(left, bit) and is_set(right, bit))
+  }
+}
