@@ -71,6 +71,7 @@ pub fn plan(
     }
 
     invariant layout.qubit_at == order_after(old layout.qubit_at, stages)
+    invariant start == needs.size or not has_run[start]
     invariant covers(stages, start) and repeats_none(stages, named.size)
     invariant runs_on_low(stages, old layout.qubit_at, old needs, low_count)
     invariant passes_safely(stages, old needs, named)
@@ -177,18 +178,57 @@ spec fn may_run_early(
 
 // Returns the numbers of the operations that each stage runs, in the order that it runs them.
 pub fn operations_by_stage(stages: [Stage]) -> List<List<Size>> {
-  var has_run = List.filled(stages.last()?.end else 0, false)
-  stages.map(stage => {
-    var numbers = List<Size>()
-    numbers.reserve(stage.end - stage.start + stage.early.size)
-    for at in stage.start..stage.end {
-      if not has_run[at] { numbers.push(at) }
+  spec count = stages.last()?.end else 0
+  proved require covers(stages, count) and repeats_none(stages, count)
+  claim result.size == stages.size
+  claim every at, numbers in result { are_run_by(numbers, stages, at) }
+
+  // Each operation runs exactly once.
+  claim every number in 0..count { times_listed(result, number) == 1 }
+
+  var lists = List<List<Size>>(), has_run = List.filled(stages.last()?.end else 0, false)
+  lists.reserve(stages.size)
+  for at, stage in stages {
+    invariant lists.size == at and has_run.size == count
+    invariant every done, numbers in lists { are_run_by(numbers, stages, done) }
+    invariant every number in 0..count {
+      is_done(stages[..at], number) == (has_run[number] or (at > 0 and number < stages[at - 1].end))
     }
 
-    for at in stage.early { has_run[at] = true }
+    invariant every number in 0..count {
+      times_listed(lists, number) == Int(is_done(stages[..at], number))
+    }
+
+    var numbers = List<Size>()
+    numbers.reserve(stage.end - stage.start + stage.early.size)
+    for number in stage.start..stage.end {
+      invariant is_rising(numbers)
+      invariant every other in numbers { stage.start <= other < number and not has_run[other] }
+      invariant every other in stage.start..number { has_run[other] or numbers.has(other) }
+
+      if not has_run[number] { numbers.push(number) }
+    }
+
+    for number in stage.early { has_run[number] = true }
     numbers.extend(stage.early)
-    numbers
-  })
+    prove are_run_by(numbers, stages, at)
+    prove every number in 0..count {
+      numbers.count(other => other == number) == Int(numbers.has(number))
+    } by {
+      rising_has_no_repeat(numbers, number)
+    }
+
+    lists.push(numbers)
+  }
+
+  lists
+}
+
+proof fn rising_has_no_repeat(numbers: [Size], number: Size) {
+  require is_rising(numbers)
+  claim numbers.count(other => other == number) == Int(numbers.has(number))
+
+  if numbers.size > 0 { rising_has_no_repeat(numbers[..numbers.size - 1], number) }
 }
 
 // No qubit is needed between `start` and its entry in `next_uses`.
@@ -221,6 +261,9 @@ fn plan_stage(
   claim every high in low_count..layout.qubit_count() {
     every at in start..result.end { not needs[at].has(layout.qubit_at[high]) }
   }
+
+  // The range ends only at an operation that does.
+  claim result.end == needs.size or not needs[result.end].is_low(layout.qubit_at, low_count)
 
   // By the time that any such qubit is needed, each of the low ones has been.
   claim every high in low_count..layout.qubit_count() {

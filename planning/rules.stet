@@ -5,7 +5,7 @@ part of planner
 pub spec fn covers(stages: [Stage], end: Int) -> Bool {
   end == (if stages.is_empty() { 0 } else { stages[stages.size - 1].end })
     and every at, stage in stages {
-      stage.start < stage.end and stage.start == if at == 0 { 0 } else { stages[at - 1].end }
+      stage.start < stage.end <= end and stage.start == if at == 0 { 0 } else { stages[at - 1].end }
     }
 }
 
@@ -31,13 +31,33 @@ pub spec fn is_rising(numbers: [Size]) -> Bool {
   }
 }
 
-// A stage's early operations come after its range, in order, and no earlier stage has run them.
+// A stage's early operations come after its range, in order. No earlier stage has run those, or the
+// first of its range.
 pub spec fn repeats_none(stages: [Stage], count: Int) -> Bool {
   every at, stage in stages {
-    is_rising(stage.early) and every number in stage.early {
-      stage.end <= number < count and not is_done(stages[..at], number)
-    }
+    not is_done(stages[..at], stage.start)
+      and is_rising(stage.early)
+      and every number in stage.early {
+        stage.end <= number < count and not is_done(stages[..at], number)
+      }
   }
+}
+
+pub spec fn times_listed(lists: [List<Size>], number: Int) -> Int {
+  lists.sum(numbers => numbers.count(other => other == number))
+}
+
+// Whether these are just the operations that the stage at `at` runs, in order. It has at least one.
+pub spec fn are_run_by(numbers: [Size], stages: [Stage], at: Int) -> Bool {
+  count = stages.last()?.end else 0
+  0 <= at < stages.size
+    and numbers.has(stages[at].start)
+    and is_rising(numbers)
+    and every number in numbers { number < count }
+    and every number in 0..count {
+      numbers.has(number)
+        == (is_done(stages[..at + 1], number) and not is_done(stages[..at], number))
+    }
 }
 
 // No operation that a stage runs needs a qubit that its swaps leave in a high position.
