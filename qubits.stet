@@ -16,6 +16,7 @@ import ./engine/stages { Runner }
 import ./engine/steps { need_of }
 import ./planning/layout { Layout }
 import ./planning/planner { Qubits }
+import ./proofs/bit_facts { is_set }
 
 pub type Complex = complex.Complex
 pub type Matrix2 = operation.Matrix2
@@ -91,13 +92,48 @@ pub fn plan(
   operations: [Operation],
   low_count: LowCount? = none,
 ) -> List<Stage> fails BadOperation {
+  claim succeeds == (check_all(operations, qubit_count) succeeds)
+  claim if succeeds {
+    is_plan_for(
+      result,
+      operations,
+      Layout.new(qubit_count).qubit_at,
+      low_count else low_count_for(qubit_count),
+    )
+  }
+
   check_all(operations, qubit_count)
   var order = Layout.new(qubit_count)
   low = low_count else low_count_for(qubit_count)
   plan_from(edit order, operations, low)
 }
 
+// What a plan promises, if `first` has the qubit in each position before it. planning/rules.stet
+// defines these words.
+spec fn is_plan_for(
+  stages: [Stage],
+  operations: [Operation],
+  first: [Size],
+  low_count: Int,
+) -> Bool {
+  planner.covers(stages, operations.size)
+    and planner.repeats_none(stages, operations.size)
+    and planner.runs_on_low(stages, first, operations.map(need_of), low_count)
+    and planner.moves_out_latest(stages, first, operations.map(need_of), low_count)
+    and every at, stage in stages {
+      every early in stage.early {
+        every passed in 0..early {
+          planner.is_done(stages[..at + 1], passed)
+            or operations[early].may_pass(operations[passed])
+        }
+      }
+    }
+}
+
 fn plan_from(edit order: Layout, operations: [Operation], low_count: LowCount) -> List<Stage> {
+  proved require every one in operations { one.is_within(order.qubit_count()) }
+  claim is_plan_for(result, operations, old order.qubit_at, low_count)
+
   // A gate that isn't unitary is said to name every qubit, so that it keeps its place. With no high
   // qubits, every gate does.
   all: Qubits = (1 << order.qubit_count()) - 1
@@ -107,6 +143,10 @@ fn plan_from(edit order: Layout, operations: [Operation], low_count: LowCount) -
   } else {
     all
   })
+
+  prove every at, one in operations {
+    every qubit: Int { is_set(named[at], qubit) or not one.names(qubit) }
+  }
 
   planner.plan(edit order, operations.map(need_of), named, low_count)
 }
@@ -205,14 +245,22 @@ pub fn State.apply(edit self, operations: [Operation], low_count: LowCount? = no
   low = low_count else low_count_for(@qubit_count())
   var counts = Counts {}, final_order = copy @order, runner = Runner.new(@in_use, low)
   stages = plan_from(edit final_order, operations, low)
-  for at, numbers in planner.operations_by_stage(stages) {
+  lists = planner.operations_by_stage(stages)
+  for at, numbers in lists {
+    invariant @order.qubit_at == planner.order_after(old @order.qubit_at, stages[..at])
+    invariant every number in 0..operations.size {
+      runner.times_run(number) == planner.times_listed(lists[..at], number)
+    }
+
+    invariant at < lists.size or runner.is_caught_up()
+
     stage = stages[at]
     counts = counts.plus(make_pass(edit @parts, stage.swaps))
     @order.swap_all(stage.swaps)
     runner.run_stage(edit @parts, operations, numbers, @order, is_last: at == stages.size - 1)
   }
 
-  @in_use = runner.in_use
+  @in_use = runner.finish(proof_only(operations.size))
   if counts.passes > 0 { @locator = Locator.new(@order) }
   counts
 }

@@ -1,4 +1,5 @@
 // What a caller can ask for, and what's refused.
+import ../proofs/bit_facts { is_set }
 import ./complex { Complex }
 
 // Matrices are lists of rows. They don't have to be unitary.
@@ -22,6 +23,42 @@ pub fn Gate.targets(self) -> List<Int> {
     :one(target, _) => [target]
     :two(first, second, _) => [first, second]
   }
+}
+
+pub spec fn Operation.has_target(self, qubit: Int) -> Bool {
+  match @gate {
+    :one(target, _) => qubit == target
+    :two(first, second, _) => qubit == first or qubit == second
+  }
+}
+
+pub spec fn Operation.names(self, qubit: Int) -> Bool { @has_target(qubit) or @controls.has(qubit) }
+
+// An operation needs its targets, unless its matrix is diagonal. It can change no other qubit.
+pub spec fn Operation.needs(self, qubit: Int) -> Bool {
+  @has_target(qubit) and match @gate {
+    :one(_, matrix) => mixes(matrix)
+    :two(_, _, matrix) => mixes(matrix)
+  }
+}
+
+pub spec fn mixes<n>(matrix: [[Complex; n]; n]) -> Bool {
+  any row in 0..n {
+    any column in 0..n {
+      row != column and (matrix[row][column].re != 0.0 or matrix[row][column].im != 0.0)
+    }
+  }
+}
+
+// Two such operations commute, since each is diagonal on any qubit that they share.
+pub spec fn Operation.may_pass(self, other: Operation) -> Bool {
+  every qubit: Int {
+    not (@needs(qubit) and other.names(qubit)) and not (other.needs(qubit) and @names(qubit))
+  }
+}
+
+pub spec fn Operation.is_within(self, qubit_count: Int) -> Bool {
+  every qubit: Int { 0 <= qubit < qubit_count or not @names(qubit) }
 }
 
 // Only such gates may change places. Any others could take the state out of a float's range if they
@@ -65,6 +102,10 @@ pub BadOperation is Shown {
 }
 
 pub fn check_all(operations: [Operation], qubit_count: Size) fails BadOperation {
+  claim if succeeds {
+    every operation in operations { operation.is_within(qubit_count) }
+  }
+
   for index, operation in operations {
     if operation.mistake(qubit_count) is some(mistake) { fail BadOperation { index, mistake } }
   }
@@ -73,6 +114,8 @@ pub fn check_all(operations: [Operation], qubit_count: Size) fails BadOperation 
 // The targets and controls, with qubit q as the bit `1 << q`. The operation has to be checked
 // first.
 pub fn named_by(operation: Operation) -> Size {
+  claim every qubit: Int { is_set(result, qubit) == operation.names(qubit) }
+
   var named: Size = 0
   operation.each_qubit(qubit => { named |= 1 << qubit })
   named
@@ -91,6 +134,8 @@ inline fn Operation.each_qubit<E>(self, visit: fn(Int) fails E) fails E {
 }
 
 fn Operation.mistake(self, qubit_count: Size) -> Mistake? {
+  claim result is not none or @is_within(qubit_count)
+
   var named = 0
   @each_qubit(qubit => {
     if qubit < 0 or qubit >= qubit_count { fail Mistake.no_such_qubit(qubit) }

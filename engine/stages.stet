@@ -21,18 +21,31 @@ pub data Sizes {
 // Phases can be put off from one stage to the next, so the state is only right after the last.
 pub type Runner {
   // Every amplitude is 0 if any other qubit is 1 in its index.
-  pub readonly in_use: Qubits,
+  in_use: Qubits,
   low_count: LowCount,
   sizes: Sizes,
   put_off: List<Phase> = [],
+  // The numbers of the operations that have been made into steps or pieces.
+  taken: ProofOnly<List<Size>> = proof_only([]),
 }
+
+pub spec fn Runner.times_run(self, number: Int) -> Int { @taken.count(other => other == number) }
+
+pub spec fn Runner.is_caught_up(self) -> Bool { @put_off.is_empty() }
 
 pub fn Runner.new(in_use: Qubits, low_count: LowCount, sizes: Sizes = Sizes {}) -> Runner {
   Runner { in_use, low_count, sizes }
 }
 
-// Runs the operations that have these numbers. Each qubit that they need has to be in a low
-// position.
+// Returns the qubits in use. By now each operation has run exactly once, and no phase is left over.
+pub fn Runner.finish(take self, operation_count: ProofOnly<Int>) -> Qubits {
+  proved require every number in 0..operation_count { @times_run(number) == 1 }
+  proved require @is_caught_up()
+
+  @in_use
+}
+
+// Runs the operations that have these numbers.
 pub fn Runner.run_stage(
   edit self,
   edit parts: [F64],
@@ -42,9 +55,22 @@ pub fn Runner.run_stage(
   is_last: Bool,
 ) {
   require parts.size.is_power_of_two(), parts.size.trailing_zeros() == layout.qubit_count() + 1
+  proved require every number in numbers {
+    number < operations.size and every high in @low_count..layout.qubit_count() {
+      not operations[number].needs(layout.qubit_at[high])
+    }
+  }
+
+  claim @taken == old @taken + numbers and @low_count == old @low_count
+  claim if is_last and not numbers.is_empty() { @is_caught_up() }
 
   block_positions = min(max(@low_count, @sizes.least_qubits), layout.qubit_count())
-  for start in 0..numbers.size by @sizes.batch {
+  var start: Size = 0
+  while start < numbers.size {
+    invariant start <= numbers.size and @taken == old @taken + numbers[..start]
+    invariant if is_last and 0 < start == numbers.size { @is_caught_up() }
+    decreases numbers.size - start
+
     batch = numbers[start..].first_items(@sizes.batch)
     is_small = layout.qubit_count() < @sizes.least_qubits or batch.size < @sizes.least_operations
     var steps = if is_small and @put_off.is_empty() {
@@ -53,7 +79,8 @@ pub fn Runner.run_stage(
       @scheduled(operations, batch, layout, block_positions)
     }
 
-    is_end = is_last and start + batch.size == numbers.size
+    start += batch.size
+    is_end = is_last and start == numbers.size
     if is_end or @put_off.size > @sizes.batch {
       first_new = steps.size
       add_phase_steps(edit steps, @put_off.take(), layout)
@@ -70,11 +97,14 @@ fn Runner.gate_by_gate(
   batch: [Size],
   layout: Layout,
 ) -> List<Step> {
+  claim @taken == old @taken + batch
+
   var steps = List<Step>()
   steps.reserve(2 * batch.size)
   for number in batch {
     add_steps(edit steps, operations[number], layout)
     @in_use |= named_by(operations[number])
+    @taken = proof_only(@taken + [number])
   }
 
   skip_zeros(edit steps, 0, @in_use, layout)
@@ -88,10 +118,16 @@ fn Runner.scheduled(
   layout: Layout,
   block_positions: Size,
 ) -> List<Step> {
+  claim @taken == old @taken + batch
+
   var pieces = @put_off.map(Piece.of)
   pieces.reserve(batch.size + batch.size / 2)
   all = (1 << layout.qubit_count()) - 1
-  for number in batch { add_pieces(edit pieces, operations[number], number, all) }
+  for number in batch {
+    add_pieces(edit pieces, operations[number], number, all)
+    @taken = proof_only(@taken + [number])
+  }
+
   Schedule { steps, put_off, in_use } =
     schedule(pieces, operations, layout, block_positions, @in_use)
   (@put_off, @in_use) = (put_off, in_use)

@@ -3,7 +3,7 @@
 // A control or a diagonal gate only picks amplitudes, and never combines two. In a high position it
 // picks whole blocks, so its qubit doesn't have to move.
 import ../circuit/complex { Complex, one, zero }
-import ../circuit/operation { Matrix2, Matrix4, Operation }
+import ../circuit/operation { Matrix2, Matrix4, Operation, mixes }
 import ../planning/layout { Layout }
 import ../planning/planner { Need, Qubits }
 import ./bits { each_bit }
@@ -14,6 +14,8 @@ import ./kernels { Pattern, mix, scale }
 import ./sweeps { Sweep, lane_count, run_sweep, trade_lanes }
 
 pub fn need_of(operation: Operation) -> Need {
+  claim every qubit: Int { result.has(qubit) == operation.needs(qubit) }
+
   match operation.gate {
     :one(target, matrix) => if is_diagonal(matrix) { :nothing } else { :one(target) }
     :two(first, second, matrix) => if is_diagonal(matrix) { :nothing } else { :two(first, second) }
@@ -21,6 +23,8 @@ pub fn need_of(operation: Operation) -> Need {
 }
 
 pub fn is_diagonal<n>(matrix: [[Complex; n]; n]) -> Bool {
+  claim result == not mixes(matrix)
+
   every row in 0..n {
     every column in 0..n { row == column or matrix[row][column] == zero }
   }
