@@ -5,7 +5,8 @@
 import parallel
 import ../planning/layout { Swap }
 import ./bits { each_subset }
-import ./tiles { Pair, Tiling, partner, trade_tiles }
+import ./partners { are_separate, partner }
+import ./tiles { Pair, Tiling, trade_tiles }
 
 // The sizes that the work is divided into. Tests pass small ones, to reach every path cheaply.
 data Sizes {
@@ -107,11 +108,4 @@ fn trade_sections(
   })
 
   if waiting is some(tiles) { trade_tiles(edit near, edit far, tiling, tiles, tiles) }
-}
-
-// Whether the swaps name different bits of an index that's less than `size`.
-fn are_separate(swaps: [Swap], size: Size) -> Bool {
-  var used = 0
-  for pair in swaps { used |= (1 << pair.low) | (1 << pair.high) }
-  used < size and used.count_ones() == 2 * swaps.size
 }

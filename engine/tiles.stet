@@ -1,24 +1,13 @@
 // The vector code of reordering. It only loads, shuffles and stores, so no number changes.
 //
-// When pairs of positions are swapped, each amplitude trades places with one *partner*, which may
-// be itself. A *tile* is the amplitudes whose indexes differ only in the lowest few bits, and in
-// the bits that those are swapped with. Its partners form another tile, and both are read in long
-// runs.
+// A *tile* is the amplitudes whose indexes differ only in the lowest few bits, and in the bits that
+// those are swapped with. Its partners form another tile, and both are read in long runs.
 import ../planning/layout { Swap }
 import ./bits { subsets }
+import ./partners { partner }
 import ./rows { interleave, load, load_transposed, store, store_four }
 
 const amplitudes_per_cache_line = 4
-
-pub fn partner(index: Size, swaps: [Swap]) -> Size {
-  var swapped: Int = index
-  for pair in swaps {
-    differs = ((index >> pair.low) ^ (index >> pair.high)) & 1
-    swapped ^= (differs << pair.low) | (differs << pair.high)
-  }
-
-  swapped
-}
 
 // Where an amplitude and its partner begin, counted in parts.
 pub data Pair { here: Size, there: Size }

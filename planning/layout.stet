@@ -15,6 +15,16 @@ pub spec fn are_disjoint(swaps: [Swap]) -> Bool {
 
 pub spec fn Swap.has(self, position: Int) -> Bool { position == @low or position == @high }
 
+// Where the qubit that ends up in this position was before the swaps.
+pub spec fn source_of(position: Int, swaps: [Swap]) -> Int {
+  claim result == position or any pair in swaps { pair.has(position) }
+  claim result == position or any pair in swaps { pair.has(result) }
+
+  pair = swaps.last() else return position
+  before = if pair.has(position) { pair.low + pair.high - position } else { position }
+  source_of(before, swaps[..swaps.size - 1])
+}
+
 // `order` has the qubit in each position. This is what it becomes after the swaps, one at a time.
 pub spec fn swapped(order: [Size], swaps: [Swap]) -> [Size] {
   claim result.size == order.size

@@ -50,3 +50,35 @@ pub proof fn no_shared_bit(left: Int, right: Int) {
     is_set(left & right, bit) == (is_set(left, bit) and is_set(right, bit))
   }
 }
+
+pub proof fn bits_of_xor(left: Int, right: Int, bit: Int) {
+  about is_set(left ^ right, bit)
+  claim is_set(left ^ right, bit) == (is_set(left, bit) != is_set(right, bit))
+}
+
+pub proof fn lowest_bit(mask: Int) {
+  require mask > 0
+  claim is_set(mask, mask.trailing_zeros())
+}
+
+pub proof fn same_bits(left: Int, right: Int) {
+  require left >= 0, right >= 0
+  require every bit in 0..63 { is_set(left, bit) == is_set(right, bit) }
+  claim left == right
+
+  if left != right { lowest_bit(left ^ right) }
+}
+
+pub proof fn one_more_bit(mask: Int, bit: Int) {
+  require mask >= 0, bit >= 0
+  claim if bit < 63 {
+    (mask | (1 << bit)).count_ones() == mask.count_ones() + Int(not is_set(mask, bit))
+  }
+}
+
+pub proof fn bits_are_below(mask: Int, power: Int) {
+  require mask >= 0, 0 <= power < 63
+  claim (mask < 1 << power) == every bit in power..63 { not is_set(mask, bit) }
+
+  if mask >= 1 << power { lowest_bit(mask & ~((1 << power) - 1)) }
+}
