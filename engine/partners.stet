@@ -3,7 +3,7 @@
 import ../planning/layout { Swap, are_disjoint, source_of }
 import ../proofs/bit_facts { bits_are_below, is_set, one_more_bit, same_bits }
 
-part proofs/partners
+part proofs/partners, proofs/counting
 
 // No list has this many items.
 pub const index_limit = 1 << 56
@@ -67,6 +67,21 @@ pub fn partner(index: Size, swaps: [Swap]) -> Size {
   }
 
   swapped
+}
+
+// How many amplitudes change places.
+pub spec fn displaced_by(swaps: [Swap], size: Int) -> Int {
+  range_list(0, size).count(index => partner_of(index, swaps) != index)
+}
+
+pub fn count_displaced(swaps: [Swap], size: Size) -> Size {
+  proved require is_pass(swaps, size)
+  claim result == displaced_by(swaps, size)
+
+  proof displaced_by_formula(swaps, size)
+
+  // An amplitude stays only if its index has two equal bits for every swap.
+  size - (size >> swaps.size)
 }
 
 // Whether the swaps name different bits of an index that's less than `size`.

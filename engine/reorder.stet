@@ -5,7 +5,7 @@
 import parallel
 import ../planning/layout { Swap }
 import ./bits { each_subset }
-import ./partners { are_separate, partner }
+import ./partners { are_separate, count_displaced, displaced_by, is_pass, partner }
 import ./tiles { Pair, Tiling, trade_tiles }
 
 // The sizes that the work is divided into. Tests pass small ones, to reach every path cheaply.
@@ -21,6 +21,8 @@ const most_sections = 8
 
 // Returns the number of amplitudes that changed places. No position may be in two of the swaps.
 pub fn swap_positions(edit parts: [F64], swaps: [Swap]) -> Size {
+  claim is_pass(swaps, parts.size / 2) and result == displaced_by(swaps, parts.size / 2)
+
   swap_in_sizes(edit parts, swaps, Sizes {})
 }
 
@@ -31,9 +33,7 @@ fn swap_in_sizes(edit parts: [F64], swaps: [Swap], sizes: Sizes) -> Size {
   if not are_separate(swaps, size) { panic("a pass's swaps have to name different positions") }
   section_size = min(size, max(size / most_sections, sizes.least_section))
   swap_within(edit parts, 0, Tiling.new(swaps, size, section_size, sizes.tile_bits))
-
-  // An amplitude stays only if its index has two equal bits for every swap.
-  size - (size >> swaps.size)
+  count_displaced(swaps, size)
 }
 
 // Makes the trades that have both ends in `parts`, whose first amplitude has the index `start`.
