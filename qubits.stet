@@ -10,8 +10,9 @@ pub module
 import parallel
 import ./circuit/complex
 import ./circuit/operation { check_all, named_by }
-import ./engine/locator { Locator }
+import ./engine/locator { Locator, place_in, places_are_original }
 import ./engine/reorder { swap_positions }
+import ./engine/rows { amplitude_in }
 import ./engine/stages { Runner }
 import ./engine/steps { need_of }
 import ./planning/layout { Layout }
@@ -159,8 +160,18 @@ pub type State {
   // The qubits that may be 1. Gates skip the amplitudes in which any other is, since those are 0.
   in_use: Qubits,
 }
+  claim @order.qubit_count() < 56 and @parts.size == 2 << @order.qubit_count()
+  // The locator is never out of date.
+  claim @locator.layout.qubit_at == @order.qubit_at
+
+// The two parts that are stored where the record of positions says that this amplitude is.
+pub spec fn State.recorded(self, index: Int) -> (F64?, F64?) {
+  amplitude_in(@parts, place_in(@order.qubit_at, index))
+}
 
 fn State.in_order(take parts: List<F64>, qubit_count: Size, in_use: Qubits) -> State {
+  proved require qubit_count < 56 and parts.size == 2 << qubit_count
+
   order = Layout.new(qubit_count)
   State { parts, locator: Locator.new(order), order, in_use }
 }
@@ -210,6 +221,7 @@ pub fn State.stored_parts(self) -> [F64] { @parts }
 // `index` is in the original order, wherever the qubits are now.
 pub inline fn State.amplitude(self, index: Int) -> Complex {
   require 0 <= index < @stored_parts().size / 2
+  claim identical(@recorded(index), (some(result.re), some(result.im)))
 
   at = @locator.place_of(index)
   Complex { re: @parts[2 * at], im: @parts[2 * at + 1] }
@@ -217,8 +229,17 @@ pub inline fn State.amplitude(self, index: Int) -> Complex {
 
 // Returns a copy in the original order, wherever the qubits are now.
 pub fn State.amplitudes(self) -> List<Complex> {
+  claim result.size == 1 << @qubit_count()
+  claim every index, found in result {
+    identical(@recorded(index), (some(found.re), some(found.im)))
+  }
+
   (parts, size) = (@stored_parts(), @parts.size / 2)
-  if not @order.qubit_at.is_sorted() { return fill(size, index => @amplitude(index)) }
+  if not @order.is_in_order() { return fill(size, index => @amplitude(index)) }
+  prove every index in 0..size { place_in(@order.qubit_at, index) == index } by {
+    places_are_original(@order, index)
+  }
+
   fill(size, at => Complex { re: parts[2 * at], im: parts[2 * at + 1] })
 }
 
@@ -252,6 +273,8 @@ pub fn State.apply(edit self, operations: [Operation], low_count: LowCount? = no
       runner.times_run(number) == planner.times_listed(lists[..at], number)
     }
 
+    invariant @parts.size == old @parts.size
+    invariant counts.passes > 0 or @order.qubit_at == old @order.qubit_at
     invariant at < lists.size or runner.is_caught_up()
 
     stage = stages[at]

@@ -1,32 +1,123 @@
 // Finds where an amplitude is stored, a byte of its index at a time.
 import ../planning/layout { Layout }
+import ../proofs/bit_facts { bits_are_below, is_set, same_bits }
+
+// Where the amplitude with this index is stored, if `order` has the qubit in each position.
+pub spec fn place_in(order: [Size], index: Int) -> Int {
+  opaque
+
+  claim 0 <= result < 1 << min(order.size, 56)
+  claim every position: Int {
+    is_set(result, position)
+      == (0 <= position < min(order.size, 56) and is_set(index, order[position]))
+  }
+
+  qubit = order.last() else return 0
+  rest = place_in(order[..order.size - 1], index)
+  if order.size <= 56 and is_set(index, qubit) { rest | (1 << (order.size - 1)) } else { rest }
+}
 
 // It has no tables while the order is the original one.
-pub type Locator { tables: List<[Size; 256]> }
+pub type Locator { tables: List<[Size; 256]>, pub readonly layout: ProofOnly<Layout> }
+  claim if @tables.is_empty() {
+    @layout.is_original()
+  } else {
+    @layout.qubit_count() <= 8 * @tables.size
+  }
+  claim every at, table in @tables {
+    is_table_for(table, @layout, 8 * at, min(8, @layout.qubit_count() - 8 * at))
+  }
+
+// The table sends each value of the `count` qubits from `first` on to their positions.
+spec fn is_table_for(table: [Size; 256], layout: Layout, first: Int, count: Int) -> Bool {
+  0 <= count <= 8 and every byte in 0..1 << count {
+    every position: Int {
+      is_set(table[byte], position)
+        == (0 <= position < layout.qubit_count()
+          and is_set(byte, layout.qubit_at[position] - first))
+    }
+  }
+}
 
 pub fn Locator.new(layout: Layout) -> Locator {
-  if layout.qubit_at.is_sorted() { return Locator { tables: [] } }
-  tables = layout.position_of.chunks(8).map(positions => {
-    var table: [Size; 256] = [0; 256]
-    for bit, position in positions {
-      for byte in 0..1 << bit { table[byte + (1 << bit)] = table[byte] | (1 << position) }
+  claim result.layout == layout
+
+  var tables = List<[Size; 256]>()
+  if not layout.is_in_order() {
+    for at in 0..layout.qubit_count().ceil_div(8) { tables.push(table_for(layout, 8 * at)) }
+  }
+
+  Locator { tables, layout: proof_only(layout) }
+}
+
+fn table_for(layout: Layout, first: Size) -> [Size; 256] {
+  claim is_table_for(result, layout, first, min(8, layout.qubit_count() - first))
+
+  var table: [Size; 256] = [0; 256]
+  for bit, position in layout.position_of[first..].first_items(8) {
+    invariant is_table_for(table, layout, first, bit)
+
+    spec before = table
+    for byte in 0..1 << bit {
+      invariant every lower in 0..1 << bit { table[lower] == before[lower] }
+      invariant every upper in (1 << bit)..(1 << bit) + byte {
+        table[upper] == before[upper - (1 << bit)] | (1 << position)
+      }
+
+      table[byte + (1 << bit)] = table[byte] | (1 << position)
     }
 
-    table
-  })
+    prove every upper in (1 << bit)..(2 << bit) {
+      every other: Int {
+        is_set(upper, other) == (other == bit or is_set(upper - (1 << bit), other))
+      }
+    } by {
+      prove upper == (upper - (1 << bit)) | (1 << bit)
+    }
+  }
 
-  Locator { tables }
+  table
 }
 
 pub inline fn Locator.place_of(self, index: Size) -> Size {
-  if @tables.is_empty() { return index }
+  spec order = @layout.qubit_at
+  proved require order.size < 56 and index < 1 << order.size
+  claim result == place_in(order, index)
+
+  proof bits_are_below(index, order.size)
+  if @tables.is_empty() {
+    proof places_are_original(@layout, index)
+    return index
+  }
+
   var place: Size = 0, rest: Size = index
-  for table in @tables {
+  for at, table in @tables {
+    invariant rest == index >> (8 * at)
+    invariant every position: Int {
+      is_set(place, position)
+        == (is_set(place_in(order, index), position) and order[position] < 8 * at)
+    }
+
+    prove every bit: Int {
+      is_set(rest, bit - 8 * at) == (bit >= 8 * at and is_set(index, bit))
+    }
+
     // Without this way out, a caller's loop over the amplitudes is vectorized, and is far slower.
     if rest == 0 { break }
+    prove rest % 256 < 1 << min(8, order.size - 8 * at)
+    prove every bit: Int { is_set(rest % 256, bit) == (bit < 8 and is_set(rest, bit)) }
     place |= table[rest % 256]
     rest /= 256
   }
 
+  proof same_bits(place, place_in(order, index))
   place
+}
+
+pub proof fn places_are_original(layout: Layout, index: Int) {
+  require layout.is_original(), layout.qubit_count() < 56, 0 <= index < 1 << layout.qubit_count()
+  claim place_in(layout.qubit_at, index) == index
+
+  bits_are_below(index, layout.qubit_count())
+  same_bits(place_in(layout.qubit_at, index), index)
 }

@@ -2,6 +2,11 @@
 // is a few neighboring parts in one vector register. A list of records would be tidier, but its
 // rows are loaded in pieces, which makes gates a third slower.
 
+// Both parts are none if there's no such amplitude.
+pub spec fn amplitude_in(parts: [F64], index: Int) -> (F64?, F64?) {
+  (parts.get(2 * index), parts.get(2 * index + 1))
+}
+
 pub inline fn load<n>(parts: [F64], at: Int) -> [F64; n] {
   require 0 <= at <= parts.size - n
 

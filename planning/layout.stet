@@ -58,6 +58,12 @@ pub fn Layout.new(qubit_count: Size) -> Layout {
 
 pub fn Layout.qubit_count(self) -> Size { @qubit_at.size }
 
+pub fn Layout.is_in_order(self) -> Bool {
+  claim result == @is_original()
+
+  every position, qubit in @qubit_at { qubit == position }
+}
+
 pub fn Layout.swap(edit self, pair: Swap) {
   require pair.high < @qubit_count()
   claim @qubit_count() == (old self).qubit_count()
