@@ -9,6 +9,7 @@ pub spec fn amplitude_in(parts: [F64], index: Int) -> (F64?, F64?) {
 
 pub inline fn load<n>(parts: [F64], at: Int) -> [F64; n] {
   require 0 <= at <= parts.size - n
+  claim every lane in 0..n { identical(result[lane], parts[at + lane]) }
 
   var row = [0.0; n]
   for lane in 0..n { row[lane] = parts[at + lane] }
@@ -17,6 +18,9 @@ pub inline fn load<n>(parts: [F64], at: Int) -> [F64; n] {
 
 pub inline fn store<n>(edit parts: [F64], at: Int, row: [F64; n]) {
   require 0 <= at <= parts.size - n
+  claim every index, part in parts {
+    identical(part, if at <= index < at + n { row[index - at] } else { (old parts)[index] })
+  }
 
   for lane in 0..n { parts[at + lane] = row[lane] }
 }
@@ -41,9 +45,43 @@ pub inline fn interleave<n, run>(top: [F64; n], bottom: [F64; n]) -> ([F64; n], 
 expect interleave<4, 2>([1.0, 2.0, 3.0, 4.0], [5.0, 6.0, 7.0, 8.0])
   == ([1.0, 2.0, 5.0, 6.0], [3.0, 4.0, 7.0, 8.0])
 
+pub spec fn row_start(row: Int, gaps: (Int, Int)) -> Int {
+  match row {
+    0 => 0
+    1 => gaps.0
+    2 => gaps.1
+    else => gaps.0 + gaps.1
+  }
+}
+
+// Which of four rows has the part at this offset, and in which lane.
+pub spec fn row_and_lane(offset: Int, gaps: (Int, Int)) -> (Int, Int)? {
+  opaque
+
+  claim if result is some((row, lane)) { 0 <= row < 4 and 0 <= lane < 8 }
+
+  if 0 <= offset - gaps.0 - gaps.1 < 8 { return (3, offset - gaps.0 - gaps.1) }
+  if 0 <= offset - gaps.1 < 8 { return (2, offset - gaps.1) }
+  if 0 <= offset - gaps.0 < 8 { return (1, offset - gaps.0) }
+  if 0 <= offset < 8 { (0, offset) } else { none }
+}
+
+// The offset of the part that transposing brings to this row and lane.
+pub spec fn transposed(row: Int, lane: Int, gaps: (Int, Int)) -> Int {
+  opaque
+
+  row_start(lane / 2, gaps) + 2 * row + lane % 2
+}
+
 // Loads four rows of four amplitudes, and transposes them. `gaps` lead to the second row and the
 // third.
 pub inline fn load_transposed(parts: [F64], at: Int, gaps: (Size, Size)) -> [[F64; 8]; 4] {
+  claim every row in 0..4 {
+    every lane in 0..8 {
+      identical(parts.get(at + transposed(row, lane, gaps)), some(result[row][lane]))
+    }
+  }
+
   (a, b) = interleave<8, 2>(load<8>(parts, at), load<8>(parts, at + gaps.0))
   (c, d) = interleave<8, 2>(load<8>(parts, at + gaps.1), load<8>(parts, at + gaps.0 + gaps.1))
   (first, third) = interleave<8, 4>(a, c)
@@ -52,6 +90,17 @@ pub inline fn load_transposed(parts: [F64], at: Int, gaps: (Size, Size)) -> [[F6
 }
 
 pub inline fn store_four(edit parts: [F64], at: Int, gaps: (Size, Size), rows: [[F64; 8]; 4]) {
+  claim every index, part in parts {
+    identical(
+      part,
+      if row_and_lane(index - at, gaps) is some((row, lane)) {
+        rows[row][lane]
+      } else {
+        (old parts)[index]
+      },
+    )
+  }
+
   store(edit parts, at, rows[0])
   store(edit parts, at + gaps.0, rows[1])
   store(edit parts, at + gaps.1, rows[2])

@@ -5,7 +5,9 @@
 import ../planning/layout { Swap }
 import ./bits { subsets }
 import ./partners { partner }
-import ./rows { interleave, load, load_transposed, store, store_four }
+import ./rows { interleave, load, load_transposed, row_and_lane, store, store_four, transposed }
+
+part proofs/trades
 
 const amplitudes_per_cache_line = 4
 
@@ -109,19 +111,27 @@ pub simd fn trade_tiles(
     // A tile that's its own partner has both ends of each trade.
     if is_one_tile and offset.here > offset.there { continue }
     (here, there) = (tiles.here + offset.here, tiles.there + offset.there)
-    match tiling.piece {
-      :row => trade_rows<8>(edit near, here, edit far, there)
-      :rows_by_ones(gap) => trade_two<8, 2>(edit near, here, edit far, there, gap)
-      :rows_by_twos(gap) => trade_two<8, 4>(edit near, here, edit far, there, gap)
-      :square(first, second) => trade_squares(edit near, here, edit far, there, (first, second))
-      :half_row => trade_rows<4>(edit near, here, edit far, there)
-      :half_rows(gap) => trade_two<4, 2>(edit near, here, edit far, there, gap)
-      :single => trade_rows<2>(edit near, here, edit far, there)
-    }
+    trade_pieces(edit near, here, edit far, there, tiling.piece)
+  }
+}
+
+inline fn trade_pieces(edit near: [F64], here: Int, edit far: [F64], there: Int, piece: Piece) {
+  claim is_trade(old near, old far, near, far, here, there, piece.shape())
+
+  match piece {
+    :row => trade_rows<8>(edit near, here, edit far, there)
+    :rows_by_ones(gap) => trade_two<8, 2>(edit near, here, edit far, there, gap)
+    :rows_by_twos(gap) => trade_two<8, 4>(edit near, here, edit far, there, gap)
+    :square(first, second) => trade_squares(edit near, here, edit far, there, (first, second))
+    :half_row => trade_rows<4>(edit near, here, edit far, there)
+    :half_rows(gap) => trade_two<4, 2>(edit near, here, edit far, there, gap)
+    :single => trade_rows<2>(edit near, here, edit far, there)
   }
 }
 
 inline fn trade_rows<lanes>(edit near: [F64], here: Int, edit far: [F64], there: Int) {
+  claim is_trade(old near, old far, near, far, here, there, :one_row(lanes))
+
   leaving = load<lanes>(near, here)
   edit other = if far.is_empty() { near } else { far }
   arriving = load<lanes>(other, there)
@@ -136,6 +146,8 @@ inline fn trade_two<lanes, run>(
   there: Int,
   gap: Size,
 ) {
+  claim is_trade(old near, old far, near, far, here, there, :two_rows(lanes, run, gap))
+
   leaving = interleave<lanes, run>(load<lanes>(near, here), load<lanes>(near, here + gap))
   edit other = if far.is_empty() { near } else { far }
   arriving = interleave<lanes, run>(load<lanes>(other, there), load<lanes>(other, there + gap))
@@ -152,6 +164,8 @@ inline fn trade_squares(
   there: Int,
   gaps: (Size, Size),
 ) {
+  claim is_trade(old near, old far, near, far, here, there, :four_rows(gaps.0, gaps.1))
+
   leaving = load_transposed(near, here, gaps)
   edit other = if far.is_empty() { near } else { far }
   arriving = load_transposed(other, there, gaps)
