@@ -1,5 +1,7 @@
 // Walks through the indexes that differ only in some chosen bits.
 
+part proofs/subsets
+
 // Returns the next larger number that has only bits of `mask`, or 0 after the last of them.
 pub inline fn next_subset(subset: Size, mask: Size) -> Size { (subset - mask) & mask }
 
@@ -13,8 +15,18 @@ pub inline fn each_subset(mask: Size, visit: fn(Size)) {
 }
 
 pub fn subsets(mask: Size) -> List<Size> {
-  var found = List<Size>()
-  each_subset(mask, subset => found.push(subset))
+  claim result.size == subset_count(mask)
+  claim every at, subset in result { subset == nth_subset(at, mask) }
+
+  var found = List<Size>(), subset: Size = 0
+  for at in 0..1 << mask.count_ones() {
+    invariant found.size == at and subset == nth_subset(at, mask)
+    invariant every done, earlier in found { earlier == nth_subset(done, mask) }
+
+    found.push(subset)
+    subset = next_subset(subset, mask)
+  }
+
   found
 }
 
@@ -22,6 +34,10 @@ test "subsets are the numbers with no bit outside the mask" {
   mask = each(0..64)
   numbers: List<Size> = List.filled_by(64, number => number)
   expect subsets(mask) == numbers.filter(number => (number | mask) == mask)
+
+  var visited = List<Size>()
+  each_subset(mask, subset => visited.push(subset))
+  expect visited == subsets(mask)
 }
 
 // Visits the number of each bit that's set, in rising order.
