@@ -13,7 +13,7 @@ data Sizes {
   // Two tiles of 2^10 amplitudes fit in a first-level cache of 32 KB.
   tile_bits: Size where it >= 1 = 10,
   // A section of fewer amplitudes isn't worth a thread.
-  least_section: Size where it >= 1 = 1 << 15,
+  least_section: Size where it.is_power_of_two() = 1 << 15,
 }
 
 // Eight sections keep four threads busy, which is about all that a laptop's memory can feed.

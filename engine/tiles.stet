@@ -2,12 +2,15 @@
 //
 // A *tile* is the amplitudes whose indexes differ only in the lowest few bits, and in the bits that
 // those are swapped with. Its partners form another tile, and both are read in long runs.
-import ../planning/layout { Swap }
-import ./bits { subsets }
-import ./partners { partner }
+import ../planning/layout { Swap, are_disjoint }
+import ./bits { nth_subset, subset_count, subsets }
+import ./partners {
+  are_in_range, index_limit, is_pass, last_index_stays, partner, partner_of, partner_of_a_power,
+  partners_combine, partners_pair_up,
+}
 import ./rows { interleave, load, load_transposed, row_and_lane, store, store_four, transposed }
 
-part proofs/trades
+part proofs/trades, proofs/tilings
 
 const amplitudes_per_cache_line = 4
 
@@ -34,6 +37,15 @@ type Piece =
 
 // Returns the piece, and the bits of an index that tell apart its amplitudes.
 fn choose_piece(swaps: [Swap], free: Size) -> (Piece, Size) {
+  proved require are_disjoint(swaps) and are_in_range(swaps)
+  proved require (free & 2) == 0
+    or (partner_of(partner_of(1, swaps), swaps) == 1
+      and partner_of(partner_of(2, swaps), swaps) == 2)
+  claim result.0.suits(result.1, partner_of(1, swaps), partner_of(2, swaps))
+  claim grows_from(result.1, free & 3, partner_of(1, swaps), partner_of(2, swaps))
+
+  proof partner_of_a_power(0, swaps)
+  proof partner_of_a_power(1, swaps)
   (first, second) = (partner(1, swaps), partner(2, swaps))
   if (free & 1) == 0 { return (:single, 0) }
   if (free & 2) == 0 or first == 2 {
@@ -59,21 +71,38 @@ pub type Tiling {
   // Where a tile's pieces and cache lines are, counted in parts from its corner.
   pieces: List<Pair>,
   lines: List<Size>,
+  pub readonly masks: ProofOnly<Masks>,
 }
+  claim @masks.are_for(@swaps, @section_size) and @corner_mask == @masks.free & ~@masks.tile
+  claim @piece.suits(@masks.piece, partner_of(1, @swaps), partner_of(2, @swaps))
+  claim @pieces.size == subset_count(@masks.offsets())
+  claim every at, pair in @pieces {
+    pair.here == 2 * nth_subset(at, @masks.offsets())
+      and pair.there == 2 * partner_of(nth_subset(at, @masks.offsets()), @swaps)
+  }
+
+// The bits that an index has, and those that tell apart the sections, the amplitudes that two
+// sections trade, the amplitudes of a tile, and those of a piece.
+pub data Masks { all: Size, top: Size, free: Size, tile: Size, piece: Size }
 
 pub fn Tiling.new(swaps: [Swap], size: Size, section_size: Size, least_bits: Size) -> Tiling {
+  proved require is_pass(swaps, size) and section_size.is_power_of_two() and section_size <= size
+  claim result.swaps == swaps
+    and result.section_size == section_size
+    and result.masks.all == size - 1
+
   // Choosing two sections fixes the top bits of an index and of its partner.
   top = size - section_size
   free = (size - 1) & ~(top | partner(top, swaps))
-
-  var tile_mask: Size = 0
-  for position in 0..free.bit_width() {
-    // A tile has whole rows, as a piece does.
-    if position >= 2 and tile_mask.count_ones() >= least_bits { break }
-    tile_mask |= ((1 << position) | partner(1 << position, swaps)) & free
+  proof free_is_closed(top, swaps, size)
+  tile_mask = choose_tile(swaps, free, least_bits, proof_only(size))
+  proof if (free & 2) != 0 {
+    partners_pair_up(1, swaps, size)
+    partners_pair_up(2, swaps, size)
   }
 
   (piece, inside) = choose_piece(swaps, free)
+  proof piece_is_closed(inside, tile_mask, swaps, size)
   Tiling {
     swaps,
     section_size,
@@ -81,7 +110,35 @@ pub fn Tiling.new(swaps: [Swap], size: Size, section_size: Size, least_bits: Siz
     piece,
     pieces: subsets(tile_mask & ~inside).map(index => Pair.of(index, partner(index, swaps))),
     lines: subsets(tile_mask & ~(amplitudes_per_cache_line - 1)).map(index => Size(2 * index)),
+    masks: proof_only(Masks { all: size - 1, top, free, tile: tile_mask, piece: inside }),
   }
+}
+
+// Returns the bits of an index that tell apart a tile's amplitudes.
+fn choose_tile(swaps: [Swap], free: Size, least_bits: Size, size: ProofOnly<Size>) -> Size {
+  proved require is_pass(swaps, size) and free < size and is_closed(free, swaps)
+  claim result <= free
+  claim is_closed(result, swaps) and (result & ~free) == 0 and (result & 3) == (free & 3)
+
+  var tile_mask: Size = 0
+  proof last_index_stays(swaps, size)
+  for position in 0..free.bit_width() {
+    invariant is_closed(tile_mask, swaps) and (tile_mask & ~free) == 0
+    invariant (free & ((1 << position) - 1) & ~tile_mask) == 0
+
+    // A tile has whole rows, as a piece does.
+    if position >= 2 and tile_mask.count_ones() >= least_bits { break }
+    both = (1 << position) | partner(1 << position, swaps)
+    proof {
+      pair_is_closed(1 << position, swaps, size)
+      partners_combine(both, free, swaps)
+      partners_combine(tile_mask, both & free, swaps)
+    }
+
+    tile_mask |= both & free
+  }
+
+  tile_mask
 }
 
 // Trades a tile of `near` with one of `far`, or with another of its own if `far` is empty.

@@ -44,3 +44,61 @@ proof fn partner_is_within(index: Int, swaps: [Swap], size: Int) {
 
   bits_are_below(partner_of(index, swaps), size.trailing_zeros())
 }
+
+proof fn all_bits_of_partner(index: Int, swaps: [Swap]) {
+  require 0 <= index < index_limit, are_in_range(swaps)
+  claim every bit in 0..63 {
+    is_set(partner_of(index, swaps), bit) == is_set(index, source_of(bit, swaps))
+  } by {
+    bits_of_partner(index, swaps, bit)
+  }
+}
+
+// The partner of a union, an intersection or a difference.
+pub proof fn partners_combine(left: Int, right: Int, swaps: [Swap]) {
+  require 0 <= left < index_limit, 0 <= right < index_limit, are_in_range(swaps)
+
+  spec (a, b) = (partner_of(left, swaps), partner_of(right, swaps))
+  claim partner_of(left | right, swaps) == a | b
+  claim partner_of(left & right, swaps) == a & b
+  claim partner_of(left & ~right, swaps) == a & ~b
+
+  prove 0 <= (left | right) < index_limit by bits
+  all_bits_of_partner(left, swaps)
+  all_bits_of_partner(right, swaps)
+  all_bits_of_partner(left | right, swaps)
+  all_bits_of_partner(left & right, swaps)
+  all_bits_of_partner(left & ~right, swaps)
+  same_bits(partner_of(left | right, swaps), a | b)
+  same_bits(partner_of(left & right, swaps), a & b)
+  same_bits(partner_of(left & ~right, swaps), a & ~b)
+}
+
+pub proof fn partner_of_a_power(position: Size, swaps: [Swap]) {
+  require position < 56, are_in_range(swaps)
+  claim partner_of(1 << position, swaps).is_power_of_two()
+
+  unfold partner_of(1 << position, swaps)
+  if swaps.last() is some(pair) {
+    partner_of_a_power(position, swaps[..swaps.size - 1])
+    before = partner_of(1 << position, swaps[..swaps.size - 1])
+    one_bit_moves(before.trailing_zeros(), pair.low, pair.high)
+  }
+}
+
+proof fn one_bit_moves(position: Size, low: Size, high: Size) {
+  require position < 63, low < high < 56
+  claim is_set(1 << position, low) == is_set(1 << position, high)
+    or ((1 << position) ^ ((1 << low) | (1 << high))).is_power_of_two()
+
+  prove ((1 << low) ^ ((1 << low) | (1 << high))) == 1 << high by bits
+  prove ((1 << high) ^ ((1 << low) | (1 << high))) == 1 << low by bits
+}
+
+pub proof fn last_index_stays(swaps: [Swap], size: Int) {
+  require is_pass(swaps, size)
+  claim partner_of(size - 1, swaps) == size - 1 and partner_of(0, swaps) == 0
+
+  own_partner((1 << size.trailing_zeros()) - 1, swaps)
+  own_partner(0, swaps)
+}
