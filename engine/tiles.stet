@@ -8,9 +8,11 @@ import ./partners {
   are_in_range, index_limit, is_pass, last_index_stays, partner, partner_of, partner_of_a_power,
   partners_combine, partners_pair_up,
 }
-import ./rows { interleave, load, load_transposed, row_and_lane, store, store_four, transposed }
+import ./rows {
+  amplitude_in, interleave, load, load_transposed, row_and_lane, store, store_four, transposed,
+}
 
-part proofs/trades, proofs/tilings
+part proofs/trades, proofs/tilings, proofs/pieces
 
 const amplitudes_per_cache_line = 4
 
