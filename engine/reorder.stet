@@ -4,7 +4,7 @@
 // sections make their trades by themselves.
 import parallel
 import ../planning/layout { Swap }
-import ./bits { each_subset }
+import ./bits { next_subset }
 import ./partners { are_separate, count_displaced, displaced_by, is_pass, partner }
 import ./tiles { Pair, Tiling, trade_tiles }
 
@@ -98,14 +98,24 @@ fn trade_sections(
   }
 
   // Each pair of tiles waits until the next is known, so that the next can be fetched meanwhile.
-  var waiting: Pair? = none
-  each_subset(tiling.corner_mask, corner => {
+  var waiting: Pair? = none, corner: Size = 0
+  spec var waiting_at: Size = 0
+  for _ in 0..1 << tiling.corner_mask.count_ones() {
     (here, there) = (first | corner, partner(first | corner, tiling.swaps))
-    if here > there { return }
-    next = Pair.of(here & inside, there & inside)
-    if waiting is some(tiles) { trade_tiles(edit near, edit far, tiling, tiles, next) }
-    waiting = next
-  })
+    if here <= there {
+      next = Pair.of(here & inside, there & inside)
+      if waiting is some(tiles) {
+        trade_tiles(edit near, edit far, tiling, tiles, next, proof_only(waiting_at))
+      }
 
-  if waiting is some(tiles) { trade_tiles(edit near, edit far, tiling, tiles, tiles) }
+      waiting = next
+      spec waiting_at = here
+    }
+
+    corner = next_subset(corner, tiling.corner_mask)
+  }
+
+  if waiting is some(tiles) {
+    trade_tiles(edit near, edit far, tiling, tiles, tiles, proof_only(waiting_at))
+  }
 }

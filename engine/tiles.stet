@@ -3,7 +3,7 @@
 // A *tile* is the amplitudes whose indexes differ only in the lowest few bits, and in the bits that
 // those are swapped with. Its partners form another tile, and both are read in long runs.
 import ../planning/layout { Swap, are_disjoint }
-import ./bits { nth_subset, subset_count, subsets }
+import ./bits { is_visited, nth_subset, subset_count, subsets, visits_one_more }
 import ./partners {
   are_in_range, index_limit, is_pass, last_index_stays, partner, partner_of, partner_of_a_power,
   partners_combine, partners_pair_up,
@@ -12,7 +12,7 @@ import ./rows {
   amplitude_in, interleave, load, load_transposed, row_and_lane, store, store_four, transposed,
 }
 
-part proofs/trades, proofs/tilings, proofs/pieces
+part proofs/trades, proofs/tilings, proofs/pieces, proofs/tiles
 
 const amplitudes_per_cache_line = 4
 
@@ -144,18 +144,35 @@ fn choose_tile(swaps: [Swap], free: Size, least_bits: Size, size: ProofOnly<Size
 }
 
 // Trades a tile of `near` with one of `far`, or with another of its own if `far` is empty.
+// `corner` is the index of the near tile's first amplitude.
 pub simd fn trade_tiles(
   edit near: [F64],
   edit far: [F64],
   tiling: Tiling,
   tiles: Pair,
   next: Pair,
+  corner: ProofOnly<Size>,
 ) {
+  spec start = tiling.sections_at(corner, old near, old far)
+  proved require start.have_size(tiling.section_size) and tiling.has_tiles(tiles, corner)
+
+  // Each amplitude of the two tiles is now in its partner's place, and no other has changed.
+  claim every index in 0..=tiling.masks.all {
+    tiling.sections_at(corner, near, far).has_moved(
+      start,
+      index,
+      tiling.swaps,
+      is_traded_at(corner, tiling.masks.tile, index, tiling.swaps),
+    )
+  }
+
   is_one_section = far.is_empty()
   is_one_tile = is_one_section and tiles.here == tiles.there
   lines_per_piece = tiling.lines.size.ceil_div(tiling.pieces.size)
   var fetched: Size = 0
-  for offset in tiling.pieces {
+  for at, offset in tiling.pieces {
+    invariant tiling.has_traded_pieces(start, tiling.sections_at(corner, near, far), corner, at)
+
     for line in tiling.lines[fetched..].first_items(lines_per_piece) {
       near.prefetch(next.here + line)
       if is_one_section {
@@ -168,9 +185,21 @@ pub simd fn trade_tiles(
     }
 
     // A tile that's its own partner has both ends of each trade.
-    if is_one_tile and offset.here > offset.there { continue }
-    (here, there) = (tiles.here + offset.here, tiles.there + offset.there)
-    trade_pieces(edit near, here, edit far, there, tiling.piece)
+    spec before = tiling.sections_at(corner, near, far)
+    if not is_one_tile or offset.here <= offset.there {
+      (here, there) = (tiles.here + offset.here, tiles.there + offset.there)
+      trade_pieces(edit near, here, edit far, there, tiling.piece)
+    }
+
+    proof one_more_piece(
+      tiling,
+      start,
+      before,
+      tiling.sections_at(corner, near, far),
+      tiles,
+      corner,
+      at,
+    )
   }
 }
 

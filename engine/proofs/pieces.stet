@@ -175,7 +175,7 @@ pub proof fn section_of(index: Size, start: Size, section_size: Size, size: Size
   prove (size & (size - 1)) == 0 and (section_size & (section_size - 1)) == 0
 }
 
-pub proof fn piece_goes_to_partners(
+proof fn piece_goes_to_partners(
   before: Sections,
   after: Sections,
   tiling: Tiling,
