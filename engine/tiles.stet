@@ -73,7 +73,7 @@ pub type Tiling {
   // Where a tile's pieces and cache lines are, counted in parts from its corner.
   pieces: List<Pair>,
   lines: List<Size>,
-  pub readonly masks: ProofOnly<Masks>,
+  pub readonly masks: Masks,
 }
   claim @masks.are_for(@swaps, @section_size) and @corner_mask == @masks.free & ~@masks.tile
   claim @piece.suits(@masks.piece, partner_of(1, @swaps), partner_of(2, @swaps))
@@ -112,7 +112,7 @@ pub fn Tiling.new(swaps: [Swap], size: Size, section_size: Size, least_bits: Siz
     piece,
     pieces: subsets(tile_mask & ~inside).map(index => Pair.of(index, partner(index, swaps))),
     lines: subsets(tile_mask & ~(amplitudes_per_cache_line - 1)).map(index => Size(2 * index)),
-    masks: proof_only(Masks { all: size - 1, top, free, tile: tile_mask, piece: inside }),
+    masks: Masks { all: size - 1, top, free, tile: tile_mask, piece: inside },
   }
 }
 

@@ -98,6 +98,7 @@ pub proof fn corner_plus_offset(
     (offset & ~(outer & ~inner)) == 0
 
   spec joined = corner | offset
+  claim (joined & ~outer) == corner by bits
   claim joined == corner + offset
     and (joined & inner) == 0
     and (joined & top) == corner & top by bits
