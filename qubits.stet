@@ -11,13 +11,16 @@ import parallel
 import ./circuit/complex
 import ./circuit/operation { check_all, named_by }
 import ./engine/locator { Locator, place_in, places_are_original }
-import ./engine/reorder { swap_positions }
+import ./engine/partners { bits_of_partner, displaced_by, is_pass, partner_of, partners_pair_up }
+import ./engine/reorder { is_reordered, swap_positions }
 import ./engine/rows { amplitude_in }
 import ./engine/stages { Runner }
 import ./engine/steps { need_of }
-import ./planning/layout { Layout }
+import ./planning/layout { Layout, source_of, swapped }
 import ./planning/planner { Qubits }
-import ./proofs/bit_facts { is_set }
+import ./proofs/bit_facts { is_set, same_bits }
+
+part proofs/places
 
 pub type Complex = complex.Complex
 pub type Matrix2 = operation.Matrix2
@@ -251,6 +254,7 @@ inline fn fill<T>(size: Size, item: pure fn(Int) -> T) -> List<T> {
 pub fn State.run(edit self, operations: [Operation], low_count: LowCount? = none) -> Counts
     fails BadOperation {
   claim if fails { identical(self, old self) } else { @order.is_original() }
+  claim if succeeds { adds_up_the_passes(result) }
 
   applied = @apply(operations, low_count)
   applied.plus(@restore())
@@ -261,6 +265,8 @@ pub fn State.run(edit self, operations: [Operation], low_count: LowCount? = none
 pub fn State.apply(edit self, operations: [Operation], low_count: LowCount? = none) -> Counts
     fails BadOperation {
   claim if fails { identical(self, old self) }
+  claim if succeeds { adds_up_the_passes(result) }
+  claim never uses swap_positions except [move_qubits]
 
   check_all(operations, @qubit_count())
   low = low_count else low_count_for(@qubit_count())
@@ -274,12 +280,12 @@ pub fn State.apply(edit self, operations: [Operation], low_count: LowCount? = no
     }
 
     invariant @parts.size == old @parts.size
+    invariant adds_up_the_passes(counts)
     invariant counts.passes > 0 or @order.qubit_at == old @order.qubit_at
     invariant at < lists.size or runner.is_caught_up()
 
     stage = stages[at]
-    counts = counts.plus(make_pass(edit @parts, stage.swaps))
-    @order.swap_all(stage.swaps)
+    counts = counts.plus(move_qubits(edit @parts, edit @order, stage.swaps))
     runner.run_stage(edit @parts, operations, numbers, @order, is_last: at == stages.size - 1)
   }
 
@@ -290,15 +296,61 @@ pub fn State.apply(edit self, operations: [Operation], low_count: LowCount? = no
 
 // Puts the state back in the original order, in at most two passes.
 pub fn State.restore(edit self) -> Counts {
-  claim @order.is_original() and result.passes <= 2
+  claim @order.is_original() and result.passes <= 2 and adds_up_the_passes(result)
 
+  // Every amplitude is then at its own index, with no bit changed.
+  claim every index in 0..@parts.size / 2 {
+    identical(amplitude_in(@parts, index), (old self).recorded(index))
+  }
+
+  spec start = @order.qubit_at
   [first, second] = @order.restore()
   @locator = Locator.new(@order)
-  counts = make_pass(edit @parts, first)
-  counts.plus(make_pass(edit @parts, second))
+  prove every index in 0..@parts.size / 2 { place_in(@order.qubit_at, index) == index } by {
+    places_are_original(@order, index)
+  }
+
+  counts = make_pass(edit @parts, first, proof_only(start))
+  counts.plus(make_pass(edit @parts, second, proof_only(swapped(start, first))))
 }
 
-fn make_pass(edit parts: [F64], swaps: [Swap]) -> Counts {
+// Makes the swaps in both the amplitudes and the record of positions.
+fn move_qubits(edit parts: [F64], edit order: Layout, swaps: [Swap]) -> Counts {
+  proved require order.qubit_count() < 56 and parts.size == 2 << order.qubit_count()
+  claim order.qubit_at == swapped(old order.qubit_at, swaps)
+  claim is_same_state(parts, order.qubit_at, old parts, old order.qubit_at)
+
+  counts = make_pass(edit parts, swaps, proof_only(order.qubit_at))
+  order.swap_all(swaps)
+  counts
+}
+
+// `order` has the qubit in each position before the pass.
+fn make_pass(edit parts: [F64], swaps: [Swap], order: ProofOnly<List<Size>>) -> Counts {
+  proved require order.size < 56 and parts.size == 2 << order.size
+  claim is_same_state(parts, swapped(order, swaps), old parts, order)
+  claim result.passes == swap_positions.calls.size == min(swaps.size, 1)
+    and result.swaps == swaps.size
+  claim result.amplitudes_moved == displaced_by(swaps, parts.size / 2)
+
   if swaps.is_empty() { return Counts {} }
-  Counts { passes: 1, swaps: swaps.size, amplitudes_moved: swap_positions(edit parts, swaps) }
+  amplitudes_moved = swap_positions(edit parts, swaps)
+  proof a_pass_keeps_the_state(old parts, parts, order, swaps)
+  Counts { passes: 1, swaps: swaps.size, amplitudes_moved }
+}
+
+// Each amplitude has the same bits in both lists, if it's looked up by each list's order of qubits.
+spec fn is_same_state(parts: [F64], order: [Size], other: [F64], other_order: [Size]) -> Bool {
+  every index in 0..parts.size / 2 {
+    identical(
+      amplitude_in(parts, place_in(order, index)),
+      amplitude_in(other, place_in(other_order, index)),
+    )
+  }
+}
+
+spec fn adds_up_the_passes(counts: Counts) -> Bool {
+  counts.passes == make_pass.calls.sum(call => call.result?.passes else 0)
+    and counts.swaps == make_pass.calls.sum(call => call.result?.swaps else 0)
+    and counts.amplitudes_moved == make_pass.calls.sum(call => call.result?.amplitudes_moved else 0)
 }

@@ -24,6 +24,18 @@ pub spec fn is_reordered(after: [F64], before: [F64], swaps: [Swap]) -> Bool {
   }
 }
 
+// Making the same swaps again gives the list back exactly.
+pub proof fn a_pass_undoes_itself(start: [F64], middle: [F64], end: [F64], swaps: [Swap]) {
+  require start.size % 2 == 0, is_pass(swaps, start.size / 2)
+  require is_reordered(middle, start, swaps), is_reordered(end, middle, swaps)
+  claim identical(end, start)
+
+  prove every at in 0..start.size { identical(end[at], start[at]) } by {
+    partners_pair_up(at / 2, swaps, start.size / 2)
+    prove identical(amplitude_in(end, at / 2), amplitude_in(start, at / 2))
+  }
+}
+
 // The sizes that the work is divided into. Tests pass small ones, to reach every path cheaply.
 data Sizes {
   // Two tiles of 2^10 amplitudes fit in a first-level cache of 32 KB.
