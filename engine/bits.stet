@@ -1,4 +1,5 @@
 // Walks through the indexes that differ only in some chosen bits.
+import ../proofs/bit_facts { is_set, lowest_bit, without_lowest_bit }
 
 part proofs/subsets
 
@@ -40,13 +41,33 @@ test "subsets are the numbers with no bit outside the mask" {
   expect visited == subsets(mask)
 }
 
+// Clears the lowest bit that's set, and returns its number.
+pub inline fn take_lowest(edit mask: Size) -> Size {
+  spec was = old mask
+  claim if was != 0 {
+    mask < was
+      and is_set(was, result)
+      and every bit: Int { is_set(mask, bit) == (is_set(was, bit) and bit != result) }
+  }
+
+  proof if mask != 0 {
+    lowest_bit(mask)
+    prove every bit: Int {
+      is_set(mask & (mask - 1), bit) == (is_set(mask, bit) and bit != mask.trailing_zeros())
+    } by {
+      without_lowest_bit(mask, bit)
+    }
+  }
+
+  lowest = mask.trailing_zeros()
+  mask &= mask - 1
+  lowest
+}
+
 // Visits the number of each bit that's set, in rising order.
 pub inline fn each_bit(mask: Size, visit: fn(Size)) {
   var rest: Size = mask
-  for _ in 0..mask.count_ones() {
-    visit(rest.trailing_zeros())
-    rest &= rest - 1
-  }
+  for _ in 0..mask.count_ones() { visit(take_lowest(edit rest)) }
 }
 
 test "the bits of a mask add up to it" (mask: u16) {

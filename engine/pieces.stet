@@ -1,8 +1,9 @@
 // Breaks operations into *pieces*, which are simple enough for several to share one sweep over a
 // block. Most gates on one qubit are a turn between two phases.
 import ../circuit/complex { Complex, one, zero }
-import ../circuit/operation { Matrix2, Matrix4, Operation, named_by }
+import ../circuit/operation { Matrix2, Matrix4, Operation, mixes, named_by }
 import ../planning/planner { Qubits }
+import ../proofs/bit_facts { count_of_a_union, is_set, is_subset, subset_by_bits }
 import ./steps { is_diagonal }
 import ./sweeps { Turn }
 
@@ -29,6 +30,39 @@ pub type Kind =
 // Two pieces can change places unless one of them changes a qubit that the other changes or reads.
 pub data Piece { changes: Qubits, reads: Qubits, kind: Kind }
 
+pub spec fn Piece.names(self, qubit: Int) -> Bool {
+  is_set(@changes, qubit) or is_set(@reads, qubit)
+}
+
+pub spec fn Piece.conflicts_with(self, other: Piece) -> Bool {
+  any qubit: Int {
+    (is_set(@changes, qubit) and other.names(qubit))
+      or (is_set(other.changes, qubit) and @names(qubit))
+  }
+}
+
+pub spec fn Phase.is_valid(self, all: Qubits) -> Bool { @first != 0 and is_subset(@qubits(), all) }
+
+// What the scheduler relies on. `all` has the state's qubits.
+pub spec fn Piece.is_valid(self, all: Qubits) -> Bool {
+  is_subset(@changes, all) and is_subset(@reads, all) and match @kind {
+    :phase(phase) => @changes == 0 and @reads == phase.qubits() and phase.first != 0
+    :flip => @changes != 0 and (@changes | @reads).count_ones() <= 3
+    :turn(_, _, _) | :whole(_) => @changes != 0 and @changes.count_ones() <= 2
+  }
+}
+
+// `pieces` is `before`, followed by valid pieces.
+spec fn adds_valid(pieces: [Piece], before: [Piece], all: Qubits) -> Bool {
+  before.size <= pieces.size and every at, piece in pieces {
+    if at < before.size { identical(piece, before[at]) } else { piece.is_valid(all) }
+  }
+}
+
+pub spec fn any_changes(pieces: [Piece], qubit: Int) -> Bool {
+  any piece in pieces { is_set(piece.changes, qubit) }
+}
+
 pub fn Piece.of(phase: Phase) -> Piece {
   Piece { changes: 0, reads: phase.qubits(), kind: :phase(phase) }
 }
@@ -40,7 +74,16 @@ fn flip(target: Qubits, controls: Qubits) -> Piece {
 const most_flip_controls = 2
 
 pub fn add_pieces(edit pieces: List<Piece>, operation: Operation, number: Size, all: Qubits) {
+  proved require every qubit: Int { is_set(all, qubit) or not operation.names(qubit) }
+  claim adds_valid(pieces, old pieces, all)
+  claim every qubit: Int { any_changes(pieces, qubit) or not operation.needs(qubit) }
+
   named = named_by(operation)
+  proof subset_by_bits(named, all)
+  prove every qubit in 0..63 { is_subset(1 << qubit, named) or not operation.names(qubit) } by {
+    if operation.names(qubit) { subset_by_bits(1 << qubit, named) }
+  }
+
   is_unitary = operation.gate.is_nearly_unitary()
   (targets, is_added) = match operation.gate {
     :one(target, matrix) => {
@@ -48,6 +91,7 @@ pub fn add_pieces(edit pieces: List<Piece>, operation: Operation, number: Size, 
     }
     :two(first, second, matrix) => {
       is_added = is_unitary and add_two(edit pieces, 1 << first, 1 << second, named, matrix)
+      proof count_of_a_union(1 << first, 1 << second)
       ((1 << first) | (1 << second), is_added)
     }
   }
@@ -56,11 +100,20 @@ pub fn add_pieces(edit pieces: List<Piece>, operation: Operation, number: Size, 
 
   // A gate that isn't unitary is said to read every qubit, so that it keeps its place.
   reads = (if is_unitary { named } else { all }) & ~targets
+  prove targets.count_ones() <= 2
+  prove is_subset(targets, named)
+  prove is_subset(reads, all)
   pieces.push(Piece { changes: targets, reads, kind: :whole(number) })
 }
 
 // Returns false, and adds nothing, if the gate has to stay whole.
 fn add_one(edit pieces: List<Piece>, target: Qubits, named: Qubits, matrix: Matrix2) -> Bool {
+  proved require target.count_ones() == 1 and is_subset(target, named)
+  claim adds_valid(pieces, old pieces, named)
+  claim if result and mixes(matrix) {
+    any piece in pieces { piece.changes == target }
+  }
+
   controls = named & ~target
   if is_diagonal(matrix) {
     (at_zero, at_one) = (matrix[0][0], matrix[1][1])
@@ -93,6 +146,13 @@ fn add_two(
   named: Qubits,
   matrix: Matrix4,
 ) -> Bool {
+  proved require first.count_ones() == 1 == second.count_ones() and is_subset(first | second, named)
+  claim adds_valid(pieces, old pieces, named)
+  claim if result and mixes(matrix) {
+    (any piece in pieces { piece.changes == first })
+      and any piece in pieces { piece.changes == second }
+  }
+
   controls = named & ~(first | second)
   factors = [matrix[0][0], matrix[1][1], matrix[2][2], matrix[3][3]]
   if controls == 0 and is_diagonal(matrix) {
@@ -101,6 +161,12 @@ fn add_two(
   }
 
   if controls.count_ones() >= most_flip_controls or matrix != swap_matrix { return false }
+  proof count_of_a_union(first, second)
+  proof count_of_a_union(first, controls)
+  proof count_of_a_union(second, first | controls)
+  prove flip(first, second).is_valid(named)
+  prove is_subset(first | controls, named)
+  prove flip(second, first | controls).is_valid(named)
   pieces.extend([flip(first, second), flip(second, first | controls), flip(first, second)])
   true
 }
@@ -111,6 +177,16 @@ const rounding = 1e-15
 // Dividing each row by its diagonal entry leaves [[1, up], [down, 1]]. That's safe for a unitary
 // matrix, once its larger entries have been flipped onto the diagonal.
 fn add_turn(edit pieces: List<Piece>, target: Qubits, matrix: Matrix2) -> Bool {
+  proved require target.count_ones() == 1
+  claim adds_valid(pieces, old pieces, target)
+  claim if result {
+    any piece in pieces { piece.changes == target }
+  }
+
+  prove target != 0
+    and is_subset(target, target)
+    and is_subset(0, target)
+    and (target | 0) == target
   is_flipped = matrix[0][0].norm_squared() < matrix[0][1].norm_squared()
   (top, bottom) = if is_flipped { (matrix[1], matrix[0]) } else { (matrix[0], matrix[1]) }
   (up, down) = (divide(top[1], top[0]), divide(bottom[0], bottom[1]))

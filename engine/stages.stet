@@ -55,6 +55,7 @@ pub fn Runner.run_stage(
   is_last: Bool,
 ) {
   require parts.size.is_power_of_two(), parts.size.trailing_zeros() == layout.qubit_count() + 1
+  proved require every one in operations { one.is_within(layout.qubit_count()) }
   proved require every number in numbers {
     number < operations.size and every high in @low_count..layout.qubit_count() {
       not operations[number].needs(layout.qubit_at[high])
@@ -118,6 +119,7 @@ fn Runner.scheduled(
   layout: Layout,
   block_positions: Size,
 ) -> List<Step> {
+  proved require every one in operations { one.is_within(layout.qubit_count()) }
   claim @taken == old @taken + batch
 
   var pieces = @put_off.map(Piece.of)

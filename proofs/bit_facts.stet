@@ -82,3 +82,35 @@ pub proof fn bits_are_below(mask: Int, power: Int) {
 
   if mask >= 1 << power { lowest_bit(mask & ~((1 << power) - 1)) }
 }
+
+pub spec fn is_subset(mask: Int, whole: Int) -> Bool { (mask & ~whole) == 0 }
+
+pub proof fn bits_of_a_subset(mask: Int, whole: Int, bit: Int) {
+  about is_subset(mask, whole), is_set(mask, bit)
+  claim if is_subset(mask, whole) and is_set(mask, bit) { is_set(whole, bit) }
+
+  no_shared_bit(mask, ~whole)
+}
+
+pub proof fn without_lowest_bit(mask: Int, bit: Int) {
+  require mask > 0
+  claim is_set(mask & (mask - 1), bit) == (is_set(mask, bit) and bit != mask.trailing_zeros())
+
+  prove (mask & (mask - 1)) == mask & ~(1 << mask.trailing_zeros()) by bits
+}
+
+pub proof fn subset_by_bits(mask: Int, whole: Int) {
+  require mask >= 0, every bit in 0..63 { is_set(whole, bit) or not is_set(mask, bit) }
+  claim is_subset(mask, whole)
+
+  if (mask & ~whole) != 0 { lowest_bit(mask & ~whole) }
+}
+
+pub proof fn count_of_a_union(left: Size, right: Size) {
+  claim (left | right).count_ones() <= left.count_ones() + right.count_ones()
+}
+
+pub proof fn subsets_chain(inner: Int, middle: Int, outer: Int) {
+  about is_subset(inner, middle), is_subset(middle, outer)
+  claim if is_subset(inner, middle) and is_subset(middle, outer) { is_subset(inner, outer) }
+}
