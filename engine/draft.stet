@@ -49,9 +49,11 @@ pub fn Draft.ends_with_table(self) -> Bool {
   @after.any(effect => effect is :phase(_)) or (@before.is_empty() and @factor != one)
 }
 
-pub fn Draft.add_before(edit self, phase: Phase) {
-  @named |= phase.qubits()
-  @before.push(:phase(phase))
+pub fn Draft.add_before(edit self, phases: [Phase]) {
+  for phase in phases {
+    @named |= phase.qubits()
+    @before.push(:phase(phase))
+  }
 }
 
 pub fn Draft.add_turn(edit self, target: Qubits, turn: Turn, factor: Complex) {
@@ -64,9 +66,11 @@ pub fn Draft.add_turn(edit self, target: Qubits, turn: Turn, factor: Complex) {
   @factor = @factor * factor
 }
 
-pub fn Draft.add_after(edit self, phase: Phase) {
-  @named |= phase.qubits()
-  @after.push(:phase(phase))
+pub fn Draft.add_after(edit self, phases: [Phase]) {
+  for phase in phases {
+    @named |= phase.qubits()
+    @after.push(:phase(phase))
+  }
 }
 
 pub fn Draft.add_flip(edit self, target: Qubits, controls: Qubits) {

@@ -41,12 +41,18 @@ pub spec fn Piece.conflicts_with(self, other: Piece) -> Bool {
   }
 }
 
-pub spec fn Phase.is_valid(self, all: Qubits) -> Bool { @first != 0 and is_subset(@qubits(), all) }
+pub spec fn Piece.is_phase(self, phase: Phase) -> Bool {
+  @kind is :phase(own) and identical(own, phase)
+}
+
+pub spec fn Phase.is_valid(self, all: Qubits) -> Bool {
+  @first != 0 and is_subset(@first | @second, all)
+}
 
 // What the scheduler relies on. `all` has the state's qubits.
 pub spec fn Piece.is_valid(self, all: Qubits) -> Bool {
   is_subset(@changes, all) and is_subset(@reads, all) and match @kind {
-    :phase(phase) => @changes == 0 and @reads == phase.qubits() and phase.first != 0
+    :phase(phase) => @changes == 0 and @reads == phase.first | phase.second and phase.first != 0
     :flip => @changes != 0 and (@changes | @reads).count_ones() <= 3
     :turn(_, _, _) | :whole(_) => @changes != 0 and @changes.count_ones() <= 2
   }

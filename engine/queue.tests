@@ -34,10 +34,9 @@ test "a piece is offered just when nothing but free phases is in its way" (seed:
 
     chosen = rng.choice(offered) else panic("the first piece is always free")
     ahead = ahead_of(chosen, waiting, pieces)
-    var taken = 0
-    queue.take_phases(pieces[chosen].changes, 0b11111, _ => { taken += 1 })
+    queue.take_phases(pieces[chosen].changes, 0b11111)
     queue.take_change(chosen)
-    expect taken == ahead.size
+    expect queue.taken.size == ahead.size
     waiting.retain(number => number != chosen and not ahead.has(number))
   }
 }

@@ -51,9 +51,9 @@ pub fn schedule(
   while scheduler.advance(operations) {}
 
   scheduler.put_lanes_back()
-  var put_off = List<Phase>()
   all = scheduler.all_qubits()
-  scheduler.queue.take_phases(all, all, phase => put_off.push(phase))
+  scheduler.queue.take_phases(all, all)
+  put_off = scheduler.queue.taken
   Schedule { steps: take scheduler.steps, put_off, in_use: scheduler.in_use }
 }
 
@@ -155,10 +155,9 @@ fn Scheduler.trade_lanes(edit self, first: Size, second: Size) {
 
 // Runs the phases in a piece's way, by themselves.
 fn Scheduler.clear_the_way(edit self, number: Size) {
-  var phases = List<Phase>()
-  @queue.take_phases(@queue.pieces[number].changes, @all_qubits(), phase => phases.push(phase))
+  @queue.take_phases(@queue.pieces[number].changes, @all_qubits())
   first_new = @steps.size
-  add_phase_steps(edit @steps, phases, @layout)
+  add_phase_steps(edit @steps, @queue.taken, @layout)
   skip_zeros(edit @steps, first_new, @in_use, @layout)
 }
 
@@ -177,7 +176,8 @@ fn Scheduler.add_sweep(edit self, lead: Size, in_the_way: Qubits, allowed: Qubit
   while @next_flip(draft) is some(number) { @add_flip(edit draft, number) }
 
   if draft.ends_with_table() {
-    @queue.take_phases(draft.in_registers, draft.named, phase => draft.add_after(phase))
+    @queue.take_phases(draft.in_registers, draft.named)
+    draft.add_after(@queue.taken)
   }
 
   var block: Qubits = 0
@@ -202,7 +202,8 @@ fn Scheduler.add_turns(edit self, edit draft: Draft, lead: Size, allowed: Qubits
     target = piece.changes
     draft.add_turn(target, turn, factor)
     if is_flipped { flipped |= target }
-    @queue.take_phases(target, @all_qubits(), phase => draft.add_before(phase))
+    @queue.take_phases(target, @all_qubits())
+    draft.add_before(@queue.taken)
     @take_change(number)
   }
 
@@ -225,7 +226,8 @@ fn Scheduler.next_flip(edit self, draft: Draft) -> Size? {
 
 fn Scheduler.add_flip(edit self, edit draft: Draft, number: Size) {
   (target, controls) = (@queue.pieces[number].changes, @queue.pieces[number].reads)
-  @queue.take_phases(target, @all_qubits(), phase => draft.add_after(phase))
+  @queue.take_phases(target, @all_qubits())
+  draft.add_after(@queue.taken)
   draft.add_flip(target, controls)
   @take_change(number)
 }

@@ -1,0 +1,75 @@
+// How the queue's lines stand for the pieces that haven't run.
+part of queue
+
+// `numbers` has just the pieces before `end` that name the qubit, in order.
+spec fn lists_up_to(numbers: [Size], pieces: [Piece], qubit: Int, end: Int) -> Bool {
+  end <= pieces.size
+    and is_rising(numbers)
+    and every number in numbers { number < end and pieces[number].names(qubit) }
+    and every number in 0..end { numbers.has(number) or not pieces[number].names(qubit) }
+}
+
+spec fn lists_all(numbers: [Size], pieces: [Piece], qubit: Int) -> Bool {
+  lists_up_to(numbers, pieces, qubit, pieces.size)
+}
+
+spec fn Line.knows_its_change(self, pieces: [Piece], qubit: Int) -> Bool {
+  @start <= @change_at <= @numbers.size
+    and every at in @start..@change_at {
+      pieces.get(@numbers[at]) is some(piece) and not is_set(piece.changes, qubit)
+    }
+    and if @change_at == @numbers.size {
+      @change == pieces.size
+    } else {
+      @change == @numbers[@change_at] < pieces.size and is_set(pieces[@change].changes, qubit)
+    }
+}
+
+spec fn Line.is_current(self, pieces: [Piece], has_run: [Bool], qubit: Int) -> Bool {
+  @knows_its_change(pieces, qubit)
+    and every at in 0..@start { @numbers[at] < has_run.size and has_run[@numbers[at]] }
+    and (@change >= has_run.size or not has_run[@change])
+}
+
+spec fn Queue.is_free_phase(self, number: Int) -> Bool {
+  is_free(@pieces, @has_run, number) and @pieces[number].changes == 0
+}
+
+spec fn Queue.is_unchanged_until(self, qubit: Int, end: Int) -> Bool {
+  every number, piece in @pieces {
+    number >= end or @has_run[number] or not is_set(piece.changes, qubit)
+  }
+}
+
+spec fn Queue.has_only_free_phases(self, qubit: Int, end: Int) -> Bool {
+  every number, piece in @pieces {
+    number >= end or @has_run[number] or not piece.names(qubit) or @is_free_phase(number)
+  }
+}
+
+// If the piece was a free phase in `earlier`, and has no qubit outside `within`, it has now run.
+spec fn Queue.has_taken(self, earlier: Queue, number: Int, within: Int) -> Bool {
+  if earlier.is_free_phase(number) and is_subset(earlier.pieces[number].reads, within) {
+    number < @has_run.size and @has_run[number]
+  } else {
+    true
+  }
+}
+
+spec fn Queue.has_cleared(self, earlier: Queue, qubit: Int, within: Int) -> Bool {
+  every number, piece in earlier.pieces {
+    not is_set(piece.reads, qubit) or @has_taken(earlier, number, within)
+  }
+}
+
+// Whatever waits on a qubit ahead of its next change is among the line's readers.
+proof fn readers_come_first(queue: Queue, qubit: Size) {
+  claim if queue.lines.get(qubit) is some(line) {
+    every number in 0..line.change {
+      queue.has_run[number]
+        or not queue.pieces[number].names(qubit)
+        or (not is_set(queue.pieces[number].changes, qubit)
+          and any at in line.start..line.change_at { line.numbers[at] == number })
+    }
+  }
+}
