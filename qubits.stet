@@ -282,6 +282,7 @@ pub fn State.apply(edit self, operations: [Operation], low_count: LowCount? = no
     invariant @parts.size == old @parts.size
     invariant adds_up_the_passes(counts)
     invariant counts.passes > 0 or @order.qubit_at == old @order.qubit_at
+    invariant runner.suits(@order.qubit_count())
     invariant at < lists.size or runner.is_caught_up()
 
     stage = stages[at]

@@ -1,7 +1,7 @@
 // Keeps the pieces that haven't run, and knows which of them could run next. Pieces are named by
 // their numbers in the first order.
 import ../planning/planner { Qubits, is_rising }
-import ../proofs/bit_facts { is_set, is_subset }
+import ../proofs/bit_facts { is_set, is_subset, lowest_bit }
 import ./bits { take_lowest }
 import ./pieces { Phase, Piece }
 
@@ -15,6 +15,7 @@ pub type Queue {
   lines: List<Line>,
 }
   claim @has_run.size == @pieces.size and @lines.size < 56
+  claim every phase in @taken { phase.is_valid((1 << @lines.size) - 1) }
   claim every piece in @pieces { piece.is_valid((1 << @lines.size) - 1) }
   claim every qubit, line in @lines {
     lists_all(line.numbers, @pieces, qubit) and line.is_current(@pieces, @has_run, qubit)
@@ -37,11 +38,17 @@ spec fn is_free(pieces: [Piece], has_run: [Bool], number: Int) -> Bool {
 
 pub spec fn Queue.qubit_count(self) -> Int { @lines.size }
 
+pub spec fn Queue.all_qubits(self) -> Int { (1 << @lines.size) - 1 }
+
 pub spec fn Queue.waiting_count(self) -> Int { @has_run.count(has_run => not has_run) }
 
 // Whether this is a piece that changes qubits, and hasn't run.
 pub spec fn Queue.is_change(self, number: Int) -> Bool {
   0 <= number < @pieces.size and @pieces[number].changes != 0 and not @has_run[number]
+}
+
+pub spec fn Queue.has_only_phases(self) -> Bool {
+  every number in 0..@pieces.size { not @is_change(number) }
 }
 
 pub spec fn Queue.is_ready(self, number: Int) -> Bool {
@@ -232,6 +239,20 @@ pub fn Queue.take_phases(edit self, qubits: Qubits, within: Qubits) {
     not is_set(qubits, other) or @has_cleared(old self, other, within)
   }
 
+  claim every number: Int { @is_offered(number) or not (old self).is_offered(number) }
+
+  // That clears the way for an offered piece, or leaves nothing if only phases were left.
+  claim every number, piece in @pieces {
+    if (old self).is_offered(number) and qubits == piece.changes and within == @all_qubits() {
+      @is_ready(number)
+    }
+  }
+
+  claim if (old self).has_only_phases() and qubits == within == @all_qubits() {
+    not @has_run.has(false)
+  }
+
+  proof phases_have_qubits(self)
   @taken.clear()
   var rest = qubits
   while rest != 0 {
@@ -277,6 +298,9 @@ pub fn Queue.take_change(edit self, number: Size) {
   proved require @is_ready(number)
   claim @follows(old self) and @waiting_count() < (old self).waiting_count()
   claim @has_run == (old @has_run).with_item_at(number, true)
+  claim every other: Int {
+    other == number or @is_offered(other) or not (old self).is_offered(other)
+  }
 
   prove every other, line in @lines {
     not is_set(@pieces[number].changes, other)

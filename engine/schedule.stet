@@ -8,14 +8,17 @@
 import ../circuit/operation { Operation }
 import ../planning/layout { Layout, Swap }
 import ../planning/planner { Qubits }
-import ./bits { each_bit }
+import ../proofs/bit_facts { is_set, one_more_bit }
+import ./bits { each_bit, take_lowest }
 import ./draft { Draft }
 import ./fans { add_phase_steps }
 import ./kernels { Pattern }
 import ./pieces { Phase, Piece }
-import ./queue { Queue }
+import ./queue { Queue, first_change_is_offered, offers_lead_their_lines }
 import ./steps { Step, add_steps, lane_qubits, skip_zeros }
 import ./sweeps { lane_count }
+
+part proofs/offers
 
 // A flip can name three qubits, and two others have to be left to go in the lanes.
 pub const least_block_positions = 7
@@ -34,6 +37,8 @@ type Scheduler {
   offers: List<(Size, Qubits)> = [],
   steps: List<Step> = [],
 }
+  claim least_block_positions <= @block_positions <= @layout.qubit_count() == @queue.qubit_count()
+  claim every method { @queue.follows(old @queue) }
 
 // The pieces may change only qubits in the block, unless they're whole diagonal gates. The steps
 // leave each qubit where they found it. Phases that no piece has to pass are returned as they are.
@@ -45,10 +50,16 @@ pub fn schedule(
   in_use: Qubits,
 ) -> Schedule {
   require least_block_positions <= block_positions <= layout.qubit_count()
+  proved require layout.qubit_count() < 56
+  proved require every piece in pieces { piece.is_valid((1 << layout.qubit_count()) - 1) }
+  claim terminates
+  claim every phase in result.put_off { phase.is_valid((1 << layout.qubit_count()) - 1) }
 
   queue = Queue.new(pieces, layout.qubit_count())
   var scheduler = Scheduler { queue, layout, block_positions, in_use }
-  while scheduler.advance(operations) {}
+  while scheduler.advance(operations) {
+    decreases scheduler.queue.waiting_count()
+  }
 
   scheduler.put_lanes_back()
   all = scheduler.all_qubits()
@@ -61,7 +72,10 @@ fn Scheduler.all_qubits(self) -> Qubits { (1 << @layout.qubit_count()) - 1 }
 
 // Runs at least one piece, or returns false if only phases are left.
 fn Scheduler.advance(edit self, operations: [Operation]) -> Bool {
+  claim if result { @has_progressed(old self) } else { @queue.has_only_phases() }
+
   @find_offers(@all_qubits())
+  proof if @offers.is_empty() { no_offer_means_no_change(@queue) }
   needs_new_qubit = not @offers.any(offer => @changes_only(offer.0, @in_use))
   allowed = if needs_new_qubit { @all_qubits() } else { @in_use }
   (oldest, _) = @offers.first_where(offer => @changes_only(offer.0, allowed)) else return false
@@ -71,8 +85,7 @@ fn Scheduler.advance(edit self, operations: [Operation]) -> Bool {
   if are_wasted or not @offers.any(offer => @can_run(offer.0, allowed)) { @put_lanes_back() }
   if @lanes_out is none and @is_kept_by_lanes(oldest) { @take_lanes_out(oldest) }
 
-  (number, in_the_way) = @offers.first_where(offer => @can_run(offer.0, allowed))
-    else panic("the oldest piece can run, if no other can")
+  (number, in_the_way) = @first_that_can_run(allowed)
   if @queue.pieces[number].kind is :whole(operation) {
     @clear_the_way(number)
     @take_change(number)
@@ -86,6 +99,15 @@ fn Scheduler.advance(edit self, operations: [Operation]) -> Bool {
   true
 }
 
+fn Scheduler.first_that_can_run(self, allowed: Qubits) -> (Size, Qubits) {
+  proved require @has_true_offers() and any offer in @offers { @is_runnable(offer.0, allowed) }
+  claim never panics
+  claim @offers.has(result) and @is_runnable(result.0, allowed)
+
+  @offers.first_where(offer => @can_run(offer.0, allowed))
+    else panic("the oldest piece can run, if no other can")
+}
+
 fn Scheduler.changes_only(self, number: Size, allowed: Qubits) -> Bool {
   (@queue.pieces[number].changes & ~allowed) == 0
 }
@@ -95,21 +117,45 @@ fn Scheduler.can_run(self, number: Size, allowed: Qubits) -> Bool {
 }
 
 fn Scheduler.take_change(edit self, number: Size) {
+  proved require @queue.is_ready(number)
+  claim @has_progressed(old self)
+  claim every other: Int {
+    other == number or @queue.is_offered(other) or not (old @queue).is_offered(other)
+  }
+
   @in_use |= @queue.pieces[number].changes
   @queue.take_change(number)
 }
 
 fn Scheduler.find_offers(edit self, qubits: Qubits) {
+  claim identical(@queue, old @queue) and @has_true_offers()
+  claim has_offers_on(@offers, @queue, qubits, 0)
+
   @offers.clear()
-  each_bit(qubits, qubit => {
-    number = @queue.next_change(qubit)
-    if number == @queue.pieces.size or @queue.pieces[number].changes.trailing_zeros() != qubit {
-      return
+  var rest = qubits
+  while rest != 0 {
+    invariant @has_true_offers() and has_offers_on(@offers, @queue, qubits, rest)
+    invariant every offer in @offers {
+      not is_set(rest, @queue.pieces[offer.0].changes.trailing_zeros())
     }
 
-    in_the_way = @queue.phases_in_the_way(number) else return
+    decreases rest
+
+    qubit = take_lowest(edit rest)
+    number = @queue.next_change(qubit)
+    prove every other, piece in @queue.pieces {
+      if @queue.is_offered(other) and piece.changes.trailing_zeros() == qubit { other == number }
+    } by {
+      offers_lead_their_lines(@queue, other)
+    }
+
+    if number == @queue.pieces.size or @queue.pieces[number].changes.trailing_zeros() != qubit {
+      continue
+    }
+
+    in_the_way = @queue.phases_in_the_way(number) else continue
     @offers.insert(@offers.partition_point(offer => offer.0 < number), (number, in_the_way))
-  })
+  }
 }
 
 // The qubits that have to be out of the lanes for a piece to run in whole rows.
@@ -124,21 +170,38 @@ fn Scheduler.is_kept_by_lanes(self, number: Size) -> Bool {
 
 // Lets this piece run, by filling the lanes with the two qubits that change latest.
 fn Scheduler.take_lanes_out(edit self, number: Size) {
-  var unfit = @outside_lanes(number), chosen: [Size; 2] = [0; 2]
-  for edit choice in chosen {
-    var latest = -1
-    for position in lane_count..@block_positions {
-      qubit = @layout.qubit_at[position]
-      if (unfit >> qubit) % 2 == 0 and @queue.next_change(qubit) > latest {
-        (choice, latest) = (position, @queue.next_change(qubit))
-      }
+  claim @avoids_the_lanes(number)
+
+  unfit = @outside_lanes(number)
+  first = @latest_to_change(unfit)
+  proof one_more_bit(unfit, @layout.qubit_at[first])
+  second = @latest_to_change(unfit | (1 << @layout.qubit_at[first]))
+  proof neither_is_set(unfit, @layout.qubit_at[first], @layout.qubit_at[second])
+  @trade_lanes(first, second)
+  @lanes_out = (first, second)
+}
+
+// Returns a position in the block and outside the lanes, whose qubit isn't one of `unfit`.
+fn Scheduler.latest_to_change(self, unfit: Qubits) -> Size {
+  proved require unfit.count_ones() < least_block_positions - lane_count
+  claim lane_count <= result < @block_positions and not is_set(unfit, @layout.qubit_at[result])
+
+  proof some_qubit_is_fit(@layout, unfit, least_block_positions)
+  var choice: Size = 0, latest = -1
+  for position in lane_count..@block_positions {
+    invariant if latest < 0 {
+      every passed in lane_count..position { is_set(unfit, @layout.qubit_at[passed]) }
+    } else {
+      lane_count <= choice < position and not is_set(unfit, @layout.qubit_at[choice])
     }
 
-    unfit |= 1 << @layout.qubit_at[choice]
+    qubit = @layout.qubit_at[position]
+    if ((unfit >> qubit) & 1) == 0 and @queue.next_change(qubit) > latest {
+      (choice, latest) = (position, @queue.next_change(qubit))
+    }
   }
 
-  @trade_lanes(chosen[0], chosen[1])
-  @lanes_out = (chosen[0], chosen[1])
+  choice
 }
 
 fn Scheduler.put_lanes_back(edit self) {
@@ -146,6 +209,10 @@ fn Scheduler.put_lanes_back(edit self) {
 }
 
 fn Scheduler.trade_lanes(edit self, first: Size, second: Size) {
+  claim if lane_count <= min(first, second) and first != second {
+    @layout.qubit_at == with_lanes_traded(old @layout.qubit_at, first, second)
+  }
+
   @layout.swap(Swap { low: 0, high: first })
   @layout.swap(Swap { low: 1, high: second })
   pattern = Pattern { mask: (2 << first) | (2 << second), value: 0 }
@@ -155,6 +222,11 @@ fn Scheduler.trade_lanes(edit self, first: Size, second: Size) {
 
 // Runs the phases in a piece's way, by themselves.
 fn Scheduler.clear_the_way(edit self, number: Size) {
+  proved require @queue.is_offered(number)
+  claim @queue.is_ready(number) and every other: Int {
+    @queue.is_offered(other) or not (old @queue).is_offered(other)
+  }
+
   @queue.take_phases(@queue.pieces[number].changes, @all_qubits())
   first_new = @steps.size
   add_phase_steps(edit @steps, @queue.taken, @layout)
@@ -163,6 +235,12 @@ fn Scheduler.clear_the_way(edit self, number: Size) {
 
 // Runs a turn or a flip, along with whatever else fits in its sweep.
 fn Scheduler.add_sweep(edit self, lead: Size, in_the_way: Qubits, allowed: Qubits) {
+  proved require @has_true_offers()
+    and @offers.has((lead, in_the_way))
+    and @is_runnable(lead, allowed)
+  proved require @queue.pieces[lead].kind is not :whole(_)
+  claim @has_progressed(old self)
+
   var draft = Draft.new(@layout)
   piece = @queue.pieces[lead]
   if not draft.fits(piece.changes, piece.reads | in_the_way) { @clear_the_way(lead) }
@@ -173,7 +251,12 @@ fn Scheduler.add_sweep(edit self, lead: Size, in_the_way: Qubits, allowed: Qubit
     @add_turns(edit draft, lead, allowed)
   }
 
-  while @next_flip(draft) is some(number) { @add_flip(edit draft, number) }
+  while @next_flip(draft) is some(number) {
+    invariant @queue.follows(old @queue) and @has_progressed(old self)
+    decreases @queue.waiting_count()
+
+    @add_flip(edit draft, number)
+  }
 
   if draft.ends_with_table() {
     @queue.take_phases(draft.in_registers, draft.named)
@@ -190,8 +273,17 @@ fn Scheduler.add_sweep(edit self, lead: Size, in_the_way: Qubits, allowed: Qubit
 
 // The lead fits, since its way has been cleared if it didn't.
 fn Scheduler.add_turns(edit self, edit draft: Draft, lead: Size, allowed: Qubits) {
+  proved require @has_true_offers() and any offer in @offers { offer.0 == lead }
+  proved require @is_runnable(lead, allowed) and @queue.pieces[lead].kind is :turn(_, _, _)
+  claim @has_progressed(old self) or (old draft).is_full()
+
   var flipped: Qubits = 0
   for at in 0..@offers.size {
+    invariant @queue.follows(old @queue)
+    invariant every later in at..@offers.size { @queue.is_offered(@offers[later].0) }
+    invariant @has_progressed(old self)
+      or (identical(draft, old draft) and every passed in 0..at { @offers[passed].0 != lead })
+
     (number, in_the_way) = @offers[at]
     if draft.is_full() { break }
     piece = @queue.pieces[number]
@@ -211,6 +303,8 @@ fn Scheduler.add_turns(edit self, edit draft: Draft, lead: Size, allowed: Qubits
 }
 
 fn Scheduler.next_flip(edit self, draft: Draft) -> Size? {
+  claim identical(@queue, old @queue) and if result is some(found) { @queue.is_offered(found) }
+
   @find_offers(if draft.is_full() { draft.in_registers } else { @in_use })
   for (number, in_the_way) in @offers {
     piece = @queue.pieces[number]
@@ -225,6 +319,9 @@ fn Scheduler.next_flip(edit self, draft: Draft) -> Size? {
 }
 
 fn Scheduler.add_flip(edit self, edit draft: Draft, number: Size) {
+  proved require @queue.is_offered(number)
+  claim @has_progressed(old self)
+
   (target, controls) = (@queue.pieces[number].changes, @queue.pieces[number].reads)
   @queue.take_phases(target, @all_qubits())
   draft.add_after(@queue.taken)

@@ -33,6 +33,10 @@ pub spec fn Runner.times_run(self, number: Int) -> Int { @taken.count(other => o
 
 pub spec fn Runner.is_caught_up(self) -> Bool { @put_off.is_empty() }
 
+pub spec fn Runner.suits(self, qubit_count: Int) -> Bool {
+  0 <= qubit_count < 56 and every phase in @put_off { phase.is_valid((1 << qubit_count) - 1) }
+}
+
 pub fn Runner.new(in_use: Qubits, low_count: LowCount, sizes: Sizes = Sizes {}) -> Runner {
   Runner { in_use, low_count, sizes }
 }
@@ -55,6 +59,7 @@ pub fn Runner.run_stage(
   is_last: Bool,
 ) {
   require parts.size.is_power_of_two(), parts.size.trailing_zeros() == layout.qubit_count() + 1
+  proved require @suits(layout.qubit_count())
   proved require every one in operations { one.is_within(layout.qubit_count()) }
   proved require every number in numbers {
     number < operations.size and every high in @low_count..layout.qubit_count() {
@@ -62,6 +67,7 @@ pub fn Runner.run_stage(
     }
   }
 
+  claim @suits(layout.qubit_count())
   claim @taken == old @taken + numbers and @low_count == old @low_count
   claim if is_last and not numbers.is_empty() { @is_caught_up() }
 
@@ -70,6 +76,7 @@ pub fn Runner.run_stage(
   while start < numbers.size {
     invariant start <= numbers.size and @taken == old @taken + numbers[..start]
     invariant if is_last and 0 < start == numbers.size { @is_caught_up() }
+    invariant @suits(layout.qubit_count())
     decreases numbers.size - start
 
     batch = numbers[start..].first_items(@sizes.batch)
@@ -120,12 +127,16 @@ fn Runner.scheduled(
   block_positions: Size,
 ) -> List<Step> {
   proved require every one in operations { one.is_within(layout.qubit_count()) }
+  proved require @suits(layout.qubit_count())
+  claim @suits(layout.qubit_count())
   claim @taken == old @taken + batch
 
   var pieces = @put_off.map(Piece.of)
   pieces.reserve(batch.size + batch.size / 2)
   all = (1 << layout.qubit_count()) - 1
   for number in batch {
+    invariant every piece in pieces { piece.is_valid(all) }
+
     add_pieces(edit pieces, operations[number], number, all)
     @taken = proof_only(@taken + [number])
   }

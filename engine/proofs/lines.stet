@@ -73,3 +73,38 @@ proof fn readers_come_first(queue: Queue, qubit: Size) {
     }
   }
 }
+
+proof fn phases_have_qubits(queue: Queue) {
+  claim every piece in queue.pieces {
+    piece.changes != 0
+      or (is_set(piece.reads, piece.reads.trailing_zeros())
+        and is_set(queue.all_qubits(), piece.reads.trailing_zeros()))
+  } by {
+    if piece.changes == 0 { lowest_bit(piece.reads) }
+  }
+}
+
+// Only phases wait ahead of the first piece that changes a qubit, so the queue is never stuck.
+pub proof fn first_change_is_offered(queue: Queue, end: Size) {
+  require every number in 0..end { not queue.is_offered(number) }
+  claim every number in 0..end { not queue.is_change(number) }
+
+  if end > 0 {
+    first_change_is_offered(queue, end - 1)
+    unfold queue.is_offered(end - 1)
+  }
+}
+
+// An offered piece is the next change of its lowest qubit.
+pub proof fn offers_lead_their_lines(queue: Queue, number: Int) {
+  require queue.is_offered(number)
+
+  spec qubit = queue.pieces[number].changes.trailing_zeros()
+  claim is_set(queue.pieces[number].changes, qubit) and is_set(queue.all_qubits(), qubit)
+  claim every earlier in 0..number {
+    queue.has_run[earlier] or not is_set(queue.pieces[earlier].changes, qubit)
+  }
+
+  lowest_bit(queue.pieces[number].changes)
+  unfold queue.is_offered(number)
+}

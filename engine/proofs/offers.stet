@@ -1,0 +1,74 @@
+// Why the scheduler can always run another piece.
+part of schedule
+
+spec fn Scheduler.has_progressed(self, earlier: Scheduler) -> Bool {
+  @queue.waiting_count() < earlier.queue.waiting_count()
+}
+
+spec fn Scheduler.avoids_the_lanes(self, number: Int) -> Bool {
+  piece = @queue.pieces.get(number) else return false
+  outside = if piece.kind is :flip { piece.changes | piece.reads } else { piece.changes }
+  (outside & ((1 << @layout.qubit_at[0]) | (1 << @layout.qubit_at[1]))) == 0
+}
+
+spec fn Scheduler.is_runnable(self, number: Int, allowed: Qubits) -> Bool {
+  @avoids_the_lanes(number) and (@queue.pieces[number].changes & ~allowed) == 0
+}
+
+spec fn Scheduler.has_true_offers(self) -> Bool {
+  every at, offer in @offers {
+    @queue.is_offered(offer.0) and every other in 0..at { @offers[other].0 != offer.0 }
+  }
+}
+
+// Each offered piece is listed, if its lowest qubit is one of `qubits` and isn't one of `rest`.
+spec fn has_offers_on(offers: [(Size, Qubits)], queue: Queue, qubits: Int, rest: Int) -> Bool {
+  every number, piece in queue.pieces {
+    if queue.is_offered(number) and is_set(qubits, piece.changes.trailing_zeros()) {
+      is_set(rest, piece.changes.trailing_zeros()) or any offer in offers { offer.0 == number }
+    }
+  }
+}
+
+proof fn no_offer_means_no_change(queue: Queue) {
+  require has_offers_on([], queue, queue.all_qubits(), 0)
+  claim queue.has_only_phases()
+
+  prove every number in 0..queue.pieces.size { not queue.is_offered(number) } by {
+    if queue.is_offered(number) { offers_lead_their_lines(queue, number) }
+  }
+
+  first_change_is_offered(queue, queue.pieces.size)
+}
+
+spec fn with_lanes_traded(order: [Size], first: Int, second: Int) -> [Size] {
+  if min(first, second) < lane_count or max(first, second) >= order.size { return order }
+  order
+    .with_item_at(0, order[first])
+    .with_item_at(first, order[0])
+    .with_item_at(1, order[second])
+    .with_item_at(second, order[1])
+}
+
+// Each position has a different qubit, so a small set can't have them all.
+proof fn some_qubit_is_fit(layout: Layout, unfit: Size, end: Size) {
+  require end <= layout.qubit_count() < 56, unfit.count_ones() < end - lane_count
+  decreases end
+  claim any position in lane_count..end { not is_set(unfit, layout.qubit_at[position]) }
+
+  last = layout.qubit_at[end - 1]
+  if is_set(unfit, last) {
+    one_less_bit(unfit, last)
+    some_qubit_is_fit(layout, unfit & ~(1 << last), end - 1)
+  }
+}
+
+proof fn one_less_bit(mask: Size, bit: Size) {
+  require is_set(mask, bit)
+  claim (mask & ~(1 << bit)).count_ones() == mask.count_ones() - 1
+}
+
+proof fn neither_is_set(mask: Size, first: Size, second: Size) {
+  require first < 56, second < 56, not is_set(mask, first), not is_set(mask, second)
+  claim (mask & ((1 << first) | (1 << second))) == 0
+}
