@@ -30,6 +30,16 @@ pub type Draft {
   before: List<Effect> = [],
   after: List<Effect> = [],
 }
+  claim every method except [add_before, add_after] { identical(@phases(), (old self).phases()) }
+
+// The phases that the sweep's tables are worked out from.
+pub spec fn Draft.phases(self) -> [Phase] { phases_in(@before) + phases_in(@after) }
+
+spec fn phases_in(effects: [Effect]) -> [Phase] {
+  last = effects.last() else return []
+  earlier = phases_in(effects[..effects.size - 1])
+  if last is :phase(phase) { earlier + [phase] } else { earlier }
+}
 
 pub fn Draft.new(layout: Layout) -> Draft { Draft { lanes: lane_qubits(layout) } }
 
@@ -50,7 +60,13 @@ pub fn Draft.ends_with_table(self) -> Bool {
 }
 
 pub fn Draft.add_before(edit self, phases: [Phase]) {
-  for phase in phases {
+  claim every phase: Phase {
+    @phases().count_of(phase) == (old self).phases().count_of(phase) + phases.count_of(phase)
+  }
+
+  for at, phase in phases {
+    invariant identical(phases_in(@before), phases_in(old @before) + phases[..at])
+
     @named |= phase.qubits()
     @before.push(:phase(phase))
   }
@@ -67,7 +83,13 @@ pub fn Draft.add_turn(edit self, target: Qubits, turn: Turn, factor: Complex) {
 }
 
 pub fn Draft.add_after(edit self, phases: [Phase]) {
-  for phase in phases {
+  claim every phase: Phase {
+    @phases().count_of(phase) == (old self).phases().count_of(phase) + phases.count_of(phase)
+  }
+
+  for at, phase in phases {
+    invariant identical(phases_in(@after), phases_in(old @after) + phases[..at])
+
     @named |= phase.qubits()
     @after.push(:phase(phase))
   }

@@ -82,11 +82,17 @@ pub spec fn Queue.has_only_lost_phases(self, earlier: Queue) -> Bool {
   }
 }
 
+// How many of the pieces that have been taken out are this phase.
+pub spec fn Queue.times_taken(self, phase: Phase) -> Int {
+  count_run(@pieces, @has_run, phase, @pieces.size)
+}
+
 pub fn Queue.new(take pieces: List<Piece>, qubit_count: Size) -> Queue {
   proved require qubit_count < 56
     and every piece in pieces { piece.is_valid((1 << qubit_count) - 1) }
   claim identical(result.pieces, old pieces) and result.qubit_count() == qubit_count
   claim not result.has_run.has(true)
+  claim every phase: Phase { result.times_taken(phase) == 0 }
 
   var lines = List.filled_by(qubit_count, _ => Line {})
   for number, piece in pieces {
@@ -241,6 +247,11 @@ pub fn Queue.take_phases(edit self, qubits: Qubits, within: Qubits) {
 
   claim every number: Int { @is_offered(number) or not (old self).is_offered(number) }
 
+  // `taken` has each phase that was taken out, and no other.
+  claim every phase: Phase {
+    @times_taken(phase) == (old self).times_taken(phase) + @taken.count_of(phase)
+  }
+
   // That clears the way for an offered piece, or leaves nothing if only phases were left.
   claim every number, piece in @pieces {
     if (old self).is_offered(number) and qubits == piece.changes and within == @all_qubits() {
@@ -257,6 +268,10 @@ pub fn Queue.take_phases(edit self, qubits: Qubits, within: Qubits) {
   var rest = qubits
   while rest != 0 {
     invariant @has_only_lost_phases(old self)
+    invariant every phase: Phase {
+      @times_taken(phase) == (old self).times_taken(phase) + @taken.count_of(phase)
+    }
+
     invariant every other: Int {
       is_set(rest, other) or not is_set(qubits, other) or @has_cleared(old self, other, within)
     }
@@ -270,10 +285,12 @@ pub fn Queue.take_phases(edit self, qubits: Qubits, within: Qubits) {
 
 inline fn Queue.take_phases_on(edit self, qubit: Size, within: Qubits) {
   claim @has_only_lost_phases(old self) and @has_cleared(old self, qubit, within)
+  claim @lists_what_it_took(old self)
 
   proof readers_come_first(self, qubit)
   for at in @lines[qubit].start..@lines[qubit].change_at {
     invariant @has_only_lost_phases(old self) and @lines == old @lines
+    invariant @lists_what_it_took(old self)
     invariant every done in @lines[qubit].start..at {
       @has_taken(old self, @lines[qubit].numbers[done], within)
     }
@@ -286,9 +303,11 @@ inline fn Queue.try_to_take_phase(edit self, number: Size, within: Qubits) {
   claim @has_only_lost_phases(old self)
     and @lines == old @lines
     and @has_taken(old self, number, within)
+  claim @lists_what_it_took(old self)
 
   if @has_run[number] or (@pieces[number].reads & ~within) != 0 { return }
   phase = @free_phase(number) else return
+  proof one_more_has_run(@pieces, @has_run, number, @pieces.size)
   @taken.push(phase)
   @has_run[number] = true
 }
@@ -298,6 +317,7 @@ pub fn Queue.take_change(edit self, number: Size) {
   proved require @is_ready(number)
   claim @follows(old self) and @waiting_count() < (old self).waiting_count()
   claim @has_run == (old @has_run).with_item_at(number, true)
+  claim every phase: Phase { @times_taken(phase) == (old self).times_taken(phase) }
   claim every other: Int {
     other == number or @is_offered(other) or not (old self).is_offered(other)
   }
@@ -309,6 +329,7 @@ pub fn Queue.take_change(edit self, number: Size) {
     readers_come_first(self, other)
   }
 
+  proof one_more_has_run(@pieces, @has_run, number, @pieces.size)
   @has_run[number] = true
   var rest: Qubits = @pieces[number].changes
   while rest != 0 {

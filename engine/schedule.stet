@@ -23,7 +23,12 @@ part proofs/offers
 // A flip can name three qubits, and two others have to be left to go in the lanes.
 pub const least_block_positions = 7
 
-pub data Schedule { steps: List<Step>, put_off: List<Phase>, in_use: Qubits }
+pub data Schedule {
+  steps: List<Step>,
+  put_off: List<Phase>,
+  in_use: Qubits,
+  phases_run: ProofOnly<List<Phase>>,
+}
 
 type Scheduler {
   queue: Queue,
@@ -36,9 +41,15 @@ type Scheduler {
   // The pieces that could run next, in their first order, and the phases' qubits in each one's way.
   offers: List<(Size, Qubits)> = [],
   steps: List<Step> = [],
+  // The phases that those steps were made from.
+  phases_run: ProofOnly<List<Phase>> = proof_only([]),
 }
   claim least_block_positions <= @block_positions <= @layout.qubit_count() == @queue.qubit_count()
   claim every method { @queue.follows(old @queue) }
+  // Each phase that's taken from the queue goes into a step, perhaps by way of a draft.
+  claim every method except [add_turns, add_flip] {
+    every phase: Phase { @in_hand(phase) == (old self).in_hand(phase) }
+  }
 
 // The pieces may change only qubits in the block, unless they're whole diagonal gates. The steps
 // leave each qubit where they found it. Phases that no piece has to pass are returned as they are.
@@ -53,11 +64,20 @@ pub fn schedule(
   proved require layout.qubit_count() < 56
   proved require every piece in pieces { piece.is_valid((1 << layout.qubit_count()) - 1) }
   claim terminates
+
+  // Each phase is either run or put off.
+  claim every phase: Phase {
+    result.phases_run.count_of(phase) + result.put_off.count_of(phase)
+      == (old pieces).count(piece => piece.is_phase(phase))
+  }
+
   claim every phase in result.put_off { phase.is_valid((1 << layout.qubit_count()) - 1) }
 
   queue = Queue.new(pieces, layout.qubit_count())
   var scheduler = Scheduler { queue, layout, block_positions, in_use }
   while scheduler.advance(operations) {
+    invariant identical(scheduler.queue.pieces, old pieces)
+    invariant every phase: Phase { scheduler.in_hand(phase) == 0 }
     decreases scheduler.queue.waiting_count()
   }
 
@@ -65,7 +85,12 @@ pub fn schedule(
   all = scheduler.all_qubits()
   scheduler.queue.take_phases(all, all)
   put_off = scheduler.queue.taken
-  Schedule { steps: take scheduler.steps, put_off, in_use: scheduler.in_use }
+  Schedule {
+    steps: take scheduler.steps,
+    put_off,
+    in_use: scheduler.in_use,
+    phases_run: scheduler.phases_run,
+  }
 }
 
 fn Scheduler.all_qubits(self) -> Qubits { (1 << @layout.qubit_count()) - 1 }
@@ -230,6 +255,7 @@ fn Scheduler.clear_the_way(edit self, number: Size) {
   @queue.take_phases(@queue.pieces[number].changes, @all_qubits())
   first_new = @steps.size
   add_phase_steps(edit @steps, @queue.taken, @layout)
+  @phases_run = proof_only(@phases_run + @queue.taken)
   skip_zeros(edit @steps, first_new, @in_use, @layout)
 }
 
@@ -253,6 +279,10 @@ fn Scheduler.add_sweep(edit self, lead: Size, in_the_way: Qubits, allowed: Qubit
 
   while @next_flip(draft) is some(number) {
     invariant @queue.follows(old @queue) and @has_progressed(old self)
+    invariant every phase: Phase {
+      @in_hand(phase) == (old self).in_hand(phase) + draft.phases().count_of(phase)
+    }
+
     decreases @queue.waiting_count()
 
     @add_flip(edit draft, number)
@@ -268,6 +298,7 @@ fn Scheduler.add_sweep(edit self, lead: Size, in_the_way: Qubits, allowed: Qubit
   for choice in [draft.named & @in_use, @in_use, block] { draft.pad(@layout, block & choice) }
   first_new = @steps.size
   draft.each_step(@layout, (take step) => @steps.push(step))
+  @phases_run = proof_only(@phases_run + draft.phases())
   skip_zeros(edit @steps, first_new, @in_use, @layout)
 }
 
@@ -276,10 +307,12 @@ fn Scheduler.add_turns(edit self, edit draft: Draft, lead: Size, allowed: Qubits
   proved require @has_true_offers() and any offer in @offers { offer.0 == lead }
   proved require @is_runnable(lead, allowed) and @queue.pieces[lead].kind is :turn(_, _, _)
   claim @has_progressed(old self) or (old draft).is_full()
+  claim @has_drafted_its_phases(draft, old self, old draft)
 
   var flipped: Qubits = 0
   for at in 0..@offers.size {
     invariant @queue.follows(old @queue)
+    invariant @has_drafted_its_phases(draft, old self, old draft)
     invariant every later in at..@offers.size { @queue.is_offered(@offers[later].0) }
     invariant @has_progressed(old self)
       or (identical(draft, old draft) and every passed in 0..at { @offers[passed].0 != lead })
@@ -320,7 +353,7 @@ fn Scheduler.next_flip(edit self, draft: Draft) -> Size? {
 
 fn Scheduler.add_flip(edit self, edit draft: Draft, number: Size) {
   proved require @queue.is_offered(number)
-  claim @has_progressed(old self)
+  claim @has_progressed(old self) and @has_drafted_its_phases(draft, old self, old draft)
 
   (target, controls) = (@queue.pieces[number].changes, @queue.pieces[number].reads)
   @queue.take_phases(target, @all_qubits())

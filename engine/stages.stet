@@ -27,7 +27,15 @@ pub type Runner {
   put_off: List<Phase> = [],
   // The numbers of the operations that have been made into steps or pieces.
   taken: ProofOnly<List<Size>> = proof_only([]),
+  // The pieces of those operations, and the phases that have been made into steps.
+  pieces_made: ProofOnly<List<Piece>> = proof_only([]),
+  phases_run: ProofOnly<List<Phase>> = proof_only([]),
 }
+  // No phase is lost or run twice while it's put off.
+  claim every phase: Phase {
+    @phases_run.count_of(phase) + @put_off.count_of(phase)
+      == @pieces_made.count(piece => piece.is_phase(phase))
+  }
 
 pub spec fn Runner.times_run(self, number: Int) -> Int { @taken.count(other => other == number) }
 
@@ -91,6 +99,7 @@ pub fn Runner.run_stage(
     is_end = is_last and start == numbers.size
     if is_end or @put_off.size > @sizes.batch {
       first_new = steps.size
+      @phases_run = proof_only(@phases_run + @put_off)
       add_phase_steps(edit steps, @put_off.take(), layout)
       skip_zeros(edit steps, first_new, @in_use, layout)
     }
@@ -132,17 +141,27 @@ fn Runner.scheduled(
   claim @taken == old @taken + batch
 
   var pieces = @put_off.map(Piece.of)
+  spec carried = pieces
+  prove every phase: Phase {
+    carried.count(piece => piece.is_phase(phase)) == @put_off.count_of(phase)
+  }
+
   pieces.reserve(batch.size + batch.size / 2)
   all = (1 << layout.qubit_count()) - 1
   for number in batch {
     invariant every piece in pieces { piece.is_valid(all) }
+    invariant carried.size <= pieces.size and identical(pieces[..carried.size], carried)
 
     add_pieces(edit pieces, operations[number], number, all)
     @taken = proof_only(@taken + [number])
   }
 
-  Schedule { steps, put_off, in_use } =
+  spec made = pieces[carried.size..]
+  prove identical(pieces, carried + made)
+  Schedule { steps, put_off, in_use, phases_run } =
     schedule(pieces, operations, layout, block_positions, @in_use)
   (@put_off, @in_use) = (put_off, in_use)
+  @pieces_made = proof_only(@pieces_made + made)
+  @phases_run = proof_only(@phases_run + phases_run)
   steps
 }

@@ -108,3 +108,37 @@ pub proof fn offers_lead_their_lines(queue: Queue, number: Int) {
   lowest_bit(queue.pieces[number].changes)
   unfold queue.is_offered(number)
 }
+
+// How many of the pieces before `end` are this phase, and have run.
+spec fn count_run(pieces: [Piece], has_run: [Bool], phase: Phase, end: Int) -> Int {
+  opaque
+
+  require end <= pieces.size == has_run.size
+  claim has_run.has(true) or result == 0
+  claim has_run.has(false)
+    or end < 0
+    or result == pieces[..end].count(piece => piece.is_phase(phase))
+
+  if end <= 0 { return 0 }
+  count_run(pieces, has_run, phase, end - 1)
+    + Int(has_run[end - 1] and pieces[end - 1].is_phase(phase))
+}
+
+spec fn Queue.lists_what_it_took(self, earlier: Queue) -> Bool {
+  every phase: Phase {
+    @times_taken(phase) - earlier.times_taken(phase)
+      == @taken.count_of(phase) - earlier.taken.count_of(phase)
+  }
+}
+
+proof fn one_more_has_run(pieces: [Piece], has_run: [Bool], number: Size, end: Size) {
+  require number < pieces.size == has_run.size, not has_run[number], end <= pieces.size
+  decreases end
+  claim every phase: Phase {
+    count_run(pieces, has_run.with_item_at(number, true), phase, end)
+      == count_run(pieces, has_run, phase, end)
+        + Int(number < end and pieces[number].is_phase(phase))
+  }
+
+  if end > 0 { one_more_has_run(pieces, has_run, number, end - 1) }
+}

@@ -72,3 +72,20 @@ proof fn neither_is_set(mask: Size, first: Size, second: Size) {
   require first < 56, second < 56, not is_set(mask, first), not is_set(mask, second)
   claim (mask & ((1 << first) | (1 << second))) == 0
 }
+
+// How many copies of this phase have left the queue, and aren't yet in a step.
+spec fn Scheduler.in_hand(self, phase: Phase) -> Int {
+  @queue.times_taken(phase) - @phases_run.count_of(phase)
+}
+
+spec fn Scheduler.has_drafted_its_phases(
+  self,
+  draft: Draft,
+  earlier: Scheduler,
+  earlier_draft: Draft,
+) -> Bool {
+  every phase: Phase {
+    @in_hand(phase) - earlier.in_hand(phase)
+      == draft.phases().count_of(phase) - earlier_draft.phases().count_of(phase)
+  }
+}
