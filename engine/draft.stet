@@ -8,7 +8,7 @@ import ../planning/planner { Qubits }
 import ./bits { each_bit, each_subset }
 import ./kernels { Pattern }
 import ./pieces { Phase }
-import ./steps { Step, bits_of, lane_qubits }
+import ./steps { Step, adds_no_trade, bits_of, lane_qubits }
 import ./sweeps { Row, Sweep, Turn, register_count }
 
 // Each selector doubles the tables to work out, and can halve the runs that a step reads.
@@ -115,8 +115,9 @@ pub fn Draft.pad(edit self, layout: Layout, qubits: Qubits) {
   })
 }
 
-pub fn Draft.each_step(self, layout: Layout, use: fn(take Step)) {
+pub fn Draft.add_steps(self, edit steps: List<Step>, layout: Layout) {
   require @is_full()
+  claim adds_no_trade(steps, old steps)
 
   var offsets = @registers
   for edit offset in offsets { offset = bits_of(offset, layout) }
@@ -139,7 +140,7 @@ pub fn Draft.each_step(self, layout: Layout, use: fn(take Step)) {
     }
 
     pattern = Pattern { mask, value: bits_of(selected, layout) }
-    use(Step { pattern, action: :sweep(Box.of(sweep)) })
+    steps.push(Step { pattern, action: :sweep(Box.of(sweep)) })
   })
 }
 

@@ -15,7 +15,7 @@ import ./fans { add_phase_steps }
 import ./kernels { Pattern }
 import ./pieces { Phase, Piece }
 import ./queue { Queue, first_change_is_offered, offers_lead_their_lines }
-import ./steps { Step, add_steps, lane_qubits, skip_zeros }
+import ./steps { Step, add_steps, lane_qubits, lane_trades, skip_zeros }
 import ./sweeps { lane_count }
 
 part proofs/offers
@@ -34,6 +34,8 @@ type Scheduler {
   queue: Queue,
   // Where the qubits are after the steps so far.
   layout: Layout,
+  // The qubit in each position before the steps.
+  home: ProofOnly<List<Size>>,
   block_positions: Size,
   in_use: Qubits,
   // The positions that the lanes' own qubits are in, while they're out.
@@ -45,6 +47,13 @@ type Scheduler {
   phases_run: ProofOnly<List<Phase>> = proof_only([]),
 }
   claim least_block_positions <= @block_positions <= @layout.qubit_count() == @queue.qubit_count()
+  claim if @lanes_out is some((first, second)) {
+    lane_count <= min(first, second) and first != second
+  }
+  claim @layout.qubit_at == after_trades(@home, lane_trades(@steps))
+  claim every method except [trade_lanes] {
+    @knows_the_way_home() or not (old self).knows_the_way_home()
+  }
   claim every method { @queue.follows(old @queue) }
   // Each phase that's taken from the queue goes into a step, perhaps by way of a draft.
   claim every method except [add_turns, add_flip] {
@@ -65,6 +74,9 @@ pub fn schedule(
   proved require every piece in pieces { piece.is_valid((1 << layout.qubit_count()) - 1) }
   claim terminates
 
+  // The lanes are put back.
+  claim after_trades(layout.qubit_at, lane_trades(result.steps)) == layout.qubit_at
+
   // Each phase is either run or put off.
   claim every phase: Phase {
     result.phases_run.count_of(phase) + result.put_off.count_of(phase)
@@ -74,10 +86,18 @@ pub fn schedule(
   claim every phase in result.put_off { phase.is_valid((1 << layout.qubit_count()) - 1) }
 
   queue = Queue.new(pieces, layout.qubit_count())
-  var scheduler = Scheduler { queue, layout, block_positions, in_use }
+  var scheduler = Scheduler {
+    queue,
+    layout,
+    home: proof_only(layout.qubit_at),
+    block_positions,
+    in_use,
+  }
+
   while scheduler.advance(operations) {
     invariant identical(scheduler.queue.pieces, old pieces)
     invariant every phase: Phase { scheduler.in_hand(phase) == 0 }
+    invariant scheduler.knows_the_way_home()
     decreases scheduler.queue.waiting_count()
   }
 
@@ -195,6 +215,7 @@ fn Scheduler.is_kept_by_lanes(self, number: Size) -> Bool {
 
 // Lets this piece run, by filling the lanes with the two qubits that change latest.
 fn Scheduler.take_lanes_out(edit self, number: Size) {
+  proved require @lanes_out is none
   claim @avoids_the_lanes(number)
 
   unfit = @outside_lanes(number)
@@ -234,14 +255,15 @@ fn Scheduler.put_lanes_back(edit self) {
 }
 
 fn Scheduler.trade_lanes(edit self, first: Size, second: Size) {
-  claim if lane_count <= min(first, second) and first != second {
-    @layout.qubit_at == with_lanes_traded(old @layout.qubit_at, first, second)
-  }
+  proved require lane_count <= min(first, second) and first != second
+  claim @layout.qubit_at == with_lanes_traded(old @layout.qubit_at, first, second)
 
   @layout.swap(Swap { low: 0, high: first })
   @layout.swap(Swap { low: 1, high: second })
   pattern = Pattern { mask: (2 << first) | (2 << second), value: 0 }
   @steps.push(Step { pattern, action: :trade_lanes(2 << first, 2 << second) })
+  prove lane_trades(@steps) == lane_trades(old @steps) + [@steps[@steps.size - 1].lane_trade()]
+  prove (2 << first).trailing_zeros() == first + 1 and (2 << second).trailing_zeros() == second + 1
   skip_zeros(edit @steps, @steps.size - 1, @in_use, @layout)
 }
 
@@ -297,7 +319,7 @@ fn Scheduler.add_sweep(edit self, lead: Size, in_the_way: Qubits, allowed: Qubit
   for qubit in @layout.qubit_at[..@block_positions] { block |= 1 << qubit }
   for choice in [draft.named & @in_use, @in_use, block] { draft.pad(@layout, block & choice) }
   first_new = @steps.size
-  draft.each_step(@layout, (take step) => @steps.push(step))
+  draft.add_steps(edit @steps, @layout)
   @phases_run = proof_only(@phases_run + draft.phases())
   skip_zeros(edit @steps, first_new, @in_use, @layout)
 }

@@ -41,8 +41,27 @@ pub type Action =
 
 pub data Step { pattern: Pattern, action: Action }
 
+// The bits of the two positions that each step trades the lanes with, for the steps that do.
+pub spec fn lane_trades(steps: [Step]) -> [(Size, Size)?] {
+  steps.map(step => step.lane_trade()).filter(trade => trade is not none)
+}
+
+pub spec fn Step.lane_trade(self) -> (Size, Size)? {
+  if @action is :trade_lanes(first, second) { (first, second) } else { none }
+}
+
+pub spec fn adds_no_trade(steps: [Step], before: [Step]) -> Bool {
+  before.size <= steps.size
+    and lane_trades(steps) == lane_trades(before)
+    and every at, step in steps {
+      if at < before.size { identical(step, before[at]) } else { step.lane_trade() is none }
+    }
+}
+
 // Adds the steps that run one operation by itself.
 pub fn add_steps(edit steps: List<Step>, operation: Operation, layout: Layout) {
+  claim adds_no_trade(steps, old steps)
+
   controls = operation.controls.sum(qubit => Int(bit_of(qubit, layout)))
   match operation.gate {
     :one(target, matrix) => {
@@ -78,6 +97,8 @@ inline fn add_gate<n>(
 }
 
 pub fn add_scale(edit steps: List<Step>, pattern: Pattern, factor: Complex) {
+  claim adds_no_trade(steps, old steps)
+
   if factor != one { steps.push(Step { pattern, action: :scale(factor) }) }
 }
 
@@ -97,13 +118,34 @@ pub fn lane_qubits(layout: Layout) -> Qubits {
 // Narrows the steps from `start` on, to leave out the rows in which a qubit that isn't in use is 1.
 // Those hold only zeros. Any qubit that the steps change has to be in use.
 pub fn skip_zeros(edit steps: List<Step>, start: Size, in_use: Qubits, layout: Layout) {
+  proved require every at in start..steps.size {
+    steps[at].lane_trade() is none or steps[at].pattern.value == 0
+  }
+
+  claim lane_trades(steps) == lane_trades(old steps)
+
   all: Qubits = (1 << layout.qubit_count()) - 1
   if in_use == all or layout.qubit_count() < lane_count { return }
   unused = bits_of(all & ~(in_use | lane_qubits(layout)), layout)
   for at in reverse start..steps.size {
+    invariant lane_trades(steps) == lane_trades(old steps)
+    invariant at <= steps.size or at == start
+    invariant every left in start..at { identical(steps[left], (old steps)[left]) }
+
+    spec trades = steps.map(step => step.lane_trade())
     steps[at].pattern.mask |= unused
+    prove steps.map(step => step.lane_trade()) == trades
+    proof if steps[at].lane_trade() is none { dropping_keeps_the_trades(steps, at) }
     if (steps[at].pattern.value & unused) != 0 { steps.remove(at) }
   }
+}
+
+proof fn dropping_keeps_the_trades(steps: [Step], at: Int) {
+  require 0 <= at < steps.size, steps[at].lane_trade() is none
+  claim lane_trades(steps.without(at)) == lane_trades(steps)
+
+  prove steps.without(at).map(step => step.lane_trade())
+    == steps.map(step => step.lane_trade()).without(at)
 }
 
 // The bits of an index that the step's sums and moves go across.

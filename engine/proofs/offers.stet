@@ -50,6 +50,19 @@ spec fn with_lanes_traded(order: [Size], first: Int, second: Int) -> [Size] {
     .with_item_at(second, order[1])
 }
 
+// The qubit in each position after the lanes have made these trades.
+spec fn after_trades(order: [Size], trades: [(Size, Size)?]) -> [Size] {
+  trade = trades.last() else return order
+  before = after_trades(order, trades[..trades.size - 1])
+  (first, second) = trade else return before
+  with_lanes_traded(before, first.trailing_zeros() - 1, second.trailing_zeros() - 1)
+}
+
+spec fn Scheduler.knows_the_way_home(self) -> Bool {
+  (first, second) = @lanes_out else return @layout.qubit_at == @home
+  with_lanes_traded(@layout.qubit_at, first, second) == @home
+}
+
 // Each position has a different qubit, so a small set can't have them all.
 proof fn some_qubit_is_fit(layout: Layout, unfit: Size, end: Size) {
   require end <= layout.qubit_count() < 56, unfit.count_ones() < end - lane_count
