@@ -5,11 +5,14 @@
 import ../circuit/complex { Complex, one }
 import ../planning/layout { Layout }
 import ../planning/planner { Qubits }
+import ../proofs/bit_facts { is_set, no_shared_bit }
 import ./bits { each_bit, each_subset }
 import ./kernels { Pattern }
 import ./pieces { Phase }
-import ./steps { Step, adds_no_trade, bits_of, lane_qubits }
+import ./steps { Step, adds_no_trade, any_step_changes, bits_of, lane_qubits }
 import ./sweeps { Row, Sweep, Turn, register_count }
+
+part proofs/rows
 
 // Each selector doubles the tables to work out, and can halve the runs that a step reads.
 const most_selectors = 3
@@ -30,10 +33,28 @@ pub type Draft {
   before: List<Effect> = [],
   after: List<Effect> = [],
 }
+  claim @turn_count <= @in_registers.count_ones()
+  claim every register in @registers { (register & (register - 1)) == 0 }
+  claim every register in @registers {
+    every qubit: Int { is_set(@in_registers, qubit) or not is_set(register, qubit) }
+  }
+  claim every method except [add_turn, add_flip] {
+    every other: Int { (old self).changes(other) or not @changes(other) }
+  }
   claim every method except [add_before, add_after] { identical(@phases(), (old self).phases()) }
 
 // The phases that the sweep's tables are worked out from.
 pub spec fn Draft.phases(self) -> [Phase] { phases_in(@before) + phases_in(@after) }
+
+// Whether the sweep turns or flips this qubit.
+pub spec fn Draft.changes(self, qubit: Int) -> Bool {
+  flips(@after, qubit)
+    or any at, register in @registers { at < @turn_count and is_set(register, qubit) }
+}
+
+spec fn flips(effects: [Effect], qubit: Int) -> Bool {
+  any effect in effects { effect is :flip(target, _) and is_set(target, qubit) }
+}
 
 spec fn phases_in(effects: [Effect]) -> [Phase] {
   last = effects.last() else return []
@@ -75,6 +96,10 @@ pub fn Draft.add_before(edit self, phases: [Phase]) {
 pub fn Draft.add_turn(edit self, target: Qubits, turn: Turn, factor: Complex) {
   require @turn_count == @in_registers.count_ones() < register_count,
     @turn_count == 0 or @is_like(turn)
+  require (@in_registers & target) == 0
+  claim every qubit: Int {
+    (old self).changes(qubit) or is_set(target, qubit) or not @changes(qubit)
+  }
 
   @hold(target)
   @turns[@turn_count] = turn
@@ -96,12 +121,23 @@ pub fn Draft.add_after(edit self, phases: [Phase]) {
 }
 
 pub fn Draft.add_flip(edit self, target: Qubits, controls: Qubits) {
+  claim every qubit: Int {
+    (old self).changes(qubit) or is_set(target, qubit) or not @changes(qubit)
+  }
+
   @hold(target)
   @named |= controls
   @after.push(:flip(target, controls))
 }
 
 fn Draft.hold(edit self, qubit: Qubits) {
+  require qubit != 0, (qubit & (qubit - 1)) == 0
+  spec count = (old @in_registers).count_ones()
+  claim every at, register in @registers { at >= count or register == (old @registers)[at] }
+  claim if (old @in_registers & qubit) == 0 {
+    @registers.get(count) == qubit and @in_registers.count_ones() > count
+  }
+
   if (@in_registers & qubit) == 0 { @registers[@in_registers.count_ones()] = qubit }
   @in_registers |= qubit
   @named |= qubit
@@ -118,25 +154,48 @@ pub fn Draft.pad(edit self, layout: Layout, qubits: Qubits) {
 pub fn Draft.add_steps(self, edit steps: List<Step>, layout: Layout) {
   require @is_full()
   claim adds_no_trade(steps, old steps)
+  claim every position, qubit in layout.qubit_at {
+    @changes(qubit) or not any_step_changes(steps, old steps.size, position)
+  }
 
-  var offsets = @registers
-  for edit offset in offsets { offset = bits_of(offset, layout) }
-  row_ones = for_each_row(row => pick(@registers, row))
-  sources = for_each_row(row => pick(offsets, row))
+  [first, second, third] = @registers
+  row_ones = unions(first, second, third)
+  sources = unions(bits_of(first, layout), bits_of(second, layout), bits_of(third, layout))
+  prove every row in 0..8 {
+    every position, qubit in layout.qubit_at {
+      is_set(sources[row], position + 1) == is_set(row_ones[row], qubit)
+    }
+  }
+
   lanes: [Qubits; 2] = [1 << layout.qubit_at[0], 1 << layout.qubit_at[1]]
   mask = bits_of(@named & ~@lanes, layout)
   has_after = @ends_with_table()
   each_subset(@named & ~(@in_registers | @lanes), selected => {
+    invariant adds_no_trade(steps, old steps)
+    invariant every position, qubit in layout.qubit_at {
+      @changes(qubit) or not any_step_changes(steps, old steps.size, position)
+    }
+
     starts = for_each_row(row => row_ones[row] | selected)
     (after, ends) = @table(@after, if @before.is_empty() { @factor } else { one }, starts, lanes)
     if @turn_count == 0 and not has_after and ends == starts { return }
+    end_rows = @rows_of(ends)
     sweep = Sweep {
       sources,
-      destinations: for_each_row(row => sources[@row_of(ends[row])]),
+      destinations: for_each_row(row => sources[end_rows[row]]),
       turns: @turns,
       turn_count: @turn_count,
       before: if @before.is_empty() { none } else { @table(@before, @factor, starts, lanes).0 },
       after: if has_after { after } else { none },
+    }
+
+    proof no_shared_bit(selected, @in_registers)
+    prove every position, qubit in layout.qubit_at {
+      @changes(qubit) or not sweep.goes_across(position + 1)
+    } by {
+      if not @changes(qubit) {
+        rows_keep_a_qubit(self, row_ones, selected, ends, end_rows, qubit)
+      }
     }
 
     pattern = Pattern { mask, value: bits_of(selected, layout) }
@@ -160,7 +219,23 @@ inline fn pick<n>(masks: [Size; n], number: Size) -> Size {
   picked
 }
 
+// Row r has the masks that the bits of r pick.
+inline fn unions(first: Size, second: Size, third: Size) -> [Size; 8] {
+  claim are_unions(result, first, second, third)
+
+  both = first | second
+  [0, first, second, both, third, first | third, second | third, both | third]
+}
+
+inline fn Draft.rows_of(self, ones: [Qubits; 8]) -> [Size; 8] {
+  claim every row in 0..8 { @is_row_for(result[row], ones[row]) }
+
+  for_each_row(row => @row_of(ones[row]))
+}
+
 inline fn Draft.row_of(self, ones: Qubits) -> Size {
+  claim @is_row_for(result, ones)
+
   var row: Size = 0
   for bit in 0..register_count { row += Int((ones & @registers[bit]) != 0) << bit }
   row
@@ -175,6 +250,8 @@ fn Draft.table(
   starts: [Qubits; 8],
   lanes: [Qubits; 2],
 ) -> ([Row; 8], [Qubits; 8]) {
+  claim only_flips(effects, starts, result.1)
+
   var table = [[0.0; 8]; 8]
   (first_factors, ends) = follow(effects, factor, starts)
   for lane in 0..4 {
@@ -194,14 +271,20 @@ fn Draft.table(
 
 // Follows eight amplitudes through the effects, side by side.
 fn follow(effects: [Effect], factor: Complex, starts: [Qubits; 8]) -> ([Complex; 8], [Qubits; 8]) {
+  claim only_flips(effects, starts, result.1)
+
   var factors = [factor; 8], ones = starts
   for effect in effects {
+    invariant only_flips(effects, starts, ones)
+
     match effect {
       :phase(phase) => {
         for row in 0..8 { factors[row] = factors[row] * phase.factor_at(ones[row]) }
       }
       :flip(target, controls) => {
         for row in 0..8 {
+          invariant only_flips(effects, starts, ones)
+
           ones[row] ^= if (ones[row] & controls) == controls { target } else { 0 }
         }
       }

@@ -8,7 +8,7 @@ import ./bits { each_subset }
 import ./kernels { Pattern, Spread }
 import ./pieces { Phase }
 import ./rows { load, store }
-import ./steps { Step, add_scale, adds_no_trade, bits_of, lane_qubits }
+import ./steps { Step, add_scale, adds_only_phases, bits_of, lane_qubits }
 
 const zone_positions = 7
 const zone_size = 1 << zone_positions
@@ -19,10 +19,10 @@ const least_in_fan = 3
 pub type Fan { tables: List<[Complex; zone_size]> } where tables.size > 0
 
 pub fn add_phase_steps(edit steps: List<Step>, take phases: List<Phase>, layout: Layout) {
-  claim adds_no_trade(steps, old steps)
+  claim adds_only_phases(steps, old steps)
 
   while phases.first() is some(lead) {
-    invariant adds_no_trade(steps, old steps)
+    invariant adds_only_phases(steps, old steps)
     decreases phases.size
 
     // A pivot picks whole rows, so it can't be in a lane.
@@ -52,7 +52,7 @@ fn zone_of(qubit: Qubits, layout: Layout) -> Size {
 }
 
 fn add_singly(edit steps: List<Step>, phase: Phase, layout: Layout) {
-  claim adds_no_trade(steps, old steps)
+  claim adds_only_phases(steps, old steps)
 
   mask = bits_of(phase.qubits(), layout)
   each_subset(phase.qubits(), ones => {
@@ -68,7 +68,7 @@ fn add_fan(
   pivot_ones: Qubits,
   layout: Layout,
 ) {
-  claim adds_no_trade(steps, old steps)
+  claim adds_only_phases(steps, old steps)
 
   var tables = List.filled(layout.qubit_count().ceil_div(zone_positions), [one; zone_size])
   var is_needed = false

@@ -6,7 +6,8 @@ import ../circuit/complex { Complex, one, zero }
 import ../circuit/operation { Matrix2, Matrix4, Operation, mixes }
 import ../planning/layout { Layout }
 import ../planning/planner { Need, Qubits }
-import ./bits { each_bit }
+import ../proofs/bit_facts { is_set }
+import ./bits { take_lowest }
 import ./dense { is_dense, mix_dense }
 import ./fans { Fan, run_fan }
 import ./fetch { Fetch }
@@ -58,9 +59,34 @@ pub spec fn adds_no_trade(steps: [Step], before: [Step]) -> Bool {
     }
 }
 
+pub spec fn adds_only_phases(steps: [Step], before: [Step]) -> Bool {
+  adds_no_trade(steps, before)
+    and every at in before.size..steps.size { steps[at].action is :scale(_) | :fan(_) }
+}
+
+// Whether the step can change the value of the qubit in this position. A trade only moves qubits.
+pub spec fn Step.changes(self, position: Int) -> Bool {
+  match @action {
+    :scale(_) | :fan(_) | :trade_lanes(_, _) => false
+    :mix_one(offsets, _) => any offset in offsets { is_set(offset, position + 1) }
+    :mix_two(offsets, _) | :mix_dense(offsets, _) => any offset in offsets {
+      is_set(offset, position + 1)
+    }
+    :sweep(sweep) => sweep.value.goes_across(position + 1)
+  }
+}
+
+// Whether any of the steps from `start` on can.
+pub spec fn any_step_changes(steps: [Step], start: Size, position: Int) -> Bool {
+  any at in start..steps.size { steps[at].changes(position) }
+}
+
 // Adds the steps that run one operation by itself.
 pub fn add_steps(edit steps: List<Step>, operation: Operation, layout: Layout) {
   claim adds_no_trade(steps, old steps)
+  claim every position, qubit in layout.qubit_at {
+    operation.needs(qubit) or not any_step_changes(steps, old steps.size, position)
+  }
 
   controls = operation.controls.sum(qubit => Int(bit_of(qubit, layout)))
   match operation.gate {
@@ -97,17 +123,36 @@ inline fn add_gate<n>(
 }
 
 pub fn add_scale(edit steps: List<Step>, pattern: Pattern, factor: Complex) {
-  claim adds_no_trade(steps, old steps)
+  claim adds_only_phases(steps, old steps)
 
   if factor != one { steps.push(Step { pattern, action: :scale(factor) }) }
 }
 
 // The qubit's bit in the index of a part.
-fn bit_of(qubit: Int, layout: Layout) -> Size { 2 << layout.position_of[qubit] }
+fn bit_of(qubit: Int, layout: Layout) -> Size {
+  claim every position, other in layout.qubit_at {
+    is_set(result, position + 1) == (other == qubit)
+  }
+
+  1 << (layout.position_of[qubit] + 1)
+}
 
 pub fn bits_of(qubits: Qubits, layout: Layout) -> Size {
-  var bits: Size = 0
-  each_bit(qubits, qubit => { bits |= bit_of(qubit, layout) })
+  claim every position, other in layout.qubit_at {
+    is_set(result, position + 1) == is_set(qubits, other)
+  }
+
+  var bits: Size = 0, rest = qubits
+  while rest != 0 {
+    invariant every position, other in layout.qubit_at {
+      is_set(qubits, other) == (is_set(bits, position + 1) or is_set(rest, other))
+    }
+
+    decreases rest
+
+    bits |= bit_of(take_lowest(edit rest), layout)
+  }
+
   bits
 }
 

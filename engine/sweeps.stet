@@ -4,6 +4,7 @@
 //
 // A row is four amplitudes, so positions 0 and 1 are its *lanes*. A sweep can't turn or flip the
 // qubits there, and `trade_lanes` takes them out.
+import ../proofs/bit_facts { is_set }
 import ./fetch { Fetch }
 import ./kernels { Pattern, Spread, cross }
 import ./rows { load, load_transposed, store, store_four }
@@ -27,6 +28,16 @@ pub data Sweep {
   // Each amplitude's factor, before the turns and after them.
   before: [Row; 8]?,
   after: [Row; 8]?,
+}
+
+// Whether the sweep moves a row across this bit of an index, or mixes two rows that differ in it.
+pub spec fn Sweep.goes_across(self, bit: Int) -> Bool {
+  any row in 0..8 {
+    is_set(@sources[row], bit) != is_set(@destinations[row], bit)
+      or (@turn_count > 0 and is_set(@sources[row], bit) != is_set(@sources[row ^ 1], bit))
+      or (@turn_count > 1 and is_set(@sources[row], bit) != is_set(@sources[row ^ 2], bit))
+      or (@turn_count > 2 and is_set(@sources[row], bit) != is_set(@sources[row ^ 4], bit))
+  }
 }
 
 // The pattern picks the first of each eight rows.
