@@ -181,6 +181,11 @@ fn State.in_order(take parts: List<F64>, qubit_count: Size, in_use: Qubits) -> S
 
 // The state in which every qubit is 0.
 pub fn State.zero(qubit_count: QubitCount) -> State {
+  // So no qubit is in use yet.
+  claim every at, part in result.parts {
+    part == if at == 0 { 1.0 } else { 0.0 }
+  }
+
   var parts = List.filled(2 << qubit_count, 0.0)
 
   // A new page of memory that's read before it's written costs two faults, so write to each first.
@@ -203,6 +208,14 @@ pub fn State.of(amplitudes: [Complex]) -> State fails BadLength {
 
 // Takes each amplitude's real part followed by its imaginary part, with no copy.
 pub fn State.from_parts(take parts: List<F64>) -> State fails BadLength {
+  claim if succeeds {
+    identical(result.parts, old parts) and result.order.is_original()
+  }
+
+  claim if succeeds {
+    every qubit in 0..result.qubit_count() { is_set(result.in_use, qubit) }
+  }
+
   if parts.size < 2 or not parts.size.is_power_of_two() { fail BadLength { length: parts.size } }
   qubit_count = (parts.size / 2).trailing_zeros()
   State.in_order(parts, qubit_count, in_use: (1 << qubit_count) - 1)
@@ -268,6 +281,14 @@ pub fn State.apply(edit self, operations: [Operation], low_count: LowCount? = no
   claim if succeeds { adds_up_the_passes(result) }
   claim never uses swap_positions except [move_qubits]
 
+  // No qubit goes out of use, and each that an operation can change comes into use.
+  claim every qubit: Int { is_set(@in_use, qubit) or not is_set(old @in_use, qubit) }
+  claim if succeeds {
+    every one in operations {
+      every qubit: Int { is_set(@in_use, qubit) or not one.needs(qubit) }
+    }
+  }
+
   check_all(operations, @qubit_count())
   low = low_count else low_count_for(@qubit_count())
   var counts = Counts {}, final_order = copy @order, runner = Runner.new(@in_use, low)
@@ -283,6 +304,12 @@ pub fn State.apply(edit self, operations: [Operation], low_count: LowCount? = no
     invariant adds_up_the_passes(counts)
     invariant counts.passes > 0 or @order.qubit_at == old @order.qubit_at
     invariant runner.suits(@order.qubit_count())
+    invariant every qubit: Int { runner.has_in_use(qubit) or not is_set(@in_use, qubit) }
+    invariant every number, one in operations {
+      not planner.is_done(stages[..at], number)
+        or every qubit: Int { runner.has_in_use(qubit) or not one.needs(qubit) }
+    }
+
     invariant at < lists.size or runner.is_caught_up()
 
     stage = stages[at]

@@ -65,6 +65,24 @@ spec fn adds_valid(pieces: [Piece], before: [Piece], all: Qubits) -> Bool {
   }
 }
 
+// A piece that stands for a whole operation changes every qubit that the operation needs.
+pub spec fn Piece.stands_for(self, number: Int, operation: Operation) -> Bool {
+  :whole(own) = @kind else return true
+  own == number and every qubit: Int { is_set(@changes, qubit) or not operation.needs(qubit) }
+}
+
+pub spec fn are_from(pieces: [Piece], operations: [Operation]) -> Bool {
+  every piece in pieces {
+    if piece.kind is :whole(number) {
+      number < operations.size and piece.stands_for(number, operations[number])
+    }
+  }
+}
+
+spec fn adds_no_whole(pieces: [Piece], before: [Piece]) -> Bool {
+  every at in before.size..pieces.size { pieces[at].kind is not :whole(_) }
+}
+
 pub spec fn any_changes(pieces: [Piece], qubit: Int) -> Bool {
   any piece in pieces { is_set(piece.changes, qubit) }
 }
@@ -82,6 +100,7 @@ const most_flip_controls = 2
 pub fn add_pieces(edit pieces: List<Piece>, operation: Operation, number: Size, all: Qubits) {
   proved require every qubit: Int { is_set(all, qubit) or not operation.names(qubit) }
   claim adds_valid(pieces, old pieces, all)
+  claim every at in old pieces.size..pieces.size { pieces[at].stands_for(number, operation) }
   claim every qubit: Int { any_changes(pieces, qubit) or not operation.needs(qubit) }
 
   named = named_by(operation)
@@ -115,7 +134,7 @@ pub fn add_pieces(edit pieces: List<Piece>, operation: Operation, number: Size, 
 // Returns false, and adds nothing, if the gate has to stay whole.
 fn add_one(edit pieces: List<Piece>, target: Qubits, named: Qubits, matrix: Matrix2) -> Bool {
   proved require target.count_ones() == 1 and is_subset(target, named)
-  claim adds_valid(pieces, old pieces, named)
+  claim adds_valid(pieces, old pieces, named) and adds_no_whole(pieces, old pieces)
   claim if result and mixes(matrix) {
     any piece in pieces { piece.changes == target }
   }
@@ -153,7 +172,7 @@ fn add_two(
   matrix: Matrix4,
 ) -> Bool {
   proved require first.count_ones() == 1 == second.count_ones() and is_subset(first | second, named)
-  claim adds_valid(pieces, old pieces, named)
+  claim adds_valid(pieces, old pieces, named) and adds_no_whole(pieces, old pieces)
   claim if result and mixes(matrix) {
     (any piece in pieces { piece.changes == first })
       and any piece in pieces { piece.changes == second }
@@ -184,7 +203,7 @@ const rounding = 1e-15
 // matrix, once its larger entries have been flipped onto the diagonal.
 fn add_turn(edit pieces: List<Piece>, target: Qubits, matrix: Matrix2) -> Bool {
   proved require target.count_ones() == 1
-  claim adds_valid(pieces, old pieces, target)
+  claim adds_valid(pieces, old pieces, target) and adds_no_whole(pieces, old pieces)
   claim if result {
     any piece in pieces { piece.changes == target }
   }

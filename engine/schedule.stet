@@ -9,11 +9,11 @@ import ../circuit/operation { Operation }
 import ../planning/layout { Layout, Swap }
 import ../planning/planner { Qubits }
 import ../proofs/bit_facts { is_set, one_more_bit }
-import ./bits { each_bit, take_lowest }
+import ./bits { take_lowest }
 import ./draft { Draft }
 import ./fans { add_phase_steps }
 import ./kernels { Pattern }
-import ./pieces { Phase, Piece }
+import ./pieces { Phase, Piece, any_changes, are_from }
 import ./queue { Queue, first_change_is_offered, offers_lead_their_lines }
 import ./steps { Step, add_steps, lane_qubits, lane_trades, skip_zeros }
 import ./sweeps { lane_count }
@@ -55,6 +55,15 @@ type Scheduler {
     @knows_the_way_home() or not (old self).knows_the_way_home()
   }
   claim every method { @queue.follows(old @queue) }
+  // A qubit is in use from when a piece changes it.
+  claim every number, piece in @queue.pieces {
+    every qubit: Int {
+      if @queue.has_run[number] and is_set(piece.changes, qubit) { is_set(@in_use, qubit) }
+    }
+  }
+  claim every method {
+    every qubit: Int { is_set(@in_use, qubit) or not is_set(old @in_use, qubit) }
+  }
   // Each phase that's taken from the queue goes into a step, perhaps by way of a draft.
   claim every method except [add_turns, add_flip] {
     every phase: Phase { @in_hand(phase) == (old self).in_hand(phase) }
@@ -72,7 +81,12 @@ pub fn schedule(
   require least_block_positions <= block_positions <= layout.qubit_count()
   proved require layout.qubit_count() < 56
   proved require every piece in pieces { piece.is_valid((1 << layout.qubit_count()) - 1) }
+  proved require are_from(pieces, operations)
   claim terminates
+
+  claim every qubit: Int {
+    if is_set(in_use, qubit) or any_changes(old pieces, qubit) { is_set(result.in_use, qubit) }
+  }
 
   // The lanes are put back.
   claim after_trades(layout.qubit_at, lane_trades(result.steps)) == layout.qubit_at
@@ -98,6 +112,7 @@ pub fn schedule(
     invariant identical(scheduler.queue.pieces, old pieces)
     invariant every phase: Phase { scheduler.in_hand(phase) == 0 }
     invariant scheduler.knows_the_way_home()
+    invariant every qubit: Int { is_set(scheduler.in_use, qubit) or not is_set(in_use, qubit) }
     decreases scheduler.queue.waiting_count()
   }
 
@@ -117,6 +132,7 @@ fn Scheduler.all_qubits(self) -> Qubits { (1 << @layout.qubit_count()) - 1 }
 
 // Runs at least one piece, or returns false if only phases are left.
 fn Scheduler.advance(edit self, operations: [Operation]) -> Bool {
+  proved require are_from(@queue.pieces, operations)
   claim if result { @has_progressed(old self) } else { @queue.has_only_phases() }
 
   @find_offers(@all_qubits())
@@ -163,6 +179,7 @@ fn Scheduler.can_run(self, number: Size, allowed: Qubits) -> Bool {
 
 fn Scheduler.take_change(edit self, number: Size) {
   proved require @queue.is_ready(number)
+  claim @queue.has_run[number]
   claim @has_progressed(old self)
   claim every other: Int {
     other == number or @queue.is_offered(other) or not (old @queue).is_offered(other)
@@ -305,6 +322,8 @@ fn Scheduler.add_sweep(edit self, lead: Size, in_the_way: Qubits, allowed: Qubit
       @in_hand(phase) == (old self).in_hand(phase) + draft.phases().count_of(phase)
     }
 
+    invariant @uses_all_of(draft)
+      and every qubit: Int { is_set(@in_use, qubit) or not is_set(old @in_use, qubit) }
     decreases @queue.waiting_count()
 
     @add_flip(edit draft, number)
@@ -328,6 +347,8 @@ fn Scheduler.add_sweep(edit self, lead: Size, in_the_way: Qubits, allowed: Qubit
 fn Scheduler.add_turns(edit self, edit draft: Draft, lead: Size, allowed: Qubits) {
   proved require @has_true_offers() and any offer in @offers { offer.0 == lead }
   proved require @is_runnable(lead, allowed) and @queue.pieces[lead].kind is :turn(_, _, _)
+  proved require @uses_all_of(draft)
+  claim @uses_all_of(draft)
   claim @has_progressed(old self) or (old draft).is_full()
   claim @has_drafted_its_phases(draft, old self, old draft)
 
@@ -335,6 +356,11 @@ fn Scheduler.add_turns(edit self, edit draft: Draft, lead: Size, allowed: Qubits
   for at in 0..@offers.size {
     invariant @queue.follows(old @queue)
     invariant @has_drafted_its_phases(draft, old self, old draft)
+    invariant @uses_all_of(draft)
+    invariant every qubit: Int {
+      if is_set(flipped, qubit) or is_set(old @in_use, qubit) { is_set(@in_use, qubit) }
+    }
+
     invariant every later in at..@offers.size { @queue.is_offered(@offers[later].0) }
     invariant @has_progressed(old self)
       or (identical(draft, old draft) and every passed in 0..at { @offers[passed].0 != lead })
@@ -354,7 +380,13 @@ fn Scheduler.add_turns(edit self, edit draft: Draft, lead: Size, allowed: Qubits
     @take_change(number)
   }
 
-  each_bit(flipped, qubit => draft.add_flip(1 << qubit, 0))
+  while flipped != 0 {
+    invariant @uses_all_of(draft) and @has_drafted_its_phases(draft, old self, old draft)
+    invariant every qubit: Int { is_set(@in_use, qubit) or not is_set(flipped, qubit) }
+    decreases flipped
+
+    draft.add_flip(1 << take_lowest(edit flipped), 0)
+  }
 }
 
 fn Scheduler.next_flip(edit self, draft: Draft) -> Size? {
@@ -375,6 +407,8 @@ fn Scheduler.next_flip(edit self, draft: Draft) -> Size? {
 
 fn Scheduler.add_flip(edit self, edit draft: Draft, number: Size) {
   proved require @queue.is_offered(number)
+  proved require @uses_all_of(draft)
+  claim @uses_all_of(draft)
   claim @has_progressed(old self) and @has_drafted_its_phases(draft, old self, old draft)
 
   (target, controls) = (@queue.pieces[number].changes, @queue.pieces[number].reads)

@@ -2,11 +2,12 @@
 import ../circuit/operation { Operation, named_by }
 import ../planning/layout { Layout }
 import ../planning/planner { LowCount, Qubits }
+import ../proofs/bit_facts { is_set }
 import ./blocks { TileShape, run_steps }
 import ./fans { add_phase_steps }
-import ./pieces { Phase, Piece, add_pieces }
+import ./pieces { Phase, Piece, add_pieces, any_changes, are_from }
 import ./schedule { Schedule, least_block_positions, schedule }
-import ./steps { Step, add_steps, skip_zeros }
+import ./steps { Step, add_steps, any_step_changes, skip_zeros }
 
 // The sizes that choose how the work is done. Tests pass small ones, to reach every path cheaply.
 pub data Sizes {
@@ -45,6 +46,22 @@ pub spec fn Runner.suits(self, qubit_count: Int) -> Bool {
   0 <= qubit_count < 56 and every phase in @put_off { phase.is_valid((1 << qubit_count) - 1) }
 }
 
+pub spec fn Runner.has_in_use(self, qubit: Int) -> Bool { is_set(@in_use, qubit) }
+
+// Each qubit that was in use still is, and so is each that these operations can change.
+spec fn Runner.has_put_in_use(
+  self,
+  earlier: Runner,
+  operations: [Operation],
+  numbers: [Size],
+) -> Bool {
+  every qubit: Int { @has_in_use(qubit) or not earlier.has_in_use(qubit) }
+    and every number in numbers {
+      number < operations.size
+        and every qubit: Int { @has_in_use(qubit) or not operations[number].needs(qubit) }
+    }
+}
+
 pub fn Runner.new(in_use: Qubits, low_count: LowCount, sizes: Sizes = Sizes {}) -> Runner {
   Runner { in_use, low_count, sizes }
 }
@@ -77,6 +94,7 @@ pub fn Runner.run_stage(
 
   claim @suits(layout.qubit_count())
   claim @taken == old @taken + numbers and @low_count == old @low_count
+  claim @has_put_in_use(old self, operations, numbers)
   claim if is_last and not numbers.is_empty() { @is_caught_up() }
 
   block_positions = min(max(@low_count, @sizes.least_qubits), layout.qubit_count())
@@ -85,6 +103,7 @@ pub fn Runner.run_stage(
     invariant start <= numbers.size and @taken == old @taken + numbers[..start]
     invariant if is_last and 0 < start == numbers.size { @is_caught_up() }
     invariant @suits(layout.qubit_count())
+    invariant @has_put_in_use(old self, operations, numbers[..start])
     decreases numbers.size - start
 
     batch = numbers[start..].first_items(@sizes.batch)
@@ -114,11 +133,16 @@ fn Runner.gate_by_gate(
   batch: [Size],
   layout: Layout,
 ) -> List<Step> {
-  claim @taken == old @taken + batch
+  claim @taken == old @taken + batch and @has_put_in_use(old self, operations, batch)
 
   var steps = List<Step>()
   steps.reserve(2 * batch.size)
-  for number in batch {
+  for at, number in batch {
+    invariant @has_put_in_use(old self, operations, batch[..at])
+    invariant every position, qubit in layout.qubit_at {
+      @has_in_use(qubit) or not any_step_changes(steps, 0, position)
+    }
+
     add_steps(edit steps, operations[number], layout)
     @in_use |= named_by(operations[number])
     @taken = proof_only(@taken + [number])
@@ -138,7 +162,7 @@ fn Runner.scheduled(
   proved require every one in operations { one.is_within(layout.qubit_count()) }
   proved require @suits(layout.qubit_count())
   claim @suits(layout.qubit_count())
-  claim @taken == old @taken + batch
+  claim @taken == old @taken + batch and @has_put_in_use(old self, operations, batch)
 
   var pieces = @put_off.map(Piece.of)
   spec carried = pieces
@@ -148,7 +172,14 @@ fn Runner.scheduled(
 
   pieces.reserve(batch.size + batch.size / 2)
   all = (1 << layout.qubit_count()) - 1
-  for number in batch {
+  for at, number in batch {
+    invariant are_from(pieces, operations)
+    invariant every done in batch[..at] {
+      done < operations.size and every qubit: Int {
+        any_changes(pieces, qubit) or not operations[done].needs(qubit)
+      }
+    }
+
     invariant every piece in pieces { piece.is_valid(all) }
     invariant carried.size <= pieces.size and identical(pieces[..carried.size], carried)
 

@@ -161,10 +161,15 @@ pub fn lane_qubits(layout: Layout) -> Qubits {
 }
 
 // Narrows the steps from `start` on, to leave out the rows in which a qubit that isn't in use is 1.
-// Those hold only zeros. Any qubit that the steps change has to be in use.
+// Those hold only zeros.
 pub fn skip_zeros(edit steps: List<Step>, start: Size, in_use: Qubits, layout: Layout) {
   proved require every at in start..steps.size {
     steps[at].lane_trade() is none or steps[at].pattern.value == 0
+  }
+
+  // Any qubit that the steps change has to be in use already.
+  proved require every position, qubit in layout.qubit_at {
+    is_set(in_use, qubit) or not any_step_changes(steps, start, position)
   }
 
   claim lane_trades(steps) == lane_trades(old steps)
@@ -172,6 +177,12 @@ pub fn skip_zeros(edit steps: List<Step>, start: Size, in_use: Qubits, layout: L
   all: Qubits = (1 << layout.qubit_count()) - 1
   if in_use == all or layout.qubit_count() < lane_count { return }
   unused = bits_of(all & ~(in_use | lane_qubits(layout)), layout)
+
+  // No qubit that's in use is skipped.
+  prove every position, qubit in layout.qubit_at {
+    not (is_set(unused, position + 1) and is_set(in_use, qubit))
+  }
+
   for at in reverse start..steps.size {
     invariant lane_trades(steps) == lane_trades(old steps)
     invariant at <= steps.size or at == start

@@ -102,3 +102,7 @@ spec fn Scheduler.has_drafted_its_phases(
       == draft.phases().count_of(phase) - earlier_draft.phases().count_of(phase)
   }
 }
+
+spec fn Scheduler.uses_all_of(self, draft: Draft) -> Bool {
+  every qubit: Int { is_set(@in_use, qubit) or not draft.changes(qubit) }
+}
