@@ -96,7 +96,7 @@ pub fn plan(
   operations: [Operation],
   low_count: LowCount? = none,
 ) -> List<Stage> fails BadOperation {
-  claim succeeds == (check_all(operations, qubit_count) succeeds)
+  claim succeeds == every one in operations { one.is_valid(qubit_count) }
   claim if succeeds {
     is_plan_for(
       result,
@@ -200,6 +200,14 @@ pub fn State.zero(qubit_count: QubitCount) -> State {
 }
 
 pub fn State.of(amplitudes: [Complex]) -> State fails BadLength {
+  claim if succeeds {
+    result.order.is_original()
+      and result.parts.size == 2 * amplitudes.size
+      and every index, given in amplitudes {
+        identical(amplitude_in(result.parts, index), (some(given.re), some(given.im)))
+      }
+  }
+
   if not amplitudes.size.is_power_of_two() { fail BadLength { length: amplitudes.size } }
   State.from_parts(fill(2 * amplitudes.size, at => {
     if at % 2 == 0 { amplitudes[at / 2].re } else { amplitudes[at / 2].im }
@@ -266,6 +274,7 @@ inline fn fill<T>(size: Size, item: pure fn(Int) -> T) -> List<T> {
 // Applies the operations, and leaves the state in the original order.
 pub fn State.run(edit self, operations: [Operation], low_count: LowCount? = none) -> Counts
     fails BadOperation {
+  claim succeeds == every one in operations { one.is_valid((old self).qubit_count()) }
   claim if fails { identical(self, old self) } else { @order.is_original() }
   claim if succeeds { adds_up_the_passes(result) }
 
@@ -277,6 +286,7 @@ pub fn State.run(edit self, operations: [Operation], low_count: LowCount? = none
 // comes in batches, that saves restoring the order after each.
 pub fn State.apply(edit self, operations: [Operation], low_count: LowCount? = none) -> Counts
     fails BadOperation {
+  claim succeeds == every one in operations { one.is_valid((old self).qubit_count()) }
   claim if fails { identical(self, old self) }
   claim if succeeds { adds_up_the_passes(result) }
   claim never uses swap_positions except [move_qubits]

@@ -61,6 +61,26 @@ pub spec fn Operation.is_within(self, qubit_count: Int) -> Bool {
   every qubit: Int { 0 <= qubit < qubit_count or not @names(qubit) }
 }
 
+// The operation's qubits are in the state, none is named twice, and its matrix is finite.
+pub spec fn Operation.is_valid(self, qubit_count: Int) -> Bool {
+  @is_within(qubit_count) and @names_none_twice() and match @gate {
+    :one(_, matrix) => is_all_finite(matrix)
+    :two(_, _, matrix) => is_all_finite(matrix)
+  }
+}
+
+spec fn Operation.names_none_twice(self) -> Bool {
+  @controls.all_distinct(qubit => qubit)
+    and every control in @controls { not @has_target(control) }
+    and not (@gate is :two(first, second, _) and first == second)
+}
+
+spec fn is_all_finite<n>(matrix: [[Complex; n]; n]) -> Bool {
+  every row in matrix {
+    every entry in row { entry.re.is_finite() and entry.im.is_finite() }
+  }
+}
+
 // Only such gates may change places. Any others could take the state out of a float's range if they
 // did, as when one that shrinks it is run twice before one that grows it.
 pub fn Gate.is_nearly_unitary(self) -> Bool {
@@ -102,9 +122,8 @@ pub BadOperation is Shown {
 }
 
 pub fn check_all(operations: [Operation], qubit_count: Size) fails BadOperation {
-  claim if succeeds {
-    every operation in operations { operation.is_within(qubit_count) }
-  }
+  proved require qubit_count < 56
+  claim succeeds == every operation in operations { operation.is_valid(qubit_count) }
 
   for index, operation in operations {
     if operation.mistake(qubit_count) is some(mistake) { fail BadOperation { index, mistake } }
@@ -116,34 +135,20 @@ pub fn check_all(operations: [Operation], qubit_count: Size) fails BadOperation 
 pub fn named_by(operation: Operation) -> Size {
   claim every qubit: Int { is_set(result, qubit) == operation.names(qubit) }
 
-  var named: Size = 0
-  operation.each_qubit(qubit => { named |= 1 << qubit })
+  var named: Size = match operation.gate {
+    :one(target, _) => 1 << target
+    :two(first, second, _) => (1 << first) | (1 << second)
+  }
+
+  for control in operation.controls { named |= 1 << control }
   named
 }
 
-inline fn Operation.each_qubit<E>(self, visit: fn(Int) fails E) fails E {
-  match @gate {
-    :one(target, _) => visit(target)
-    :two(first, second, _) => {
-      visit(first)
-      visit(second)
-    }
-  }
-
-  for control in @controls { visit(control) }
-}
-
 fn Operation.mistake(self, qubit_count: Size) -> Mistake? {
-  claim result is not none or @is_within(qubit_count)
+  proved require qubit_count < 56
+  claim (result is none) == @is_valid(qubit_count)
 
-  var named = 0
-  @each_qubit(qubit => {
-    if qubit < 0 or qubit >= qubit_count { fail Mistake.no_such_qubit(qubit) }
-    if (named >> qubit) % 2 == 1 { fail Mistake.repeated_qubit(qubit) }
-    named |= 1 << qubit
-  }) catch mistake {
-    return mistake
-  }
+  @check_qubits(qubit_count) catch mistake { return mistake }
 
   // One NaN, as from a bad angle, would spread through the whole state.
   is_finite = match @gate {
@@ -152,4 +157,51 @@ fn Operation.mistake(self, qubit_count: Size) -> Mistake? {
   }
 
   if is_finite { none } else { :not_finite }
+}
+
+fn Operation.check_qubits(self, qubit_count: Size) fails Mistake {
+  proved require qubit_count < 56
+  claim succeeds == (@is_within(qubit_count) and @names_none_twice())
+
+  prove match @gate {
+    :one(target, _) => @names(target)
+    :two(first, second, _) => @names(first) and @names(second)
+  }
+
+  var named = 0
+  match @gate {
+    :one(target, _) => add_qubit(edit named, target, qubit_count)
+    :two(first, second, _) => {
+      add_qubit(edit named, first, qubit_count)
+      add_qubit(edit named, second, qubit_count)
+    }
+  }
+
+  for at, control in @controls {
+    invariant every qubit: Int {
+      is_set(named, qubit) == (@has_target(qubit) or @controls[..at].has(qubit))
+    }
+
+    invariant every earlier in @controls[..at] {
+      0 <= earlier < qubit_count and not @has_target(earlier)
+    }
+
+    invariant @controls[..at].all_distinct(qubit => qubit)
+
+    add_qubit(edit named, control, qubit_count)
+  }
+}
+
+inline fn add_qubit(edit named: Int, qubit: Int, qubit_count: Size) fails Mistake {
+  proved require qubit_count < 56
+  claim succeeds == (0 <= qubit < qubit_count and not is_set(old named, qubit))
+  claim if succeeds {
+    every other: Int {
+      is_set(named, other) == (other == qubit or is_set(old named, other))
+    }
+  }
+
+  if qubit < 0 or qubit >= qubit_count { fail Mistake.no_such_qubit(qubit) }
+  if ((named >> qubit) & 1) == 1 { fail Mistake.repeated_qubit(qubit) }
+  named |= 1 << qubit
 }
