@@ -301,7 +301,8 @@ pub fn State.apply(edit self, operations: [Operation], low_count: LowCount? = no
 
   check_all(operations, @qubit_count())
   low = low_count else low_count_for(@qubit_count())
-  var counts = Counts {}, final_order = copy @order, runner = Runner.new(@in_use, low)
+  var counts = Counts {}, final_order = copy @order
+  var runner = Runner.new(@in_use, @qubit_count(), low)
   stages = plan_from(edit final_order, operations, low)
   lists = planner.operations_by_stage(stages)
   for at, numbers in lists {
@@ -313,7 +314,6 @@ pub fn State.apply(edit self, operations: [Operation], low_count: LowCount? = no
     invariant @parts.size == old @parts.size
     invariant adds_up_the_passes(counts)
     invariant counts.passes > 0 or @order.qubit_at == old @order.qubit_at
-    invariant runner.suits(@order.qubit_count())
     invariant every qubit: Int { runner.has_in_use(qubit) or not is_set(@in_use, qubit) }
     invariant every number, one in operations {
       not planner.is_done(stages[..at], number)
@@ -324,12 +324,31 @@ pub fn State.apply(edit self, operations: [Operation], low_count: LowCount? = no
 
     stage = stages[at]
     counts = counts.plus(move_qubits(edit @parts, edit @order, stage.swaps))
+
+    // Each operation's qubits are low when it runs.
+    holds(
+      proof_only(
+        every number in numbers {
+          every high in low..@order.qubit_count() {
+            not operations[number].needs(@order.qubit_at[high])
+          }
+        }
+      )
+    )
     runner.run_stage(edit @parts, operations, numbers, @order, is_last: at == stages.size - 1)
   }
 
-  @in_use = runner.finish(proof_only(operations.size))
+  // Each operation has run exactly once, and no phase is still put off.
+  holds(proof_only(every number in 0..operations.size { runner.times_run(number) == 1 }))
+  holds(proof_only(runner.is_caught_up()))
+  @in_use = runner.in_use
   if counts.passes > 0 { @locator = Locator.new(@order) }
   counts
+}
+
+// Makes a claim partway through a function.
+fn holds(fact: ProofOnly<Bool>) {
+  proved require fact
 }
 
 // Puts the state back in the original order, in at most two passes.

@@ -122,7 +122,7 @@ pub BadOperation is Shown {
 }
 
 pub fn check_all(operations: [Operation], qubit_count: Size) fails BadOperation {
-  proved require qubit_count < 56
+  require qubit_count < 56
   claim succeeds == every operation in operations { operation.is_valid(qubit_count) }
 
   for index, operation in operations {

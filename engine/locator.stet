@@ -19,6 +19,7 @@ pub spec fn place_in(order: [Size], index: Int) -> Int {
 
 // It has no tables while the order is the original one.
 pub type Locator { tables: List<[Size; 256]>, pub readonly layout: ProofOnly<Layout> }
+  claim @layout.qubit_count() < 56
   claim if @tables.is_empty() {
     @layout.is_original()
   } else {
@@ -40,6 +41,7 @@ spec fn is_table_for(table: [Size; 256], layout: Layout, first: Int, count: Int)
 }
 
 pub fn Locator.new(layout: Layout) -> Locator {
+  require layout.qubit_count() < 56
   claim result.layout == layout
 
   var tables = List<[Size; 256]>()
@@ -81,19 +83,19 @@ fn table_for(layout: Layout, first: Size) -> [Size; 256] {
 
 pub inline fn Locator.place_of(self, index: Size) -> Size {
   spec order = @layout.qubit_at
-  proved require order.size < 56 and index < 1 << order.size
-  claim result == place_in(order, index)
+  spec is_valid = index < 1 << order.size
+  claim if is_valid { result == place_in(order, index) }
 
   proof bits_are_below(index, order.size)
   if @tables.is_empty() {
-    proof places_are_original(@layout, index)
+    proof if is_valid { places_are_original(@layout, index) }
     return index
   }
 
   var place: Size = 0, rest: Size = index
   for at, table in @tables {
     invariant rest == index >> (8 * at)
-    invariant every position: Int {
+    invariant not is_valid or every position: Int {
       is_set(place, position)
         == (is_set(place_in(order, index), position) and order[position] < 8 * at)
     }
@@ -104,13 +106,13 @@ pub inline fn Locator.place_of(self, index: Size) -> Size {
 
     // Without this way out, a caller's loop over the amplitudes is vectorized, and is far slower.
     if rest == 0 { break }
-    prove rest % 256 < 1 << min(8, order.size - 8 * at)
+    prove not is_valid or rest % 256 < 1 << min(8, order.size - 8 * at)
     prove every bit: Int { is_set(rest % 256, bit) == (bit < 8 and is_set(rest, bit)) }
     place |= table[rest % 256]
     rest /= 256
   }
 
-  proof same_bits(place, place_in(order, index))
+  proof if is_valid { same_bits(place, place_in(order, index)) }
   place
 }
 

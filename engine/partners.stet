@@ -74,7 +74,7 @@ pub spec fn displaced_by(swaps: [Swap], size: Int) -> Int {
   range_list(0, size).count(index => partner_of(index, swaps) != index)
 }
 
-pub fn count_displaced(swaps: [Swap], size: Size) -> Size {
+internal fn count_displaced(swaps: [Swap], size: Size) -> Size {
   proved require is_pass(swaps, size)
   claim result == displaced_by(swaps, size)
 

@@ -98,13 +98,13 @@ fn flip(target: Qubits, controls: Qubits) -> Piece {
 const most_flip_controls = 2
 
 pub fn add_pieces(edit pieces: List<Piece>, operation: Operation, number: Size, all: Qubits) {
-  proved require every qubit: Int { is_set(all, qubit) or not operation.names(qubit) }
   claim adds_valid(pieces, old pieces, all)
   claim every at in old pieces.size..pieces.size { pieces[at].stands_for(number, operation) }
   claim every qubit: Int { any_changes(pieces, qubit) or not operation.needs(qubit) }
 
   named = named_by(operation)
-  proof subset_by_bits(named, all)
+  if (named & ~all) != 0 { panic("an operation has to be checked first") }
+  prove is_subset(named, all)
   prove every qubit in 0..63 { is_subset(1 << qubit, named) or not operation.names(qubit) } by {
     if operation.names(qubit) { subset_by_bits(1 << qubit, named) }
   }

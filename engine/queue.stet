@@ -87,7 +87,7 @@ pub spec fn Queue.times_taken(self, phase: Phase) -> Int {
   count_run(@pieces, @has_run, phase, @pieces.size)
 }
 
-pub fn Queue.new(take pieces: List<Piece>, qubit_count: Size) -> Queue {
+internal fn Queue.new(take pieces: List<Piece>, qubit_count: Size) -> Queue {
   proved require qubit_count < 56
     and every piece in pieces { piece.is_valid((1 << qubit_count) - 1) }
   claim identical(result.pieces, old pieces) and result.qubit_count() == qubit_count
@@ -158,7 +158,7 @@ pub fn Queue.next_change(self, qubit: Size) -> Size {
 
 // If a piece that changes qubits waits only for phases that could run now, this returns their
 // qubits.
-pub fn Queue.phases_in_the_way(self, number: Size) -> Qubits? {
+internal fn Queue.phases_in_the_way(self, number: Size) -> Qubits? {
   proved require @is_change(number)
   claim (result is not none) == @is_offered(number)
 
@@ -313,7 +313,7 @@ inline fn Queue.try_to_take_phase(edit self, number: Size, within: Qubits) {
 }
 
 // Takes out a piece that changes qubits, once nothing is in its way.
-pub fn Queue.take_change(edit self, number: Size) {
+internal fn Queue.take_change(edit self, number: Size) {
   proved require @is_ready(number)
   claim @follows(old self) and @waiting_count() < (old self).waiting_count()
   claim @has_run == (old @has_run).with_item_at(number, true)

@@ -71,7 +71,7 @@ type Scheduler {
 
 // The pieces may change only qubits in the block, unless they're whole diagonal gates. The steps
 // leave each qubit where they found it. Phases that no piece has to pass are returned as they are.
-pub fn schedule(
+internal fn schedule(
   take pieces: List<Piece>,
   operations: [Operation],
   layout: Layout,

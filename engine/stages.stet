@@ -22,7 +22,8 @@ pub data Sizes {
 // Phases can be put off from one stage to the next, so the state is only right after the last.
 pub type Runner {
   // Every amplitude is 0 if any other qubit is 1 in its index.
-  in_use: Qubits,
+  pub readonly in_use: Qubits,
+  qubit_count: Size where it < 56,
   low_count: LowCount,
   sizes: Sizes,
   put_off: List<Phase> = [],
@@ -32,6 +33,7 @@ pub type Runner {
   pieces_made: ProofOnly<List<Piece>> = proof_only([]),
   phases_run: ProofOnly<List<Phase>> = proof_only([]),
 }
+  claim every phase in @put_off { phase.is_valid((1 << @qubit_count) - 1) }
   // No phase is lost or run twice while it's put off.
   claim every phase: Phase {
     @phases_run.count_of(phase) + @put_off.count_of(phase)
@@ -41,10 +43,6 @@ pub type Runner {
 pub spec fn Runner.times_run(self, number: Int) -> Int { @taken.count(other => other == number) }
 
 pub spec fn Runner.is_caught_up(self) -> Bool { @put_off.is_empty() }
-
-pub spec fn Runner.suits(self, qubit_count: Int) -> Bool {
-  0 <= qubit_count < 56 and every phase in @put_off { phase.is_valid((1 << qubit_count) - 1) }
-}
 
 pub spec fn Runner.has_in_use(self, qubit: Int) -> Bool { is_set(@in_use, qubit) }
 
@@ -62,19 +60,17 @@ spec fn Runner.has_put_in_use(
     }
 }
 
-pub fn Runner.new(in_use: Qubits, low_count: LowCount, sizes: Sizes = Sizes {}) -> Runner {
-  Runner { in_use, low_count, sizes }
+pub fn Runner.new(
+  in_use: Qubits,
+  qubit_count: Size,
+  low_count: LowCount,
+  sizes: Sizes = Sizes {},
+) -> Runner {
+  Runner { in_use, qubit_count, low_count, sizes }
 }
 
-// Returns the qubits in use. By now each operation has run exactly once, and no phase is left over.
-pub fn Runner.finish(take self, operation_count: ProofOnly<Int>) -> Qubits {
-  proved require every number in 0..operation_count { @times_run(number) == 1 }
-  proved require @is_caught_up()
-
-  @in_use
-}
-
-// Runs the operations that have these numbers.
+// Runs the operations that have these numbers. Each qubit that they need has to be in a low
+// position.
 pub fn Runner.run_stage(
   edit self,
   edit parts: [F64],
@@ -84,16 +80,8 @@ pub fn Runner.run_stage(
   is_last: Bool,
 ) {
   require parts.size.is_power_of_two(), parts.size.trailing_zeros() == layout.qubit_count() + 1
-  proved require @suits(layout.qubit_count())
-  proved require every one in operations { one.is_within(layout.qubit_count()) }
-  proved require every number in numbers {
-    number < operations.size and every high in @low_count..layout.qubit_count() {
-      not operations[number].needs(layout.qubit_at[high])
-    }
-  }
-
-  claim @suits(layout.qubit_count())
-  claim @taken == old @taken + numbers and @low_count == old @low_count
+  require layout.qubit_count() == @qubit_count
+  claim @taken == old @taken + numbers
   claim @has_put_in_use(old self, operations, numbers)
   claim if is_last and not numbers.is_empty() { @is_caught_up() }
 
@@ -102,7 +90,6 @@ pub fn Runner.run_stage(
   while start < numbers.size {
     invariant start <= numbers.size and @taken == old @taken + numbers[..start]
     invariant if is_last and 0 < start == numbers.size { @is_caught_up() }
-    invariant @suits(layout.qubit_count())
     invariant @has_put_in_use(old self, operations, numbers[..start])
     decreases numbers.size - start
 
@@ -159,9 +146,7 @@ fn Runner.scheduled(
   layout: Layout,
   block_positions: Size,
 ) -> List<Step> {
-  proved require every one in operations { one.is_within(layout.qubit_count()) }
-  proved require @suits(layout.qubit_count())
-  claim @suits(layout.qubit_count())
+  proved require layout.qubit_count() == @qubit_count
   claim @taken == old @taken + batch and @has_put_in_use(old self, operations, batch)
 
   var pieces = @put_off.map(Piece.of)

@@ -18,7 +18,7 @@ fn error_of(start: [Complex], circuit: [Operation], low_count: LowCount, sizes: 
     if amplitude != zero { in_use |= index }
   }
 
-  var runner = Runner.new(in_use, low_count, sizes)
+  var runner = Runner.new(in_use, qubit_count, low_count, sizes)
   numbers = List.filled_by(operations.size, number => Size(number))
   (middle, layout) = (operations.size / 2, Layout.new(qubit_count))
   runner.run_stage(edit parts, operations, numbers[..middle], layout, false)

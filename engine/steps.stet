@@ -162,7 +162,7 @@ pub fn lane_qubits(layout: Layout) -> Qubits {
 
 // Narrows the steps from `start` on, to leave out the rows in which a qubit that isn't in use is 1.
 // Those hold only zeros.
-pub fn skip_zeros(edit steps: List<Step>, start: Size, in_use: Qubits, layout: Layout) {
+internal fn skip_zeros(edit steps: List<Step>, start: Size, in_use: Qubits, layout: Layout) {
   proved require every at in start..steps.size {
     steps[at].lane_trade() is none or steps[at].pattern.value == 0
   }

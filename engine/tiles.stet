@@ -87,7 +87,7 @@ pub type Tiling {
 // sections trade, the amplitudes of a tile, and those of a piece.
 pub data Masks { all: Size, top: Size, free: Size, tile: Size, piece: Size }
 
-pub fn Tiling.new(swaps: [Swap], size: Size, section_size: Size, least_bits: Size) -> Tiling {
+internal fn Tiling.new(swaps: [Swap], size: Size, section_size: Size, least_bits: Size) -> Tiling {
   proved require is_pass(swaps, size) and section_size.is_power_of_two() and section_size <= size
   claim result.swaps == swaps
     and result.section_size == section_size
@@ -145,7 +145,7 @@ fn choose_tile(swaps: [Swap], free: Size, least_bits: Size, size: ProofOnly<Size
 
 // Trades a tile of `near` with one of `far`, or with another of its own if `far` is empty.
 // `corner` is the index of the near tile's first amplitude.
-pub simd fn trade_tiles(
+internal simd fn trade_tiles(
   edit near: [F64],
   edit far: [F64],
   tiling: Tiling,

@@ -2,7 +2,7 @@
 import ../proofs/bit_facts { is_set, no_shared_bit }
 import ./layout { Layout, Swap, are_disjoint, swapped }
 
-part rules, proofs/swaps
+part rules, proofs/early, proofs/swaps
 
 // How many positions count as low. An operation can need two of them at once.
 pub type LowCount = Int where it >= 2
@@ -156,66 +156,39 @@ fn find_early(
   early
 }
 
-spec fn may_run_early(
-  early: [Size],
-  needs: [Need],
-  named: [Qubits],
-  has_run: [Bool],
-  end: Size,
-  low: Int,
-) -> Bool {
-  needs.size == named.size == has_run.size and every at in early {
-    at < needs.size
-      and not has_run[at]
-      and every qubit: Int { is_set(low, qubit) or not needs[at].has(qubit) }
-      and every passed in end..at {
-        has_run[passed]
-          or early.has(passed)
-          or (needs[at].avoids(named[passed]) and needs[passed].avoids(named[at]))
-      }
-  }
-}
-
 // Returns the numbers of the operations that each stage runs, in the order that it runs them.
 pub fn operations_by_stage(stages: [Stage]) -> List<List<Size>> {
   spec count = stages.last()?.end else 0
-  proved require covers(stages, count) and repeats_none(stages, count)
+  spec is_plan = covers(stages, count) and repeats_none(stages, count)
   claim result.size == stages.size
-  claim every at, numbers in result { are_run_by(numbers, stages, at) }
+  claim if is_plan {
+    every at, numbers in result { are_run_by(numbers, stages, at) }
+  }
 
   // Each operation runs exactly once.
-  claim every number in 0..count { times_listed(result, number) == 1 }
+  claim if is_plan {
+    every number in 0..count { times_listed(result, number) == 1 }
+  }
 
   var lists = List<List<Size>>(), has_run = List.filled(stages.last()?.end else 0, false)
   lists.reserve(stages.size)
   for at, stage in stages {
     invariant lists.size == at and has_run.size == count
-    invariant every done, numbers in lists { are_run_by(numbers, stages, done) }
-    invariant every number in 0..count {
-      is_done(stages[..at], number) == (has_run[number] or (at > 0 and number < stages[at - 1].end))
-    }
+    invariant if is_plan { have_been_listed(lists, has_run, stages) }
 
-    invariant every number in 0..count {
-      times_listed(lists, number) == Int(is_done(stages[..at], number))
-    }
-
-    var numbers = List<Size>()
-    numbers.reserve(stage.end - stage.start + stage.early.size)
-    for number in stage.start..stage.end {
-      invariant is_rising(numbers)
-      invariant every other in numbers { stage.start <= other < number and not has_run[other] }
-      invariant every other in stage.start..number { has_run[other] or numbers.has(other) }
-
-      if not has_run[number] { numbers.push(number) }
-    }
-
+    numbers = operations_of(stage, has_run)
     for number in stage.early { has_run[number] = true }
-    numbers.extend(stage.early)
-    prove are_run_by(numbers, stages, at)
-    prove every number in 0..count {
-      numbers.count(other => other == number) == Int(numbers.has(number))
-    } by {
-      rising_has_no_repeat(numbers, number)
+    proof if is_plan {
+      prove every number in 0..count {
+        is_done(stages[..at + 1], number) == (has_run[number] or number < stage.end)
+      }
+
+      prove are_run_by(numbers, stages, at)
+      prove every number in 0..count {
+        numbers.count(other => other == number) == Int(numbers.has(number))
+      } by {
+        rising_has_no_repeat(numbers, number)
+      }
     }
 
     lists.push(numbers)
@@ -224,11 +197,34 @@ pub fn operations_by_stage(stages: [Stage]) -> List<List<Size>> {
   lists
 }
 
-proof fn rising_has_no_repeat(numbers: [Size], number: Size) {
-  require is_rising(numbers)
-  claim numbers.count(other => other == number) == Int(numbers.has(number))
+fn operations_of(stage: Stage, has_run: [Bool]) -> List<Size> {
+  claim every number: Size {
+    result.has(number)
+      == (stage.early.has(number)
+        or (stage.start <= number < stage.end and has_run.get(number) == false))
+  }
 
-  if numbers.size > 0 { rising_has_no_repeat(numbers[..numbers.size - 1], number) }
+  claim if is_rising(stage.early) and every number in stage.early { stage.end <= number } {
+    is_rising(result)
+  }
+
+  var numbers = List<Size>()
+  numbers.reserve(stage.end - stage.start + stage.early.size)
+  for at in stage.start..stage.end {
+    invariant is_rising(numbers)
+    invariant every number in numbers {
+      stage.start <= number < at and has_run.get(number) == false
+    }
+
+    invariant every number in stage.start..at {
+      has_run.get(number) != false or numbers.has(number)
+    }
+
+    if not has_run[at] { numbers.push(at) }
+  }
+
+  numbers.extend(stage.early)
+  numbers
 }
 
 // No qubit is needed between `start` and its entry in `next_uses`.

@@ -111,11 +111,11 @@ pub spec fn moves_out_latest(
 }
 
 // For each qubit, the first operation that needs it and hasn't run, or else `needs.size`.
-pub spec fn next_uses_after(stages: [Stage], needs: [Need], qubit_count: Int) -> [Int] {
+pub spec fn next_uses_after(stages: [Stage], needs: [Need], qubit_count: Size) -> [Int] {
   range_list(0, qubit_count).map(qubit => first_waiting(stages, needs, qubit, 0))
 }
 
-pub spec fn first_waiting(stages: [Stage], needs: [Need], qubit: Int, from: Int) -> Int {
+pub spec fn first_waiting(stages: [Stage], needs: [Need], qubit: Size, from: Int) -> Int {
   require 0 <= from <= needs.size
   decreases needs.size - from
   claim from <= result <= needs.size

@@ -1,0 +1,25 @@
+#!/bin/sh
+# Checks that a program can add the package, and isn't left with any of its proofs to do.
+set -eu
+package=$PWD
+work=$(mktemp -d)
+trap 'rm -rf "$work"' EXIT
+stet new "$work/user" tool empty
+cd "$work/user"
+stet add "$package" lab/qubits
+rm -f src/main.tests
+cat > src/main.stet <<'END'
+import lab/qubits
+import lab/qubits/gates
+
+fn main() {
+  operations = [gates.x(2), gates.cx(2, 0)]
+  var state = qubits.State.zero(3)
+  _ = state.run(operations, low_count: 2)
+  Console.print("{state.amplitude(5).re} {qubits.plan(3, operations, 2).size}")
+}
+END
+
+test "$(stet run src/main.stet)" = "1 1"
+stet prove > "$work/report"
+if grep Proved "$work/report"; then exit 1; fi
