@@ -19,3 +19,17 @@ expect check_all([h(0), h(5), h(6)], 3) fails BadOperation { index: 1, mistake: 
 
 expect "{BadOperation { index: 4, mistake: :repeated_qubit(2) }}"
   == "operation 4 names qubit 2 twice"
+
+// A row's squared length is then off by about `error`.
+fn is_unitary_if_off_by(error: F64) -> Bool {
+  (zero, one) = (Complex { re: 0.0 }, Complex { re: 1.0 })
+  Gate.one(0, [[one, zero], [zero, one * (1.0 + error / 2.0)]]).is_nearly_unitary()
+}
+
+test is_unitary_if_off_by {
+  0.9e-6  => true
+  -0.9e-6 => true
+  1.1e-6  => false
+  -1.1e-6 => false
+  1e200   => false
+}

@@ -24,6 +24,10 @@ fn main() {
   for operations in usual_circuits(edit rng, 22, 1) { check_fresh(22, operations) }
   for operations in usual_circuits(edit rng, 14, 100) { check_fresh(14, operations) }
   for _ in 0..300 { check_batches(edit rng) }
+  check_long_circuits(edit rng)
+
+  // These blocks are larger than any default.
+  for low_count in [19, 20, 64] { check_full(edit rng, 20, samples.layers(20, 1), low_count) }
 }
 
 fn check_swaps(qubit_count: Size, swaps: [Swap]) {
@@ -75,6 +79,27 @@ fn check_fresh(qubit_count: qubits.QubitCount, operations: [Operation]) {
   expected = plain.simulate(state.amplitudes(), operations)
   _ = state.run(operations)
   check_close(state.amplitudes(), expected, operations.size)
+}
+
+fn check_full(
+  edit rng: Rng,
+  qubit_count: Size,
+  operations: [Operation],
+  low_count: qubits.LowCount,
+) {
+  start = samples.random_state(edit rng, qubit_count)
+  outcome = qubits.simulate(start, operations, low_count)
+  check_close(outcome.amplitudes, plain.simulate(start, operations), operations.size)
+}
+
+// These outlast the planner's window of 4,096, and put off more phases than a batch of 1,024 holds.
+fn check_long_circuits(edit rng: Rng) {
+  phases = List.filled_by(5000, at => gates.rzz(at % 6, 6 + at % 7, tau * rng.float()))
+  mixed = samples.named_gates(edit rng, 13, 10_000)
+  for low_count in [2, 7, 12] {
+    check_full(edit rng, 13, mixed, low_count)
+    check_full(edit rng, 13, mixed[..20] + phases + mixed[..20] + phases, low_count)
+  }
 }
 
 // Runs a few batches on a fresh state or a full one, with any number of low positions.

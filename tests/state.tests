@@ -61,6 +61,16 @@ test "gates that grow and shrink the state keep their order" {
   expect (state.amplitude(0).re - 1.0).abs() < 1e-14
 }
 
+// Each factor is for a whole block, and the product of the two would be out of range.
+test "two gates that scale the state aren't merged" {
+  (start, factor) = each((1e-300, 1e200), (1e300, 1e-200))
+  (zero, entry) = (Complex { re: 0.0 }, Complex { re: factor })
+  scale = gates.one_qubit(11, [[entry, zero], [zero, entry]])
+  var state = State.from_parts(List.filled(2 << 12, start))
+  _ = state.run([scale, scale], low_count: 2)
+  expect state.stored_parts().all(part => part == start * factor * factor)
+}
+
 test "a fresh state is followed from batch to batch, as its qubits come into use" (seed: u32) {
   set_time_limit(120s)
   var rng = random.new(seed), state = State.zero(11), model = state.amplitudes()
