@@ -24,7 +24,6 @@ pub fn subsets(mask: Size) -> List<Size> {
   var found = List<Size>(), subset: Size = 0
   for at in 0..1 << mask.count_ones() {
     invariant found.size == at and subset == nth_subset(at, mask)
-    invariant every done, earlier in found { earlier == nth_subset(done, mask) }
 
     found.push(subset)
     subset = next_subset(subset, mask)
@@ -53,7 +52,6 @@ pub inline fn take_lowest(edit mask: Size) -> Size {
   }
 
   proof if mask != 0 {
-    lowest_bit(mask)
     prove every bit: Int {
       is_set(mask & (mask - 1), bit) == (is_set(mask, bit) and bit != mask.trailing_zeros())
     } by {

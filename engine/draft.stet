@@ -189,12 +189,17 @@ pub fn Draft.add_steps(self, edit steps: List<Step>, layout: Layout) {
       after: if has_after { after } else { none },
     }
 
+    // Without this, the step below takes a long search.
+    prove every row in 0..8 { sweep.destinations[row] == sources[end_rows[row]] }
     proof no_shared_bit(selected, @in_registers)
     prove every position, qubit in layout.qubit_at {
       @changes(qubit) or not sweep.goes_across(position + 1)
     } by {
       if not @changes(qubit) {
         rows_keep_a_qubit(self, row_ones, selected, ends, end_rows, qubit)
+        prove every row in 0..8 {
+          is_set(sources[row], position + 1) == is_set(sweep.destinations[row], position + 1)
+        }
       }
     }
 
@@ -283,8 +288,6 @@ fn follow(effects: [Effect], factor: Complex, starts: [Qubits; 8]) -> ([Complex;
       }
       :flip(target, controls) => {
         for row in 0..8 {
-          invariant only_flips(effects, starts, ones)
-
           ones[row] ^= if (ones[row] & controls) == controls { target } else { 0 }
         }
       }

@@ -22,7 +22,6 @@ pub fn add_phase_steps(edit steps: List<Step>, take phases: List<Phase>, layout:
   claim adds_only_phases(steps, old steps)
 
   while phases.first() is some(lead) {
-    invariant adds_only_phases(steps, old steps)
     decreases phases.size
 
     // A pivot picks whole rows, so it can't be in a lane.

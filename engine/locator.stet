@@ -86,7 +86,6 @@ pub inline fn Locator.place_of(self, index: Size) -> Size {
   spec is_valid = index < 1 << order.size
   claim if is_valid { result == place_in(order, index) }
 
-  proof bits_are_below(index, order.size)
   if @tables.is_empty() {
     proof if is_valid { places_are_original(@layout, index) }
     return index
@@ -120,6 +119,5 @@ pub proof fn places_are_original(layout: Layout, index: Int) {
   require layout.is_original(), layout.qubit_count() < 56, 0 <= index < 1 << layout.qubit_count()
   claim place_in(layout.qubit_at, index) == index
 
-  bits_are_below(index, layout.qubit_count())
   same_bits(place_in(layout.qubit_at, index), index)
 }

@@ -41,7 +41,6 @@ pub proof fn partners_pair_up(index: Int, swaps: [Swap], size: Int) {
   } by {
     sources_pair_up(bit, swaps)
     bits_of_partner(partner_of(index, swaps), swaps, bit)
-    bits_of_partner(index, swaps, source_of(bit, swaps))
   }
 
   same_bits(partner_of(partner_of(index, swaps), swaps), index)
@@ -63,7 +62,6 @@ pub fn partner(index: Size, swaps: [Swap]) -> Size {
     differs = ((index >> pair.low) ^ (index >> pair.high)) & 1
     prove differs == Int(is_set(index, pair.low) != is_set(index, pair.high))
     swapped ^= (differs << pair.low) | (differs << pair.high)
-    proof unfold partner_of(index, swaps[..at + 1])
   }
 
   swapped

@@ -116,7 +116,6 @@ pub fn add_pieces(edit pieces: List<Piece>, operation: Operation, number: Size, 
     }
     :two(first, second, matrix) => {
       is_added = is_unitary and add_two(edit pieces, 1 << first, 1 << second, named, matrix)
-      proof count_of_a_union(1 << first, 1 << second)
       ((1 << first) | (1 << second), is_added)
     }
   }
@@ -126,7 +125,6 @@ pub fn add_pieces(edit pieces: List<Piece>, operation: Operation, number: Size, 
   // A gate that isn't unitary is said to read every qubit, so that it keeps its place.
   reads = (if is_unitary { named } else { all }) & ~targets
   prove targets.count_ones() <= 2
-  prove is_subset(targets, named)
   prove is_subset(reads, all)
   pieces.push(Piece { changes: targets, reads, kind: :whole(number) })
 }
@@ -190,7 +188,6 @@ fn add_two(
   proof count_of_a_union(first, controls)
   proof count_of_a_union(second, first | controls)
   prove flip(first, second).is_valid(named)
-  prove is_subset(first | controls, named)
   prove flip(second, first | controls).is_valid(named)
   pieces.extend([flip(first, second), flip(second, first | controls), flip(first, second)])
   true

@@ -118,12 +118,7 @@ internal fn Queue.new(take pieces: List<Piece>, qubit_count: Size) -> Queue {
   }
 
   has_run = List.filled(pieces.size, false)
-  for qubit in 0..qubit_count {
-    invariant every other, line in lines { lists_all(line.numbers, pieces, other) }
-    invariant every other in 0..qubit { lines[other].is_current(pieces, has_run, other) }
-
-    lines[qubit].start_at(0, pieces, qubit)
-  }
+  for qubit in 0..qubit_count { lines[qubit].start_at(0, pieces, qubit) }
 
   Queue { has_run, pieces, lines }
 }
@@ -133,13 +128,7 @@ fn Line.start_at(edit self, start: Size, pieces: [Piece], qubit: Size) {
   claim @start == start and @numbers == old @numbers and @knows_its_change(pieces, qubit)
 
   var at = start
-  while at < @numbers.size and ((pieces[@numbers[at]].changes >> qubit) & 1) == 0 {
-    invariant every passed in start..at {
-      pieces.get(@numbers[passed]) is some(piece) and not is_set(piece.changes, qubit)
-    }
-
-    at += 1
-  }
+  while at < @numbers.size and ((pieces[@numbers[at]].changes >> qubit) & 1) == 0 { at += 1 }
 
   (@start, @change_at) = (start, at)
   @change = @numbers.get(at) else pieces.size
@@ -152,7 +141,6 @@ pub fn Queue.next_change(self, qubit: Size) -> Size {
     @has_run[earlier] or not is_set(@pieces[earlier].changes, qubit)
   }
 
-  proof readers_come_first(self, qubit)
   @lines[qubit].change
 }
 
@@ -177,8 +165,6 @@ internal fn Queue.phases_in_the_way(self, number: Size) -> Qubits? {
     decreases rest
 
     qubit = take_lowest(edit rest)
-    proof readers_come_first(self, qubit)
-    prove @lines[qubit].change == number
     qubits |= try @free_readers(qubit)
   }
 
@@ -195,10 +181,6 @@ inline fn Queue.free_readers(self, qubit: Size) -> Qubits? {
 
   // The latest reader is the likeliest to be held up.
   for at in reverse line.start..line.change_at {
-    invariant every later in at..line.change_at {
-      @has_run[line.numbers[later]] or @is_free_phase(line.numbers[later])
-    }
-
     earlier = line.numbers[at]
     if @has_run[earlier] { continue }
     qubits |= (try @free_phase(earlier)).qubits()
@@ -216,9 +198,6 @@ inline fn Queue.sees_no_earlier_change(self, qubits: Qubits, number: Size) -> Bo
   var rest = qubits
   while rest != 0 {
     invariant every other: Int { is_set(qubits, other) or not is_set(rest, other) }
-    invariant every other: Int {
-      is_set(rest, other) or not is_set(qubits, other) or @is_unchanged_until(other, number)
-    }
 
     decreases rest
 
@@ -268,9 +247,6 @@ pub fn Queue.take_phases(edit self, qubits: Qubits, within: Qubits) {
   var rest = qubits
   while rest != 0 {
     invariant @has_only_lost_phases(old self)
-    invariant every phase: Phase {
-      @times_taken(phase) == (old self).times_taken(phase) + @taken.count_of(phase)
-    }
 
     invariant every other: Int {
       is_set(rest, other) or not is_set(qubits, other) or @has_cleared(old self, other, within)
@@ -290,7 +266,6 @@ inline fn Queue.take_phases_on(edit self, qubit: Size, within: Qubits) {
   proof readers_come_first(self, qubit)
   for at in @lines[qubit].start..@lines[qubit].change_at {
     invariant @has_only_lost_phases(old self) and @lines == old @lines
-    invariant @lists_what_it_took(old self)
     invariant every done in @lines[qubit].start..at {
       @has_taken(old self, @lines[qubit].numbers[done], within)
     }
@@ -329,11 +304,9 @@ internal fn Queue.take_change(edit self, number: Size) {
     readers_come_first(self, other)
   }
 
-  proof one_more_has_run(@pieces, @has_run, number, @pieces.size)
   @has_run[number] = true
   var rest: Qubits = @pieces[number].changes
   while rest != 0 {
-    invariant @lines.size == old @lines.size
     invariant every other: Int {
       is_set(@pieces[number].changes, other) or not is_set(rest, other)
     }

@@ -32,7 +32,6 @@ pub proof fn a_pass_undoes_itself(start: [F64], middle: [F64], end: [F64], swaps
 
   prove every at in 0..start.size { identical(end[at], start[at]) } by {
     partners_pair_up(at / 2, swaps, start.size / 2)
-    prove identical(amplitude_in(end, at / 2), amplitude_in(start, at / 2))
   }
 }
 

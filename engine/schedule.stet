@@ -27,6 +27,7 @@ pub data Schedule {
   steps: List<Step>,
   put_off: List<Phase>,
   in_use: Qubits,
+  // The phases that the steps were made from.
   phases_run: ProofOnly<List<Phase>>,
 }
 
@@ -84,6 +85,7 @@ internal fn schedule(
   proved require are_from(pieces, operations)
   claim terminates
 
+  // Every qubit that a piece changes ends up in use.
   claim every qubit: Int {
     if is_set(in_use, qubit) or any_changes(old pieces, qubit) { is_set(result.in_use, qubit) }
   }
@@ -109,10 +111,9 @@ internal fn schedule(
   }
 
   while scheduler.advance(operations) {
-    invariant identical(scheduler.queue.pieces, old pieces)
+    // No phase is left in a draft between two advances.
     invariant every phase: Phase { scheduler.in_hand(phase) == 0 }
     invariant scheduler.knows_the_way_home()
-    invariant every qubit: Int { is_set(scheduler.in_use, qubit) or not is_set(in_use, qubit) }
     decreases scheduler.queue.waiting_count()
   }
 
@@ -279,7 +280,6 @@ fn Scheduler.trade_lanes(edit self, first: Size, second: Size) {
   @layout.swap(Swap { low: 1, high: second })
   pattern = Pattern { mask: (2 << first) | (2 << second), value: 0 }
   @steps.push(Step { pattern, action: :trade_lanes(2 << first, 2 << second) })
-  prove lane_trades(@steps) == lane_trades(old @steps) + [@steps[@steps.size - 1].lane_trade()]
   prove (2 << first).trailing_zeros() == first + 1 and (2 << second).trailing_zeros() == second + 1
   skip_zeros(edit @steps, @steps.size - 1, @in_use, @layout)
 }

@@ -88,9 +88,7 @@ pub fn Runner.run_stage(
   block_positions = min(max(@low_count, @sizes.least_qubits), layout.qubit_count())
   var start: Size = 0
   while start < numbers.size {
-    invariant start <= numbers.size and @taken == old @taken + numbers[..start]
     invariant if is_last and 0 < start == numbers.size { @is_caught_up() }
-    invariant @has_put_in_use(old self, operations, numbers[..start])
     decreases numbers.size - start
 
     batch = numbers[start..].first_items(@sizes.batch)
@@ -124,12 +122,7 @@ fn Runner.gate_by_gate(
 
   var steps = List<Step>()
   steps.reserve(2 * batch.size)
-  for at, number in batch {
-    invariant @has_put_in_use(old self, operations, batch[..at])
-    invariant every position, qubit in layout.qubit_at {
-      @has_in_use(qubit) or not any_step_changes(steps, 0, position)
-    }
-
+  for number in batch {
     add_steps(edit steps, operations[number], layout)
     @in_use |= named_by(operations[number])
     @taken = proof_only(@taken + [number])
@@ -158,7 +151,6 @@ fn Runner.scheduled(
   pieces.reserve(batch.size + batch.size / 2)
   all = (1 << layout.qubit_count()) - 1
   for at, number in batch {
-    invariant are_from(pieces, operations)
     invariant every done in batch[..at] {
       done < operations.size and every qubit: Int {
         any_changes(pieces, qubit) or not operations[done].needs(qubit)
@@ -173,7 +165,6 @@ fn Runner.scheduled(
   }
 
   spec made = pieces[carried.size..]
-  prove identical(pieces, carried + made)
   Schedule { steps, put_off, in_use, phases_run } =
     schedule(pieces, operations, layout, block_positions, @in_use)
   (@put_off, @in_use) = (put_off, in_use)

@@ -185,7 +185,6 @@ internal fn skip_zeros(edit steps: List<Step>, start: Size, in_use: Qubits, layo
 
   for at in reverse start..steps.size {
     invariant lane_trades(steps) == lane_trades(old steps)
-    invariant at <= steps.size or at == start
     invariant every left in start..at { identical(steps[left], (old steps)[left]) }
 
     spec trades = steps.map(step => step.lane_trade())

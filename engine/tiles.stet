@@ -171,8 +171,6 @@ internal simd fn trade_tiles(
   lines_per_piece = tiling.lines.size.ceil_div(tiling.pieces.size)
   var fetched: Size = 0
   for at, offset in tiling.pieces {
-    invariant tiling.has_traded_pieces(start, tiling.sections_at(corner, near, far), corner, at)
-
     for line in tiling.lines[fetched..].first_items(lines_per_piece) {
       near.prefetch(next.here + line)
       if is_one_section {

@@ -81,11 +81,7 @@ pub fn Layout.swap(edit self, pair: Swap) {
 pub fn Layout.swap_all(edit self, swaps: [Swap]) {
   claim @qubit_at == swapped(old @qubit_at, swaps)
 
-  for at, pair in swaps {
-    invariant @qubit_at == swapped(old @qubit_at, swaps[..at])
-
-    @swap(pair)
-  }
+  for pair in swaps { @swap(pair) }
 }
 
 // Sends every qubit home, and returns the swaps that do so. Each of the two rounds uses a position
@@ -99,7 +95,6 @@ pub fn Layout.restore(edit self) -> [List<Swap>; 2] {
   for home in 0..@qubit_count() {
     // Earlier qubits are already home, so this one can only be further up.
     invariant every position in 0..home { @qubit_at[position] == position }
-    invariant @qubit_at == swapped(swapped(old @qubit_at, first), second)
 
     if @position_of[home] == home { continue }
     pair = Swap { low: home, high: @position_of[home] }

@@ -61,20 +61,20 @@ pub fn plan(
   var stages = List<Stage>(), start: Size = 0, has_run = List.filled(needs.size, false)
   var next_uses: List<Size> = List.filled(layout.qubit_count(), 0)
   while start < needs.size {
-    invariant needs.size == has_run.size == named.size and start <= needs.size
-    invariant next_uses.size == layout.qubit_count() and skips_no_use(next_uses, needs, start)
-
     // The operations that have been crossed off are exactly those that ran early.
     invariant every at in 0..needs.size { is_done(stages, at) == (at < start or has_run[at]) }
     invariant every at, need in needs {
       need == if has_run[at] { :nothing } else { (old needs)[at] }
     }
 
+    // The stages so far keep each of the promises.
     invariant layout.qubit_at == order_after(old layout.qubit_at, stages)
     invariant start == needs.size or not has_run[start]
     invariant covers(stages, start) and repeats_none(stages, named.size)
     invariant runs_on_low(stages, old layout.qubit_at, old needs, low_count)
     invariant passes_safely(stages, old needs, named)
+
+    // This one needs the crossing off above.
     invariant moves_out_latest(stages, old layout.qubit_at, old needs, low_count)
     decreases needs.size - start
 
@@ -106,11 +106,7 @@ fn low_qubits(layout: Layout, low_count: LowCount) -> Qubits {
   claim every position, qubit in layout.qubit_at { is_set(result, qubit) == (position < low_count) }
 
   var low: Qubits = 0
-  for at, qubit in layout.qubit_at.first_items(low_count) {
-    invariant every position, other in layout.qubit_at { is_set(low, other) == (position < at) }
-
-    low |= 1 << qubit
-  }
+  for qubit in layout.qubit_at.first_items(low_count) { low |= 1 << qubit }
 
   low
 }
@@ -131,8 +127,9 @@ fn find_early(
   var early = List<Size>(), free_to_need: Qubits = low, needed_first: Qubits = 0
   for at in end..min(needs.size, end + early_window) {
     invariant is_rising(early) and every number in early { end <= number < at }
-    invariant may_run_early(early, needs, named, has_run, end, low)
     invariant every qubit: Int { is_set(low, qubit) or not is_set(free_to_need, qubit) }
+
+    // The two sets account for every operation that has to wait.
     invariant every waiting in end..at {
       has_run[waiting] or early.has(waiting) or every qubit: Int {
         not (is_set(named[waiting], qubit) and is_set(free_to_need, qubit))
@@ -186,8 +183,6 @@ pub fn operations_by_stage(stages: [Stage]) -> List<List<Size>> {
       prove are_run_by(numbers, stages, at)
       prove every number in 0..count {
         numbers.count(other => other == number) == Int(numbers.has(number))
-      } by {
-        rising_has_no_repeat(numbers, number)
       }
     }
 
@@ -211,15 +206,6 @@ fn operations_of(stage: Stage, has_run: [Bool]) -> List<Size> {
   var numbers = List<Size>()
   numbers.reserve(stage.end - stage.start + stage.early.size)
   for at in stage.start..stage.end {
-    invariant is_rising(numbers)
-    invariant every number in numbers {
-      stage.start <= number < at and has_run.get(number) == false
-    }
-
-    invariant every number in stage.start..at {
-      has_run.get(number) != false or numbers.has(number)
-    }
-
     if not has_run[at] { numbers.push(at) }
   }
 
@@ -309,8 +295,6 @@ fn choose_swaps(edit layout: Layout, next_uses: [Size], low_count: LowCount) -> 
     decreases total_due(layout, next_uses, min(low_count, next_uses.size))
 
     prove every made in swaps { made.low != pair.low and made.high != pair.high }
-    prove layout.qubit_at[pair.low] == order[pair.low]
-      and layout.qubit_at[pair.high] == order[pair.high]
     spec before = layout
     layout.swap(pair)
     proof total_due_falls(before, layout, next_uses, pair.low, low_count)
@@ -341,12 +325,7 @@ fn pair_in_order(
 
   by_low = swaps.sorted_indexes((left, right) => left.low < right.low)
   for rank, first in by_low {
-    invariant are_traded(order, swaps, layout.qubit_at)
-    invariant latest_make_way(order, swaps, next_uses, low_count)
-    invariant soonest_are_low(layout, next_uses, low_count)
-
     for second in by_low[rank + 1..] {
-      invariant are_traded(order, swaps, layout.qubit_at)
       invariant latest_make_way(order, swaps, next_uses, low_count)
       invariant soonest_are_low(layout, next_uses, low_count)
 

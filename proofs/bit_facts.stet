@@ -45,10 +45,6 @@ pub proof fn no_shared_bit(left: Int, right: Int) {
   claim if (left & right) == 0 {
     every bit: Int { not (is_set(left, bit) and is_set(right, bit)) }
   }
-
-  prove every bit: Int {
-    is_set(left & right, bit) == (is_set(left, bit) and is_set(right, bit))
-  }
 }
 
 pub proof fn bits_of_xor(left: Int, right: Int, bit: Int) {
@@ -64,8 +60,6 @@ pub proof fn lowest_bit(mask: Int) {
 pub proof fn same_bits(left: Size, right: Size) {
   require every bit in 0..63 { is_set(left, bit) == is_set(right, bit) }
   claim left == right
-
-  if left != right { lowest_bit(left ^ right) }
 }
 
 pub proof fn one_more_bit(mask: Int, bit: Int) {
@@ -102,8 +96,6 @@ pub proof fn subset_by_bits(mask: Int, whole: Size) {
   require 0 <= mask <= Int.max_value()
   require every bit in 0..63 { is_set(whole, bit) or not is_set(mask, bit) }
   claim is_subset(mask, whole)
-
-  if (mask & ~whole) != 0 { lowest_bit(mask & ~whole) }
 }
 
 pub proof fn count_of_a_union(left: Size, right: Size) {

@@ -52,14 +52,11 @@ proof fn halves_cancel(base: Size, count: Size, swaps: [Swap], pair: Swap) {
 
   if count > 0 {
     halves_cancel(base, count - 1, swaps, pair)
-    adding_sets_a_bit(base, count - 1, pair.high, pair.high)
     prove every bit: Int {
       bit == pair.high or is_set(middle + count - 1, bit) == is_set(base + count - 1, bit)
     } by {
       adding_sets_a_bit(base, count - 1, pair.high, bit)
     }
-
-    prove vote(base + count - 1, swaps, pair) + vote(middle + count - 1, swaps, pair) == 0
   }
 }
 
@@ -116,7 +113,6 @@ proof fn own_partner(index: Int, swaps: [Swap]) {
     sources_of_a_pair(swaps, at)
     bits_of_partner(index, swaps, swaps[at].low)
   } else {
-    unfold partner_of(index, swaps)
     if swaps.size > 0 { own_partner(index, swaps[..swaps.size - 1]) }
   }
 }

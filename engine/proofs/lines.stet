@@ -79,8 +79,6 @@ proof fn phases_have_qubits(queue: Queue) {
     piece.changes != 0
       or (is_set(piece.reads, piece.reads.trailing_zeros())
         and is_set(queue.all_qubits(), piece.reads.trailing_zeros()))
-  } by {
-    if piece.changes == 0 { lowest_bit(piece.reads) }
   }
 }
 
@@ -89,10 +87,7 @@ pub proof fn first_change_is_offered(queue: Queue, end: Size) {
   require every number in 0..end { not queue.is_offered(number) }
   claim every number in 0..end { not queue.is_change(number) }
 
-  if end > 0 {
-    first_change_is_offered(queue, end - 1)
-    unfold queue.is_offered(end - 1)
-  }
+  if end > 0 { first_change_is_offered(queue, end - 1) }
 }
 
 // An offered piece is the next change of its lowest qubit.
@@ -106,7 +101,6 @@ pub proof fn offers_lead_their_lines(queue: Queue, number: Int) {
   }
 
   lowest_bit(queue.pieces[number].changes)
-  unfold queue.is_offered(number)
 }
 
 // How many of the pieces before `end` are this phase, and have run.

@@ -10,7 +10,6 @@ pub proof fn bits_of_partner(index: Int, swaps: [Swap], bit: Int) {
   decreases swaps.size
   claim is_set(partner_of(index, swaps), bit) == is_set(index, source_of(bit, swaps))
 
-  unfold partner_of(index, swaps)
   if swaps.last() is some(pair) {
     bits_of_partner(index, swaps[..swaps.size - 1], bit)
     bits_of_partner(index, swaps[..swaps.size - 1], pair.low)
@@ -29,15 +28,12 @@ proof fn sources_of_a_pair(swaps: [Swap], at: Int) {
 proof fn sources_pair_up(position: Int, swaps: [Swap]) {
   require are_disjoint(swaps)
   claim source_of(source_of(position, swaps), swaps) == position
-
-  if swaps.find_where(pair => pair.has(position)) is some(at) { sources_of_a_pair(swaps, at) }
 }
 
 proof fn partner_is_within(index: Int, swaps: [Swap], size: Int) {
   require is_pass(swaps, size), 0 <= index < size
   claim partner_of(index, swaps) < size
 
-  bits_are_below(index, size.trailing_zeros())
   prove every bit in size.trailing_zeros()..63 { not is_set(partner_of(index, swaps), bit) } by {
     bits_of_partner(index, swaps, bit)
   }
@@ -49,8 +45,6 @@ proof fn all_bits_of_partner(index: Int, swaps: [Swap]) {
   require 0 <= index < index_limit, are_in_range(swaps)
   claim every bit in 0..63 {
     is_set(partner_of(index, swaps), bit) == is_set(index, source_of(bit, swaps))
-  } by {
-    bits_of_partner(index, swaps, bit)
   }
 }
 
@@ -78,7 +72,6 @@ pub proof fn partner_of_a_power(position: Size, swaps: [Swap]) {
   require position < 56, are_in_range(swaps)
   claim partner_of(1 << position, swaps).is_power_of_two()
 
-  unfold partner_of(1 << position, swaps)
   if swaps.last() is some(pair) {
     partner_of_a_power(position, swaps[..swaps.size - 1])
     before = partner_of(1 << position, swaps[..swaps.size - 1])
@@ -91,7 +84,6 @@ proof fn one_bit_moves(position: Size, low: Size, high: Size) {
   claim is_set(1 << position, low) == is_set(1 << position, high)
     or ((1 << position) ^ ((1 << low) | (1 << high))).is_power_of_two()
 
-  prove ((1 << low) ^ ((1 << low) | (1 << high))) == 1 << high by bits
   prove ((1 << high) ^ ((1 << low) | (1 << high))) == 1 << low by bits
 }
 
@@ -100,5 +92,4 @@ pub proof fn last_index_stays(swaps: [Swap], size: Int) {
   claim partner_of(size - 1, swaps) == size - 1 and partner_of(0, swaps) == 0
 
   own_partner((1 << size.trailing_zeros()) - 1, swaps)
-  own_partner(0, swaps)
 }

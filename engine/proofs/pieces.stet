@@ -37,9 +37,6 @@ spec fn exchanges(index: Size, other: Size, low: Size, high: Size) -> Bool {
 proof fn one_bit_or_none(index: Size, power: Size) {
   require power.is_power_of_two()
   claim (index & power) == 0 or (index & power) == power
-
-  position = power.trailing_zeros()
-  prove (index & (1 << position)) == 0 or (index & (1 << position)) == 1 << position by bits
 }
 
 proof fn partner_exchanges(index: Size, low: Size, swaps: [Swap], size: Int) {
@@ -79,7 +76,6 @@ proof fn rows_of_a_piece(
       or 0 <= offset - second < width
       or 0 <= offset - first - second < width)
 
-  prove (first & (first - 1)) == 0 and (second & (second - 1)) == 0
   prove (first & second) == 0 and ((first | second) & (width - 1)) == 0 by bits
   prove not (0 <= offset < width) or (index & ~mask) == corner by bits
   prove not (0 <= offset - first < width) or (index & ~mask) == corner by bits
@@ -143,7 +139,6 @@ proof fn sources_are_partners(tiling: Tiling, corner: Size, index: Size) {
 
   masks_are_nested(tiling)
   if mask >= 1 { partner_exchanges(index, 1, swaps, tiling.masks.all + 1) }
-  if mask >= 2 { partner_exchanges(index, 2, swaps, tiling.masks.all + 1) }
   partners_combine(index, mask, swaps)
   shapes_exchange_bits(
     tiling.piece,
@@ -171,8 +166,6 @@ pub proof fn section_of(index: Size, start: Size, section_size: Size, size: Size
   claim ((index & (size - section_size)) == start) == (start <= index < start + section_size)
   claim (index & (size - section_size)) == index & ~(section_size - 1)
   claim (index & (size - section_size)) == index - (index & (section_size - 1))
-
-  prove (size & (size - 1)) == 0 and (section_size & (section_size - 1)) == 0
 }
 
 proof fn piece_goes_to_partners(
@@ -206,7 +199,6 @@ proof fn piece_goes_to_partners(
   )
 
   (other, far_corner, size) = (partner_of(index, swaps), partner_of(corner, swaps), masks.all + 1)
-  masks_are_nested(tiling)
   partners_pair_up(corner, swaps, size)
   partners_pair_up(index, swaps, size)
   partners_combine(corner, masks.piece, swaps)
@@ -215,7 +207,6 @@ proof fn piece_goes_to_partners(
   last_index_stays(swaps, size)
   sources_are_partners(tiling, corner, index)
   sources_are_partners(tiling, far_corner, index)
-  prove ((other & ~masks.piece) == corner) == ((index & ~masks.piece) == far_corner)
   piece_is_in_section(tiling, corner, index)
   piece_is_in_section(tiling, corner, other)
   piece_is_in_section(tiling, far_corner, index)
@@ -276,8 +267,4 @@ proof fn read_after_trade(
     after.amplitude(index),
     before.amplitude(if is_near or is_far { other } else { index }),
   )
-
-  unfold after.amplitude(index)
-  unfold before.amplitude(index)
-  unfold before.amplitude(other)
 }

@@ -113,7 +113,6 @@ proof fn first_is_a_corner(sections: Sections, tiling: Tiling) {
     masks.all,
   )
   union_is_within(sections.near_start, other, other, masks.all + 1)
-  partners_pair_up(first, tiling.swaps, masks.all + 1)
   section_by_low_bits(tiling, first)
   section_by_low_bits(tiling, partner_of(first, tiling.swaps))
 }
@@ -143,8 +142,6 @@ proof fn fixed_bits(index: Size, top: Size, other: Size, size: Size) {
 
   spec fixed = index & ~((size - 1) & ~(top | other))
   claim fixed == (index & top) | (index & other) and (fixed & top) == index & top
-
-  prove (size & (size - 1)) == 0
 }
 
 proof fn corner_is_held(sections: Sections, tiling: Tiling, offset: Size) {
@@ -161,7 +158,6 @@ proof fn corner_is_held(sections: Sections, tiling: Tiling, offset: Size) {
   claim (here & inside) == here - sections.near_start
     and (there & inside) == there - sections.far_start
 
-  masks_are_nested(tiling)
   first_is_a_corner(sections, tiling)
   union_is_within(first, offset, tiling.corner_mask, masks.all + 1)
   corner_plus_offset(first, offset, masks.free, masks.tile, 0, here)
@@ -186,7 +182,6 @@ proof fn one_tile_moves_it(sections: Sections, tiling: Tiling, offset: Size, ind
   partners_split(index, masks.tile, tiling.swaps, masks.all + 1)
   corner_plus_offset(first, offset, masks.free, masks.tile, 0, index)
   corner_plus_offset(first, offset, masks.free, masks.tile, 0, partner_of(index, tiling.swaps))
-  unfold tile_for(sections, tiling, index)
 }
 
 // `after` is `before` with the waiting tiles traded, if there are any.
@@ -278,13 +273,10 @@ proof fn tiles_cover_what_crosses(sections: Sections, tiling: Tiling, index: Siz
   claim (tile_for(sections, tiling, index) is not none) == crosses(sections, tiling, index)
 
   (other, masks) = (partner_of(index, tiling.swaps), tiling.masks)
-  masks_are_nested(tiling)
   partners_pair_up(index, tiling.swaps, masks.all + 1)
-  held_by_fixed_bits(sections, tiling, index)
   held_by_fixed_bits(sections, tiling, other)
   corner_is_in_section(tiling, index, other & masks.top)
   corner_is_in_section(tiling, other, index & masks.top)
-  unfold tile_for(sections, tiling, index)
 }
 
 proof fn corner_is_in_section(tiling: Tiling, index: Size, later: Size) {
@@ -295,7 +287,6 @@ proof fn corner_is_in_section(tiling: Tiling, index: Size, later: Size) {
   claim start <= corner and (later <= start or corner < later)
 
   masks_are_nested(tiling)
-  prove corner <= index
   prove (corner & tiling.masks.top) == start
   section_of(corner, start, tiling.section_size, tiling.masks.all + 1)
   section_of(later, start, tiling.section_size, tiling.masks.all + 1)

@@ -28,7 +28,6 @@ pub proof fn visits_one_more(subset: Size, at: Int, mask: Size) {
   claim is_visited(subset, at + 1, mask) == (subset <= nth_subset(at, mask))
 
   ends_with_the_mask(at, mask)
-  unfold nth_subset(at + 1, mask)
   none_is_between(subset, nth_subset(at, mask), mask)
 }
 
@@ -48,12 +47,9 @@ proof fn lowest_bit_alternates(at: Int, mask: Size) {
   if at > 0 {
     lowest_bit_alternates(at - 1, mask)
     two_steps(nth_subset(at - 1, rest), mask)
-    unfold nth_subset(at, rest)
-    unfold nth_subset(2 * at, mask)
   }
 
   two_steps(nth_subset(at, rest), mask)
-  unfold nth_subset(2 * at + 1, mask)
 }
 
 proof fn two_steps(subset: Size, mask: Size) {
@@ -70,12 +66,9 @@ proof fn ends_with_the_mask(at: Int, mask: Size) {
   decreases mask
   claim (nth_subset(at, mask) == mask) == (at == subset_count(mask) - 1)
 
-  unfold subset_count(mask)
   if mask > 0 {
     rest = mask & (mask - 1)
-    unfold subset_count(rest)
     prove rest.count_ones() == mask.count_ones() - 1
-    prove subset_count(mask) == 2 * subset_count(rest)
     ends_with_the_mask(at / 2, rest)
     lowest_bit_alternates(at / 2, mask)
     half = nth_subset(at / 2, rest)

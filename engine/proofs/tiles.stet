@@ -109,8 +109,6 @@ pub proof fn corner_plus_offset(
 pub proof fn union_is_within(left: Size, right: Size, mask: Size, size: Size) {
   require size.is_power_of_two(), left < size, mask < size, (right & ~mask) == 0
   claim right < size and (left | right) < size
-
-  prove (size & (size - 1)) == 0
 }
 
 proof fn piece_in_tile(tiling: Tiling, corner: Size, offset: Size) {
@@ -160,8 +158,6 @@ proof fn one_piece_moves_it(tiling: Tiling, corner: Size, offset: Size, index: S
   partners_split(index, masks.offsets(), swaps, size)
   corner_plus_offset(corner, offset, masks.tile, masks.piece, 0, index)
   corner_plus_offset(corner, offset, masks.tile, masks.piece, 0, other)
-  unfold tiling.piece_for(corner, index)
-  unfold tiling.piece_for(corner, other)
 }
 
 proof fn one_more_piece(
@@ -200,8 +196,6 @@ proof fn one_more_piece(
 
   offset = nth_subset(at, tiling.masks.offsets())
   piece_in_tile(tiling, corner, offset)
-  prove is_skipped
-    == (corner == partner_of(corner, tiling.swaps) and offset > partner_of(offset, tiling.swaps))
   prove every index in 0..=tiling.masks.all {
     after.has_moved(start, index, tiling.swaps, tiling.is_piece_done(corner, index, at + 1))
   } by {
@@ -213,8 +207,5 @@ proof fn one_more_piece(
     if not is_skipped {
       piece_goes_to_partners(before, after, tiling, corner | offset, index)
     }
-
-    other = partner_of(index, tiling.swaps)
-    prove before.has_moved(start, other, tiling.swaps, tiling.is_piece_done(corner, other, at))
   }
 }

@@ -33,10 +33,3 @@ spec fn have_been_listed(lists: [List<Size>], has_run: [Bool], stages: [Stage]) 
       times_listed(lists, number) == Int(is_done(done, number))
     }
 }
-
-proof fn rising_has_no_repeat(numbers: [Size], number: Size) {
-  require is_rising(numbers)
-  claim numbers.count(other => other == number) == Int(numbers.has(number))
-
-  if numbers.size > 0 { rising_has_no_repeat(numbers[..numbers.size - 1], number) }
-}
