@@ -96,9 +96,10 @@ fn check_full(
 fn check_long_circuits(edit rng: Rng) {
   phases = List.filled_by(5000, at => gates.rzz(at % 6, 6 + at % 7, tau * rng.float()))
   mixed = samples.named_gates(edit rng, 13, 10_000)
+  mostly_phases = (mixed[..20] + phases).repeat(2)
   for low_count in [2, 7, 12] {
     check_full(edit rng, 13, mixed, low_count)
-    check_full(edit rng, 13, mixed[..20] + phases + mixed[..20] + phases, low_count)
+    check_full(edit rng, 13, mostly_phases, low_count)
   }
 }
 
