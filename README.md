@@ -61,19 +61,35 @@ Running the spin chain a step at a time, and summing every `amplitude(index)` af
 To compare with the plain simulator, run `stet build bench/main.stet -o tmp/bench && tmp/bench 26`. A second argument sets `low_count`, so `26 26` turns reordering off.
 
 ## What's proved, and what's tested
-**Proved, about planning and bookkeeping:**
-- The qubit that the planner moves out is always the low one that's needed latest, and it makes way for one that's needed sooner. That goes by its list of what's still needed, and crossing off the operations that ran early is only tested.
-- In the planner's layout for a stage, no operation in the stage's range still needs a high qubit, and no high qubit is needed before a low one.
-- Planning always ends, and puts each operation in exactly one stage's range, in order.
-- The record of positions gives each qubit a position of its own, and shows the original order after `run` or `restore`.
-- If an operation is refused, the state is left as it was.
+The proofs hold for any number of qubits and any circuit. They're about calls that return, so they don't rule out a panic, except where it says so. In short, planning and reordering are proved, and the arithmetic of gates is only tested.
 
-**Only tested,** which includes all of the code that touches amplitudes:
-- Reordering changes no bit of any number, undoing it restores the list exactly, and the counts are right. That's tried for every set of swaps on up to 7 qubits, and for samples on up to 20, on real threads. Signed zeros, infinities, subnormals and NaN are included, though Stet can't look at a NaN's payload.
-- Final states are within the tolerance of reference/plain.stet on up to 22 qubits, from fresh states and full ones, and of the exact Fourier transform on 24.
-- Each operation runs exactly once. One that runs early needs only low qubits, and passes only operations that it commutes with.
-- The swaps that a plan lists lead to the planner's layout, and the amplitudes are stored and read where the record says.
-- Which qubits a gate needs, which operations are refused, and that no stage's range could be longer.
-- Packing a stage's gates into sweeps comes to an end.
+**Proved, about reordering** (qubits.stet, engine/reorder.stet):
+- A pass pairs each index with exactly one partner, and gives it that partner's numbers with no bit changed. That covers the tiles, the vector code and the split among threads. A proof counts all NaNs as one value, as Stet can't look at a payload.
+- Making a pass again gives the list back exactly. `restore` puts every amplitude at its own index, unchanged, in at most two passes.
+- The record of positions gives each qubit a position of its own, and shows the original order after `run` or `restore`. Each pass leaves every amplitude where the record then says, and `amplitude` and `amplitudes` read it there.
+- A pass's count is the number of amplitudes that change places. The counts from `apply`, `restore` and `run` add up the passes that they make.
 
-**Checked on every call:** that no position is in two swaps of one pass, and the engine's indexes.
+**Proved, about the plans** that `plan` returns and `apply` follows (planning/rules.stet):
+- Each listed swap moves out the low qubit that's needed latest, by exactly the operations that haven't run, and brings in one that's needed sooner. A stage's swaps share no position, and lead to the planner's layout.
+- `apply` hands each operation to the engine exactly once, and the qubits that it needs are low by then. Those are its targets, unless its matrix is diagonal.
+- If one operation runs ahead of another, neither needs a qubit that the other names. That two such operations commute is ordinary algebra, which isn't proved here.
+- Planning always ends.
+- A batch is refused just when an operation names a missing qubit, names one twice or has an entry that isn't finite. The state is then left as it was.
+
+**Proved, about scheduling a stage's gates** (engine/stages.stet, schedule.stet, queue.stet). These stop at the *steps* that are given to the vector code:
+- Scheduling ends, and never reaches its panic for having no piece to run. It takes every piece from its queue, and none ahead of an earlier one that it conflicts with.
+- Each phase, however long it's put off, goes exactly once to the code that makes steps of it. None is left when `apply` returns.
+- The steps that take qubits out of a vector's lanes are all undone by the end of each schedule.
+- Zeros are skipped only for qubits that aren't marked as in use. A qubit is marked before any step changes it, and stays so. A state from a list has all of them marked.
+
+**Only tested:**
+- Final states are within the tolerance of reference/plain.stet on up to 22 qubits, from fresh states and full ones, and of the exact Fourier transform on 24. Only tests check that pieces add up to their gate, that a step's factors are right, and that each step is run and does what it says. So it's only tested that the amplitudes that are skipped really are 0.
+- No bit of a result depends on the number of cores. That's tried on 1, 2, 3, 4 and 7 (test/cores.sh).
+- An operation does run early up to the edge of the window of 4,096, and no stage's range could be longer.
+- Gates that aren't unitary keep their order.
+- Which operation and mistake a refusal names, and which lengths are refused.
+- A pass comes to an end.
+
+**Checked on every call,** with a panic if the package has a bug: that no position is in two swaps of one pass, which isn't proved of `restore`'s; that a pass cuts the state into whole sections; that a sweep's qubits fit its registers, and a phase fits some fan; and the engine's indexes and shifts.
+
+Lemmas are in the proofs/ folders. To read a module without its claims, run `stet doc FILE --code`.
