@@ -72,7 +72,7 @@ The proofs hold for any number of qubits and any circuit. They're about calls th
 **Proved, about the plans** that `plan` returns and `apply` follows (planning/rules.stet):
 - Each listed swap moves out the low qubit that's needed latest, by exactly the operations that haven't run, and brings in one that's needed sooner. A stage's swaps share no position, and lead to the planner's layout.
 - `apply` hands each operation to the engine exactly once, and the qubits that it needs are low by then. Those are its targets, unless its matrix is diagonal.
-- If one operation runs ahead of another, neither needs a qubit that the other names. That two such operations commute is ordinary algebra, which isn't proved here.
+- If a plan puts one operation ahead of another, neither needs a qubit that the other names. That two such operations commute is ordinary algebra, which isn't proved here.
 - Planning always ends.
 - A batch is refused just when an operation names a missing qubit, names one twice or has an entry that isn't finite. The state is then left as it was.
 
@@ -80,10 +80,10 @@ The proofs hold for any number of qubits and any circuit. They're about calls th
 - Scheduling ends, and never reaches its panic for having no piece to run. It takes every piece from its queue, and none ahead of an earlier one that it conflicts with.
 - Each phase, however long it's put off, goes exactly once to the code that makes steps of it. None is left when `apply` returns.
 - The steps that take qubits out of a vector's lanes are all undone by the end of each schedule.
-- Zeros are skipped only for qubits that aren't marked as in use. A qubit is marked before any step changes it, and stays so. A state from a list has all of them marked.
+- A qubit is marked as in use, which stops its zeros from being skipped, before any step changes it. It then stays marked. A state from a list has all of them marked.
 
 **Only tested:**
-- Final states are within the tolerance of reference/plain.stet on up to 22 qubits, from fresh states and full ones, and of the exact Fourier transform on 24. Only tests check that pieces add up to their gate, that a step's factors are right, and that each step is run and does what it says. So it's only tested that the amplitudes that are skipped really are 0.
+- Final states are within the tolerance of reference/plain.stet on up to 22 qubits, from fresh states and full ones, and of the exact Fourier transform on 24. Only tests check that pieces add up to their gate, that steps add up to their pieces, and that each step is run and does what it says. The same goes for skipping by the marks, and for the skipped amplitudes really being 0.
 - No bit of a result depends on the number of cores. That's tried on 1, 2, 3, 4 and 7 (test/cores.sh).
 - An operation does run early up to the edge of the window of 4,096, and no stage's range could be longer.
 - Gates that aren't unitary keep their order.

@@ -208,6 +208,10 @@ pub fn State.of(amplitudes: [Complex]) -> State fails BadLength {
       }
   }
 
+  claim if succeeds {
+    every qubit in 0..result.qubit_count() { is_set(result.in_use, qubit) }
+  }
+
   if not amplitudes.size.is_power_of_two() { fail BadLength { length: amplitudes.size } }
   State.from_parts(fill(2 * amplitudes.size, at => {
     if at % 2 == 0 { amplitudes[at / 2].re } else { amplitudes[at / 2].im }

@@ -121,6 +121,9 @@ internal fn schedule(
   all = scheduler.all_qubits()
   scheduler.queue.take_phases(all, all)
   put_off = scheduler.queue.taken
+
+  // No piece is left in the queue.
+  prove not scheduler.queue.has_run.has(false)
   Schedule {
     steps: take scheduler.steps,
     put_off,
