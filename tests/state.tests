@@ -161,3 +161,26 @@ test "a plan needs no memory for the state" {
 }
 
 expect [0, 19, 20, 22, 55].map(count => qubits.low_count_for(count)) == [15, 15, 16, 18, 18]
+
+// The first angle is 2π × 0.7 × 2^52, as in estimating the last bit of a phase. The cosines and
+// sines are from C's library.
+test "a huge angle turns a qubit as any other does" {
+  (angle, cos, sin) = each(
+    (1.980786570567963e16, 0.8849114732335129, 0.4657592559892865),
+    (1e22, 0.523214785395139, -0.8522008497671888),
+    (-1e300, -0.5753861119575491, 0.8178819121159085),
+  )
+
+  (zero, stay) = (Complex { re: 0.0 }, Complex { re: cos })
+  (operation, expected) = each(
+    (gates.phase(0, angle), [zero, Complex { re: cos, im: sin }]),
+    (gates.rx(0, 2.0 * angle), [Complex { re: 0.0, im: -sin }, stay]),
+    (gates.ry(0, 2.0 * angle), [Complex { re: -sin }, stay]),
+    (gates.rz(0, 2.0 * angle), [zero, Complex { re: cos, im: sin }]),
+    (gates.rzz(0, 1, 2.0 * angle), [zero, Complex { re: cos, im: sin }]),
+  )
+
+  var state = State.zero(2)
+  _ = state.run([gates.x(0), operation])
+  expect plain.distance(state.amplitudes()[..2], expected) < 1e-15
+}
