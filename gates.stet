@@ -33,13 +33,15 @@ pub fn phase(target: Int, angle: F64) -> Operation {
 
 // exp(-i * angle / 2 * X)
 pub fn rx(target: Int, angle: F64) -> Operation {
-  (stay, flip) = (one * (angle / 2.0).cos(), -i * (angle / 2.0).sin())
+  half = Complex.at_angle(angle / 2.0)
+  (stay, flip) = (one * half.re, -i * half.im)
   one_qubit(target, [[stay, flip], [flip, stay]])
 }
 
 // exp(-i * angle / 2 * Y)
 pub fn ry(target: Int, angle: F64) -> Operation {
-  (stay, flip) = (one * (angle / 2.0).cos(), one * (angle / 2.0).sin())
+  half = Complex.at_angle(angle / 2.0)
+  (stay, flip) = (one * half.re, one * half.im)
   one_qubit(target, [[stay, -flip], [flip, stay]])
 }
 

@@ -5,8 +5,10 @@ pub Complex is vector
 pub const zero = Complex { re: 0.0 }
 pub const one = Complex { re: 1.0 }
 
-// Returns e^(i * angle).
-pub fn Complex.at_angle(angle: F64) -> Complex { Complex { re: angle.cos(), im: angle.sin() } }
+// Returns e^(i * angle), for any finite angle. The plain `cos` and `sin` give NaN beyond 2^53.
+pub fn Complex.at_angle(angle: F64) -> Complex {
+  Complex { re: angle.cos_full_range(), im: angle.sin_full_range() }
+}
 
 pub fn Complex.times(self, other: Complex) -> Complex {
   Complex { re: @re * other.re - @im * other.im, im: @re * other.im + @im * other.re }

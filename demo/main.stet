@@ -9,7 +9,8 @@ const step_count = 8
 // Lets two neighbors exchange their spins for a while: exp(-i * angle / 2 * (XX + YY)).
 fn hop(left: Int, angle: F64) -> Operation {
   (zero, one) = (Complex { re: 0.0 }, Complex { re: 1.0 })
-  (stay, move) = (Complex { re: angle.cos() }, Complex { re: 0.0, im: -angle.sin() })
+  turn = Complex.at_angle(angle)
+  (stay, move) = (Complex { re: turn.re }, Complex { re: 0.0, im: -turn.im })
   gates.two_qubit(left, left + 1, [
     [one, zero, zero, zero],
     [zero, stay, move, zero],
