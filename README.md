@@ -66,7 +66,8 @@ The proofs hold for any number of qubits and any circuit. They're about calls th
 **Proved, about reordering** (qubits.stet, engine/reorder.stet):
 - A pass pairs each index with exactly one partner, and gives it that partner's numbers with no bit changed. That covers the tiles, the vector code and the split among threads. A proof counts all NaNs as one value, as Stet can't look at a payload.
 - Making a pass again gives the list back exactly. `restore` puts every amplitude at its own index, unchanged, in at most two passes.
-- The record of positions gives each qubit a position of its own, and shows the original order after `run` or `restore`. Each pass leaves every amplitude where the record then says, and `amplitude` and `amplitudes` read it there.
+- The record of positions gives each qubit a position of its own, and shows the original order after `run` or `restore`. Each pass leaves every amplitude where the record then says, and `amplitude` and `amplitudes` read it there. `position_of` gives the record's answer.
+- `State.of` and `State.from_parts` accept just the lists of 2^n amplitudes, and keep every bit of them.
 - A pass's count is the number of amplitudes that change places. The counts from `apply`, `restore` and `run` add up the passes that they make.
 
 **Proved, about the plans** that `plan` returns and `apply` follows (planning/rules.stet):
@@ -87,7 +88,7 @@ The proofs hold for any number of qubits and any circuit. They're about calls th
 - No bit of a result depends on the number of cores. That's tried on 1, 2, 3, 4 and 7 (test/cores.sh).
 - An operation does run early up to the edge of the window of 4,096, and no stage's range could be longer.
 - Gates that aren't unitary keep their order.
-- Which operation and mistake a refusal names, and which lengths are refused.
+- Which operation and mistake a refusal names.
 - A pass comes to an end.
 
 **Checked on every call,** with a panic if the package has a bug: that no position is in two swaps of one pass, which isn't proved of `restore`'s; that a pass cuts the state into whole sections; that a sweep's qubits fit its registers, and a phase fits some fan; and the engine's indexes and shifts.

@@ -166,6 +166,10 @@ pub type State {
   claim @order.qubit_count() < 56 and @parts.size == 2 << @order.qubit_count()
   // The locator is never out of date.
   claim @locator.layout.qubit_at == @order.qubit_at
+  // No qubit goes out of use.
+  claim every pub method {
+    every qubit: Int { is_set(@in_use, qubit) or not is_set(old @in_use, qubit) }
+  }
 
 // The two parts that are stored where the record of positions says that this amplitude is.
 pub spec fn State.recorded(self, index: Int) -> (F64?, F64?) {
@@ -181,6 +185,8 @@ fn State.in_order(take parts: List<F64>, qubit_count: Size, in_use: Qubits) -> S
 
 // The state in which every qubit is 0.
 pub fn State.zero(qubit_count: QubitCount) -> State {
+  claim result.qubit_count() == qubit_count and result.order.is_original()
+
   // So no qubit is in use yet.
   claim every at, part in result.parts {
     part == if at == 0 { 1.0 } else { 0.0 }
@@ -200,6 +206,7 @@ pub fn State.zero(qubit_count: QubitCount) -> State {
 }
 
 pub fn State.of(amplitudes: [Complex]) -> State fails BadLength {
+  claim succeeds == amplitudes.size.is_power_of_two()
   claim if succeeds {
     result.order.is_original()
       and result.parts.size == 2 * amplitudes.size
@@ -220,6 +227,7 @@ pub fn State.of(amplitudes: [Complex]) -> State fails BadLength {
 
 // Takes each amplitude's real part followed by its imaginary part, with no copy.
 pub fn State.from_parts(take parts: List<F64>) -> State fails BadLength {
+  claim succeeds == (old parts.size >= 2 and (old parts).size.is_power_of_two())
   claim if succeeds {
     identical(result.parts, old parts) and result.order.is_original()
   }
@@ -238,6 +246,7 @@ pub fn State.qubit_count(self) -> Size { @order.qubit_count() }
 // Which bit of a stored amplitude's index this qubit is now.
 pub fn State.position_of(self, qubit: Int) -> Size {
   require 0 <= qubit < @qubit_count()
+  claim result < @qubit_count() and @order.qubit_at[result] == qubit
 
   @order.position_of[qubit]
 }
@@ -295,8 +304,7 @@ pub fn State.apply(edit self, operations: [Operation], low_count: LowCount? = no
   claim if succeeds { adds_up_the_passes(result) }
   claim never uses swap_positions except [move_qubits]
 
-  // No qubit goes out of use, and each that an operation can change comes into use.
-  claim every qubit: Int { is_set(@in_use, qubit) or not is_set(old @in_use, qubit) }
+  // Each qubit that an operation can change comes into use.
   claim if succeeds {
     every one in operations {
       every qubit: Int { is_set(@in_use, qubit) or not one.needs(qubit) }
