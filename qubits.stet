@@ -290,6 +290,10 @@ pub fn State.run(edit self, operations: [Operation], low_count: LowCount? = none
   claim succeeds == every one in operations { one.is_valid((old self).qubit_count()) }
   claim if fails { identical(self, old self) } else { @order.is_original() }
   claim if succeeds { adds_up_the_passes(result) }
+  claim State.apply.calls.size == 1
+  claim before State.apply(_, given, given_low) {
+    identical(given, operations) and given_low == low_count
+  }
 
   applied = @apply(operations, low_count)
   applied.plus(@restore())
@@ -303,6 +307,10 @@ pub fn State.apply(edit self, operations: [Operation], low_count: LowCount? = no
   claim if fails { identical(self, old self) }
   claim if succeeds { adds_up_the_passes(result) }
   claim never uses swap_positions except [move_qubits]
+
+  // The engine has run each operation exactly once, and no phase is still put off.
+  claim before Runner.run_stage(_, _, given, _, _, _) { identical(given, operations) }
+  claim if succeeds { operations.is_empty() or has_run_all(operations.size) }
 
   // Each qubit that an operation can change comes into use.
   claim if succeeds {
@@ -333,6 +341,8 @@ pub fn State.apply(edit self, operations: [Operation], low_count: LowCount? = no
     }
 
     invariant at < lists.size or runner.is_caught_up()
+    invariant at == 0
+      or last Runner.run_stage(left, _, _, _, _, _) returned _ and identical(left, runner)
 
     stage = stages[at]
     counts = counts.plus(move_qubits(edit @parts, edit @order, stage.swaps))
@@ -350,9 +360,6 @@ pub fn State.apply(edit self, operations: [Operation], low_count: LowCount? = no
     runner.run_stage(edit @parts, operations, numbers, @order, is_last: at == stages.size - 1)
   }
 
-  // Each operation has run exactly once, and no phase is still put off.
-  holds(proof_only(every number in 0..operations.size { runner.times_run(number) == 1 }))
-  holds(proof_only(runner.is_caught_up()))
   @in_use = runner.in_use
   if counts.passes > 0 { @locator = Locator.new(@order) }
   counts
@@ -422,4 +429,11 @@ spec fn adds_up_the_passes(counts: Counts) -> Bool {
   counts.passes == make_pass.calls.sum(call => call.result?.passes else 0)
     and counts.swaps == make_pass.calls.sum(call => call.result?.swaps else 0)
     and counts.amplitudes_moved == make_pass.calls.sum(call => call.result?.amplitudes_moved else 0)
+}
+
+// The latest stage left its runner with each of `count` operations run once, and no phase put off.
+spec fn has_run_all(count: Int) -> Bool {
+  last Runner.run_stage(runner, _, _, _, _, _) returned _
+    and runner.is_caught_up()
+    and every number in 0..count { runner.times_run(number) == 1 }
 }
