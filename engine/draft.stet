@@ -151,13 +151,20 @@ pub fn Draft.pad(edit self, layout: Layout, qubits: Qubits) {
   })
 }
 
-pub fn Draft.add_steps(self, edit steps: List<Step>, layout: Layout) {
+pub fn Draft.add_steps(
+  self,
+  edit steps: List<Step>,
+  edit phases_run: ProofOnly<List<Phase>>,
+  layout: Layout,
+) {
   require @is_full()
+  claim identical(phases_run, old phases_run + @phases())
   claim adds_no_trade(steps, old steps)
   claim every position, qubit in layout.qubit_at {
     @changes(qubit) or not any_step_changes(steps, old steps.size, position)
   }
 
+  phases_run = proof_only(phases_run + @phases())
   [first, second, third] = @registers
   row_ones = unions(first, second, third)
   sources = unions(bits_of(first, layout), bits_of(second, layout), bits_of(third, layout))

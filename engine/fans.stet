@@ -18,9 +18,17 @@ const least_in_fan = 3
 
 pub type Fan { tables: List<[Complex; zone_size]> } where tables.size > 0
 
-pub fn add_phase_steps(edit steps: List<Step>, take phases: List<Phase>, layout: Layout) {
+// Only this and `Draft.add_steps` add to `phases_run`, so a phase that reaches neither isn't in it.
+pub fn add_phase_steps(
+  edit steps: List<Step>,
+  edit phases_run: ProofOnly<List<Phase>>,
+  take phases: List<Phase>,
+  layout: Layout,
+) {
   claim adds_only_phases(steps, old steps)
+  claim identical(phases_run, old phases_run + old phases)
 
+  phases_run = proof_only(phases_run + phases)
   while phases.first() is some(lead) {
     decreases phases.size
 

@@ -14,7 +14,8 @@ fn steps_for(operations: [Operation], qubit_count: Size) -> List<Step> {
   }
 
   phases = pieces.filter_map(piece => if piece.kind is :phase(phase) { some(phase) } else { none })
-  add_phase_steps(edit steps, phases, Layout.new(qubit_count))
+  var phases_run: ProofOnly<List<Phase>> = proof_only([])
+  add_phase_steps(edit steps, edit phases_run, phases, Layout.new(qubit_count))
   steps
 }
 

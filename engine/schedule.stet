@@ -296,8 +296,7 @@ fn Scheduler.clear_the_way(edit self, number: Size) {
 
   @queue.take_phases(@queue.pieces[number].changes, @all_qubits())
   first_new = @steps.size
-  add_phase_steps(edit @steps, @queue.taken, @layout)
-  @phases_run = proof_only(@phases_run + @queue.taken)
+  add_phase_steps(edit @steps, edit @phases_run, @queue.taken, @layout)
   skip_zeros(edit @steps, first_new, @in_use, @layout)
 }
 
@@ -341,8 +340,7 @@ fn Scheduler.add_sweep(edit self, lead: Size, in_the_way: Qubits, allowed: Qubit
   for qubit in @layout.qubit_at[..@block_positions] { block |= 1 << qubit }
   for choice in [draft.named & @in_use, @in_use, block] { draft.pad(@layout, block & choice) }
   first_new = @steps.size
-  draft.add_steps(edit @steps, @layout)
-  @phases_run = proof_only(@phases_run + draft.phases())
+  draft.add_steps(edit @steps, edit @phases_run, @layout)
   skip_zeros(edit @steps, first_new, @in_use, @layout)
 }
 

@@ -103,8 +103,7 @@ pub fn Runner.run_stage(
     is_end = is_last and start == numbers.size
     if is_end or @put_off.size > @sizes.batch {
       first_new = steps.size
-      @phases_run = proof_only(@phases_run + @put_off)
-      add_phase_steps(edit steps, @put_off.take(), layout)
+      add_phase_steps(edit steps, edit @phases_run, @put_off.take(), layout)
       skip_zeros(edit steps, first_new, @in_use, layout)
     }
 
