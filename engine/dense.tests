@@ -26,4 +26,6 @@ test "a dense gate agrees with the plain simulator, on any qubits and with a con
 }
 
 expect not is_dense([[Complex { re: 0.5 }; 4]; 4])
+expect is_dense([[Complex { re: 1.41, im: 1.41 }; 4]; 4])
+expect not is_dense([[Complex { re: 1.42, im: 1.42 }; 4]; 4])
 expect not is_dense([[Complex { re: 1e308, im: 1e308 }; 4]; 4])

@@ -1,3 +1,5 @@
+import random
+
 fn share_no_position(swaps: [Swap]) -> Bool {
   Set.of(swaps.flat_map(pair => [pair.low, pair.high])).size == 2 * swaps.size
 }
@@ -38,4 +40,14 @@ test "every order of six qubits is undone in two rounds, by the fewest swaps" {
     expect order == [0, 1, 2, 3, 4, 5] and layout.qubit_at == order
     expect rounds[0].size + rounds[1].size == fewest
   }
+}
+
+test "neither round uses a position twice, for orders of up to 55 qubits" (seed: u32) {
+  var rng = random.new(seed), layout = Layout.new(rng.between(2, 55))
+  for high in 1..layout.qubit_count() {
+    low = rng.below(high + 1)
+    if low < high { layout.swap(Swap { low, high }) }
+  }
+
+  expect layout.restore().all(round => share_no_position(round))
 }

@@ -61,6 +61,47 @@ test "gates that grow and shrink the state keep their order" {
   expect (state.amplitude(0).re - 1.0).abs() < 1e-14
 }
 
+fn scaled(operation: qubits.Operation, factor: F64) -> qubits.Operation {
+  var gate = operation.gate
+  match edit gate {
+    :one(_, matrix) => scale_entries(edit matrix, factor)
+    :two(_, _, matrix) => scale_entries(edit matrix, factor)
+  }
+
+  qubits.Operation { gate }
+}
+
+fn scale_entries<n>(edit matrix: [[Complex; n]; n], factor: F64) {
+  for edit row in matrix {
+    for edit entry in row { entry = entry * factor }
+  }
+}
+
+test "so do any such gates, anywhere in a circuit" (seed: u32) {
+  set_time_limit(120s)
+  var rng = random.new(seed), operations = List<qubits.Operation>()
+  count = [5, 11][rng.below(2)]
+  for factor in [1e200, 1e-200].repeat(4) {
+    operations.append(samples.named_gates(edit rng, count, rng.below(3)))
+    operations.push(scaled(samples.random_circuit(edit rng, count, 1)[0], factor))
+  }
+
+  var state = State.zero(count)
+  expected = plain.simulate(state.amplitudes(), operations)
+  _ = state.run(operations, low_count: rng.between(2, count))
+  expect plain.distance(state.amplitudes(), expected) < 1e-14
+}
+
+// A sweep adds up these eight amplitudes before it scales them.
+test "a state of norm 1e307 doesn't overflow on the way" {
+  each_of_eight = 1e307 / F64(8.0).sqrt()
+  var parts = List.filled(2 << 11, 0.0)
+  for row in 0..8 { parts[8 * row] = each_of_eight }
+  var state = State.from_parts(parts)
+  _ = state.run([gates.h(2), gates.h(3), gates.h(4)])
+  expect (state.amplitude(0).re / 1e307 - 1.0).abs() < 1e-14
+}
+
 // Each factor is for a whole block, and the product of the two would be out of range.
 test "two gates that scale the state aren't merged" {
   (start, factor) = each((1e-300, 1e200), (1e300, 1e-200))
