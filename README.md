@@ -34,7 +34,7 @@ For a longer example, `stet build demo/main.stet -o tmp/demo && tmp/demo` draws 
 
 An operation that names a missing qubit, names one twice, or has an entry that isn't finite fails with `BadOperation`. A list that isn't 2^n amplitudes fails with `BadLength`.
 
-**Tolerance.** After k unitary operations on a state of norm 1, the Euclidean distance from a plain simulator's state is at most k × 1e-14. In practice it's far less: the circuits below, run for thousands of operations on 14 qubits, ended less than 2e-14 apart.
+**Tolerance.** After k unitary operations on a state of norm 1, the Euclidean distance from a plain simulator's state is at most k × 1e-14. In practice it's far less: the circuits below, run for thousands of operations on 14 qubits, ended less than 2e-14 apart. Other norms work too, but above about 1e307 a state can overflow where a plain simulator's wouldn't.
 
 ## How it works
 The lowest 15 to 18 positions are *low*, as `low_count_for(n)` says, so a block is 512 KB to 4 MB. To suit another cache, pass `low_count`, which can be 2 or more. An operation *needs* the qubits whose values it mixes. Controls and diagonal gates need none, and never cause a move.
@@ -72,7 +72,7 @@ The proofs hold for any number of qubits and any circuit. They're about calls th
 
 **Proved, about the plans** that `plan` returns and `apply` follows (planning/rules.stet):
 - Each listed swap moves out the low qubit that's needed latest, by exactly the operations that haven't run, and brings in one that's needed sooner. A stage's swaps share no position, and lead to the planner's layout.
-- `apply` hands each operation to the engine exactly once, and the qubits that it needs are low by then. Those are its targets, unless its matrix is diagonal.
+- `apply` and `run` hand each operation to the engine exactly once, and the qubits that it needs are low by then. Those are its targets, unless its matrix is diagonal.
 - If a plan puts one operation ahead of another, neither needs a qubit that the other names. That two such operations commute is ordinary algebra, which isn't proved here.
 - Planning always ends.
 - A batch is refused just when an operation names a missing qubit, names one twice or has an entry that isn't finite. The state is then left as it was.
@@ -89,6 +89,7 @@ The proofs hold for any number of qubits and any circuit. They're about calls th
 - An operation does run early up to the edge of the window of 4,096, and no stage's range could be longer.
 - Gates that aren't unitary keep their order.
 - Which operation and mistake a refusal names.
+- `simulate` chains `State.of`, `run` and `amplitudes`, and `bytes_moved` is 16 bytes for each amplitude moved.
 - A pass comes to an end.
 
 **Checked on every call,** with a panic if the package has a bug: that no position is in two swaps of one pass, which isn't proved of `restore`'s; that a pass cuts the state into whole sections; that a sweep's qubits fit its registers, and a phase fits some fan; and the engine's indexes and shifts.
