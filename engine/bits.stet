@@ -10,6 +10,7 @@ pub inline fn next_subset(subset: Size, mask: Size) -> Size { (subset - mask) & 
 pub inline fn each_subset(mask: Size, visit: fn(Size)) {
   var subset: Size = 0
   for _ in 0..1 << mask.count_ones() {
+    // This is what a visitor can rely on.
     invariant (subset & ~mask) == 0
 
     visit(subset)

@@ -178,6 +178,7 @@ pub fn Draft.add_steps(
   mask = bits_of(@named & ~@lanes, layout)
   has_after = @ends_with_table()
   each_subset(@named & ~(@in_registers | @lanes), selected => {
+    // Each selector's step keeps the claims about the steps.
     invariant adds_no_trade(steps, old steps)
     invariant every position, qubit in layout.qubit_at {
       @changes(qubit) or not any_step_changes(steps, old steps.size, position)
@@ -198,7 +199,6 @@ pub fn Draft.add_steps(
 
     // Without this, the step below takes a long search.
     prove every row in 0..8 { sweep.destinations[row] == sources[end_rows[row]] }
-    proof no_shared_bit(selected, @in_registers)
     prove every position, qubit in layout.qubit_at {
       @changes(qubit) or not sweep.goes_across(position + 1)
     } by {

@@ -197,6 +197,7 @@ inline fn Queue.sees_no_earlier_change(self, qubits: Qubits, number: Size) -> Bo
 
   var rest = qubits
   while rest != 0 {
+    // So an earlier change that's found is on one of the given qubits.
     invariant every other: Int { is_set(qubits, other) or not is_set(rest, other) }
 
     decreases rest

@@ -57,7 +57,6 @@ pub proof fn partners_combine(left: Int, right: Int, swaps: [Swap]) {
   claim partner_of(left & right, swaps) == a & b
   claim partner_of(left & ~right, swaps) == a & ~b
 
-  prove 0 <= (left | right) < index_limit by bits
   all_bits_of_partner(left, swaps)
   all_bits_of_partner(right, swaps)
   all_bits_of_partner(left | right, swaps)
