@@ -333,7 +333,7 @@ pub fn State.apply(edit self, operations: [Operation], low_count: LowCount? = no
 
     invariant @parts.size == old @parts.size
     invariant adds_up_the_passes(counts)
-    invariant counts.passes > 0 or @order.qubit_at == old @order.qubit_at
+    invariant counts.passes > 0 or @locator.layout.qubit_at == @order.qubit_at
     invariant every qubit: Int { runner.has_in_use(qubit) or not is_set(@in_use, qubit) }
     invariant every number, one in operations {
       not planner.is_done(stages[..at], number)
