@@ -1,12 +1,7 @@
 # Notes
 
 ## Open questions
-- **Is a control qubit "needed"?** The spec doesn't say. Here an operation needs only the qubits whose values it mixes. Controls and the targets of diagonal gates work as well in any position, so they aren't moved.
-- **May operations run out of order?** The spec doesn't say. Here a unitary gate may run early if it commutes with all that it passes, since that saves passes. "Needed latest" goes by the order in which you gave the operations that haven't run yet.
-- **Which operations are there?** The spec names none. Here it's any matrix on one or two qubits, with any number of controls. There's no measurement.
-- **What's the tolerance?** The spec leaves it to be stated. It's a Euclidean distance of 1e-14 for each operation, and is stated only for unitary gates on a state of norm 1.
-- **Must a state near a float's limit work?** Here one whose norm is over about 1e307 can come back with infinities and NaNs, and no warning, where a plain simulator's is finite. That's because gates add first and scale afterward. Scaling first would slow ordinary runs, and refusing such a state would take a scan of it.
-- **Should the counts include shuffles inside a block?** Here they cover the passes over the state, including the way back, and not what gates read and write. From 11 qubits on, a gate on position 0 or 1 may have its block's rows shuffled and shuffled back, and that isn't counted. Counting it would show that work, but the counts would no longer follow from `plan`.
+None.
 
 ## Rules that must always hold
 1. Reordering never changes a single bit of any number in my state.
@@ -15,16 +10,31 @@
 4. The qubit that's moved out is always the one that I need latest.
 5. My final state agrees with a plain simulator's, within the tolerance.
 6. The counts say how much data really moved.
-7. If one of my operations is refused, my state is left as it was.
+7. If one of my operations, readings or measurements is refused, my state is left as it was.
+8. Reading never changes a bit of my state, or where my qubits are.
+9. Chances, values and outcomes are for the qubits that I named, wherever they've been moved.
+10. Measuring the same qubits again straight away gives the same outcome, whatever the seed.
 
 ## Other rules
+- An operation is any matrix on one or two qubits, with any number of controls. Measuring is a call of its own, and not an operation in a batch.
+- An operation needs only the qubits whose values it mixes. Controls and the targets of diagonal gates aren't moved.
+- A unitary gate may run early if it commutes with all that it passes. "Needed latest" goes by the order in which you gave the operations that haven't run yet.
+- The tolerance is a Euclidean distance of 1e-14 for each operation, and is stated only for unitary gates on a state of norm 1.
+- A state whose norm is over about 1e307 can come back with infinities and NaNs, and no warning, where a plain simulator's is finite.
+- The counts cover the passes over the state, including the way back. They leave out what gates read and write, and the shuffles inside a block for a gate on position 0 or 1.
 - Of low qubits that are needed equally late, or never again, the one in the highest position is moved out.
 - Looking ahead stops at the end of the list that one call is given. An operation runs early only if it's within 4,096 of its stage's end.
-- Matrices needn't be unitary, and a state needn't have norm 1. Nothing is ever renormalized.
+- Matrices needn't be unitary, and a state needn't have norm 1. Only measuring and forcing renormalize.
 - Gates that aren't unitary, to within 1e-6, keep their order, so that the state can't overflow on the way. They don't share sweeps, and so are slower.
 - The last bits of a result can depend on `low_count`, on how the operations are split into calls, and on whether the state came from `State.zero`. They don't depend on the number of cores.
 - A matrix counts as diagonal only if its other entries are exactly 0.
 - A swap gate is a gate like any other, so the counts leave out what it moves.
 - An angle can be any finite number.
 - Asking for an amplitude or a qubit's position that isn't in the state is a caller's mistake, and panics.
-- A state that's too large for memory stops the program, and isn't a failure that can be caught.
+- A state or a list of shots that's too large for memory stops the program, and isn't a failure that can be caught.
+- A reading or a measurement with several faults is refused for its first bad argument, and for the state's norm only if there's none. A bad norm is refused even with no qubits, terms or shots to read.
+- A seed is any Int. Asking for more shots with the same seed gives the same ones first.
+- A seed's shots don't depend on where the qubits are, unless a draw falls within rounding of the edge between two outcomes.
+- A seed picks the same amplitudes whichever qubits are listed, so calls that should be independent need different seeds.
+- Rounding never takes a chance outside 0 to 1, or a product's value outside -1 to 1. A weighted total that's too large for a float is infinite.
+- Only forcing refuses a chance below 1e-24. Measuring accepts whatever it draws.

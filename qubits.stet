@@ -19,8 +19,9 @@ import ./engine/steps { need_of }
 import ./planning/layout { Layout, source_of, swapped }
 import ./planning/planner { Qubits }
 import ./proofs/bit_facts { is_set, same_bits }
+import ./reading/weights
 
-part proofs/places
+part results, proofs/places
 
 pub type Complex = complex.Complex
 pub type Matrix2 = operation.Matrix2
