@@ -18,6 +18,14 @@ pub fn random_state(edit rng: Rng, qubit_count: Size) -> List<Complex> {
   state
 }
 
+// From none of the qubits to all of them, in any order.
+pub fn some_qubits(edit rng: Rng, qubit_count: Size) -> List<Int> {
+  var qubits = List.filled_by(qubit_count, qubit => qubit)
+  rng.shuffle(edit qubits)
+  qubits.truncate(rng.between(0, qubit_count))
+  qubits
+}
+
 // At least one swap, with no position in two of them.
 pub fn random_swaps(edit rng: Rng, qubit_count: Size) -> List<Swap> {
   require qubit_count >= 2

@@ -1,0 +1,17 @@
+// What reading and measuring should give, straight from their definitions, on a list in the
+// original order. Its sums are exact. It must share no code with reading/.
+import math { ExactSum }
+import ../circuit/complex { Complex }
+
+pub fn squared_norm(state: [Complex]) -> F64 { overlap(state, state) }
+
+// The real part of the inner product.
+fn overlap(left: [Complex], right: [Complex]) -> F64 {
+  var sum = ExactSum.new()
+  for index, amplitude in left {
+    sum.add_product(amplitude.re, right[index].re)
+    sum.add_product(amplitude.im, right[index].im)
+  }
+
+  sum.value()
+}
