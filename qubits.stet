@@ -10,6 +10,7 @@ pub module
 import parallel
 import ./circuit/complex
 import ./circuit/operation { check_all, named_by }
+import ./circuit/request { check_norm, check_qubits }
 import ./engine/locator { Locator, place_in, places_are_original }
 import ./engine/partners { bits_of_partner, displaced_by, is_pass, partner_of, partners_pair_up }
 import ./engine/reorder { is_reordered, swap_positions }
@@ -19,6 +20,7 @@ import ./engine/steps { need_of }
 import ./planning/layout { Layout, source_of, swapped }
 import ./planning/planner { Qubits }
 import ./proofs/bit_facts { is_set, same_bits }
+import ./reading/chances { outcome_chances }
 import ./reading/weights
 
 part results, proofs/places
@@ -30,6 +32,7 @@ pub type Gate = operation.Gate
 pub type Operation = operation.Operation
 pub type BadOperation = operation.BadOperation
 pub type Mistake = operation.Mistake
+pub type Refusal = request.Refusal
 pub type Swap = layout.Swap
 pub type Stage = planner.Stage
 pub type LowCount = planner.LowCount

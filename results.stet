@@ -4,3 +4,13 @@ part of qubits
 
 // The sum of the amplitudes' squared sizes.
 pub fn State.squared_norm(self) -> F64 { weights.squared_norm(@parts) }
+
+// Every outcome's chance, in order of outcome. Bit 0 of an *outcome* is the first listed qubit's
+// value, bit 1 is the second's, and so on.
+pub fn State.chances(self, qubits: [Int]) -> List<F64> fails Refusal {
+  check_qubits(qubits, @qubit_count())
+  check_norm(@squared_norm())
+  outcome_chances(@parts, @positions_of(qubits))
+}
+
+fn State.positions_of(self, qubits: [Int]) -> List<Int> { qubits.map(qubit => @position_of(qubit)) }

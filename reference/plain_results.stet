@@ -15,3 +15,19 @@ fn overlap(left: [Complex], right: [Complex]) -> F64 {
 
   sum.value()
 }
+
+pub fn chances(state: [Complex], qubits: [Int]) -> List<F64> {
+  var sizes = List.filled(1 << qubits.size, List<F64>())
+  for index, amplitude in state {
+    sizes[outcome_of(index, qubits)].push(amplitude.norm_squared())
+  }
+
+  total = squared_norm(state)
+  sizes.map(list => math.exact_sum(list) / total)
+}
+
+fn outcome_of(index: Int, qubits: [Int]) -> Int {
+  var outcome = 0
+  for qubit in reverse qubits { outcome = 2 * outcome + (index >> qubit) % 2 }
+  outcome
+}

@@ -1,5 +1,5 @@
 // Tests reading and measuring as the package's users see them.
-import qubits { Complex, State }
+import qubits { Complex, Refusal, State }
 import random { Rng }
 import qubits/gates
 import ../reference/plain_results
@@ -7,6 +7,13 @@ import ../reference/samples
 
 // The amplitudes 1, 2i, -3 and 4.
 fn small() -> State { State.from_parts([1.0, 0.0, 0.0, 2.0, -3.0, 0.0, 4.0, 0.0]) }
+
+// Qubits 0 and 19 are both 0 or both 1, and qubit 19 has been moved.
+fn bell() -> State {
+  var state = State.zero(20)
+  _ = state.apply([gates.h(19), gates.cx(19, 0)])
+  state
+}
 
 // A state of any norm, with some zeros, whose qubits have been moved about. The largest have
 // several stretches.
@@ -23,6 +30,11 @@ fn scrambled(edit rng: Rng) -> State {
 fn are_close(found: [F64], expected: [F64]) -> Bool {
   found.size == expected.size
     and every at, number in found { (number - expected[at]).abs() < 1e-14 }
+}
+
+fn refusal_of<T>(call: fn() -> T fails Refusal) -> Refusal? {
+  _ = call() catch refusal { return refusal }
+  none
 }
 
 expect small().squared_norm() == 30.0
@@ -43,4 +55,63 @@ test "any state has a squared norm" {
 test "the squared norm is accurate where each square is too small for a float's full precision" {
   (part, exact) = each((7e-157, 3.211264e-308), (1e-162, 6.5536e-320))
   expect are_close([State.from_parts(List.filled(2 << 15, part)).squared_norm() / exact], [1.0])
+}
+
+test "chances go by the order of the list" {
+  expect are_close(small().chances([0, 1]), [1.0, 4.0, 9.0, 16.0].map(weight => weight / 30.0))
+  expect are_close(small().chances([1, 0]), [1.0, 9.0, 4.0, 16.0].map(weight => weight / 30.0))
+  expect small().chances([]) == [1.0]
+}
+
+test "chances are for the listed qubits, wherever they are" {
+  expect bell().chances([19, 7, 0]) == [0.5, 0.0, 0.0, 0.0, 0.0, 0.5, 0.0, 0.0]
+}
+
+test "chances agree with the plain version" (seed: u32) {
+  var rng = random.new(seed)
+  state = scrambled(edit rng)
+  listed = samples.some_qubits(edit rng, state.qubit_count())
+  expect are_close(state.chances(listed), plain_results.chances(state.amplitudes(), listed))
+  expect state.chances([]) == [1.0]
+}
+
+test "a list with a missing or repeated qubit is refused" {
+  cases: List<(List<Int>, Refusal)> = [
+    ([2], :no_such_qubit(2)),
+    ([0, -1], :no_such_qubit(-1)),
+    ([Int.max_value()], :no_such_qubit(Int.max_value())),
+    ([0, 0], :repeated_qubit(0)),
+    ([1, 0].repeat(50), :repeated_qubit(1)),
+  ]
+
+  (listed, refusal) = each(cases)
+  state = small()
+  expect refusal_of(() => state.chances(listed)) == refusal
+}
+
+test "a state whose squared norm is out of range is refused" {
+  parts = each(
+    [0.0, 0.0, 0.0, 0.0],
+    [0.0 / 0.0, 0.0, 1.0, 0.0],
+    [1e150, 0.0, 0.0, 0.0],
+    [1.0, 0.0, 0.0, F64.infinity()],
+    [1.001e100, 0.0, 0.0, 0.0],
+    [0.999e-100, 0.0, 0.0, 0.0],
+  )
+
+  state = State.from_parts(copy parts[..])
+  listed = [0][..each(0, 1)]
+  expect state.chances(listed) fails :bad_norm(_)
+}
+
+test "a state whose squared norm is at a limit is accepted" {
+  state = State.from_parts([0.0, 0.0, each(1e-100, 1e100), 0.0])
+  expect state.chances([0]) == [0.0, 1.0]
+}
+
+test "a refusal says what was wrong" {
+  expect "{Refusal.no_such_qubit(2)}" == "qubit 2 isn't in the state"
+  expect "{Refusal.repeated_qubit(0)}" == "qubit 0 is listed twice"
+  expect "{Refusal.bad_norm(0.0)}"
+    == "the state's squared norm is 0, which isn't from 1e-200 to 1e200"
 }
