@@ -20,7 +20,7 @@ import ./engine/steps { need_of }
 import ./planning/layout { Layout, source_of, swapped }
 import ./planning/planner { Qubits }
 import ./proofs/bit_facts { is_set, same_bits }
-import ./reading/chances { outcome_chances }
+import ./reading/chances { chances_of_one, outcome_chances }
 import ./reading/weights
 
 part results, proofs/places

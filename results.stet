@@ -13,4 +13,14 @@ pub fn State.chances(self, qubits: [Int]) -> List<F64> fails Refusal {
   outcome_chances(@parts, @positions_of(qubits))
 }
 
+// Every qubit's own chance of being 1.
+pub fn State.qubit_chances(self) -> List<F64> fails Refusal {
+  check_norm(@squared_norm())
+
+  // Half of the qubits have few enough outcomes for a small table.
+  positions = List.filled_by(@qubit_count(), qubit => Int(@position_of(qubit)))
+  half = positions.size / 2
+  chances_of_one(@parts, positions[..half]) + chances_of_one(@parts, positions[half..])
+}
+
 fn State.positions_of(self, qubits: [Int]) -> List<Int> { qubits.map(qubit => @position_of(qubit)) }

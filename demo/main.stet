@@ -28,24 +28,13 @@ fn time_step() -> List<Operation> {
   operations
 }
 
-// Reads the stored amplitudes as they lie, by asking where the spin's qubit is now.
-fn chance_of_flip(state: State, spin: Int) -> F64 {
-  position = state.position_of(spin)
-  var chance = 0.0
-  for at, part in state.stored_parts() {
-    if ((at / 2) >> position) % 2 == 1 { chance += part * part }
-  }
-
-  chance
-}
-
 fn shade(chance: F64) -> Str {
   ["··", "░░", "▒▒", "▓▓", "██"][[0.02, 0.06, 0.12, 0.2].count(level => chance > level)]
 }
 
 fn draw(state: State) {
   var row = ""
-  for spin in 0..spin_count { row.add(shade(chance_of_flip(state, spin))) }
+  for chance in state.qubit_chances() { row.add(shade(chance)) }
   Console.print(row)
 }
 

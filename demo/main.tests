@@ -1,11 +1,11 @@
 import system { FakeStdout }
 
 test "the flip spreads, and is never lost" {
-  var state = State.zero(spin_count), total = 0.0
+  var state = State.zero(spin_count)
   _ = state.apply([gates.x(16)] + time_step())
-  for spin in 0..spin_count { total += chance_of_flip(state, spin) }
-  expect (total - 1.0).abs() < 1e-14
-  expect (chance_of_flip(state, 15) - F64(0.45).sin().powi(2)).abs() < 1e-14
+  chances = state.qubit_chances()
+  expect (chances.sum() - 1.0).abs() < 1e-14
+  expect (chances[15] - F64(0.45).sin().powi(2)).abs() < 1e-14
 }
 
 test "the demo draws each step, and then the counts" {

@@ -2,7 +2,7 @@
 // *inner* if it's within a stretch, and *outer* if it tells stretches apart.
 import math
 import ./outcomes { first_with, outcome_at }
-import ./sums { add_up, stretch_positions }
+import ./sums { Sum, add_up, stretch_positions }
 
 // A job adds up the stretches that differ in this many positions.
 const job_positions = 6
@@ -24,8 +24,18 @@ pub fn outcome_chances(parts: [F64], positions: [Int]) -> List<F64> {
   weights
 }
 
+// Each position's own chance of being 1. This makes a table of all their outcomes.
+pub fn chances_of_one(parts: [F64], positions: [Int]) -> List<F64> {
+  weights = outcome_weights(parts, positions)
+  List.filled_by(positions.size, bit => {
+    var sums = [Sum(); 2]
+    for outcome, weight in weights { sums[(outcome >> bit) & 1].add(weight) }
+    sums[1].value() / (sums[0].value() + sums[1].value())
+  })
+}
+
 // The state is read as it lies, and the weights are put in order of outcome afterward.
-pub fn outcome_weights(parts: [F64], positions: [Int]) -> List<F64> {
+fn outcome_weights(parts: [F64], positions: [Int]) -> List<F64> {
   rising = positions.sorted()
   found = rising_weights(parts, rising)
   if positions == rising { return found }

@@ -75,6 +75,16 @@ test "chances agree with the plain version" (seed: u32) {
   expect state.chances([]) == [1.0]
 }
 
+expect are_close(small().qubit_chances(), [2.0 / 3.0, 5.0 / 6.0])
+
+test "each qubit's own chance agrees with the plain version" (seed: u32) {
+  var rng = random.new(seed)
+  state = scrambled(edit rng)
+  model = state.amplitudes()
+  expected = List.filled_by(state.qubit_count(), qubit => plain_results.chances(model, [qubit])[1])
+  expect are_close(state.qubit_chances(), expected)
+}
+
 test "a list with a missing or repeated qubit is refused" {
   cases: List<(List<Int>, Refusal)> = [
     ([2], :no_such_qubit(2)),
@@ -102,6 +112,7 @@ test "a state whose squared norm is out of range is refused" {
   state = State.from_parts(copy parts[..])
   listed = [0][..each(0, 1)]
   expect state.chances(listed) fails :bad_norm(_)
+  expect state.qubit_chances() fails :bad_norm(_)
 }
 
 test "a state whose squared norm is at a limit is accepted" {
