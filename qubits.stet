@@ -7,10 +7,11 @@
 
 pub module
 
+import math
 import parallel
 import ./circuit/complex
 import ./circuit/operation { check_all, named_by }
-import ./circuit/request { check_norm, check_qubits }
+import ./circuit/request { check_norm, check_qubits, check_terms }
 import ./engine/locator { Locator, place_in, places_are_original }
 import ./engine/partners { bits_of_partner, displaced_by, is_pass, partner_of, partners_pair_up }
 import ./engine/reorder { is_reordered, swap_positions }
@@ -21,6 +22,7 @@ import ./planning/layout { Layout, source_of, swapped }
 import ./planning/planner { Qubits }
 import ./proofs/bit_facts { is_set, same_bits }
 import ./reading/chances { chances_of_one, outcome_chances }
+import ./reading/products { Product, values_of }
 import ./reading/weights
 
 part results, proofs/places
@@ -32,6 +34,8 @@ pub type Gate = operation.Gate
 pub type Operation = operation.Operation
 pub type BadOperation = operation.BadOperation
 pub type Mistake = operation.Mistake
+pub type Pauli = request.Pauli
+pub type Term = request.Term
 pub type Refusal = request.Refusal
 pub type Swap = layout.Swap
 pub type Stage = planner.Stage

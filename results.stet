@@ -23,4 +23,15 @@ pub fn State.qubit_chances(self) -> List<F64> fails Refusal {
   chances_of_one(@parts, positions[..half]) + chances_of_one(@parts, positions[half..])
 }
 
+// `values` has each term's product's value, without its weight, and `total` is their weighted sum.
+pub data Expectation { values: List<F64>, total: F64 }
+
+pub fn State.expectation(self, terms: [Term]) -> Expectation fails Refusal {
+  check_terms(terms, @qubit_count())
+  squared_norm = @squared_norm()
+  check_norm(squared_norm)
+  values = values_of(@parts, terms.map(term => Product.of(term.product, @order)), squared_norm)
+  Expectation { total: math.exact_dot(terms.map(term => term.weight), values), values }
+}
+
 fn State.positions_of(self, qubits: [Int]) -> List<Int> { qubits.map(qubit => @position_of(qubit)) }

@@ -1,4 +1,17 @@
 // What a caller can ask to read or measure, and what's refused.
+import ./operation { Mistake }
+
+// X, Y or Z on a qubit.
+pub type Pauli = x(Int) | y(Int) | z(Int)
+
+pub fn Pauli.qubit(self) -> Int {
+  match self {
+    :x(qubit) | :y(qubit) | :z(qubit) => qubit
+  }
+}
+
+// A real weight, times a product of factors on different qubits.
+pub data Term { weight: F64, product: List<Pauli> }
 
 // Within these limits, no square that matters can overflow or underflow.
 const least_squared_norm = 1e-200
@@ -7,6 +20,8 @@ const most_squared_norm = 1e200
 pub type Refusal =
   | no_such_qubit(Int)
   | repeated_qubit(Int)
+  // This holds the term's place in its list, counting from 0.
+  | bad_term(Size, Mistake)
   // This holds the state's squared norm.
   | bad_norm(F64)
 
@@ -15,16 +30,37 @@ pub Refusal is Shown {
     match self {
       :no_such_qubit(qubit) => "qubit {qubit} isn't in the state"
       :repeated_qubit(qubit) => "qubit {qubit} is listed twice"
+      :bad_term(index, :no_such_qubit(qubit)) =>
+        "term {index} names qubit {qubit}, which isn't in the state"
+      :bad_term(index, :repeated_qubit(qubit)) => "term {index} names qubit {qubit} twice"
+      :bad_term(index, :not_finite) => "term {index} has a weight that isn't finite"
       :bad_norm(norm) => "the state's squared norm is {norm}, which isn't from 1e-200 to 1e200"
     }
   }
 }
 
 pub fn check_qubits(qubits: [Int], qubit_count: Size) fails Refusal {
-  for at, qubit in qubits {
-    if qubit < 0 or qubit >= qubit_count { fail :no_such_qubit(qubit) }
-    if qubits[..at].has(qubit) { fail :repeated_qubit(qubit) }
+  qubit = first_bad(qubits, qubit_count) else return
+  if 0 <= qubit < qubit_count { fail :repeated_qubit(qubit) }
+  fail :no_such_qubit(qubit)
+}
+
+pub fn check_terms(terms: [Term], qubit_count: Size) fails Refusal {
+  for index, term in terms {
+    if not term.weight.is_finite() { fail :bad_term(index, :not_finite) }
+    qubit = first_bad(term.product.map(Pauli.qubit), qubit_count) else continue
+    if 0 <= qubit < qubit_count { fail :bad_term(index, :repeated_qubit(qubit)) }
+    fail :bad_term(index, :no_such_qubit(qubit))
   }
+}
+
+// The first qubit that's missing, or that has been listed already.
+fn first_bad(qubits: [Int], qubit_count: Size) -> Int? {
+  for at, qubit in qubits {
+    if qubit < 0 or qubit >= qubit_count or qubits[..at].has(qubit) { return qubit }
+  }
+
+  none
 }
 
 pub fn check_norm(squared_norm: F64) fails Refusal {

@@ -2,6 +2,9 @@
 // original order. Its sums are exact. It must share no code with reading/.
 import math { ExactSum }
 import ../circuit/complex { Complex }
+import ../circuit/request { Pauli }
+import ../gates
+import ./plain
 
 pub fn squared_norm(state: [Complex]) -> F64 { overlap(state, state) }
 
@@ -30,4 +33,14 @@ fn outcome_of(index: Int, qubits: [Int]) -> Int {
   var outcome = 0
   for qubit in reverse qubits { outcome = 2 * outcome + (index >> qubit) % 2 }
   outcome
+}
+
+pub fn value(state: [Complex], product: [Pauli]) -> F64 {
+  operations = product.map(factor => match factor {
+    :x(qubit) => gates.x(qubit)
+    :y(qubit) => gates.y(qubit)
+    :z(qubit) => gates.z(qubit)
+  })
+
+  overlap(state, plain.simulate(state, operations)) / squared_norm(state)
 }

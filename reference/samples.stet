@@ -3,6 +3,7 @@ import math { tau }
 import random { Rng }
 import ../circuit/complex { Complex, one, zero }
 import ../circuit/operation { Operation }
+import ../circuit/request { Pauli, Term }
 import ../gates
 import ../planning/layout { Swap }
 import ./plain
@@ -170,4 +171,24 @@ pub fn random_pairs(edit rng: Rng, qubit_count: Size, depth: Size) -> List<Opera
   }
 
   operations
+}
+
+// The energy of the chain that `spin_step` moves.
+pub fn spin_energy(qubit_count: Size) -> List<Term> {
+  var terms = List<Term>()
+  for qubit in 1..qubit_count {
+    terms.push(Term { weight: 1.0, product: [:z(qubit - 1), :z(qubit)] })
+  }
+
+  for qubit in 0..qubit_count { terms.push(Term { weight: 1.5, product: [:x(qubit)] }) }
+  terms
+}
+
+// Products of any length, on any qubits.
+pub fn random_terms(edit rng: Rng, qubit_count: Size, size: Size) -> List<Term> {
+  List.filled_by(size, _ => {
+    qubits = some_qubits(edit rng, qubit_count)
+    product = qubits.map(qubit => [Pauli.x(qubit), Pauli.y(qubit), Pauli.z(qubit)][rng.below(3)])
+    Term { weight: rng.float() - 0.5, product }
+  })
 }

@@ -1,5 +1,5 @@
 // Tests reading and measuring as the package's users see them.
-import qubits { Complex, Refusal, State }
+import qubits { Complex, Expectation, Pauli, Refusal, State, Term }
 import random { Rng }
 import qubits/gates
 import ../reference/plain_results
@@ -26,6 +26,8 @@ fn scrambled(edit rng: Rng) -> State {
   _ = state.apply(samples.some_qubits(edit rng, count).map(qubit => gates.x(qubit)), low_count: 2)
   state
 }
+
+fn term(weight: F64, product: [Pauli]) -> Term { Term { weight, product } }
 
 fn are_close(found: [F64], expected: [F64]) -> Bool {
   found.size == expected.size
@@ -85,6 +87,57 @@ test "each qubit's own chance agrees with the plain version" (seed: u32) {
   expect are_close(state.qubit_chances(), expected)
 }
 
+test "each product has its value, and the total has their weights" {
+  found = small().expectation([
+    term(3.0, [:z(0)]),
+    term(1.0, [:x(0)]),
+    term(15.0, [:y(0)]),
+    term(2.0, [:y(0), :x(1)]),
+    term(-1.0, [:x(0), :y(1)]),
+    term(0.5, []),
+  ])
+
+  expect are_close(found.values, [-1.0 / 3.0, -0.8, 2.0 / 15.0, -0.4, 0.4, 1.0])
+  expect are_close([found.total], [-0.5])
+}
+
+expect small().expectation([]) == Expectation { values: [], total: 0.0 }
+
+test "values are for the named qubits, wherever they are" {
+  products: List<List<Pauli>> = [[:x(0), :x(19)], [:y(0), :y(19)], [:x(7)], [:z(7)]]
+  found = bell().expectation(products.map(product => term(1.0, product)))
+  expect are_close(found.values, [1.0, -1.0, 0.0, 1.0])
+}
+
+test "values agree with the plain version" (seed: u32) {
+  var rng = random.new(seed)
+  state = scrambled(edit rng)
+  terms = samples.random_terms(edit rng, state.qubit_count(), 5)
+  expected = terms.map(one => plain_results.value(state.amplitudes(), one.product))
+  expect are_close(state.expectation(terms).values, expected)
+}
+
+test "huge weights that cancel leave the rest of the total" {
+  huge = F64.max_value()
+  terms = [huge, huge, 0.25, -huge, -huge].map(weight => term(weight, []))
+  expect small().expectation(terms).total == 0.25
+  expect small().expectation(terms[..2]).total == F64.infinity()
+}
+
+test "a term with a bad qubit or weight is refused" {
+  cases: List<(Term, qubits.Mistake)> = [
+    (term(1.0, [:x(0), :z(0)]), :repeated_qubit(0)),
+    (term(0.0, [:z(1), :y(2)]), :no_such_qubit(2)),
+    (term(1.0, [:x(-1)]), :no_such_qubit(-1)),
+    (term(0.0 / 0.0, [:x(0)]), :not_finite),
+    (term(F64.infinity(), []), :not_finite),
+  ]
+
+  (bad, mistake) = each(cases)
+  state = small()
+  expect refusal_of(() => state.expectation([term(1.0, [:x(0)]), bad])) == :bad_term(1, mistake)
+}
+
 test "a list with a missing or repeated qubit is refused" {
   cases: List<(List<Int>, Refusal)> = [
     ([2], :no_such_qubit(2)),
@@ -113,6 +166,7 @@ test "a state whose squared norm is out of range is refused" {
   listed = [0][..each(0, 1)]
   expect state.chances(listed) fails :bad_norm(_)
   expect state.qubit_chances() fails :bad_norm(_)
+  expect state.expectation(listed.map(qubit => term(1.0, [:z(qubit)]))) fails :bad_norm(_)
 }
 
 test "a state whose squared norm is at a limit is accepted" {
@@ -123,6 +177,7 @@ test "a state whose squared norm is at a limit is accepted" {
 test "a refusal says what was wrong" {
   expect "{Refusal.no_such_qubit(2)}" == "qubit 2 isn't in the state"
   expect "{Refusal.repeated_qubit(0)}" == "qubit 0 is listed twice"
+  expect "{Refusal.bad_term(3, :not_finite)}" == "term 3 has a weight that isn't finite"
   expect "{Refusal.bad_norm(0.0)}"
     == "the state's squared norm is 0, which isn't from 1e-200 to 1e200"
 }
