@@ -23,6 +23,7 @@ import ./planning/planner { Qubits }
 import ./proofs/bit_facts { is_set, same_bits }
 import ./reading/chances { chances_of_one, outcome_chances }
 import ./reading/products { Product, values_of }
+import ./reading/shots { draw_shots }
 import ./reading/weights
 
 part results, proofs/places

@@ -34,4 +34,12 @@ pub fn State.expectation(self, terms: [Term]) -> Expectation fails Refusal {
   Expectation { total: math.exact_dot(terms.map(term => term.weight), values), values }
 }
 
+// Draws `count` outcomes independently by their chances, and leaves the state as it is.
+pub fn State.shots(self, qubits: [Int], count: Int, seed: Int) -> List<Int> fails Refusal {
+  check_qubits(qubits, @qubit_count())
+  if count < 0 { fail :negative_shots(count) }
+  check_norm(@squared_norm())
+  draw_shots(@parts, @order, @locator, qubits, count, seed)
+}
+
 fn State.positions_of(self, qubits: [Int]) -> List<Int> { qubits.map(qubit => @position_of(qubit)) }

@@ -27,6 +27,7 @@ fn time_results(edit state: State) {
   time("  chances of 3 qubits", () => state.chances(all.last_items(3))[0])
   time("  chances of all qubits", () => state.chances(all)[0])
   time("  a chain's energy", () => state.expectation(samples.spin_energy(all.size)).total)
+  time("  a million shots", () => F64(state.shots(all, 1_000_000, seed: 1).sum()))
 }
 
 // The answer is printed so that two builds can be compared.

@@ -22,6 +22,7 @@ pub type Refusal =
   | repeated_qubit(Int)
   // This holds the term's place in its list, counting from 0.
   | bad_term(Size, Mistake)
+  | negative_shots(Int)
   // This holds the state's squared norm.
   | bad_norm(F64)
 
@@ -34,6 +35,7 @@ pub Refusal is Shown {
         "term {index} names qubit {qubit}, which isn't in the state"
       :bad_term(index, :repeated_qubit(qubit)) => "term {index} names qubit {qubit} twice"
       :bad_term(index, :not_finite) => "term {index} has a weight that isn't finite"
+      :negative_shots(count) => "the number of shots is {count}, which is negative"
       :bad_norm(norm) => "the state's squared norm is {norm}, which isn't from 1e-200 to 1e200"
     }
   }

@@ -35,7 +35,7 @@ pub fn chances_of_one(parts: [F64], positions: [Int]) -> List<F64> {
 }
 
 // The state is read as it lies, and the weights are put in order of outcome afterward.
-fn outcome_weights(parts: [F64], positions: [Int]) -> List<F64> {
+pub fn outcome_weights(parts: [F64], positions: [Int]) -> List<F64> {
   rising = positions.sorted()
   found = rising_weights(parts, rising)
   if positions == rising { return found }

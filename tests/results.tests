@@ -27,6 +27,14 @@ fn scrambled(edit rng: Rng) -> State {
   state
 }
 
+fn positions(state: State) -> List<Int> {
+  List.filled_by(state.qubit_count(), qubit => state.position_of(qubit))
+}
+
+fn snapshot(state: State) -> (List<u64>, List<Int>) {
+  (state.stored_parts().map(part => part.bits()), positions(state))
+}
+
 fn term(weight: F64, product: [Pauli]) -> Term { Term { weight, product } }
 
 fn are_close(found: [F64], expected: [F64]) -> Bool {
@@ -124,6 +132,65 @@ test "huge weights that cancel leave the rest of the total" {
   expect small().expectation(terms[..2]).total == F64.infinity()
 }
 
+test "shots hold only outcomes that can happen, as often as they should" {
+  set_time_limit(120s)
+  state = bell()
+  shots = state.shots([19, 7, 0], 100_000, seed: 1)
+  expect shots.size == 100_000 and shots.all(shot => shot == 0 or shot == 5)
+  expect 49_000 <= shots.count(shot => shot == 5) <= 51_000
+  expect shots[..100].has(0) and shots[..100].has(5)
+  expect state.shots([19, 7, 0], 100_000, seed: 1) == shots
+}
+
+// Each count may be off by six standard deviations, and by a few more if its chance is tiny.
+test "shots follow the plain version's chances" {
+  set_time_limit(120s)
+  seed = each(0..40)
+  var rng = random.new(seed)
+  state = scrambled(edit rng)
+  listed = samples.some_qubits(edit rng, state.qubit_count())
+  var counts = List.filled(1 << listed.size, 0.0)
+  for shot in state.shots(listed, 5000, seed) { counts[shot] += 1.0 }
+  for outcome, chance in plain_results.chances(state.amplitudes(), listed) {
+    expected = 5000.0 * chance
+    expect (counts[outcome] - expected).abs() <= 6.0 * expected.sqrt() + 3.0
+    expect chance > 0.0 or counts[outcome] == 0.0
+  }
+}
+
+test "a seed's shots depend on neither their number nor where the qubits are" (seed: Int) {
+  var rng = random.new(seed), state = scrambled(edit rng)
+  listed = samples.some_qubits(edit rng, state.qubit_count())
+  shots = state.shots(listed, 20, seed)
+  _ = state.restore()
+  expect state.shots(listed, 30, seed)[..20] == shots
+}
+
+test "neighboring seeds give unrelated shots, even a few places along" {
+  state = State.from_parts([1.0, 0.0, 1.0, 0.0])
+  seed = each(-1, 0, 1, 1000)
+  (first, second) = (state.shots([0], 4002, seed), state.shots([0], 4002, seed + 1))
+  (ahead, behind) = each((0, 0), (1, 0), (0, 1), (2, 0), (0, 2))
+  alike = List.filled_by(4000, at => Int(first[at + ahead] == second[at + behind])).sum()
+  expect 1850 <= alike <= 2150
+}
+
+expect small().shots([0], 0, seed: 1) == []
+expect small().shots([0], -1, seed: 1) fails :negative_shots(-1)
+expect State.from_parts([0.0, 2.0]).shots([], 3, seed: 1) == [0, 0, 0]
+
+test "reading leaves the numbers and the positions as they were" {
+  set_time_limit(120s)
+  var state = bell()
+  _ = state.squared_norm()
+  _ = state.chances([19, 7, 0])
+  _ = state.qubit_chances()
+  _ = state.expectation([term(1.0, [:y(0), :y(19)]), term(1.0, [:x(18)])])
+  _ = state.shots([19, 7, 0], 10, seed: 1)
+  expect snapshot(state) == snapshot(bell())
+  expect state.restore() == qubits.Counts { passes: 1, swaps: 1, amplitudes_moved: 524_288 }
+}
+
 test "a term with a bad qubit or weight is refused" {
   cases: List<(Term, qubits.Mistake)> = [
     (term(1.0, [:x(0), :z(0)]), :repeated_qubit(0)),
@@ -150,6 +217,7 @@ test "a list with a missing or repeated qubit is refused" {
   (listed, refusal) = each(cases)
   state = small()
   expect refusal_of(() => state.chances(listed)) == refusal
+  expect refusal_of(() => state.shots(listed, 0, seed: 1)) == refusal
 }
 
 test "a state whose squared norm is out of range is refused" {
@@ -166,6 +234,7 @@ test "a state whose squared norm is out of range is refused" {
   listed = [0][..each(0, 1)]
   expect state.chances(listed) fails :bad_norm(_)
   expect state.qubit_chances() fails :bad_norm(_)
+  expect state.shots(listed, listed.size, seed: 1) fails :bad_norm(_)
   expect state.expectation(listed.map(qubit => term(1.0, [:z(qubit)]))) fails :bad_norm(_)
 }
 
@@ -178,6 +247,7 @@ test "a refusal says what was wrong" {
   expect "{Refusal.no_such_qubit(2)}" == "qubit 2 isn't in the state"
   expect "{Refusal.repeated_qubit(0)}" == "qubit 0 is listed twice"
   expect "{Refusal.bad_term(3, :not_finite)}" == "term 3 has a weight that isn't finite"
+  expect "{Refusal.negative_shots(-1)}" == "the number of shots is -1, which is negative"
   expect "{Refusal.bad_norm(0.0)}"
     == "the state's squared norm is 0, which isn't from 1e-200 to 1e200"
 }
