@@ -11,7 +11,7 @@ import math
 import parallel
 import ./circuit/complex
 import ./circuit/operation { check_all, named_by }
-import ./circuit/request { check_norm, check_qubits, check_terms }
+import ./circuit/request { check_norm, check_qubits, check_terms, least_forced_chance }
 import ./engine/locator { Locator, place_in, places_are_original }
 import ./engine/partners { bits_of_partner, displaced_by, is_pass, partner_of, partners_pair_up }
 import ./engine/reorder { is_reordered, swap_positions }
@@ -22,9 +22,11 @@ import ./planning/layout { Layout, source_of, swapped }
 import ./planning/planner { Qubits }
 import ./proofs/bit_facts { is_set, same_bits }
 import ./reading/chances { chances_of_one, outcome_chances }
+import ./reading/collapse { collapse }
+import ./reading/outcomes { pattern_of }
 import ./reading/products { Product, values_of }
 import ./reading/shots { draw_shots }
-import ./reading/weights
+import ./reading/weights { weight_of }
 
 part results, proofs/places
 

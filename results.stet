@@ -42,4 +42,36 @@ pub fn State.shots(self, qubits: [Int], count: Int, seed: Int) -> List<Int> fail
   draw_shots(@parts, @order, @locator, qubits, count, seed)
 }
 
+// `chance` is what the outcome had before it was measured.
+pub data Measurement { outcome: Int, chance: F64 }
+
+// Draws the outcome that a single shot with this seed would. The amplitudes that disagree with it
+// become 0, and the rest are scaled to norm 1.
+pub fn State.measure(edit self, qubits: [Int], seed: Int) -> Measurement fails Refusal {
+  outcome = @shots(qubits, 1, seed)[0]
+  pattern = pattern_of(outcome, @positions_of(qubits))
+  weight = weight_of(@parts, pattern)
+  chance = chance_of(weight, @squared_norm())
+  collapse(edit @parts, pattern, weight.sqrt())
+  Measurement { outcome, chance }
+}
+
+// Measures with no draw.
+pub fn State.force(edit self, qubits: [Int], outcome: Int) -> Measurement fails Refusal {
+  check_qubits(qubits, @qubit_count())
+  if outcome < 0 or outcome >= 1 << qubits.size { fail :no_such_outcome(outcome) }
+  squared_norm = @squared_norm()
+  check_norm(squared_norm)
+
+  pattern = pattern_of(outcome, @positions_of(qubits))
+  weight = weight_of(@parts, pattern)
+  chance = chance_of(weight, squared_norm)
+  if chance < least_forced_chance { fail :too_unlikely(chance) }
+  collapse(edit @parts, pattern, weight.sqrt())
+  Measurement { outcome, chance }
+}
+
+// The two sums are rounded separately, so the part could come out just above the whole.
+fn chance_of(weight: F64, squared_norm: F64) -> F64 { min(weight / squared_norm, 1.0) }
+
 fn State.positions_of(self, qubits: [Int]) -> List<Int> { qubits.map(qubit => @position_of(qubit)) }

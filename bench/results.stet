@@ -28,6 +28,7 @@ fn time_results(edit state: State) {
   time("  chances of all qubits", () => state.chances(all)[0])
   time("  a chain's energy", () => state.expectation(samples.spin_energy(all.size)).total)
   time("  a million shots", () => F64(state.shots(all, 1_000_000, seed: 1).sum()))
+  time("  measuring a qubit", () => state.measure(all.first_items(1), seed: 2).chance)
 }
 
 // The answer is printed so that two builds can be compared.

@@ -17,12 +17,18 @@ pub data Term { weight: F64, product: List<Pauli> }
 const least_squared_norm = 1e-200
 const most_squared_norm = 1e200
 
+// A smaller chance is rounding noise, which forcing would scale up into a whole state.
+pub const least_forced_chance = 1e-24
+
 pub type Refusal =
   | no_such_qubit(Int)
   | repeated_qubit(Int)
   // This holds the term's place in its list, counting from 0.
   | bad_term(Size, Mistake)
   | negative_shots(Int)
+  | no_such_outcome(Int)
+  // This holds the forced outcome's chance.
+  | too_unlikely(F64)
   // This holds the state's squared norm.
   | bad_norm(F64)
 
@@ -36,6 +42,8 @@ pub Refusal is Shown {
       :bad_term(index, :repeated_qubit(qubit)) => "term {index} names qubit {qubit} twice"
       :bad_term(index, :not_finite) => "term {index} has a weight that isn't finite"
       :negative_shots(count) => "the number of shots is {count}, which is negative"
+      :no_such_outcome(outcome) => "outcome {outcome} is out of range for the listed qubits"
+      :too_unlikely(chance) => "the forced outcome's chance is {chance}, which is below 1e-24"
       :bad_norm(norm) => "the state's squared norm is {norm}, which isn't from 1e-200 to 1e200"
     }
   }

@@ -29,6 +29,15 @@ pub fn chances(state: [Complex], qubits: [Int]) -> List<F64> {
   sizes.map(list => math.exact_sum(list) / total)
 }
 
+pub fn collapsed(state: [Complex], qubits: [Int], outcome: Int) -> List<Complex> {
+  kept = List.filled_by(state.size, index => {
+    if outcome_of(index, qubits) == outcome { state[index] } else { Complex { re: 0.0 } }
+  })
+
+  factor = 1.0 / squared_norm(kept).sqrt()
+  kept.map(amplitude => amplitude * factor)
+}
+
 fn outcome_of(index: Int, qubits: [Int]) -> Int {
   var outcome = 0
   for qubit in reverse qubits { outcome = 2 * outcome + (index >> qubit) % 2 }

@@ -1,7 +1,9 @@
 // Tests reading and measuring as the package's users see them.
-import qubits { Complex, Expectation, Pauli, Refusal, State, Term }
+import math { pi }
+import qubits { Complex, Expectation, Measurement, Pauli, Refusal, State, Term }
 import random { Rng }
 import qubits/gates
+import ../reference/plain
 import ../reference/plain_results
 import ../reference/samples
 
@@ -191,6 +193,108 @@ test "reading leaves the numbers and the positions as they were" {
   expect state.restore() == qubits.Counts { passes: 1, swaps: 1, amplitudes_moved: 524_288 }
 }
 
+test "measuring gives what a single shot would, as often as it should" {
+  var ones = 0
+  for seed in 1..=6000 {
+    var state = small()
+    shots = state.shots([1], 1, seed)
+    found = state.measure([1], seed)
+    expect shots == [found.outcome] and found.chance == [5.0, 25.0][found.outcome] / 30.0
+    ones += found.outcome
+  }
+
+  expect 4850 <= ones <= 5150
+}
+
+test "forcing keeps the amplitudes that agree, and their phases" {
+  var state = small()
+  expect state.force([1], 1) == Measurement { outcome: 1, chance: 5.0 / 6.0 }
+  expect state.stored_parts() == [0.0, 0.0, 0.0, 0.0, -0.6, 0.0, 0.8, 0.0]
+
+  state = small()
+  expect state.force([1, 0], 2) == Measurement { outcome: 2, chance: 2.0 / 15.0 }
+  expect state.stored_parts() == [0.0, 0.0, 0.0, 1.0, 0.0, 0.0, 0.0, 0.0]
+}
+
+test "a qubit that has moved can be forced, and operations can follow" {
+  set_time_limit(120s)
+  var state = bell()
+  expect state.force([19], 1).chance == 0.5
+  for seed in [0, 1, Int.min_value()] {
+    expect state.measure([19, 0], seed) == Measurement { outcome: 3, chance: 1.0 }
+  }
+
+  _ = state.run([gates.x(19), gates.cx(0, 7)])
+  expect every at, part in state.stored_parts() { part == F64(Int(at == 2 * 129)) }
+}
+
+test "measuring and forcing agree with the plain version, and move no qubit" (seed: Int) {
+  var rng = random.new(seed), state = scrambled(edit rng), forced = copy state
+  listed = samples.some_qubits(edit rng, state.qubit_count())
+  (model, places) = (state.amplitudes(), positions(state))
+  found = state.measure(listed, seed)
+  expected = plain_results.collapsed(model, listed, found.outcome)
+  expect are_close([found.chance], [plain_results.chances(model, listed)[found.outcome]])
+  expect plain.distance(state.amplitudes(), expected) < 1e-14 and positions(state) == places
+  expect every index, amplitude in expected {
+    amplitude.norm_squared() > 0.0 or state.amplitude(index) == amplitude
+  }
+
+  expect forced.force(listed, found.outcome) == found and snapshot(forced) == snapshot(state)
+}
+
+test "measuring again gives the same outcome, with any seed" (seed: Int, other_seed: Int) {
+  var rng = random.new(seed), state = scrambled(edit rng)
+  listed = samples.some_qubits(edit rng, state.qubit_count())
+  first = state.measure(listed, seed)
+  expect state.measure(listed, other_seed) == Measurement { outcome: first.outcome, chance: 1.0 }
+}
+
+test "a fresh state can be measured between batches, while its zeros are skipped" (seed: u32) {
+  set_time_limit(120s)
+  var rng = random.new(seed), state = State.zero(11), model = state.amplitudes()
+  for round in 0..3 {
+    listed = samples.some_qubits(edit rng, 11)
+    model = plain_results.collapsed(model, listed, state.measure(listed, seed + round).outcome)
+    batch = samples.named_gates(edit rng, 11, rng.below(10))
+    _ = state.apply(batch, low_count: rng.between(2, 11))
+    plain.run(edit model, batch)
+  }
+
+  expect plain.distance(state.amplitudes(), model) < 1e-12
+}
+
+test "measuring no qubits only scales the state" {
+  var state = State.from_parts([0.0, 2.0])
+  expect state.measure([], seed: 1) == Measurement { outcome: 0, chance: 1.0 }
+  expect state.stored_parts() == [0.0, 1.0]
+}
+
+test "forcing an outcome that's out of range is refused" {
+  var state = small()
+  (size, outcome) = each((1, 2), (1, -1), (0, 1), (2, Int.max_value()))
+  expect refusal_of(() => state.force([0, 1][..size], outcome)) == :no_such_outcome(outcome)
+  expect snapshot(state) == snapshot(small())
+}
+
+test "so is forcing one that's only rounding noise" {
+  var state = State.zero(1)
+  _ = state.run([each(gates.rx(0, pi), gates.x(0))])
+  before = snapshot(state)
+  expect state.force([0], 0) fails :too_unlikely(_)
+  expect snapshot(state) == before
+}
+
+test "the least chance that can be forced is 1e-24, at any norm" {
+  large = each(1.0, 1e-100, 1e100)
+  var state = State.from_parts([large, 0.0, 0.0, 0.999e-12 * large])
+  expect state.force([0], 1) fails :too_unlikely(_)
+
+  state = State.from_parts([large, 0.0, 0.0, -1.001e-12 * large])
+  expect are_close([state.force([0], 1).chance / 1.002001e-24], [1.0])
+  expect state.stored_parts() == [0.0, 0.0, 0.0, -1.0]
+}
+
 test "a term with a bad qubit or weight is refused" {
   cases: List<(Term, qubits.Mistake)> = [
     (term(1.0, [:x(0), :z(0)]), :repeated_qubit(0)),
@@ -215,9 +319,12 @@ test "a list with a missing or repeated qubit is refused" {
   ]
 
   (listed, refusal) = each(cases)
-  state = small()
+  var state = small()
   expect refusal_of(() => state.chances(listed)) == refusal
   expect refusal_of(() => state.shots(listed, 0, seed: 1)) == refusal
+  expect refusal_of(() => state.measure(listed, seed: 1)) == refusal
+  expect refusal_of(() => state.force(listed, 0)) == refusal
+  expect snapshot(state) == snapshot(small())
 }
 
 test "a state whose squared norm is out of range is refused" {
@@ -230,17 +337,22 @@ test "a state whose squared norm is out of range is refused" {
     [0.999e-100, 0.0, 0.0, 0.0],
   )
 
-  state = State.from_parts(copy parts[..])
+  var state = State.from_parts(copy parts[..])
+  before = snapshot(state)
   listed = [0][..each(0, 1)]
   expect state.chances(listed) fails :bad_norm(_)
   expect state.qubit_chances() fails :bad_norm(_)
   expect state.shots(listed, listed.size, seed: 1) fails :bad_norm(_)
   expect state.expectation(listed.map(qubit => term(1.0, [:z(qubit)]))) fails :bad_norm(_)
+  expect state.measure(listed, seed: 1) fails :bad_norm(_)
+  expect state.force(listed, 0) fails :bad_norm(_)
+  expect snapshot(state) == before
 }
 
 test "a state whose squared norm is at a limit is accepted" {
-  state = State.from_parts([0.0, 0.0, each(1e-100, 1e100), 0.0])
+  var state = State.from_parts([0.0, 0.0, each(1e-100, 1e100), 0.0])
   expect state.chances([0]) == [0.0, 1.0]
+  expect state.measure([0], seed: 1).outcome == 1 and state.amplitude(1).re == 1.0
 }
 
 test "a refusal says what was wrong" {
@@ -248,6 +360,8 @@ test "a refusal says what was wrong" {
   expect "{Refusal.repeated_qubit(0)}" == "qubit 0 is listed twice"
   expect "{Refusal.bad_term(3, :not_finite)}" == "term 3 has a weight that isn't finite"
   expect "{Refusal.negative_shots(-1)}" == "the number of shots is -1, which is negative"
+  expect "{Refusal.no_such_outcome(2)}" == "outcome 2 is out of range for the listed qubits"
+  expect "{Refusal.too_unlikely(0.0)}" == "the forced outcome's chance is 0, which is below 1e-24"
   expect "{Refusal.bad_norm(0.0)}"
     == "the state's squared norm is 0, which isn't from 1e-200 to 1e200"
 }
