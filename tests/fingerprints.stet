@@ -2,7 +2,7 @@
 // compares those between numbers of cores.
 import cores
 import qubits { Counts, State }
-import random
+import random { Rng }
 import ../reference/samples
 
 fn main() {
@@ -31,6 +31,26 @@ fn main() {
       }
     }
   }
+
+  for qubit_count in [12, 20, 22] { print_results(edit rng, qubit_count) }
+}
+
+fn print_results(edit rng: Rng, qubit_count: Size) {
+  var state = State.of(samples.random_state(edit rng, qubit_count))
+  counts = state.apply(samples.named_gates(edit rng, qubit_count, 50), low_count: 8)
+  terms = samples.spin_energy(qubit_count) + samples.random_terms(edit rng, qubit_count, 20)
+  energy = state.expectation(terms)
+  var numbers = state.qubit_chances() + energy.values + [energy.total, state.squared_norm()]
+  all = List.filled_by(qubit_count, qubit => qubit)
+  for size in [1, 5, qubit_count] { numbers.append(state.chances(all.last_items(size))) }
+  numbers.append(state.shots(all, 20_000, seed: 1).map(shot => F64(shot)))
+  numbers.push(state.measure([3, 11], seed: 2).chance)
+  numbers.push(state.force([0], 1).chance)
+
+  var hash: u64 = 0
+  for number in numbers { hash = mix(hash, number) }
+  Console.print("{hash}")
+  print_fingerprint(state, counts)
 }
 
 fn print_fingerprint(state: State, counts: Counts) {
