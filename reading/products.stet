@@ -51,15 +51,16 @@ pub fn values_of(
   squared_norm: F64,
   stretch_size: Size = 2 << stretch_positions,
 ) -> List<F64> {
-  if parts.size < parts_per_step {
-    return values_of(parts + List.filled(parts_per_step - parts.size, 0.0), products, squared_norm)
-  }
+  // A state that's shorter than one step is padded with zeros.
+  var padded = [0.0; parts_per_step]
+  for at, part in parts.first_items(parts_per_step) { padded[at] = part }
+  whole = if parts.size < parts_per_step { padded[..] } else { parts }
 
   // Sorting brings together the products that pair the same stretches.
   order = List.filled_by(products.size, at => at).sorted_by(at => products[at].flips)
-  size = min(parts.size, stretch_size)
+  size = min(whole.size, stretch_size)
   totals =
-    groups_of(order.map(at => products[at]), size).flat_map(group => group.totals(parts, size))
+    groups_of(order.map(at => products[at]), size).flat_map(group => group.totals(whole, size))
 
   // An empty product's value is exactly 1, and rounding mustn't take any other beyond that.
   var values = List.filled(products.size, 1.0)
