@@ -21,37 +21,38 @@ pub fn draw_shots(
   count: Size,
   seed: Int,
 ) -> List<Int> {
-  bins = Bins.of(parts, layout)
+  qubit_count = layout.qubit_count()
+  bin_qubits = min(qubit_count, max(least_bin_qubits, qubit_count - most_table_qubits))
+  positions = layout.position_of[bin_qubits..].map(position => Int(position))
+  totals = running_totals(outcome_weights(parts, positions))
+
   var shots = List.filled(count, 0)
   shots.parallel_chunks(shots_per_job, (start, edit job) => {
+    draws = List.filled_by(job.size, at => draws_for(seed, start + at))
+    bins = pick_each(totals, draws.map(draw => draw.0))
     for at in 0..job.size {
-      job[at] = outcome_at(bins.draw(parts, locator, seed, start + at), qubits)
+      index = pick_amplitude(parts, locator, bins[at] << bin_qubits, 1 << bin_qubits, draws[at].1)
+      job[at] = outcome_at(index, qubits)
     }
   })
 
   shots
 }
 
-// A bin has `size` amplitudes. `totals` has the weight of each bin and all before it.
-type Bins { size: Size, totals: List<F64> }
-
-fn Bins.of(parts: [F64], layout: Layout) -> Bins {
-  count = layout.qubit_count()
-  inside = min(count, max(least_bin_qubits, count - most_table_qubits))
-  positions = layout.position_of[inside..].map(position => Int(position))
-  Bins { size: 1 << inside, totals: running_totals(outcome_weights(parts, positions)) }
+// Each shot has its own stream of numbers, so it doesn't depend on the others, or on the cores. A
+// draw is at most 1, and is never 0, which would pick the first item whatever its weight.
+fn draws_for(seed: Int, shot: Int) -> (F64, F64) {
+  var rng = random.stream(seed, shot)
+  (1.0 - rng.float(), 1.0 - rng.float())
 }
 
-// Each shot has its own stream of numbers, so it doesn't depend on the others, or on the cores.
-fn Bins.draw(self, parts: [F64], locator: Locator, seed: Int, shot: Int) -> Size {
-  var rng = random.stream(seed, shot)
-  first = @size * pick(@totals, rng.float())
-  weights = List.filled_by(@size, at => {
+fn pick_amplitude(parts: [F64], locator: Locator, first: Size, count: Size, draw: F64) -> Size {
+  weights = List.filled_by(count, at => {
     place = locator.place_of(first + at)
     parts[2 * place] * parts[2 * place] + parts[2 * place + 1] * parts[2 * place + 1]
   })
 
-  first + pick(running_totals(weights), rng.float())
+  first + pick(running_totals(weights), draw)
 }
 
 fn running_totals(take weights: List<F64>) -> List<F64> {
@@ -59,14 +60,30 @@ fn running_totals(take weights: List<F64>) -> List<F64> {
   weights
 }
 
-// Picks the item that takes the total up to a target, for a `draw` from 0 to just under 1. The
-// target is never 0, so an item whose weight is 0 or next to it isn't picked, even if it's first.
+// Picks the item that takes the total up to the drawn share of the whole.
 fn pick(totals: [F64], draw: F64) -> Size {
-  target = (1.0 - draw) * totals[totals.size - 1]
+  target = draw * totals[totals.size - 1]
   totals.partition_point(total => total < target)
 }
 
+// Does as `pick` for each draw. The searches run side by side, so they wait for memory together.
+fn pick_each(totals: [F64], draws: [F64]) -> List<Int> {
+  require totals.size.is_power_of_two()
+
+  whole = totals[totals.size - 1]
+  var picks = List.filled(draws.size, 0)
+  for bit in reverse 0..totals.size.trailing_zeros() {
+    for at, draw in draws {
+      picks[at] += Int(totals[picks[at] + (1 << bit) - 1] < draw * whole) << bit
+    }
+  }
+
+  picks
+}
+
 test "the most extreme draws pass over weights that are 0, or too small to scale up" {
-  totals = running_totals([0.0, 5e-324, 1e-200, 0.0, 2e-200, 5e-324, 0.0])
-  expect pick(totals, 0.0) == 4 and pick(totals, 1.0 - F64.epsilon() / 2.0) == 2
+  totals = running_totals([0.0, 5e-324, 1e-200, 0.0, 1e-200, 5e-324, 0.0, 0.0])
+  draws = [F64.epsilon() / 2.0, 0.5, 1.0]
+  expect draws.map(draw => pick(totals, draw)) == [2, 2, 4]
+  expect pick_each(totals, draws) == [2, 2, 4]
 }
