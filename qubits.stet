@@ -11,7 +11,7 @@ import math
 import parallel
 import ./circuit/complex
 import ./circuit/operation { check_all, named_by }
-import ./circuit/request { check_norm, check_qubits, check_terms, least_forced_chance }
+import ./circuit/request { are_valid, check_norm, check_qubits, check_terms, least_forced_chance }
 import ./engine/locator { Locator, place_in, places_are_original }
 import ./engine/partners { bits_of_partner, displaced_by, is_pass, partner_of, partners_pair_up }
 import ./engine/reorder { is_reordered, swap_positions }

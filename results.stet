@@ -5,9 +5,13 @@ part of qubits
 // The sum of the amplitudes' squared sizes.
 pub fn State.squared_norm(self) -> F64 { weights.squared_norm(@parts) }
 
+spec fn State.is_readable(self) -> Bool { 1e-200 <= @squared_norm() <= 1e200 }
+
 // Every outcome's chance, in order of outcome. Bit 0 of an *outcome* is the first listed qubit's
 // value, bit 1 is the second's, and so on.
 pub fn State.chances(self, qubits: [Int]) -> List<F64> fails Refusal {
+  claim succeeds == (are_valid(qubits, @qubit_count()) and @is_readable())
+
   check_qubits(qubits, @qubit_count())
   check_norm(@squared_norm())
   outcome_chances(@parts, @positions_of(qubits))
@@ -15,6 +19,8 @@ pub fn State.chances(self, qubits: [Int]) -> List<F64> fails Refusal {
 
 // Every qubit's own chance of being 1.
 pub fn State.qubit_chances(self) -> List<F64> fails Refusal {
+  claim succeeds == @is_readable()
+
   check_norm(@squared_norm())
 
   // Half of the qubits have few enough outcomes for a small table.
@@ -27,6 +33,8 @@ pub fn State.qubit_chances(self) -> List<F64> fails Refusal {
 pub data Expectation { values: List<F64>, total: F64 }
 
 pub fn State.expectation(self, terms: [Term]) -> Expectation fails Refusal {
+  claim succeeds == (@is_readable() and every term in terms { term.is_valid(@qubit_count()) })
+
   check_terms(terms, @qubit_count())
   squared_norm = @squared_norm()
   check_norm(squared_norm)
@@ -36,6 +44,8 @@ pub fn State.expectation(self, terms: [Term]) -> Expectation fails Refusal {
 
 // Draws `count` outcomes independently by their chances, and leaves the state as it is.
 pub fn State.shots(self, qubits: [Int], count: Int, seed: Int) -> List<Int> fails Refusal {
+  claim succeeds == (are_valid(qubits, @qubit_count()) and count >= 0 and @is_readable())
+
   check_qubits(qubits, @qubit_count())
   if count < 0 { fail :negative_shots(count) }
   check_norm(@squared_norm())
@@ -48,27 +58,43 @@ pub data Measurement { outcome: Int, chance: F64 }
 // Draws the outcome that a single shot with this seed would. The amplitudes that disagree with it
 // become 0, and the rest are scaled to norm 1.
 pub fn State.measure(edit self, qubits: [Int], seed: Int) -> Measurement fails Refusal {
+  claim succeeds == (are_valid(qubits, @qubit_count()) and (old self).is_readable())
+  claim if fails { identical(self, old self) }
+
   outcome = @shots(qubits, 1, seed)[0]
-  pattern = pattern_of(outcome, @positions_of(qubits))
-  weight = weight_of(@parts, pattern)
+  weight = @weight_of(qubits, outcome)
   chance = chance_of(weight, @squared_norm())
-  collapse(edit @parts, pattern, weight.sqrt())
+  @collapse(qubits, outcome, weight.sqrt())
   Measurement { outcome, chance }
 }
 
 // Measures with no draw.
 pub fn State.force(edit self, qubits: [Int], outcome: Int) -> Measurement fails Refusal {
+  claim succeeds
+    == (are_valid(qubits, @qubit_count())
+      and 0 <= outcome < 1 << qubits.size
+      and (old self).is_readable()
+      and not (chance_of((old self).weight_of(qubits, outcome), (old self).squared_norm()) < 1e-24))
+  claim if fails { identical(self, old self) }
+
   check_qubits(qubits, @qubit_count())
   if outcome < 0 or outcome >= 1 << qubits.size { fail :no_such_outcome(outcome) }
   squared_norm = @squared_norm()
   check_norm(squared_norm)
 
-  pattern = pattern_of(outcome, @positions_of(qubits))
-  weight = weight_of(@parts, pattern)
+  weight = @weight_of(qubits, outcome)
   chance = chance_of(weight, squared_norm)
   if chance < least_forced_chance { fail :too_unlikely(chance) }
-  collapse(edit @parts, pattern, weight.sqrt())
+  @collapse(qubits, outcome, weight.sqrt())
   Measurement { outcome, chance }
+}
+
+fn State.weight_of(self, qubits: [Int], outcome: Int) -> F64 {
+  weight_of(@parts, pattern_of(outcome, @positions_of(qubits)))
+}
+
+fn State.collapse(edit self, qubits: [Int], outcome: Int, norm: F64) {
+  collapse(edit @parts, pattern_of(outcome, @positions_of(qubits)), norm)
 }
 
 // The two sums are rounded separately, so the part could come out just above the whole.

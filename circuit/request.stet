@@ -49,13 +49,28 @@ pub Refusal is Shown {
   }
 }
 
+// Each qubit is in the state, and none is listed twice.
+pub spec fn are_valid(qubits: [Int], qubit_count: Int) -> Bool {
+  every at, qubit in qubits {
+    0 <= qubit < qubit_count and every earlier in 0..at { qubits[earlier] != qubit }
+  }
+}
+
+pub spec fn Term.is_valid(self, qubit_count: Int) -> Bool {
+  @weight.is_finite() and are_valid(@product.map(Pauli.qubit), qubit_count)
+}
+
 pub fn check_qubits(qubits: [Int], qubit_count: Size) fails Refusal {
+  claim succeeds == are_valid(qubits, qubit_count)
+
   qubit = first_bad(qubits, qubit_count) else return
   if 0 <= qubit < qubit_count { fail :repeated_qubit(qubit) }
   fail :no_such_qubit(qubit)
 }
 
 pub fn check_terms(terms: [Term], qubit_count: Size) fails Refusal {
+  claim succeeds == every term in terms { term.is_valid(qubit_count) }
+
   for index, term in terms {
     if not term.weight.is_finite() { fail :bad_term(index, :not_finite) }
     qubit = first_bad(term.product.map(Pauli.qubit), qubit_count) else continue
@@ -66,6 +81,8 @@ pub fn check_terms(terms: [Term], qubit_count: Size) fails Refusal {
 
 // The first qubit that's missing, or that has been listed already.
 fn first_bad(qubits: [Int], qubit_count: Size) -> Int? {
+  claim (result is none) == are_valid(qubits, qubit_count)
+
   for at, qubit in qubits {
     if qubit < 0 or qubit >= qubit_count or qubits[..at].has(qubit) { return qubit }
   }
