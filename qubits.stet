@@ -23,9 +23,9 @@ import ./planning/planner { Qubits }
 import ./proofs/bit_facts { is_set, same_bits }
 import ./reading/chances { chances_of_one, outcome_chances }
 import ./reading/collapse { collapse }
-import ./reading/outcomes { pattern_of }
+import ./reading/outcomes { agrees, an_index_has_one_outcome, pattern_of }
 import ./reading/products { Product, values_of }
-import ./reading/shots { draw_shots }
+import ./reading/shots { draw_shots, is_possible }
 import ./reading/weights { weight_of }
 
 part results, proofs/places

@@ -42,9 +42,17 @@ pub fn State.expectation(self, terms: [Term]) -> Expectation fails Refusal {
   Expectation { total: math.exact_dot(terms.map(term => term.weight), values), values }
 }
 
+// Some amplitude that agrees with this outcome isn't 0.
+pub spec fn State.can_give(self, qubits: [Int], outcome: Int) -> Bool {
+  is_possible(outcome, qubits, @parts, @order.qubit_at)
+}
+
 // Draws `count` outcomes independently by their chances, and leaves the state as it is.
 pub fn State.shots(self, qubits: [Int], count: Int, seed: Int) -> List<Int> fails Refusal {
   claim succeeds == (are_valid(qubits, @qubit_count()) and count >= 0 and @is_readable())
+  claim if succeeds {
+    result.size == count and every shot in result { @can_give(qubits, shot) }
+  }
 
   check_qubits(qubits, @qubit_count())
   if count < 0 { fail :negative_shots(count) }
@@ -60,6 +68,20 @@ pub data Measurement { outcome: Int, chance: F64 }
 pub fn State.measure(edit self, qubits: [Int], seed: Int) -> Measurement fails Refusal {
   claim succeeds == (are_valid(qubits, @qubit_count()) and (old self).is_readable())
   claim if fails { identical(self, old self) }
+  claim if succeeds { (old self).shots(qubits, 1, seed) == [result.outcome] }
+  claim if succeeds {
+    (old self).can_give(qubits, result.outcome)
+      and every other: Int { other == result.outcome or not @can_give(qubits, other) }
+  }
+
+  claim if succeeds {
+    @is_collapse_of(
+      old self,
+      qubits,
+      result.outcome,
+      (old self).weight_of(qubits, result.outcome).sqrt(),
+    )
+  }
 
   outcome = @shots(qubits, 1, seed)[0]
   weight = @weight_of(qubits, outcome)
@@ -76,6 +98,15 @@ pub fn State.force(edit self, qubits: [Int], outcome: Int) -> Measurement fails 
       and (old self).is_readable()
       and not (chance_of((old self).weight_of(qubits, outcome), (old self).squared_norm()) < 1e-24))
   claim if fails { identical(self, old self) }
+  claim if succeeds { result.outcome == outcome }
+  claim if succeeds {
+    @is_collapse_of(
+      old self,
+      qubits,
+      result.outcome,
+      (old self).weight_of(qubits, result.outcome).sqrt(),
+    )
+  }
 
   check_qubits(qubits, @qubit_count())
   if outcome < 0 or outcome >= 1 << qubits.size { fail :no_such_outcome(outcome) }
@@ -93,11 +124,42 @@ fn State.weight_of(self, qubits: [Int], outcome: Int) -> F64 {
   weight_of(@parts, pattern_of(outcome, @positions_of(qubits)))
 }
 
+// The amplitudes that agree with the outcome are divided by `norm`, the others are 0, and no qubit
+// has moved.
+spec fn State.is_collapse_of(self, before: State, qubits: [Int], outcome: Int, norm: F64) -> Bool {
+  @order == before.order and every index in 0..1 << @qubit_count() {
+    before.recorded(index) is (some(re), some(im))
+      and identical(
+        @recorded(index),
+        if agrees(index, qubits, outcome) {
+          (some(re / norm), some(im / norm))
+        } else {
+          (some(0.0), some(0.0))
+        },
+      )
+  }
+}
+
 fn State.collapse(edit self, qubits: [Int], outcome: Int, norm: F64) {
+  proved require are_valid(qubits, @qubit_count()) and 0 <= outcome < 1 << qubits.size
+  claim @is_collapse_of(old self, qubits, outcome, norm)
+  claim every other: Int { other == outcome or not @can_give(qubits, other) }
+
   collapse(edit @parts, pattern_of(outcome, @positions_of(qubits)), norm)
+  proof pigeonhole_in_range(qubits, qubit => qubit, 0, @qubit_count())
+  prove every index in 0..1 << @qubit_count() {
+    agrees(index, qubits, outcome) or @recorded(index) == (some(0.0), some(0.0))
+  }
 }
 
 // The two sums are rounded separately, so the part could come out just above the whole.
 fn chance_of(weight: F64, squared_norm: F64) -> F64 { min(weight / squared_norm, 1.0) }
 
-fn State.positions_of(self, qubits: [Int]) -> List<Int> { qubits.map(qubit => @position_of(qubit)) }
+fn State.positions_of(self, qubits: [Int]) -> List<Int> {
+  claim result.size == qubits.size
+  claim every at, position in result {
+    0 <= position < @qubit_count() and @order.qubit_at[position] == qubits[at]
+  }
+
+  qubits.map(qubit => @position_of(qubit))
+}

@@ -8,6 +8,8 @@ import ./rows { load, store }
 // Picks the amplitudes whose index has `value` in the bits of `mask`.
 pub data Pattern { mask: Size, value: Size }
 
+pub spec fn Pattern.picks(self, at: Int) -> Bool { (at & @mask) == @value }
+
 // How many neighboring parts are picked together, which limits the width of a row.
 pub fn Pattern.run_length(self, block: [F64]) -> Size { 1 << (@mask | block.size).trailing_zeros() }
 
