@@ -11,6 +11,7 @@ spec fn State.is_readable(self) -> Bool { 1e-200 <= @squared_norm() <= 1e200 }
 // value, bit 1 is the second's, and so on.
 pub fn State.chances(self, qubits: [Int]) -> List<F64> fails Refusal {
   claim succeeds == (are_valid(qubits, @qubit_count()) and @is_readable())
+  claim before outcome_chances(_, positions) { @are_at(qubits, positions) }
 
   check_qubits(qubits, @qubit_count())
   check_norm(@squared_norm())
@@ -24,7 +25,7 @@ pub fn State.qubit_chances(self) -> List<F64> fails Refusal {
   check_norm(@squared_norm())
 
   // Half of the qubits have few enough outcomes for a small table.
-  positions = List.filled_by(@qubit_count(), qubit => Int(@position_of(qubit)))
+  positions = @positions_of(List.filled_by(@qubit_count(), qubit => qubit))
   half = positions.size / 2
   chances_of_one(@parts, positions[..half]) + chances_of_one(@parts, positions[half..])
 }
@@ -155,11 +156,14 @@ fn State.collapse(edit self, qubits: [Int], outcome: Int, norm: F64) {
 // The two sums are rounded separately, so the part could come out just above the whole.
 fn chance_of(weight: F64, squared_norm: F64) -> F64 { min(weight / squared_norm, 1.0) }
 
-fn State.positions_of(self, qubits: [Int]) -> List<Int> {
-  claim result.size == qubits.size
-  claim every at, position in result {
-    0 <= position < @qubit_count() and @order.qubit_at[position] == qubits[at]
+spec fn State.are_at(self, qubits: [Int], positions: [Int]) -> Bool {
+  positions.size == qubits.size and every at, position in positions {
+    @order.qubit_at.get(position) is some(qubit) and qubit == qubits[at]
   }
+}
+
+fn State.positions_of(self, qubits: [Int]) -> List<Int> {
+  claim @are_at(qubits, result)
 
   qubits.map(qubit => @position_of(qubit))
 }

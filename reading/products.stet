@@ -4,6 +4,7 @@
 import ../circuit/request { Pauli }
 import ../engine/rows { load }
 import ../planning/layout { Layout }
+import ../proofs/bit_facts { is_set }
 import ./outcomes { first_with }
 import ./sums { add_up, stretch_positions }
 
@@ -14,6 +15,22 @@ pub data Product { flips: Size = 0, signs: Size = 0, is_negated: Bool = false }
 // Y is i times XZ. Two factors of i negate the value, and an odd one acts on an amplitude's two
 // parts as XZ does on a qubit.
 pub fn Product.of(factors: [Pauli], layout: Layout) -> Product {
+  (flips, signs) = positions_for(factors, layout)
+  y_count = (flips & signs).count_ones()
+  Product {
+    flips: 2 * flips + y_count % 2,
+    signs: 2 * signs + y_count % 2,
+    is_negated: y_count % 4 >= 2,
+  }
+}
+
+// The positions that the factors flip, and those whose value sets the sign, as bits `1 << p`.
+fn positions_for(factors: [Pauli], layout: Layout) -> (Size, Size) {
+  claim every position, qubit in layout.qubit_at {
+    is_set(result.0, position) == (factors.has(:x(qubit)) or factors.has(:y(qubit)))
+      and is_set(result.1, position) == (factors.has(:z(qubit)) or factors.has(:y(qubit)))
+  }
+
   var flips: Size = 0, signs: Size = 0
   for factor in factors {
     bit: Size = 1 << layout.position_of[factor.qubit()]
@@ -21,12 +38,7 @@ pub fn Product.of(factors: [Pauli], layout: Layout) -> Product {
     if factor is not :x(_) { signs |= bit }
   }
 
-  y_count = (flips & signs).count_ones()
-  Product {
-    flips: 2 * flips + y_count % 2,
-    signs: 2 * signs + y_count % 2,
-    is_negated: y_count % 4 >= 2,
-  }
+  (flips, signs)
 }
 
 // The vector loop takes four rows at a time.
