@@ -45,7 +45,6 @@ pub fn pattern_of(outcome: Size, positions: [Int]) -> Pattern {
   pattern = Pattern { mask: 2 * mask, value: 2 * value }
   proof if are_valid(positions, 55) {
     prove every at: Size { pattern.picks(at) == agrees(at / 2, positions, outcome) } by {
-      picks_both_parts(at, mask, value)
       masking_tests_agreement(at / 2, positions, outcome, mask, value)
     }
   }

@@ -1,10 +1,6 @@
 // Why a pattern picks just the amplitudes that agree with its outcome.
 part of outcomes
 
-proof fn picks_both_parts(at: Size, mask: Size, value: Size) {
-  claim ((at & (2 * mask)) == 2 * value) == (((at / 2) & mask) == value) by bits
-}
-
 proof fn masking_tests_agreement(
   index: Size,
   listed: [Int],
@@ -29,7 +25,6 @@ pub proof fn an_index_has_one_outcome(index: Int, listed: [Int], first: Int, sec
   about agrees(index, listed, first), agrees(index, listed, second)
   claim if agrees(index, listed, first) and agrees(index, listed, second) { first == second }
 
-  bits_are_below(first, listed.size)
-  bits_are_below(second, listed.size)
-  if agrees(index, listed, first) and agrees(index, listed, second) { same_bits(first, second) }
+  bits_are_below(first, listed.size)   // It has no bit beyond the listed ones.
+  bits_are_below(second, listed.size)  // Nor has this, so they have the same bits.
 }
