@@ -17,9 +17,12 @@ fn main() {
   var state = qubits.State.zero(3)
   _ = state.run(operations, low_count: 2)
   Console.print("{state.amplitude(5).re} {qubits.plan(3, operations, 2).size}")
+  energy = state.expectation([qubits.Term { weight: 2.0, product: [:z(0)] }])
+  Console.print("{energy.total} {state.measure([1, 2], seed: 1).outcome}")
+  _ = state.force([0], 0) catch :too_unlikely(chance) { Console.print("{chance}") }
 }
 END
 
-test "$(stet run src/main.stet)" = "1 1"
+test "$(stet run src/main.stet)" = "$(printf '1 1\n-2 2\n0')"
 stet prove > "$work/report"
 if grep Proved "$work/report"; then exit 1; fi
