@@ -1,5 +1,5 @@
 # qubits
-A package that simulates a quantum state, and reorders it so that upcoming operations work on nearby values. It looks ahead through your operations, moves the qubits that are needed soonest into the low bits of the index, and runs many operations on each block while that's in the cache. You get the state back in the original order, with counts of the data moved.
+A package that simulates a quantum state, and reorders it so that upcoming operations work on nearby values. It looks ahead through your operations, moves the qubits that are needed soonest into the low bits of the index, and runs many operations on each block while that's in the cache. You get the state back in the original order, with counts of the data moved, and can read results from it or measure it at any point.
 
 Add it to your project with `stet add PATH/TO/THIS/FOLDER lab/qubits`.
 
@@ -17,7 +17,7 @@ fn main() {
 }
 ```
 
-For a longer example, `stet build demo/main.stet -o tmp/demo && tmp/demo` draws a flipped spin spreading along a chain.
+For a longer example, `stet build demo/main.stet -o tmp/demo && tmp/demo` draws a flipped spin spreading along a chain, and then measures where it is.
 
 | Call | What it does |
 |-|-|
@@ -36,6 +36,50 @@ An operation that names a missing qubit, names one twice, or has an entry that i
 
 **Tolerance.** After k unitary operations on a state of norm 1, the Euclidean distance from a plain simulator's state is at most k × 1e-14. In practice it's far less: the circuits below, run for thousands of operations on 14 qubits, ended less than 2e-14 apart. Other norms work too, but above about 1e307 a state can overflow where a plain simulator's wouldn't.
 
+## Reading and measuring
+```
+var state = qubits.State.zero(20)
+_ = state.apply([gates.h(19), gates.cx(19, 0)])
+
+Console.print("{state.chances([19, 0])}")  // [0.5, 0, 0, 0.5]
+Console.print("{state.shots([19, 0], 5, seed: 1)}")  // [0, 3, 3, 3, 3]
+
+energy = state.expectation([
+  qubits.Term { weight: 2.0, product: [:x(0), :x(19)] },
+  qubits.Term { weight: 0.5, product: [:y(0), :y(19)] },
+])
+Console.print("{energy.values} {energy.total}")  // [1, -1] 1.5
+
+found = state.measure([19], seed: 2)
+Console.print("{found.outcome} {found.chance} {state.qubit_chances()[0]}")  // 1 0.5 1
+```
+
+Qubits go by their original numbers, and these calls move none, so there's no need to restore the order first. For a list of qubits, an *outcome* is a number whose bit 0 is the first listed qubit's value, bit 1 the second's, and so on. Chances and values are divided by the squared norm, so a state needn't have norm 1.
+
+| Call | What it gives |
+|-|-|
+| `state.squared_norm()` | The sum of the amplitudes' squared sizes. It's never refused. |
+| `state.chances(qubits)` | Every outcome's chance, in order of outcome. |
+| `state.qubit_chances()` | Every qubit's own chance of being 1. |
+| `state.expectation(terms)` | Each product's value, unweighted, and the weighted total. A `Term` has a weight and a product of `:x(q)`, `:y(q)` or `:z(q)` on different qubits. An empty product's value is 1. |
+| `state.shots(qubits, count, seed)` | That many outcomes, drawn independently by their chances. |
+| `state.measure(qubits, seed)` | The outcome that one shot with that seed would give, and the chance it had. Amplitudes that disagree with it become 0, and the rest are scaled to norm 1. |
+| `state.force(qubits, outcome)` | The same, for an outcome that you choose. |
+
+Only the last two change the state, and operations can follow them as usual. Give each measurement its own seed, since two with the same seed aren't independent. Seeds 1, 2, 3 and so on will do.
+
+These fail with a `Refusal`, and leave the state as it was:
+
+| Case | What was wrong |
+|-|-|
+| `:no_such_qubit(qubit)`, `:repeated_qubit(qubit)` | A listed qubit is missing, or is named twice. |
+| `:bad_term(index, mistake)` | A term has such a qubit, or a weight that isn't finite. |
+| `:negative_shots(count)` | The number of shots is below 0. |
+| `:no_such_outcome(outcome)`, `:too_unlikely(chance)` | A forced outcome is out of range, or its chance is below 1e-24, which is rounding noise. |
+| `:bad_norm(squared_norm)` | The squared norm isn't from 1e-200 to 1e200. |
+
+**Accuracy.** Chances and products' values are within 1e-12 of exact for the stored amplitudes. So are the squared norm, relatively, and a measured state, by Euclidean distance.
+
 ## How it works
 The lowest 15 to 18 positions are *low*, as `low_count_for(n)` says, so a block is 512 KB to 4 MB. To suit another cache, pass `low_count`, which can be 2 or more. An operation *needs* the qubits whose values it mixes. Controls and diagonal gates need none, and never cause a move.
 
@@ -45,6 +89,8 @@ engine/ makes a stage's swaps in one pass, by trading tiles of vector rows, and 
 - It breaks them into phases, turns and flips (pieces), and packs those into sweeps that each turn up to three qubits (queue, schedule, draft, sweeps). Many phases at once go through tables (fans), and any other gate runs by itself (kernels, dense).
 - It works on 512 KB at a time, and fetches the next part meanwhile (blocks, fetch).
 - A state from `State.zero` remembers which qubits are still 0, and gates skip the amplitudes that are therefore 0.
+
+reading/ adds up the state as it lies, in short runs whose totals are joined without losing their roundings (sums, weights, chances). Many products share each read of it (products). A shot picks a bin of amplitudes from a table, and then one of those (shots).
 
 ## Speed
 These are medians of five runs on four shared cores of an AMD EPYC, where they vary by about a third. To measure yours, run `stet build bench/load.stet -o tmp/load && tmp/load`. A fresh state's time includes making it, and a full state has no zeros to skip.
@@ -58,10 +104,22 @@ These are medians of five runs on four shared cores of an AMD EPYC, where they v
 
 Running the spin chain a step at a time, and summing every `amplitude(index)` after each, takes 2.3 s. `amplitudes()` adds about 1 s to that, and a second gigabyte for its copy. 2,000 runs of the variational layers on 14 qubits take 0.32 s.
 
+`stet build bench/results.stet -o tmp/results && tmp/results` times reading and measuring. These medians are from a slower machine, with four shared cores of an Intel Xeon.
+
+| 26 qubits, full | In the original order | Reordered |
+|-|-:|-:|
+| One step of the spin chain, by `run` or by `apply` | 0.35 s | 0.30 s |
+| Every qubit's chance | 0.15 s | 0.15 s |
+| The chain's energy, 25 ZZ and 26 X terms | 0.55 s | 0.54 s |
+| A million shots of all qubits | 0.33 s | 0.47 s |
+| Measuring a qubit | 0.31 s | 0.30 s |
+
+The shots take about 0.8 s if the positions are thoroughly shuffled. Their table takes up to 32 MB for any size of state, and the other calls need a few megabytes beyond their arguments and answers. `chances` may briefly hold its answer twice.
+
 To compare with the plain simulator, run `stet build bench/main.stet -o tmp/bench && tmp/bench 26`. A second argument sets `low_count`, so `26 26` turns reordering off.
 
 ## What's proved, and what's tested
-The proofs hold for any number of qubits and any circuit. They're about calls that return, so they don't rule out a panic, except where it says so. In short, planning and reordering are proved, and the arithmetic of gates is only tested.
+The proofs hold for any number of qubits and any circuit. They're about calls that return, so they don't rule out a panic, except where it says so. In short, planning, reordering and which amplitudes a measurement keeps are proved, and the arithmetic of gates and readings is only tested.
 
 **Proved, about reordering** (qubits.stet, engine/reorder.stet):
 - A pass pairs each index with exactly one partner, and gives it that partner's numbers with no bit changed. That covers the tiles, the vector code and the split among threads. A proof counts all NaNs as one value, as Stet can't look at a payload.
@@ -83,15 +141,25 @@ The proofs hold for any number of qubits and any circuit. They're about calls th
 - The steps that take qubits out of a vector's lanes are all undone by the end of each schedule.
 - A qubit is marked as in use, which stops its zeros from being skipped, before any step changes it. It then stays marked. A state from a list has all of them marked.
 
+**Proved, about reading and measuring** (results.stet, proved.stet):
+- Reading changes nothing. The compiler ensures that, as those calls can't edit the state.
+- A call is refused just for the reasons in the table above, going by the squared norm and the chance as they're computed. The state is then left as it was.
+- You get as many shots as you ask for. Each is the named qubits' outcome in an amplitude that isn't 0, wherever they've been moved.
+- `measure` gives the outcome that one shot would. It and `force` make each amplitude that disagrees exactly 0, divide all the others by one number, and move no qubit.
+- If measuring the same qubits again straight away isn't refused, it gives the same outcome, whatever the seed.
+- Looking up a list's qubits, or a product's, gives the positions that they're in.
+
 **Only tested:**
 - Final states are within the tolerance of reference/plain.stet on up to 22 qubits, from fresh states and full ones, and of the exact Fourier transform on 24. Only tests check that pieces add up to their gate, that steps add up to their pieces, and that each step is run and does what it says. The same goes for skipping by the marks, and for the skipped amplitudes really being 0.
+- The squared norm, chances, values and measured states are within 1e-12 of reference/plain_results.stet on up to 20 reordered qubits, and of known answers on 26. Only tests check that the sums take in the right amplitudes for the positions that were looked up, and that a measured state has norm 1, so that measuring it again isn't refused.
+- Shots come up as often as their chances say, and neighboring seeds give unrelated ones.
 - No bit of a result depends on the number of cores. That's tried on 1, 2, 3, 4 and 7 (test/cores.sh).
 - An operation does run early up to the edge of the window of 4,096, and no stage's range could be longer.
 - Gates that aren't unitary keep their order.
-- Which operation and mistake a refusal names.
+- Which operation, term, qubit or mistake a refusal names.
 - `simulate` chains `State.of`, `run` and `amplitudes`, and `bytes_moved` is 16 bytes for each amplitude moved.
 - A pass comes to an end.
 
-**Checked on every call,** with a panic if the package has a bug: that no position is in two swaps of one pass, which isn't proved of `restore`'s; that a pass cuts the state into whole sections; that a sweep's qubits fit its registers, and a phase fits some fan; and the engine's indexes and shifts.
+**Checked on every call,** with a panic if the package has a bug: that no position is in two swaps of one pass, which isn't proved of `restore`'s; that a pass cuts the state into whole sections; that a sweep's qubits fit its registers, and a phase fits some fan; that a shot's draw falls within its bin's weight; and indexes and shifts.
 
 Lemmas are in the proofs/ folders. To read a module without its claims, run `stet doc FILE --code`.
