@@ -134,7 +134,7 @@ spec fn is_plan_for(
   planner.covers(stages, operations.size)
     and planner.repeats_none(stages, operations.size)
     and planner.runs_on_low(stages, first, operations.map(need_of), low_count)
-    and planner.moves_out_latest(stages, first, operations.map(need_of), low_count)
+    and planner.moves_out_latest(stages, first, operations.map(need_of), low_count, [])
     and every at, stage in stages {
       every early in stage.early {
         every passed in 0..early {
@@ -163,7 +163,7 @@ fn plan_from(edit order: Layout, operations: [Operation], low_count: LowCount) -
     every qubit: Int { is_set(named[at], qubit) or not one.names(qubit) }
   }
 
-  planner.plan(edit order, operations.map(need_of), named, low_count)
+  planner.plan(edit order, operations.map(need_of), named, low_count, [])
 }
 
 // A state that's changed in place, and knows where each of its qubits is.

@@ -41,12 +41,14 @@ pub data Stage { swaps: List<Swap>, start: Size, end: Size, early: List<Size> = 
 const early_window = 4096
 
 // Divides the operations into stages, and leaves the layout as it will be after the last. `named`
-// has each operation's targets and controls.
+// has each operation's targets and controls. The `busy` qubits are likely to be needed after these
+// operations, so of the low qubits that are needed equally late, they're the last to be moved out.
 pub fn plan(
   edit layout: Layout,
   take needs: List<Need>,
   named: [Qubits],
   low_count: LowCount,
+  busy: [Int],
 ) -> List<Stage> {
   require named.size == needs.size
   claim layout.qubit_count() == (old layout).qubit_count()
@@ -55,7 +57,7 @@ pub fn plan(
   claim repeats_none(result, named.size)
   claim runs_on_low(result, old layout.qubit_at, old needs, low_count)
   claim passes_safely(result, old needs, named)
-  claim moves_out_latest(result, old layout.qubit_at, old needs, low_count)
+  claim moves_out_latest(result, old layout.qubit_at, old needs, low_count, busy)
   claim terminates
 
   var stages = List<Stage>(), start: Size = 0, has_run = List.filled(needs.size, false)
@@ -75,10 +77,10 @@ pub fn plan(
     invariant passes_safely(stages, old needs, named)
 
     // This one needs the crossing off above.
-    invariant moves_out_latest(stages, old layout.qubit_at, old needs, low_count)
+    invariant moves_out_latest(stages, old layout.qubit_at, old needs, low_count, busy)
     decreases needs.size - start
 
-    var stage = plan_stage(edit layout, edit next_uses, needs, start, low_count)
+    var stage = plan_stage(edit layout, edit next_uses, needs, start, low_count, busy)
     prove next_uses == next_uses_after(stages, old needs, next_uses.size)
     stage.early = find_early(needs, named, has_run, stage.end, low_qubits(layout, low_count))
     cross_off(edit needs, edit has_run, stage.early)
@@ -228,6 +230,7 @@ fn plan_stage(
   needs: [Need],
   start: Size,
   low_count: LowCount,
+  busy: [Int],
 ) -> Stage {
   proved require start < needs.size and next_uses.size == layout.qubit_count()
   proved require skips_no_use(next_uses, needs, start)
@@ -237,7 +240,7 @@ fn plan_stage(
   claim skips_no_use(next_uses, needs, start)
   claim every qubit, at in next_uses { start <= at and (at == needs.size or needs[at].has(qubit)) }
   claim are_disjoint(result.swaps) and layout.qubit_at == swapped(old layout.qubit_at, result.swaps)
-  claim latest_make_way(old layout.qubit_at, result.swaps, next_uses, low_count)
+  claim latest_make_way(old layout.qubit_at, result.swaps, next_uses, low_count, busy)
 
   // No operation of the stage needs a qubit that was moved out or left out.
   claim every high in low_count..layout.qubit_count() {
@@ -259,7 +262,7 @@ fn plan_stage(
   }
 
   look_ahead(edit next_uses, needs, start)
-  swaps = choose_swaps(edit layout, next_uses, low_count)
+  swaps = choose_swaps(edit layout, next_uses, low_count, busy)
   var end: Size = needs.size
   for high in low_count..layout.qubit_count() { end = min(end, next_uses[layout.qubit_at[high]]) }
 
@@ -267,17 +270,22 @@ fn plan_stage(
 }
 
 // Brings the qubits that are needed soonest into the low positions.
-fn choose_swaps(edit layout: Layout, next_uses: [Size], low_count: LowCount) -> List<Swap> {
+fn choose_swaps(
+  edit layout: Layout,
+  next_uses: [Size],
+  low_count: LowCount,
+  busy: [Int],
+) -> List<Swap> {
   proved require next_uses.size == layout.qubit_count()
   claim are_disjoint(result) and layout.qubit_at == swapped(old layout.qubit_at, result)
-  claim latest_make_way(old layout.qubit_at, result, next_uses, low_count)
+  claim latest_make_way(old layout.qubit_at, result, next_uses, low_count, busy)
   claim soonest_are_low(layout, next_uses, low_count)
 
   spec order = layout.qubit_at
   var swaps = List<Swap>()
-  while best_swap(layout, next_uses, low_count) is some(pair) {
+  while best_swap(layout, next_uses, low_count, busy) is some(pair) {
     invariant are_traded(order, swaps, layout.qubit_at)
-    invariant latest_make_way(order, swaps, next_uses, low_count)
+    invariant latest_make_way(order, swaps, next_uses, low_count, busy)
 
     // A qubit that has moved is never the best one to move again.
     invariant every made in swaps {
@@ -301,7 +309,7 @@ fn choose_swaps(edit layout: Layout, next_uses: [Size], low_count: LowCount) -> 
     swaps.push(pair)
   }
 
-  pair_in_order(edit layout, edit swaps, proof_only(order), next_uses, low_count)
+  pair_in_order(edit layout, edit swaps, proof_only(order), next_uses, low_count, busy)
   proof trades_are_swaps(order, swaps, layout.qubit_at)
   swaps
 }
@@ -314,19 +322,20 @@ fn pair_in_order(
   order: ProofOnly<List<Size>>,
   next_uses: [Size],
   low_count: LowCount,
+  busy: [Int],
 ) {
   proved require next_uses.size == layout.qubit_count()
   proved require are_traded(order, swaps, layout.qubit_at)
-  proved require latest_make_way(order, swaps, next_uses, low_count)
+  proved require latest_make_way(order, swaps, next_uses, low_count, busy)
   proved require soonest_are_low(layout, next_uses, low_count)
   claim are_traded(order, swaps, layout.qubit_at)
-  claim latest_make_way(order, swaps, next_uses, low_count)
+  claim latest_make_way(order, swaps, next_uses, low_count, busy)
   claim soonest_are_low(layout, next_uses, low_count)
 
   by_low = swaps.sorted_indexes((left, right) => left.low < right.low)
   for rank, first in by_low {
     for second in by_low[rank + 1..] {
-      invariant latest_make_way(order, swaps, next_uses, low_count)
+      invariant latest_make_way(order, swaps, next_uses, low_count, busy)
       invariant soonest_are_low(layout, next_uses, low_count)
 
       (lower, upper) = (swaps[first], swaps[second])
@@ -365,13 +374,13 @@ fn first_use(needs: [Need], start: Size, qubit: Int) -> Size {
 
 // Returns the swap that brings in the high qubit that's needed soonest, in place of the low one
 // that's needed latest. Returns none if the low qubits are already the ones needed soonest.
-fn best_swap(layout: Layout, next_uses: [Size], low_count: LowCount) -> Swap? {
+fn best_swap(layout: Layout, next_uses: [Size], low_count: LowCount, busy: [Int]) -> Swap? {
   proved require next_uses.size == layout.qubit_count()
   claim if result is some(pair) {
     pair.low < low_count <= pair.high < layout.qubit_count()
       and due(layout, next_uses, pair.high) < due(layout, next_uses, pair.low)
       and every low in 0..low_count {
-        due(layout, next_uses, low) + Int(low > pair.low) <= due(layout, next_uses, pair.low)
+        leaves_first(pair.low, low, layout.qubit_at, next_uses, busy)
       }
       and every high in low_count..layout.qubit_count() {
         due(layout, next_uses, pair.high) <= due(layout, next_uses, high)
@@ -382,10 +391,12 @@ fn best_swap(layout: Layout, next_uses: [Size], low_count: LowCount) -> Swap? {
 
   if layout.qubit_count() <= low_count { return none }
 
-  // A tie goes to the higher position, whose amplitudes move in longer runs.
+  // A tie goes to a qubit that isn't busy, and then to the higher position, whose amplitudes move
+  // in longer runs.
   var latest: Size = 0
   for low in 1..low_count {
-    if due(layout, next_uses, low) >= due(layout, next_uses, latest) { latest = low }
+    later_by = due(layout, next_uses, low) - due(layout, next_uses, latest)
+    if later_by > 0 or (later_by == 0 and not is_busier(layout, busy, low, latest)) { latest = low }
   }
 
   var soonest: Size = low_count
@@ -395,6 +406,10 @@ fn best_swap(layout: Layout, next_uses: [Size], low_count: LowCount) -> Swap? {
 
   if due(layout, next_uses, latest) <= due(layout, next_uses, soonest) { return none }
   Swap { low: latest, high: soonest }
+}
+
+fn is_busier(layout: Layout, busy: [Int], position: Int, other: Int) -> Bool {
+  busy.has(layout.qubit_at[position]) and not busy.has(layout.qubit_at[other])
 }
 
 // When the qubit in this position is next needed.

@@ -10,16 +10,26 @@ fn sketch_of(drawn: ((Qubit, Qubit)?, Qubit?)) -> Sketch {
   Sketch { need: if first == second { :one(first) } else { :two(first, second) }, controls }
 }
 
-fn plan_sketches(edit layout: Layout, sketches: [Sketch], low_count: LowCount) -> List<Stage> {
+fn plan_sketches(
+  edit layout: Layout,
+  sketches: [Sketch],
+  low_count: LowCount,
+  busy: [Int],
+) -> List<Stage> {
   named = sketches.map(sketch => {
     Size(Set.of(names(sketch.need) + sketch.controls).keys().sum(qubit => 2.pow(qubit)))
   })
 
-  plan(edit layout, sketches.map(sketch => sketch.need), named, low_count)
+  plan(edit layout, sketches.map(sketch => sketch.need), named, low_count, busy)
 }
 
-fn plan_needs(edit layout: Layout, needs: [Need], low_count: LowCount) -> List<Stage> {
-  plan_sketches(edit layout, needs.map(need => Sketch { need }), low_count)
+fn plan_needs(
+  edit layout: Layout,
+  needs: [Need],
+  low_count: LowCount,
+  busy: [Int] = [],
+) -> List<Stage> {
+  plan_sketches(edit layout, needs.map(need => Sketch { need }), low_count, busy)
 }
 
 fn disturbs(sketch: Sketch, other: Sketch) -> Bool {
@@ -40,10 +50,10 @@ fn wait_for(qubit: Int, upcoming: [Need]) -> Int {
 }
 
 // Replays a plan on a plain list, and checks each decision in it.
-fn check_plan(sketches: [Sketch], low_count: LowCount) {
+fn check_plan(sketches: [Sketch], low_count: LowCount, busy: [Int] = []) {
   var layout = Layout.new(6), order: List<Size> = [0, 1, 2, 3, 4, 5], done = 0
   var waiting = List.filled_by(sketches.size, number => number)
-  stages = plan_sketches(edit layout, sketches, low_count)
+  stages = plan_sketches(edit layout, sketches, low_count, busy)
   for at, numbers in operations_by_stage(stages) {
     stage = stages[at]
     expect stage.start == done and waiting.first() == done
@@ -54,6 +64,10 @@ fn check_plan(sketches: [Sketch], low_count: LowCount) {
       longest_wait = wait_for(order[pair.low], upcoming)
       expect order[..low_count].all(qubit => wait_for(qubit, upcoming) <= longest_wait)
       expect wait_for(order[pair.high], upcoming) < longest_wait
+
+      // The highest of those goes, unless it's busy and another isn't.
+      tied = order[..low_count].filter(qubit => wait_for(qubit, upcoming) == longest_wait)
+      expect order[pair.low] == (tied.last_where(qubit => not busy.has(qubit)) else tied.last())
       order.swap(pair.low, pair.high)
       used.extend([pair.low, pair.high])
     }
@@ -92,6 +106,14 @@ test "the qubit moved out is the one needed latest" (
   check_plan(drawn.map(sketch_of), low)
 }
 
+test "so it is whichever qubits are busy" (
+  drawn: List<((Qubit, Qubit)?, Qubit?)>,
+  low: FewLow,
+  is_busy: [Bool; 6],
+) {
+  check_plan(drawn.map(sketch_of), low, [0, 1, 2, 3, 4, 5].filter(qubit => is_busy[qubit]))
+}
+
 test "every short run of one-qubit operations is planned well" {
   for number in 0..6.pow(4) {
     check_plan(List.filled_by(4, at => Sketch { need: :one(number / 6.pow(at) % 6) }), 2)
@@ -118,6 +140,12 @@ test "of qubits that are never needed again, the highest is moved out" {
   var layout = Layout.new(4)
   _ = plan_needs(edit layout, [:one(3)], 3)
   expect layout.qubit_at == [0, 1, 3, 2]
+}
+
+test "of two qubits that one operation needs next, the busy one stays" {
+  var layout = Layout.new(3)
+  stages = plan_needs(edit layout, [:one(2), :two(0, 1)], 2, busy: [1])
+  expect stages[0].swaps == [Swap { low: 0, high: 2 }]
 }
 
 test "nothing moves unless it's needed" {

@@ -98,6 +98,7 @@ pub spec fn moves_out_latest(
   first: [Size],
   needs: [Need],
   low_count: Int,
+  busy: [Int],
 ) -> Bool {
   every at, stage in stages {
     are_disjoint(stage.swaps)
@@ -106,6 +107,7 @@ pub spec fn moves_out_latest(
         stage.swaps,
         next_uses_after(stages[..at], needs, first.size),
         low_count,
+        busy,
       )
   }
 }
@@ -134,12 +136,13 @@ pub spec fn latest_make_way(
   swaps: [Swap],
   next_uses: [Int],
   low_count: Int,
+  busy: [Int],
 ) -> Bool {
   every qubit in order { qubit < next_uses.size }
     and every pair in swaps { pair.low < low_count <= pair.high < order.size }
     and every at, pair in swaps {
       every low in 0..low_count {
-        next_uses[order[low]] + Int(low > pair.low) <= next_uses[order[pair.low]]
+        leaves_first(pair.low, low, order, next_uses, busy)
           or any earlier in 0..at { swaps[earlier].low == low }
       }
     }
@@ -148,4 +151,22 @@ pub spec fn latest_make_way(
         next_uses[order[coming.high]] < next_uses[order[leaving.low]]
       }
     }
+}
+
+// Whether the qubit in `position` is moved out no later than the one in `other`. The first to go is
+// the one that's needed later, or else the one that isn't busy, or else the higher.
+pub spec fn leaves_first(
+  position: Int,
+  other: Int,
+  order: [Size],
+  next_uses: [Int],
+  busy: [Int],
+) -> Bool {
+  require 0 <= position < order.size, 0 <= other < order.size
+  require order[position] < next_uses.size, order[other] < next_uses.size
+
+  (leaving, staying) = (order[position], order[other])
+  if next_uses[leaving] != next_uses[staying] { return next_uses[leaving] > next_uses[staying] }
+  if busy.has(leaving) != busy.has(staying) { return busy.has(staying) }
+  position >= other
 }
