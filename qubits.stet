@@ -106,21 +106,25 @@ pub fn plan(
   qubit_count: QubitCount,
   operations: [Operation],
   low_count: LowCount? = none,
-) -> List<Stage> fails BadOperation {
-  claim succeeds == every one in operations { one.is_valid(qubit_count) }
+  busy: [Int] = [],
+) -> List<Stage> fails BadOperation | Refusal {
+  claim succeeds
+    == (are_valid(busy, qubit_count) and every one in operations { one.is_valid(qubit_count) })
   claim if succeeds {
     is_plan_for(
       result,
       operations,
       Layout.new(qubit_count).qubit_at,
       low_count else low_count_for(qubit_count),
+      busy,
     )
   }
 
   check_all(operations, qubit_count)
+  check_qubits(busy, qubit_count)
   var order = Layout.new(qubit_count)
   low = low_count else low_count_for(qubit_count)
-  plan_from(edit order, operations, low)
+  plan_from(edit order, operations, low, busy)
 }
 
 // What a plan promises, if `first` has the qubit in each position before it. planning/rules.stet
@@ -130,11 +134,12 @@ spec fn is_plan_for(
   operations: [Operation],
   first: [Size],
   low_count: Int,
+  busy: [Int],
 ) -> Bool {
   planner.covers(stages, operations.size)
     and planner.repeats_none(stages, operations.size)
     and planner.runs_on_low(stages, first, operations.map(need_of), low_count)
-    and planner.moves_out_latest(stages, first, operations.map(need_of), low_count, [])
+    and planner.moves_out_latest(stages, first, operations.map(need_of), low_count, busy)
     and every at, stage in stages {
       every early in stage.early {
         every passed in 0..early {
@@ -145,9 +150,14 @@ spec fn is_plan_for(
     }
 }
 
-fn plan_from(edit order: Layout, operations: [Operation], low_count: LowCount) -> List<Stage> {
+fn plan_from(
+  edit order: Layout,
+  operations: [Operation],
+  low_count: LowCount,
+  busy: [Int],
+) -> List<Stage> {
   proved require every one in operations { one.is_within(order.qubit_count()) }
-  claim is_plan_for(result, operations, old order.qubit_at, low_count)
+  claim is_plan_for(result, operations, old order.qubit_at, low_count, busy)
 
   // A gate that isn't unitary is said to name every qubit, so that it keeps its place. With no high
   // qubits, every gate does.
@@ -163,7 +173,7 @@ fn plan_from(edit order: Layout, operations: [Operation], low_count: LowCount) -
     every qubit: Int { is_set(named[at], qubit) or not one.names(qubit) }
   }
 
-  planner.plan(edit order, operations.map(need_of), named, low_count, [])
+  planner.plan(edit order, operations.map(need_of), named, low_count, busy)
 }
 
 // A state that's changed in place, and knows where each of its qubits is.
@@ -306,18 +316,27 @@ pub fn State.run(edit self, operations: [Operation], low_count: LowCount? = none
     identical(given, operations) and given_low == low_count
   }
 
-  applied = @apply(operations, low_count)
+  applied = @apply(operations, low_count) catch Refusal(_) { panic("no qubits were listed") }
   applied.plus(@restore())
 }
 
 // Applies the operations, and leaves the qubits where the last ones needed them. For a circuit that
-// comes in batches, that saves restoring the order after each.
-pub fn State.apply(edit self, operations: [Operation], low_count: LowCount? = none) -> Counts
-    fails BadOperation {
-  claim succeeds == every one in operations { one.is_valid((old self).qubit_count()) }
+// comes in batches, that saves restoring the order after each. List the qubits that later batches
+// will need as `busy`. Of the low qubits that this batch needs equally late, or never again, those
+// are the last to be moved out.
+pub fn State.apply(
+  edit self,
+  operations: [Operation],
+  low_count: LowCount? = none,
+  busy: [Int] = [],
+) -> Counts fails BadOperation | Refusal {
+  claim succeeds
+    == (are_valid(busy, (old self).qubit_count())
+      and every one in operations { one.is_valid((old self).qubit_count()) })
   claim if fails { identical(self, old self) }
   claim if succeeds { adds_up_the_passes(result) }
   claim never uses swap_positions except [move_qubits]
+  claim before plan_from(_, _, _, given) { given == busy }
 
   // The engine has run each operation exactly once, and no phase is still put off.
   claim before Runner.run_stage(_, _, given, _, _, _) { identical(given, operations) }
@@ -331,10 +350,11 @@ pub fn State.apply(edit self, operations: [Operation], low_count: LowCount? = no
   }
 
   check_all(operations, @qubit_count())
+  check_qubits(busy, @qubit_count())
   low = low_count else low_count_for(@qubit_count())
   var counts = Counts {}, final_order = copy @order
   var runner = Runner.new(@in_use, @qubit_count(), low)
-  stages = plan_from(edit final_order, operations, low)
+  stages = plan_from(edit final_order, operations, low, busy)
   lists = planner.operations_by_stage(stages)
   for at, numbers in lists {
     invariant @order.qubit_at == planner.order_after(old @order.qubit_at, stages[..at])

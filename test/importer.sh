@@ -20,9 +20,12 @@ fn main() {
   energy = state.expectation([qubits.Term { weight: 2.0, product: [:z(0)] }])
   Console.print("{energy.total} {state.measure([1, 2], seed: 1).outcome}")
   _ = state.force([0], 0) catch :too_unlikely(chance) { Console.print("{chance}") }
+  _ = state.apply([gates.x(2)], low_count: 2, busy: [1])
+  Console.print("{state.position_of(2)}")
+  _ = state.apply([], busy: [3]) catch qubits.Refusal(refusal) { Console.print("{refusal}") }
 }
 END
 
-test "$(stet run src/main.stet)" = "$(printf '1 1\n-2 2\n0')"
+test "$(stet run src/main.stet)" = "$(printf "1 1\n-2 2\n0\n0\nqubit 3 isn't in the state")"
 stet prove > "$work/report"
 if grep Proved "$work/report"; then exit 1; fi
