@@ -140,6 +140,7 @@ spec fn is_plan_for(
     and planner.repeats_none(stages, operations.size)
     and planner.runs_on_low(stages, first, operations.map(need_of), low_count)
     and planner.moves_out_latest(stages, first, operations.map(need_of), low_count, busy)
+    and planner.brings_in_only_needed(stages, first, operations.map(need_of))
     and every at, stage in stages {
       every early in stage.early {
         every passed in 0..early {
@@ -312,8 +313,8 @@ pub fn State.run(edit self, operations: [Operation], low_count: LowCount? = none
   claim if fails { identical(self, old self) } else { @order.is_original() }
   claim if succeeds { adds_up_the_passes(result) }
   claim State.apply.calls.size == 1
-  claim before State.apply(_, given, given_low) {
-    identical(given, operations) and given_low == low_count
+  claim before State.apply(_, given, given_low, busy) {
+    identical(given, operations) and given_low == low_count and busy.is_empty()
   }
 
   applied = @apply(operations, low_count) catch Refusal(_) { panic("no qubits were listed") }
@@ -393,6 +394,7 @@ pub fn State.apply(
 
   @in_use = runner.in_use
   if counts.passes > 0 { @locator = Locator.new(@order) }
+  prove @locator.layout.qubit_at == @order.qubit_at by { cases counts.passes > 0 }
   counts
 }
 

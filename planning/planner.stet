@@ -58,6 +58,7 @@ pub fn plan(
   claim runs_on_low(result, old layout.qubit_at, old needs, low_count)
   claim passes_safely(result, old needs, named)
   claim moves_out_latest(result, old layout.qubit_at, old needs, low_count, busy)
+  claim brings_in_only_needed(result, old layout.qubit_at, old needs)
   claim terminates
 
   var stages = List<Stage>(), start: Size = 0, has_run = List.filled(needs.size, false)

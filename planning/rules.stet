@@ -112,6 +112,17 @@ pub spec fn moves_out_latest(
   }
 }
 
+// Each qubit that a stage brings in is needed by some operation that hasn't run.
+pub spec fn brings_in_only_needed(stages: [Stage], first: [Size], needs: [Need]) -> Bool {
+  every at, stage in stages {
+    every pair in stage.swaps {
+      pair.high < first.size and any number, need in needs {
+        need.has(order_after(first, stages[..at])[pair.high]) and not is_done(stages[..at], number)
+      }
+    }
+  }
+}
+
 // For each qubit, the first operation that needs it and hasn't run, or else `needs.size`.
 pub spec fn next_uses_after(stages: [Stage], needs: [Need], qubit_count: Size) -> [Int] {
   range_list(0, qubit_count).map(qubit => first_waiting(stages, needs, qubit, 0))

@@ -153,3 +153,15 @@ test "batches with any lists agree with the plain simulator, and are restored" (
   _ = state.restore()
   expect positions(state) == [0, 1, 2, 3, 4, 5, 6] and state.amplitudes() == before
 }
+
+// The hash is from the planner as it was before there were busy lists.
+test "with no list, plans are as they always were" {
+  var rng = random.new(1), hash: u64 = 0
+  for _ in 0..200 {
+    operations = samples.named_gates(edit rng, 12, rng.below(30))
+    stages = qubits.plan(12, operations, rng.between(2, 11))
+    for byte in "{stages}".bytes { hash = hash *% 31 +% u64(byte) }
+  }
+
+  expect hash == 10_093_063_274_633_858_700
+}
