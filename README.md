@@ -80,6 +80,28 @@ These fail with a `Refusal`, and leave the state as it was:
 
 **Accuracy.** Chances and products' values are within 1e-12 of exact for the stored amplitudes. So are the squared norm, relatively, and a measured state, by Euclidean distance.
 
+## Busy qubits
+Measuring cuts a circuit into short batches, and looking ahead stops at the end of each, so a few qubits can keep pushing each other out. To prevent that, list them as *busy*. These twenty parity checks make two passes, and would make twenty with no list.
+
+```
+var state = qubits.State.zero(26), counts = qubits.Counts {}
+for round in 0..20 {
+  parity = 25 - round % 2
+  batch = [gates.cx(round, parity), gates.cx(round + 1, parity)]
+  counts = counts.plus(state.apply(batch, busy: [24, 25]))
+  _ = state.measure([parity], seed: round)
+}
+
+Console.print("{counts.passes} passes")  // 2 passes
+```
+
+- Of the low qubits that a batch needs equally late, or never again, the busy ones are the last to be moved out. A busy qubit still goes if the batch needs every other low qubit sooner.
+- A busy qubit that's high stays there until a batch needs it.
+- The list has original numbers, in any order, and may name more qubits than there are low positions. It holds for that call alone, and `restore` sends busy qubits home like the rest.
+- `plan(n, operations, busy: […])` shows the swaps that `apply` would make from the original order.
+
+A list that names a missing qubit, or one twice, fails with the `Refusal` `:no_such_qubit(qubit)` or `:repeated_qubit(qubit)`, and leaves the state as it was. If an operation is bad too, you get its `BadOperation`. As `apply` and `plan` can fail with either type, name the one that you catch, as in `catch qubits.BadOperation(bad) { … }`.
+
 ## How it works
 The lowest 15 to 18 positions are *low*, as `low_count_for(n)` says, so a block is 512 KB to 4 MB. To suit another cache, pass `low_count`, which can be 2 or more. An operation *needs* the qubits whose values it mixes. Controls and diagonal gates need none, and never cause a move.
 
@@ -130,10 +152,12 @@ The proofs hold for any number of qubits and any circuit. They're about calls th
 
 **Proved, about the plans** that `plan` returns and `apply` follows (planning/rules.stet):
 - Each listed swap moves out the low qubit that's needed latest, by exactly the operations that haven't run, and brings in one that's needed sooner. A stage's swaps share no position, and lead to the planner's layout.
+- Of qubits that are needed equally late, one that isn't busy goes before a busy one, and otherwise the higher goes first. `run` has none busy.
+- Whichever qubits are busy, each one that's brought in is needed by an operation that hasn't run.
 - `apply` and `run` hand each operation to the engine exactly once, and the qubits that it needs are low by then. Those are its targets, unless its matrix is diagonal.
 - If a plan puts one operation ahead of another, neither needs a qubit that the other names. That two such operations commute is ordinary algebra, which isn't proved here.
 - Planning always ends.
-- A batch is refused just when an operation names a missing qubit, names one twice or has an entry that isn't finite. The state is then left as it was.
+- A batch is refused just when an operation names a missing qubit, names one twice or has an entry that isn't finite, or when its busy list names a missing qubit or one twice. The state is then left as it was.
 
 **Proved, about scheduling a stage's gates** (engine/stages.stet, schedule.stet, queue.stet). These stop at the *steps* that are given to the vector code:
 - Scheduling ends, and never reaches its panic for having no piece to run. It takes every piece from its queue, and none ahead of an earlier one that it conflicts with.
@@ -156,7 +180,8 @@ The proofs hold for any number of qubits and any circuit. They're about calls th
 - No bit of a result depends on the number of cores. That's tried on 1, 2, 3, 4 and 7 (test/cores.sh).
 - An operation does run early up to the edge of the window of 4,096, and no stage's range could be longer.
 - Gates that aren't unitary keep their order.
-- Which operation, term, qubit or mistake a refusal names.
+- With no busy list, 200 random circuits have the plans that they had before there were such lists.
+- Which operation, term, qubit or mistake a refusal names, and that a bad operation is reported ahead of a bad busy list.
 - `simulate` chains `State.of`, `run` and `amplitudes`, and `bytes_moved` is 16 bytes for each amplitude moved.
 - A pass comes to an end.
 
