@@ -141,50 +141,52 @@ The shots take about 0.8 s if the positions are thoroughly shuffled. Their table
 To compare with the plain simulator, run `stet build bench/main.stet -o tmp/bench && tmp/bench 26`. A second argument sets `low_count`, so `26 26` turns reordering off.
 
 ## What's proved, and what's tested
-The proofs hold for any number of qubits and any circuit. They're about calls that return, so they don't rule out a panic, except where it says so. In short, planning, reordering and which amplitudes a measurement keeps are proved, and the arithmetic of gates and readings is only tested.
+The proofs hold for any number of qubits and any circuit. They're about calls that return, so they don't rule out a panic, except where it says so. In short, planning, reordering and which amplitudes a measurement keeps are proved. The arithmetic of gates and readings is only tested, and so is some of the code that joins the proved parts.
 
 **Proved, about reordering** (qubits.stet, engine/reorder.stet):
-- A pass pairs each index with exactly one partner, and gives it that partner's numbers with no bit changed. That covers the tiles, the vector code and the split among threads. A proof counts all NaNs as one value, as Stet can't look at a payload.
+- A pass only makes pairs of amplitudes trade places, and changes no bit of any. That covers the tiles, the vector code and the split among threads. The proofs count all NaNs as one value.
 - Making a pass again gives the list back exactly. `restore` puts every amplitude at its own index, unchanged, in at most two passes.
-- The record of positions gives each qubit a position of its own, and shows the original order after `run` or `restore`. Each pass leaves every amplitude where the record then says, and `amplitude` and `amplitudes` read it there. `position_of` gives the record's answer.
+- The record of positions gives each qubit a position of its own, and shows the original order after `restore`. Each pass leaves every amplitude where the record then says, and `amplitude` and `amplitudes` read it there. `position_of` gives the record's answer.
 - `State.of` and `State.from_parts` accept just the lists of 2^n amplitudes, and keep every bit of them.
-- A pass's count is the number of amplitudes that change places. The counts from `apply`, `restore` and `run` add up the passes that they make.
+- A pass's count is the number of amplitudes that change places. The counts from `apply`, `restore` and `run` add up the passes that they make. What gates move isn't counted.
 
-**Proved, about the plans** that `plan` returns and `apply` follows (planning/rules.stet):
-- Each listed swap moves out the low qubit that's needed latest, by exactly the operations that haven't run, and brings in one that's needed sooner. A stage's swaps share no position, and lead to the planner's layout.
+**Proved, about the plans** that `plan` and `apply` make (planning/rules.stet):
+- Each planned swap moves out the low qubit that the remaining operations need latest, and brings in one that they need sooner. A stage's swaps share no position.
 - Of qubits that are needed equally late, one that isn't busy goes before a busy one, and otherwise the higher goes first. `run` has none busy.
-- Whichever qubits are busy, each one that's brought in is needed by an operation that hasn't run.
+- Whichever qubits are busy, a plan brings in only qubits that a remaining operation needs.
 - `apply` and `run` hand each operation to the engine exactly once, and the qubits that it needs are low by then. Those are its targets, unless its matrix is diagonal.
 - If a plan puts one operation ahead of another, neither needs a qubit that the other names. That two such operations commute is ordinary algebra, which isn't proved here.
 - Planning always ends.
 - A batch is refused just when an operation names a missing qubit, names one twice or has an entry that isn't finite, or when its busy list names a missing qubit or one twice. The state is then left as it was.
 
-**Proved, about scheduling a stage's gates** (engine/stages.stet, schedule.stet, queue.stet). These stop at the *steps* that are given to the vector code:
-- Scheduling ends, and never reaches its panic for having no piece to run. It takes every piece from its queue, and none ahead of an earlier one that it conflicts with.
-- Each phase, however long it's put off, goes exactly once to the code that makes steps of it. None is left when `apply` returns.
-- The steps that take qubits out of a vector's lanes are all undone by the end of each schedule.
-- A qubit is marked as in use, which stops its zeros from being skipped, before any step changes it. It then stays marked. A state from a list has all of them marked.
+**Proved, about scheduling a stage's gates** (engine/stages.stet, schedule.stet, queue.stet). The engine breaks gates into *pieces*, and packs those into *steps* for the vector code. These proofs don't cover what a step computes:
+- Scheduling always ends, and never panics for lack of a piece that can run. It takes every piece, and puts one ahead of another only if neither changes a qubit that the other uses.
+- A piece that only changes phases can be put off. Each is still handed on to be packed exactly once, before `apply` returns.
+- If a step moves the qubits out of positions 0 and 1 for a gate, a later step of that stage puts them back.
+- A qubit is marked as *in use* before any step changes it, and stays marked. Gates go by those marks to skip zeros. A state from a list has every qubit marked.
 
 **Proved, about reading and measuring** (results.stet, proved.stet):
 - Reading changes nothing. The compiler ensures that, as those calls can't edit the state.
-- A call is refused just for the reasons in the table above, going by the squared norm and the chance as they're computed. The state is then left as it was.
+- A call is refused just for the reasons in the table of refusals, going by the squared norm and the chance as they're computed. The state is then left as it was.
 - You get as many shots as you ask for. Each is the named qubits' outcome in an amplitude that isn't 0, wherever they've been moved.
 - `measure` gives the outcome that one shot would. It and `force` make each amplitude that disagrees exactly 0, divide all the others by one number, and move no qubit.
 - If measuring the same qubits again straight away isn't refused, it gives the same outcome, whatever the seed.
-- Looking up a list's qubits, or a product's, gives the positions that they're in.
+- `chances` looks up the positions that your qubits are in. What it then adds up is only tested.
 
 **Only tested:**
-- Final states are within the tolerance of reference/plain.stet on up to 22 qubits, from fresh states and full ones, and of the exact Fourier transform on 24. Only tests check that pieces add up to their gate, that steps add up to their pieces, and that each step is run and does what it says. The same goes for skipping by the marks, and for the skipped amplitudes really being 0.
-- The squared norm, chances, values and measured states are within 1e-12 of reference/plain_results.stet on up to 20 reordered qubits, and of known answers on 26. Only tests check that the sums take in the right amplitudes for the positions that were looked up, and that a measured state has norm 1, so that measuring it again isn't refused.
+- `apply` plans with your `low_count`, makes no swaps but the planned ones, and tells the engine the right positions. `run` follows it with `restore`.
+- A busy list saves passes in cases like the one above. That isn't always so: if a batch needs more qubits than there are low positions, a list can even move more data.
+- Final states are within the tolerance of reference/plain.stet on up to 22 qubits, from fresh states and full ones, and of the exact Fourier transform on 24. Only tests check that pieces add up to their gate, that steps add up to their pieces, that each step is run and does what it says, and that the skipped amplitudes really are 0.
+- The squared norm, chances, values and measured states are within 1e-12 of reference/plain_results.stet on up to 20 reordered qubits, and of known answers on 26. Only tests check that chances and values are for the qubits that you named, wherever they've been moved, that a measurement reports the right chance, and that a measured state has norm 1, so that measuring it again isn't refused.
 - Shots come up as often as their chances say, and neighboring seeds give unrelated ones.
 - No bit of a result depends on the number of cores. That's tried on 1, 2, 3, 4 and 7 (test/cores.sh).
-- An operation does run early up to the edge of the window of 4,096, and no stage's range could be longer.
+- A stage goes on for as long as it can, and looks 4,096 operations further for ones to run early.
 - Gates that aren't unitary keep their order.
 - With no busy list, 200 random circuits have the plans that they had before there were such lists.
 - Which operation, term, qubit or mistake a refusal names, and that a bad operation is reported ahead of a bad busy list.
 - `simulate` chains `State.of`, `run` and `amplitudes`, and `bytes_moved` is 16 bytes for each amplitude moved.
 - A pass comes to an end.
 
-**Checked on every call,** with a panic if the package has a bug: that no position is in two swaps of one pass, which isn't proved of `restore`'s; that a pass cuts the state into whole sections; that a sweep's qubits fit its registers, and a phase fits some fan; that a shot's draw falls within its bin's weight; and indexes and shifts.
+**Checked on every call,** with a panic if the package has a bug: that no position is in two swaps of one of `restore`'s passes; that work fits the threads and vector code that it's given to; that a shot lands on an amplitude; and that indexes and shifts are in range.
 
 Lemmas are in the proofs/ folders. To read a module without its claims, run `stet doc FILE --code`.
