@@ -29,3 +29,26 @@ These seven slips were planted together in a copy, and `stet prove` still passed
 - `qubit_chances` reads as if no qubit had moved.
 - So does `expectation`.
 - `measure` always reports a chance of 1.
+
+## 2027-01-08, a second review, at f7a48f8
+No bug was found. This one looked where the first didn't, and left what's called proved alone. The six points above still stand.
+
+### What was tried
+- Large states with known answers. Separate circuits ran on clusters of up to ten scattered qubits, so that the whole state was the product of small ones from the plain simulator. There were 1,788 runs of three batches on 16 to 30 qubits (88 on 23 or more, and 3 on 30), with busy lists, changes of `low_count`, readings and measurements. Above 18 qubits, about 280,000 amplitudes were compared after each batch, and not all. The worst errors were 1e-16 an operation and 1e-14 a reading.
+- Other builds. 703 of those runs were without AVX-512, as on most laptops, and 100 smaller ones were in a development build. tests/fingerprints.stet prints the same in all three builds. ARM, Mac and Windows weren't tried, as their runtimes aren't installed.
+- 20,000 runs of hand-made matrices on 11 to 14 qubits: entries rounded to 4 to 15 places, permutations with phases, -0, and specks from 5e-324 to 2e-6 in place of zeros. The worst error was 1.1e-16 an operation.
+- Seventeen regular circuits, such as Grover's search, adders, QAOA and one gate repeated, with up to 200,000 operations on 4 to 20 qubits. All were within the tolerance, and from 10 qubits up all were faster than the plain simulator.
+- A program that adds the package, and runs 32 copies of a reordered state in a parallel loop and in tasks. They matched the same runs made in turn, bit for bit. A run that outlasted its task's deadline was still complete.
+- Eight qubits measured one at a time, 100,000 times for each of three ways to number the seeds. The joint outcomes were even. Two million shots from 200 neighboring seeds shared no run of three.
+- Time and memory for each reading on 26 qubits, and for products and shots on 29, in order and shuffled. The peak was 40 MB above the state, with a million shots. Those shots took 5.6 s on 29 shuffled qubits.
+
+### For the owner to decide
+7. **A projector can turn rounding noise into a sure answer, with no warning.** On `State.zero(2)`, run H on 0 twice, and then the matrix `[[0, 0], [0, 1]]` on 0. That selects an impossible outcome, and the plain simulator leaves exactly 0, which every chance or measurement would refuse. The package leaves a squared norm of 1.8e-33, and `chances([0])` gives `[0, 1]`. It does the same on 10 qubits, but refuses on 12. `force([0], 1)` in place of the matrix is refused on all three. No written rule is broken, as the tolerance covers only unitary gates, but README.md doesn't warn of it.
+8. **Turning reordering off also leaves the gates one core.** README.md offers `26 26` as the benchmark with no reordering, and doesn't say so. A student would credit reordering with a gain that's mostly from the cores. These are medians of five runs of the benchmark's three kinds of circuit, on a full state of 26 qubits.
+
+   | Circuit | Four cores, default | Four cores, `low_count` 26 | One core, default | One core, `low_count` 26 |
+   |-|-:|-:|-:|-:|
+   | Fourier | 0.77 s | 2.0 s | 2.9 s | 2.0 s |
+   | Layers | 0.51 s | 2.3 s | 1.9 s | 2.4 s |
+   | Random | 1.3 s | 4.5 s | 4.5 s | 4.2 s |
+9. **A plan's stages can seem to hold an operation twice.** With three qubits and two low, H on 0, 1 and 2 and then Z on 0 plans a stage with `0..2` and `early` 3, and then one with `2..4`. A caller who replays or counts each range and its `early` list gets Z twice. The comment on `Stage` says to skip those that an earlier stage ran, but README.md says only that each stage comes with its operations, and no public call gives the lists that are really run.
