@@ -1,7 +1,7 @@
 # Notes
 
 ## Open questions
-- Should a busy qubit stay low even when it's needed later than every low qubit that isn't busy? "Keep my busy qubits low" says that it stays if another can go in its place. Rule 4 and SPEC.md say that the one needed latest always goes, and the ticket doesn't name that rule. So rule 4 stands, and the list only settles ties. For example, on five qubits with three low and qubit 2 busy, H on 4, 0 and 1 moves qubit 2 out, in one pass. Keeping it low would move out qubit 1, which takes a second pass to bring back, but could save one in a later batch. If you want that, rule 4 and SPEC.md need an exception.
+None.
 
 ## Rules that must always hold
 1. Reordering never changes a single bit of any number in my state.
@@ -16,6 +16,7 @@
 10. Measuring the same qubits again straight away gives the same outcome, whatever the seed.
 11. With no busy list, or an empty one, my plans, counts and results are just as they were before there were such lists.
 12. A busy list never brings in a qubit that none of my operations needs.
+13. A plan's lists name each of my operations exactly once, in the stage that runs it.
 
 ## Other rules
 - An operation is any matrix on one or two qubits, with any number of controls. Measuring is a call of its own, and not an operation in a batch.
@@ -24,7 +25,7 @@
 - The tolerance is a Euclidean distance of 1e-14 for each operation, and is stated only for unitary gates on a state of norm 1.
 - A state whose norm is over about 1e307 can come back with infinities and NaNs, and no warning, where a plain simulator's is finite.
 - The counts cover the passes over the state, including the way back. They leave out what gates read and write, and the shuffles inside a block for a gate on position 0 or 1.
-- Of low qubits that are needed equally late, or never again, those that aren't busy are moved out first. Within each kind, the one in the highest position goes first.
+- A busy list only settles ties. Of low qubits that are needed equally late, or never again, those that aren't busy are moved out first. Within each kind, the one in the highest position goes first.
 - A busy qubit that's high comes in as any other does, so it can share an earlier pass if a later operation in the batch needs it.
 - A busy list with several faults is refused for the first.
 - Looking ahead stops at the end of the list that one call is given. An operation runs early only if it's within 4,096 of its stage's end.

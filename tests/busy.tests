@@ -66,7 +66,6 @@ test "a qubit that the batch needs stays, as well as a busy one" {
   expect plain.distance(state.amplitudes(), expected) < 1e-15
 }
 
-// This is the open question in NOTES.md.
 test "the qubit that's needed latest goes, even if it's busy" {
   operations = [gates.h(4), gates.h(0), gates.h(1)]
   expect qubits.plan(5, operations, 3, busy: [2])
