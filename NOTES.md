@@ -36,6 +36,7 @@ None.
 - A swap gate is a gate like any other, so the counts leave out what it moves.
 - An angle can be any finite number.
 - Asking for an amplitude or a qubit's position that isn't in the state is a caller's mistake, and panics.
+- A plan's lists can be had for all its stages, or for its first few. Leaving out an earlier stage is a caller's mistake, and panics.
 - A state or a list of shots that's too large for memory stops the program, and isn't a failure that can be caught.
 - A reading or a measurement with several faults is refused for its first bad argument, and for the state's norm only if there's none. A bad norm is refused even with no qubits, terms or shots to read.
 - A seed is any Int. Asking for more shots with the same seed gives the same ones first.

@@ -28,7 +28,8 @@ For a longer example, `stet build demo/main.stet -o tmp/demo && tmp/demo` draws 
 | `state.apply(operations)`, `state.restore()` | The two halves of `run`, for a circuit that comes in batches. |
 | `state.amplitude(index)`, `state.amplitudes()` | Reads in the original order, wherever the qubits are now. |
 | `state.position_of(qubit)`, `state.stored_parts()` | Says where a qubit is now, and shows the numbers as they're stored. |
-| `plan(n, operations)` | Lists the stages that would be run, each with its swaps and operations. It needs no state. |
+| `plan(n, operations)` | Lists the stages that would be run, each with its swaps. It needs no state. |
+| `operations_by_stage(stages)` | Lists the operations that each of a plan's stages runs. |
 
 `gates` has `x`, `y`, `z`, `h`, `phase`, `rx`, `ry`, `rz`, `cx`, `cz`, `swap` and `rzz`, and `one_qubit` and `two_qubit` for your own matrices. Any of them takes `.controlled_by([…])`.
 
@@ -101,6 +102,19 @@ Console.print("{counts.passes} passes")  // 2 passes
 - `plan(n, operations, busy: […])` shows the swaps that `apply` would make from the original order.
 
 A list that names a missing qubit, or one twice, fails with the `Refusal` `:no_such_qubit(qubit)` or `:repeated_qubit(qubit)`, and leaves the state as it was. If an operation is bad too, you get its `BadOperation`. As `apply` and `plan` can fail with either type, name the one that you catch, as in `catch qubits.BadOperation(bad) { … }`.
+
+## Plans
+To count or replay a plan, get each stage's operations from `operations_by_stage`. It gives their numbers, counted from 0 and in rising order, and names each of your operations exactly once.
+
+```
+operations = [gates.h(0), gates.h(1), gates.h(2), gates.z(0)]
+stages = qubits.plan(3, operations, low_count: 2)
+Console.print("{qubits.operations_by_stage(stages)}")  // [[0, 1, 3], [2]]
+```
+
+A stage makes its `swaps`, and then runs its list. Don't go by its range, `start..end`, which can hold operations that an earlier stage ran. Here the ranges are `0..2` and `2..4`, but the first stage has 3 in `early`, so the second skips it.
+
+A plan starts from the original order, so `apply` can take other stages on a state that's already reordered.
 
 ## How it works
 The lowest 15 to 18 positions are *low*, as `low_count_for(n)` says, so a block is 512 KB to 4 MB. To suit another cache, pass `low_count`, which can be 2 or more. An operation *needs* the qubits whose values it mixes. Controls and diagonal gates need none, and never cause a move.

@@ -101,7 +101,7 @@ pub fn simulate(
 }
 
 // Returns the stages that `State.apply` would go through from the original order. It needs no
-// memory for a state.
+// memory for a state. To count or replay their operations, use `operations_by_stage`.
 pub fn plan(
   qubit_count: QubitCount,
   operations: [Operation],
@@ -125,6 +125,16 @@ pub fn plan(
   var order = Layout.new(qubit_count)
   low = low_count else low_count_for(qubit_count)
   plan_from(edit order, operations, low, busy)
+}
+
+// Returns the numbers of the operations that each stage runs, counted from 0 and in rising order.
+// It leaves out those that an earlier stage ran, so it needs a plan's stages from the first on.
+pub fn operations_by_stage(stages: [Stage]) -> List<List<Size>> {
+  require every at, stage in stages {
+    stage.start == if at == 0 { 0 } else { stages[at - 1].end }
+  }
+
+  planner.operations_by_stage(stages)
 }
 
 // What a plan promises, if `first` has the qubit in each position before it. planning/rules.stet

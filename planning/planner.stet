@@ -177,7 +177,12 @@ pub fn operations_by_stage(stages: [Stage]) -> List<List<Size>> {
     invariant if is_plan { have_been_listed(lists, has_run, stages) }
 
     numbers = operations_of(stage, has_run)
-    for number in stage.early { has_run[number] = true }
+
+    // If these are only a plan's first stages, an early operation can be beyond all their ranges.
+    for number in stage.early {
+      if number < has_run.size { has_run[number] = true }
+    }
+
     proof if is_plan {
       prove every number in 0..count {
         is_done(stages[..at + 1], number) == (has_run[number] or number < stage.end)

@@ -16,7 +16,8 @@ fn main() {
   operations = [gates.x(2), gates.cx(2, 0)]
   var state = qubits.State.zero(3)
   _ = state.run(operations, low_count: 2)
-  Console.print("{state.amplitude(5).re} {qubits.plan(3, operations, 2).size}")
+  stages = qubits.plan(3, operations, 2)
+  Console.print("{state.amplitude(5).re} {stages.size} {qubits.operations_by_stage(stages)}")
   energy = state.expectation([qubits.Term { weight: 2.0, product: [:z(0)] }])
   Console.print("{energy.total} {state.measure([1, 2], seed: 1).outcome}")
   _ = state.force([0], 0) catch :too_unlikely(chance) { Console.print("{chance}") }
@@ -26,6 +27,6 @@ fn main() {
 }
 END
 
-test "$(stet run src/main.stet)" = "$(printf "1 1\n-2 2\n0\n0\nqubit 3 isn't in the state")"
+test "$(stet run src/main.stet)" = "$(printf "1 1 [[0, 1]]\n-2 2\n0\n0\nqubit 3 isn't in the state")"
 stet prove > "$work/report"
 if grep Proved "$work/report"; then exit 1; fi

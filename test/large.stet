@@ -25,6 +25,7 @@ fn main() {
   for operations in usual_circuits(edit rng, 14, 100) { check_fresh(14, operations) }
   for _ in 0..300 { check_batches(edit rng) }
   check_long_circuits(edit rng)
+  check_long_plans(edit rng)
 
   // These blocks are larger than any default.
   for low_count in [19, 20, 64] { check_full(edit rng, 20, samples.layers(20, 1), low_count) }
@@ -100,6 +101,17 @@ fn check_long_circuits(edit rng: Rng) {
   for low_count in [2, 7, 12] {
     check_full(edit rng, 13, mixed, low_count)
     check_full(edit rng, 13, mostly_phases, low_count)
+  }
+}
+
+fn check_long_plans(edit rng: Rng) {
+  operations = samples.named_gates(edit rng, 55, 1_000_000)
+  for low_count in [2, 18, 55] {
+    lists = qubits.operations_by_stage(qubits.plan(55, operations, low_count))
+    listed = lists.flat_map(numbers => numbers).sorted()
+    if listed != List.filled_by(operations.size, number => Size(number)) {
+      panic("a plan's lists don't name each operation once")
+    }
   }
 }
 
