@@ -23,3 +23,13 @@ check 4 1 20 20
 check 1 1 20
 check 1 1 20 19
 check 1 1 20 20
+
+# README.md's rule: a core for each block, which has at least 11 positions, and at most 64 cores.
+for qubits in 1 10 11 12 13 16 18; do
+  for low in 2 11 12 15 99; do
+    block=$((low > 11 ? low : 11))
+    blocks=$((qubits > block ? 1 << (qubits - block) : 1))
+    check 3 $((blocks < 3 ? blocks : 3)) $qubits $low
+    check 65 $((blocks < 64 ? blocks : 64)) $qubits $low
+  done
+done
