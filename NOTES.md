@@ -32,6 +32,7 @@ None.
 - Matrices needn't be unitary, and a state needn't have norm 1. Only measuring and forcing renormalize.
 - Gates that aren't unitary, to within 1e-6, keep their order, so that the state can't overflow on the way. They don't share sweeps, and so are slower.
 - The last bits of a result can depend on `low_count`, on how the operations are split into calls, and on whether the state came from `State.zero`. They don't depend on the number of cores.
+- If `STET_CORES` is set, the benchmark takes that as the number of cores, even if the machine has fewer.
 - A matrix counts as diagonal only if its other entries are exactly 0.
 - A swap gate is a gate like any other, so the counts leave out what it moves.
 - An angle can be any finite number.

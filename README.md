@@ -117,7 +117,9 @@ A stage makes its `swaps`, and then runs its list. Don't go by its range, `start
 A plan starts from the original order, so `apply` can take other stages on a state that's already reordered.
 
 ## How it works
-The lowest 15 to 18 positions are *low*, as `low_count_for(n)` says, so a block is 512 KB to 4 MB. To suit another cache, pass `low_count`, which can be 2 or more. An operation *needs* the qubits whose values it mixes. Controls and diagonal gates need none, and never cause a move.
+The lowest 15 to 18 positions are *low*, as `low_count_for(n)` says, so a block is 512 KB to 4 MB. An operation *needs* the qubits whose values it mixes. Controls and diagonal gates need none, and never cause a move.
+
+To suit another cache, pass `low_count`, which can be 2 or more. **That choice also limits the cores,** as each block goes to one core. On n qubits the gates can use at most 2^(n − `low_count`) cores, and never more than 64. Here a `low_count` below 11 counts as 11. So they get just one core if every position is low, or if there are 11 qubits or fewer. Passes and readings aren't limited by `low_count`.
 
 planning/ cuts the operations into stages. Before each stage, the low qubits that are needed latest make way for high ones that are needed sooner. A stage also runs later operations *early*, if their qubits are low and they commute with all that they pass.
 
@@ -152,7 +154,24 @@ Running the spin chain a step at a time, and summing every `amplitude(index)` af
 
 The shots take about 0.8 s if the positions are thoroughly shuffled. Their table takes up to 32 MB for any size of state, and the other calls need a few megabytes beyond their arguments and answers. `chances` may briefly hold its answer twice.
 
-To compare with the plain simulator, run `stet build bench/main.stet -o tmp/bench && tmp/bench 26`. A second argument sets `low_count`, so `26 26` turns reordering off.
+To compare with the plain simulator, run `stet build bench/main.stet -o tmp/bench && tmp/bench 26`. Its first line says how many cores there are, and how many of them the gates can use. The plain simulator always has one.
+
+A second argument sets `low_count`. `26 26` turns reordering off, but **it also leaves the gates one core,** as `26 25` leaves them two. To see what reordering itself does, hold both runs to one core:
+
+```
+STET_CORES=1 tmp/bench 26
+STET_CORES=1 tmp/bench 26 26
+```
+
+These medians of five are from another AMD EPYC, which is faster than the one above. The last two columns have `STET_CORES=4`.
+
+| Circuit | One core, reordering | One core, none | Four cores, reordering | Four cores, none (the gates use one) |
+|-|-:|-:|-:|-:|
+| fourier | 1.2 s | 0.80 s | 0.36 s | 0.84 s |
+| layers | 0.81 s | 1.1 s | 0.24 s | 1.1 s |
+| random | 2.0 s | 2.1 s | 0.66 s | 2.2 s |
+
+On one core, reordering loses on the Fourier transform, wins on the layers, and ties on the random circuit. So most of the default's lead on four cores comes from the cores.
 
 ## What's proved, and what's tested
 The proofs hold for any number of qubits and any circuit. They're about calls that return, so they don't rule out a panic, except where it says so. In short, planning, reordering and which amplitudes a measurement keeps are proved. The arithmetic of gates and readings is only tested, and so is some of the code that joins the proved parts.

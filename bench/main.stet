@@ -1,15 +1,21 @@
 // bench QUBITS [LOW_COUNT]
 //
-// Times three circuits, with this package and with the plain simulator.
+// Times three circuits, with this package and with the plain simulator. LOW_COUNT limits the cores
+// that the gates can use, so to compare reordering with none, set STET_CORES=1 for both.
+import cores
 import io
 import qubits { LowCount, Operation, QubitCount, State }
 import random
+import ../engine/stages { most_cores_for_gates }
 import ../reference/plain
 import ../reference/samples
 
 fn main() -> u8 {
   (qubit_count, low_count) =
     read_arguments() else return io.report(2, "usage: bench QUBITS [LOW_COUNT]")
+
+  usable = min(cores.count(), most_cores_for_gates(qubit_count, low_count))
+  Console.print("cores: {cores.count()}, of which the gates can use {usable}")
 
   var rng = random.new(1)
   compare("fourier", samples.fourier(qubit_count), qubit_count, low_count)
@@ -40,7 +46,7 @@ fn compare(name: Str, operations: [Operation], qubit_count: QubitCount, low_coun
   end = Clock.monotonic()
 
   Console.print("{name}: {operations.size} operations")
-  Console.print("  {(middle - start).ms()} ms, against {(end - middle).ms()} ms plain")
+  Console.print("  {(middle - start).ms()} ms, against {(end - middle).ms()} ms plain on one core")
   Console.print("  {counts.passes} passes moved {counts.bytes_moved().with_commas()} bytes")
   Console.print("  the states are {plain.distance(state.amplitudes(), expected)} apart")
 }

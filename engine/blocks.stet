@@ -18,6 +18,10 @@ data Run { start: Size, end: Size, corner_mask: Size }
 // A thread takes a share of neighboring blocks, so that it knows which one to fetch next.
 const most_shares = 64
 
+pub fn share_size(part_count: Size, block_positions: Size) -> Size {
+  max(2 << block_positions, part_count / most_shares)
+}
+
 pub fn run_steps(
   edit parts: [F64],
   steps: [Step],
@@ -27,7 +31,7 @@ pub fn run_steps(
   if steps.is_empty() { return }
   block_size = 2 << block_positions
   runs = cut_into_runs(steps, block_size, shape)
-  parts.parallel_chunks(max(block_size, parts.size / most_shares), (start, edit share) => {
+  parts.parallel_chunks(share_size(parts.size, block_positions), (start, edit share) => {
     for at in 0..share.size by block_size {
       end = at + block_size
       has_next = end < share.size

@@ -3,7 +3,7 @@ import ../circuit/operation { Operation, named_by }
 import ../planning/layout { Layout }
 import ../planning/planner { LowCount, Qubits }
 import ../proofs/bit_facts { is_set }
-import ./blocks { TileShape, run_steps }
+import ./blocks { TileShape, run_steps, share_size }
 import ./fans { add_phase_steps }
 import ./pieces { Phase, Piece, add_pieces, any_changes, are_from }
 import ./schedule { Schedule, least_block_positions, schedule }
@@ -17,6 +17,16 @@ pub data Sizes {
   // How many operations are scheduled together, which bounds the memory that their steps take.
   batch: Size where it >= 1 = 1024,
   tile: TileShape = TileShape {},
+}
+
+fn Sizes.block_positions(self, qubit_count: Size, low_count: LowCount) -> Size {
+  min(max(low_count, @least_qubits), qubit_count)
+}
+
+// The gates can use one core for each share of the state.
+pub fn most_cores_for_gates(qubit_count: Size, low_count: LowCount) -> Size {
+  (part_count, sizes) = (2 << qubit_count, Sizes {})
+  part_count / share_size(part_count, sizes.block_positions(qubit_count, low_count))
 }
 
 // Phases can be put off from one stage to the next, so the state is only right after the last.
@@ -85,7 +95,7 @@ pub fn Runner.run_stage(
   claim @has_put_in_use(old self, operations, numbers)
   claim if is_last and not numbers.is_empty() { @is_caught_up() }
 
-  block_positions = min(max(@low_count, @sizes.least_qubits), layout.qubit_count())
+  block_positions = @sizes.block_positions(layout.qubit_count(), @low_count)
   var start: Size = 0
   while start < numbers.size {
     invariant if is_last and 0 < start == numbers.size { @is_caught_up() }
