@@ -76,8 +76,19 @@ These fail with a `Refusal`, and leave the state as it was:
 | `:no_such_qubit(qubit)`, `:repeated_qubit(qubit)` | A listed qubit is missing, or is named twice. |
 | `:bad_term(index, mistake)` | A term has such a qubit, or a weight that isn't finite. |
 | `:negative_shots(count)` | The number of shots is below 0. |
-| `:no_such_outcome(outcome)`, `:too_unlikely(chance)` | A forced outcome is out of range, or its chance is below 1e-24, which is rounding noise. |
+| `:no_such_outcome(outcome)`, `:too_unlikely(chance)` | A forced outcome is out of range, or its chance is below 1e-24. |
 | `:bad_norm(squared_norm)` | The squared norm isn't from 1e-200 to 1e200. |
+
+**These refusals don't catch all rounding noise,** as the numbers can't tell it from a state that's truly small. By the tolerance, k operations can leave an error of size k × 1e-14. So **don't trust a chance unless it's well above (k × 1e-14)².** At that limit it may be all noise, and at 10,000 times the limit it's good to about 2%.
+
+| Operations | 1 | 100 | 30,000 | A million |
+|-|-|-|-|-|
+| The limit | 1e-28 | 1e-24 | 9e-20 | 1e-16 |
+
+- **To select an outcome, `force` it,** and don't run a matrix such as `[[0, 0], [0, 1]]`. Forcing refuses the smallest chances, and tells you the others. Past 100 operations it can accept noise, so compare its chance with the limit. 30,000 RX gates of 2π × 0.37 should leave a qubit at 0, yet forcing 1 succeeds, with chance 1.8e-24.
+- **After a matrix that shrinks the state, readings may be all noise,** since they're divided by what's left. H twice and then that matrix should leave nothing. On two qubits they leave a squared norm of 1.8e-33, and the qubit's chance of being 1 is given as 1. On twelve they happen to leave 0, and the reading is refused.
+- **To judge that, divide `squared_norm()` after the matrix by what it was before,** and compare that with the limit. Here 1.8e-33 is far below the 9e-28 for three operations. A matrix scales the noise too, so first multiply the limit by the square of the most that it can scale a state by. That's 1 for the matrix above, but 1e-20 for `[[0, 0], [0, 1e-20]]`. H and then that one leave 5e-41, which is far above 4e-68, and so is real.
+- **What's kept has a larger share of noise.** After you force or measure an outcome, divide the limit by the chance that it had. After a matrix, divide the scaled limit by that ratio of squared norms.
 
 **Accuracy.** Chances and products' values are within 1e-12 of exact for the stored amplitudes. So are the squared norm, relatively, and a measured state, by Euclidean distance.
 

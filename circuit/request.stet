@@ -17,7 +17,8 @@ pub data Term { weight: F64, product: List<Pauli> }
 const least_squared_norm = 1e-200
 const most_squared_norm = 1e200
 
-// A smaller chance is rounding noise, which forcing would scale up into a whole state.
+// A smaller chance is taken for rounding noise, which forcing would scale up into a whole state. A
+// long circuit's noise can be larger.
 pub const least_forced_chance = 1e-24
 
 pub type Refusal =
