@@ -185,12 +185,14 @@ These medians of five are from another AMD EPYC, which is faster than the one ab
 On one core, reordering loses on the Fourier transform, wins on the layers, and ties on the random circuit. So most of the default's lead on four cores comes from the cores.
 
 ## What's proved, and what's tested
-The proofs hold for any number of qubits and any circuit. They're about calls that return, so they don't rule out a panic, except where it says so. In short, planning, reordering and which amplitudes a measurement keeps are proved. The arithmetic of gates and readings is only tested, and so is some of the code that joins the proved parts.
+The proofs hold for any number of qubits and any circuit. They're about calls that return, so they don't rule out a panic, except where it says so. In short, planning, reordering, restoring the order, which positions a reading asks for, and which amplitudes a measurement keeps are proved. The arithmetic of gates and readings is only tested, and so is some of the code that joins the proved parts.
 
 **Proved, about reordering** (qubits.stet, engine/reorder.stet):
 - A pass only makes pairs of amplitudes trade places, and changes no bit of any. That covers the tiles, the vector code and the split among threads. The proofs count all NaNs as one value.
 - Making a pass again gives the list back exactly. `restore` puts every amplitude at its own index, unchanged, in at most two passes.
 - The record of positions gives each qubit a position of its own, and shows the original order after `restore`. Each pass leaves every amplitude where the record then says, and `amplitude` and `amplitudes` read it there. `position_of` gives the record's answer.
+- `apply` changes that record by just the swaps that it planned.
+- `run` really restores the order. It hands your state to `apply`, and each amplitude that comes back ends up at its own index, unchanged. So the proofs reject a `run` that only resets the record.
 - `State.of` and `State.from_parts` accept just the lists of 2^n amplitudes, and keep every bit of them.
 - A pass's count is the number of amplitudes that change places. The counts from `apply`, `restore` and `run` add up the passes that they make. What gates move isn't counted.
 
@@ -215,13 +217,15 @@ The proofs hold for any number of qubits and any circuit. They're about calls th
 - You get as many shots as you ask for. Each is the named qubits' outcome in an amplitude that isn't 0, wherever they've been moved.
 - `measure` gives the outcome that one shot would. It and `force` make each amplitude that disagrees exactly 0, divide all the others by one number, and move no qubit.
 - If measuring the same qubits again straight away isn't refused, it gives the same outcome, whatever the seed.
-- `chances` looks up the positions that your qubits are in. What it then adds up is only tested.
+- `qubit_chances` gives each qubit the chance that was worked out from the stored amplitudes for the position that it's in now.
+- `expectation` gives each term the value that was worked out from them with its X, Y and Z in the positions that their qubits are in now.
+- So the proofs reject either call if it looks where the qubits started, as if none had moved. `chances`, and the chance of a measurement, are proved to look up your qubits' positions too. What each of these then adds up for those positions is only tested.
 
 **Only tested:**
 - `apply` plans with your `low_count`, makes no swaps but the planned ones, and tells the engine the right positions. `run` follows it with `restore`.
 - A busy list saves passes in cases like the one above. That isn't always so: if a batch needs more qubits than there are low positions, a list can even move more data.
 - Final states are within the tolerance of reference/plain.stet on up to 22 qubits, from fresh states and full ones, and of the exact Fourier transform on 24. Only tests check that pieces add up to their gate, that steps add up to their pieces, that each step is run and does what it says, and that the skipped amplitudes really are 0.
-- The squared norm, chances, values and measured states are within 1e-12 of reference/plain_results.stet on up to 20 reordered qubits, and of known answers on 26. Only tests check that chances and values are for the qubits that you named, wherever they've been moved, that a measurement reports the right chance, and that a measured state has norm 1, so that measuring it again isn't refused.
+- The squared norm, chances, values and measured states are within 1e-12 of reference/plain_results.stet on up to 20 reordered qubits, and of known answers on 26. Only tests check that the sums for some positions take the right amplitudes, with the right signs, and come back in order, that a measurement reports the right chance, and that a measured state has norm 1, so that measuring it again isn't refused.
 - Shots come up as often as their chances say, and neighboring seeds give unrelated ones.
 - No bit of a result depends on the number of cores. That's tried on 1, 2, 3, 4 and 7 (test/cores.sh).
 - A stage goes on for as long as it can, and looks 4,096 operations further for ones to run early.

@@ -323,8 +323,16 @@ pub fn State.run(edit self, operations: [Operation], low_count: LowCount? = none
   claim if fails { identical(self, old self) } else { @order.is_original() }
   claim if succeeds { adds_up_the_passes(result) }
   claim State.apply.calls.size == 1
-  claim before State.apply(_, given, given_low, busy) {
-    identical(given, operations) and given_low == low_count and busy.is_empty()
+  claim before State.apply(start, given, given_low, busy) {
+    identical(start, old self)
+      and identical(given, operations)
+      and given_low == low_count
+      and busy.is_empty()
+  }
+
+  // The amplitudes go home too, and not just the record of positions.
+  claim if succeeds {
+    last State.apply(reordered, _, _, _) returned _ and @is_restored_from(reordered)
   }
 
   applied = @apply(operations, low_count) catch Refusal(_) { panic("no qubits were listed") }
@@ -348,6 +356,12 @@ pub fn State.apply(
   claim if succeeds { adds_up_the_passes(result) }
   claim never uses swap_positions except [move_qubits]
   claim before plan_from(_, _, _, given) { given == busy }
+
+  // The record of positions changes only by the planned swaps.
+  claim if succeeds {
+    last plan_from returned planned
+      and @order.qubit_at == planner.order_after(old @order.qubit_at, planned)
+  }
 
   // The engine has run each operation exactly once, and no phase is still put off.
   claim before Runner.run_stage(_, _, given, _, _, _) { identical(given, operations) }
@@ -416,11 +430,7 @@ fn holds(fact: ProofOnly<Bool>) {
 // Puts the state back in the original order, in at most two passes.
 pub fn State.restore(edit self) -> Counts {
   claim @order.is_original() and result.passes <= 2 and adds_up_the_passes(result)
-
-  // Every amplitude is then at its own index, with no bit changed.
-  claim every index in 0..@parts.size / 2 {
-    identical(amplitude_in(@parts, index), (old self).recorded(index))
-  }
+  claim @is_restored_from(old self)
 
   spec start = @order.qubit_at
   [first, second] = @order.restore()
@@ -431,6 +441,13 @@ pub fn State.restore(edit self) -> Counts {
 
   counts = make_pass(edit @parts, first, proof_only(start))
   counts.plus(make_pass(edit @parts, second, proof_only(swapped(start, first))))
+}
+
+// Each of the other state's amplitudes is stored at its own index, with no bit changed.
+spec fn State.is_restored_from(self, other: State) -> Bool {
+  @parts.size == other.parts.size and every index in 0..@parts.size / 2 {
+    identical(amplitude_in(@parts, index), other.recorded(index))
+  }
 }
 
 // Makes the swaps in both the amplitudes and the record of positions.

@@ -21,6 +21,9 @@ pub fn State.chances(self, qubits: [Int]) -> List<F64> fails Refusal {
 // Every qubit's own chance of being 1.
 pub fn State.qubit_chances(self) -> List<F64> fails Refusal {
   claim succeeds == @is_readable()
+  claim if succeeds {
+    result.size == @qubit_count() and every qubit, chance in result { @was_read_for(qubit, chance) }
+  }
 
   check_norm(@squared_norm())
 
@@ -30,11 +33,29 @@ pub fn State.qubit_chances(self) -> List<F64> fails Refusal {
   chances_of_one(@parts, positions[..half]) + chances_of_one(@parts, positions[half..])
 }
 
+// The chance is what the stored amplitudes added up to, for the position that the qubit is in.
+spec fn State.was_read_for(self, qubit: Int, chance: F64) -> Bool {
+  any chances_of_one(parts, positions) returned found {
+    identical(parts, @parts) and any at, position in positions {
+      @is_at(qubit, position) and identical(found.get(at), some(chance))
+    }
+  }
+}
+
 // `values` has each term's product's value, without its weight, and `total` is their weighted sum.
 pub data Expectation { values: List<F64>, total: F64 }
 
 pub fn State.expectation(self, terms: [Term]) -> Expectation fails Refusal {
   claim succeeds == (@is_readable() and every term in terms { term.is_valid(@qubit_count()) })
+
+  // Each value is what the stored amplitudes added up to, for the positions of its term's qubits.
+  claim if succeeds {
+    last values_of(parts, given, _, _) returned found
+      and identical(parts, @parts)
+      and identical(found, result.values)
+      and given.size == terms.size
+      and every at, term in terms { given[at].is_for(term.product, @order.qubit_at) }
+  }
 
   check_terms(terms, @qubit_count())
   squared_norm = @squared_norm()
@@ -122,6 +143,8 @@ pub fn State.force(edit self, qubits: [Int], outcome: Int) -> Measurement fails 
 }
 
 fn State.weight_of(self, qubits: [Int], outcome: Int) -> F64 {
+  claim before pattern_of(given, positions) { given == outcome and @are_at(qubits, positions) }
+
   weight_of(@parts, pattern_of(outcome, @positions_of(qubits)))
 }
 
@@ -157,9 +180,11 @@ fn State.collapse(edit self, qubits: [Int], outcome: Int, norm: F64) {
 fn chance_of(weight: F64, squared_norm: F64) -> F64 { min(weight / squared_norm, 1.0) }
 
 spec fn State.are_at(self, qubits: [Int], positions: [Int]) -> Bool {
-  positions.size == qubits.size and every at, position in positions {
-    @order.qubit_at.get(position) is some(qubit) and qubit == qubits[at]
-  }
+  positions.size == qubits.size and every at, position in positions { @is_at(qubits[at], position) }
+}
+
+spec fn State.is_at(self, qubit: Int, position: Int) -> Bool {
+  @order.qubit_at.get(position) is some(found) and found == qubit
 }
 
 fn State.positions_of(self, qubits: [Int]) -> List<Int> {

@@ -12,6 +12,8 @@ const piece_size = 1 << 11
 
 // Dividing by the weights' own total makes a sure outcome's chance exactly 1.
 pub fn outcome_chances(parts: [F64], positions: [Int]) -> List<F64> {
+  claim before outcome_weights(_, given) { given == positions }
+
   var weights = outcome_weights(parts, positions)
   total = add_up(weights.size.ceil_div(piece_size), weights.size, 1, (edit sums, piece) => {
     sums[0].add(math.sum(weights.chunk_up_to(piece, piece_size)))
@@ -26,6 +28,9 @@ pub fn outcome_chances(parts: [F64], positions: [Int]) -> List<F64> {
 
 // Each position's own chance of being 1. This makes a table of all their outcomes.
 pub fn chances_of_one(parts: [F64], positions: [Int]) -> List<F64> {
+  claim result.size == positions.size
+  claim before outcome_weights(_, given) { given == positions }
+
   weights = outcome_weights(parts, positions)
   List.filled_by(positions.size, bit => {
     var sums = [Sum(); 2]

@@ -12,9 +12,20 @@ import ./sums { add_up, stretch_positions }
 // every index. Each bit that the index shares with `signs` negates its share.
 pub data Product { flips: Size = 0, signs: Size = 0, is_negated: Bool = false }
 
+// The product flips just the positions whose qubits have X or Y, and takes signs from just those
+// whose qubits have Z or Y. `order` has the qubit in each position.
+pub spec fn Product.is_for(self, factors: [Pauli], order: [Size]) -> Bool {
+  every position, qubit in order {
+    is_set(@flips, position + 1) == (factors.has(:x(qubit)) or factors.has(:y(qubit)))
+      and is_set(@signs, position + 1) == (factors.has(:z(qubit)) or factors.has(:y(qubit)))
+  }
+}
+
 // Y is i times XZ. Two factors of i negate the value, and an odd one acts on an amplitude's two
 // parts as XZ does on a qubit.
 pub fn Product.of(factors: [Pauli], layout: Layout) -> Product {
+  claim result.is_for(factors, layout.qubit_at)
+
   (flips, signs) = positions_for(factors, layout)
   y_count = (flips & signs).count_ones()
   Product {

@@ -119,6 +119,18 @@ test "values are for the named qubits, wherever they are" {
   expect are_close(found.values, [1.0, -1.0, 0.0, 1.0])
 }
 
+test "readings follow a qubit that has moved, and running sends it home" {
+  var applied = State.zero(5), run = State.zero(5)
+  _ = applied.apply([gates.x(4)], low_count: 3)
+  expect applied.position_of(4) == 2
+  expect every at, part in applied.stored_parts() { part == F64(Int(at == 2 * 4)) }
+  expect applied.qubit_chances() == [0.0, 0.0, 0.0, 0.0, 1.0]
+  expect applied.expectation([term(1.0, [:z(4)]), term(1.0, [:z(2)])]).values == [-1.0, 1.0]
+
+  _ = run.run([gates.x(4)], low_count: 3)
+  expect every at, part in run.stored_parts() { part == F64(Int(at == 2 * 16)) }
+}
+
 test "values agree with the plain version" (seed: u32) {
   var rng = random.new(seed)
   state = scrambled(edit rng)
