@@ -196,11 +196,13 @@ The proofs hold for any number of qubits and any circuit. They're about calls th
 - `State.of` and `State.from_parts` accept just the lists of 2^n amplitudes, and keep every bit of them.
 - A pass's count is the number of amplitudes that change places. The counts from `apply`, `restore` and `run` add up the passes that they make. What gates move isn't counted.
 
-**Proved, about the plans** that `plan` and `apply` make (planning/rules.stet):
+**Proved, about the plans** that `plan` and `apply` make (planning/rules.stet, proved.stet):
 - Each planned swap moves out the low qubit that the remaining operations need latest, and brings in one that they need sooner. A stage's swaps share no position.
 - Of qubits that are needed equally late, one that isn't busy goes before a busy one, and otherwise the higher goes first. `run` has none busy.
 - Whichever qubits are busy, a plan brings in only qubits that a remaining operation needs.
 - `apply` and `run` hand each operation to the engine exactly once, and the qubits that it needs are low by then. Those are its targets, unless its matrix is diagonal.
+- `operations_by_stage` names each of a plan's operations exactly once, in the first stage that holds it, and each list is in rising order.
+- `apply` plans with your operations, `low_count` and busy list, and hands the engine just those lists, a stage at a time. The engine can still put off a phase, as below.
 - If a plan puts one operation ahead of another, neither needs a qubit that the other names. That two such operations commute is ordinary algebra, which isn't proved here.
 - Planning always ends.
 - A batch is refused just when an operation names a missing qubit, names one twice or has an entry that isn't finite, or when its busy list names a missing qubit or one twice. The state is then left as it was.
@@ -222,10 +224,12 @@ The proofs hold for any number of qubits and any circuit. They're about calls th
 - So the proofs reject either call if it looks where the qubits started, as if none had moved. `chances`, and the chance of a measurement, are proved to look up your qubits' positions too. What each of these then adds up for those positions is only tested.
 
 **Only tested:**
-- `apply` plans with your `low_count`, makes no swaps but the planned ones, and tells the engine the right positions. `run` follows it with `restore`.
+- `apply` makes the same plan as `plan`, makes a pass for each stage's swaps and no others, and tells the engine the right positions.
 - A busy list saves passes in cases like the one above. That isn't always so: if a batch needs more qubits than there are low positions, a list can even move more data.
 - Final states are within the tolerance of reference/plain.stet on up to 22 qubits, from fresh states and full ones, and of the exact Fourier transform on 24. Only tests check that pieces add up to their gate, that steps add up to their pieces, that each step is run and does what it says, and that the skipped amplitudes really are 0.
 - The squared norm, chances, values and measured states are within 1e-12 of reference/plain_results.stet on up to 20 reordered qubits, and of known answers on 26. Only tests check that the sums for some positions take the right amplitudes, with the right signs, and come back in order, that a measurement reports the right chance, and that a measured state has norm 1, so that measuring it again isn't refused.
+- Rounding noise stays within the limit above (tests/noise.tests).
+- The benchmark's count of cores follows the rule for `low_count` (test/bench.sh).
 - Shots come up as often as their chances say, and neighboring seeds give unrelated ones.
 - No bit of a result depends on the number of cores. That's tried on 1, 2, 3, 4 and 7 (test/cores.sh).
 - A stage goes on for as long as it can, and looks 4,096 operations further for ones to run early.

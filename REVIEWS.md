@@ -1,4 +1,5 @@
 # Reviews
+The owner has since settled points 1 to 9 below. README.md and NOTES.md say what holds today, and README.md says what the claims now cover.
 
 ## 2027-01-08, at 5a8d645
 No bug was found.

@@ -355,7 +355,18 @@ pub fn State.apply(
   claim if fails { identical(self, old self) }
   claim if succeeds { adds_up_the_passes(result) }
   claim never uses swap_positions except [move_qubits]
-  claim before plan_from(_, _, _, given) { given == busy }
+  claim before plan_from(first, given, given_low, given_busy) {
+    first == old @order
+      and identical(given, operations)
+      and given_low == (low_count else low_count_for((old self).qubit_count()))
+      and given_busy == busy
+  }
+
+  // The engine gets each stage's list in turn.
+  claim before Runner.run_stage(_, _, _, given, _, _) {
+    last plan_from returned planned
+      and planner.are_run_by(given, planned, Runner.run_stage.calls.size)
+  }
 
   // The record of positions changes only by the planned swaps.
   claim if succeeds {
@@ -388,6 +399,7 @@ pub fn State.apply(
     }
 
     invariant @parts.size == old @parts.size
+    invariant Runner.run_stage.calls.size == at
     invariant adds_up_the_passes(counts)
     invariant counts.passes > 0 or @locator.layout.qubit_at == @order.qubit_at
     invariant every qubit: Int { runner.has_in_use(qubit) or not is_set(@in_use, qubit) }
