@@ -174,7 +174,7 @@ STET_CORES=1 tmp/bench 26
 STET_CORES=1 tmp/bench 26 26
 ```
 
-These medians of five are from another AMD EPYC, which is faster than the one above. The last two columns have `STET_CORES=4`.
+These medians of five are from an AMD EPYC. They weren't taken with the tables above, so compare them only with each other. The last two columns have `STET_CORES=4`.
 
 | Circuit | One core, reordering | One core, none | Four cores, reordering | Four cores, none (the gates use one) |
 |-|-:|-:|-:|-:|
