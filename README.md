@@ -31,11 +31,11 @@ For a longer example, `stet build demo/main.stet -o tmp/demo && tmp/demo` draws 
 | `plan(n, operations)` | Lists the stages that would be run, each with its swaps. It needs no state. |
 | `operations_by_stage(stages)` | Lists the operations that each of a plan's stages runs. |
 
-`gates` has `x`, `y`, `z`, `h`, `phase`, `rx`, `ry`, `rz`, `cx`, `cz`, `swap` and `rzz`, and `one_qubit` and `two_qubit` for your own matrices. Any of them takes `.controlled_by([…])`.
+`gates` has `x`, `y`, `z`, `h`, `phase`, `rx`, `ry`, `rz`, `cx`, `cz`, `swap` and `rzz`, and `one_qubit` and `two_qubit` for your own matrices. Any of them takes `.controlled_by([…])`, with any number of controls. Matrices needn't be unitary, and only measuring and forcing renormalize a state. Measuring is a call of its own, and not an operation in a batch.
 
 An operation that names a missing qubit, names one twice, or has an entry that isn't finite fails with `BadOperation`. A list that isn't 2^n amplitudes fails with `BadLength`.
 
-**Tolerance.** After k unitary operations on a state of norm 1, the Euclidean distance from a plain simulator's state is at most k × 1e-14. In practice it's far less: the circuits below, run for thousands of operations on 14 qubits, ended less than 2e-14 apart. Other norms work too, but above about 1e307 a state can overflow where a plain simulator's wouldn't.
+**Tolerance.** After k unitary operations on a state of norm 1, the Euclidean distance from a plain simulator's state is at most k × 1e-14. In practice it's far less: the circuits below, run for thousands of operations on 14 qubits, ended less than 2e-14 apart. Other norms work too, but above about 1e307 a state can come back with infinities and NaNs, and no warning, where a plain simulator's is finite.
 
 ## Reading and measuring
 ```
