@@ -228,7 +228,7 @@ The proofs hold for any number of qubits and any circuit. They're about calls th
 - A busy list saves passes in cases like the one above. That isn't always so: if a batch needs more qubits than there are low positions, a list can even move more data.
 - Final states are within the tolerance of reference/plain.stet on up to 22 qubits, from fresh states and full ones, and of the exact Fourier transform on 24. Only tests check that pieces add up to their gate, that steps add up to their pieces, that each step is run and does what it says, and that the skipped amplitudes really are 0.
 - The squared norm, chances, values and measured states are within 1e-12 of reference/plain_results.stet on up to 20 reordered qubits, and of known answers on 26. Only tests check that the sums for some positions take the right amplitudes, with the right signs, and come back in order, that a measurement reports the right chance, and that a measured state has norm 1, so that measuring it again isn't refused.
-- Rounding noise stays within the limit above (tests/noise.tests).
+- Rounding noise stays within the limit above (test/api/noise.tests).
 - The benchmark's count of cores follows the rule for `low_count` (test/bench.sh).
 - Shots come up as often as their chances say, and neighboring seeds give unrelated ones.
 - No bit of a result depends on the number of cores. That's tried on 1, 2, 3, 4 and 7 (test/cores.sh).

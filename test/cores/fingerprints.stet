@@ -1,9 +1,10 @@
 // Prints the number of cores, and then a hash of every bit of several results. test/cores.sh
-// compares those between numbers of cores.
+// compares those between numbers of cores. This file has a folder of its own because Stet runs any
+// program that's directly in test/ as a test, and this one checks nothing by itself.
 import cores
 import qubits { Counts, State }
 import random { Rng }
-import ../reference/samples
+import ../../reference/samples
 
 fn main() {
   Console.print("{cores.count()}")

@@ -4,8 +4,8 @@ import random
 import sim
 import tasks
 import qubits/gates
-import ../reference/plain
-import ../reference/samples
+import ../../reference/plain
+import ../../reference/samples
 
 type FewLow = Int where 2 <= it <= 7
 

@@ -3,9 +3,9 @@ import math { pi }
 import qubits { Complex, Expectation, Measurement, Pauli, Refusal, State, Term }
 import random { Rng }
 import qubits/gates
-import ../reference/plain
-import ../reference/plain_results
-import ../reference/samples
+import ../../reference/plain
+import ../../reference/plain_results
+import ../../reference/samples
 
 // The amplitudes 1, 2i, -3 and 4.
 fn small() -> State { State.from_parts([1.0, 0.0, 0.0, 2.0, -3.0, 0.0, 4.0, 0.0]) }

@@ -2,8 +2,8 @@
 import qubits { BadOperation, Complex, Counts, Operation, Refusal, Stage, State, Swap }
 import random
 import qubits/gates
-import ../reference/plain
-import ../reference/samples
+import ../../reference/plain
+import ../../reference/samples
 
 type FewLow = Int where 2 <= it <= 7
 

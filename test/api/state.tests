@@ -2,8 +2,8 @@
 import qubits { BadLength, BadOperation, Complex, Counts, Stage, State, Swap }
 import random
 import qubits/gates
-import ../reference/plain
-import ../reference/samples
+import ../../reference/plain
+import ../../reference/samples
 
 type FewQubits = Int where 1 <= it <= 8
 type FewLow = Int where 2 <= it <= 6
