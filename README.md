@@ -234,7 +234,7 @@ The proofs hold for any number of qubits and any circuit. They're about calls th
 - No bit of a result depends on the number of cores. That's tried on 1, 2, 3, 4 and 7 (test/cores.sh).
 - A stage goes on for as long as it can, and looks 4,096 operations further for ones to run early.
 - Gates that aren't unitary keep their order.
-- With no busy list, 200 random circuits have the plans that they had before there were such lists.
+- With no busy list, 200 random circuits have exactly the plans that a recorded hash pins.
 - Which operation, term, qubit or mistake a refusal names, and that a bad operation is reported ahead of a bad busy list.
 - `simulate` chains `State.of`, `run` and `amplitudes`, and `bytes_moved` is 16 bytes for each amplitude moved.
 - A pass comes to an end.

@@ -10,14 +10,14 @@ fn sends(operations: [Operation], start: Int, expected: [Complex]) -> Bool {
   plain.distance(plain.simulate(basis(start), operations), expected) < 1e-15
 }
 
-test "the Pauli gates and the phase gate" {
+test "the Pauli gates and the phase gate act on basis states as a textbook says" {
   expect sends([x(1)], 0b001, basis(0b011)) and sends([x(1)], 0b011, basis(0b001))
   expect sends([y(2)], 0b000, basis(0b100, i)) and sends([y(2)], 0b100, basis(0b000, -i))
   expect sends([z(0)], 0b110, basis(0b110)) and sends([z(0)], 0b001, basis(0b001, -one))
   expect sends([phase(1, pi / 2.0)], 0b010, basis(0b010, Complex { re: 0.0, im: 1.0 }))
 }
 
-test "a Bell pair" {
+test "H and then CX make a Bell pair" {
   half = Complex { re: 0.7071067811865476 }
   expect sends([h(0), cx(0, 2)], 0, [half, zero, zero, zero, zero, half, zero, zero])
 }

@@ -37,7 +37,7 @@ test "phases that share a qubit take one sweep, over half of the state" {
     == [Pattern { mask: 2 << 25, value: 2 << 25 }]
 }
 
-test "so do phases on every qubit, over all of it" {
+test "a phase on each qubit takes one sweep in all, over the whole state" {
   expect steps_for(List.filled_by(26, qubit => gates.rz(qubit, 0.1)), 26).map(step => step.pattern)
     == [Pattern { mask: 0, value: 0 }]
 }

@@ -54,12 +54,12 @@ test "the pieces of any gate add up to it" (seed: u32) {
   for operation in samples.random_circuit(edit rng, 4, 30) { check_pieces(operation) }
 }
 
-test "so do those of rotations by awkward angles" {
+test "the pieces of a rotation by an awkward angle add up to it" {
   angle = each(0.0, 1e-320, 1e-170, 1e-9, pi / 2.0, pi - 1e-9, pi, -pi, 2.0 * pi, 1e15)
   check_pieces(each(gates.rx(1, angle), gates.ry(1, angle), gates.rz(1, angle)))
 }
 
-test "and those of matrices that aren't unitary" {
+test "the pieces of a gate that isn't unitary add up to it" {
   entries = [zero, one, Complex { re: -0.6, im: 0.3 }, Complex { re: 1e-322, im: 2e-323 }]
   for number in 0..256 {
     [a, b, c, d] = [1, 4, 16, 64].map(place => entries[number / place % 4]) else panic("four")

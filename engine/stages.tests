@@ -49,7 +49,7 @@ test "a stage agrees with the plain simulator, for each size of block" (seed: u3
   }
 }
 
-test "so does a stage that's scheduled into sweeps" (seed: u32) {
+test "a stage that's scheduled into sweeps agrees with the plain simulator" (seed: u32) {
   var rng = random.new(seed)
   qubit_count = rng.between(7, 9)
   start = state_using(edit rng, qubit_count, [511, rng.below(512), 0][rng.below(3)])
@@ -64,7 +64,7 @@ test "so does a stage that's scheduled into sweeps" (seed: u32) {
   expect error_of(start, operations, rng.between(6, 9), sizes) < 1e-14
 }
 
-test "so do the usual circuits" {
+test "the usual circuits agree with the plain simulator when scheduled into sweeps" {
   var rng = random.new(3)
   operations = each(
     samples.spin_step(9).repeat(4),

@@ -42,7 +42,7 @@ test "every order of six qubits is undone in two rounds, by the fewest swaps" {
   }
 }
 
-test "neither round uses a position twice, for orders of up to 55 qubits" (seed: u32) {
+test "neither round of restoring uses a position twice, for up to 55 qubits" (seed: u32) {
   var rng = random.new(seed), layout = Layout.new(rng.between(2, 55))
   for high in 1..layout.qubit_count() {
     low = rng.below(high + 1)

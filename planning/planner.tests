@@ -106,7 +106,7 @@ test "the qubit moved out is the one needed latest" (
   check_plan(drawn.map(sketch_of), low)
 }
 
-test "so it is whichever qubits are busy" (
+test "the qubit moved out is the one needed latest, whichever qubits are busy" (
   drawn: List<((Qubit, Qubit)?, Qubit?)>,
   low: FewLow,
   is_busy: [Bool; 6],

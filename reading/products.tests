@@ -18,7 +18,7 @@ test "values agree with the plain version over several groups of several tiles" 
   expect agrees_with_plain(each(0..8), 11, 20)
 }
 
-test "and with more products than a group holds" {
+test "values agree with the plain version for more products than a group holds" {
   expect agrees_with_plain(1, 5, 2 * most_products + 1)
 }
 

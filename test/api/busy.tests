@@ -28,7 +28,7 @@ test "a busy qubit stays, and another goes in its place" {
   expect positions(state) == [0, 4, 2, 3, 1]
 }
 
-test "with an empty list, or none, the highest goes" {
+test "with an empty busy list, or none, the highest idle qubit is moved out" {
   expect positions_after([gates.h(4)], busy: []) == [0, 1, 4, 3, 2]
 
   var state = State.zero(5)
@@ -36,7 +36,7 @@ test "with an empty list, or none, the highest goes" {
   expect positions(state) == [0, 1, 4, 3, 2]
 }
 
-test "the list's order doesn't matter" {
+test "a busy list's order doesn't matter" {
   busy: List<Int> = each([1, 2], [2, 1])
   expect positions_after([gates.h(4)], busy) == [4, 1, 2, 3, 0]
 }
@@ -121,7 +121,7 @@ test "two busy qubits stop pushing each other out, for as long as they're listed
   expect state.position_of(19) == 17
 }
 
-test "with none busy, each of those batches makes a pass" {
+test "with none busy, two qubits that take turns push each other out in every batch" {
   set_time_limit(120s)
   var state = State.zero(20)
   expect flip_in_turn(edit state, busy: []) == [1; 10]
@@ -153,8 +153,9 @@ test "batches with any lists agree with the plain simulator, and are restored" (
   expect positions(state) == [0, 1, 2, 3, 4, 5, 6] and state.amplitudes() == before
 }
 
-// The hash is from the planner as it was before there were busy lists.
-test "with no list, plans are as they always were" {
+// The hash pins every choice that the planner makes, even where the rules allow several, such as
+// which of two high qubits comes in first. A change to one would change users' plans and counts.
+test "with no busy list, 200 random plans have their pinned swaps, ranges and early operations" {
   var rng = random.new(1), hash: u64 = 0
   for _ in 0..200 {
     operations = samples.named_gates(edit rng, 12, rng.below(30))

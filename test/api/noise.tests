@@ -21,7 +21,7 @@ test "after a short circuit, forcing an impossible outcome is refused, and chang
   expect state.stored_parts().map(part => part.bits()) == before
 }
 
-test "selecting it by a matrix leaves a squared norm within the limit" {
+test "selecting an impossible outcome by a matrix leaves a squared norm within the noise limit" {
   var state = State.zero(each(2, 12))
   _ = state.run([gates.h(0), gates.h(0), keep_ones(1.0)])
   expect state.squared_norm() <= noise_limit(3)

@@ -289,7 +289,7 @@ test "forcing an outcome that's out of range is refused" {
   expect snapshot(state) == snapshot(small())
 }
 
-test "so is forcing one that's only rounding noise" {
+test "forcing an outcome that's only rounding noise is refused" {
   var state = State.zero(1)
   _ = state.run([each(gates.rx(0, pi), gates.x(0))])
   before = snapshot(state)

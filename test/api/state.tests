@@ -77,7 +77,7 @@ fn scale_entries<n>(edit matrix: [[Complex; n]; n], factor: F64) {
   }
 }
 
-test "so do any such gates, anywhere in a circuit" (seed: u32) {
+test "random gates that grow and shrink the state keep their order in any circuit" (seed: u32) {
   set_time_limit(120s)
   var rng = random.new(seed), operations = List<qubits.Operation>()
   count = [5, 11][rng.below(2)]
@@ -148,7 +148,7 @@ test "the counts add up the planned swaps, and the way back" (seed: u32, low: Fe
   expect at_once.run(operations, low) == expected.plus(in_steps.restore())
 }
 
-test "a small circuit, worked by hand" {
+test "a small circuit's plan, counts and positions are as worked out by hand" {
   operations = [gates.x(2), gates.x(1), gates.x(0), gates.x(2)]
   expect qubits.plan(3, operations, low_count: 2) == [
     Stage { swaps: [Swap { low: 0, high: 2 }], start: 0, end: 2, early: [3] },
