@@ -18,11 +18,10 @@ test "a dense gate agrees with the plain simulator, on any qubits and with a con
   operation = gates.two_qubit(first, second, matrix).controlled_by(controls)
 
   start = samples.random_state(edit rng, qubit_count)
-  var parts = start.flat_map(amplitude => [amplitude.re, amplitude.im]), steps = List<Step>()
+  var parts = samples.parts_of(start), steps = List<Step>()
   add_steps(edit steps, operation, Layout.new(qubit_count))
   run_steps(edit parts, steps, qubit_count)
-  found = parts.chunks(2).map(two => Complex { re: two[0], im: two[1] })
-  expect plain.distance(found, plain.simulate(start, [operation])) < 1e-15
+  expect plain.distance(samples.amplitudes_of(parts), plain.simulate(start, [operation])) < 1e-15
 }
 
 expect not is_dense([[Complex { re: 0.5 }; 4]; 4])

@@ -23,10 +23,9 @@ test "fans agree with the plain simulator, in blocks of any size" (seed: u32) {
   var rng = random.new(seed)
   operations = samples.named_gates(edit rng, 9, 60).filter(is_phase)
   start = samples.random_state(edit rng, 9)
-  var parts = start.flat_map(amplitude => [amplitude.re, amplitude.im])
+  var parts = samples.parts_of(start)
   run_steps(edit parts, steps_for(operations, 9), rng.between(7, 9))
-  found = parts.chunks(2).map(two => Complex { re: two[0], im: two[1] })
-  expect plain.distance(found, plain.simulate(start, operations)) < 1e-14
+  expect plain.distance(samples.amplitudes_of(parts), plain.simulate(start, operations)) < 1e-14
 }
 
 fn is_phase(operation: Operation) -> Bool { need_of(operation) is :nothing }

@@ -12,7 +12,7 @@ fn error_of(start: [Complex], circuit: [Operation], low_count: LowCount, sizes: 
     every high in low_count..qubit_count { not need_of(operation).has(high) }
   })
 
-  var parts = start.flat_map(amplitude => [amplitude.re, amplitude.im])
+  var parts = samples.parts_of(start)
   var in_use = 0
   for index, amplitude in start {
     if amplitude != zero { in_use |= index }
@@ -23,8 +23,7 @@ fn error_of(start: [Complex], circuit: [Operation], low_count: LowCount, sizes: 
   (middle, layout) = (operations.size / 2, Layout.new(qubit_count))
   runner.run_stage(edit parts, operations, numbers[..middle], layout, false)
   runner.run_stage(edit parts, operations, numbers[middle..], layout, true)
-  found = parts.chunks(2).map(two => Complex { re: two[0], im: two[1] })
-  plain.distance(found, plain.simulate(start, operations))
+  plain.distance(samples.amplitudes_of(parts), plain.simulate(start, operations))
 }
 
 // A random state of norm 1, in which no other qubit is ever 1.

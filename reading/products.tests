@@ -6,7 +6,7 @@ fn agrees_with_plain(seed: Int, qubit_count: Size, term_count: Size) -> Bool {
   var rng = random.new(seed)
   state = samples.random_state(edit rng, qubit_count)
   terms = samples.random_terms(edit rng, qubit_count, term_count)
-  parts = state.flat_map(amplitude => [amplitude.re, amplitude.im])
+  parts = samples.parts_of(state)
   products = terms.map(term => Product.of(term.product, Layout.new(qubit_count)))
   values = values_of(parts, products, 1.0, stretch_size: [32, 64][rng.below(2)])
   every at, term in terms {

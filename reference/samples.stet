@@ -19,6 +19,15 @@ pub fn random_state(edit rng: Rng, qubit_count: Size) -> List<Complex> {
   state
 }
 
+// The engine takes each amplitude's real part followed by its imaginary part.
+pub fn parts_of(amplitudes: [Complex]) -> List<F64> {
+  amplitudes.flat_map(amplitude => [amplitude.re, amplitude.im])
+}
+
+pub fn amplitudes_of(parts: [F64]) -> List<Complex> {
+  parts.chunks(2).map(two => Complex { re: two[0], im: two[1] })
+}
+
 // From none of the qubits to all of them, in any order.
 pub fn some_qubits(edit rng: Rng, qubit_count: Size) -> List<Int> {
   var qubits = List.filled_by(qubit_count, qubit => qubit)

@@ -28,7 +28,9 @@ fn main() {
   check_long_plans(edit rng)
 
   // These blocks are larger than any default.
-  for low_count in [19, 20, 64] { check_full(edit rng, 20, samples.layers(20, 1), low_count) }
+  for low_count in [19, 20, 64] {
+    _ = check_full(edit rng, 20, samples.layers(20, 1), low_count)
+  }
 }
 
 fn check_swaps(qubit_count: Size, swaps: [Swap]) {
@@ -60,11 +62,9 @@ fn same_bits(left: [F64], right: [F64]) -> Bool {
 }
 
 fn check_random_circuit(edit rng: Rng, qubit_count: Size) {
-  start = samples.random_state(edit rng, qubit_count)
   operations = samples.random_circuit(edit rng, qubit_count, 100)
-  outcome = qubits.simulate(start, operations)
-  if outcome.counts.passes == 0 { panic("the circuit was meant to reorder the state") }
-  check_close(outcome.amplitudes, plain.simulate(start, operations), operations.size)
+  counts = check_full(edit rng, qubit_count, operations)
+  if counts.passes == 0 { panic("the circuit was meant to reorder the state") }
 }
 
 fn usual_circuits(edit rng: Rng, qubit_count: Size, depth: Size) -> List<List<Operation>> {
@@ -86,11 +86,12 @@ fn check_full(
   edit rng: Rng,
   qubit_count: Size,
   operations: [Operation],
-  low_count: qubits.LowCount,
-) {
+  low_count: qubits.LowCount? = none,
+) -> qubits.Counts {
   start = samples.random_state(edit rng, qubit_count)
   outcome = qubits.simulate(start, operations, low_count)
   check_close(outcome.amplitudes, plain.simulate(start, operations), operations.size)
+  outcome.counts
 }
 
 // These outlast the planner's window of 4,096, and put off more phases than a batch of 1,024 holds.
@@ -99,8 +100,8 @@ fn check_long_circuits(edit rng: Rng) {
   mixed = samples.named_gates(edit rng, 13, 10_000)
   mostly_phases = (mixed[..20] + phases).repeat(2)
   for low_count in [2, 7, 12] {
-    check_full(edit rng, 13, mixed, low_count)
-    check_full(edit rng, 13, mostly_phases, low_count)
+    _ = check_full(edit rng, 13, mixed, low_count)
+    _ = check_full(edit rng, 13, mostly_phases, low_count)
   }
 }
 

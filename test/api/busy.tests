@@ -4,12 +4,9 @@ import random
 import qubits/gates
 import ../../reference/plain
 import ../../reference/samples
+import ./helpers { positions }
 
 type FewLow = Int where 2 <= it <= 7
-
-fn positions(state: State) -> List<Int> {
-  List.filled_by(state.qubit_count(), qubit => state.position_of(qubit))
-}
 
 // Where five qubits end up, if three positions are low.
 fn positions_after(operations: [Operation], busy: [Int]) -> List<Int> {

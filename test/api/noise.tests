@@ -3,6 +3,7 @@ import math { tau }
 import qubits { Complex, Operation, State }
 import random
 import qubits/gates
+import ./helpers { bits_of }
 
 // After this many operations, a chance of up to this much may be all noise.
 fn noise_limit(operation_count: Int) -> F64 { (F64(operation_count) * 1e-14).powi(2) }
@@ -16,9 +17,9 @@ fn keep_ones(factor: F64) -> Operation {
 test "after a short circuit, forcing an impossible outcome is refused, and changes nothing" {
   var state = State.zero(each(2, 12))
   _ = state.run([gates.h(0), gates.h(0)])
-  before = state.stored_parts().map(part => part.bits())
+  before = bits_of(state)
   expect state.force([0], 1) fails :too_unlikely(_)
-  expect state.stored_parts().map(part => part.bits()) == before
+  expect bits_of(state) == before
 }
 
 test "selecting an impossible outcome by a matrix leaves a squared norm within the noise limit" {

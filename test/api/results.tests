@@ -6,6 +6,7 @@ import qubits/gates
 import ../../reference/plain
 import ../../reference/plain_results
 import ../../reference/samples
+import ./helpers { positions, snapshot }
 
 // The amplitudes 1, 2i, -3 and 4.
 fn small() -> State { State.from_parts([1.0, 0.0, 0.0, 2.0, -3.0, 0.0, 4.0, 0.0]) }
@@ -27,14 +28,6 @@ fn scrambled(edit rng: Rng) -> State {
   var state = State.of(start)
   _ = state.apply(samples.some_qubits(edit rng, count).map(qubit => gates.x(qubit)), low_count: 2)
   state
-}
-
-fn positions(state: State) -> List<Int> {
-  List.filled_by(state.qubit_count(), qubit => state.position_of(qubit))
-}
-
-fn snapshot(state: State) -> (List<u64>, List<Int>) {
-  (state.stored_parts().map(part => part.bits()), positions(state))
 }
 
 fn term(weight: F64, product: [Pauli]) -> Term { Term { weight, product } }

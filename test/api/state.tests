@@ -4,11 +4,10 @@ import random
 import qubits/gates
 import ../../reference/plain
 import ../../reference/samples
+import ./helpers { bits_of }
 
 type FewQubits = Int where 1 <= it <= 8
 type FewLow = Int where 2 <= it <= 6
-
-fn bits_of(state: State) -> List<u64> { state.stored_parts().map(part => part.bits()) }
 
 // Every part is a different whole number, which the X gate moves exactly.
 fn numbered(qubit_count: Size) -> State {
@@ -39,7 +38,7 @@ test "qubits are followed from batch to batch" (seed: u32, count: FewQubits) {
     }
   }
 
-  before = state.amplitudes().flat_map(amplitude => [amplitude.re.bits(), amplitude.im.bits()])
+  before = samples.parts_of(state.amplitudes()).map(part => part.bits())
   _ = state.restore()
   expect bits_of(state) == before
   expect state.restore() == Counts {}
