@@ -6,6 +6,7 @@ import qubits { Operation, State }
 import random
 import qubits/gates
 import ../reference/samples
+import ./timing { time }
 
 const qubit_count = 26
 
@@ -19,58 +20,54 @@ fn main() {
   ]
 
   for (name, operations) in circuits {
-    time("{name}, fresh", () => run(State.zero(qubit_count), operations))
+    time_if_wanted("{name}, fresh", () => run(State.zero(qubit_count), operations))
     if is_wanted("{name}, full") {
       var state = full_state()
-      time("{name}, full", () => {
+      time_if_wanted("{name}, full", () => {
         _ = state.run(operations)
         state.amplitude(5).re
       })
     }
   }
 
-  time("steps, read by stored_parts", () => step_and_read(state => {
+  time_if_wanted("steps, read by stored_parts", () => step_and_read(state => {
     state.stored_parts().sum(part => part * part)
   }))
 
-  time("steps, read by amplitudes", () => step_and_read(state => {
+  time_if_wanted("steps, read by amplitudes", () => step_and_read(state => {
     state.amplitudes().sum(amplitude => amplitude.norm_squared())
   }))
 
-  time("steps, read by amplitude", () => step_and_read(state => {
+  time_if_wanted("steps, read by amplitude", () => step_and_read(state => {
     var total = 0.0
     for index in 0..1 << qubit_count { total += state.amplitude(index).norm_squared() }
     total
   }))
 
-  time("sweep of 14 qubits", () => sweep(edit rng, 14, 2000))
+  time_if_wanted("sweep of 14 qubits", () => sweep(edit rng, 14, 2000))
 
   // These aren't the usual load, and show whether tuning for it has cost anything elsewhere.
-  time("tiny: sweep of 3 qubits", () => sweep(edit rng, 3, 20_000))
-  time("tiny: sweep of 10 qubits", () => sweep(edit rng, 10, 2000))
-  time("tiny: a gate at a time on 12 qubits", () => {
+  time_if_wanted("tiny: sweep of 3 qubits", () => sweep(edit rng, 3, 20_000))
+  time_if_wanted("tiny: sweep of 10 qubits", () => sweep(edit rng, 10, 2000))
+  time_if_wanted("tiny: a gate at a time on 12 qubits", () => {
     var state = State.zero(12)
     for count in 0..100_000 { _ = state.run([gates.ry(count % 12, 0.1)]) }
     state.amplitude(0).norm_squared()
   })
 
-  time("unusual: any gates and controls on 24 qubits", () => {
+  time_if_wanted("unusual: any gates and controls on 24 qubits", () => {
     run(State.zero(24), samples.random_circuit(edit rng, 24, 1000))
   })
 
-  time("unusual: 200,000 such gates on 11 qubits", () => {
+  time_if_wanted("unusual: 200,000 such gates on 11 qubits", () => {
     run(State.zero(11), samples.random_circuit(edit rng, 11, 1000).repeat(200))
   })
 }
 
 fn is_wanted(name: Str) -> Bool { Env.args().all(word => name.contains(word)) }
 
-// The answer is printed so that two builds can be compared.
-fn time<E>(name: Str, work: fn() -> F64 fails E) {
-  if not is_wanted(name) { return }
-  start = Clock.monotonic()
-  answer = work()
-  Console.print("{name}: {(Clock.monotonic() - start).ms()} ms, {answer.to_fixed(13)}")
+fn time_if_wanted<E>(name: Str, work: fn() -> F64 fails E) {
+  if is_wanted(name) { time(name, () => work().to_fixed(13)) }
 }
 
 fn full_state() -> State {

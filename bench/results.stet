@@ -4,6 +4,7 @@
 import qubits { QubitCount, State }
 import qubits/gates
 import ../reference/samples
+import ./timing { time }
 
 fn main() -> u8 {
   count = QubitCount.of((Env.args().first() else "26").to_int() else -1) else {
@@ -29,11 +30,4 @@ fn time_results(edit state: State) {
   time("  a chain's energy", () => state.expectation(samples.spin_energy(all.size)).total)
   time("  a million shots", () => F64(state.shots(all, 1_000_000, seed: 1).sum()))
   time("  measuring a qubit", () => state.measure(all.first_items(1), seed: 2).chance)
-}
-
-// The answer is printed so that two builds can be compared.
-fn time<E>(name: Str, work: fn() -> F64 fails E) {
-  start = Clock.monotonic()
-  answer = work()
-  Console.print("{name}: {(Clock.monotonic() - start).ms()} ms, {answer}")
 }
