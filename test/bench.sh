@@ -1,5 +1,5 @@
 #!/bin/sh
-# Checks what the benchmark says about cores.
+# Checks what the benchmark says about cores, and about bad arguments.
 set -eu
 work=$(mktemp -d)
 trap 'rm -rf "$work"' EXIT
@@ -32,4 +32,14 @@ for qubits in 1 10 11 12 13 16 18; do
     check 3 $((blocks < 3 ? blocks : 3)) $qubits $low
     check 65 $((blocks < 64 ? blocks : 64)) $qubits $low
   done
+done
+
+for arguments in "" 0 56 abc "20 1"; do
+  code=0
+  "$work/bench" $arguments > "$work/printed" 2> "$work/errors" || code=$?
+  said=$(cat "$work/errors")
+  if [ $code != 2 ] || [ -s "$work/printed" ] || [ "$said" != "usage: bench QUBITS [LOW_COUNT]" ]; then
+    echo "bench $arguments: expected only the usage and exit code 2, but got $code and: $said"
+    exit 1
+  fi
 done

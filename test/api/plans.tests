@@ -28,6 +28,15 @@ test "an operation that has to wait is listed in the later stage" {
   expect operations_by_stage(stages) == [[0, 1], [2, 3]]
 }
 
+// In both, Z on 0 needs no qubit, and commutes with the controlled gate that has to wait.
+test "nothing more runs early once the operations that wait name every low qubit" {
+  cases: List<(List<Int>, List<List<Size>>)> = [([0], [[0, 1, 3], [2]]), ([0, 1], [[0, 1], [2, 3]])]
+
+  (controls, lists) = each(cases)
+  operations = [gates.h(0), gates.h(1), gates.h(2).controlled_by(controls), gates.z(0)]
+  expect operations_by_stage(qubits.plan(3, operations, 2)) == lists
+}
+
 test "with no operations, there are no stages and no lists" {
   stages = qubits.plan(3, [], 2)
   expect stages.is_empty() and operations_by_stage(stages).is_empty()

@@ -6,7 +6,7 @@ import qubits/gates
 import ../../reference/plain
 import ../../reference/plain_results
 import ../../reference/samples
-import ./helpers { positions, snapshot }
+import ./helpers { has_its_one_at, positions, snapshot }
 
 // The amplitudes 1, 2i, -3 and 4.
 fn small() -> State { State.from_parts([1.0, 0.0, 0.0, 2.0, -3.0, 0.0, 4.0, 0.0]) }
@@ -116,12 +116,12 @@ test "readings follow a qubit that has moved, and running sends it home" {
   var applied = State.zero(5), run = State.zero(5)
   _ = applied.apply([gates.x(4)], low_count: 3)
   expect applied.position_of(4) == 2
-  expect every at, part in applied.stored_parts() { part == F64(Int(at == 2 * 4)) }
+  expect has_its_one_at(applied, 4)
   expect applied.qubit_chances() == [0.0, 0.0, 0.0, 0.0, 1.0]
   expect applied.expectation([term(1.0, [:z(4)]), term(1.0, [:z(2)])]).values == [-1.0, 1.0]
 
   _ = run.run([gates.x(4)], low_count: 3)
-  expect every at, part in run.stored_parts() { part == F64(Int(at == 2 * 16)) }
+  expect has_its_one_at(run, 16)
 }
 
 test "values agree with the plain version" (seed: u32) {
@@ -171,6 +171,11 @@ test "a seed's shots depend on neither their number nor where the qubits are" (s
   shots = state.shots(listed, 20, seed)
   _ = state.restore()
   expect state.shots(listed, 30, seed)[..20] == shots
+}
+
+test "a seed picks the same amplitudes whichever qubits are listed" {
+  (low, high) = (small().shots([0], 100, seed: 1), small().shots([1], 100, seed: 1))
+  expect small().shots([0, 1], 100, seed: 1) == List.filled_by(100, at => low[at] + 2 * high[at])
 }
 
 test "neighboring seeds give unrelated shots, even a few places along" {
@@ -230,7 +235,7 @@ test "a qubit that has moved can be forced, and operations can follow" {
   }
 
   _ = state.run([gates.x(19), gates.cx(0, 7)])
-  expect every at, part in state.stored_parts() { part == F64(Int(at == 2 * 129)) }
+  expect has_its_one_at(state, 129)
 }
 
 test "measuring and forcing agree with the plain version, and move no qubit" (seed: Int) {
@@ -358,6 +363,28 @@ test "a state whose squared norm is at a limit is accepted" {
   var state = State.from_parts([0.0, 0.0, each(1e-100, 1e100), 0.0])
   expect state.chances([0]) == [0.0, 1.0]
   expect state.measure([0], seed: 1).outcome == 1 and state.amplitude(1).re == 1.0
+}
+
+fn all_zeros() -> State { State.from_parts(List.filled(8, 0.0)) }
+
+test "a call is refused for its first bad argument, and only then for the state's norm" {
+  var state = all_zeros()
+  expect state.shots([5], -1, seed: 1) fails :no_such_qubit(5)
+  expect state.shots([0], -1, seed: 1) fails :negative_shots(-1)
+  expect state.force([0, 0], 4) fails :repeated_qubit(0)
+  expect state.force([0], 2) fails :no_such_outcome(2)
+  expect state.force([0], 1) fails :bad_norm(_)
+}
+
+test "a term is refused for its weight, and then for its first bad qubit" {
+  cases: List<(Term, Text)> = [
+    (term(0.0 / 0.0, [:z(5)]), "term 0 has a weight that isn't finite"),
+    (term(1.0, [:z(5)]), "term 0 names qubit 5, which isn't in the state"),
+    (term(1.0, [:x(0), :z(0), :z(5)]), "term 0 names qubit 0 twice"),
+  ]
+
+  (bad, message) = each(cases)
+  expect all_zeros().expectation([bad]) fails Refusal(refusal) and "{refusal}" == message
 }
 
 test "a refusal says what was wrong" {

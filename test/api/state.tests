@@ -4,7 +4,7 @@ import random
 import qubits/gates
 import ../../reference/plain
 import ../../reference/samples
-import ./helpers { bits_of }
+import ./helpers { bits_of, has_its_one_at, positions }
 
 type FewQubits = Int where 1 <= it <= 8
 type FewLow = Int where 2 <= it <= 6
@@ -180,6 +180,39 @@ test "a refused batch changes nothing" {
 
   expect bits_of(state) == bits_of(numbered(4)) and state.position_of(3) == 3
   expect qubits.plan(4, [gates.cx(1, 1)]) fails BadOperation { index: 0, .. }
+}
+
+test "a refused run doesn't restore the order, and an empty one does" {
+  var state = State.zero(5)
+  _ = state.apply([gates.x(4)], 3)
+  expect state.run([gates.h(5)], 3) fails BadOperation { index: 0, mistake: :no_such_qubit(5) }
+  expect positions(state) == [0, 1, 4, 3, 2] and has_its_one_at(state, 4)
+
+  counts = state.run([], 3)
+  expect counts == Counts { passes: 1, swaps: 1, amplitudes_moved: 16 }
+  expect counts.bytes_moved() == 256
+  expect positions(state) == [0, 1, 2, 3, 4] and has_its_one_at(state, 16)
+}
+
+test "the counts leave out what a swap gate moves" {
+  var state = State.zero(12)
+  expect state.run([gates.x(0), gates.swap(0, 11)]) == Counts {}
+  expect has_its_one_at(state, 2048)
+}
+
+test "an operation is refused for its targets, then its controls in turn, then its matrix" {
+  nan = 0.0 / 0.0
+  cases: List<(qubits.Operation, Text)> = [
+    (gates.x(1).controlled_by([1, 7]), "names qubit 1 twice"),
+    (gates.x(1).controlled_by([7, 1]), "names qubit 7, which isn't in the state"),
+    (gates.swap(5, 5).controlled_by([7]), "names qubit 5, which isn't in the state"),
+    (gates.rx(3, nan), "names qubit 3, which isn't in the state"),
+    (gates.rx(0, nan), "has a matrix entry that isn't finite"),
+  ]
+
+  (operation, reason) = each(cases)
+  var state = State.zero(3)
+  expect state.run([operation]) fails BadOperation(bad) and "{bad}" == "operation 0 {reason}"
 }
 
 test "a state has 2^n amplitudes" {
