@@ -134,7 +134,7 @@ To suit another cache, pass `low_count`, which can be 2 or more. **That choice a
 
 planning/ cuts the operations into stages. Before each stage, the low qubits that are needed latest make way for high ones that are needed sooner. A stage also runs later operations *early*, if their qubits are low and they commute with all that they pass.
 
-engine/ makes a stage's swaps in one pass, by trading tiles of vector rows, and interleaves the rows if position 0 or 1 moves (reorder, tiles). Restoring the order takes at most two passes. It then runs the stage's gates on each block:
+engine/reordering/ makes a stage's swaps in one pass, by trading tiles of vector rows, and interleaves the rows if position 0 or 1 moves (reorder, tiles). Restoring the order takes at most two passes. engine/running/ then runs the stage's gates on each block:
 - It breaks them into phases, turns and flips (pieces), and packs those into sweeps that each turn up to three qubits (queue, schedule, draft, sweeps). Many phases at once go through tables (fans), and any other gate runs by itself (kernels, dense).
 - It works on 512 KB at a time, and fetches the next part meanwhile (blocks, fetch).
 - A state from `State.zero` remembers which qubits are still 0, and gates skip the amplitudes that are therefore 0.
@@ -187,7 +187,7 @@ On one core, reordering loses on the Fourier transform, wins on the layers, and 
 ## What's proved, and what's tested
 The proofs hold for any number of qubits and any circuit. They're about calls that return, so they don't rule out a panic, except where it says so. In short, planning, reordering, restoring the order, which positions a reading asks for, and which amplitudes a measurement keeps are proved. The arithmetic of gates and readings is only tested, and so is some of the code that joins the proved parts.
 
-**Proved, about reordering** (qubits.stet, engine/reorder.stet):
+**Proved, about reordering** (qubits.stet, engine/reordering/):
 - A pass only makes pairs of amplitudes trade places, and changes no bit of any. That covers the tiles, the vector code and the split among threads. The proofs count all NaNs as one value.
 - Making a pass again gives the list back exactly. `restore` puts every amplitude at its own index, unchanged, in at most two passes.
 - The record of positions gives each qubit a position of its own, and shows the original order after `restore`. Each pass leaves every amplitude where the record then says, and `amplitude` and `amplitudes` read it there. `position_of` gives the record's answer.
@@ -207,7 +207,7 @@ The proofs hold for any number of qubits and any circuit. They're about calls th
 - Planning always ends.
 - A batch is refused just when an operation names a missing qubit, names one twice or has an entry that isn't finite, or when its busy list names a missing qubit or one twice. The state is then left as it was.
 
-**Proved, about scheduling a stage's gates** (engine/stages.stet, schedule.stet, queue.stet). The engine breaks gates into *pieces*, and packs those into *steps* for the vector code. These proofs don't cover what a step computes:
+**Proved, about scheduling a stage's gates** (engine/running/). The engine breaks gates into *pieces*, and packs those into *steps* for the vector code. These proofs don't cover what a step computes:
 - Scheduling always ends, and never panics for lack of a piece that can run. It takes every piece, and puts one ahead of another only if neither changes a qubit that the other uses.
 - A piece that only changes phases can be put off. Each is still handed on to be packed exactly once, before `apply` returns.
 - If a step moves the qubits out of positions 0 and 1 for a gate, a later step of that stage puts them back.

@@ -12,12 +12,14 @@ import parallel
 import ./circuit/complex
 import ./circuit/operation { check_all, named_by }
 import ./circuit/request { are_valid, check_norm, check_qubits, check_terms, least_forced_chance }
-import ./engine/locator { Locator, place_in, places_are_original }
-import ./engine/partners { bits_of_partner, displaced_by, is_pass, partner_of, partners_pair_up }
-import ./engine/reorder { is_reordered, swap_positions }
+import ./engine/reordering/locator { Locator, place_in, places_are_original }
+import ./engine/reordering/partners {
+  bits_of_partner, displaced_by, is_pass, partner_of, partners_pair_up,
+}
+import ./engine/reordering/reorder { is_reordered, swap_positions }
 import ./engine/rows { amplitude_in }
-import ./engine/stages { Runner }
-import ./engine/steps { need_of }
+import ./engine/running/stages { Runner }
+import ./engine/running/steps { need_of }
 import ./planning/layout { Layout, source_of, swapped }
 import ./planning/planner { Qubits }
 import ./proofs/bit_facts { is_set, same_bits }

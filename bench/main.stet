@@ -6,7 +6,7 @@ import cores
 import io
 import qubits { LowCount, Operation, QubitCount, State }
 import random
-import ../engine/stages { most_cores_for_gates }
+import ../engine/running/stages { most_cores_for_gates }
 import ../reference/plain
 import ../reference/samples
 

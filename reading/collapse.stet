@@ -1,5 +1,5 @@
 // What measuring does to the stored numbers.
-import ../engine/kernels { Pattern }
+import ../engine/running/kernels { Pattern }
 
 const parts_per_job = 1 << 18
 

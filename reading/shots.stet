@@ -3,7 +3,7 @@
 // same ones wherever the qubits are.
 import random
 import ../circuit/request { are_valid }
-import ../engine/locator { Locator, place_in }
+import ../engine/reordering/locator { Locator, place_in }
 import ../engine/rows { amplitude_in }
 import ../planning/layout { Layout }
 import ./chances { outcome_weights }

@@ -1,7 +1,7 @@
 // The *weight* of some amplitudes is the sum of their squared sizes. Indexes and masks here count
 // parts, so position p is the bit `2 << p`.
 import math
-import ../engine/kernels { Pattern }
+import ../engine/running/kernels { Pattern }
 import ./sums { add_up, stretch_positions }
 
 // Squares below 1e-308 lose bits, which could show in a total below `faint`. Multiplying such a

@@ -4,7 +4,7 @@ import math { tau }
 import qubits { Complex, Operation, State, Swap }
 import random { Rng }
 import qubits/gates
-import ../engine/reorder { swap_positions }
+import ../engine/reordering/reorder { swap_positions }
 import ../reference/plain
 import ../reference/samples
 

@@ -1,8 +1,8 @@
 import math { pi }
 import random
-import ../gates
-import ../reference/plain
-import ../reference/samples
+import ../../gates
+import ../../reference/plain
+import ../../reference/samples
 
 fn members(qubits: Qubits) -> List<Int> {
   List.filled_by(4, qubit => qubit).filter(qubit => (qubits >> qubit) % 2 == 1)

@@ -1,8 +1,8 @@
 // Keeps the pieces that haven't run, and knows which of them could run next. Pieces are named by
 // their numbers in the first order.
-import ../planning/planner { Qubits, is_rising }
-import ../proofs/bit_facts { is_set, is_subset, lowest_bit }
-import ./bits { take_lowest }
+import ../../planning/planner { Qubits, is_rising }
+import ../../proofs/bit_facts { is_set, is_subset, lowest_bit }
+import ../bits { take_lowest }
 import ./pieces { Phase, Piece }
 
 part proofs/lines

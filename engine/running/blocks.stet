@@ -2,7 +2,7 @@
 // only in the low positions, and it stays in the last cache for all of a stage's steps. Neighboring
 // steps that go across few positions also run a *tile* at a time, which stays in the core's own
 // cache.
-import ./bits { each_subset, next_subset }
+import ../bits { each_subset, next_subset }
 import ./fetch { Fetch }
 import ./kernels { Pattern }
 import ./steps { Step, run_tile }

@@ -1,13 +1,13 @@
 // Runs many phases in one sweep. The positions are cut into *zones* of seven, and a *fan* has a
 // table of factors for each zone. So it can hold all of the phases that lie in one zone each, or
 // all of those that share one qubit, its *pivot*, if there's a fan for each of that qubit's values.
-import ../circuit/complex { Complex, one }
-import ../planning/layout { Layout }
-import ../planning/planner { Qubits }
-import ./bits { each_subset }
+import ../../circuit/complex { Complex, one }
+import ../../planning/layout { Layout }
+import ../../planning/planner { Qubits }
+import ../bits { each_subset }
 import ./kernels { Pattern, Spread }
 import ./pieces { Phase }
-import ./rows { load, store }
+import ../rows { load, store }
 import ./steps { Step, add_scale, adds_only_phases, bits_of, lane_qubits }
 
 const zone_positions = 7

@@ -1,5 +1,5 @@
 import random
-import ../reference/samples
+import ../../reference/samples
 import ./pieces { add_pieces }
 
 fn conflict(left: Piece, right: Piece) -> Bool {

@@ -1,4 +1,4 @@
-import ../circuit/complex { Complex }
+import ../../circuit/complex { Complex }
 
 fn numbered() -> List<F64> { List.filled_by(128, at => F64(at)) }
 

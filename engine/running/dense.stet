@@ -1,10 +1,10 @@
 // A gate on two qubits, with three real multiplications for each entry in place of four. For an
 // entry a + bi and an amplitude x + yi, the product is a(x + y) - (a + b)y, plus i times
 // a(x + y) + (b - a)x.
-import ../circuit/operation { Matrix4 }
+import ../../circuit/operation { Matrix4 }
 import ./fetch { Fetch }
 import ./kernels { Pattern, mix }
-import ./rows { interleave, load, store }
+import ../rows { interleave, load, store }
 import ./sweeps { Row }
 
 // The sums would leave specks of rounding where a zero in the matrix gives an exact answer, and

@@ -1,6 +1,6 @@
 // Has the next tile fetched while this one is worked on. Without that, memory is idle for all but a
 // tile's first step.
-import ./bits { next_subset }
+import ../bits { next_subset }
 
 // The rows are at `corner` plus each subset of `mask`. A prefetch is only a hint, so they may be
 // past the end of this block, in the next one.

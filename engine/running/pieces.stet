@@ -1,9 +1,9 @@
 // Breaks operations into *pieces*, which are simple enough for several to share one sweep over a
 // block. Most gates on one qubit are a turn between two phases.
-import ../circuit/complex { Complex, one, zero }
-import ../circuit/operation { Matrix2, Matrix4, Operation, mixes, named_by }
-import ../planning/planner { Qubits }
-import ../proofs/bit_facts { count_of_a_union, is_set, is_subset, subset_by_bits }
+import ../../circuit/complex { Complex, one, zero }
+import ../../circuit/operation { Matrix2, Matrix4, Operation, mixes, named_by }
+import ../../planning/planner { Qubits }
+import ../../proofs/bit_facts { count_of_a_union, is_set, is_subset, subset_by_bits }
 import ./steps { is_diagonal }
 import ./sweeps { Turn }
 

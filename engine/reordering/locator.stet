@@ -1,6 +1,6 @@
 // Finds where an amplitude is stored, a byte of its index at a time.
-import ../planning/layout { Layout }
-import ../proofs/bit_facts { bits_are_below, is_set, same_bits }
+import ../../planning/layout { Layout }
+import ../../proofs/bit_facts { bits_are_below, is_set, same_bits }
 
 // Where the amplitude with this index is stored, if `order` has the qubit in each position.
 pub spec fn place_in(order: [Size], index: Int) -> Int {

@@ -1,5 +1,5 @@
 import random
-import ../reference/samples
+import ../../reference/samples
 
 test "each bit of an index goes to its qubit's position" (seed: u32) {
   var rng = random.new(seed)

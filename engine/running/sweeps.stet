@@ -4,10 +4,10 @@
 //
 // A row is four amplitudes, so positions 0 and 1 are its *lanes*. A sweep can't turn or flip the
 // qubits there, and `trade_lanes` takes them out.
-import ../proofs/bit_facts { is_set }
+import ../../proofs/bit_facts { is_set }
 import ./fetch { Fetch }
 import ./kernels { Pattern, Spread, cross }
-import ./rows { load, load_transposed, store, store_four }
+import ../rows { load, load_transposed, store, store_four }
 
 pub const lane_count = 2
 pub const register_count = 3

@@ -1,5 +1,5 @@
-import ../gates
-import ../planning/layout { Swap }
+import ../../gates
+import ../../planning/layout { Swap }
 
 test need_of {
   gates.h(3)           => :one(3)

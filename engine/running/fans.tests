@@ -1,8 +1,8 @@
 import random
-import ../circuit/operation { Operation }
-import ../gates
-import ../reference/plain
-import ../reference/samples
+import ../../circuit/operation { Operation }
+import ../../gates
+import ../../reference/plain
+import ../../reference/samples
 import ./pieces { Piece, add_pieces }
 import ./blocks { run_steps }
 import ./steps { need_of }

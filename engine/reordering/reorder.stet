@@ -3,13 +3,13 @@
 // A thread can only edit whole slices, so a large state is cut into *sections*, and each two
 // sections make their trades by themselves.
 import parallel
-import ../planning/layout { Swap }
-import ./bits { is_visited, next_subset, nth_subset, subset_count, visits_one_more }
+import ../../planning/layout { Swap }
+import ../bits { is_visited, next_subset, nth_subset, subset_count, visits_one_more }
 import ./partners {
   are_separate, count_displaced, displaced_by, is_pass, partner, partner_of, partners_combine,
   partners_pair_up,
 }
-import ./rows { amplitude_in }
+import ../rows { amplitude_in }
 import ./tiles {
   Pair, Sections, Tiling, corner_plus_offset, is_traded_at, masks_are_nested, partners_split,
   section_of, trade_tiles, union_is_within,

@@ -1,9 +1,9 @@
 import random
-import ../circuit/complex { Complex }
-import ../gates
-import ../planning/layout { Layout }
-import ../reference/plain
-import ../reference/samples
+import ../../circuit/complex { Complex }
+import ../../gates
+import ../../planning/layout { Layout }
+import ../../reference/plain
+import ../../reference/samples
 import ./blocks { run_steps }
 import ./steps { Step, add_steps }
 

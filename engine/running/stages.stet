@@ -1,8 +1,8 @@
 // Runs the stages of one list of operations.
-import ../circuit/operation { Operation, named_by }
-import ../planning/layout { Layout }
-import ../planning/planner { LowCount, Qubits }
-import ../proofs/bit_facts { is_set }
+import ../../circuit/operation { Operation, named_by }
+import ../../planning/layout { Layout }
+import ../../planning/planner { LowCount, Qubits }
+import ../../proofs/bit_facts { is_set }
 import ./blocks { TileShape, run_steps, share_size }
 import ./fans { add_phase_steps }
 import ./pieces { Phase, Piece, add_pieces, any_changes, are_from }

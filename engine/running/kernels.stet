@@ -1,9 +1,9 @@
 // The arithmetic of single gates, on one block of a state. Indexes and masks here count parts, so
 // position p is the bit `2 << p`.
-import ../circuit/complex { Complex }
-import ./bits { each_subset }
+import ../../circuit/complex { Complex }
+import ../bits { each_subset }
 import ./fetch { Fetch }
-import ./rows { load, store }
+import ../rows { load, store }
 
 // Picks the amplitudes whose index has `value` in the bits of `mask`.
 pub data Pattern { mask: Size, value: Size }

@@ -1,7 +1,7 @@
 import random
-import ../circuit/complex { Complex, zero }
-import ../reference/plain
-import ../reference/samples
+import ../../circuit/complex { Complex, zero }
+import ../../reference/plain
+import ../../reference/samples
 import ./steps { need_of }
 
 // Runs the operations that need no high qubit, as two stages, and returns the distance from the

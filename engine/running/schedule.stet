@@ -5,11 +5,11 @@
 //
 // A qubit is *in use* once it may be 1. Each qubit that isn't halves the work of a sweep, so pieces
 // on those that are come first.
-import ../circuit/operation { Operation }
-import ../planning/layout { Layout, Swap }
-import ../planning/planner { Qubits }
-import ../proofs/bit_facts { is_set, one_more_bit }
-import ./bits { take_lowest }
+import ../../circuit/operation { Operation }
+import ../../planning/layout { Layout, Swap }
+import ../../planning/planner { Qubits }
+import ../../proofs/bit_facts { is_set, one_more_bit }
+import ../bits { take_lowest }
 import ./draft { Draft }
 import ./fans { add_phase_steps }
 import ./kernels { Pattern }

@@ -2,11 +2,11 @@
 //
 // The pieces may read a few *selectors*, which are qubits that are neither in registers nor in
 // lanes. Each value of those gets a step of its own.
-import ../circuit/complex { Complex, one }
-import ../planning/layout { Layout }
-import ../planning/planner { Qubits }
-import ../proofs/bit_facts { is_set, no_shared_bit }
-import ./bits { each_bit, each_subset }
+import ../../circuit/complex { Complex, one }
+import ../../planning/layout { Layout }
+import ../../planning/planner { Qubits }
+import ../../proofs/bit_facts { is_set, no_shared_bit }
+import ../bits { each_bit, each_subset }
 import ./kernels { Pattern }
 import ./pieces { Phase }
 import ./steps { Step, adds_no_trade, any_step_changes, bits_of, lane_qubits }

@@ -1,5 +1,5 @@
 import random
-import ../reference/samples
+import ../../reference/samples
 
 // Makes one swap at a time, into a new list.
 fn plain_swap(items: [Int], swaps: [Swap]) -> List<Int> {

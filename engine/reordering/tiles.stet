@@ -2,13 +2,13 @@
 //
 // A *tile* is the amplitudes whose indexes differ only in the lowest few bits, and in the bits that
 // those are swapped with. Its partners form another tile, and both are read in long runs.
-import ../planning/layout { Swap, are_disjoint }
-import ./bits { is_visited, nth_subset, subset_count, subsets, visits_one_more }
+import ../../planning/layout { Swap, are_disjoint }
+import ../bits { is_visited, nth_subset, subset_count, subsets, visits_one_more }
 import ./partners {
   are_in_range, index_limit, is_pass, last_index_stays, partner, partner_of, partner_of_a_power,
   partners_combine, partners_pair_up,
 }
-import ./rows {
+import ../rows {
   amplitude_in, interleave, load, load_transposed, row_and_lane, store, store_four, transposed,
 }
 

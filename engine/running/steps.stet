@@ -2,12 +2,12 @@
 //
 // A control or a diagonal gate only picks amplitudes, and never combines two. In a high position it
 // picks whole blocks, so its qubit doesn't have to move.
-import ../circuit/complex { Complex, one, zero }
-import ../circuit/operation { Matrix2, Matrix4, Operation, mixes }
-import ../planning/layout { Layout }
-import ../planning/planner { Need, Qubits }
-import ../proofs/bit_facts { is_set }
-import ./bits { take_lowest }
+import ../../circuit/complex { Complex, one, zero }
+import ../../circuit/operation { Matrix2, Matrix4, Operation, mixes }
+import ../../planning/layout { Layout }
+import ../../planning/planner { Need, Qubits }
+import ../../proofs/bit_facts { is_set }
+import ../bits { take_lowest }
 import ./dense { is_dense, mix_dense }
 import ./fans { Fan, run_fan }
 import ./fetch { Fetch }

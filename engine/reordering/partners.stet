@@ -1,7 +1,7 @@
 // When pairs of positions are swapped, each amplitude trades places with one *partner*, which may
 // be itself.
-import ../planning/layout { Swap, are_disjoint, source_of }
-import ../proofs/bit_facts { bits_are_below, is_set, one_more_bit, same_bits }
+import ../../planning/layout { Swap, are_disjoint, source_of }
+import ../../proofs/bit_facts { bits_are_below, is_set, one_more_bit, same_bits }
 
 part proofs/partners, proofs/counting
 
