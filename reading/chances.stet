@@ -7,20 +7,20 @@ import ./sums { Sum, add_up, stretch_positions }
 // A job adds up the stretches that differ in this many positions.
 const job_positions = 6
 
-// A table of outcomes is worked on in pieces of this size.
-const piece_size = 1 << 11
+// A table of outcomes is worked on in chunks of this size.
+const chunk_size = 1 << 11
 
 // Dividing by the weights' own total makes a sure outcome's chance exactly 1.
 pub fn outcome_chances(parts: [F64], positions: [Int]) -> List<F64> {
   claim before outcome_weights(_, given) { given == positions }
 
   var weights = outcome_weights(parts, positions)
-  total = add_up(weights.size.ceil_div(piece_size), weights.size, 1, (edit sums, piece) => {
-    sums[0].add(math.sum(weights.chunk_up_to(piece, piece_size)))
+  total = add_up(weights.size.ceil_div(chunk_size), weights.size, 1, (edit sums, chunk) => {
+    sums[0].add(math.sum(weights.chunk_up_to(chunk, chunk_size)))
   })[0]
 
-  weights.parallel_chunks(piece_size, (_, edit piece) => {
-    for edit weight in piece { weight /= total }
+  weights.parallel_chunks(chunk_size, (_, edit chunk) => {
+    for edit weight in chunk { weight /= total }
   })
 
   weights
@@ -46,11 +46,11 @@ pub fn outcome_weights(parts: [F64], positions: [Int]) -> List<F64> {
   if positions == rising { return found }
 
   ranks = positions.map(position => rising.count(other => other < position))
-  offsets = List.filled_by(min(found.size, piece_size), outcome => first_with(outcome, ranks))
+  offsets = List.filled_by(min(found.size, chunk_size), outcome => first_with(outcome, ranks))
   var weights = List.filled(found.size, 0.0)
-  weights.parallel_chunks(piece_size, (start, edit piece) => {
+  weights.parallel_chunks(chunk_size, (start, edit chunk) => {
     first = first_with(start, ranks)
-    for at, offset in offsets { piece[at] = found[first + offset] }
+    for at, offset in offsets { chunk[at] = found[first + offset] }
   })
 
   weights
@@ -68,10 +68,10 @@ fn rising_weights(parts: [F64], rising: [Int], most_inner: Size = stretch_positi
 
   outcomes = List.filled_by(1 << inner_count, at => outcome_at(at, inner))
   var weights = List.filled(1 << rising.size, 0.0)
-  weights.parallel_chunks(1 << inner.size, (start, edit piece) => {
+  weights.parallel_chunks(1 << inner.size, (start, edit chunk) => {
     first = first_with(start >> inner.size, outer)
     squares = squares_across(parts[2 * first..], 2 << inner_count, unlisted)
-    for at, outcome in outcomes { piece[outcome] += squares[2 * at] + squares[2 * at + 1] }
+    for at, outcome in outcomes { chunk[outcome] += squares[2 * at] + squares[2 * at + 1] }
   })
 
   weights

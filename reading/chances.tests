@@ -12,7 +12,7 @@ test "each amplitude counts once toward its outcome, with any size of stretch" (
   for most_inner in [0, 1, 3] { expect rising_weights(parts, rising, most_inner) == expected }
 }
 
-test "a table of several pieces is put in order of outcome" {
+test "a table of several chunks is put in order of outcome" {
   parts = List.filled_by(2 << 13, at => F64(at))
   positions = List.filled_by(13, at => 5 * at % 13)
   total = parts.sum(part => part * part)

@@ -36,7 +36,7 @@ pub proof fn a_pass_undoes_itself(start: [F64], middle: [F64], end: [F64], swaps
 }
 
 // The sizes that the work is divided into. Tests pass small ones, to reach every path cheaply.
-data Sizes {
+data PassSizes {
   // Two tiles of 2^10 amplitudes fit in a first-level cache of 32 KB.
   tile_bits: Size where it >= 1 = 10,
   // A section of fewer amplitudes isn't worth a thread.
@@ -51,10 +51,10 @@ pub fn swap_positions(edit parts: [F64], swaps: [Swap]) -> Size {
   claim is_pass(swaps, parts.size / 2) and result == displaced_by(swaps, parts.size / 2)
   claim is_reordered(parts, old parts, swaps)
 
-  swap_in_sizes(edit parts, swaps, Sizes {})
+  swap_in_sizes(edit parts, swaps, PassSizes {})
 }
 
-fn swap_in_sizes(edit parts: [F64], swaps: [Swap], sizes: Sizes) -> Size {
+fn swap_in_sizes(edit parts: [F64], swaps: [Swap], sizes: PassSizes) -> Size {
   require parts.size >= 2, parts.size.is_power_of_two()
   claim is_pass(swaps, parts.size / 2) and result == displaced_by(swaps, parts.size / 2)
   claim is_reordered(parts, old parts, swaps)

@@ -53,7 +53,7 @@ expect pairings([0, 1, 2, 3, 4, 5, 6]).size == 232
 
 test "every set of swaps on up to seven qubits moves each bit intact, and undoes itself" {
   qubit_count = each(0..8)
-  sizes = Sizes { tile_bits: each(1, 3, 10), least_section: each(1, 32, 128) }
+  sizes = PassSizes { tile_bits: each(1, 3, 10), least_section: each(1, 32, 128) }
   for swaps in pairings(List.filled_by(qubit_count, position => Size(position))) {
     check_swaps(qubit_count, swaps, (edit parts) => swap_in_sizes(edit parts, swaps, sizes))
   }

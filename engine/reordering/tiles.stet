@@ -12,7 +12,7 @@ import ../rows {
   amplitude_in, interleave, load, load_transposed, row_and_lane, store, store_four, transposed,
 }
 
-part proofs/trades, proofs/tilings, proofs/pieces, proofs/tiles
+part proofs/trades, proofs/tilings, proofs/patches, proofs/tiles
 
 const amplitudes_per_cache_line = 4
 
@@ -23,8 +23,8 @@ pub fn Pair.of(index: Size, partner_index: Size) -> Pair {
   Pair { here: 2 * index, there: 2 * partner_index }
 }
 
-// What moves as one piece. A gap is how many parts apart the piece's rows are.
-type Piece =
+// A *patch* is as much of a tile as moves at once. A gap is how many parts apart its rows are.
+type Patch =
   // Positions 0 and 1 stay, so a row of four amplitudes stays together.
   | row
   // One of them is swapped, so two rows are interleaved as they move.
@@ -37,8 +37,8 @@ type Piece =
   | half_rows(Size)
   | single
 
-// Returns the piece, and the bits of an index that tell apart its amplitudes.
-fn choose_piece(swaps: [Swap], free: Size) -> (Piece, Size) {
+// Returns the patch, and the bits of an index that tell apart its amplitudes.
+fn choose_patch(swaps: [Swap], free: Size) -> (Patch, Size) {
   proved require are_disjoint(swaps) and are_in_range(swaps)
   proved require (free & 2) == 0
     or (partner_of(partner_of(1, swaps), swaps) == 1
@@ -54,14 +54,14 @@ fn choose_piece(swaps: [Swap], free: Size) -> (Piece, Size) {
     return (if first == 1 { :half_row } else { :half_rows(2 * first) }, 1 | first)
   }
 
-  piece: Piece = match (first, second) {
+  patch: Patch = match (first, second) {
     (1, 2) => :row
     (_, 2) => :rows_by_ones(2 * first)
     (1, _) => :rows_by_twos(2 * second)
     else => :square(2 * first, 2 * second)
   }
 
-  (piece, 3 | first | second)
+  (patch, 3 | first | second)
 }
 
 pub type Tiling {
@@ -69,23 +69,23 @@ pub type Tiling {
   pub readonly section_size: Size,
   // The bits of an index that tell apart the tiles that two sections trade.
   pub readonly corner_mask: Size,
-  piece: Piece,
-  // Where a tile's pieces and cache lines are, counted in parts from its corner.
-  pieces: List<Pair>,
+  patch: Patch,
+  // Where a tile's patches and cache lines are, counted in parts from its corner.
+  patches: List<Pair>,
   lines: List<Size>,
   pub readonly masks: Masks,
 }
   claim @masks.are_for(@swaps, @section_size) and @corner_mask == @masks.free & ~@masks.tile
-  claim @piece.suits(@masks.piece, partner_of(1, @swaps), partner_of(2, @swaps))
-  claim @pieces.size == subset_count(@masks.offsets())
-  claim every at, pair in @pieces {
+  claim @patch.suits(@masks.patch, partner_of(1, @swaps), partner_of(2, @swaps))
+  claim @patches.size == subset_count(@masks.offsets())
+  claim every at, pair in @patches {
     pair.here == 2 * nth_subset(at, @masks.offsets())
       and pair.there == 2 * partner_of(nth_subset(at, @masks.offsets()), @swaps)
   }
 
 // The bits that an index has, and those that tell apart the sections, the amplitudes that two
-// sections trade, the amplitudes of a tile, and those of a piece.
-pub data Masks { all: Size, top: Size, free: Size, tile: Size, piece: Size }
+// sections trade, the amplitudes of a tile, and those of a patch.
+pub data Masks { all: Size, top: Size, free: Size, tile: Size, patch: Size }
 
 internal fn Tiling.new(swaps: [Swap], size: Size, section_size: Size, least_bits: Size) -> Tiling {
   proved require is_pass(swaps, size) and section_size.is_power_of_two() and section_size <= size
@@ -103,16 +103,16 @@ internal fn Tiling.new(swaps: [Swap], size: Size, section_size: Size, least_bits
     partners_pair_up(2, swaps, size)
   }
 
-  (piece, inside) = choose_piece(swaps, free)
-  proof piece_is_closed(inside, tile_mask, swaps, size)
+  (patch, inside) = choose_patch(swaps, free)
+  proof patch_is_closed(inside, tile_mask, swaps, size)
   Tiling {
     swaps,
     section_size,
     corner_mask: free & ~tile_mask,
-    piece,
-    pieces: subsets(tile_mask & ~inside).map(index => Pair.of(index, partner(index, swaps))),
+    patch,
+    patches: subsets(tile_mask & ~inside).map(index => Pair.of(index, partner(index, swaps))),
     lines: subsets(tile_mask & ~(amplitudes_per_cache_line - 1)).map(index => Size(2 * index)),
-    masks: Masks { all: size - 1, top, free, tile: tile_mask, piece: inside },
+    masks: Masks { all: size - 1, top, free, tile: tile_mask, patch: inside },
   }
 }
 
@@ -128,7 +128,7 @@ fn choose_tile(swaps: [Swap], free: Size, least_bits: Size, size: ProofOnly<Size
     invariant is_closed(tile_mask, swaps) and (tile_mask & ~free) == 0
     invariant (free & ((1 << position) - 1) & ~tile_mask) == 0
 
-    // A tile has whole rows, as a piece does.
+    // A tile has whole rows, as a patch does.
     if position >= 2 and tile_mask.count_ones() >= least_bits { break }
     both = (1 << position) | partner(1 << position, swaps)
     proof {
@@ -168,10 +168,10 @@ internal simd fn trade_tiles(
 
   is_one_section = far.is_empty()
   is_one_tile = is_one_section and tiles.here == tiles.there
-  lines_per_piece = tiling.lines.size.ceil_div(tiling.pieces.size)
+  lines_per_patch = tiling.lines.size.ceil_div(tiling.patches.size)
   var fetched: Size = 0
-  for at, offset in tiling.pieces {
-    for line in tiling.lines[fetched..].first_items(lines_per_piece) {
+  for at, offset in tiling.patches {
+    for line in tiling.lines[fetched..].first_items(lines_per_patch) {
       near.prefetch(next.here + line)
       if is_one_section {
         near.prefetch(next.there + line)
@@ -186,10 +186,10 @@ internal simd fn trade_tiles(
     spec before = tiling.sections_at(corner, near, far)
     if not is_one_tile or offset.here <= offset.there {
       (here, there) = (tiles.here + offset.here, tiles.there + offset.there)
-      trade_pieces(edit near, here, edit far, there, tiling.piece)
+      trade_patches(edit near, here, edit far, there, tiling.patch)
     }
 
-    proof one_more_piece(
+    proof one_more_patch(
       tiling,
       start,
       before,
@@ -201,10 +201,10 @@ internal simd fn trade_tiles(
   }
 }
 
-inline fn trade_pieces(edit near: [F64], here: Int, edit far: [F64], there: Int, piece: Piece) {
-  claim is_trade(old near, old far, near, far, here, there, piece.shape())
+inline fn trade_patches(edit near: [F64], here: Int, edit far: [F64], there: Int, patch: Patch) {
+  claim is_trade(old near, old far, near, far, here, there, patch.shape())
 
-  match piece {
+  match patch {
     :row => trade_rows<8>(edit near, here, edit far, there)
     :rows_by_ones(gap) => trade_two<8, 2>(edit near, here, edit far, there, gap)
     :rows_by_twos(gap) => trade_two<8, 4>(edit near, here, edit far, there, gap)

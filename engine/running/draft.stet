@@ -12,7 +12,7 @@ import ./pieces { Phase }
 import ./steps { Step, adds_no_trade, any_step_changes, bits_of, lane_qubits }
 import ./sweeps { Row, Sweep, Turn, register_count }
 
-part proofs/rows
+part proofs/draft
 
 // Each selector doubles the tables to work out, and can halve the runs that a step reads.
 const most_selectors = 3

@@ -10,7 +10,7 @@ import ./schedule { Schedule, least_block_positions, schedule }
 import ./steps { Step, add_steps, any_step_changes, skip_zeros }
 
 // The sizes that choose how the work is done. Tests pass small ones, to reach every path cheaply.
-pub data Sizes {
+pub data StageSizes {
   // With fewer qubits or operations, it's quicker to run each gate by itself than to schedule them.
   least_qubits: Size where it >= least_block_positions = 11,
   least_operations: Size = 3,
@@ -19,13 +19,13 @@ pub data Sizes {
   tile: TileShape = TileShape {},
 }
 
-fn Sizes.block_positions(self, qubit_count: Size, low_count: LowCount) -> Size {
+fn StageSizes.block_positions(self, qubit_count: Size, low_count: LowCount) -> Size {
   min(max(low_count, @least_qubits), qubit_count)
 }
 
 // The gates can use one core for each share of the state.
 pub fn most_cores_for_gates(qubit_count: Size, low_count: LowCount) -> Size {
-  (part_count, sizes) = (2 << qubit_count, Sizes {})
+  (part_count, sizes) = (2 << qubit_count, StageSizes {})
   part_count / share_size(part_count, sizes.block_positions(qubit_count, low_count))
 }
 
@@ -35,7 +35,7 @@ pub type Runner {
   pub readonly in_use: Qubits,
   qubit_count: Size where it < 56,
   low_count: LowCount,
-  sizes: Sizes,
+  sizes: StageSizes,
   put_off: List<Phase> = [],
   // The numbers of the operations that have been made into steps or pieces.
   taken: ProofOnly<List<Size>> = proof_only([]),
@@ -74,7 +74,7 @@ pub fn Runner.new(
   in_use: Qubits,
   qubit_count: Size,
   low_count: LowCount,
-  sizes: Sizes = Sizes {},
+  sizes: StageSizes = StageSizes {},
 ) -> Runner {
   Runner { in_use, qubit_count, low_count, sizes }
 }

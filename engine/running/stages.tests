@@ -6,7 +6,7 @@ import ./steps { need_of }
 
 // Runs the operations that need no high qubit, as two stages, and returns the distance from the
 // plain simulator's state.
-fn error_of(start: [Complex], circuit: [Operation], low_count: LowCount, sizes: Sizes) -> F64 {
+fn error_of(start: [Complex], circuit: [Operation], low_count: LowCount, sizes: StageSizes) -> F64 {
   qubit_count = start.size.trailing_zeros()
   operations = circuit.filter(operation => {
     every high in low_count..qubit_count { not need_of(operation).has(high) }
@@ -43,7 +43,7 @@ test "a stage agrees with the plain simulator, for each size of block" (seed: u3
     for low_count in 2..=6 {
       start = samples.random_state(edit rng, qubit_count)
       operations = samples.random_circuit(edit rng, qubit_count, 20)
-      expect error_of(start, operations, low_count, Sizes {}) < 1e-14
+      expect error_of(start, operations, low_count, StageSizes {}) < 1e-14
     }
   }
 }
@@ -59,7 +59,7 @@ test "a stage that's scheduled into sweeps agrees with the plain simulator" (see
   }
 
   tile = TileShape { positions: rng.between(7, 9), least_stretch: rng.between(2, 4) }
-  sizes = Sizes { least_qubits: 7, batch: [3, 1024][rng.below(2)], tile }
+  sizes = StageSizes { least_qubits: 7, batch: [3, 1024][rng.below(2)], tile }
   expect error_of(start, operations, rng.between(6, 9), sizes) < 1e-14
 }
 
@@ -73,5 +73,5 @@ test "the usual circuits agree with the plain simulator when scheduled into swee
   )
 
   start = state_using(edit rng, 9, each(0, 511))
-  expect error_of(start, operations, each(7, 9), Sizes { least_qubits: 7 }) < 1e-14
+  expect error_of(start, operations, each(7, 9), StageSizes { least_qubits: 7 }) < 1e-14
 }

@@ -1,4 +1,4 @@
-// Why going through a tile's pieces trades each of its amplitudes exactly once.
+// Why going through a tile's patches trades each of its amplitudes exactly once.
 part of tiles
 
 pub spec fn Tiling.sections_at(self, corner: Size, near: [F64], far: [F64]) -> Sections {
@@ -33,8 +33,8 @@ pub spec fn Sections.has_moved(
   )
 }
 
-// The offset of the piece whose trade moves this index, if it's in either tile.
-spec fn Tiling.piece_for(self, corner: Size, index: Size) -> Size? {
+// The offset of the patch whose trade moves this index, if it's in either tile.
+spec fn Tiling.patch_for(self, corner: Size, index: Size) -> Size? {
   opaque
 
   claim (result is not none) == is_traded_at(corner, @masks.tile, index, @swaps)
@@ -47,11 +47,11 @@ spec fn Tiling.piece_for(self, corner: Size, index: Size) -> Size? {
   if is_far { other_offset } else { none }
 }
 
-spec fn Tiling.is_piece_done(self, corner: Size, index: Size, count: Int) -> Bool {
-  @piece_for(corner, index) is some(offset) and is_visited(offset, count, @masks.offsets())
+spec fn Tiling.is_patch_done(self, corner: Size, index: Size, count: Int) -> Bool {
+  @patch_for(corner, index) is some(offset) and is_visited(offset, count, @masks.offsets())
 }
 
-spec fn Tiling.has_traded_pieces(
+spec fn Tiling.has_traded_patches(
   self,
   start: Sections,
   now: Sections,
@@ -59,7 +59,7 @@ spec fn Tiling.has_traded_pieces(
   count: Int,
 ) -> Bool {
   every index in 0..=@masks.all {
-    now.has_moved(start, index, @swaps, @is_piece_done(corner, index, count))
+    now.has_moved(start, index, @swaps, @is_patch_done(corner, index, count))
   }
 }
 
@@ -111,56 +111,56 @@ pub proof fn union_is_within(left: Size, right: Size, mask: Size, size: Size) {
   claim right < size and (left | right) < size
 }
 
-proof fn piece_in_tile(tiling: Tiling, corner: Size, offset: Size) {
+proof fn patch_in_tile(tiling: Tiling, corner: Size, offset: Size) {
   spec (swaps, masks, joined) = (tiling.swaps, tiling.masks, corner | offset)
 
   require corner <= masks.all, (corner & masks.tile) == 0, (offset & ~masks.offsets()) == 0
 
   claim is_closed(masks.offsets(), swaps) and offset <= masks.all and joined <= masks.all
   claim joined == corner + offset
-    and (joined & masks.piece) == 0
+    and (joined & masks.patch) == 0
     and (joined & masks.top) == corner & masks.top
   claim partner_of(joined, swaps) == partner_of(corner, swaps) + partner_of(offset, swaps)
   claim (partner_of(joined, swaps) & masks.top) == partner_of(corner, swaps) & masks.top
 
   masks_are_nested(tiling)
   union_is_within(corner, offset, masks.offsets(), masks.all + 1)
-  partners_combine(masks.tile, masks.piece, swaps)
+  partners_combine(masks.tile, masks.patch, swaps)
   partners_combine(corner, offset, swaps)
   partners_split(corner, masks.tile, swaps, masks.all + 1)
   partners_split(offset, masks.offsets(), swaps, masks.all + 1)
-  corner_plus_offset(corner, offset, masks.tile, masks.piece, masks.top, 0)
+  corner_plus_offset(corner, offset, masks.tile, masks.patch, masks.top, 0)
   corner_plus_offset(
     partner_of(corner, swaps),
     partner_of(offset, swaps),
     masks.tile,
-    masks.piece,
+    masks.patch,
     masks.top,
     0,
   )
 }
 
-proof fn one_piece_moves_it(tiling: Tiling, corner: Size, offset: Size, index: Size) {
+proof fn one_patch_moves_it(tiling: Tiling, corner: Size, offset: Size, index: Size) {
   spec (swaps, masks) = (tiling.swaps, tiling.masks)
   spec is_skipped = corner == partner_of(corner, swaps) and offset > partner_of(offset, swaps)
 
   require corner <= masks.all, (corner & masks.tile) == 0, (offset & ~masks.offsets()) == 0
   require index <= masks.all
 
-  claim (tiling.piece_for(corner, index) == some(offset))
-    == (not is_skipped and is_traded_at(corner | offset, masks.piece, index, swaps))
+  claim (tiling.patch_for(corner, index) == some(offset))
+    == (not is_skipped and is_traded_at(corner | offset, masks.patch, index, swaps))
   claim partner_of(index, swaps) <= masks.all
-  claim tiling.piece_for(corner, partner_of(index, swaps)) == tiling.piece_for(corner, index)
+  claim tiling.patch_for(corner, partner_of(index, swaps)) == tiling.patch_for(corner, index)
 
   (other, size) = (partner_of(index, swaps), masks.all + 1)
-  piece_in_tile(tiling, corner, offset)
+  patch_in_tile(tiling, corner, offset)
   partners_split(index, masks.tile, swaps, size)
   partners_split(index, masks.offsets(), swaps, size)
-  corner_plus_offset(corner, offset, masks.tile, masks.piece, 0, index)
-  corner_plus_offset(corner, offset, masks.tile, masks.piece, 0, other)
+  corner_plus_offset(corner, offset, masks.tile, masks.patch, 0, index)
+  corner_plus_offset(corner, offset, masks.tile, masks.patch, 0, other)
 }
 
-proof fn one_more_piece(
+proof fn one_more_patch(
   tiling: Tiling,
   start: Sections,
   before: Sections,
@@ -169,13 +169,13 @@ proof fn one_more_piece(
   corner: Size,
   at: Size,
 ) {
-  require at < tiling.pieces.size, tiling.has_tiles(tiles, corner)
+  require at < tiling.patches.size, tiling.has_tiles(tiles, corner)
   require before.have_size(tiling.section_size),
     before.hold(corner, tiling),
     after.hold(corner, tiling)
-  require tiling.has_traded_pieces(start, before, corner, at)
+  require tiling.has_traded_patches(start, before, corner, at)
 
-  spec pair = tiling.pieces[at]
+  spec pair = tiling.patches[at]
   spec is_skipped = before.far.is_empty() and tiles.here == tiles.there and pair.here > pair.there
 
   require if is_skipped {
@@ -188,24 +188,24 @@ proof fn one_more_piece(
       after.far,
       tiles.here + pair.here,
       tiles.there + pair.there,
-      tiling.piece.shape(),
+      tiling.patch.shape(),
     )
   }
 
-  claim tiling.has_traded_pieces(start, after, corner, at + 1)
+  claim tiling.has_traded_patches(start, after, corner, at + 1)
 
   offset = nth_subset(at, tiling.masks.offsets())
-  piece_in_tile(tiling, corner, offset)
+  patch_in_tile(tiling, corner, offset)
   prove every index in 0..=tiling.masks.all {
-    after.has_moved(start, index, tiling.swaps, tiling.is_piece_done(corner, index, at + 1))
+    after.has_moved(start, index, tiling.swaps, tiling.is_patch_done(corner, index, at + 1))
   } by {
-    one_piece_moves_it(tiling, corner, offset, index)
-    if tiling.piece_for(corner, index) is some(own) {
+    one_patch_moves_it(tiling, corner, offset, index)
+    if tiling.patch_for(corner, index) is some(own) {
       visits_one_more(own, at, tiling.masks.offsets())
     }
 
     if not is_skipped {
-      piece_goes_to_partners(before, after, tiling, corner | offset, index)
+      patch_goes_to_partners(before, after, tiling, corner | offset, index)
     }
   }
 }

@@ -1,4 +1,4 @@
-// Why the partners of a tile form a tile, and those of a piece form a piece.
+// Why the partners of a tile form a tile, and those of a patch form a patch.
 part of tiles
 
 // The mask has both of a swap's bits, or neither.
@@ -11,17 +11,17 @@ pub spec fn Masks.are_for(self, swaps: [Swap], section_size: Int) -> Bool {
     and @top == @all + 1 - section_size
     and @free == @all & ~(@top | partner_of(@top, swaps))
     and (@tile & ~@free) == 0
-    and (@piece & ~@tile) == 0
+    and (@patch & ~@tile) == 0
     and is_closed(@free, swaps)
     and is_closed(@tile, swaps)
-    and is_closed(@piece, swaps)
+    and is_closed(@patch, swaps)
 }
 
-// The bits that tell apart a tile's pieces.
-pub spec fn Masks.offsets(self) -> Size { @tile & ~@piece }
+// The bits that tell apart a tile's patches.
+pub spec fn Masks.offsets(self) -> Size { @tile & ~@patch }
 
-// Whether this is the right piece, if `first` and `second` are the partners of 1 and 2.
-spec fn Piece.suits(self, mask: Size, first: Size, second: Size) -> Bool {
+// Whether this is the right patch, if `first` and `second` are the partners of 1 and 2.
+spec fn Patch.suits(self, mask: Size, first: Size, second: Size) -> Bool {
   first.is_power_of_two() and second.is_power_of_two() and match self {
     :single => mask == 0
     :half_row => mask == 1 and first == 1
@@ -37,7 +37,7 @@ spec fn Piece.suits(self, mask: Size, first: Size, second: Size) -> Bool {
   }
 }
 
-// A piece has some of the lanes' bits that are free, and their partners.
+// A patch has some of the lanes' bits that are free, and their partners.
 spec fn grows_from(mask: Size, lanes: Size, first: Size, second: Size) -> Bool {
   mask == 0
     or (mask == 1 | first and (lanes == 1 or lanes == 3))
@@ -61,13 +61,13 @@ proof fn free_is_closed(top: Int, swaps: [Swap], size: Int) {
   partners_combine(size - 1, top | partner_of(top, swaps), swaps)
 }
 
-proof fn piece_is_closed(piece: Size, tile: Size, swaps: [Swap], size: Int) {
+proof fn patch_is_closed(patch: Size, tile: Size, swaps: [Swap], size: Int) {
   spec (ones, twos) = (1 | partner_of(1, swaps), 2 | partner_of(2, swaps))
 
   require is_pass(swaps, size), tile < size, is_closed(tile, swaps)
-  require grows_from(piece, tile & 3, partner_of(1, swaps), partner_of(2, swaps))
+  require grows_from(patch, tile & 3, partner_of(1, swaps), partner_of(2, swaps))
 
-  claim is_closed(piece, swaps) and (piece & ~tile) == 0
+  claim is_closed(patch, swaps) and (patch & ~tile) == 0
 
   last_index_stays(swaps, size)
   partners_combine(tile, 1, swaps)

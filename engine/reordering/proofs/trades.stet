@@ -1,4 +1,4 @@
-// What the vector code does to each part of a piece. An offset counts parts from the piece's first.
+// What the vector code does to each part of a patch. An offset counts parts from the patch's first.
 part of tiles
 
 spec type Shape =
@@ -9,7 +9,7 @@ spec type Shape =
   // The two gaps.
   | four_rows(Int, Int)
 
-spec fn Piece.shape(self) -> Shape {
+spec fn Patch.shape(self) -> Shape {
   match self {
     :row => :one_row(8)
     :rows_by_ones(gap) => :two_rows(8, 2, gap)
@@ -21,7 +21,7 @@ spec fn Piece.shape(self) -> Shape {
   }
 }
 
-// Which part of the other piece arrives at this offset, or none if that's outside the piece.
+// Which part of the other patch arrives at this offset, or none if that's outside the patch.
 spec fn Shape.source(self, offset: Int) -> Int? {
   match self {
     :one_row(lanes) => if 0 <= offset < lanes { offset } else { none }
@@ -42,7 +42,7 @@ spec fn Shape.source(self, offset: Int) -> Int? {
 
 spec fn is_odd_run(lane: Int, run: Int) -> Bool { run <= lane < 2 * run or lane >= 3 * run }
 
-// The pieces at `here` and `there` have each other's parts, and nothing else has changed. Both are
+// The patches at `here` and `there` have each other's parts, and nothing else has changed. Both are
 // in `near` if `far` is empty.
 spec fn is_trade(
   old_near: [F64],

@@ -1,4 +1,4 @@
-// Why trading two pieces sends each of their amplitudes to its partner's place.
+// Why trading two patches sends each of their amplitudes to its partner's place.
 part of tiles
 
 // Two sections, and the indexes at which they start. If those are the same, `far` is empty.
@@ -52,9 +52,9 @@ proof fn partner_exchanges(index: Size, low: Size, swaps: [Swap], size: Int) {
   one_bit_or_none(index, partner_of(low, swaps))
 }
 
-// A piece's amplitudes are in rows of `width`, which start at the corner plus any of the two gaps.
-// A gap that the piece doesn't have is 0.
-proof fn rows_of_a_piece(
+// A patch's amplitudes are in rows of `width`, which start at the corner plus any of the two gaps.
+// A gap that the patch doesn't have is 0.
+proof fn rows_of_a_patch(
   index: Size,
   corner: Size,
   mask: Size,
@@ -83,7 +83,7 @@ proof fn rows_of_a_piece(
   prove not (0 <= offset - first - second < width) or (index & ~mask) == corner by bits
 }
 
-// The parts of the amplitude at `index` come from those at `other`, if it's in the piece at all.
+// The parts of the amplitude at `index` come from those at `other`, if it's in the patch at all.
 spec fn Shape.brings(self, index: Int, other: Int, is_inside: Bool) -> Bool {
   if not is_inside {
     return @source(2 * index) is none and @source(2 * index + 1) is none
@@ -93,7 +93,7 @@ spec fn Shape.brings(self, index: Int, other: Int, is_inside: Bool) -> Bool {
 }
 
 proof fn shapes_exchange_bits(
-  piece: Piece,
+  patch: Patch,
   mask: Size,
   first: Size,
   second: Size,
@@ -101,15 +101,15 @@ proof fn shapes_exchange_bits(
   corner: Size,
   other: Size,
 ) {
-  require piece.suits(mask, first, second), (corner & mask) == 0
+  require patch.suits(mask, first, second), (corner & mask) == 0
   require mask == 0 or exchanges(index, other, 1, first)
   require mask < 2 or exchanges(index, other, 2, second)
-  claim piece.shape()
+  claim patch.shape()
       .brings(index - corner, other - (other & ~mask), (index & ~mask) == corner) by {
-    cases piece
+    cases patch
   }
 
-  (width, gap, other_gap) = match piece {
+  (width, gap, other_gap) = match patch {
     :single => (1, 0, 0)
     :half_row => (2, 0, 0)
     :half_rows(_) => (2, first, 0)
@@ -119,19 +119,19 @@ proof fn shapes_exchange_bits(
     :square(_, _) => (4, first, second)
   }
 
-  rows_of_a_piece(index, corner, mask, width, gap, other_gap)
-  rows_of_a_piece(other, 0, mask, width, gap, other_gap)
+  rows_of_a_patch(index, corner, mask, width, gap, other_gap)
+  rows_of_a_patch(other, 0, mask, width, gap, other_gap)
   prove (index & 3) == (index & 1) + (index & 2) and (other & 3) == (other & 1) + (other & 2)
   one_bit_or_none(index, 1)
   one_bit_or_none(index, 2)
 }
 
 proof fn sources_are_partners(tiling: Tiling, corner: Size, index: Size) {
-  spec (swaps, mask) = (tiling.swaps, tiling.masks.piece)
+  spec (swaps, mask) = (tiling.swaps, tiling.masks.patch)
 
   require index <= tiling.masks.all, (corner & mask) == 0
 
-  claim tiling.piece.shape().brings(
+  claim tiling.patch.shape().brings(
     index - corner,
     partner_of(index, swaps) - partner_of(corner, swaps),
     (index & ~mask) == corner,
@@ -141,7 +141,7 @@ proof fn sources_are_partners(tiling: Tiling, corner: Size, index: Size) {
   if mask >= 1 { partner_exchanges(index, 1, swaps, tiling.masks.all + 1) }
   partners_combine(index, mask, swaps)
   shapes_exchange_bits(
-    tiling.piece,
+    tiling.patch,
     mask,
     partner_of(1, swaps),
     partner_of(2, swaps),
@@ -153,10 +153,10 @@ proof fn sources_are_partners(tiling: Tiling, corner: Size, index: Size) {
 
 pub proof fn masks_are_nested(tiling: Tiling) {
   spec masks = tiling.masks
-  claim masks.piece <= masks.tile <= masks.free <= masks.all
+  claim masks.patch <= masks.tile <= masks.free <= masks.all
   claim (masks.free & masks.top) == 0
     and (masks.tile & masks.top) == 0
-    and (masks.piece & masks.top) == 0
+    and (masks.patch & masks.top) == 0
 }
 
 // An index's top bits are where its section starts.
@@ -168,7 +168,7 @@ pub proof fn section_of(index: Size, start: Size, section_size: Size, size: Size
   claim (index & (size - section_size)) == index - (index & (section_size - 1))
 }
 
-proof fn piece_goes_to_partners(
+proof fn patch_goes_to_partners(
   before: Sections,
   after: Sections,
   tiling: Tiling,
@@ -180,7 +180,7 @@ proof fn piece_goes_to_partners(
 
   require before.have_size(tiling.section_size), before.hold(corner, tiling)
   require after.near_start == before.near_start, after.far_start == before.far_start
-  require index <= masks.all, (corner & masks.piece) == 0
+  require index <= masks.all, (corner & masks.patch) == 0
   require is_trade(
     before.near,
     before.far,
@@ -188,48 +188,48 @@ proof fn piece_goes_to_partners(
     after.far,
     2 * here,
     2 * there,
-    tiling.piece.shape(),
+    tiling.patch.shape(),
   )
 
   claim identical(
     after.amplitude(index),
     before.amplitude(
-      if is_traded_at(corner, masks.piece, index, swaps) { partner_of(index, swaps) } else { index }
+      if is_traded_at(corner, masks.patch, index, swaps) { partner_of(index, swaps) } else { index }
     ),
   )
 
   (other, far_corner, size) = (partner_of(index, swaps), partner_of(corner, swaps), masks.all + 1)
   partners_pair_up(corner, swaps, size)
   partners_pair_up(index, swaps, size)
-  partners_combine(corner, masks.piece, swaps)
-  partners_combine(index, masks.piece, swaps)
-  partners_combine(other, masks.piece, swaps)
+  partners_combine(corner, masks.patch, swaps)
+  partners_combine(index, masks.patch, swaps)
+  partners_combine(other, masks.patch, swaps)
   last_index_stays(swaps, size)
   sources_are_partners(tiling, corner, index)
   sources_are_partners(tiling, far_corner, index)
-  piece_is_in_section(tiling, corner, index)
-  piece_is_in_section(tiling, corner, other)
-  piece_is_in_section(tiling, far_corner, index)
-  piece_is_in_section(tiling, far_corner, other)
+  patch_is_in_section(tiling, corner, index)
+  patch_is_in_section(tiling, corner, other)
+  patch_is_in_section(tiling, far_corner, index)
+  patch_is_in_section(tiling, far_corner, other)
   read_after_trade(
     before,
     after,
-    tiling.piece.shape(),
+    tiling.patch.shape(),
     corner,
     far_corner,
     index,
     other,
-    (index & ~masks.piece) == corner,
-    (index & ~masks.piece) == far_corner,
+    (index & ~masks.patch) == corner,
+    (index & ~masks.patch) == far_corner,
   )
 }
 
-proof fn piece_is_in_section(tiling: Tiling, corner: Size, index: Size) {
+proof fn patch_is_in_section(tiling: Tiling, corner: Size, index: Size) {
   spec start = corner & tiling.masks.top
 
   require index <= tiling.masks.all
 
-  claim (index & ~tiling.masks.piece) != corner or (index & tiling.masks.top) == start
+  claim (index & ~tiling.masks.patch) != corner or (index & tiling.masks.top) == start
   claim ((index & tiling.masks.top) == start) == (start <= index < start + tiling.section_size)
 
   masks_are_nested(tiling)
