@@ -55,15 +55,15 @@ fn positions_for(factors: [Pauli], layout: Layout) -> (Size, Size) {
 // The vector loop takes four rows at a time.
 const parts_per_step = 32
 
-// Products that share one read of the state, which goes a *tile* at a time. A tile is some
+// Products that share one read of the state, which goes a *bundle* at a time. A bundle is some
 // stretches that the products pair only with each other, so each is fetched from memory once.
 data Group {
   products: List<Product> = [],
-  // A tile's stretches are at its corner's index XOR each of these.
+  // A bundle's stretches are at its corner's index XOR each of these.
   offsets: List<Size> = [0],
 }
 
-// A tile takes at most 512 KB, and a group's totals 16 KB.
+// A bundle takes at most 512 KB, and a group's totals 16 KB.
 const most_stretches = 32
 const most_products = 1024
 
@@ -115,19 +115,24 @@ fn groups_of(products: [Product], stretch_size: Size) -> List<Group> {
 }
 
 fn Group.totals(self, parts: [F64], stretch_size: Size) -> List<F64> {
-  // Just one stretch of each tile has none of the offsets' highest bits, and that's its corner.
+  // Just one stretch of each bundle has none of the offsets' highest bits, and that's its corner.
   corner_bits = List.filled_by(parts.size.trailing_zeros(), bit => bit).filter(bit => {
     (1 << bit) >= stretch_size and not @offsets.any(offset => (offset >> bit) == 1)
   })
 
-  add_up(1 << corner_bits.size, parts.size * @products.size, @products.size, (edit sums, tile) => {
-    corner = first_with(tile, corner_bits)
-    for offset in @offsets {
-      for at, product in @products {
-        sums[at].add(product.share(parts, corner ^ offset, stretch_size))
+  add_up(
+    1 << corner_bits.size,
+    parts.size * @products.size,
+    @products.size,
+    (edit sums, bundle) => {
+      corner = first_with(bundle, corner_bits)
+      for offset in @offsets {
+        for at, product in @products {
+          sums[at].add(product.share(parts, corner ^ offset, stretch_size))
+        }
       }
-    }
-  })
+    },
+  )
 }
 
 // What the stretch at `start` adds to the product's total. Two stretches that are paired add the

@@ -14,7 +14,7 @@ fn agrees_with_plain(seed: Int, qubit_count: Size, term_count: Size) -> Bool {
   }
 }
 
-test "values agree with the plain version over several groups of several tiles" {
+test "values agree with the plain version over several groups of several bundles" {
   expect agrees_with_plain(each(0..8), 11, 20)
 }
 

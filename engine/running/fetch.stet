@@ -1,5 +1,5 @@
-// Has the next tile fetched while this one is worked on. Without that, memory is idle for all but a
-// tile's first step.
+// Has the next panel fetched while this one is worked on. Without that, memory is idle for all but
+// a panel's first step.
 import ../bits { next_subset }
 
 // The rows are at `corner` plus each subset of `mask`. A prefetch is only a hint, so they may be
@@ -8,7 +8,7 @@ pub type Fetch { corner: Size, mask: Size, next: Size = 0, left: Int }
 
 pub fn Fetch.nothing() -> Fetch { Fetch { corner: 0, mask: 0, left: 0 } }
 
-pub fn Fetch.tile(corner: Size, inside: Size) -> Fetch {
+pub fn Fetch.panel(corner: Size, inside: Size) -> Fetch {
   mask = inside & ~7
   Fetch { corner, mask, left: 1 << mask.count_ones() }
 }

@@ -3,7 +3,7 @@ import ../../circuit/operation { Operation, named_by }
 import ../../planning/layout { Layout }
 import ../../planning/planner { LowCount, Qubits }
 import ../../proofs/bit_facts { is_set }
-import ./blocks { TileShape, run_steps, share_size }
+import ./blocks { PanelShape, run_steps, share_size }
 import ./fans { add_phase_steps }
 import ./pieces { Phase, Piece, add_pieces, any_changes, are_from }
 import ./schedule { Schedule, least_block_positions, schedule }
@@ -16,7 +16,7 @@ pub data StageSizes {
   least_operations: Size = 3,
   // How many operations are scheduled together, which bounds the memory that their steps take.
   batch: Size where it >= 1 = 1024,
-  tile: TileShape = TileShape {},
+  panel: PanelShape = PanelShape {},
 }
 
 fn StageSizes.block_positions(self, qubit_count: Size, low_count: LowCount) -> Size {
@@ -117,7 +117,7 @@ pub fn Runner.run_stage(
       skip_zeros(edit steps, first_new, @in_use, layout)
     }
 
-    run_steps(edit parts, steps, block_positions, @sizes.tile)
+    run_steps(edit parts, steps, block_positions, @sizes.panel)
   }
 }
 

@@ -58,8 +58,8 @@ test "a stage that's scheduled into sweeps agrees with the plain simulator" (see
     samples.named_gates(edit rng, qubit_count, 60)
   }
 
-  tile = TileShape { positions: rng.between(7, 9), least_stretch: rng.between(2, 4) }
-  sizes = StageSizes { least_qubits: 7, batch: [3, 1024][rng.below(2)], tile }
+  panel = PanelShape { positions: rng.between(7, 9), least_stretch: rng.between(2, 4) }
+  sizes = StageSizes { least_qubits: 7, batch: [3, 1024][rng.below(2)], panel }
   expect error_of(start, operations, rng.between(6, 9), sizes) < 1e-14
 }
 

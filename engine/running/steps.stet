@@ -1,4 +1,4 @@
-// Turns operations on qubits into steps on positions, and runs them on one tile of the state.
+// Turns operations on qubits into steps on positions, and runs them on one panel of the state.
 //
 // A control or a diagonal gate only picks amplitudes, and never combines two. In a high position it
 // picks whole blocks, so its qubit doesn't have to move.
@@ -214,23 +214,23 @@ pub fn Step.span(self) -> Size {
   }
 }
 
-// Runs the steps on the amplitudes that `tile` picks. `start` is the index of the block's first
+// Runs the steps on the amplitudes that `panel` picks. `start` is the index of the block's first
 // part.
-pub fn run_tile(edit block: [F64], start: Size, tile: Pattern, steps: [Step], edit fetch: Fetch) {
+pub fn run_panel(edit block: [F64], start: Size, panel: Pattern, steps: [Step], edit fetch: Fetch) {
   low = block.size - 1
-  inside = low & ~tile.mask
+  inside = low & ~panel.mask
 
-  // Phases for the whole tile commute with every step, so they're applied together at the end.
+  // Phases for the whole panel commute with every step, so they're applied together at the end.
   var common_factor = one
   for step in steps {
-    if ((start | tile.value) & step.pattern.mask) != (step.pattern.value & ~inside) { continue }
+    if ((start | panel.value) & step.pattern.mask) != (step.pattern.value & ~inside) { continue }
     pattern = Pattern {
-      mask: tile.mask | (step.pattern.mask & low),
-      value: tile.value | (step.pattern.value & low),
+      mask: panel.mask | (step.pattern.mask & low),
+      value: panel.value | (step.pattern.value & low),
     }
 
     match step.action {
-      :scale(factor) if pattern == tile and (factor.norm_squared() - 1.0).abs() < 1e-6 => {
+      :scale(factor) if pattern == panel and (factor.norm_squared() - 1.0).abs() < 1e-6 => {
         common_factor = common_factor * factor
       }
       :scale(factor) => scale(edit block, pattern, factor)
@@ -244,5 +244,5 @@ pub fn run_tile(edit block: [F64], start: Size, tile: Pattern, steps: [Step], ed
     }
   }
 
-  if common_factor != one { scale(edit block, tile, common_factor) }
+  if common_factor != one { scale(edit block, panel, common_factor) }
 }

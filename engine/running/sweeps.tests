@@ -22,7 +22,7 @@ const idle = Sweep {
 test "a sweep stores each picked row where it's told" {
   var parts = numbered()
   flip = Sweep { ..idle, destinations: [64, 72, 80, 88, 0, 8, 16, 24] }
-  var fetch = Fetch.tile(parts.size, 127)
+  var fetch = Fetch.panel(parts.size, 127)
   run_sweep(edit parts, Pattern { mask: 88 + 32, value: 32 }, flip, edit fetch)
   expect parts == List.filled_by(128, at => F64(if (at & 32) == 0 { at } else { at ^ 64 }))
 }
@@ -36,7 +36,7 @@ test "a sweep multiplies, turns and multiplies again" {
     }
   }
 
-  var fetch = Fetch.tile(parts.size, 127)
+  var fetch = Fetch.panel(parts.size, 127)
   run_sweep(
     edit parts,
     first_rows,
