@@ -1,6 +1,9 @@
 // A state is stored as its *parts*: each amplitude's real part, and then its imaginary one. A *row*
-// is a few neighboring parts in one vector register. A list of records would be tidier, but its
-// rows are loaded in pieces, which makes gates a third slower.
+// is a few neighboring parts in one vector register, and each part is in a *lane* of it. A full row
+// has four amplitudes, whose indexes differ in the two *bottom* positions, 0 and 1.
+//
+// A list of records would be tidier, but its rows take several loads, which makes gates a third
+// slower.
 
 // Both parts are none if there's no such amplitude.
 pub spec fn amplitude_in(parts: [F64], index: Int) -> (F64?, F64?) {

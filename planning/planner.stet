@@ -321,7 +321,8 @@ fn choose_swaps(
 }
 
 // Changes which incoming qubit takes which vacated position, so that the lowest pairs with the
-// lowest. A pass takes twice as long if it swaps a bottom position with a top one.
+// lowest. A pass takes twice as long if it swaps one of the lowest positions with one of the
+// highest.
 fn pair_in_order(
   edit layout: Layout,
   edit swaps: [Swap],

@@ -1,6 +1,6 @@
 fn trade(first: Size, second: Size) -> Step {
   mask = (2 << first) | (2 << second)
-  Step { pattern: Pattern { mask, value: 0 }, action: :trade_lanes(2 << first, 2 << second) }
+  Step { pattern: Pattern { mask, value: 0 }, action: :trade_bottom(2 << first, 2 << second) }
 }
 
 test "steps share panels until they go across too many positions" {

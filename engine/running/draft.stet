@@ -1,7 +1,7 @@
 // Gathers pieces for one sweep, and works out its tables.
 //
 // The pieces may read a few *selectors*, which are qubits that are neither in registers nor in
-// lanes. Each value of those gets a step of its own.
+// the bottom positions. Each value of those gets a step of its own.
 import ../../circuit/complex { Complex, one }
 import ../../planning/layout { Layout }
 import ../../planning/planner { Qubits }
@@ -9,7 +9,7 @@ import ../../proofs/bit_facts { is_set, no_shared_bit }
 import ../bits { each_bit, each_subset }
 import ./kernels { Pattern }
 import ./pieces { Phase }
-import ./steps { Step, adds_no_trade, any_step_changes, bits_of, lane_qubits }
+import ./steps { Step, adds_no_trade, any_step_changes, bits_of, bottom_qubits }
 import ./sweeps { Row, Sweep, Turn, register_count }
 
 part proofs/draft
@@ -21,7 +21,7 @@ const most_selectors = 3
 type Effect = phase(Phase) | flip(Qubits, Qubits)
 
 pub type Draft {
-  lanes: Qubits,
+  bottom: Qubits,
   pub readonly in_registers: Qubits = 0,
   // All of the qubits that the pieces name.
   pub readonly named: Qubits = 0,
@@ -62,7 +62,7 @@ spec fn phases_in(effects: [Effect]) -> [Phase] {
   if last is :phase(phase) { earlier + [phase] } else { earlier }
 }
 
-pub fn Draft.new(layout: Layout) -> Draft { Draft { lanes: lane_qubits(layout) } }
+pub fn Draft.new(layout: Layout) -> Draft { Draft { bottom: bottom_qubits(layout) } }
 
 pub fn Draft.is_full(self) -> Bool { @in_registers.count_ones() == register_count }
 
@@ -70,7 +70,7 @@ pub fn Draft.is_full(self) -> Bool { @in_registers.count_ones() == register_coun
 pub fn Draft.fits(self, target: Qubits, others: Qubits) -> Bool {
   in_registers = @in_registers | target
   in_registers.count_ones() <= register_count
-    and ((@named | others) & ~(in_registers | @lanes)).count_ones() <= most_selectors
+    and ((@named | others) & ~(in_registers | @bottom)).count_ones() <= most_selectors
 }
 
 pub fn Draft.is_like(self, turn: Turn) -> Bool { turn.is_imaginary == @turns[0].is_imaginary }
@@ -146,7 +146,7 @@ fn Draft.hold(edit self, qubit: Qubits) {
 // Fills any spare registers from these qubits, lowest position first.
 pub fn Draft.pad(edit self, layout: Layout, qubits: Qubits) {
   if @is_full() { return }
-  each_bit(bits_of(qubits & ~(@lanes | @in_registers), layout), bit => {
+  each_bit(bits_of(qubits & ~(@bottom | @in_registers), layout), bit => {
     if not @is_full() { @hold(1 << layout.qubit_at[bit - 1]) }
   })
 }
@@ -174,10 +174,10 @@ pub fn Draft.add_steps(
     }
   }
 
-  lanes: [Qubits; 2] = [1 << layout.qubit_at[0], 1 << layout.qubit_at[1]]
-  mask = bits_of(@named & ~@lanes, layout)
+  bottom: [Qubits; 2] = [1 << layout.qubit_at[0], 1 << layout.qubit_at[1]]
+  mask = bits_of(@named & ~@bottom, layout)
   has_after = @ends_with_table()
-  each_subset(@named & ~(@in_registers | @lanes), selected => {
+  each_subset(@named & ~(@in_registers | @bottom), selected => {
     // Each selector's step keeps the claims about the steps.
     invariant adds_no_trade(steps, old steps)
     invariant every position, qubit in layout.qubit_at {
@@ -185,7 +185,7 @@ pub fn Draft.add_steps(
     }
 
     starts = for_each_row(row => row_ones[row] | selected)
-    (after, ends) = @table(@after, if @before.is_empty() { @factor } else { one }, starts, lanes)
+    (after, ends) = @table(@after, if @before.is_empty() { @factor } else { one }, starts, bottom)
     if @turn_count == 0 and not has_after and ends == starts { return }
     end_rows = @rows_of(ends)
     sweep = Sweep {
@@ -193,7 +193,7 @@ pub fn Draft.add_steps(
       destinations: for_each_row(row => sources[end_rows[row]]),
       turns: @turns,
       turn_count: @turn_count,
-      before: if @before.is_empty() { none } else { @table(@before, @factor, starts, lanes).0 },
+      before: if @before.is_empty() { none } else { @table(@before, @factor, starts, bottom).0 },
       after: if has_after { after } else { none },
     }
 
@@ -260,21 +260,21 @@ fn Draft.table(
   effects: [Effect],
   factor: Complex,
   starts: [Qubits; 8],
-  lanes: [Qubits; 2],
+  bottom: [Qubits; 2],
 ) -> ([Row; 8], [Qubits; 8]) {
   claim only_flips(effects, starts, result.1)
 
   var table = [[0.0; 8]; 8]
   (first_factors, ends) = follow(effects, factor, starts)
-  for lane in 0..4 {
-    factors = if lane == 0 or (@named & @lanes) == 0 {
+  for at in 0..4 {
+    factors = if at == 0 or (@named & @bottom) == 0 {
       first_factors
     } else {
-      follow(effects, factor, for_each_row(row => starts[row] | pick(lanes, lane))).0
+      follow(effects, factor, for_each_row(row => starts[row] | pick(bottom, at))).0
     }
 
     for row in 0..8 {
-      (table[row][2 * lane], table[row][2 * lane + 1]) = (factors[row].re, factors[row].im)
+      (table[row][2 * at], table[row][2 * at + 1]) = (factors[row].re, factors[row].im)
     }
   }
 

@@ -8,7 +8,7 @@ import ../bits { each_subset }
 import ./kernels { Pattern, Spread }
 import ./pieces { Phase }
 import ../rows { load, store }
-import ./steps { Step, add_scale, adds_only_phases, bits_of, lane_qubits }
+import ./steps { Step, add_scale, adds_only_phases, bits_of, bottom_qubits }
 
 const zone_positions = 7
 const zone_size = 1 << zone_positions
@@ -32,12 +32,12 @@ pub fn add_phase_steps(
   while phases.first() is some(lead) {
     decreases phases.size
 
-    // A pivot picks whole rows, so it can't be in a lane.
-    choices = [lead.first, lead.second, 0].map(qubit => Qubits(qubit & ~lane_qubits(layout)))
+    // A pivot picks whole rows, so it can't be in a bottom position.
+    choices = [lead.first, lead.second, 0].map(qubit => Qubits(qubit & ~bottom_qubits(layout)))
     pivot = choices
         .filter(qubit => fits(lead, qubit, layout))
         .max_by(qubit => phases.count(phase => fits(phase, qubit, layout)))
-      else panic("a phase has a qubit outside the lanes, or lies in the first zone")
+      else panic("a phase has a qubit above the bottom, or lies in the first zone")
 
     taken = phases.filter(phase => fits(phase, pivot, layout))
     phases.retain(phase => not fits(phase, pivot, layout))
@@ -104,9 +104,9 @@ pub simd fn run_fan(edit block: [F64], start: Size, pattern: Pattern, fan: Fan) 
   var lowest = [Spread.of_row([0.0; 8]); zone_size / 4]
   for row in 0..zone_size / 4 {
     var parts = [0.0; 8]
-    for lane in 0..4 {
-      factor = fan.tables[0][4 * row + lane]
-      (parts[2 * lane], parts[2 * lane + 1]) = (factor.re, factor.im)
+    for at in 0..4 {
+      factor = fan.tables[0][4 * row + at]
+      (parts[2 * at], parts[2 * at + 1]) = (factor.re, factor.im)
     }
 
     lowest[row] = Spread.of_row(parts)

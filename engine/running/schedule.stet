@@ -1,7 +1,7 @@
 // Chooses the order of a stage's pieces, so that each sweep over a block does as much as it can.
 //
 // A phase is put off until a piece has to pass it, since it can then usually share that piece's
-// sweep. The qubits in the lanes are taken out for as long as they're needed, and then put back.
+// sweep. The bottom qubits are taken out for as long as they're needed, and then put back.
 //
 // A qubit is *in use* once it may be 1. Each qubit that isn't halves the work of a sweep, so pieces
 // on those that are come first.
@@ -15,12 +15,12 @@ import ./fans { add_phase_steps }
 import ./kernels { Pattern }
 import ./pieces { Phase, Piece, any_changes, are_from }
 import ./queue { Queue, first_change_is_offered, offers_lead_their_lines }
-import ./steps { Step, add_steps, lane_qubits, lane_trades, skip_zeros }
-import ./sweeps { lane_count }
+import ./steps { Step, add_steps, bottom_qubits, bottom_trades, skip_zeros }
+import ./sweeps { bottom_positions }
 
 part proofs/offers
 
-// A flip can name three qubits, and two others have to be left to go in the lanes.
+// A flip can name three qubits, and two others have to be left to go to the bottom.
 pub const least_block_positions = 7
 
 pub data Schedule {
@@ -39,8 +39,8 @@ type Scheduler {
   home: ProofOnly<List<Size>>,
   block_positions: Size,
   in_use: Qubits,
-  // The positions that the lanes' own qubits are in, while they're out.
-  lanes_out: (Size, Size)? = none,
+  // The positions that the bottom's own qubits are in, while they're out.
+  bottom_out: (Size, Size)? = none,
   // The pieces that could run next, in their first order, and the phases' qubits in each one's way.
   offers: List<(Size, Qubits)> = [],
   steps: List<Step> = [],
@@ -48,11 +48,11 @@ type Scheduler {
   phases_run: ProofOnly<List<Phase>> = proof_only([]),
 }
   claim least_block_positions <= @block_positions <= @layout.qubit_count() == @queue.qubit_count()
-  claim if @lanes_out is some((first, second)) {
-    lane_count <= min(first, second) and first != second
+  claim if @bottom_out is some((first, second)) {
+    bottom_positions <= min(first, second) and first != second
   }
-  claim @layout.qubit_at == after_trades(@home, lane_trades(@steps))
-  claim every method except [trade_lanes] {
+  claim @layout.qubit_at == after_trades(@home, bottom_trades(@steps))
+  claim every method except [trade_bottom] {
     @knows_the_way_home() or not (old self).knows_the_way_home()
   }
   claim every method { @queue.follows(old @queue) }
@@ -90,8 +90,8 @@ internal fn schedule(
     if is_set(in_use, qubit) or any_changes(old pieces, qubit) { is_set(result.in_use, qubit) }
   }
 
-  // The lanes are put back.
-  claim after_trades(layout.qubit_at, lane_trades(result.steps)) == layout.qubit_at
+  // The bottom qubits are put back.
+  claim after_trades(layout.qubit_at, bottom_trades(result.steps)) == layout.qubit_at
 
   // Each phase is either run or put off.
   claim every phase: Phase {
@@ -117,7 +117,7 @@ internal fn schedule(
     decreases scheduler.queue.waiting_count()
   }
 
-  scheduler.put_lanes_back()
+  scheduler.put_bottom_back()
   all = scheduler.all_qubits()
   scheduler.queue.take_phases(all, all)
   put_off = scheduler.queue.taken
@@ -145,10 +145,11 @@ fn Scheduler.advance(edit self, operations: [Operation]) -> Bool {
   allowed = if needs_new_qubit { @all_qubits() } else { @in_use }
   (oldest, _) = @offers.first_where(offer => @changes_only(offer.0, allowed)) else return false
 
-  // The lanes stay out while anything can run, unless the state is growing and they hold zeros.
-  are_wasted = needs_new_qubit and (lane_qubits(@layout) & ~@in_use) != 0
-  if are_wasted or not @offers.any(offer => @can_run(offer.0, allowed)) { @put_lanes_back() }
-  if @lanes_out is none and @is_kept_by_lanes(oldest) { @take_lanes_out(oldest) }
+  // The bottom qubits stay out while anything can run, unless the state is growing and a qubit that
+  // took their place is still 0.
+  are_wasted = needs_new_qubit and (bottom_qubits(@layout) & ~@in_use) != 0
+  if are_wasted or not @offers.any(offer => @can_run(offer.0, allowed)) { @put_bottom_back() }
+  if @bottom_out is none and @is_kept_by_bottom(oldest) { @take_bottom_out(oldest) }
 
   (number, in_the_way) = @first_that_can_run(allowed)
   if @queue.pieces[number].kind is :whole(operation) {
@@ -178,7 +179,7 @@ fn Scheduler.changes_only(self, number: Size, allowed: Qubits) -> Bool {
 }
 
 fn Scheduler.can_run(self, number: Size, allowed: Qubits) -> Bool {
-  @changes_only(number, allowed) and not @is_kept_by_lanes(number)
+  @changes_only(number, allowed) and not @is_kept_by_bottom(number)
 }
 
 fn Scheduler.take_change(edit self, number: Size) {
@@ -224,42 +225,43 @@ fn Scheduler.find_offers(edit self, qubits: Qubits) {
   }
 }
 
-// The qubits that have to be out of the lanes for a piece to run in whole rows.
-fn Scheduler.outside_lanes(self, number: Size) -> Qubits {
+// The qubits that have to be out of the bottom positions for a piece to run in whole rows.
+fn Scheduler.needs_above_bottom(self, number: Size) -> Qubits {
   piece = @queue.pieces[number]
   if piece.kind is :flip { piece.changes | piece.reads } else { piece.changes }
 }
 
-fn Scheduler.is_kept_by_lanes(self, number: Size) -> Bool {
-  (@outside_lanes(number) & lane_qubits(@layout)) != 0
+fn Scheduler.is_kept_by_bottom(self, number: Size) -> Bool {
+  (@needs_above_bottom(number) & bottom_qubits(@layout)) != 0
 }
 
-// Lets this piece run, by filling the lanes with the two qubits that change latest.
-fn Scheduler.take_lanes_out(edit self, number: Size) {
-  proved require @lanes_out is none
-  claim @avoids_the_lanes(number)
+// Lets this piece run, by filling the bottom positions with the two qubits that change latest.
+fn Scheduler.take_bottom_out(edit self, number: Size) {
+  proved require @bottom_out is none
+  claim @avoids_the_bottom(number)
 
-  unfit = @outside_lanes(number)
+  unfit = @needs_above_bottom(number)
   first = @latest_to_change(unfit)
   proof one_more_bit(unfit, @layout.qubit_at[first])
   second = @latest_to_change(unfit | (1 << @layout.qubit_at[first]))
   proof neither_is_set(unfit, @layout.qubit_at[first], @layout.qubit_at[second])
-  @trade_lanes(first, second)
-  @lanes_out = (first, second)
+  @trade_bottom(first, second)
+  @bottom_out = (first, second)
 }
 
-// Returns a position in the block and outside the lanes, whose qubit isn't one of `unfit`.
+// Returns a position in the block and above the bottom, whose qubit isn't one of `unfit`.
 fn Scheduler.latest_to_change(self, unfit: Qubits) -> Size {
-  proved require unfit.count_ones() < least_block_positions - lane_count
-  claim lane_count <= result < @block_positions and not is_set(unfit, @layout.qubit_at[result])
+  proved require unfit.count_ones() < least_block_positions - bottom_positions
+  claim bottom_positions <= result < @block_positions
+    and not is_set(unfit, @layout.qubit_at[result])
 
   proof some_qubit_is_fit(@layout, unfit, least_block_positions)
   var choice: Size = 0, latest = -1
-  for position in lane_count..@block_positions {
+  for position in bottom_positions..@block_positions {
     invariant if latest < 0 {
-      every passed in lane_count..position { is_set(unfit, @layout.qubit_at[passed]) }
+      every passed in bottom_positions..position { is_set(unfit, @layout.qubit_at[passed]) }
     } else {
-      lane_count <= choice < position and not is_set(unfit, @layout.qubit_at[choice])
+      bottom_positions <= choice < position and not is_set(unfit, @layout.qubit_at[choice])
     }
 
     qubit = @layout.qubit_at[position]
@@ -271,18 +273,18 @@ fn Scheduler.latest_to_change(self, unfit: Qubits) -> Size {
   choice
 }
 
-fn Scheduler.put_lanes_back(edit self) {
-  if @lanes_out.take() is some((first, second)) { @trade_lanes(first, second) }
+fn Scheduler.put_bottom_back(edit self) {
+  if @bottom_out.take() is some((first, second)) { @trade_bottom(first, second) }
 }
 
-fn Scheduler.trade_lanes(edit self, first: Size, second: Size) {
-  proved require lane_count <= min(first, second) and first != second
-  claim @layout.qubit_at == with_lanes_traded(old @layout.qubit_at, first, second)
+fn Scheduler.trade_bottom(edit self, first: Size, second: Size) {
+  proved require bottom_positions <= min(first, second) and first != second
+  claim @layout.qubit_at == with_bottom_traded(old @layout.qubit_at, first, second)
 
   @layout.swap(Swap { low: 0, high: first })
   @layout.swap(Swap { low: 1, high: second })
   pattern = Pattern { mask: (2 << first) | (2 << second), value: 0 }
-  @steps.push(Step { pattern, action: :trade_lanes(2 << first, 2 << second) })
+  @steps.push(Step { pattern, action: :trade_bottom(2 << first, 2 << second) })
   prove (2 << first).trailing_zeros() == first + 1 and (2 << second).trailing_zeros() == second + 1
   skip_zeros(edit @steps, @steps.size - 1, @in_use, @layout)
 }
@@ -397,7 +399,7 @@ fn Scheduler.next_flip(edit self, draft: Draft) -> Size? {
   for (number, in_the_way) in @offers {
     piece = @queue.pieces[number]
     if piece.kind is :flip
-        and not @is_kept_by_lanes(number)
+        and not @is_kept_by_bottom(number)
         and draft.fits(piece.changes, piece.reads | in_the_way) {
       return number
     }

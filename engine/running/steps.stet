@@ -12,7 +12,7 @@ import ./dense { is_dense, mix_dense }
 import ./fans { Fan, run_fan }
 import ./fetch { Fetch }
 import ./kernels { Pattern, mix, scale }
-import ./sweeps { Sweep, lane_count, run_sweep, trade_lanes }
+import ./sweeps { Sweep, bottom_positions, run_sweep, trade_bottom }
 
 pub fn need_of(operation: Operation) -> Need {
   claim every qubit: Int { result.has(qubit) == operation.needs(qubit) }
@@ -38,24 +38,24 @@ pub type Action =
   | mix_dense([Size; 4], Box<Matrix4>)
   | sweep(Box<Sweep>)
   | fan(Fan)
-  | trade_lanes(Size, Size)
+  | trade_bottom(Size, Size)
 
 pub data Step { pattern: Pattern, action: Action }
 
-// The bits of the two positions that each step trades the lanes with, for the steps that do.
-pub spec fn lane_trades(steps: [Step]) -> [(Size, Size)?] {
-  steps.map(step => step.lane_trade()).filter(trade => trade is not none)
+// The bits of the two positions that each step trades the bottom ones with, for the steps that do.
+pub spec fn bottom_trades(steps: [Step]) -> [(Size, Size)?] {
+  steps.map(step => step.bottom_trade()).filter(trade => trade is not none)
 }
 
-pub spec fn Step.lane_trade(self) -> (Size, Size)? {
-  if @action is :trade_lanes(first, second) { (first, second) } else { none }
+pub spec fn Step.bottom_trade(self) -> (Size, Size)? {
+  if @action is :trade_bottom(first, second) { (first, second) } else { none }
 }
 
 pub spec fn adds_no_trade(steps: [Step], before: [Step]) -> Bool {
   before.size <= steps.size
-    and lane_trades(steps) == lane_trades(before)
+    and bottom_trades(steps) == bottom_trades(before)
     and every at, step in steps {
-      if at < before.size { identical(step, before[at]) } else { step.lane_trade() is none }
+      if at < before.size { identical(step, before[at]) } else { step.bottom_trade() is none }
     }
 }
 
@@ -67,7 +67,7 @@ pub spec fn adds_only_phases(steps: [Step], before: [Step]) -> Bool {
 // Whether the step can change the value of the qubit in this position. A trade only moves qubits.
 pub spec fn Step.changes(self, position: Int) -> Bool {
   match @action {
-    :scale(_) | :fan(_) | :trade_lanes(_, _) => false
+    :scale(_) | :fan(_) | :trade_bottom(_, _) => false
     :mix_one(offsets, _) => any offset in offsets { is_set(offset, position + 1) }
     :mix_two(offsets, _) | :mix_dense(offsets, _) => any offset in offsets {
       is_set(offset, position + 1)
@@ -156,7 +156,7 @@ pub fn bits_of(qubits: Qubits, layout: Layout) -> Size {
   bits
 }
 
-pub fn lane_qubits(layout: Layout) -> Qubits {
+pub fn bottom_qubits(layout: Layout) -> Qubits {
   (1 << layout.qubit_at[0]) | (1 << layout.qubit_at[1])
 }
 
@@ -164,7 +164,7 @@ pub fn lane_qubits(layout: Layout) -> Qubits {
 // Those hold only zeros.
 internal fn skip_zeros(edit steps: List<Step>, start: Size, in_use: Qubits, layout: Layout) {
   proved require every at in start..steps.size {
-    steps[at].lane_trade() is none or steps[at].pattern.value == 0
+    steps[at].bottom_trade() is none or steps[at].pattern.value == 0
   }
 
   // Any qubit that the steps change has to be in use already.
@@ -172,11 +172,11 @@ internal fn skip_zeros(edit steps: List<Step>, start: Size, in_use: Qubits, layo
     is_set(in_use, qubit) or not any_step_changes(steps, start, position)
   }
 
-  claim lane_trades(steps) == lane_trades(old steps)
+  claim bottom_trades(steps) == bottom_trades(old steps)
 
   all: Qubits = (1 << layout.qubit_count()) - 1
-  if in_use == all or layout.qubit_count() < lane_count { return }
-  unused = bits_of(all & ~(in_use | lane_qubits(layout)), layout)
+  if in_use == all or layout.qubit_count() < bottom_positions { return }
+  unused = bits_of(all & ~(in_use | bottom_qubits(layout)), layout)
 
   // No qubit that's in use is skipped.
   prove every position, qubit in layout.qubit_at {
@@ -184,23 +184,23 @@ internal fn skip_zeros(edit steps: List<Step>, start: Size, in_use: Qubits, layo
   }
 
   for at in reverse start..steps.size {
-    invariant lane_trades(steps) == lane_trades(old steps)
+    invariant bottom_trades(steps) == bottom_trades(old steps)
     invariant every left in start..at { identical(steps[left], (old steps)[left]) }
 
-    spec trades = steps.map(step => step.lane_trade())
+    spec trades = steps.map(step => step.bottom_trade())
     steps[at].pattern.mask |= unused
-    prove steps.map(step => step.lane_trade()) == trades
-    proof if steps[at].lane_trade() is none { dropping_keeps_the_trades(steps, at) }
+    prove steps.map(step => step.bottom_trade()) == trades
+    proof if steps[at].bottom_trade() is none { dropping_keeps_the_trades(steps, at) }
     if (steps[at].pattern.value & unused) != 0 { steps.remove(at) }
   }
 }
 
 proof fn dropping_keeps_the_trades(steps: [Step], at: Int) {
-  require 0 <= at < steps.size, steps[at].lane_trade() is none
-  claim lane_trades(steps.without(at)) == lane_trades(steps)
+  require 0 <= at < steps.size, steps[at].bottom_trade() is none
+  claim bottom_trades(steps.without(at)) == bottom_trades(steps)
 
-  prove steps.without(at).map(step => step.lane_trade())
-    == steps.map(step => step.lane_trade()).without(at)
+  prove steps.without(at).map(step => step.bottom_trade())
+    == steps.map(step => step.bottom_trade()).without(at)
 }
 
 // The bits of an index that the step's sums and moves go across.
@@ -210,7 +210,7 @@ pub fn Step.span(self) -> Size {
     :mix_one(offsets, _) => offsets[1]
     :mix_two(offsets, _) | :mix_dense(offsets, _) => offsets[3]
     :sweep(sweep) => sweep.sources[7]
-    :trade_lanes(first, second) => first | second
+    :trade_bottom(first, second) => first | second
   }
 }
 
@@ -240,7 +240,7 @@ pub fn run_panel(edit block: [F64], start: Size, panel: Pattern, steps: [Step], 
         mix_dense(edit block, pattern, offsets, matrix.value, edit fetch)
       :sweep(sweep) => run_sweep(edit block, pattern, sweep.value, edit fetch)
       :fan(fan) => run_fan(edit block, start, pattern, fan)
-      :trade_lanes(first, second) => trade_lanes(edit block, pattern, first, second, edit fetch)
+      :trade_bottom(first, second) => trade_bottom(edit block, pattern, first, second, edit fetch)
     }
   }
 

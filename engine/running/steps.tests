@@ -10,7 +10,7 @@ test need_of {
   gates.rx(2, 1e-300)  => :one(2)
 }
 
-test "skipping zeros leaves out just the unused qubits that are outside the lanes" {
+test "skipping zeros leaves out just the unused qubits that are above the bottom" {
   // Qubits 0 and 4 are in use, and qubit 4 is in position 2. Position p is the bit `2 << p`.
   var layout = Layout.new(5), steps = List<Step>()
   layout.swap(Swap { low: 2, high: 4 })

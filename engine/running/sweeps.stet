@@ -2,14 +2,14 @@
 // registers, which differ in three positions. It multiplies them by a table of factors, turns each
 // of the three qubits, multiplies by a second table, and stores the rows in any order.
 //
-// A row is four amplitudes, so positions 0 and 1 are its *lanes*. A sweep can't turn or flip the
-// qubits there, and `trade_lanes` takes them out.
+// The two bottom positions lie within a row, so a sweep can't turn or flip the qubits there.
+// `trade_bottom` takes them out.
 import ../../proofs/bit_facts { is_set }
 import ./fetch { Fetch }
 import ./kernels { Pattern, Spread, cross }
 import ../rows { load, load_transposed, store, store_four }
 
-pub const lane_count = 2
+pub const bottom_positions = 2
 pub const register_count = 3
 
 pub type Row = [F64; 8]
@@ -129,9 +129,9 @@ inline fn turn<imaginary>(edit rows: [Row; 8], bit: Size, by: Turn) {
 
   for row in 0..8 {
     if (row & bit) == 0 {
-      (top, bottom) = (rows[row], rows[row | bit])
-      rows[row] = add_multiple<imaginary>(top, by.up, bottom, is_odd(row))
-      rows[row | bit] = add_multiple<imaginary>(bottom, by.down, top, not is_odd(row))
+      (first, second) = (rows[row], rows[row | bit])
+      rows[row] = add_multiple<imaginary>(first, by.up, second, is_odd(row))
+      rows[row | bit] = add_multiple<imaginary>(second, by.down, first, not is_odd(row))
     }
   }
 }
@@ -150,17 +150,17 @@ inline fn add_multiple<imaginary>(row: Row, factor: F64, other: Row, is_crossed:
 
 // Swaps position 0 with the one whose bit is `first`, and position 1 with `second`'s. The pattern
 // picks the first of each four rows.
-pub fn trade_lanes(
+pub fn trade_bottom(
   edit block: [F64],
   pattern: Pattern,
   first: Size,
   second: Size,
   edit fetch: Fetch,
 ) {
-  trade_lane_rows(edit block, pattern.value, pattern.free_rows(block), first, second, edit fetch)
+  trade_bottom_rows(edit block, pattern.value, pattern.free_rows(block), first, second, edit fetch)
 }
 
-simd fn trade_lane_rows(
+simd fn trade_bottom_rows(
   edit block: [F64],
   start: Size,
   free: Size,

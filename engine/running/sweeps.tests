@@ -28,11 +28,11 @@ test "a sweep stores each picked row where it's told" {
 }
 
 test "a sweep multiplies, turns and multiplies again" {
-  // The amplitude in lane k of row r is multiplied by r + ki.
+  // Amplitude k of row r is multiplied by r + ki.
   var table = [[0.0; 8]; 8], parts = numbered()
   for row in 0..8 {
-    for lane in 0..4 {
-      (table[row][2 * lane], table[row][2 * lane + 1]) = (F64(row), F64(lane))
+    for at in 0..4 {
+      (table[row][2 * at], table[row][2 * at + 1]) = (F64(row), F64(at))
     }
   }
 
@@ -51,10 +51,10 @@ test "a sweep multiplies, turns and multiplies again" {
   }
 }
 
-test "the lanes trade places with two other positions" {
+test "the bottom positions trade qubits with two others" {
   var parts = numbered()
   var fetch = Fetch.nothing()
-  trade_lanes(edit parts, Pattern { mask: 64 + 16, value: 0 }, 64, 16, edit fetch)
+  trade_bottom(edit parts, Pattern { mask: 64 + 16, value: 0 }, 64, 16, edit fetch)
   for at in 0..64 {
     source = (at & 0b010100) + (at & 1) * 32 + (at & 2) * 4 + (at & 8) / 4 + (at & 32) / 32
     expect amplitude_of(parts, at) == amplitude_of(numbered(), source)

@@ -37,11 +37,11 @@ spec fn Patch.suits(self, mask: Size, first: Size, second: Size) -> Bool {
   }
 }
 
-// A patch has some of the lanes' bits that are free, and their partners.
-spec fn grows_from(mask: Size, lanes: Size, first: Size, second: Size) -> Bool {
+// A patch has some of the bottom positions' bits that are free, and their partners.
+spec fn grows_from(mask: Size, bottom: Size, first: Size, second: Size) -> Bool {
   mask == 0
-    or (mask == 1 | first and (lanes == 1 or lanes == 3))
-    or (mask == (1 | first) | (2 | second) and lanes == 3)
+    or (mask == 1 | first and (bottom == 1 or bottom == 3))
+    or (mask == (1 | first) | (2 | second) and bottom == 3)
 }
 
 proof fn pair_is_closed(index: Int, swaps: [Swap], size: Int) {

@@ -5,14 +5,14 @@ spec fn Scheduler.has_progressed(self, earlier: Scheduler) -> Bool {
   @queue.waiting_count() < earlier.queue.waiting_count()
 }
 
-spec fn Scheduler.avoids_the_lanes(self, number: Int) -> Bool {
+spec fn Scheduler.avoids_the_bottom(self, number: Int) -> Bool {
   piece = @queue.pieces.get(number) else return false
   outside = if piece.kind is :flip { piece.changes | piece.reads } else { piece.changes }
   (outside & ((1 << @layout.qubit_at[0]) | (1 << @layout.qubit_at[1]))) == 0
 }
 
 spec fn Scheduler.is_runnable(self, number: Int, allowed: Qubits) -> Bool {
-  @avoids_the_lanes(number) and (@queue.pieces[number].changes & ~allowed) == 0
+  @avoids_the_bottom(number) and (@queue.pieces[number].changes & ~allowed) == 0
 }
 
 spec fn Scheduler.has_true_offers(self) -> Bool {
@@ -41,8 +41,8 @@ proof fn no_offer_means_no_change(queue: Queue) {
   first_change_is_offered(queue, queue.pieces.size)
 }
 
-spec fn with_lanes_traded(order: [Size], first: Int, second: Int) -> [Size] {
-  if min(first, second) < lane_count or max(first, second) >= order.size { return order }
+spec fn with_bottom_traded(order: [Size], first: Int, second: Int) -> [Size] {
+  if min(first, second) < bottom_positions or max(first, second) >= order.size { return order }
   order
     .with_item_at(0, order[first])
     .with_item_at(first, order[0])
@@ -50,24 +50,24 @@ spec fn with_lanes_traded(order: [Size], first: Int, second: Int) -> [Size] {
     .with_item_at(second, order[1])
 }
 
-// The qubit in each position after the lanes have made these trades.
+// The qubit in each position after the bottom positions have made these trades.
 spec fn after_trades(order: [Size], trades: [(Size, Size)?]) -> [Size] {
   trade = trades.last() else return order
   before = after_trades(order, trades[..trades.size - 1])
   (first, second) = trade else return before
-  with_lanes_traded(before, first.trailing_zeros() - 1, second.trailing_zeros() - 1)
+  with_bottom_traded(before, first.trailing_zeros() - 1, second.trailing_zeros() - 1)
 }
 
 spec fn Scheduler.knows_the_way_home(self) -> Bool {
-  (first, second) = @lanes_out else return @layout.qubit_at == @home
-  with_lanes_traded(@layout.qubit_at, first, second) == @home
+  (first, second) = @bottom_out else return @layout.qubit_at == @home
+  with_bottom_traded(@layout.qubit_at, first, second) == @home
 }
 
 // Each position has a different qubit, so a small set can't have them all.
 proof fn some_qubit_is_fit(layout: Layout, unfit: Size, end: Size) {
-  require end <= layout.qubit_count() < 56, unfit.count_ones() < end - lane_count
+  require end <= layout.qubit_count() < 56, unfit.count_ones() < end - bottom_positions
   decreases end
-  claim any position in lane_count..end { not is_set(unfit, layout.qubit_at[position]) }
+  claim any position in bottom_positions..end { not is_set(unfit, layout.qubit_at[position]) }
 
   last = layout.qubit_at[end - 1]
   if is_set(unfit, last) {
