@@ -2,6 +2,7 @@
 // entry a + bi and an amplitude x + yi, the product is a(x + y) - (a + b)y, plus i times
 // a(x + y) + (b - a)x.
 import ../../circuit/operation { Matrix4 }
+import ../bits { next_subset }
 import ./fetch { Fetch }
 import ./kernels { Pattern, mix }
 import ../rows { interleave, load, store }
@@ -72,7 +73,7 @@ simd fn mix_two_rows(
       store(edit block, starts[row] + at + gap, second)
     }
 
-    at = (at - free) & free
+    at = next_subset(at, free)
   }
 }
 

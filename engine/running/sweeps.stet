@@ -5,6 +5,7 @@
 // The two bottom positions lie within a row, so a sweep can't turn or flip the qubits there.
 // `trade_bottom` takes them out.
 import ../../proofs/bit_facts { is_set }
+import ../bits { next_subset }
 import ./fetch { Fetch }
 import ./kernels { Pattern, Spread, cross }
 import ../rows { load, load_transposed, store, store_four }
@@ -110,7 +111,7 @@ simd fn sweep_rows<turn_count, imaginary, has_before, has_after>(
       store(edit block, first + at + sweep.destinations[row], done)
     }
 
-    at = (at - free) & free
+    at = next_subset(at, free)
   }
 }
 
@@ -175,6 +176,6 @@ simd fn trade_bottom_rows(
     fetch.rows<1>(block)
     rows = load_transposed(block, start + at, (first, second))
     store_four(edit block, start + at, (first, second), rows)
-    at = (at - free) & free
+    at = next_subset(at, free)
   }
 }
