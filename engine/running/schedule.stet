@@ -31,6 +31,13 @@ pub data Schedule {
   phases_run: ProofOnly<List<Phase>>,
 }
 
+// A piece that changes qubits, and waits only for phases that could run now.
+data Offer {
+  number: Size,
+  // The qubits of those phases.
+  in_the_way: Qubits,
+}
+
 type Scheduler {
   queue: Queue,
   // Where the qubits are after the steps so far.
@@ -41,8 +48,8 @@ type Scheduler {
   in_use: Qubits,
   // The positions that the bottom's own qubits are in, while they're out.
   bottom_out: (Size, Size)? = none,
-  // The pieces that could run next, in their first order, and the phases' qubits in each one's way.
-  offers: List<(Size, Qubits)> = [],
+  // The pieces that could run next, in their first order.
+  offers: List<Offer> = [],
   steps: List<Step> = [],
   // The phases that those steps were made from.
   phases_run: ProofOnly<List<Phase>> = proof_only([]),
@@ -141,36 +148,36 @@ fn Scheduler.advance(edit self, operations: [Operation]) -> Bool {
 
   @find_offers(@all_qubits())
   proof if @offers.is_empty() { no_offer_means_no_change(@queue) }
-  needs_new_qubit = not @offers.any(offer => @changes_only(offer.0, @in_use))
+  needs_new_qubit = not @offers.any(offer => @changes_only(offer.number, @in_use))
   allowed = if needs_new_qubit { @all_qubits() } else { @in_use }
-  (oldest, _) = @offers.first_where(offer => @changes_only(offer.0, allowed)) else return false
+  oldest = @offers.first_where(offer => @changes_only(offer.number, allowed)) else return false
 
   // The bottom qubits stay out while anything can run, unless the state is growing and a qubit that
   // took their place is still 0.
   are_wasted = needs_new_qubit and (bottom_qubits(@layout) & ~@in_use) != 0
-  if are_wasted or not @offers.any(offer => @can_run(offer.0, allowed)) { @put_bottom_back() }
-  if @bottom_out is none and @is_kept_by_bottom(oldest) { @take_bottom_out(oldest) }
+  if are_wasted or not @offers.any(offer => @can_run(offer.number, allowed)) { @put_bottom_back() }
+  if @bottom_out is none and @is_kept_by_bottom(oldest.number) { @take_bottom_out(oldest.number) }
 
-  (number, in_the_way) = @first_that_can_run(allowed)
-  if @queue.pieces[number].kind is :whole(operation) {
-    @clear_the_way(number)
-    @take_change(number)
+  next = @first_that_can_run(allowed)
+  if @queue.pieces[next.number].kind is :whole(operation) {
+    @clear_the_way(next.number)
+    @take_change(next.number)
     first_new = @steps.size
     add_steps(edit @steps, operations[operation], @layout)
     skip_zeros(edit @steps, first_new, @in_use, @layout)
   } else {
-    @add_sweep(number, in_the_way, allowed)
+    @add_sweep(next, allowed)
   }
 
   true
 }
 
-fn Scheduler.first_that_can_run(self, allowed: Qubits) -> (Size, Qubits) {
-  proved require @has_true_offers() and any offer in @offers { @is_runnable(offer.0, allowed) }
+fn Scheduler.first_that_can_run(self, allowed: Qubits) -> Offer {
+  proved require @has_true_offers() and any offer in @offers { @is_runnable(offer.number, allowed) }
   claim never panics
-  claim @offers.has(result) and @is_runnable(result.0, allowed)
+  claim @offers.has(result) and @is_runnable(result.number, allowed)
 
-  @offers.first_where(offer => @can_run(offer.0, allowed))
+  @offers.first_where(offer => @can_run(offer.number, allowed))
     else panic("the oldest piece can run, if no other can")
 }
 
@@ -203,7 +210,7 @@ fn Scheduler.find_offers(edit self, qubits: Qubits) {
   while rest != 0 {
     invariant @has_true_offers() and has_offers_on(@offers, @queue, qubits, rest)
     invariant every offer in @offers {
-      not is_set(rest, @queue.pieces[offer.0].changes.trailing_zeros())
+      not is_set(rest, @queue.pieces[offer.number].changes.trailing_zeros())
     }
 
     decreases rest
@@ -221,7 +228,10 @@ fn Scheduler.find_offers(edit self, qubits: Qubits) {
     }
 
     in_the_way = @queue.phases_in_the_way(number) else continue
-    @offers.insert(@offers.partition_point(offer => offer.0 < number), (number, in_the_way))
+    @offers.insert(@offers.partition_point(offer => offer.number < number), Offer {
+      number,
+      in_the_way,
+    })
   }
 }
 
@@ -303,21 +313,19 @@ fn Scheduler.clear_the_way(edit self, number: Size) {
 }
 
 // Runs a turn or a flip, along with whatever else fits in its sweep.
-fn Scheduler.add_sweep(edit self, lead: Size, in_the_way: Qubits, allowed: Qubits) {
-  proved require @has_true_offers()
-    and @offers.has((lead, in_the_way))
-    and @is_runnable(lead, allowed)
-  proved require @queue.pieces[lead].kind is not :whole(_)
+fn Scheduler.add_sweep(edit self, lead: Offer, allowed: Qubits) {
+  proved require @has_true_offers() and @offers.has(lead) and @is_runnable(lead.number, allowed)
+  proved require @queue.pieces[lead.number].kind is not :whole(_)
   claim @has_progressed(old self)
 
   var draft = Draft.new(@layout)
-  piece = @queue.pieces[lead]
-  if not draft.fits(piece.changes, piece.reads | in_the_way) { @clear_the_way(lead) }
+  piece = @queue.pieces[lead.number]
+  if not draft.fits(piece.changes, piece.reads | lead.in_the_way) { @clear_the_way(lead.number) }
 
   if piece.kind is :flip {
-    @add_flip(edit draft, lead)
+    @add_flip(edit draft, lead.number)
   } else {
-    @add_turns(edit draft, lead, allowed)
+    @add_turns(edit draft, lead.number, allowed)
   }
 
   while @next_flip(draft) is some(number) {
@@ -348,7 +356,7 @@ fn Scheduler.add_sweep(edit self, lead: Size, in_the_way: Qubits, allowed: Qubit
 
 // The lead fits, since its way has been cleared if it didn't.
 fn Scheduler.add_turns(edit self, edit draft: Draft, lead: Size, allowed: Qubits) {
-  proved require @has_true_offers() and any offer in @offers { offer.0 == lead }
+  proved require @has_true_offers() and any offer in @offers { offer.number == lead }
   proved require @is_runnable(lead, allowed) and @queue.pieces[lead].kind is :turn(_, _, _)
   proved require @uses_all_of(draft)
   claim @uses_all_of(draft)
@@ -364,11 +372,11 @@ fn Scheduler.add_turns(edit self, edit draft: Draft, lead: Size, allowed: Qubits
       if is_set(flipped, qubit) or is_set(old @in_use, qubit) { is_set(@in_use, qubit) }
     }
 
-    invariant every later in at..@offers.size { @queue.is_offered(@offers[later].0) }
+    invariant every later in at..@offers.size { @queue.is_offered(@offers[later].number) }
     invariant @has_progressed(old self)
-      or (identical(draft, old draft) and every passed in 0..at { @offers[passed].0 != lead })
+      or (identical(draft, old draft) and every passed in 0..at { @offers[passed].number != lead })
 
-    (number, in_the_way) = @offers[at]
+    Offer { number, in_the_way } = @offers[at]
     if draft.is_full() { break }
     piece = @queue.pieces[number]
     :turn(turn, factor, is_flipped) = piece.kind else continue
@@ -396,12 +404,12 @@ fn Scheduler.next_flip(edit self, draft: Draft) -> Size? {
   claim identical(@queue, old @queue) and if result is some(found) { @queue.is_offered(found) }
 
   @find_offers(if draft.is_full() { draft.in_registers } else { @in_use })
-  for (number, in_the_way) in @offers {
-    piece = @queue.pieces[number]
+  for offer in @offers {
+    piece = @queue.pieces[offer.number]
     if piece.kind is :flip
-        and not @is_kept_by_bottom(number)
-        and draft.fits(piece.changes, piece.reads | in_the_way) {
-      return number
+        and not @is_kept_by_bottom(offer.number)
+        and draft.fits(piece.changes, piece.reads | offer.in_the_way) {
+      return offer.number
     }
   }
 

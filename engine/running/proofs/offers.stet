@@ -17,15 +17,16 @@ spec fn Scheduler.is_runnable(self, number: Int, allowed: Qubits) -> Bool {
 
 spec fn Scheduler.has_true_offers(self) -> Bool {
   every at, offer in @offers {
-    @queue.is_offered(offer.0) and every other in 0..at { @offers[other].0 != offer.0 }
+    @queue.is_offered(offer.number)
+      and every other in 0..at { @offers[other].number != offer.number }
   }
 }
 
 // Each offered piece is listed, if its lowest qubit is one of `qubits` and isn't one of `rest`.
-spec fn has_offers_on(offers: [(Size, Qubits)], queue: Queue, qubits: Int, rest: Int) -> Bool {
+spec fn has_offers_on(offers: [Offer], queue: Queue, qubits: Int, rest: Int) -> Bool {
   every number, piece in queue.pieces {
     if queue.is_offered(number) and is_set(qubits, piece.changes.trailing_zeros()) {
-      is_set(rest, piece.changes.trailing_zeros()) or any offer in offers { offer.0 == number }
+      is_set(rest, piece.changes.trailing_zeros()) or any offer in offers { offer.number == number }
     }
   }
 }
