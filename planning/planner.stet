@@ -114,8 +114,11 @@ fn low_qubits(layout: Layout, low_count: LowCount) -> Qubits {
   low
 }
 
-// Returns the operations from `end` on that need only low qubits, and can pass all of those that
-// have to wait. Two operations can change places if neither needs a qubit that the other names.
+// Looks from `end` on for operations that need only low qubits, and can pass all of those that have
+// to wait. Two operations can change places if neither needs a qubit that the other names.
+//
+// It doesn't return every such operation. The search stops at the end of `early_window`, or as soon
+// as the operations that wait have named every low qubit.
 fn find_early(
   needs: [Need],
   named: [Qubits],
@@ -140,6 +143,8 @@ fn find_early(
       }
     }
 
+    // Once this set is empty, only operations that need no qubit could pass. They're left for a
+    // later stage, which needs no swap for them.
     if free_to_need == 0 { break }
     if has_run[at] { continue }
     needed = needs[at].qubits()
