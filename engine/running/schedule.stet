@@ -15,7 +15,7 @@ import ./fans { add_phase_steps }
 import ./kernels { Pattern }
 import ./pieces { Phase, Piece, any_changes, are_from }
 import ./queue { Queue, first_change_is_offered, offers_lead_their_lines }
-import ./steps { Step, add_steps, bottom_qubits, bottom_trades, skip_zeros }
+import ./steps { Step, add_skipping_zeros, add_steps, bottom_qubits, bottom_trades }
 import ./sweeps { bottom_positions }
 
 part proofs/offers
@@ -162,9 +162,9 @@ fn Scheduler.advance(edit self, operations: [Operation]) -> Bool {
   if @queue.pieces[next.number].kind is :whole(operation) {
     @clear_the_way(next.number)
     @take_change(next.number)
-    first_new = @steps.size
-    add_steps(edit @steps, operations[operation], @layout)
-    skip_zeros(edit @steps, first_new, @in_use, @layout)
+    add_skipping_zeros(edit @steps, @in_use, @layout, (edit steps) => {
+      add_steps(edit steps, operations[operation], @layout)
+    })
   } else {
     @add_sweep(next, allowed)
   }
@@ -294,9 +294,10 @@ fn Scheduler.trade_bottom(edit self, first: Size, second: Size) {
   @layout.swap(Swap { low: 0, high: first })
   @layout.swap(Swap { low: 1, high: second })
   pattern = Pattern { mask: (2 << first) | (2 << second), value: 0 }
-  @steps.push(Step { pattern, action: :trade_bottom(2 << first, 2 << second) })
   prove (2 << first).trailing_zeros() == first + 1 and (2 << second).trailing_zeros() == second + 1
-  skip_zeros(edit @steps, @steps.size - 1, @in_use, @layout)
+  add_skipping_zeros(edit @steps, @in_use, @layout, (edit steps) => {
+    steps.push(Step { pattern, action: :trade_bottom(2 << first, 2 << second) })
+  })
 }
 
 // Runs the phases in a piece's way, by themselves.
@@ -307,9 +308,9 @@ fn Scheduler.clear_the_way(edit self, number: Size) {
   }
 
   @queue.take_phases(@queue.pieces[number].changes, @all_qubits())
-  first_new = @steps.size
-  add_phase_steps(edit @steps, edit @phases_run, @queue.taken, @layout)
-  skip_zeros(edit @steps, first_new, @in_use, @layout)
+  add_skipping_zeros(edit @steps, @in_use, @layout, (edit steps) => {
+    add_phase_steps(edit steps, edit @phases_run, @queue.taken, @layout)
+  })
 }
 
 // Runs a turn or a flip, along with whatever else fits in its sweep.
@@ -349,9 +350,9 @@ fn Scheduler.add_sweep(edit self, lead: Offer, allowed: Qubits) {
   var block: Qubits = 0
   for qubit in @layout.qubit_at[..@block_positions] { block |= 1 << qubit }
   for choice in [draft.named & @in_use, @in_use, block] { draft.pad(@layout, block & choice) }
-  first_new = @steps.size
-  draft.add_steps(edit @steps, edit @phases_run, @layout)
-  skip_zeros(edit @steps, first_new, @in_use, @layout)
+  add_skipping_zeros(edit @steps, @in_use, @layout, (edit steps) => {
+    draft.add_steps(edit steps, edit @phases_run, @layout)
+  })
 }
 
 // The lead fits, since its way has been cleared if it didn't.

@@ -7,7 +7,7 @@ import ./blocks { PanelShape, run_steps, share_size }
 import ./fans { add_phase_steps }
 import ./pieces { Phase, Piece, add_pieces, any_changes, are_from }
 import ./schedule { Schedule, least_block_positions, schedule }
-import ./steps { Step, add_steps, any_step_changes, skip_zeros }
+import ./steps { Step, add_skipping_zeros, add_steps, any_step_changes, skip_zeros }
 
 // The sizes that choose how the work is done. Tests pass small ones, to reach every path cheaply.
 pub data StageSizes {
@@ -112,9 +112,9 @@ pub fn Runner.run_stage(
     start += batch.size
     is_end = is_last and start == numbers.size
     if is_end or @put_off.size > @sizes.batch {
-      first_new = steps.size
-      add_phase_steps(edit steps, edit @phases_run, @put_off.take(), layout)
-      skip_zeros(edit steps, first_new, @in_use, layout)
+      add_skipping_zeros(edit steps, @in_use, layout, (edit list) => {
+        add_phase_steps(edit list, edit @phases_run, @put_off.take(), layout)
+      })
     }
 
     run_steps(edit parts, steps, block_positions, @sizes.panel)
@@ -137,6 +137,7 @@ fn Runner.gate_by_gate(
     @taken = proof_only(@taken + [number])
   }
 
+  // These steps share one layout, so one call narrows them all, by the qubits in use at the end.
   skip_zeros(edit steps, 0, @in_use, layout)
   steps
 }

@@ -160,6 +160,19 @@ pub fn bottom_qubits(layout: Layout) -> Qubits {
   (1 << layout.qubit_at[0]) | (1 << layout.qubit_at[1])
 }
 
+// Has `add` add some steps, and narrows just those, since earlier ones were made for the layout and
+// the qubits in use at their own time. Any qubit that the new steps change has to be in `in_use`.
+internal inline fn add_skipping_zeros(
+  edit steps: List<Step>,
+  in_use: Qubits,
+  layout: Layout,
+  add: fn(edit List<Step>),
+) {
+  first_new = steps.size
+  add(edit steps)
+  skip_zeros(edit steps, first_new, in_use, layout)
+}
+
 // Narrows the steps from `start` on, to leave out the rows in which a qubit that isn't in use is 1.
 // Those hold only zeros.
 internal fn skip_zeros(edit steps: List<Step>, start: Size, in_use: Qubits, layout: Layout) {
