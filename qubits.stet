@@ -10,6 +10,7 @@ pub module
 import math
 import parallel
 import ./circuit/complex
+import ./circuit/limits { most_qubits }
 import ./circuit/operation { check_all, named_by }
 import ./circuit/request { are_valid, check_norm, check_qubits, check_terms, least_forced_chance }
 import ./engine/reordering/locator { Locator, place_in, places_are_original }
@@ -46,8 +47,8 @@ pub type Swap = layout.Swap
 pub type Stage = planner.Stage
 pub type LowCount = planner.LowCount
 
-// No list is long enough for more. Memory runs out far sooner, as n qubits take 16 * 2^n bytes.
-pub type QubitCount = Int where 0 <= it <= 55
+// Memory runs out long before this limit, as n qubits take 16 * 2^n bytes.
+pub type QubitCount = Int where 0 <= it <= most_qubits
 
 // The default for up to 19 qubits. A block then takes 512 KB, which suits a core's own cache.
 pub const default_low_count = 15
@@ -197,7 +198,7 @@ pub type State {
   // The qubits that may be 1. Gates skip the amplitudes in which any other is, since those are 0.
   in_use: Qubits,
 }
-  claim @order.qubit_count() < 56 and @parts.size == 2 << @order.qubit_count()
+  claim @order.qubit_count() <= most_qubits and @parts.size == 2 << @order.qubit_count()
   // The locator is never out of date.
   claim @locator.layout.qubit_at == @order.qubit_at
   // No qubit goes out of use.
@@ -211,7 +212,7 @@ pub spec fn State.recorded(self, index: Int) -> (F64?, F64?) {
 }
 
 fn State.in_order(take parts: List<F64>, qubit_count: Size, in_use: Qubits) -> State {
-  proved require qubit_count < 56 and parts.size == 2 << qubit_count
+  proved require qubit_count <= most_qubits and parts.size == 2 << qubit_count
 
   order = Layout.new(qubit_count)
   State { parts, locator: Locator.new(order), order, in_use }
@@ -466,7 +467,7 @@ spec fn State.is_restored_from(self, other: State) -> Bool {
 
 // Makes the swaps in both the amplitudes and the record of positions.
 fn move_qubits(edit parts: [F64], edit order: Layout, swaps: [Swap]) -> Counts {
-  proved require order.qubit_count() < 56 and parts.size == 2 << order.qubit_count()
+  proved require order.qubit_count() <= most_qubits and parts.size == 2 << order.qubit_count()
   claim order.qubit_at == swapped(old order.qubit_at, swaps)
   claim is_same_state(parts, order.qubit_at, old parts, old order.qubit_at)
 
@@ -477,7 +478,7 @@ fn move_qubits(edit parts: [F64], edit order: Layout, swaps: [Swap]) -> Counts {
 
 // `order` has the qubit in each position before the pass.
 fn make_pass(edit parts: [F64], swaps: [Swap], order: ProofOnly<List<Size>>) -> Counts {
-  proved require order.size < 56 and parts.size == 2 << order.size
+  proved require order.size <= most_qubits and parts.size == 2 << order.size
   claim is_same_state(parts, swapped(order, swaps), old parts, order)
   claim result.passes == swap_positions.calls.size == min(swaps.size, 1)
     and result.swaps == swaps.size

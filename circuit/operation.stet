@@ -1,6 +1,7 @@
 // What a caller can ask for, and what's refused.
 import ../proofs/bit_facts { is_set }
 import ./complex { Complex }
+import ./limits { most_qubits }
 
 // Matrices are lists of rows. They don't have to be unitary.
 pub type Matrix2 = [[Complex; 2]; 2]
@@ -122,7 +123,7 @@ pub BadOperation is Shown {
 }
 
 pub fn check_all(operations: [Operation], qubit_count: Size) fails BadOperation {
-  require qubit_count < 56
+  require qubit_count <= most_qubits
   claim succeeds == every operation in operations { operation.is_valid(qubit_count) }
 
   for index, operation in operations {
@@ -145,7 +146,7 @@ pub fn named_by(operation: Operation) -> Size {
 }
 
 fn Operation.mistake(self, qubit_count: Size) -> Mistake? {
-  proved require qubit_count < 56
+  proved require qubit_count <= most_qubits
   claim (result is none) == @is_valid(qubit_count)
 
   @check_qubits(qubit_count) catch mistake { return mistake }
@@ -160,7 +161,7 @@ fn Operation.mistake(self, qubit_count: Size) -> Mistake? {
 }
 
 fn Operation.check_qubits(self, qubit_count: Size) fails Mistake {
-  proved require qubit_count < 56
+  proved require qubit_count <= most_qubits
   claim succeeds == (@is_within(qubit_count) and @names_none_twice())
 
   prove match @gate {
@@ -193,7 +194,7 @@ fn Operation.check_qubits(self, qubit_count: Size) fails Mistake {
 }
 
 inline fn add_qubit(edit named: Int, qubit: Int, qubit_count: Size) fails Mistake {
-  proved require qubit_count < 56
+  proved require qubit_count <= most_qubits
   claim succeeds == (0 <= qubit < qubit_count and not is_set(old named, qubit))
   claim if succeeds {
     every other: Int {

@@ -1,4 +1,5 @@
 import random
+import ../circuit/limits { most_qubits }
 
 fn share_no_position(swaps: [Swap]) -> Bool {
   Set.of(swaps.flat_map(pair => [pair.low, pair.high])).size == 2 * swaps.size
@@ -42,8 +43,8 @@ test "every order of six qubits is undone in two rounds, by the fewest swaps" {
   }
 }
 
-test "neither round of restoring uses a position twice, for up to 55 qubits" (seed: u32) {
-  var rng = random.new(seed), layout = Layout.new(rng.between(2, 55))
+test "neither round of restoring uses a position twice, for any number of qubits" (seed: u32) {
+  var rng = random.new(seed), layout = Layout.new(rng.between(2, most_qubits))
   for high in 1..layout.qubit_count() {
     low = rng.below(high + 1)
     if low < high { layout.swap(Swap { low, high }) }

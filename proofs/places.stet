@@ -13,7 +13,7 @@ proof fn swapped_by_source(order: [Size], swaps: [Swap], position: Int) {
 }
 
 proof fn new_place_is_the_partner(order: [Size], swaps: [Swap], index: Int) {
-  require order.size < 56, every pair in swaps { pair.high < order.size }
+  require order.size <= most_qubits, every pair in swaps { pair.high < order.size }
 
   spec (was, now) = (place_in(order, index), place_in(swapped(order, swaps), index))
   claim now == partner_of(was, swaps)
@@ -27,7 +27,7 @@ proof fn new_place_is_the_partner(order: [Size], swaps: [Swap], index: Int) {
 }
 
 proof fn a_pass_keeps_the_state(before: [F64], after: [F64], order: [Size], swaps: [Swap]) {
-  require order.size < 56, before.size == 2 << order.size
+  require order.size <= most_qubits, before.size == 2 << order.size
   require is_pass(swaps, before.size / 2), is_reordered(after, before, swaps)
   claim is_same_state(after, swapped(order, swaps), before, order)
 

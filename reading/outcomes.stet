@@ -1,5 +1,6 @@
 // Goes between an index and the *outcome* that some of its bits spell. Bit k of an outcome is bit
 // `listed[k]` of the index.
+import ../circuit/limits { index_bits, most_qubits }
 import ../circuit/request { are_valid }
 import ../engine/running/kernels { Pattern }
 import ../proofs/bit_facts { bits_are_below, is_set, same_bits }
@@ -11,7 +12,9 @@ pub spec fn agrees(index: Int, listed: [Int], outcome: Int) -> Bool {
 }
 
 pub inline fn outcome_at(index: Size, listed: [Int]) -> Size {
-  claim if are_valid(listed, 56) { agrees(index, listed, result) and result < 1 << listed.size }
+  claim if are_valid(listed, index_bits) {
+    agrees(index, listed, result) and result < 1 << listed.size
+  }
 
   var outcome: Size = 0
   for at, bit in listed {
@@ -36,14 +39,14 @@ pub fn first_with(outcome: Size, listed: [Int]) -> Size {
 
 // Picks both parts of each amplitude that has this outcome in these positions.
 pub fn pattern_of(outcome: Size, positions: [Int]) -> Pattern {
-  claim if are_valid(positions, 55) {
+  claim if are_valid(positions, most_qubits) {
     every at: Size { result.picks(at) == agrees(at / 2, positions, outcome) }
   }
 
   mask = first_with((1 << positions.size) - 1, positions)
   value = first_with(outcome, positions)
   pattern = Pattern { mask: 2 * mask, value: 2 * value }
-  proof if are_valid(positions, 55) {
+  proof if are_valid(positions, most_qubits) {
     prove every at: Size { pattern.picks(at) == agrees(at / 2, positions, outcome) } by {
       masking_tests_agreement(at / 2, positions, outcome, mask, value)
     }

@@ -2,6 +2,7 @@
 // table, and then one amplitude of that bin. Indexes are in the original order, so a seed draws the
 // same ones wherever the qubits are.
 import random
+import ../circuit/limits { index_bits, most_qubits }
 import ../circuit/request { are_valid }
 import ../engine/reordering/locator { Locator, place_in }
 import ../engine/rows { amplitude_in }
@@ -35,9 +36,9 @@ pub fn draw_shots(
   count: Size,
   seed: Int,
 ) -> List<Int> {
-  require layout.qubit_count() < 56, parts.size == 2 << layout.qubit_count()
+  require layout.qubit_count() <= most_qubits, parts.size == 2 << layout.qubit_count()
   claim result.size == count
-  claim if locator.layout.qubit_at == layout.qubit_at and are_valid(qubits, 56) {
+  claim if locator.layout.qubit_at == layout.qubit_at and are_valid(qubits, index_bits) {
     every shot in result { is_possible(shot, qubits, parts, layout.qubit_at) }
   }
 

@@ -4,6 +4,7 @@ import math { tau }
 import qubits { Complex, Operation, State, Swap }
 import random { Rng }
 import qubits/gates
+import ../circuit/limits { most_qubits }
 import ../engine/reordering/reorder { swap_positions }
 import ../reference/plain
 import ../reference/samples
@@ -106,9 +107,9 @@ fn check_long_circuits(edit rng: Rng) {
 }
 
 fn check_long_plans(edit rng: Rng) {
-  operations = samples.named_gates(edit rng, 55, 1_000_000)
-  for low_count in [2, 18, 55] {
-    lists = qubits.operations_by_stage(qubits.plan(55, operations, low_count))
+  operations = samples.named_gates(edit rng, most_qubits, 1_000_000)
+  for low_count in [2, 18, most_qubits] {
+    lists = qubits.operations_by_stage(qubits.plan(most_qubits, operations, low_count))
     listed = lists.flat_map(numbers => numbers).sorted()
     if listed != List.filled_by(operations.size, number => Size(number)) {
       panic("a plan's lists don't name each operation once")

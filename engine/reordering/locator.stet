@@ -1,4 +1,5 @@
 // Finds where an amplitude is stored, a byte of its index at a time.
+import ../../circuit/limits { index_bits, most_qubits }
 import ../../planning/layout { Layout }
 import ../../proofs/bit_facts { bits_are_below, is_set, same_bits }
 
@@ -6,20 +7,24 @@ import ../../proofs/bit_facts { bits_are_below, is_set, same_bits }
 pub spec fn place_in(order: [Size], index: Int) -> Int {
   opaque
 
-  claim 0 <= result < 1 << min(order.size, 56)
+  claim 0 <= result < 1 << min(order.size, index_bits)
   claim every position: Int {
     is_set(result, position)
-      == (0 <= position < min(order.size, 56) and is_set(index, order[position]))
+      == (0 <= position < min(order.size, index_bits) and is_set(index, order[position]))
   }
 
   qubit = order.last() else return 0
   rest = place_in(order[..order.size - 1], index)
-  if order.size <= 56 and is_set(index, qubit) { rest | (1 << (order.size - 1)) } else { rest }
+  if order.size <= index_bits and is_set(index, qubit) {
+    rest | (1 << (order.size - 1))
+  } else {
+    rest
+  }
 }
 
 // It has no tables while the order is the original one.
 pub type Locator { tables: List<[Size; 256]>, pub readonly layout: ProofOnly<Layout> }
-  claim @layout.qubit_count() < 56
+  claim @layout.qubit_count() <= most_qubits
   claim if @tables.is_empty() {
     @layout.is_original()
   } else {
@@ -41,7 +46,7 @@ spec fn is_table_for(table: [Size; 256], layout: Layout, first: Int, count: Int)
 }
 
 pub fn Locator.new(layout: Layout) -> Locator {
-  require layout.qubit_count() < 56
+  require layout.qubit_count() <= most_qubits
   claim result.layout == layout
 
   var tables = List<[Size; 256]>()
@@ -116,7 +121,9 @@ pub inline fn Locator.place_of(self, index: Size) -> Size {
 }
 
 pub proof fn places_are_original(layout: Layout, index: Int) {
-  require layout.is_original(), layout.qubit_count() < 56, 0 <= index < 1 << layout.qubit_count()
+  require layout.is_original(),
+    layout.qubit_count() <= most_qubits,
+    0 <= index < 1 << layout.qubit_count()
   claim place_in(layout.qubit_at, index) == index
 
   same_bits(place_in(layout.qubit_at, index), index)

@@ -3,7 +3,7 @@ import ../../reference/samples
 
 test "each bit of an index goes to its qubit's position" (seed: u32) {
   var rng = random.new(seed)
-  qubit_count = rng.between(2, 55)
+  qubit_count = rng.between(2, most_qubits)
   var layout = Layout.new(qubit_count)
   for _ in 0..3 {
     index = rng.below(1 << qubit_count)

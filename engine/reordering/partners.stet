@@ -1,19 +1,20 @@
 // When pairs of positions are swapped, each amplitude trades places with one *partner*, which may
 // be itself.
+import ../../circuit/limits { index_bits }
 import ../../planning/layout { Swap, are_disjoint, source_of }
 import ../../proofs/bit_facts { bits_are_below, is_set, one_more_bit, same_bits }
 
 part proofs/partners, proofs/counting
 
 // No list has this many items.
-pub const index_limit = 1 << 56
+pub const index_limit = 1 << index_bits
 
 // Whether one pass over `size` amplitudes can make these swaps.
 pub spec fn is_pass(swaps: [Swap], size: Int) -> Bool {
   0 < size < index_limit
     and size.is_power_of_two()
     and are_disjoint(swaps)
-    and every pair in swaps { pair.high < 56 and pair.high < size.trailing_zeros() }
+    and every pair in swaps { pair.high < index_bits and pair.high < size.trailing_zeros() }
 }
 
 // The index with each swap's two bits exchanged.
@@ -25,7 +26,10 @@ pub spec fn partner_of(index: Int, swaps: [Swap]) -> Int {
   if index < 0 or index >= index_limit { return 0 }
   pair = swaps.last() else return index
   before = partner_of(index, swaps[..swaps.size - 1])
-  if pair.high >= 56 or is_set(before, pair.low) == is_set(before, pair.high) { return before }
+  if pair.high >= index_bits or is_set(before, pair.low) == is_set(before, pair.high) {
+    return before
+  }
+
   before ^ ((1 << pair.low) | (1 << pair.high))
 }
 

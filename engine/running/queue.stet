@@ -1,5 +1,6 @@
 // Keeps the pieces that haven't run, and knows which of them could run next. Pieces are named by
 // their numbers in the first order.
+import ../../circuit/limits { index_bits, most_qubits }
 import ../../planning/planner { Qubits, is_rising }
 import ../../proofs/bit_facts { is_set, is_subset, lowest_bit }
 import ../bits { take_lowest }
@@ -14,7 +15,7 @@ pub type Queue {
   pub readonly taken: List<Phase> = [],
   lines: List<Line>,
 }
-  claim @has_run.size == @pieces.size and @lines.size < 56
+  claim @has_run.size == @pieces.size and @lines.size <= most_qubits
   claim every phase in @taken { phase.is_valid((1 << @lines.size) - 1) }
   claim every piece in @pieces { piece.is_valid((1 << @lines.size) - 1) }
   claim every qubit, line in @lines {
@@ -88,7 +89,7 @@ pub spec fn Queue.times_taken(self, phase: Phase) -> Int {
 }
 
 internal fn Queue.new(take pieces: List<Piece>, qubit_count: Size) -> Queue {
-  proved require qubit_count < 56
+  proved require qubit_count <= most_qubits
     and every piece in pieces { piece.is_valid((1 << qubit_count) - 1) }
   claim identical(result.pieces, old pieces) and result.qubit_count() == qubit_count
   claim not result.has_run.has(true)
@@ -124,7 +125,7 @@ internal fn Queue.new(take pieces: List<Piece>, qubit_count: Size) -> Queue {
 }
 
 fn Line.start_at(edit self, start: Size, pieces: [Piece], qubit: Size) {
-  proved require start <= @numbers.size and qubit < 56
+  proved require start <= @numbers.size and qubit < index_bits
   claim @start == start and @numbers == old @numbers and @knows_its_change(pieces, qubit)
 
   var at = start

@@ -5,6 +5,7 @@
 //
 // A qubit is *in use* once it may be 1. Each qubit that isn't halves the work of a sweep, so pieces
 // on those that are come first.
+import ../../circuit/limits { index_bits, most_qubits }
 import ../../circuit/operation { Operation }
 import ../../planning/layout { Layout, Swap }
 import ../../planning/planner { Qubits }
@@ -87,7 +88,7 @@ internal fn schedule(
   in_use: Qubits,
 ) -> Schedule {
   require least_block_positions <= block_positions <= layout.qubit_count()
-  proved require layout.qubit_count() < 56
+  proved require layout.qubit_count() <= most_qubits
   proved require every piece in pieces { piece.is_valid((1 << layout.qubit_count()) - 1) }
   proved require are_from(pieces, operations)
   claim terminates

@@ -1,4 +1,5 @@
 // Runs the stages of one list of operations.
+import ../../circuit/limits { most_qubits }
 import ../../circuit/operation { Operation, named_by }
 import ../../planning/layout { Layout }
 import ../../planning/planner { LowCount, Qubits }
@@ -33,7 +34,7 @@ pub fn most_cores_for_gates(qubit_count: Size, low_count: LowCount) -> Size {
 pub type Runner {
   // Every amplitude is 0 if any other qubit is 1 in its index.
   pub readonly in_use: Qubits,
-  qubit_count: Size where it < 56,
+  qubit_count: Size where it <= most_qubits,
   low_count: LowCount,
   sizes: StageSizes,
   put_off: List<Phase> = [],

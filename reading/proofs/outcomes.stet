@@ -8,7 +8,7 @@ proof fn masking_tests_agreement(
   mask: Size,
   value: Size,
 ) {
-  require are_valid(listed, 55)
+  require are_valid(listed, most_qubits)
   require every bit: Int { is_set(mask, bit) == listed.has(bit) }
   require every bit: Int { is_set(mask, bit) or not is_set(value, bit) }
   require agrees(value, listed, outcome)
@@ -20,7 +20,7 @@ proof fn masking_tests_agreement(
 }
 
 pub proof fn an_index_has_one_outcome(index: Int, listed: [Int], first: Int, second: Int) {
-  require listed.size < 56, 0 <= first < 1 << listed.size, 0 <= second < 1 << listed.size
+  require listed.size <= most_qubits, 0 <= first < 1 << listed.size, 0 <= second < 1 << listed.size
 
   about agrees(index, listed, first), agrees(index, listed, second)
   claim if agrees(index, listed, first) and agrees(index, listed, second) { first == second }

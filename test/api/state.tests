@@ -228,7 +228,8 @@ test "a state of no qubits is one number" {
   expect qubits.simulate([only], []) == qubits.Outcome { amplitudes: [only], counts: Counts {} }
 }
 
-test "a plan needs no memory for the state" {
+// The number is written out, so that this fails if the limit is lowered.
+test "a plan needs no memory for the state, even on the most qubits" {
   expect qubits.plan(55, [gates.h(54)])
     == [Stage { swaps: [Swap { low: 17, high: 54 }], start: 0, end: 1 }]
 }

@@ -33,7 +33,7 @@ proof fn balances_add(from: Int, middle: Int, to: Int, swaps: [Swap], pair: Swap
 }
 
 proof fn adding_sets_a_bit(base: Size, offset: Size, power: Size, bit: Int) {
-  require power < 56, (base & ((2 << power) - 1)) == 0, offset < 1 << power
+  require power < index_bits, (base & ((2 << power) - 1)) == 0, offset < 1 << power
   claim not is_set(base + offset, power)
   claim is_set(base + (1 << power) + offset, bit) == (bit == power or is_set(base + offset, bit))
 
@@ -41,7 +41,7 @@ proof fn adding_sets_a_bit(base: Size, offset: Size, power: Size, bit: Int) {
 }
 
 proof fn halves_cancel(base: Size, count: Size, swaps: [Swap], pair: Swap) {
-  require pair.high < 56, (base & ((2 << pair.high) - 1)) == 0, count <= 1 << pair.high
+  require pair.high < index_bits, (base & ((2 << pair.high) - 1)) == 0, count <= 1 << pair.high
   require every other in swaps { not other.has(pair.high) }
 
   spec middle = base + (1 << pair.high)
@@ -61,7 +61,7 @@ proof fn halves_cancel(base: Size, count: Size, swaps: [Swap], pair: Swap) {
 }
 
 proof fn block_is_balanced(base: Size, power: Size, swaps: [Swap], pair: Swap) {
-  require pair.high < power < 56,
+  require pair.high < power < index_bits,
     (base & ((1 << power) - 1)) == 0,
     base + (1 << power) <= index_limit
   require every other in swaps { not other.has(pair.high) }

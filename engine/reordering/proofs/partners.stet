@@ -2,7 +2,7 @@
 part of partners
 
 pub spec fn are_in_range(swaps: [Swap]) -> Bool {
-  every pair in swaps { pair.high < 56 }
+  every pair in swaps { pair.high < index_bits }
 }
 
 pub proof fn bits_of_partner(index: Int, swaps: [Swap], bit: Int) {
@@ -68,7 +68,7 @@ pub proof fn partners_combine(left: Int, right: Int, swaps: [Swap]) {
 }
 
 pub proof fn partner_of_a_power(position: Size, swaps: [Swap]) {
-  require position < 56, are_in_range(swaps)
+  require position < index_bits, are_in_range(swaps)
   claim partner_of(1 << position, swaps).is_power_of_two()
 
   if swaps.last() is some(pair) {
@@ -79,7 +79,7 @@ pub proof fn partner_of_a_power(position: Size, swaps: [Swap]) {
 }
 
 proof fn one_bit_moves(position: Size, low: Size, high: Size) {
-  require position < 63, low < high < 56
+  require position < 63, low < high < index_bits
   claim is_set(1 << position, low) == is_set(1 << position, high)
     or ((1 << position) ^ ((1 << low) | (1 << high))).is_power_of_two()
 

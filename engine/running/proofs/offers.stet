@@ -66,7 +66,7 @@ spec fn Scheduler.knows_the_way_home(self) -> Bool {
 
 // Each position has a different qubit, so a small set can't have them all.
 proof fn some_qubit_is_fit(layout: Layout, unfit: Size, end: Size) {
-  require end <= layout.qubit_count() < 56, unfit.count_ones() < end - bottom_positions
+  require end <= layout.qubit_count() <= most_qubits, unfit.count_ones() < end - bottom_positions
   decreases end
   claim any position in bottom_positions..end { not is_set(unfit, layout.qubit_at[position]) }
 
@@ -83,7 +83,7 @@ proof fn one_less_bit(mask: Size, bit: Size) {
 }
 
 proof fn neither_is_set(mask: Size, first: Size, second: Size) {
-  require first < 56, second < 56, not is_set(mask, first), not is_set(mask, second)
+  require first < index_bits, second < index_bits, not is_set(mask, first), not is_set(mask, second)
   claim (mask & ((1 << first) | (1 << second))) == 0
 }
 
