@@ -11,8 +11,9 @@ import math
 import parallel
 import ./circuit/complex
 import ./circuit/limits { most_qubits }
+import ./circuit/naming { are_valid }
 import ./circuit/operation { check_all, named_by }
-import ./circuit/request { are_valid, check_norm, check_qubits, check_terms, least_forced_chance }
+import ./circuit/request { check_norm, check_qubits, check_terms, least_forced_chance }
 import ./engine/reordering/locator { Locator, place_in, places_are_original }
 import ./engine/reordering/partners {
   bits_of_partner, displaced_by, is_pass, partner_of, partners_pair_up,

@@ -2,6 +2,7 @@
 import ../proofs/bit_facts { is_set }
 import ./complex { Complex }
 import ./limits { most_qubits }
+import ./naming { BadQubit, add_qubits }
 
 // Matrices are lists of rows. They don't have to be unitary.
 pub type Matrix2 = [[Complex; 2]; 2]
@@ -109,6 +110,13 @@ inline fn has_orthonormal_rows<n>(matrix: [[Complex; n]; n]) -> Bool {
 
 pub type Mistake = no_such_qubit(Int) | repeated_qubit(Int) | not_finite
 
+pub fn mistake_for(bad: BadQubit) -> Mistake {
+  match bad {
+    :missing(qubit) => :no_such_qubit(qubit)
+    :repeated(qubit) => :repeated_qubit(qubit)
+  }
+}
+
 // `index` is the operation's place in its list, counting from 0.
 pub data BadOperation { index: Size, mistake: Mistake }
 
@@ -149,7 +157,7 @@ fn Operation.mistake(self, qubit_count: Size) -> Mistake? {
   proved require qubit_count <= most_qubits
   claim (result is none) == @is_valid(qubit_count)
 
-  @check_qubits(qubit_count) catch mistake { return mistake }
+  @check_qubits(qubit_count) catch bad { return mistake_for(bad) }
 
   // One NaN, as from a bad angle, would spread through the whole state.
   is_finite = match @gate {
@@ -160,7 +168,7 @@ fn Operation.mistake(self, qubit_count: Size) -> Mistake? {
   if is_finite { none } else { :not_finite }
 }
 
-fn Operation.check_qubits(self, qubit_count: Size) fails Mistake {
+fn Operation.check_qubits(self, qubit_count: Size) fails BadQubit {
   proved require qubit_count <= most_qubits
   claim succeeds == (@is_within(qubit_count) and @names_none_twice())
 
@@ -171,38 +179,9 @@ fn Operation.check_qubits(self, qubit_count: Size) fails Mistake {
 
   var named = 0
   match @gate {
-    :one(target, _) => add_qubit(edit named, target, qubit_count)
-    :two(first, second, _) => {
-      add_qubit(edit named, first, qubit_count)
-      add_qubit(edit named, second, qubit_count)
-    }
+    :one(target, _) => add_qubits(edit named, [target], qubit_count)
+    :two(first, second, _) => add_qubits(edit named, [first, second], qubit_count)
   }
 
-  for at, control in @controls {
-    invariant every qubit: Int {
-      is_set(named, qubit) == (@has_target(qubit) or @controls[..at].has(qubit))
-    }
-
-    invariant every earlier in @controls[..at] {
-      0 <= earlier < qubit_count and not @has_target(earlier)
-    }
-
-    invariant @controls[..at].all_distinct(qubit => qubit)
-
-    add_qubit(edit named, control, qubit_count)
-  }
-}
-
-inline fn add_qubit(edit named: Int, qubit: Int, qubit_count: Size) fails Mistake {
-  proved require qubit_count <= most_qubits
-  claim succeeds == (0 <= qubit < qubit_count and not is_set(old named, qubit))
-  claim if succeeds {
-    every other: Int {
-      is_set(named, other) == (other == qubit or is_set(old named, other))
-    }
-  }
-
-  if qubit < 0 or qubit >= qubit_count { fail Mistake.no_such_qubit(qubit) }
-  if ((named >> qubit) & 1) == 1 { fail Mistake.repeated_qubit(qubit) }
-  named |= 1 << qubit
+  add_qubits(edit named, @controls, qubit_count)
 }

@@ -1,5 +1,7 @@
-// What a caller can ask to read or measure, and what's refused.
-import ./operation { Mistake }
+// What a caller can ask for besides operations, and what's refused. That covers readings,
+// measurements and lists of busy qubits.
+import ./naming { are_valid, check_list }
+import ./operation { Mistake, mistake_for }
 
 // X, Y or Z on a qubit.
 pub type Pauli = x(Int) | y(Int) | z(Int)
@@ -50,13 +52,6 @@ pub Refusal is Shown {
   }
 }
 
-// Each qubit is in the state, and none is listed twice.
-pub spec fn are_valid(qubits: [Int], qubit_count: Int) -> Bool {
-  every at, qubit in qubits {
-    0 <= qubit < qubit_count and every earlier in 0..at { qubits[earlier] != qubit }
-  }
-}
-
 pub spec fn Term.is_valid(self, qubit_count: Int) -> Bool {
   @weight.is_finite() and are_valid(@product.map(Pauli.qubit), qubit_count)
 }
@@ -64,9 +59,12 @@ pub spec fn Term.is_valid(self, qubit_count: Int) -> Bool {
 pub fn check_qubits(qubits: [Int], qubit_count: Size) fails Refusal {
   claim succeeds == are_valid(qubits, qubit_count)
 
-  qubit = first_bad(qubits, qubit_count) else return
-  if 0 <= qubit < qubit_count { fail :repeated_qubit(qubit) }
-  fail :no_such_qubit(qubit)
+  check_list(qubits, qubit_count) catch bad {
+    match bad {
+      :missing(qubit) => fail :no_such_qubit(qubit)
+      :repeated(qubit) => fail :repeated_qubit(qubit)
+    }
+  }
 }
 
 pub fn check_terms(terms: [Term], qubit_count: Size) fails Refusal {
@@ -74,21 +72,10 @@ pub fn check_terms(terms: [Term], qubit_count: Size) fails Refusal {
 
   for index, term in terms {
     if not term.weight.is_finite() { fail :bad_term(index, :not_finite) }
-    qubit = first_bad(term.product.map(Pauli.qubit), qubit_count) else continue
-    if 0 <= qubit < qubit_count { fail :bad_term(index, :repeated_qubit(qubit)) }
-    fail :bad_term(index, :no_such_qubit(qubit))
+    check_list(term.product.map(Pauli.qubit), qubit_count) catch bad {
+      fail :bad_term(index, mistake_for(bad))
+    }
   }
-}
-
-// The first qubit that's missing, or that has been listed already.
-fn first_bad(qubits: [Int], qubit_count: Size) -> Int? {
-  claim (result is none) == are_valid(qubits, qubit_count)
-
-  for at, qubit in qubits {
-    if qubit < 0 or qubit >= qubit_count or qubits[..at].has(qubit) { return qubit }
-  }
-
-  none
 }
 
 pub fn check_norm(squared_norm: F64) fails Refusal {

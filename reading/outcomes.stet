@@ -1,7 +1,7 @@
 // Goes between an index and the *outcome* that some of its bits spell. Bit k of an outcome is bit
 // `listed[k]` of the index.
 import ../circuit/limits { index_bits, most_qubits }
-import ../circuit/request { are_valid }
+import ../circuit/naming { are_valid }
 import ../engine/running/kernels { Pattern }
 import ../proofs/bit_facts { bits_are_below, is_set, same_bits }
 

@@ -3,7 +3,7 @@
 // same ones wherever the qubits are.
 import random
 import ../circuit/limits { index_bits, most_qubits }
-import ../circuit/request { are_valid }
+import ../circuit/naming { are_valid }
 import ../engine/reordering/locator { Locator, place_in }
 import ../engine/rows { amplitude_in }
 import ../planning/layout { Layout }
