@@ -32,7 +32,7 @@ import ./reading/products { Product, values_of }
 import ./reading/shots { draw_shots, is_possible }
 import ./reading/weights { weight_of }
 
-part results, proofs/places
+part results, rules, proofs/places
 
 pub type Complex = complex.Complex
 pub type Matrix2 = operation.Matrix2
@@ -141,30 +141,6 @@ pub fn operations_by_stage(stages: [Stage]) -> List<List<Size>> {
   planner.operations_by_stage(stages)
 }
 
-// What a plan promises, if `first` has the qubit in each position before it. planning/rules.stet
-// defines these words.
-spec fn is_plan_for(
-  stages: [Stage],
-  operations: [Operation],
-  first: [Size],
-  low_count: Int,
-  busy: [Int],
-) -> Bool {
-  planner.covers(stages, operations.size)
-    and planner.repeats_none(stages, operations.size)
-    and planner.runs_on_low(stages, first, operations.map(need_of), low_count)
-    and planner.moves_out_latest(stages, first, operations.map(need_of), low_count, busy)
-    and planner.brings_in_only_needed(stages, first, operations.map(need_of))
-    and every at, stage in stages {
-      every early in stage.early {
-        every passed in 0..early {
-          planner.is_done(stages[..at + 1], passed)
-            or operations[early].may_pass(operations[passed])
-        }
-      }
-    }
-}
-
 fn plan_from(
   edit order: Layout,
   operations: [Operation],
@@ -206,11 +182,6 @@ pub type State {
   claim every pub method {
     every qubit: Int { is_set(@in_use, qubit) or not is_set(old @in_use, qubit) }
   }
-
-// The two parts that are stored where the record of positions says that this amplitude is.
-pub spec fn State.recorded(self, index: Int) -> (F64?, F64?) {
-  amplitude_in(@parts, place_in(@order.qubit_at, index))
-}
 
 fn State.in_order(take parts: List<F64>, qubit_count: Size, in_use: Qubits) -> State {
   proved require qubit_count <= most_qubits and parts.size == 2 << qubit_count
@@ -438,11 +409,6 @@ pub fn State.apply(
   counts
 }
 
-// Makes a claim partway through a function.
-fn holds(fact: ProofOnly<Bool>) {
-  proved require fact
-}
-
 // Puts the state back in the original order, in at most two passes.
 pub fn State.restore(edit self) -> Counts {
   claim @order.is_original() and result.passes <= 2 and adds_up_the_passes(result)
@@ -457,13 +423,6 @@ pub fn State.restore(edit self) -> Counts {
 
   counts = make_pass(edit @parts, first, proof_only(start))
   counts.plus(make_pass(edit @parts, second, proof_only(swapped(start, first))))
-}
-
-// Each of the other state's amplitudes is stored at its own index, with no bit changed.
-spec fn State.is_restored_from(self, other: State) -> Bool {
-  @parts.size == other.parts.size and every index in 0..@parts.size / 2 {
-    identical(amplitude_in(@parts, index), other.recorded(index))
-  }
 }
 
 // Makes the swaps in both the amplitudes and the record of positions.
@@ -489,27 +448,4 @@ fn make_pass(edit parts: [F64], swaps: [Swap], order: ProofOnly<List<Size>>) -> 
   amplitudes_moved = swap_positions(edit parts, swaps)
   proof a_pass_keeps_the_state(old parts, parts, order, swaps)
   Counts { passes: 1, swaps: swaps.size, amplitudes_moved }
-}
-
-// Each amplitude has the same bits in both lists, if it's looked up by each list's order of qubits.
-spec fn is_same_state(parts: [F64], order: [Size], other: [F64], other_order: [Size]) -> Bool {
-  every index in 0..parts.size / 2 {
-    identical(
-      amplitude_in(parts, place_in(order, index)),
-      amplitude_in(other, place_in(other_order, index)),
-    )
-  }
-}
-
-spec fn adds_up_the_passes(counts: Counts) -> Bool {
-  counts.passes == make_pass.calls.sum(call => call.result?.passes else 0)
-    and counts.swaps == make_pass.calls.sum(call => call.result?.swaps else 0)
-    and counts.amplitudes_moved == make_pass.calls.sum(call => call.result?.amplitudes_moved else 0)
-}
-
-// The latest stage left its runner with each of `count` operations run once, and no phase put off.
-spec fn has_run_all(count: Int) -> Bool {
-  last Runner.run_stage(runner, _, _, _, _, _) returned _
-    and runner.is_caught_up()
-    and every number in 0..count { runner.times_run(number) == 1 }
 }

@@ -5,8 +5,6 @@ part of qubits
 // The sum of the amplitudes' squared sizes.
 pub fn State.squared_norm(self) -> F64 { weights.squared_norm(@parts) }
 
-spec fn State.is_readable(self) -> Bool { 1e-200 <= @squared_norm() <= 1e200 }
-
 // Every outcome's chance, in order of outcome. Bit 0 of an *outcome* is the first listed qubit's
 // value, bit 1 is the second's, and so on.
 pub fn State.chances(self, qubits: [Int]) -> List<F64> fails Refusal {
@@ -33,15 +31,6 @@ pub fn State.qubit_chances(self) -> List<F64> fails Refusal {
   chances_of_one(@parts, positions[..half]) + chances_of_one(@parts, positions[half..])
 }
 
-// The chance is what the stored amplitudes added up to, for the position that the qubit is in.
-spec fn State.was_read_for(self, qubit: Int, chance: F64) -> Bool {
-  any chances_of_one(parts, positions) returned found {
-    identical(parts, @parts) and any at, position in positions {
-      @is_at(qubit, position) and identical(found.get(at), some(chance))
-    }
-  }
-}
-
 // `values` has each term's product's value, without its weight, and `total` is their weighted sum.
 pub data Expectation { values: List<F64>, total: F64 }
 
@@ -62,11 +51,6 @@ pub fn State.expectation(self, terms: [Term]) -> Expectation fails Refusal {
   check_norm(squared_norm)
   values = values_of(@parts, terms.map(term => Product.of(term.product, @order)), squared_norm)
   Expectation { total: math.exact_dot(terms.map(term => term.weight), values), values }
-}
-
-// Some amplitude that agrees with this outcome isn't 0.
-pub spec fn State.can_give(self, qubits: [Int], outcome: Int) -> Bool {
-  is_possible(outcome, qubits, @parts, @order.qubit_at)
 }
 
 // Draws `count` outcomes independently by their chances, and leaves the state as it is.
@@ -148,22 +132,6 @@ fn State.weight_of(self, qubits: [Int], outcome: Int) -> F64 {
   weight_of(@parts, pattern_of(outcome, @positions_of(qubits)))
 }
 
-// The amplitudes that agree with the outcome are divided by `norm`, the others are 0, and no qubit
-// has moved.
-spec fn State.is_collapse_of(self, before: State, qubits: [Int], outcome: Int, norm: F64) -> Bool {
-  @order == before.order and every index in 0..1 << @qubit_count() {
-    before.recorded(index) is (some(re), some(im))
-      and identical(
-        @recorded(index),
-        if agrees(index, qubits, outcome) {
-          (some(re / norm), some(im / norm))
-        } else {
-          (some(0.0), some(0.0))
-        },
-      )
-  }
-}
-
 fn State.collapse(edit self, qubits: [Int], outcome: Int, norm: F64) {
   proved require are_valid(qubits, @qubit_count()) and 0 <= outcome < 1 << qubits.size
   claim @is_collapse_of(old self, qubits, outcome, norm)
@@ -178,14 +146,6 @@ fn State.collapse(edit self, qubits: [Int], outcome: Int, norm: F64) {
 
 // The two sums are rounded separately, so the part could come out just above the whole.
 fn chance_of(weight: F64, squared_norm: F64) -> F64 { min(weight / squared_norm, 1.0) }
-
-spec fn State.are_at(self, qubits: [Int], positions: [Int]) -> Bool {
-  positions.size == qubits.size and every at, position in positions { @is_at(qubits[at], position) }
-}
-
-spec fn State.is_at(self, qubit: Int, position: Int) -> Bool {
-  @order.qubit_at.get(position) is some(found) and found == qubit
-}
 
 fn State.positions_of(self, qubits: [Int]) -> List<Int> {
   claim @are_at(qubits, result)
