@@ -32,7 +32,9 @@ import ./reading/products { Product, values_of }
 import ./reading/shots { draw_shots, is_possible }
 import ./reading/weights { weight_of }
 
-part results, rules, proofs/places
+// This file has the calls that plan and run a circuit. The other public calls are in state.stet and
+// results.stet.
+part state, results, batches, rules, proofs/places
 
 pub type Complex = complex.Complex
 pub type Matrix2 = operation.Matrix2
@@ -65,10 +67,6 @@ pub fn low_count_for(qubit_count: Size) -> LowCount {
 pub const tolerance_per_operation = 1e-14
 
 const bytes_per_amplitude = 16
-const parts_per_page = 512
-
-// Filling or copying less than this isn't worth a thread.
-const parts_per_thread = 1 << 18
 
 // The length of a list that isn't a state of any number of qubits.
 pub data BadLength { length: Size }
@@ -139,156 +137,6 @@ pub fn operations_by_stage(stages: [Stage]) -> List<List<Size>> {
   }
 
   planner.operations_by_stage(stages)
-}
-
-fn plan_from(
-  edit order: Layout,
-  operations: [Operation],
-  low_count: LowCount,
-  busy: [Int],
-) -> List<Stage> {
-  proved require every one in operations { one.is_within(order.qubit_count()) }
-  claim is_plan_for(result, operations, old order.qubit_at, low_count, busy)
-
-  // A gate that isn't unitary is said to name every qubit, so that it keeps its place. With no high
-  // qubits, every gate does.
-  all: Qubits = (1 << order.qubit_count()) - 1
-  has_high = order.qubit_count() > low_count
-  named = operations.map(one => if has_high and one.gate.is_nearly_unitary() {
-    named_by(one)
-  } else {
-    all
-  })
-
-  prove every at, one in operations {
-    every qubit: Int { is_set(named[at], qubit) or not one.names(qubit) }
-  }
-
-  planner.plan(edit order, operations.map(need_of), named, low_count, busy)
-}
-
-// A state that's changed in place, and knows where each of its qubits is.
-pub type State {
-  parts: List<F64>,
-  order: Layout,
-  locator: Locator,
-  // The qubits that may be 1. Gates skip the amplitudes in which any other is, since those are 0.
-  in_use: Qubits,
-}
-  claim @order.qubit_count() <= most_qubits and @parts.size == 2 << @order.qubit_count()
-  // The locator is never out of date.
-  claim @locator.layout.qubit_at == @order.qubit_at
-  // No qubit goes out of use.
-  claim every pub method {
-    every qubit: Int { is_set(@in_use, qubit) or not is_set(old @in_use, qubit) }
-  }
-
-fn State.in_order(take parts: List<F64>, qubit_count: Size, in_use: Qubits) -> State {
-  proved require qubit_count <= most_qubits and parts.size == 2 << qubit_count
-
-  order = Layout.new(qubit_count)
-  State { parts, locator: Locator.new(order), order, in_use }
-}
-
-// The state in which every qubit is 0.
-pub fn State.zero(qubit_count: QubitCount) -> State {
-  claim result.qubit_count() == qubit_count and result.order.is_original()
-
-  // So no qubit is in use yet.
-  claim every at, part in result.parts {
-    part == if at == 0 { 1.0 } else { 0.0 }
-  }
-
-  var parts = List.filled(2 << qubit_count, 0.0)
-
-  // A new page of memory that's read before it's written costs two faults, so write to each first.
-  if parts.size > parts_per_thread {
-    parts.parallel_chunks(parts_per_thread, (_, edit chunk) => {
-      for at in 0..chunk.size by parts_per_page { chunk[at] = 0.0 }
-    })
-  }
-
-  parts[0] = 1.0
-  State.in_order(parts, qubit_count, in_use: 0)
-}
-
-pub fn State.of(amplitudes: [Complex]) -> State fails BadLength {
-  claim succeeds == amplitudes.size.is_power_of_two()
-  claim if succeeds {
-    result.order.is_original()
-      and result.parts.size == 2 * amplitudes.size
-      and every index, given in amplitudes {
-        identical(amplitude_in(result.parts, index), (some(given.re), some(given.im)))
-      }
-  }
-
-  claim if succeeds {
-    every qubit in 0..result.qubit_count() { is_set(result.in_use, qubit) }
-  }
-
-  if not amplitudes.size.is_power_of_two() { fail BadLength { length: amplitudes.size } }
-  State.from_parts(fill(2 * amplitudes.size, at => {
-    if at % 2 == 0 { amplitudes[at / 2].re } else { amplitudes[at / 2].im }
-  }))
-}
-
-// Takes each amplitude's real part followed by its imaginary part, with no copy.
-pub fn State.from_parts(take parts: List<F64>) -> State fails BadLength {
-  claim succeeds == (old parts.size >= 2 and (old parts).size.is_power_of_two())
-  claim if succeeds {
-    identical(result.parts, old parts) and result.order.is_original()
-  }
-
-  claim if succeeds {
-    every qubit in 0..result.qubit_count() { is_set(result.in_use, qubit) }
-  }
-
-  if parts.size < 2 or not parts.size.is_power_of_two() { fail BadLength { length: parts.size } }
-  qubit_count = (parts.size / 2).trailing_zeros()
-  State.in_order(parts, qubit_count, in_use: (1 << qubit_count) - 1)
-}
-
-pub fn State.qubit_count(self) -> Size { @order.qubit_count() }
-
-// Which bit of a stored amplitude's index this qubit is now.
-pub fn State.position_of(self, qubit: Int) -> Size {
-  require 0 <= qubit < @qubit_count()
-  claim result < @qubit_count() and @order.qubit_at[result] == qubit
-
-  @order.position_of[qubit]
-}
-
-// The real and imaginary parts as they're stored. After `apply`, that may not be the original
-// order.
-pub fn State.stored_parts(self) -> [F64] { @parts }
-
-// `index` is in the original order, wherever the qubits are now.
-pub inline fn State.amplitude(self, index: Int) -> Complex {
-  require 0 <= index < @stored_parts().size / 2
-  claim identical(@recorded(index), (some(result.re), some(result.im)))
-
-  at = @locator.place_of(index)
-  Complex { re: @parts[2 * at], im: @parts[2 * at + 1] }
-}
-
-// Returns a copy in the original order, wherever the qubits are now.
-pub fn State.amplitudes(self) -> List<Complex> {
-  claim result.size == 1 << @qubit_count()
-  claim every index, found in result {
-    identical(@recorded(index), (some(found.re), some(found.im)))
-  }
-
-  (parts, size) = (@stored_parts(), @parts.size / 2)
-  if not @order.is_in_order() { return fill(size, index => @amplitude(index)) }
-  prove every index in 0..size { place_in(@order.qubit_at, index) == index } by {
-    places_are_original(@order, index)
-  }
-
-  fill(size, at => Complex { re: parts[2 * at], im: parts[2 * at + 1] })
-}
-
-inline fn fill<T>(size: Size, item: pure fn(Int) -> T) -> List<T> {
-  if size > parts_per_thread { parallel.filled_by(size, item) } else { List.filled_by(size, item) }
 }
 
 // Applies the operations, and leaves the state in the original order.
@@ -423,29 +271,4 @@ pub fn State.restore(edit self) -> Counts {
 
   counts = make_pass(edit @parts, first, proof_only(start))
   counts.plus(make_pass(edit @parts, second, proof_only(swapped(start, first))))
-}
-
-// Makes the swaps in both the amplitudes and the record of positions.
-fn move_qubits(edit parts: [F64], edit order: Layout, swaps: [Swap]) -> Counts {
-  proved require order.qubit_count() <= most_qubits and parts.size == 2 << order.qubit_count()
-  claim order.qubit_at == swapped(old order.qubit_at, swaps)
-  claim is_same_state(parts, order.qubit_at, old parts, old order.qubit_at)
-
-  counts = make_pass(edit parts, swaps, proof_only(order.qubit_at))
-  order.swap_all(swaps)
-  counts
-}
-
-// `order` has the qubit in each position before the pass.
-fn make_pass(edit parts: [F64], swaps: [Swap], order: ProofOnly<List<Size>>) -> Counts {
-  proved require order.size <= most_qubits and parts.size == 2 << order.size
-  claim is_same_state(parts, swapped(order, swaps), old parts, order)
-  claim result.passes == swap_positions.calls.size == min(swaps.size, 1)
-    and result.swaps == swaps.size
-  claim result.amplitudes_moved == displaced_by(swaps, parts.size / 2)
-
-  if swaps.is_empty() { return Counts {} }
-  amplitudes_moved = swap_positions(edit parts, swaps)
-  proof a_pass_keeps_the_state(old parts, parts, order, swaps)
-  Counts { passes: 1, swaps: swaps.size, amplitudes_moved }
 }
