@@ -110,8 +110,7 @@ pub fn plan(
   low_count: LowCount? = none,
   busy: [Int] = [],
 ) -> List<Stage> fails BadOperation | Refusal {
-  claim succeeds
-    == (are_valid(busy, qubit_count) and every one in operations { one.is_valid(qubit_count) })
+  claim succeeds == is_valid_batch(operations, busy, qubit_count)
   claim if succeeds {
     is_plan_for(
       result,
@@ -122,11 +121,7 @@ pub fn plan(
     )
   }
 
-  check_all(operations, qubit_count)
-  check_qubits(busy, qubit_count)
-  var order = Layout.new(qubit_count)
-  low = low_count else low_count_for(qubit_count)
-  plan_from(edit order, operations, low, busy)
+  check_and_plan(Layout.new(qubit_count), operations, low_count, busy).stages
 }
 
 // Returns the numbers of the operations that each stage runs, counted from 0 and in rising order.
@@ -172,12 +167,16 @@ pub fn State.apply(
   low_count: LowCount? = none,
   busy: [Int] = [],
 ) -> Counts fails BadOperation | Refusal {
-  claim succeeds
-    == (are_valid(busy, (old self).qubit_count())
-      and every one in operations { one.is_valid((old self).qubit_count()) })
+  claim succeeds == is_valid_batch(operations, busy, (old self).qubit_count())
   claim if fails { identical(self, old self) }
-  claim if succeeds { adds_up_the_passes(result) }
   claim never uses swap_positions except [move_qubits]
+  claim if succeeds {
+    last plan_from returned stages
+      and @has_followed(stages, old self, operations)
+      and adds_up_the_passes(result)
+  }
+
+  // The planner gets the caller's arguments, and the engine gets each stage's list in turn.
   claim before plan_from(first, given, given_low, given_busy) {
     first == old @order
       and identical(given, operations)
@@ -185,76 +184,12 @@ pub fn State.apply(
       and given_busy == busy
   }
 
-  // The engine gets each stage's list in turn.
-  claim before Runner.run_stage(_, _, _, given, _, _) {
-    last plan_from returned planned
-      and planner.are_run_by(given, planned, Runner.run_stage.calls.size)
+  claim before Runner.run_stage(_, _, given, numbers, _, _) {
+    identical(given, operations) and are_planned_next(numbers)
   }
 
-  // The record of positions changes only by the planned swaps.
-  claim if succeeds {
-    last plan_from returned planned
-      and @order.qubit_at == planner.order_after(old @order.qubit_at, planned)
-  }
-
-  // The engine has run each operation exactly once, and no phase is still put off.
-  claim before Runner.run_stage(_, _, given, _, _, _) { identical(given, operations) }
-  claim if succeeds { operations.is_empty() or has_run_all(operations.size) }
-
-  // Each qubit that an operation can change comes into use.
-  claim if succeeds {
-    every one in operations {
-      every qubit: Int { is_set(@in_use, qubit) or not one.needs(qubit) }
-    }
-  }
-
-  check_all(operations, @qubit_count())
-  check_qubits(busy, @qubit_count())
-  low = low_count else low_count_for(@qubit_count())
-  var counts = Counts {}, final_order = copy @order
-  var runner = Runner.new(@in_use, @qubit_count(), low)
-  stages = plan_from(edit final_order, operations, low, busy)
-  lists = planner.operations_by_stage(stages)
-  for at, numbers in lists {
-    invariant @order.qubit_at == planner.order_after(old @order.qubit_at, stages[..at])
-    invariant every number in 0..operations.size {
-      runner.times_run(number) == planner.times_listed(lists[..at], number)
-    }
-
-    invariant @parts.size == old @parts.size
-    invariant Runner.run_stage.calls.size == at
-    invariant adds_up_the_passes(counts)
-    invariant counts.passes > 0 or @locator.layout.qubit_at == @order.qubit_at
-    invariant every qubit: Int { runner.has_in_use(qubit) or not is_set(@in_use, qubit) }
-    invariant every number, one in operations {
-      not planner.is_done(stages[..at], number)
-        or every qubit: Int { runner.has_in_use(qubit) or not one.needs(qubit) }
-    }
-
-    invariant at < lists.size or runner.is_caught_up()
-    invariant at == 0
-      or last Runner.run_stage(left, _, _, _, _, _) returned _ and identical(left, runner)
-
-    stage = stages[at]
-    counts = counts.plus(move_qubits(edit @parts, edit @order, stage.swaps))
-
-    // Each operation's qubits are low when it runs.
-    holds(
-      proof_only(
-        every number in numbers {
-          every high in low..@order.qubit_count() {
-            not operations[number].needs(@order.qubit_at[high])
-          }
-        }
-      )
-    )
-    runner.run_stage(edit @parts, operations, numbers, @order, is_last: at == stages.size - 1)
-  }
-
-  @in_use = runner.in_use
-  if counts.passes > 0 { @locator = Locator.new(@order) }
-  prove @locator.layout.qubit_at == @order.qubit_at by { cases counts.passes > 0 }
-  counts
+  planned = check_and_plan(@order, operations, low_count, busy)
+  @follow(planned, operations)
 }
 
 // Puts the state back in the original order, in at most two passes.

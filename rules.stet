@@ -1,6 +1,10 @@
 // The words in which the claims on the public calls say what those promise.
 part of qubits
 
+spec fn is_valid_batch(operations: [Operation], busy: [Int], qubit_count: Int) -> Bool {
+  are_valid(busy, qubit_count) and every one in operations { one.is_valid(qubit_count) }
+}
+
 // What a plan promises, if `first` has the qubit in each position before it. planning/rules.stet
 // defines these words.
 spec fn is_plan_for(
@@ -10,9 +14,7 @@ spec fn is_plan_for(
   low_count: Int,
   busy: [Int],
 ) -> Bool {
-  planner.covers(stages, operations.size)
-    and planner.repeats_none(stages, operations.size)
-    and planner.runs_on_low(stages, first, operations.map(need_of), low_count)
+  can_run(stages, operations, first, low_count)
     and planner.moves_out_latest(stages, first, operations.map(need_of), low_count, busy)
     and planner.brings_in_only_needed(stages, first, operations.map(need_of))
     and every at, stage in stages {
@@ -23,6 +25,13 @@ spec fn is_plan_for(
         }
       }
     }
+}
+
+// The stages run each operation exactly once, while the qubits that it needs are low.
+spec fn can_run(stages: [Stage], operations: [Operation], first: [Size], low_count: Int) -> Bool {
+  planner.covers(stages, operations.size)
+    and planner.repeats_none(stages, operations.size)
+    and planner.runs_on_low(stages, first, operations.map(need_of), low_count)
 }
 
 // The two parts that are stored where the record of positions says that this amplitude is.
@@ -51,6 +60,22 @@ spec fn adds_up_the_passes(counts: Counts) -> Bool {
   counts.passes == make_pass.calls.sum(call => call.result?.passes else 0)
     and counts.swaps == make_pass.calls.sum(call => call.result?.swaps else 0)
     and counts.amplitudes_moved == make_pass.calls.sum(call => call.result?.amplitudes_moved else 0)
+}
+
+// These are the operations of the first stage that the engine hasn't been given yet.
+spec fn are_planned_next(numbers: [Size]) -> Bool {
+  last plan_from returned stages
+    and planner.are_run_by(numbers, stages, Runner.run_stage.calls.size)
+}
+
+// The record of positions has changed only by the stages' swaps, the engine has run each operation,
+// and each qubit that one can change is in use.
+spec fn State.has_followed(self, stages: [Stage], earlier: State, operations: [Operation]) -> Bool {
+  @order.qubit_at == planner.order_after(earlier.order.qubit_at, stages)
+    and (operations.is_empty() or has_run_all(operations.size))
+    and every one in operations {
+      every qubit: Int { is_set(@in_use, qubit) or not one.needs(qubit) }
+    }
 }
 
 // The latest stage left its runner with each of `count` operations run once, and no phase put off.
