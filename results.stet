@@ -90,10 +90,7 @@ pub fn State.measure(edit self, qubits: [Int], seed: Int) -> Measurement fails R
   }
 
   outcome = @shots(qubits, 1, seed)[0]
-  weight = @weight_of(qubits, outcome)
-  chance = chance_of(weight, @squared_norm())
-  @collapse(qubits, outcome, weight.sqrt())
-  Measurement { outcome, chance }
+  @settle_on(qubits, outcome, @squared_norm(), is_forced: false)
 }
 
 // Measures with no draw.
@@ -118,10 +115,22 @@ pub fn State.force(edit self, qubits: [Int], outcome: Int) -> Measurement fails 
   if outcome < 0 or outcome >= 1 << qubits.size { fail :no_such_outcome(outcome) }
   squared_norm = @squared_norm()
   check_norm(squared_norm)
+  @settle_on(qubits, outcome, squared_norm, is_forced: true)
+}
+
+// An outcome that was drawn is accepted however unlikely it was.
+fn State.settle_on(
+  edit self,
+  qubits: [Int],
+  outcome: Int,
+  squared_norm: F64,
+  is_forced: Bool,
+) -> Measurement fails Refusal {
+  proved require are_valid(qubits, @qubit_count()) and 0 <= outcome < 1 << qubits.size
 
   weight = @weight_of(qubits, outcome)
   chance = chance_of(weight, squared_norm)
-  if chance < least_forced_chance { fail :too_unlikely(chance) }
+  if is_forced and chance < least_forced_chance { fail :too_unlikely(chance) }
   @collapse(qubits, outcome, weight.sqrt())
   Measurement { outcome, chance }
 }
