@@ -1,4 +1,6 @@
-// Rules about several of the package's calls together.
+// Rules about several of the package's calls together. A claim is about one call of one function,
+// so each function here makes the real calls, as a user would, and claims what they add up to.
+// Nothing calls these functions. They're for `stet prove`, and removing one removes its proof.
 import ./planning/planner { are_run_by, times_listed }
 import ./qubits { LowCount, Operation, QubitCount, Stage, State }
 
