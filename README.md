@@ -132,38 +132,10 @@ The lowest 15 to 18 positions are *low*, as `low_count_for(n)` says, so a block 
 
 To suit another cache, pass `low_count`, which can be 2 or more. **That choice also limits the cores,** as each block goes to one core. On n qubits the gates can use at most 2^(n − `low_count`) cores, and never more than 64. Here a `low_count` below 11 counts as 11. So they get just one core if every position is low, or if there are 11 qubits or fewer. Passes and readings aren't limited by `low_count`.
 
-planning/ cuts the operations into stages. Before each stage, the low qubits that are needed latest make way for high ones that are needed sooner. A stage also runs later operations *early*, if their qubits are low and they commute with all that they pass.
-
-engine/reordering/ makes a stage's swaps in one pass, by trading tiles of vector rows, and interleaves the rows if position 0 or 1 moves (reorder, tiles). Restoring the order takes at most two passes. engine/running/ then runs the stage's gates on each block:
-- It breaks them into phases, turns and flips (pieces), and packs those into sweeps that each turn up to three qubits (queue, schedule, draft, sweeps). Many phases at once go through tables (fans), and any other gate runs by itself (kernels, dense).
-- It works on 512 KB at a time, and fetches the next part meanwhile (blocks, fetch).
-- A state from `State.zero` remembers which qubits are still 0, and gates skip the amplitudes that are therefore 0.
-
-reading/ adds up the state as it lies, in short runs whose totals are joined without losing their roundings (sums, weights, chances). Many products share each read of it (products). A shot picks a bin of amplitudes from a table, and then one of those (shots).
+ENGINE.md describes the code.
 
 ## Speed
-These are medians of five runs on four shared cores of an AMD EPYC, where they vary by about a third. To measure yours, run `stet build bench/load.stet -o tmp/load && tmp/load`. A fresh state's time includes making it, and a full state has no zeros to skip.
-
-| 26 qubits (1 GB) | Fresh state | Full state | Full, without AVX-512 |
-|-|-:|-:|-:|
-| Ten steps of a spin chain, 510 operations | 0.47 s | 0.67 s | 1.3 s |
-| Fourier transform, 364 | 0.26 s | 0.50 s | 0.61 s |
-| Eight variational layers, 616 | 0.24 s | 0.49 s | 0.85 s |
-| Ten layers of random two-qubit gates, 130 | 1.2 s | 1.5 s | 2.7 s |
-
-Running the spin chain a step at a time, and summing every `amplitude(index)` after each, takes 2.3 s. `amplitudes()` adds about 1 s to that, and a second gigabyte for its copy. 2,000 runs of the variational layers on 14 qubits take 0.32 s.
-
-`stet build bench/results.stet -o tmp/results && tmp/results` times reading and measuring. These medians are from a slower machine, with four shared cores of an Intel Xeon.
-
-| 26 qubits, full | In the original order | Reordered |
-|-|-:|-:|
-| One step of the spin chain, by `run` or by `apply` | 0.35 s | 0.30 s |
-| Every qubit's chance | 0.15 s | 0.15 s |
-| The chain's energy, 25 ZZ and 26 X terms | 0.55 s | 0.54 s |
-| A million shots of all qubits | 0.33 s | 0.47 s |
-| Measuring a qubit | 0.31 s | 0.30 s |
-
-The shots take about 0.8 s if the positions are thoroughly shuffled. Their table takes up to 32 MB for any size of state, and the other calls need a few megabytes beyond their arguments and answers. `chances` may briefly hold its answer twice.
+bench/README.md has times for several circuits and readings.
 
 To compare with the plain simulator, run `stet build bench/main.stet -o tmp/bench && tmp/bench 26`. Its first line says how many cores there are, and how many of them the gates can use. The plain simulator always has one.
 
