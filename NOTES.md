@@ -19,7 +19,8 @@ SPEC.md and README.md give the rest.
 
 ### Running a circuit
 - An angle can be any finite number.
-- A matrix counts as diagonal only if its other entries are exactly 0, and as unitary if it's within 1e-6 of that. Gates that aren't unitary run one at a time, and so are slower.
+- A matrix counts as diagonal only if its other entries are exactly 0.
+- Gates that aren't unitary, to within 1e-6, run one at a time, and so are slower.
 - "Needed latest" goes by the order in which you gave the operations that haven't run yet.
 - A busy qubit that's high comes in as any other does, so it can share an earlier pass if a later operation in the batch needs it.
 - The counts cover the passes over the state, including the way back. They leave out what gates read, write or move, even a swap gate, and the shuffles inside a block for a gate on position 0 or 1.

@@ -24,4 +24,4 @@ Running the spin chain a step at a time, and summing every `amplitude(index)` af
 | A million shots of all qubits | 0.33 s | 0.47 s |
 | Measuring a qubit | 0.31 s | 0.30 s |
 
-The shots take about 0.8 s if the positions are thoroughly shuffled. Their table takes up to 32 MB for any size of state, and the other calls need a few megabytes beyond their arguments and answers. `chances` may briefly hold its answer twice.
+The shots take about 0.8 s if the positions are thoroughly shuffled.
