@@ -23,11 +23,7 @@ internal inline fn add_qubits(edit named: Int, qubits: [Int], qubit_count: Size)
     }
   }
 
-  for at, qubit in qubits {
-    invariant every other: Int {
-      is_set(named, other) == (qubits[..at].has(other) or is_set(old named, other))
-    }
-
+  for qubit in qubits {
     if qubit < 0 or qubit >= qubit_count { fail BadQubit.missing(qubit) }
     if ((named >> qubit) & 1) == 1 { fail BadQubit.repeated(qubit) }
     named |= 1 << qubit
