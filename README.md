@@ -157,7 +157,7 @@ Console.print("{counts.passes} passes")
 A list that names a missing qubit, or one twice, fails with the `Refusal` `:no_such_qubit(qubit)` or `:repeated_qubit(qubit)`, and leaves the state as it was. If an operation is bad too, you get its `BadOperation`. As `apply` and `plan` can fail with either type, name the one that you catch, as in `catch qubits.BadOperation(bad) { … }`.
 
 ## Plans
-`plan(n, operations)` lists the stages that a batch would take, and needs no memory for a state. To count or replay a plan, get each stage's operations from `operations_by_stage`. It gives their numbers, counted from 0 and in rising order, and names each of your operations exactly once. In this example, only two positions are low.
+`plan(n, operations)` lists the stages that a batch would take, for up to 55 qubits, and needs no memory for a state. To count or replay a plan, get each stage's operations from `operations_by_stage`. It gives their numbers, counted from 0 and in rising order, and names each of your operations exactly once. In this example, only two positions are low.
 
 ```stet
 operations = [gates.h(0), gates.h(1), gates.h(2), gates.z(0)]
