@@ -25,3 +25,6 @@ Running the spin chain a step at a time, and summing every `amplitude(index)` af
 | Measuring a qubit | 0.31 s | 0.30 s |
 
 The shots take about 0.8 s if the positions are thoroughly shuffled.
+
+## Comparing two builds
+`stet build bench/fingerprints.stet -o tmp/fingerprints && tmp/fingerprints` prints hashes of many results and their counts. If a change should leave every bit as it was, compare what this prints before and after.

@@ -3,7 +3,7 @@
 set -eu
 work=$(mktemp -d)
 trap 'rm -rf "$work"' EXIT
-stet build test/cores/fingerprints.stet -o "$work/fingerprints"
+stet build bench/fingerprints.stet -o "$work/fingerprints"
 
 for cores in 1 2 3 4 7; do
   STET_CORES=$cores "$work/fingerprints" > "$work/printed"

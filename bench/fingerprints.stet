@@ -1,10 +1,10 @@
 // Prints the number of cores, and then a hash of every bit of several results. test/cores.sh
-// compares those between numbers of cores. This file has a folder of its own because Stet runs any
-// program that's directly in test/ as a test, and this one checks nothing by itself.
+// compares those between numbers of cores, and you can compare them between two builds. It checks
+// nothing by itself, so it isn't in test/, where Stet takes every program for a test.
 import cores
 import qubits { Counts, State }
 import random { Rng }
-import ../../reference/samples
+import ../reference/samples
 
 fn main() {
   Console.print("{cores.count()}")
